@@ -1,0 +1,39 @@
+# Notes
+
+## Open questions
+The brief leaves these open. Each has the answer that the app gives today.
+
+- **What if methods tie for most approved?** The officer picks one of the tied methods, and has to give a reason, which everyone sees.
+- **What if nobody approves anything?** No method can be recorded. The officer calls the ballot off and starts another.
+- **Who gets a bin that can't be split?** In proportion, the largest fraction gets it, and then the larger need. With equal bins the larger need gets it, and with equal cuts the larger need takes the odd cut. Between growers with the same need, whoever entered theirs first comes off better.
+- **What stops a grower from overstating a need?** Only the officer, who sees every need and can send one back before voting opens.
+- **How secret are needs and votes?** No grower is shown another's need, and nobody is shown another's vote. But totals tell something: with two growers, the total need gives away the other's, and a unanimous count gives away every vote. Votes are saved under their growers' accounts, so whoever holds the server's disk can read them.
+
+## Rules that must always hold
+A *ballot* is one decision, usually a season's. It collects needs, goes to a vote, is counted, and has its result recorded.
+
+### Who may see and do what
+- **A visitor** may read how the methods work, and sees no ballot. Nobody joins without an invitation.
+- **A grower** enters their own need, sees their own outcomes, and casts their own vote. Of other growers they see only totals.
+- **A traffic officer** invites growers, runs ballots, and enters shortages. They see each grower's need and outcomes, and who has voted. They can't enter a need.
+- **An admin** is a traffic officer who also gives out roles.
+- Nobody is shown how someone else voted, and nobody sees the count until voting has ended.
+
+### Sharing bins
+- In a shortage, every method hands out exactly the bins that are available, in whole bins.
+- Nobody gets more than they need, or less than zero.
+- In proportion to need: everyone is less than one bin from their exact share.
+- Equal bins: nobody who is left short is more than one bin behind anyone else.
+- Equal cuts: nobody loses over one bin more than a grower who still gets some.
+
+### Ballots
+- Only an officer starts or changes a ballot or its shortages.
+- Nobody but the grower sets their need or their vote.
+- Once voting opens, no need and no shortage is added, changed or removed, by anyone.
+- A ballot never goes back a stage.
+- Only a grower with a need in the ballot votes. They have one vote, which can be cast or changed only while voting is open.
+- Voting isn't cut short: it's counted only after its last day, or once everyone has voted.
+- The count is the number of votes that approve each method.
+- The recorded method is one that no other beat, and that somebody approved. It's never changed.
+
+## Other rules
