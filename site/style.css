@@ -18,3 +18,13 @@ ul.stack { padding: 0; list-style: none }
 .sign-in-again > .row { order: -1 }
 .sign-in-again::backdrop { background: var(--background) }
 fieldset[name=code] { display: contents }
+
+/* Each method has one colour everywhere. These three stay distinct for colour-blind readers. */
+.method-proportional { --method: light-dark(#1b8a66, #45c39a) }
+.method-equal_bins { --method: light-dark(#2563b8, #74a9f5) }
+.method-equal_cuts { --method: light-dark(#c9700a, #f0a543) }
+
+/* The cards share their rows, so that a figure can be read across all three. */
+.method-cards { display: grid; grid-template-columns: repeat(auto-fit, minmax(min(16rem, 100%), 1fr)); gap: 1rem }
+.method-card { display: grid; grid-row: span 4; grid-template-rows: subgrid; gap: .75rem; border-top: 4px solid var(--method) }
+.method-card > * { margin: 0 }

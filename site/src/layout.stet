@@ -44,6 +44,9 @@ pub view Shell(children: view()) in Layout {
         <a href="/" aria-current={if @section == "ballots" { "page" }}>
           <Icon name={icons.vote}/>"Ballots"
         </a>
+        <a href="/methods" aria-current={if @section == "methods" { "page" }}>
+          <Icon name={icons.scale}/>"Methods"
+        </a>
         if @is_officer {
           <a href="/people" aria-current={if @section == "people" { "page" }}>
             <Icon name={icons.users}/>"People"

@@ -1,0 +1,25 @@
+// The wording that several screens share.
+import ../../share/methods { Method }
+
+pub fn bins(count: Int) -> Text { count.with_noun("bin", "bins") }
+
+// This rounds down, so that it says 100% only when nothing is missing.
+pub fn percent(part: Int, whole: Int) -> Int {
+  if part >= whole { 100 } else { part * 100 / whole }
+}
+
+pub fn shortfall(got: Int, need: Int) -> Text {
+  if got >= need { "need met" } else { "{(need - got).with_commas()} short" }
+}
+
+pub table how_it_works(method: Method) -> Str {
+  :proportional => "Everyone gets the same fraction of their need."
+  :equal_bins   => "Everyone gets the same number of bins, up to their need."
+  :equal_cuts   => "Everyone loses the same number of bins, down to zero."
+}
+
+pub table who_it_suits(method: Method) -> Str {
+  :proportional => "Big and small farms slow down at the same rate."
+  :equal_bins   => "Small farms keep cutting, and big farms carry the shortage."
+  :equal_cuts   => "Big farms keep cutting, and a small farm can be left with nothing."
+}
