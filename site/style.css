@@ -8,6 +8,8 @@
   --font-heading: "Iowan Old Style", Charter, Georgia, serif;
 }
 
+h1, h2, h3, p { overflow-wrap: anywhere }
+ul:empty { display: none }
 ul.stack { padding: 0; list-style: none }
 .short-form { max-width: 28rem }
 
@@ -28,3 +30,8 @@ fieldset[name=code] { display: contents }
 .method-cards { display: grid; grid-template-columns: repeat(auto-fit, minmax(min(16rem, 100%), 1fr)); gap: 1rem }
 .method-card { display: grid; grid-row: span 4; grid-template-rows: subgrid; gap: .75rem; border-top: 4px solid var(--method) }
 .method-card > * { margin: 0 }
+
+.tiles { display: grid; grid-template-columns: repeat(auto-fill, minmax(min(15rem, 45%), 1fr)); gap: 1rem; padding: 0; list-style: none }
+.tiles > li { display: flex; flex-direction: column; gap: .25rem; margin: 0 }
+.tiles > li > :not(dialog) { margin: 0 }
+.figure { font-size: 1.6rem; font-weight: 650; line-height: 1.25 }

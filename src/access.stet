@@ -9,3 +9,7 @@ import ./state { State }
 pub fn ballots(db: State, _user: User) -> List<(Text, Ballot)> {
   db.ballots.all().reversed().to_list()
 }
+
+pub fn find_ballot(db: State, id: Str) -> Ballot {
+  db.ballots.get(id) else fail calls.not_found("There's no such ballot.")
+}

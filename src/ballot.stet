@@ -3,4 +3,21 @@
 pub type Title = Text
   where not it.is_blank() and it.char_count() <= 80, "Enter a name of up to 80 characters."
 
-pub data Ballot { title: Title }
+pub type Cause = Text
+  where not it.is_blank() and it.char_count() <= 60,
+    "Say what the cause is, in up to 60 characters."
+
+pub type Bins = Int where 0 <= it <= 1_000_000, "Enter a whole number of bins, from 0 to a million."
+
+// A day on which the mill has only `available` bins for all the growers together.
+pub data Shortage { cause: Cause, available: Bins }
+
+// A shortage that might happen, on which the methods are compared.
+pub data Scenario { key id: Text, shortage: Shortage }
+
+pub data Ballot { title: Title, scenarios: List<Scenario> = [] }
+
+// Every screen lists the scenarios in this order.
+pub fn Ballot.mildest_first(self) -> List<Scenario> {
+  @scenarios.sorted_by(scenario => 0 - scenario.shortage.available)
+}

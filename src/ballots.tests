@@ -7,12 +7,16 @@ test "an officer starts ballots, and a grower sees the newest first" with scenar
   play(() => {
     office = signed_in("admin").open_tab("/")
     expect office.is_visible("No ballots yet")
-    for title in ["2026 crush", "2027 crush"] {
+    for title in ["2026 crush", "2027 crash"] {
       office.visit("/")
       office.click("New ballot")
       office.type("Name", title)
       office.click("Start ballot")
     }
+
+    office.click("Rename")
+    office.type("Name", "2027 crush")
+    office.click("Save")
 
     farm = joined("ann").open_tab("/")
     expect farm.texts(css(".ballots h2")) == ["2027 crush", "2026 crush"]

@@ -1,5 +1,6 @@
 // The first screen, which lists the ballots.
 import icons { Icon }
+import router
 import ../../src/account
 import ../../src/ballots { Overview }
 import ./layout { Field, FormButtons, Modal, Shell }
@@ -38,15 +39,15 @@ view HomeScreen() at "/" in Shell {
 }
 
 view BallotCard(ballot: Overview) {
-  <li class="card"><h2>{ballot.title}</h2></li>
+  <li class="card"><h2><a href="/ballots/{ballot.id}">{ballot.title}</a></h2></li>
 }
 
 view StartDialog(on.close) {
   <Modal title="Start a ballot" on.close={on.close()}>
     <form
       on.submit={
-        _ = await Server.ballots.start(form)
-        on.close()
+        id = await Server.ballots.start(form)
+        router.push("/ballots/{id}")
       }
     >
       <Field label="Name" name="title" placeholder="2027 crush, northern line" required autofocus/>

@@ -1,0 +1,50 @@
+// One ballot. What's on it depends on its stage, and on who is looking.
+import editing { Draft }
+import icons { Icon }
+import ../../src/account
+import ../../src/ballots { Overview }
+import ./layout { Field, FormButtons, Modal, Shell }
+import ./shortage_list { ShortageList }
+
+view BallotScreen(id: Text) at "/ballots/{id}" in Shell {
+  live ballot = await Server.ballots.one(id)
+  live is_officer = await Server.account.is_officer()
+
+  <title>{@ballot.title}</title>
+  <Heading ballot={@ballot} is_officer={@is_officer}/>
+  <ShortageList ballot={@ballot} may_edit={@is_officer}/>
+}
+
+view Heading(ballot: Overview, is_officer: Bool) {
+  var is_renaming = false
+
+  <header>
+    <h1>{ballot.title}</h1>
+    if is_officer {
+      <button class="ghost" on.click={@is_renaming = true}>
+        <Icon name={icons.pencil}/>"Rename"
+      </button>
+    }
+  </header>
+  if @is_renaming {
+    <RenameDialog ballot={ballot} on.close={@is_renaming = false}/>
+  }
+}
+
+view RenameDialog(ballot: Overview, on.close) {
+  var draft = Draft.of(ballot.title)
+
+  <Modal title="Rename this ballot" on.close={on.close()}>
+    <form
+      edits={edit @draft}
+      key={ballot.id}
+      on.submit={
+        await Server.ballots.rename(ballot.id, form)
+        on.close()
+      }
+    >
+      <Field label="Name" value={edit @draft} required autofocus/>
+      <FormButtons label="Save" on.cancel={on.close()}/>
+    </form>
+  </Modal>
+}
