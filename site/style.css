@@ -35,3 +35,9 @@ fieldset[name=code] { display: contents }
 .tiles > li { display: flex; flex-direction: column; gap: .25rem; margin: 0 }
 .tiles > li > :not(dialog) { margin: 0 }
 .figure { font-size: 1.6rem; font-weight: 650; line-height: 1.25 }
+
+/* The one thing that a ballot asks of this person now. */
+.next-step { display: flex; flex-wrap: wrap; align-items: center; gap: 1rem; border-color: transparent; background: var(--selected) }
+.next-step > hgroup { flex: 1 1 20rem }
+.next-step > :not(dialog) { margin: 0 }
+.need-field { flex: none; width: 10.5rem; white-space: nowrap }

@@ -1,8 +1,11 @@
 // Who may see and do what. Queries and mutations get their rows from these functions, and don't
 // test the user themselves. An export that's only for officers takes `Staff`.
 import calls
-import server/backend { User }
-import ./ballot { Ballot }
+import server/backend { Staff, User }
+import server/private_rows { Private }
+import ../share/methods { Need }
+import ./ballot { Ballot, Entry }
+import ./roles { Role }
 import ./state { State }
 
 // Everyone who is signed in may read every ballot. These are by id, with the newest first.
@@ -13,3 +16,44 @@ pub fn ballots(db: State, _user: User) -> List<(Text, Ballot)> {
 pub fn find_ballot(db: State, id: Str) -> Ballot {
   db.ballots.get(id) else fail calls.not_found("There's no such ballot.")
 }
+
+// ## Needs
+
+pub fn is_officer(user: User) -> Bool { user.role >= Role.officer.rank() }
+
+// An officer sees everyone's figures, so they can't also bid for bins.
+pub fn check_is_grower(user: User) {
+  if is_officer(user) {
+    fail calls.forbidden("A traffic officer can't enter a need.")
+  }
+}
+
+pub fn own_entry(db: State, user: User, id: Str) -> Entry? {
+  own(user, try db.needs.get((id, user.id)))
+}
+
+// Returns none if the row is someone else's.
+pub fn own<T: Copy + Owned>(user: User, stored: Private<T>) -> T? {
+  claim if result is not none { stored.owner == user.id }
+
+  copy try stored.read(private_rows.read_as(user.id))
+}
+
+pub data GrowerNeed { grower_id: Text, need: Need }
+
+// A ballot's needs, in the order that they were entered. That's the order for odd bins.
+fn all_needs(db: State, id: Str) -> List<GrowerNeed> {
+  var entries = List<(Text, Entry)>()
+  for stored in db.needs.all().under(id).values() {
+    entries.push((stored.owner, stored.read(private_rows.read_as(stored.owner)) else never))
+  }
+
+  entries.sort_by(((_, entry)) => entry.turn[..])
+  entries.map(((grower_id, entry)) => GrowerNeed { grower_id, need: entry.need })
+}
+
+// Only an officer may see who needs what.
+pub fn named_needs(db: State, _officer: Staff, id: Str) -> List<GrowerNeed> { all_needs(db, id) }
+
+// Anyone who may see a ballot may see this.
+pub fn total_need(db: State, id: Str) -> Int { all_needs(db, id).sum(it => it.need) }

@@ -1,4 +1,5 @@
 // A ballot is one decision on how bins will be shared, usually for a season.
+import ../share/methods { Need }
 
 pub type Title = Text
   where not it.is_blank() and it.char_count() <= 80, "Enter a name of up to 80 characters."
@@ -14,6 +15,9 @@ pub data Shortage { cause: Cause, available: Bins }
 
 // A shortage that might happen, on which the methods are compared.
 pub data Scenario { key id: Text, shortage: Shortage }
+
+// A grower's usual daily need in one ballot. `turn` sorts after that of each earlier entry.
+pub data Entry { need: Need, turn: Text }
 
 pub data Ballot { title: Title, scenarios: List<Scenario> = [] }
 

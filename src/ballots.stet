@@ -1,22 +1,37 @@
 // What everyone may read about a ballot, and starting one.
 import calls { Edit }
 import server/backend { Staff, Tx, User }
+import ../share/methods { Need }
 import ./access
 import ./ballot { Ballot, Scenario, Title }
 import ./state { State }
 
-pub data Overview { key id: Text, title: Title, scenarios: List<Scenario> }
+pub data Overview {
+  key id: Text,
+  title: Title,
+  scenarios: List<Scenario>,
+  grower_count: Int,
+  total_need: Int,
+  my_need: Need?,
+}
 
-fn overview(id: Str, saved: Ballot) -> Overview {
-  Overview { id, title: saved.title, scenarios: saved.mildest_first() }
+fn overview(db: State, user: User, id: Str, saved: Ballot) -> Overview {
+  Overview {
+    id,
+    title: saved.title,
+    scenarios: saved.mildest_first(),
+    grower_count: db.needs.count_under(id),
+    total_need: access.total_need(db, id),
+    my_need: access.own_entry(db, user, id)?.need,
+  }
 }
 
 export query list(user: User, db: State) -> List<Overview> {
-  access.ballots(db, user).map(((id, saved)) => overview(id, saved))
+  access.ballots(db, user).map(((id, saved)) => overview(db, user, id, saved))
 }
 
-export query one(_user: User, db: State, id: Text) -> Overview {
-  overview(id, access.find_ballot(db, id))
+export query one(user: User, db: State, id: Text) -> Overview {
+  overview(db, user, id, access.find_ballot(db, id))
 }
 
 export mutation start(_: Staff, edit db: State, edit tx: Tx, title: Title) -> Text {

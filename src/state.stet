@@ -1,9 +1,10 @@
 // What the server saves, and the rules that it follows. Rows are held in memory, and each change is
 // synced to a log on disk before the reply is sent.
 import server/members
+import server/private_rows { Private }
 import server/saved_state
 import server/store
-import ./ballot { Ballot }
+import ./ballot { Ballot, Entry }
 import ./roles { Role }
 
 // A form shows the message that follows each `where`.
@@ -14,6 +15,9 @@ pub type State {
   // By user id. Show these to others, and not email addresses.
   pub names: store.Table<Text, UserName> = store.Table(),
   pub ballots: store.Table<Text, Ballot> = store.Table(),  // by id
+
+  // By the ballot's id and then the grower's, who is the row's owner.
+  pub needs: store.Table<(Text, Text), Private<Entry>> = store.Table(),
 }
 
 pub State is store.Tables
@@ -38,7 +42,7 @@ pub State is saved_state.Stored {
   // This runs after every change, whichever mutation, job or sign-up made it. If a rule is broken,
   // nothing is saved.
   fn rules(before: State, after: State, edit tx: saved_state.Tx) {
-    State { names, ballots } = after
+    State { names, ballots, needs } = after
     is_officer = tx.role >= Role.officer.rank()
 
     only_own_name = names.all_changes(before.names, (id, _, _) => id == tx.user_id)
@@ -48,5 +52,13 @@ pub State is saved_state.Stored {
     kept_officers =
       tx.keeps_rule("only an officer starts or changes a ballot", officers_run_ballots)
     proved require kept_officers
+
+    only_own_needs = needs.all_changes(before.needs, (key, _, row) => is_own(key, row, tx.user_id))
+    kept_own_needs = tx.keeps_rule("nobody but the grower sets their need", only_own_needs)
+    proved require kept_own_needs
   }
+}
+
+fn is_own<T>(key: (Text, Text), row: Private<T>?, user_id: Str) -> Bool {
+  key.1 == user_id and (row is none or row?.owner == user_id)
 }

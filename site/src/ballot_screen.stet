@@ -4,7 +4,9 @@ import icons { Icon }
 import ../../src/account
 import ../../src/ballots { Overview }
 import ./layout { Field, FormButtons, Modal, Shell }
+import ./need_form { NeedForm }
 import ./shortage_list { ShortageList }
+import ./words
 
 view BallotScreen(id: Text) at "/ballots/{id}" in Shell {
   live ballot = await Server.ballots.one(id)
@@ -12,7 +14,19 @@ view BallotScreen(id: Text) at "/ballots/{id}" in Shell {
 
   <title>{@ballot.title}</title>
   <Heading ballot={@ballot} is_officer={@is_officer}/>
+  if not @is_officer { <NeedForm ballot={@ballot}/> }
+  <Totals ballot={@ballot}/>
   <ShortageList ballot={@ballot} may_edit={@is_officer}/>
+}
+
+view Totals(ballot: Overview) {
+  <dl class="stats">
+    if ballot.my_need is some(need) {
+      <div><dt>"You need each day"</dt><dd>{words.bins(need)}</dd></div>
+    }
+    <div><dt>"Growers taking part"</dt><dd>"{ballot.grower_count}"</dd></div>
+    <div><dt>"Total daily need"</dt><dd>{words.bins(ballot.total_need)}</dd></div>
+  </dl>
 }
 
 view Heading(ballot: Overview, is_officer: Bool) {

@@ -50,6 +50,9 @@ view ShortageTile(ballot: Overview, scenario: Scenario, may_edit: Bool) {
   <li class="card">
     <h3>{@shortage.cause}</h3>
     <p class="figure">{words.bins(@shortage.available)}</p>
+    if ballot.total_need > 0 {
+      <p class="muted">{words.severity(@shortage.available, ballot.total_need)}</p>
+    }
     if may_edit {
       <div class="row">
         <button class="link" aria-label="Edit {@shortage.cause}" on.click={@is_editing = true}>

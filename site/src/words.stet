@@ -12,6 +12,11 @@ pub fn shortfall(got: Int, need: Int) -> Text {
   if got >= need { "need met" } else { "{(need - got).with_commas()} short" }
 }
 
+pub fn severity(available: Int, total_need: Int) -> Text {
+  if available >= total_need { return "Enough for everyone" }
+  "{shortfall(available, total_need)}, so {percent(available, total_need)}% of the need"
+}
+
 pub table how_it_works(method: Method) -> Str {
   :proportional => "Everyone gets the same fraction of their need."
   :equal_bins   => "Everyone gets the same number of bins, up to their need."

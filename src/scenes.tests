@@ -1,0 +1,38 @@
+// What the scenes share. Most use three growers who need 20, 60 and 120 bins, 200 in all.
+import calls { Edit }
+import test_tabs { BrowserTab }
+import server/scenarios { TestClient }
+import ../share/methods { Need }
+import ./account { joined, signed_in }
+import ./ballot { Shortage }
+import ./ballots { Overview }
+import ./needs
+import ./shortages
+
+pub data Mill { id: Text, officer: TestClient, ann: TestClient, bo: TestClient, cy: TestClient }
+
+// A ballot that has two possible shortages, and no needs yet.
+pub fn new_mill() -> Mill {
+  officer = signed_in("admin")
+  id = officer.send(Server.ballots.start("2027 crush"))
+  officer.send(Server.shortages.add(id, Shortage { cause: "Flood", available: 50 }))
+  officer.send(Server.shortages.add(id, Shortage { cause: "Loco down", available: 120 }))
+  Mill { id, officer, ann: joined("ann"), bo: joined("bo"), cy: joined("cy") }
+}
+
+// They're entered in a different order from their names, accounts and sizes.
+pub fn mill_with_needs() -> Mill {
+  mill = new_mill()
+  mill.enter_need(mill.bo, 60)
+  mill.enter_need(mill.cy, 120)
+  mill.enter_need(mill.ann, 20)
+  mill
+}
+
+pub fn Mill.tab(self, person: TestClient) -> BrowserTab { person.open_tab("/ballots/{@id}") }
+
+pub fn Mill.seen_by(self, person: TestClient) -> Overview { person.send(Server.ballots.one(@id)) }
+
+pub fn Mill.enter_need(self, grower: TestClient, need: Need) {
+  _ = grower.send(Server.needs.enter(@id, Edit.of(@seen_by(grower).my_need, some(need))))
+}
