@@ -4,6 +4,7 @@ import calls
 import server/backend { Staff, User }
 import server/private_rows { Private }
 import ../share/methods { Need }
+import ../share/outcomes { Outcome }
 import ./ballot { Ballot, Entry }
 import ./roles { Role }
 import ./state { State }
@@ -57,3 +58,22 @@ pub fn named_needs(db: State, _officer: Staff, id: Str) -> List<GrowerNeed> { al
 
 // Anyone who may see a ballot may see this.
 pub fn total_need(db: State, id: Str) -> Int { all_needs(db, id).sum(it => it.need) }
+
+// A grower's place among a ballot's needs. Its fields are private, so a query can get that grower's
+// outcomes from it, and nobody else's.
+pub type Standing { needs: List<Need>, position: Size }
+
+// This is none if the user has no need in the ballot.
+pub fn standing(db: State, user: User, id: Str) -> Standing? {
+  named = all_needs(db, id)
+  position = try named.find_where(it => it.grower_id == user.id)
+  Standing { needs: named.map(it => it.need), position }
+}
+
+pub fn Standing.need(self) -> Need { @needs[@position] }
+
+pub fn Standing.outcome(self, available: Size) -> Outcome {
+  outcomes.outcome(@needs, @position, available)
+}
+
+pub fn Standing.curve(self) -> List<Outcome> { outcomes.curve(@needs, @position) }

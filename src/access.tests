@@ -1,10 +1,11 @@
 import calls { Edit }
 import server/access_test { Customer }
-import server/scenarios { TestClient, anonymous }
+import server/scenarios { Reply, TestClient, anonymous }
 import server/two_worlds
 import ./account { joined, signed_in }
 import ./main { play }
 import ./people { invited }
+import ./scenes { Mill, new_mill }
 import ./ballots
 import ./needs
 
@@ -33,6 +34,25 @@ test "only staff can tell what a member's email address is" with scenarios {
       () => admin.post_call(Server.people.invite("Ann", "amy@example.com", :grower)),
     )
   })
+}
+
+test "a grower can't tell which of two others has which need" with scenarios {
+  set_time_limit(5m)
+  two_worlds.run(play, worlds => {
+    mill = new_mill()
+    mill.enter_need(mill.ann, 20)
+    _ = worlds.secretly_either(
+      owner: mill.bo,
+      outsiders: [copy mill.ann, anonymous()],
+      () => enter_both(mill, 60, 120),
+      () => enter_both(mill, 120, 60),
+    )
+  })
+}
+
+fn enter_both(mill: Mill, for_bo: Need, for_cy: Need) -> Reply {
+  mill.enter_need(mill.cy, for_cy)
+  mill.bo.post_call(Server.needs.enter(mill.id, Edit<Need?>.of(none, for_bo)))
 }
 
 // List what a lower role may use after `except`, so that a route that's added later is refused too.

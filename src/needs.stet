@@ -1,8 +1,9 @@
-// A grower's own need. `id` is always the ballot's.
+// A grower's own need, and what it would get them. `id` is always the ballot's.
 import calls { Edit, Seen }
 import server/backend { Tx, User }
 import server/private_rows { Private }
 import ../share/methods { Need }
+import ../share/outcomes { Outcome }
 import ./access
 import ./ballot { Entry }
 import ./state { State }
@@ -28,4 +29,20 @@ export mutation withdraw(user: User, edit db: State, edit tx: Tx, id: Text, seen
   _ = access.find_ballot(db, id)
   seen.check_unchanged(access.own_entry(db, user, id)?.need)
   db.needs.remove((id, tx.user_id))
+}
+
+pub data Forecast { key id: Text, cause: Text, outcome: Outcome }
+pub data Outlook { need: Need, forecasts: List<Forecast>, curve: List<Outcome> }
+
+// What each method would give this grower, or none if they have no need in the ballot.
+export query outlook(user: User, db: State, id: Text) -> Outlook? {
+  saved = access.find_ballot(db, id)
+  standing = try access.standing(db, user, id)
+  forecasts = saved.mildest_first().map(scenario => Forecast {
+    id: scenario.id,
+    cause: scenario.shortage.cause,
+    outcome: standing.outcome(scenario.shortage.available),
+  })
+
+  Outlook { need: standing.need(), forecasts, curve: standing.curve() }
 }

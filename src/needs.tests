@@ -1,5 +1,6 @@
-import test_tabs { css }
+import test_tabs { css, wait }
 import server/scenarios
+import ../share/methods { Method }
 import ./main { play }
 import ./scenes { mill_with_needs, new_mill }
 import ./ballots
@@ -54,5 +55,49 @@ test "each ballot has its own needs" {
     mill = mill_with_needs()
     other = mill.ann.send(Server.ballots.one(mill.officer.send(Server.ballots.start("2028"))))
     expect other.my_need is none and other.total_need == 0 and other.grower_count == 0
+  })
+}
+
+test "a grower sees their own bins in each shortage, as others enter their needs" with test_tabs {
+  play(() => {
+    mill = new_mill()
+    mill.enter_need(mill.bo, 60)
+    farm = mill.tab(mill.bo)
+    expect farm.texts(css("article.method-equal_cuts strong")) == ["60 bins", "50 bins"]
+
+    mill.enter_need(mill.cy, 120)
+    mill.enter_need(mill.ann, 20)
+    wait(15s)
+    expect farm.texts(css("article.method-proportional .share"))
+      == ["Loco down 36 bins 24 short", "Flood 15 bins 45 short"]
+    expect farm.texts(css("article.method-equal_bins strong")) == ["50 bins", "17 bins"]
+    expect farm.texts(css("article.method-equal_cuts strong")) == ["30 bins", "0 bins"]
+  })
+}
+
+test "the slider and its drawings show a grower's bins in any shortage" with test_tabs {
+  play(() => {
+    mill = mill_with_needs()
+    farm = mill.tab(mill.cy)
+    farm.type("Bins at the mill", "14")
+    expect farm.is_visible("The mill has 140 of 200 bins")
+    expect farm.texts(css(".any-shortage strong")) == ["84 bins", "60 bins", "100 bins"]
+
+    train = farm.attribute(css(".any-shortage .method-proportional .train div"), "style") else ""
+    dot = farm.attribute(css(".dot.method-equal_bins"), "style") else ""
+    expect train.contains("width: 70%") and dot.contains("left: 70%") and dot.contains("bottom: 50")
+  })
+}
+
+test "the first to enter an equal need gets the odd bin, even after changing it" {
+  play(() => {
+    mill = new_mill()
+    for grower in [copy mill.cy, copy mill.ann, copy mill.bo] { mill.enter_need(grower, 30) }
+    mill.enter_need(mill.cy, 31)
+    mill.enter_need(mill.cy, 30)
+    for (grower, in_flood) in [(copy mill.cy, 17), (copy mill.ann, 17), (copy mill.bo, 16)] {
+      mine = grower.send(Server.needs.outlook(mill.id)) else never
+      expect Method.all.all(method => mine.forecasts[1].outcome.bins.get(method) == in_flood)
+    }
   })
 }

@@ -3,13 +3,16 @@ import editing { Draft }
 import icons { Icon }
 import ../../src/account
 import ../../src/ballots { Overview }
+import ../../src/needs
 import ./layout { Field, FormButtons, Modal, Shell }
 import ./need_form { NeedForm }
+import ./outlook { AnyShortage, Forecasts }
 import ./shortage_list { ShortageList }
 import ./words
 
 view BallotScreen(id: Text) at "/ballots/{id}" in Shell {
   live ballot = await Server.ballots.one(id)
+  live my_outlook = await Server.needs.outlook(id)
   live is_officer = await Server.account.is_officer()
 
   <title>{@ballot.title}</title>
@@ -17,6 +20,10 @@ view BallotScreen(id: Text) at "/ballots/{id}" in Shell {
   if not @is_officer { <NeedForm ballot={@ballot}/> }
   <Totals ballot={@ballot}/>
   <ShortageList ballot={@ballot} may_edit={@is_officer}/>
+  if @my_outlook is some(mine) {
+    if not mine.forecasts.is_empty() { <Forecasts outlook={mine} is_final={false}/> }
+    <AnyShortage outlook={mine}/>
+  }
 }
 
 view Totals(ballot: Overview) {

@@ -1,0 +1,1 @@
+.any-shortage { align-items: center }
