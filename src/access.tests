@@ -4,7 +4,7 @@ import server/scenarios { Reply, TestClient, anonymous }
 import server/two_worlds
 import ./account { joined, signed_in }
 import ./main { play }
-import ./people { invited }
+import ./people { id_of, invited }
 import ./scenes { Mill, new_mill }
 import ./ballots
 import ./needs
@@ -68,12 +68,15 @@ fn set_up_users(name: Str) -> Customer {
   expect signed_out.post("/_calls/sign_out", "").status() == 204
   ((clerk, _), (leaver, leaver_id)) =
     (invited("clerk-{name}", :officer), invited("left-{name}", :officer))
+  admin.send(Server.people.invite(name, "typo-{name}@example.com", :grower))
+  admin.send(Server.people.withdraw(id_of(admin, "typo-{name}")))
   set_up_ballots(admin, user)
   Customer {
     people: [user],
     staff: [copy admin, copy clerk],  // They may see every user's data.
     staff_only: [
       "/_calls/people/*", "/_calls/ballots/start", "/_calls/ballots/rename", "/_calls/shortages/*",
+      "/_calls/roll/*",
     ],
     refused: [(signed_out, "/_calls/account/my_name"), (clerk, only_for_admins)],
     leavers: [(leaver, admin.new_call(Server.people.set_disabled(leaver_id, true)))],

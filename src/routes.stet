@@ -7,6 +7,7 @@ import ./ballots
 import ./needs
 import ./people
 import ./reset
+import ./roll
 import ./shortages
 import ./state { database }
 
@@ -24,6 +25,7 @@ pub fn add(edit router: backend.Router) {
   needs.add_routes(edit router)
   people.add_routes(edit router)
   reset.add_routes(edit router)
+  roll.add_routes(edit router)
   shortages.add_routes(edit router)
   backend.add_sign_out(edit router, database)
   router.background(() => account_mail.send_codes(database))

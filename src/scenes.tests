@@ -1,6 +1,6 @@
 // What the scenes share. Most use three growers who need 20, 60 and 120 bins, 200 in all.
 import calls { Edit }
-import test_tabs { BrowserTab }
+import test_tabs { BrowserTab, css }
 import server/scenarios { TestClient }
 import ../share/methods { Need }
 import ./account { joined, signed_in }
@@ -35,4 +35,9 @@ pub fn Mill.seen_by(self, person: TestClient) -> Overview { person.send(Server.b
 
 pub fn Mill.enter_need(self, grower: TestClient, need: Need) {
   _ = grower.send(Server.needs.enter(@id, Edit.of(@seen_by(grower).my_need, some(need))))
+}
+
+// The cells in one column of the screen's table, counting from 1.
+pub fn column(tab: BrowserTab, number: Int) -> List<Text> {
+  tab.texts(css("tbody tr > :nth-child({number})"))
 }

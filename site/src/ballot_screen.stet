@@ -7,6 +7,7 @@ import ../../src/needs
 import ./layout { Field, FormButtons, Modal, Shell }
 import ./need_form { NeedForm }
 import ./outlook { AnyShortage, Forecasts }
+import ./roll_section { RollSection }
 import ./shortage_list { ShortageList }
 import ./words
 
@@ -24,6 +25,7 @@ view BallotScreen(id: Text) at "/ballots/{id}" in Shell {
     if not mine.forecasts.is_empty() { <Forecasts outlook={mine} is_final={false}/> }
     <AnyShortage outlook={mine}/>
   }
+  if @is_officer { <RollSection ballot={@ballot}/> }
 }
 
 view Totals(ballot: Overview) {

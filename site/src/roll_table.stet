@@ -1,0 +1,36 @@
+// The table of a ballot's growers.
+import fields
+import extra/data_table { Column, DataTable }
+import ../../share/methods { Method }
+import ../../share/outcomes { ByMethod, by_method }
+import ../../src/ballots { Overview }
+import ../../src/roll { Grower }
+
+pub data Line { id: Text, name: Text, need: Int, bins: ByMethod<Int> }
+pub Line is fields.Fields
+
+// `shares` is in the order of `growers`, or is empty if there's no shortage to show.
+pub view RollTable(ballot: Overview, growers: List<Grower>, shares: List<ByMethod<Int>>) {
+  live lines = List.filled_by(growers.size, i => line(growers[i], shares.get(i)))
+  live shown_columns = columns(has_shares: not shares.is_empty())
+  live table = data_table.table(@lines, it => it.id, @shown_columns, default_sort: "name")
+
+  <DataTable table={@table} label="Growers in {ballot.title}" empty="Nobody has entered a need."/>
+}
+
+fn line(grower: Grower, bins: ByMethod<Int>?) -> Line {
+  Line { id: grower.id, name: grower.name, need: grower.need, bins: bins else by_method(_ => 0) }
+}
+
+fn columns(has_shares: Bool) -> List<Column> {
+  var all: List<Column> = [
+    data_table.column("name", "Grower"), data_table.column("need", "Daily need"),
+  ]
+  if has_shares {
+    for method in Method.all {
+      all.push(data_table.column("bins.{method.name}", method.label))
+    }
+  }
+
+  all
+}

@@ -1,0 +1,41 @@
+// The officer's view of who is in a ballot. `id` is always the ballot's.
+import server/backend { Staff }
+import ../share/methods { Need }
+import ../share/outcomes { ByMethod }
+import ./access
+import ./account { name_of }
+import ./ballot { Scenario }
+import ./roles
+import ./state { database, State }
+
+pub data Grower { key id: Text, name: Text, need: Need }
+
+// `shares` is in the order of the Roll's growers.
+pub data Comparison { scenario: Scenario, shares: List<ByMethod<Int>> }
+pub data Roll { growers: List<Grower>, comparisons: List<Comparison> }
+
+export query taking_part(officer: Staff, db: State, id: Text) -> Roll {
+  saved = access.find_ballot(db, id)
+  growers = access.named_needs(db, officer, id)
+    .map(it => Grower { id: it.grower_id, name: name_of(db, it.grower_id), need: it.need })
+
+  needs = growers.map(grower => grower.need)
+  comparisons = saved.mildest_first().map(scenario => Comparison {
+    scenario,
+    shares: outcomes.compare(needs, scenario.shortage.available),
+  })
+
+  Roll { growers, comparisons }
+}
+
+// The names of the growers who have an account, but no need in this ballot.
+export query missing(_: Staff, id: Text) -> List<Text> {
+  db = database.state()
+  _ = access.find_ballot(db, id)
+  database.members()
+    .list().items
+    .filter(member => roles.with_rank(member.role) is :grower and not member.disabled)
+    .filter(member => not db.needs.has((id, member.id)))
+    .map(member => name_of(db, member.id))
+    .sorted()
+}
