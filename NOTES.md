@@ -37,3 +37,7 @@ A *ballot* is one decision, usually a season's. It collects needs, goes to a vot
 - The recorded method is one that no other beat, and that somebody approved. It's never changed.
 
 ## Other rules
+- A need is 1 to 2,000 bins. A ballot compares up to eight shortages, listed from the mildest.
+- Growers see their outcomes as soon as they enter a need, marked as provisional until voting opens.
+- Voting opens only with two or more needs, and a shortage that's below their total.
+- Dates are Queensland's. The last day to vote is from tomorrow to 90 days ahead, and can only be moved later.

@@ -18,6 +18,18 @@ pub fn find_ballot(db: State, id: Str) -> Ballot {
   db.ballots.get(id) else fail calls.not_found("There's no such ballot.")
 }
 
+// Returns a ballot whose needs and shortages can still be changed.
+pub fn unlocked_ballot(db: State, id: Str) -> Ballot {
+  saved = find_ballot(db, id)
+  if saved.stage is not :collecting {
+    fail calls.invalid(
+      "That wasn't saved, because this ballot's needs and shortages are now locked."
+    )
+  }
+
+  saved
+}
+
 // ## Needs
 
 pub fn is_officer(user: User) -> Bool { user.role >= Role.officer.rank() }

@@ -1,11 +1,12 @@
-import calls { Edit }
+import calls { Edit, Seen }
 import server/access_test { Customer }
 import server/scenarios { Reply, TestClient, anonymous }
 import server/two_worlds
 import ./account { joined, signed_in }
 import ./main { play }
+import ./opening { Figures }
 import ./people { id_of, invited }
-import ./scenes { Mill, new_mill }
+import ./scenes { Mill, march, new_mill }
 import ./ballots
 import ./needs
 
@@ -47,6 +48,11 @@ test "a grower can't tell which of two others has which need" with scenarios {
       () => enter_both(mill, 60, 120),
       () => enter_both(mill, 120, 60),
     )
+
+    // If this compared her guess before it refused her, she could find the figures by trying.
+    guess =
+      Server.opening.open_voting(mill.id, Seen.of(Figures { growers: [], scenarios: [] }), march(2))
+    expect mill.ann.send(guess) fails e and e.kind is :forbidden
   })
 }
 
@@ -76,7 +82,7 @@ fn set_up_users(name: Str) -> Customer {
     staff: [copy admin, copy clerk],  // They may see every user's data.
     staff_only: [
       "/_calls/people/*", "/_calls/ballots/start", "/_calls/ballots/rename", "/_calls/shortages/*",
-      "/_calls/roll/*",
+      "/_calls/opening/*", "/_calls/roll/*",
     ],
     refused: [(signed_out, "/_calls/account/my_name"), (clerk, only_for_admins)],
     leavers: [(leaver, admin.new_call(Server.people.set_disabled(leaver_id, true)))],

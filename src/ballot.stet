@@ -1,5 +1,6 @@
 // A ballot is one decision on how bins will be shared, usually for a season.
 import ../share/methods { Need }
+import ./stage { Stage }
 
 pub type Title = Text
   where not it.is_blank() and it.char_count() <= 80, "Enter a name of up to 80 characters."
@@ -19,7 +20,7 @@ pub data Scenario { key id: Text, shortage: Shortage }
 // A grower's usual daily need in one ballot. `turn` sorts after that of each earlier entry.
 pub data Entry { need: Need, turn: Text }
 
-pub data Ballot { title: Title, scenarios: List<Scenario> = [] }
+pub data Ballot { title: Title, scenarios: List<Scenario> = [], stage: Stage = :collecting }
 
 // Every screen lists the scenarios in this order.
 pub fn Ballot.mildest_first(self) -> List<Scenario> {

@@ -4,11 +4,13 @@ import server/backend { Staff, Tx, User }
 import ../share/methods { Need }
 import ./access
 import ./ballot { Ballot, Scenario, Title }
+import ./stage { Stage }
 import ./state { State }
 
 pub data Overview {
   key id: Text,
   title: Title,
+  stage: Stage,
   scenarios: List<Scenario>,
   grower_count: Int,
   total_need: Int,
@@ -19,6 +21,7 @@ fn overview(db: State, user: User, id: Str, saved: Ballot) -> Overview {
   Overview {
     id,
     title: saved.title,
+    stage: saved.stage,
     scenarios: saved.mildest_first(),
     grower_count: db.needs.count_under(id),
     total_need: access.total_need(db, id),

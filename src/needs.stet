@@ -16,7 +16,7 @@ export mutation enter(
   id: Text,
   change: Edit<Need?>,
 ) -> Need? {
-  _ = access.find_ballot(db, id)
+  _ = access.unlocked_ballot(db, id)
   access.check_is_grower(user)
   earlier = access.own_entry(db, user, id)
   need = change.over(earlier?.need) else fail calls.invalid("Enter the bins that you need.")
@@ -26,7 +26,7 @@ export mutation enter(
 }
 
 export mutation withdraw(user: User, edit db: State, edit tx: Tx, id: Text, seen: Seen<Need?>) {
-  _ = access.find_ballot(db, id)
+  _ = access.unlocked_ballot(db, id)
   seen.check_unchanged(access.own_entry(db, user, id)?.need)
   db.needs.remove((id, tx.user_id))
 }

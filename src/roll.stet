@@ -14,11 +14,15 @@ pub data Grower { key id: Text, name: Text, need: Need }
 pub data Comparison { scenario: Scenario, shares: List<ByMethod<Int>> }
 pub data Roll { growers: List<Grower>, comparisons: List<Comparison> }
 
+// These are in the order that their needs were entered.
+pub fn growers_in(db: State, officer: Staff, id: Str) -> List<Grower> {
+  named = access.named_needs(db, officer, id)
+  named.map(it => Grower { id: it.grower_id, name: name_of(db, it.grower_id), need: it.need })
+}
+
 export query taking_part(officer: Staff, db: State, id: Text) -> Roll {
   saved = access.find_ballot(db, id)
-  growers = access.named_needs(db, officer, id)
-    .map(it => Grower { id: it.grower_id, name: name_of(db, it.grower_id), need: it.need })
-
+  growers = growers_in(db, officer, id)
   needs = growers.map(grower => grower.need)
   comparisons = saved.mildest_first().map(scenario => Comparison {
     scenario,

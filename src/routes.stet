@@ -5,6 +5,7 @@ import ./account
 import ./account_mail
 import ./ballots
 import ./needs
+import ./opening
 import ./people
 import ./reset
 import ./roll
@@ -23,6 +24,7 @@ pub fn add(edit router: backend.Router) {
   account.add_routes(edit router)
   ballots.add_routes(edit router)
   needs.add_routes(edit router)
+  opening.add_routes(edit router)
   people.add_routes(edit router)
   reset.add_routes(edit router)
   roll.add_routes(edit router)

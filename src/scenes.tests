@@ -1,12 +1,14 @@
 // What the scenes share. Most use three growers who need 20, 60 and 120 bins, 200 in all.
-import calls { Edit }
+import calls { Edit, Seen }
 import test_tabs { BrowserTab, css }
+import time
 import server/scenarios { TestClient }
 import ../share/methods { Need }
 import ./account { joined, signed_in }
 import ./ballot { Shortage }
 import ./ballots { Overview }
 import ./needs
+import ./opening { Figures }
 import ./shortages
 
 pub data Mill { id: Text, officer: TestClient, ann: TestClient, bo: TestClient, cy: TestClient }
@@ -40,4 +42,21 @@ pub fn Mill.enter_need(self, grower: TestClient, need: Need) {
 // The cells in one column of the screen's table, counting from 1.
 pub fn column(tab: BrowserTab, number: Int) -> List<Text> {
   tab.texts(css("tbody tr > :nth-child({number})"))
+}
+
+// A scene starts at 7 pm on Monday 1 March 2027 in Queensland.
+pub fn march(day: Int) -> time.Date { time.Date.of(2027, 3, day) else never }
+
+pub fn Mill.figures(self) -> Seen<Figures> {
+  Seen.of(@officer.send(Server.opening.readiness(@id)).figures)
+}
+
+pub fn Mill.open_voting(self) {
+  @officer.send(Server.opening.open_voting(@id, @figures(), march(2)))
+}
+
+pub fn voting_mill() -> Mill {
+  mill = mill_with_needs()
+  mill.open_voting()
+  mill
 }

@@ -9,7 +9,7 @@ import ./state { State }
 const max_scenarios = 8
 
 export mutation add(_: Staff, edit db: State, edit tx: Tx, id: Text, shortage: Shortage) {
-  var saved = access.find_ballot(db, id)
+  var saved = access.unlocked_ballot(db, id)
   if saved.scenarios.size >= max_scenarios {
     fail calls.invalid("A ballot can compare {max_scenarios} shortages. Remove one first.")
   }
@@ -25,7 +25,7 @@ export mutation change(
   scenario_id: Text,
   shortage: Edit<Shortage>,
 ) -> Shortage {
-  var saved = access.find_ballot(db, id)
+  var saved = access.unlocked_ballot(db, id)
   at = position_of(saved, scenario_id)
   saved.scenarios[at].shortage = shortage.over(saved.scenarios[at].shortage)
   db.ballots.put(id, saved)
@@ -33,7 +33,7 @@ export mutation change(
 }
 
 export mutation remove(_: Staff, edit db: State, id: Text, seen: Seen<Scenario>) {
-  var saved = access.find_ballot(db, id)
+  var saved = access.unlocked_ballot(db, id)
   removed = saved.scenarios.remove(position_of(saved, seen.value.id))
   seen.check_unchanged(removed)
   db.ballots.put(id, saved)

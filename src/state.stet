@@ -56,8 +56,31 @@ pub State is saved_state.Stored {
     only_own_needs = needs.all_changes(before.needs, (key, _, row) => is_own(key, row, tx.user_id))
     kept_own_needs = tx.keeps_rule("nobody but the grower sets their need", only_own_needs)
     proved require kept_own_needs
+
+    needs_are_locked = needs.all_changes(before.needs, (key, _, _) => {
+      before.is_collecting(key.0) and after.is_collecting(key.0)
+    })
+
+    kept_needs = tx.keeps_rule("needs are locked once voting opens", needs_are_locked)
+    proved require kept_needs
+
+    shortages_are_locked = ballots.all_changes(before.ballots, (id, was, now) => {
+      was?.scenarios == now?.scenarios or after.is_collecting(id)
+    })
+
+    kept_shortages = tx.keeps_rule("shortages are locked once voting opens", shortages_are_locked)
+    proved require kept_shortages
+
+    only_forward = ballots.all_changes(before.ballots, (_, was, now) => {
+      now is some(changed) and (was?.stage else :collecting).leads_to(changed.stage)
+    })
+
+    kept_order = tx.keeps_rule("a ballot never goes back a stage, and isn't removed", only_forward)
+    proved require kept_order
   }
 }
+
+fn State.is_collecting(self, id: Str) -> Bool { @ballots.get(id)?.stage == :collecting }
 
 fn is_own<T>(key: (Text, Text), row: Private<T>?, user_id: Str) -> Bool {
   key.1 == user_id and (row is none or row?.owner == user_id)

@@ -1,11 +1,14 @@
 // These tests break each rule in `State.rules` on purpose. The mutations never do, so nothing else
 // would notice if a rule were weakened or removed.
 import ../share/methods { Need }
+import ./ballot { Scenario, Shortage }
+import ./scenes { march }
+import ./stage { Stage }
 
-// Returns whether the rules let `user_id` make this edit. Only "officer" is one.
+// Returns whether the rules let `user_id` make this edit on 5 March. Only "officer" is one.
 fn is_allowed(before: State, user_id: Str, make_edit: fn(edit State)) -> Bool {
   role = if user_id == "officer" { Role.officer } else { Role.grower }
-  var after = copy before, tx = saved_state.fake_tx(user_id, Moment.epoch(), role.rank())
+  var after = copy before, tx = saved_state.fake_tx(user_id, march(5).start_of_day(), role.rank())
   make_edit(edit after)
   saved_state.run_rules(before, after, edit tx)
   tx.broken_rule is none
@@ -21,14 +24,49 @@ test "only an officer starts or changes a ballot" {
   expect not is_allowed(State {}, "ann", db => db.ballots.put("b", Ballot { title: "2027" }))
 }
 
+// A State with the one ballot "b", in which Ann and Bo have needs.
+fn state_at(take stage: Stage) -> State {
+  var db = State {}
+  set_stage(edit db, stage)
+  put_need(edit db, "ann", 20)
+  put_need(edit db, "bo", 60)
+  db
+}
+
+fn set_stage(edit db: State, take stage: Stage) {
+  db.ballots.put("b", Ballot { title: "2027", stage })
+}
+
 fn put_need(edit db: State, grower_id: Str, need: Need) {
   db.needs.put(("b", grower_id), Private(grower_id, Entry { need, turn: grower_id }))
 }
 
 test "nobody but the grower sets their need" {
-  var before = State {}
-  put_need(edit before, "ann", 20)
+  before = state_at(:collecting)
   expect is_allowed(before, "ann", db => put_need(edit db, "ann", 25))
   expect not is_allowed(before, each("bo", "officer"), db => put_need(edit db, "ann", 25))
   expect not is_allowed(before, "bo", db => db.needs.remove(("b", "ann")))
+}
+
+test "needs are locked once voting opens" {
+  before = state_at(:voting(march(9)))
+  expect not is_allowed(before, "ann", db => put_need(edit db, "ann", 25))
+  expect not is_allowed(before, "ann", db => db.needs.remove(("b", "ann")))
+  expect not is_allowed(before, "cy", db => put_need(edit db, "cy", 25))
+}
+
+test "shortages are locked once voting opens" {
+  stage: Stage = each(Stage.collecting, Stage.voting(march(9)))
+  flood = Scenario { id: "1", shortage: Shortage { cause: "Flood", available: 5 } }
+  edited = Ballot { title: "2027", stage, scenarios: [flood] }
+  expect is_allowed(state_at(stage), "officer", db => db.ballots.put("b", edited))
+    == (stage is :collecting)
+}
+
+test "a ballot never goes back a stage, and isn't removed" {
+  before = state_at(:voting(march(9)))
+  expect is_allowed(before, "officer", db => set_stage(edit db, :voting(march(10))))
+  expect not is_allowed(before, "officer", db => set_stage(edit db, :voting(march(8))))
+  expect not is_allowed(before, "officer", db => set_stage(edit db, :collecting))
+  expect not is_allowed(before, "officer", db => db.ballots.remove("b"))
 }

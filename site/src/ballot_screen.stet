@@ -5,7 +5,7 @@ import ../../src/account
 import ../../src/ballots { Overview }
 import ../../src/needs
 import ./layout { Field, FormButtons, Modal, Shell }
-import ./need_form { NeedForm }
+import ./next_step { NextStep }
 import ./outlook { AnyShortage, Forecasts }
 import ./roll_section { RollSection }
 import ./shortage_list { ShortageList }
@@ -15,14 +15,15 @@ view BallotScreen(id: Text) at "/ballots/{id}" in Shell {
   live ballot = await Server.ballots.one(id)
   live my_outlook = await Server.needs.outlook(id)
   live is_officer = await Server.account.is_officer()
+  live is_locked = @ballot.stage is not :collecting
 
   <title>{@ballot.title}</title>
   <Heading ballot={@ballot} is_officer={@is_officer}/>
-  if not @is_officer { <NeedForm ballot={@ballot}/> }
+  <NextStep ballot={@ballot} is_officer={@is_officer}/>
   <Totals ballot={@ballot}/>
-  <ShortageList ballot={@ballot} may_edit={@is_officer}/>
+  <ShortageList ballot={@ballot} may_edit={@is_officer and not @is_locked}/>
   if @my_outlook is some(mine) {
-    if not mine.forecasts.is_empty() { <Forecasts outlook={mine} is_final={false}/> }
+    if not mine.forecasts.is_empty() { <Forecasts outlook={mine} is_final={@is_locked}/> }
     <AnyShortage outlook={mine}/>
   }
   if @is_officer { <RollSection ballot={@ballot}/> }

@@ -1,0 +1,114 @@
+import calls { Edit }
+import tasks
+import test_tabs { wait }
+import server/scenarios
+import ../share/methods { Need }
+import ./account { joined }
+import ./ballot { Shortage }
+import ./main { play }
+import ./scenes { march, mill_with_needs, new_mill, voting_mill }
+import ./needs
+import ./shortages
+
+with scenarios
+
+test "the officer opens voting and extends it, and the figures can't be edited" with test_tabs {
+  play(() => {
+    mill = mill_with_needs()
+    _ = joined("di")
+    office = mill.tab(mill.officer)
+    office.click("Open voting")
+    expect office.is_visible("1 grower with no need will have no vote and no share.")
+    office.click("Lock and open")
+    expect mill.seen_by(mill.ann).stage == :voting(march(8))
+    expect not office.is_visible("Add a shortage") and not office.is_visible("Edit Flood")
+
+    office.click("Allow more time")
+    office.click("Extend voting")
+    farm = mill.tab(mill.ann)
+    expect farm.is_visible("Voting is open until the end of Monday 15 March")
+    expect not farm.is_visible("Save my need")
+  })
+}
+
+test "once voting opens, the server refuses every change to a need or a shortage" {
+  play(() => {
+    mill = voting_mill()
+    before = mill.seen_by(mill.ann)
+    (id, scenario, drought) =
+      (copy mill.id, copy before.scenarios[0], Shortage { cause: "Dry", available: 1 })
+    replies = [
+      mill.ann.post_call(Server.needs.enter(id, Edit<Need?>.of(20, 99))),
+      mill.ann.post_call(Server.needs.withdraw(id, Seen<Need?>.of(20))),
+      joined("di").post_call(Server.needs.enter(id, Edit<Need?>.of(none, 5))),
+      mill.officer.post_call(Server.shortages.add(id, drought)),
+      mill.officer.post_call(
+        Server.shortages.change(id, scenario.id, Edit.of(scenario.shortage, drought))
+      ),
+      mill.officer.post_call(Server.shortages.remove(id, Seen.of(scenario))),
+    ]
+
+    expect replies.all(reply => reply.contains("locked"))
+    expect mill.seen_by(mill.ann) == before
+  })
+}
+
+test "a need that arrives just after voting opens is refused, and the grower is told"
+    with test_tabs {
+  play(() => {
+    mill = mill_with_needs()
+    farm = mill.tab(mill.ann)
+    farm.type("Your daily need", "90")
+    farm.set_network(:late_request(3s))
+    farm.click("Save my need")
+    mill.open_voting()
+    wait(5s)
+    expect farm.screen().contains("That wasn't saved")
+    expect mill.seen_by(mill.ann).my_need == 20
+  })
+}
+
+test "when a new need races the opening, only one of them goes through" {
+  play(() => {
+    mill = mill_with_needs()
+    figures = mill.figures()
+    simulate(only: [], () => {
+      replies = tasks.map_index(2, i => if i == 0 {
+        mill.officer.post_call(Server.opening.open_voting(mill.id, figures, march(2)))
+      } else {
+        mill.ann.post_call(Server.needs.enter(mill.id, Edit<Need?>.of(20, 99)))
+      })
+
+      expect replies.count(reply => reply.status() == 200) == 1
+      after = mill.seen_by(mill.ann)
+      expect after.my_need == if after.stage is :collecting { 99 } else { 20 }
+    })
+  })
+}
+
+test "voting takes two growers and a real shortage" {
+  play(() => {
+    mill = new_mill()
+    mill.enter_need(mill.ann, 20)
+    expect mill.open_voting() fails e and e.message.contains("two growers")
+    mill.enter_need(mill.bo, 30)
+    expect mill.open_voting() fails e and e.message.contains("fewer than the 50 bins")
+    mill.enter_need(mill.bo, 31)
+    mill.open_voting()
+  })
+}
+
+test "the last day is from tomorrow to 90 days ahead, and is never brought forward" {
+  play(() => {
+    mill = mill_with_needs()
+    for days_ahead in [-1, 0, 91] {
+      day = march(1).plus_days(days_ahead) else never
+      expect mill.officer.send(Server.opening.open_voting(mill.id, mill.figures(), day)) fails e
+        and e.message == "Choose a day from tomorrow to 90 days ahead."
+    }
+
+    mill.officer.send(Server.opening.open_voting(mill.id, mill.figures(), march(9)))
+    expect mill.officer.send(Server.opening.extend(mill.id, march(8))) fails e
+      and e.kind is :invalid
+  })
+}

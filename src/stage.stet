@@ -1,0 +1,13 @@
+// The stages that a ballot goes through.
+import time
+
+pub type Stage = collecting | voting(last_day: time.Date)
+
+// Whether one change may take a ballot from this stage to `next`.
+pub fn Stage.leads_to(self, next: Stage) -> Bool {
+  match (self, next) {
+    (:collecting, :voting(_)) => true
+    (:voting(last_day), :voting(new_last_day)) => last_day <= new_last_day
+    else => self == next
+  }
+}
