@@ -28,7 +28,7 @@ A *ballot* is one decision, usually a season's. It collects needs, goes to a vot
 
 ### Ballots
 - Only an officer starts or changes a ballot or its shortages.
-- Nobody but the grower sets their need or their vote.
+- Nobody but the grower sets their need or their vote. An officer can only send a need back, with a reason that its grower sees.
 - Once voting opens, no need and no shortage is added, changed or removed, by anyone.
 - A ballot never goes back a stage.
 - Only a grower with a need in the ballot votes. They have one vote, which can be cast or changed only while voting is open.

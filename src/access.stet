@@ -7,6 +7,7 @@ import ../share/methods { Need }
 import ../share/outcomes { Outcome }
 import ./ballot { Ballot, Entry }
 import ./roles { Role }
+import ./stage { Reason }
 import ./state { State }
 
 // Everyone who is signed in may read every ballot. These are by id, with the newest first.
@@ -43,6 +44,10 @@ pub fn check_is_grower(user: User) {
 
 pub fn own_entry(db: State, user: User, id: Str) -> Entry? {
   own(user, try db.needs.get((id, user.id)))
+}
+
+pub fn own_send_back(db: State, user: User, id: Str) -> Reason? {
+  own(user, try db.send_backs.get((id, user.id)))
 }
 
 // Returns none if the row is someone else's.

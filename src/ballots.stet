@@ -4,7 +4,7 @@ import server/backend { Staff, Tx, User }
 import ../share/methods { Need }
 import ./access
 import ./ballot { Ballot, Scenario, Title }
-import ./stage { Stage }
+import ./stage { Reason, Stage }
 import ./state { State }
 
 pub data Overview {
@@ -15,6 +15,7 @@ pub data Overview {
   grower_count: Int,
   total_need: Int,
   my_need: Need?,
+  my_send_back: Reason?,
 }
 
 fn overview(db: State, user: User, id: Str, saved: Ballot) -> Overview {
@@ -26,6 +27,7 @@ fn overview(db: State, user: User, id: Str, saved: Ballot) -> Overview {
     grower_count: db.needs.count_under(id),
     total_need: access.total_need(db, id),
     my_need: access.own_entry(db, user, id)?.need,
+    my_send_back: access.own_send_back(db, user, id),
   }
 }
 

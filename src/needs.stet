@@ -22,6 +22,7 @@ export mutation enter(
   need = change.over(earlier?.need) else fail calls.invalid("Enter the bins that you need.")
   entry = Entry { need, turn: earlier?.turn else tx.new_id() }
   db.needs.put((id, tx.user_id), Private(tx.user_id, entry))
+  db.send_backs.remove((id, tx.user_id))
   need
 }
 

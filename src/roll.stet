@@ -1,11 +1,14 @@
 // The officer's view of who is in a ballot. `id` is always the ballot's.
+import calls { Seen }
 import server/backend { Staff }
+import server/private_rows { Private }
 import ../share/methods { Need }
 import ../share/outcomes { ByMethod }
 import ./access
 import ./account { name_of }
 import ./ballot { Scenario }
 import ./roles
+import ./stage { Reason }
 import ./state { database, State }
 
 pub data Grower { key id: Text, name: Text, need: Need }
@@ -42,4 +45,21 @@ export query missing(_: Staff, id: Text) -> List<Text> {
     .filter(member => not db.needs.has((id, member.id)))
     .map(member => name_of(db, member.id))
     .sorted()
+}
+
+// An officer can't set a need, but can take one out and tell its grower why.
+export mutation send_back(
+  officer: Staff,
+  edit db: State,
+  id: Text,
+  seen: Seen<Grower>,
+  reason: Reason,
+) {
+  _ = access.unlocked_ballot(db, id)
+  growers = growers_in(db, officer, id)
+  grower = growers.first_where(it => it.id == seen.value.id)
+    else fail calls.not_found("That need is no longer in the ballot.")
+  seen.check_unchanged(grower)
+  db.needs.remove((id, grower.id))
+  db.send_backs.put((id, grower.id), Private(grower.id, reason))
 }

@@ -1,4 +1,4 @@
-import test_tabs { css }
+import test_tabs { css, wait }
 import server/scenarios
 import ./main { play }
 import ./people { invited }
@@ -30,5 +30,40 @@ test "the officer sees which growers have no need yet, leaving out any who have 
     mill.enter_need(mill.bo, 60)
     mill.officer.send(Server.people.set_disabled(invited("di").1, true))
     expect mill.tab(mill.officer).is_visible("No need entered by ann, cy.")
+  })
+}
+
+test "a need is sent back with a reason, which its grower sees until they enter another"
+    with test_tabs {
+  play(() => {
+    mill = mill_with_needs()
+    office = mill.tab(mill.officer)
+    office.click("Send back cy's need")
+    office.type("Reason", "You filled 80 last year.")
+    office.click("Send it back")
+    expect column(office, 1) == ["ann", "bo"] and mill.seen_by(mill.bo).my_send_back is none
+
+    farm = mill.tab(mill.cy)
+    expect farm.screen().contains("You filled 80 last year.")
+    farm.type("Your daily need", "80")
+    farm.click("Save my need")
+    expect mill.seen_by(mill.cy).my_send_back is none
+
+    wait(15s)
+    expect column(office, 2) == ["20", "60", "80"] and not office.is_visible("Send it back")
+  })
+}
+
+test "a need isn't sent back by a grower, or if it has changed, or once it's locked" {
+  play(() => {
+    mill = mill_with_needs()
+    bo = copy mill.officer.send(Server.roll.taking_part(mill.id)).growers[0]
+    sending = Server.roll.send_back(mill.id, Seen.of(bo), "Too high")
+    expect mill.ann.send(sending) fails e and e.kind is :forbidden
+    mill.enter_need(mill.bo, 50)
+    expect mill.officer.send(sending) fails e and e.code == "changed_elsewhere"
+    mill.enter_need(mill.bo, 60)
+    mill.open_voting()
+    expect mill.officer.send(sending) fails e and e.message.contains("locked")
   })
 }

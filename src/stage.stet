@@ -1,6 +1,10 @@
 // The stages that a ballot goes through.
 import time
 
+// Why an officer did something.
+pub type Reason = Text
+  where not it.is_blank() and it.char_count() <= 300, "Give a reason of up to 300 characters."
+
 pub type Stage = collecting | voting(last_day: time.Date)
 
 // Whether one change may take a ballot from this stage to `next`.

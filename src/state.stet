@@ -6,6 +6,7 @@ import server/saved_state
 import server/store
 import ./ballot { Ballot, Entry }
 import ./roles { Role }
+import ./stage { Reason }
 
 // A form shows the message that follows each `where`.
 pub type UserName = Text
@@ -16,8 +17,9 @@ pub type State {
   pub names: store.Table<Text, UserName> = store.Table(),
   pub ballots: store.Table<Text, Ballot> = store.Table(),  // by id
 
-  // By the ballot's id and then the grower's, who is the row's owner.
+  // These are by the ballot's id and then the grower's, who is the row's owner.
   pub needs: store.Table<(Text, Text), Private<Entry>> = store.Table(),
+  pub send_backs: store.Table<(Text, Text), Private<Reason>> = store.Table(),
 }
 
 pub State is store.Tables
@@ -42,7 +44,7 @@ pub State is saved_state.Stored {
   // This runs after every change, whichever mutation, job or sign-up made it. If a rule is broken,
   // nothing is saved.
   fn rules(before: State, after: State, edit tx: saved_state.Tx) {
-    State { names, ballots, needs } = after
+    State { names, ballots, needs, send_backs } = after
     is_officer = tx.role >= Role.officer.rank()
 
     only_own_name = names.all_changes(before.names, (id, _, _) => id == tx.user_id)
@@ -53,9 +55,22 @@ pub State is saved_state.Stored {
       tx.keeps_rule("only an officer starts or changes a ballot", officers_run_ballots)
     proved require kept_officers
 
-    only_own_needs = needs.all_changes(before.needs, (key, _, row) => is_own(key, row, tx.user_id))
+    only_own_needs = needs.all_changes(
+      before.needs,
+      (key, _, row) => is_own(key, row, tx.user_id)
+        or (is_officer and row is none and send_backs.has(key)),
+    )
     kept_own_needs = tx.keeps_rule("nobody but the grower sets their need", only_own_needs)
     proved require kept_own_needs
+
+    officers_send_back = send_backs.all_changes(before.send_backs, (key, _, row) => {
+      if row is none { key.1 == tx.user_id } else { is_officer }
+    })
+
+    tx.guard_rule(
+      "only an officer sends a need back, and only its grower clears that",
+      officers_send_back,
+    )
 
     needs_are_locked = needs.all_changes(before.needs, (key, _, _) => {
       before.is_collecting(key.0) and after.is_collecting(key.0)

@@ -48,11 +48,24 @@ test "nobody but the grower sets their need" {
   expect not is_allowed(before, "bo", db => db.needs.remove(("b", "ann")))
 }
 
+fn send_back(edit db: State, grower_id: Str) {
+  db.needs.remove(("b", grower_id))
+  db.send_backs.put(("b", grower_id), Private<Reason>(grower_id, "Too high"))
+}
+
+test "only an officer sends a need back, and never without a reason" {
+  before = state_at(:collecting)
+  expect is_allowed(before, "officer", db => send_back(edit db, "ann"))
+  expect not is_allowed(before, "bo", db => send_back(edit db, each("ann", "cy")))
+  expect not is_allowed(before, "officer", db => db.needs.remove(("b", "ann")))
+}
+
 test "needs are locked once voting opens" {
   before = state_at(:voting(march(9)))
   expect not is_allowed(before, "ann", db => put_need(edit db, "ann", 25))
   expect not is_allowed(before, "ann", db => db.needs.remove(("b", "ann")))
   expect not is_allowed(before, "cy", db => put_need(edit db, "cy", 25))
+  expect not is_allowed(before, "officer", db => send_back(edit db, "ann"))
 }
 
 test "shortages are locked once voting opens" {

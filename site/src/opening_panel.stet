@@ -54,6 +54,7 @@ pub view ExtendButton(id: Text, last_day: time.Date) {
     <Modal title="Give growers longer to vote" on.close={@is_asking = false}>
       <form
         on.submit={
+          // allow(unchecked-edit): the day only moves later, so this can't undo an extension.
           await Server.opening.extend(id, form)
           @is_asking = false
         }

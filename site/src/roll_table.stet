@@ -5,24 +5,44 @@ import ../../share/methods { Method }
 import ../../share/outcomes { ByMethod, by_method }
 import ../../src/ballots { Overview }
 import ../../src/roll { Grower }
+import ../../src/stage { Stage }
+import ./send_back { SendBackDialog }
 
 pub data Line { id: Text, name: Text, need: Int, bins: ByMethod<Int> }
 pub Line is fields.Fields
 
 // `shares` is in the order of `growers`, or is empty if there's no shortage to show.
 pub view RollTable(ballot: Overview, growers: List<Grower>, shares: List<ByMethod<Int>>) {
+  var returning_id: Text? = none
   live lines = List.filled_by(growers.size, i => line(growers[i], shares.get(i)))
-  live shown_columns = columns(has_shares: not shares.is_empty())
+  live shown_columns = columns(ballot.stage, has_shares: not shares.is_empty())
   live table = data_table.table(@lines, it => it.id, @shown_columns, default_sort: "name")
 
-  <DataTable table={@table} label="Growers in {ballot.title}" empty="Nobody has entered a need."/>
+  <DataTable table={@table} label="Growers in {ballot.title}" empty="Nobody has entered a need.">
+    view cell(row, field) {
+      if field == "actions" {
+        <button
+          class="link"
+          aria-label="Send back {row.name}'s need"
+          on.click={@returning_id = row.id}
+        >
+          "Send back"
+        </button>
+      } else {
+        {@table.cell_text(row, field)}
+      }
+    }
+  </DataTable>
+  if growers.first_where(it => it.id == @returning_id) is some(grower) {
+    <SendBackDialog id={ballot.id} grower={grower} on.close={@returning_id = none}/>
+  }
 }
 
 fn line(grower: Grower, bins: ByMethod<Int>?) -> Line {
   Line { id: grower.id, name: grower.name, need: grower.need, bins: bins else by_method(_ => 0) }
 }
 
-fn columns(has_shares: Bool) -> List<Column> {
+fn columns(stage: Stage, has_shares: Bool) -> List<Column> {
   var all: List<Column> = [
     data_table.column("name", "Grower"), data_table.column("need", "Daily need"),
   ]
@@ -32,5 +52,6 @@ fn columns(has_shares: Bool) -> List<Column> {
     }
   }
 
+  if stage is :collecting { all.push(data_table.actions_column("Actions", width: 110)) }
   all
 }
