@@ -3,6 +3,7 @@
 import calls
 import server/backend { Staff, User }
 import server/private_rows { Private }
+import ../share/approval { Vote }
 import ../share/methods { Need }
 import ../share/outcomes { Outcome }
 import ./ballot { Ballot, Entry }
@@ -94,3 +95,21 @@ pub fn Standing.outcome(self, available: Size) -> Outcome {
 }
 
 pub fn Standing.curve(self) -> List<Outcome> { outcomes.curve(@needs, @position) }
+
+// ## Votes
+
+pub fn check_may_vote(db: State, user_id: Str, id: Str, now: Moment) {
+  saved = find_ballot(db, id)
+  if saved.stage is :collecting { fail calls.invalid("Voting hasn't opened yet.") }
+  if not saved.stage.takes_votes(now) {
+    fail calls.invalid("That vote wasn't saved, because voting has ended.")
+  }
+
+  if not db.needs.has((id, user_id)) {
+    fail calls.forbidden("Only growers who entered a need in this ballot can vote in it.")
+  }
+}
+
+pub fn own_vote(db: State, user: User, id: Str) -> Vote? {
+  own(user, try db.votes.get((id, user.id)))?.vote
+}

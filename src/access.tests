@@ -6,9 +6,11 @@ import ./account { joined, signed_in }
 import ./main { play }
 import ./opening { Figures }
 import ./people { id_of, invited }
-import ./scenes { Mill, march, new_mill }
+import ./scenes { Mill, first_vote, march, new_mill, voting_mill }
+import ./ballot { Shortage }
 import ./ballots
 import ./needs
+import ./shortages
 
 // This fails if a user can see or change what's another's, or use what's only for staff. It finds
 // each export by itself. What the app is meant to share is listed here.
@@ -18,7 +20,7 @@ test "each route keeps users apart" with scenarios {
     :shared("/_calls/account/join"),
     :shared("/_calls/reset/*"),
     :shared("/_calls/ballots/list /_calls/ballots/one"),
-    :shared_input("/_calls/needs/*", "id"),
+    :shared_input("/_calls/needs/* /_calls/votes/*", "id"),
   ])
 }
 
@@ -61,6 +63,19 @@ fn enter_both(mill: Mill, for_bo: Need, for_cy: Need) -> Reply {
   mill.bo.post_call(Server.needs.enter(mill.id, Edit<Need?>.of(none, for_bo)))
 }
 
+test "nobody can tell how a grower has voted, not even an officer" with scenarios {
+  set_time_limit(5m)
+  two_worlds.run(play, worlds => {
+    mill = voting_mill()
+    _ = worlds.secretly_either(
+      owner: mill.ann,
+      outsiders: [copy mill.officer, copy mill.bo],
+      () => mill.ann.post_call(first_vote(mill.id, [:equal_bins])),
+      () => mill.ann.post_call(first_vote(mill.id, [:proportional, :equal_cuts])),
+    )
+  })
+}
+
 // List what a lower role may use after `except`, so that a route that's added later is refused too.
 const only_for_admins = """
   /_calls/people/* except /_calls/people/list /_calls/people/invite /_calls/people/withdraw
@@ -76,7 +91,7 @@ fn set_up_users(name: Str) -> Customer {
     (invited("clerk-{name}", :officer), invited("left-{name}", :officer))
   admin.send(Server.people.invite(name, "typo-{name}@example.com", :grower))
   admin.send(Server.people.withdraw(id_of(admin, "typo-{name}")))
-  set_up_ballots(admin, user)
+  set_up_ballots(admin, user, joined("neighbour-{name}"))
   Customer {
     people: [user],
     staff: [copy admin, copy clerk],  // They may see every user's data.
@@ -89,7 +104,20 @@ fn set_up_users(name: Str) -> Customer {
   }
 }
 
-fn set_up_ballots(officer: TestClient, grower: TestClient) {
+// Leaves a ballot at each stage, so that every export has one to work on.
+fn set_up_ballots(officer: TestClient, grower: TestClient, neighbour: TestClient) {
+  _ = pair_with_needs(officer, grower, neighbour)
+
+  voting = pair_with_needs(officer, grower, neighbour)
+  voting.open_voting()
+  voting.vote(grower, [:equal_bins])
+}
+
+fn pair_with_needs(officer: TestClient, grower: TestClient, neighbour: TestClient) -> Mill {
   id = officer.send(Server.ballots.start("2027 crush"))
-  _ = grower.send(Server.needs.enter(id, Edit<Need?>.of(none, 20)))
+  officer.send(Server.shortages.add(id, Shortage { cause: "Flood", available: 50 }))
+  mill = Mill { id, officer, ann: grower, bo: neighbour, cy: neighbour }
+  mill.enter_need(grower, 20)
+  mill.enter_need(neighbour, 60)
+  mill
 }

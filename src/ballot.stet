@@ -1,4 +1,5 @@
 // A ballot is one decision on how bins will be shared, usually for a season.
+import ../share/approval { Vote }
 import ../share/methods { Need }
 import ./stage { Stage }
 
@@ -19,6 +20,9 @@ pub data Scenario { key id: Text, shortage: Shortage }
 
 // A grower's usual daily need in one ballot. `turn` sorts after that of each earlier entry.
 pub data Entry { need: Need, turn: Text }
+
+// A grower's ballot paper.
+pub data Paper { vote: Vote }
 
 pub data Ballot { title: Title, scenarios: List<Scenario> = [], stage: Stage = :collecting }
 

@@ -1,6 +1,7 @@
 // What everyone may read about a ballot, and starting one.
 import calls { Edit }
-import server/backend { Staff, Tx, User }
+import server/backend { Now, Staff, Tx, User }
+import ../share/approval { Vote }
 import ../share/methods { Need }
 import ./access
 import ./ballot { Ballot, Scenario, Title }
@@ -11,32 +12,38 @@ pub data Overview {
   key id: Text,
   title: Title,
   stage: Stage,
+  takes_votes: Bool,
   scenarios: List<Scenario>,
   grower_count: Int,
   total_need: Int,
+  vote_count: Int,
   my_need: Need?,
   my_send_back: Reason?,
+  my_vote: Vote?,
 }
 
-fn overview(db: State, user: User, id: Str, saved: Ballot) -> Overview {
+fn overview(db: State, user: User, now: Moment, id: Str, saved: Ballot) -> Overview {
   Overview {
     id,
     title: saved.title,
     stage: saved.stage,
+    takes_votes: saved.stage.takes_votes(now),
     scenarios: saved.mildest_first(),
     grower_count: db.needs.count_under(id),
     total_need: access.total_need(db, id),
+    vote_count: db.votes.count_under(id),
     my_need: access.own_entry(db, user, id)?.need,
     my_send_back: access.own_send_back(db, user, id),
+    my_vote: access.own_vote(db, user, id),
   }
 }
 
-export query list(user: User, db: State) -> List<Overview> {
-  access.ballots(db, user).map(((id, saved)) => overview(db, user, id, saved))
+export query list(user: User, now: Now, db: State) -> List<Overview> {
+  access.ballots(db, user).map(((id, saved)) => overview(db, user, now, id, saved))
 }
 
-export query one(user: User, db: State, id: Text) -> Overview {
-  overview(db, user, id, access.find_ballot(db, id))
+export query one(user: User, now: Now, db: State, id: Text) -> Overview {
+  overview(db, user, now, id, access.find_ballot(db, id))
 }
 
 export mutation start(_: Staff, edit db: State, edit tx: Tx, title: Title) -> Text {

@@ -11,7 +11,7 @@ import ./roles
 import ./stage { Reason }
 import ./state { database, State }
 
-pub data Grower { key id: Text, name: Text, need: Need }
+pub data Grower { key id: Text, name: Text, need: Need, has_voted: Bool }
 
 // `shares` is in the order of the Roll's growers.
 pub data Comparison { scenario: Scenario, shares: List<ByMethod<Int>> }
@@ -20,7 +20,12 @@ pub data Roll { growers: List<Grower>, comparisons: List<Comparison> }
 // These are in the order that their needs were entered.
 pub fn growers_in(db: State, officer: Staff, id: Str) -> List<Grower> {
   named = access.named_needs(db, officer, id)
-  named.map(it => Grower { id: it.grower_id, name: name_of(db, it.grower_id), need: it.need })
+  named.map(it => Grower {
+    id: it.grower_id,
+    name: name_of(db, it.grower_id),
+    need: it.need,
+    has_voted: db.votes.has((id, it.grower_id)),
+  })
 }
 
 export query taking_part(officer: Staff, db: State, id: Text) -> Roll {

@@ -1,15 +1,18 @@
 // What the scenes share. Most use three growers who need 20, 60 and 120 bins, 200 in all.
-import calls { Edit, Seen }
+import calls { Edit, ExportCall, Seen }
 import test_tabs { BrowserTab, css }
 import time
 import server/scenarios { TestClient }
-import ../share/methods { Need }
+import ../share/approval { Vote, approves_nothing }
+import ../share/methods { Method, Need }
+import ../share/outcomes { by_method }
 import ./account { joined, signed_in }
 import ./ballot { Shortage }
 import ./ballots { Overview }
 import ./needs
 import ./opening { Figures }
 import ./shortages
+import ./votes
 
 pub data Mill { id: Text, officer: TestClient, ann: TestClient, bo: TestClient, cy: TestClient }
 
@@ -59,4 +62,12 @@ pub fn voting_mill() -> Mill {
   mill = mill_with_needs()
   mill.open_voting()
   mill
+}
+
+pub fn first_vote(id: Str, approved: [Method]) -> ExportCall<Vote> {
+  Server.votes.cast(id, Edit.of(approves_nothing, by_method(method => approved.has(method))))
+}
+
+pub fn Mill.vote(self, grower: TestClient, approved: [Method]) {
+  _ = grower.send(first_vote(@id, approved))
 }

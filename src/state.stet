@@ -4,7 +4,7 @@ import server/members
 import server/private_rows { Private }
 import server/saved_state
 import server/store
-import ./ballot { Ballot, Entry }
+import ./ballot { Ballot, Entry, Paper }
 import ./roles { Role }
 import ./stage { Reason }
 
@@ -20,6 +20,7 @@ pub type State {
   // These are by the ballot's id and then the grower's, who is the row's owner.
   pub needs: store.Table<(Text, Text), Private<Entry>> = store.Table(),
   pub send_backs: store.Table<(Text, Text), Private<Reason>> = store.Table(),
+  pub votes: store.Table<(Text, Text), Private<Paper>> = store.Table(),
 }
 
 pub State is store.Tables
@@ -44,7 +45,7 @@ pub State is saved_state.Stored {
   // This runs after every change, whichever mutation, job or sign-up made it. If a rule is broken,
   // nothing is saved.
   fn rules(before: State, after: State, edit tx: saved_state.Tx) {
-    State { names, ballots, needs, send_backs } = after
+    State { names, ballots, needs, send_backs, votes } = after
     is_officer = tx.role >= Role.officer.rank()
 
     only_own_name = names.all_changes(before.names, (id, _, _) => id == tx.user_id)
@@ -92,6 +93,21 @@ pub State is saved_state.Stored {
 
     kept_order = tx.keeps_rule("a ballot never goes back a stage, and isn't removed", only_forward)
     proved require kept_order
+
+    only_own_votes = votes.all_changes(before.votes, (key, _, row) => {
+      is_own(key, row, tx.user_id) and needs.has(key)
+    })
+
+    kept_own_votes =
+      tx.keeps_rule("only a grower with a need votes, and only for themselves", only_own_votes)
+    proved require kept_own_votes
+
+    in_time = votes.all_changes(before.votes, (key, _, _) => {
+      ballots.get(key.0) is some(saved) and saved.stage.takes_votes(tx.now)
+    })
+
+    kept_in_time = tx.keeps_rule("a vote changes only while voting is open", in_time)
+    proved require kept_in_time
   }
 }
 

@@ -1,6 +1,7 @@
 // These tests break each rule in `State.rules` on purpose. The mutations never do, so nothing else
 // would notice if a rule were weakened or removed.
-import ../share/methods { Need }
+import ../share/methods { Method, Need }
+import ../share/outcomes { by_method }
 import ./ballot { Scenario, Shortage }
 import ./scenes { march }
 import ./stage { Stage }
@@ -82,4 +83,22 @@ test "a ballot never goes back a stage, and isn't removed" {
   expect not is_allowed(before, "officer", db => set_stage(edit db, :voting(march(8))))
   expect not is_allowed(before, "officer", db => set_stage(edit db, :collecting))
   expect not is_allowed(before, "officer", db => db.ballots.remove("b"))
+}
+
+fn put_vote(edit db: State, grower_id: Str, approved: Method) {
+  db.votes.put(("b", grower_id), Private(grower_id, Paper {
+    vote: by_method(method => method == approved),
+  }))
+}
+
+test "only a grower with a need votes, and only for themselves" {
+  before = state_at(:voting(march(5)))
+  expect is_allowed(before, "ann", db => put_vote(edit db, "ann", :equal_bins))
+  expect not is_allowed(before, each("bo", "officer"), db => put_vote(edit db, "ann", :equal_bins))
+  expect not is_allowed(before, "cy", db => put_vote(edit db, "cy", :equal_bins))
+}
+
+test "a vote changes only while voting is open" {
+  before = state_at(each(Stage.collecting, Stage.voting(march(4))))
+  expect not is_allowed(before, "ann", db => put_vote(edit db, "ann", :equal_bins))
 }

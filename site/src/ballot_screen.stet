@@ -9,6 +9,7 @@ import ./next_step { NextStep }
 import ./outlook { AnyShortage, Forecasts }
 import ./roll_section { RollSection }
 import ./shortage_list { ShortageList }
+import ./vote_form { VoteForm }
 import ./words
 
 view BallotScreen(id: Text) at "/ballots/{id}" in Shell {
@@ -23,7 +24,11 @@ view BallotScreen(id: Text) at "/ballots/{id}" in Shell {
   <Totals ballot={@ballot}/>
   <ShortageList ballot={@ballot} may_edit={@is_officer and not @is_locked}/>
   if @my_outlook is some(mine) {
-    if not mine.forecasts.is_empty() { <Forecasts outlook={mine} is_final={@is_locked}/> }
+    if @ballot.takes_votes {
+      <VoteForm id={id} mine={mine} my_vote={@ballot.my_vote}/>
+    } else if not mine.forecasts.is_empty() {
+      <Forecasts outlook={mine} is_final={@is_locked}/>
+    }
     <AnyShortage outlook={mine}/>
   }
   if @is_officer { <RollSection ballot={@ballot}/> }
@@ -36,6 +41,9 @@ view Totals(ballot: Overview) {
     }
     <div><dt>"Growers taking part"</dt><dd>"{ballot.grower_count}"</dd></div>
     <div><dt>"Total daily need"</dt><dd>{words.bins(ballot.total_need)}</dd></div>
+    if ballot.stage is not :collecting {
+      <div><dt>"Votes cast"</dt><dd>"{ballot.vote_count} of {ballot.grower_count}"</dd></div>
+    }
   </dl>
 }
 

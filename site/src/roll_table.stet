@@ -8,7 +8,7 @@ import ../../src/roll { Grower }
 import ../../src/stage { Stage }
 import ./send_back { SendBackDialog }
 
-pub data Line { id: Text, name: Text, need: Int, bins: ByMethod<Int> }
+pub data Line { id: Text, name: Text, need: Int, bins: ByMethod<Int>, vote: Text }
 pub Line is fields.Fields
 
 // `shares` is in the order of `growers`, or is empty if there's no shortage to show.
@@ -39,7 +39,13 @@ pub view RollTable(ballot: Overview, growers: List<Grower>, shares: List<ByMetho
 }
 
 fn line(grower: Grower, bins: ByMethod<Int>?) -> Line {
-  Line { id: grower.id, name: grower.name, need: grower.need, bins: bins else by_method(_ => 0) }
+  Line {
+    id: grower.id,
+    name: grower.name,
+    need: grower.need,
+    bins: bins else by_method(_ => 0),
+    vote: if grower.has_voted { "Voted" } else { "Not voted" },
+  }
 }
 
 fn columns(stage: Stage, has_shares: Bool) -> List<Column> {
@@ -52,6 +58,11 @@ fn columns(stage: Stage, has_shares: Bool) -> List<Column> {
     }
   }
 
-  if stage is :collecting { all.push(data_table.actions_column("Actions", width: 110)) }
+  if stage is :collecting {
+    all.push(data_table.actions_column("Actions", width: 110))
+  } else {
+    all.push(data_table.column("vote", "Vote", filter: true))
+  }
+
   all
 }

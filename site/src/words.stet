@@ -21,6 +21,12 @@ pub fn severity(available: Int, total_need: Int) -> Text {
   "{shortfall(available, total_need)}, so {percent(available, total_need)}% of the need"
 }
 
+pub table in_sentence(method: Method) -> Literal {
+  :proportional => "proportional shares"
+  :equal_bins   => "equal bins"
+  :equal_cuts   => "equal cuts"
+}
+
 pub table how_it_works(method: Method) -> Str {
   :proportional => "Everyone gets the same fraction of their need."
   :equal_bins   => "Everyone gets the same number of bins, up to their need."
