@@ -3,7 +3,7 @@
 import calls
 import server/backend { Staff, User }
 import server/private_rows { Private }
-import ../share/approval { Vote }
+import ../share/approval { Tally, Vote }
 import ../share/methods { Need }
 import ../share/outcomes { Outcome }
 import ./ballot { Ballot, Entry }
@@ -112,4 +112,15 @@ pub fn check_may_vote(db: State, user_id: Str, id: Str, now: Moment) {
 
 pub fn own_vote(db: State, user: User, id: Str) -> Vote? {
   own(user, try db.votes.get((id, user.id)))?.vote
+}
+
+// This is the only way to the count. A running one would give away each vote as it came in.
+pub fn final_tally(db: State, id: Str, now: Moment) -> Tally? {
+  claim (result is not none) == db.is_ready_to_count(id, now)
+
+  if not db.is_ready_to_count(id, now) { return none }
+  papers = db.votes.all().under(id).values()
+  approval.count_approvals(
+    papers.map(stored => (stored.read(private_rows.read_as(stored.owner)) else never).vote)
+  )
 }

@@ -13,6 +13,7 @@ pub data Overview {
   title: Title,
   stage: Stage,
   takes_votes: Bool,
+  is_ready_to_count: Bool,
   scenarios: List<Scenario>,
   grower_count: Int,
   total_need: Int,
@@ -28,6 +29,7 @@ fn overview(db: State, user: User, now: Moment, id: Str, saved: Ballot) -> Overv
     title: saved.title,
     stage: saved.stage,
     takes_votes: saved.stage.takes_votes(now),
+    is_ready_to_count: db.is_ready_to_count(id, now),
     scenarios: saved.mildest_first(),
     grower_count: db.needs.count_under(id),
     total_need: access.total_need(db, id),

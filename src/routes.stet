@@ -8,6 +8,7 @@ import ./needs
 import ./opening
 import ./people
 import ./reset
+import ./results
 import ./roll
 import ./shortages
 import ./state { database }
@@ -28,6 +29,7 @@ pub fn add(edit router: backend.Router) {
   opening.add_routes(edit router)
   people.add_routes(edit router)
   reset.add_routes(edit router)
+  results.add_routes(edit router)
   roll.add_routes(edit router)
   shortages.add_routes(edit router)
   votes.add_routes(edit router)

@@ -11,6 +11,7 @@ import ./ballot { Shortage }
 import ./ballots { Overview }
 import ./needs
 import ./opening { Figures }
+import ./results
 import ./shortages
 import ./votes
 
@@ -71,3 +72,16 @@ pub fn first_vote(id: Str, approved: [Method]) -> ExportCall<Vote> {
 pub fn Mill.vote(self, grower: TestClient, approved: [Method]) {
   _ = grower.send(first_vote(@id, approved))
 }
+
+// Equal bins has three approvals, proportional shares two, and equal cuts one.
+pub fn mill_with_votes() -> Mill {
+  mill = voting_mill()
+  mill.vote(mill.ann, [:equal_bins])
+  mill.vote(mill.bo, [:equal_bins, :proportional])
+  mill.vote(mill.cy, Method.all)
+  mill
+}
+
+pub fn Mill.count_votes(self) { @officer.send(Server.results.count_votes(@id)) }
+
+pub fn Mill.record(self, method: Method) { @officer.send(Server.results.record(@id, method, none)) }

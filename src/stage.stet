@@ -1,12 +1,18 @@
 // The stages that a ballot goes through.
 import time
+import ../share/approval { Tally }
+import ../share/methods { Method }
 import ../share/queensland
 
 // Why an officer did something.
 pub type Reason = Text
   where not it.is_blank() and it.char_count() <= 300, "Give a reason of up to 300 characters."
 
-pub type Stage = collecting | voting(last_day: time.Date)
+// No code can make or save one of these for a method that lost.
+pub data Decision { tally: Tally, method: Method, tie_reason: Reason? }
+  where approval.is_most_approved(tally, method)
+
+pub type Stage = collecting | voting(last_day: time.Date) | counted(Tally) | decided(Decision)
 
 pub fn Stage.takes_votes(self, now: Moment) -> Bool {
   self is :voting(last_day) and queensland.date(now) <= last_day
@@ -14,9 +20,15 @@ pub fn Stage.takes_votes(self, now: Moment) -> Bool {
 
 // Whether one change may take a ballot from this stage to `next`.
 pub fn Stage.leads_to(self, next: Stage) -> Bool {
+  // Locked figures are never unlocked, and a recorded result is never changed.
+  claim if result and next is :collecting { self is :collecting }
+  claim if result and self is :decided(_) { next == self }
+
   match (self, next) {
     (:collecting, :voting(_)) => true
     (:voting(last_day), :voting(new_last_day)) => last_day <= new_last_day
+    (:voting(_), :counted(_)) => true
+    (:counted(tally), :decided(decision)) => decision.tally == tally
     else => self == next
   }
 }

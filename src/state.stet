@@ -4,6 +4,7 @@ import server/members
 import server/private_rows { Private }
 import server/saved_state
 import server/store
+import ./access
 import ./ballot { Ballot, Entry, Paper }
 import ./roles { Role }
 import ./stage { Reason }
@@ -108,10 +109,25 @@ pub State is saved_state.Stored {
 
     kept_in_time = tx.keeps_rule("a vote changes only while voting is open", in_time)
     proved require kept_in_time
+
+    counted_fairly = ballots.all_changes(before.ballots, (id, was, now) => {
+      some(:counted(tally)) = now?.stage else return true
+      was?.stage == now?.stage or access.final_tally(before, id, tx.now) == tally
+    })
+
+    kept_count = tx.keeps_rule("the count is of every vote, once voting is over", counted_fairly)
+    proved require kept_count
   }
 }
 
 fn State.is_collecting(self, id: Str) -> Bool { @ballots.get(id)?.stage == :collecting }
+
+// Voting is over once its last day has passed, or everyone has voted.
+pub fn State.is_ready_to_count(self, id: Str, now: Moment) -> Bool {
+  saved = @ballots.get(id) else return false
+  everyone_has_voted = @votes.count_under(id) == @needs.count_under(id)
+  saved.stage is :voting(_) and (everyone_has_voted or not saved.stage.takes_votes(now))
+}
 
 fn is_own<T>(key: (Text, Text), row: Private<T>?, user_id: Str) -> Bool {
   key.1 == user_id and (row is none or row?.owner == user_id)

@@ -4,7 +4,7 @@ import ../share/methods { Method, Need }
 import ../share/outcomes { by_method }
 import ./ballot { Scenario, Shortage }
 import ./scenes { march }
-import ./stage { Stage }
+import ./stage { Decision, Stage }
 
 // Returns whether the rules let `user_id` make this edit on 5 March. Only "officer" is one.
 fn is_allowed(before: State, user_id: Str, make_edit: fn(edit State)) -> Bool {
@@ -101,4 +101,31 @@ test "only a grower with a need votes, and only for themselves" {
 test "a vote changes only while voting is open" {
   before = state_at(each(Stage.collecting, Stage.voting(march(4))))
   expect not is_allowed(before, "ann", db => put_vote(edit db, "ann", :equal_bins))
+}
+
+test "the count is of every vote, once voting is over" {
+  last_day = march(each(4, 5))
+  var before = state_at(:voting(last_day))
+  put_vote(edit before, "ann", :equal_bins)
+  right = by_method(method => if method is :equal_bins { 1 } else { 0 })
+  expect is_allowed(before, "officer", db => set_stage(edit db, :counted(right)))
+    == (last_day == march(4))
+  expect not is_allowed(before, "officer", db => set_stage(edit db, :counted(by_method(_ => 1))))
+}
+
+test "a result comes from the count, and is never changed" {
+  tally = by_method(_ => 1)
+  decision = Decision { tally, method: :equal_bins, tie_reason: "A coin toss" }
+  expect is_allowed(
+    state_at(:counted(tally)),
+    "officer",
+    db => set_stage(edit db, :decided(decision)),
+  )
+
+  stage = each(
+    Stage.voting(march(4)),
+    Stage.counted(by_method(_ => 2)),
+    Stage.decided(Decision { ..decision, method: :equal_cuts }),
+  )
+  expect not is_allowed(state_at(stage), "officer", db => set_stage(edit db, :decided(decision)))
 }

@@ -2,6 +2,7 @@
 import ../../src/ballots { Overview }
 import ./need_form { NeedForm }
 import ./opening_panel { OpeningPanel }
+import ./result_panel { CountedPanel, DecidedPanel }
 import ./voting_panel { VotingPanel }
 
 pub view NextStep(ballot: Overview, is_officer: Bool) {
@@ -12,5 +13,7 @@ pub view NextStep(ballot: Overview, is_officer: Bool) {
       <NeedForm ballot={ballot}/>
     }
     :voting(last_day) => <VotingPanel ballot={ballot} last_day={last_day} is_officer={is_officer}/>
+    :counted(tally) => <CountedPanel ballot={ballot} tally={tally} is_officer={is_officer}/>
+    :decided(decision) => <DecidedPanel decision={decision} vote_count={ballot.vote_count}/>
   }
 }

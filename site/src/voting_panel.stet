@@ -1,12 +1,21 @@
 // Where a ballot's voting is up to.
 import time
+import widgets/dialog
 import ../../share/approval { Vote }
 import ../../share/methods { Method }
 import ../../src/ballots { Overview }
+import ../../src/results
 import ./opening_panel { ExtendButton }
 import ./words
 
 pub view VotingPanel(ballot: Overview, last_day: time.Date, is_officer: Bool) {
+  fn count() {
+    detail = "Nobody can change their vote after this, and everyone will see the count."
+    if await dialog.confirm("Count the votes now?", detail, accept: "End voting and count") {
+      await Server.results.count_votes(ballot.id)
+    }
+  }
+
   <div class="card next-step">
     <hgroup>
       if ballot.takes_votes {
@@ -18,6 +27,9 @@ pub view VotingPanel(ballot: Overview, last_day: time.Date, is_officer: Bool) {
     </hgroup>
     if is_officer {
       <ExtendButton id={ballot.id} last_day={last_day}/>
+      <button class="primary" disabled={not ballot.is_ready_to_count} on.click={await count()}>
+        "Count the votes"
+      </button>
     } else if ballot.takes_votes and ballot.my_need is not none and ballot.my_vote is none {
       <a class="button primary" href="#vote">"Compare and vote"</a>
     }

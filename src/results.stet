@@ -1,0 +1,35 @@
+// Counting a ballot's votes, and recording its result.
+import calls
+import server/backend { Staff, Tx }
+import ../share/approval
+import ../share/methods { Method }
+import ./access
+import ./stage { Decision, Reason }
+import ./state { State }
+
+export mutation count_votes(_: Staff, edit db: State, edit tx: Tx, id: Text) {
+  var saved = access.find_ballot(db, id)
+  if saved.stage is not :voting(_) { fail calls.invalid("This ballot isn't being voted on.") }
+  tally = access.final_tally(db, id, tx.now)
+    else fail calls.invalid("Some growers haven't voted, and they still have time to.")
+  saved.stage = :counted(tally)
+  db.ballots.put(id, saved)
+}
+
+export mutation record(_: Staff, edit db: State, id: Text, method: Method, tie_reason: Reason?) {
+  var saved = access.find_ballot(db, id)
+  if saved.stage is :decided(_) { fail calls.invalid("The result has already been recorded.") }
+  :counted(tally) = saved.stage else fail calls.invalid("This ballot has no count to record.")
+  if not approval.is_most_approved(tally, method) {
+    fail calls.invalid("That method wasn't the most approved.")
+  }
+
+  is_tie = approval.most_approved(tally).size > 1
+  if is_tie and tie_reason is none {
+    fail calls.invalid("Tell the growers how you broke the tie.", field: "tie_reason")
+  }
+
+  saved.stage =
+    :decided(Decision { tally, method, tie_reason: if is_tie { tie_reason } else { none } })
+  db.ballots.put(id, saved)
+}

@@ -1,0 +1,111 @@
+import calls { Edit }
+import tasks
+import test_tabs { css, wait }
+import server/scenarios
+import ./main { play }
+import ./opening
+import ./scenes { march, mill_with_votes, voting_mill }
+import ./votes
+
+with scenarios
+
+test "the officer counts the votes and records the most approved method" with test_tabs {
+  play(() => {
+    mill = mill_with_votes()
+    office = mill.tab(mill.officer)
+    office.click("Count the votes")
+    office.click("End voting and count")
+    expect mill.tab(mill.cy).is_visible("The traffic officer has yet to record the result.")
+    office.click("Record equal bins")
+
+    farm = mill.tab(mill.cy)
+    expect farm.is_visible("The growers chose equal bins")
+    expect farm.texts(css(".approvals"))
+      == ["2 of 3 approved", "3 of 3 approved", "1 of 3 approved"]
+    expect (farm.attribute(css(".method-proportional .bar div"), "style") else "").contains("66%")
+  })
+}
+
+test "the votes aren't counted while a grower still has time to vote" with test_tabs {
+  play(() => {
+    mill = voting_mill()
+    mill.vote(mill.ann, [:equal_bins])
+    mill.vote(mill.bo, [])
+    expect mill.tab(mill.officer).is_disabled("Count the votes")
+    expect mill.count_votes() fails e and e.message.contains("still have time")
+
+    wait(30h)
+    mill.count_votes()
+    expect mill.tab(mill.cy).texts(css(".approvals"))
+      == ["0 of 2 approved", "1 of 2 approved", "0 of 2 approved"]
+  })
+}
+
+test "only an officer records, only the winner, and only once" {
+  play(() => {
+    mill = mill_with_votes()
+    expect mill.record(:equal_bins) fails e and e.message.contains("no count")
+    expect mill.ann.send(Server.results.count_votes(mill.id)) fails e and e.kind is :forbidden
+    mill.count_votes()
+    expect mill.officer.send(Server.opening.extend(mill.id, march(9))) fails e
+      and e.kind is :invalid
+    expect mill.ann.send(Server.results.record(mill.id, :equal_bins, none)) fails e
+      and e.kind is :forbidden
+    expect mill.record(:proportional) fails e and e.message.contains("wasn't the most approved")
+    mill.record(:equal_bins)
+    expect mill.record(:equal_bins) fails e and e.message.contains("already been recorded")
+  })
+}
+
+test "the officer breaks a tie between the tied methods, and has to say how" with test_tabs {
+  play(() => {
+    mill = voting_mill()
+    mill.vote(mill.ann, [:equal_bins, :proportional])
+    mill.vote(mill.bo, [:proportional, :equal_cuts])
+    mill.vote(mill.cy, [:equal_cuts])
+    mill.count_votes()
+    expect mill.record(:equal_cuts) fails e and e.message.contains("how you broke the tie")
+
+    office = mill.tab(mill.officer)
+    expect office.is_visible("It's a tie between proportional shares and equal cuts")
+    office.click("Break the tie")
+    expect office.texts(css("dialog fieldset label")) == ["In proportion", "Equal cuts"]
+    office.click(css("dialog label", text: "Equal cuts"))
+    office.type("How you chose", "A coin toss")
+    office.click("Record the result")
+
+    farm = mill.tab(mill.ann)
+    expect farm.is_visible("The growers chose equal cuts")
+    expect farm.is_visible("The traffic officer broke a tie: “A coin toss”")
+  })
+}
+
+test "a method that nobody approved isn't recorded" with test_tabs {
+  play(() => {
+    mill = voting_mill()
+    wait(30h)
+    mill.count_votes()
+    expect mill.tab(mill.officer).is_visible("No method was approved")
+    for method in Method.all {
+      expect mill.officer.send(Server.results.record(mill.id, method, "I like it")) fails e
+        and e.kind is :invalid
+    }
+  })
+}
+
+test "a vote that races the count is either counted or refused" {
+  play(() => {
+    mill = mill_with_votes()
+    taking_back = Edit.of(mill.seen_by(mill.ann).my_vote else never, approval.approves_nothing)
+    simulate(only: [], () => {
+      replies = tasks.map_index(2, i => if i == 0 {
+        mill.ann.post_call(Server.votes.cast(mill.id, taking_back))
+      } else {
+        mill.officer.post_call(Server.results.count_votes(mill.id))
+      })
+
+      :counted(tally) = mill.seen_by(mill.bo).stage else never
+      expect tally.equal_bins == if replies[0].status() == 200 { 2 } else { 3 }
+    })
+  })
+}
