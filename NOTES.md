@@ -42,3 +42,4 @@ A *ballot* is one decision, usually a season's. It collects needs, goes to a vot
 - Voting opens only with two or more needs, and a shortage that's below their total.
 - Dates are Queensland's. The last day to vote is from tomorrow to 90 days ahead, and can only be moved later.
 - A vote that approves nothing still counts as having voted.
+- An officer can call a ballot off, with a reason that everyone sees, until its count has a winner. Ballots are never deleted.

@@ -12,6 +12,7 @@ pub data Overview {
   key id: Text,
   title: Title,
   stage: Stage,
+  can_be_called_off: Bool,
   takes_votes: Bool,
   is_ready_to_count: Bool,
   scenarios: List<Scenario>,
@@ -28,6 +29,7 @@ fn overview(db: State, user: User, now: Moment, id: Str, saved: Ballot) -> Overv
     id,
     title: saved.title,
     stage: saved.stage,
+    can_be_called_off: saved.stage.can_be_called_off(),
     takes_votes: saved.stage.takes_votes(now),
     is_ready_to_count: db.is_ready_to_count(id, now),
     scenarios: saved.mildest_first(),

@@ -33,3 +33,15 @@ export mutation record(_: Staff, edit db: State, id: Text, method: Method, tie_r
     :decided(Decision { tally, method, tie_reason: if is_tie { tie_reason } else { none } })
   db.ballots.put(id, saved)
 }
+
+// This is the way out if a wrong figure has been locked. The ballot stays on record, with its
+// reason.
+export mutation call_off(_: Staff, edit db: State, id: Text, reason: Reason) {
+  var saved = access.find_ballot(db, id)
+  if not saved.stage.can_be_called_off() {
+    fail calls.invalid("This ballot is over, so it can't be called off.")
+  }
+
+  saved.stage = :called_off(reason)
+  db.ballots.put(id, saved)
+}

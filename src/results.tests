@@ -109,3 +109,30 @@ test "a vote that races the count is either counted or refused" {
     })
   })
 }
+
+test "a ballot that's called off says why, takes no votes, and is never counted" with test_tabs {
+  play(() => {
+    mill = voting_mill()
+    mill.vote(mill.ann, [:equal_bins])
+    office = mill.tab(mill.officer)
+    office.click("Manage this ballot")
+    office.click("Call off")
+    office.type("Reason", "A need was mistyped.")
+    office.click("Call it off")
+    expect mill.tab(mill.bo).is_visible("A need was mistyped.")
+    expect mill.vote(mill.bo, [:equal_bins]) fails e and e.message.contains("voting has ended")
+    expect mill.enter_need(mill.bo, 5) fails e and e.message.contains("locked")
+    wait(30h)
+    expect mill.count_votes() fails e and e.kind is :invalid
+  })
+}
+
+test "an officer who dislikes the count can't call the ballot off" {
+  play(() => {
+    mill = mill_with_votes()
+    mill.count_votes()
+    expect not mill.seen_by(mill.officer).can_be_called_off
+    expect mill.officer.send(Server.results.call_off(mill.id, "Try again")) fails e
+      and e.message.contains("can't be called off")
+  })
+}

@@ -12,10 +12,24 @@ pub type Reason = Text
 pub data Decision { tally: Tally, method: Method, tie_reason: Reason? }
   where approval.is_most_approved(tally, method)
 
-pub type Stage = collecting | voting(last_day: time.Date) | counted(Tally) | decided(Decision)
+pub type Stage =
+  | collecting
+  | voting(last_day: time.Date)
+  | counted(Tally)
+  | decided(Decision)
+  | called_off(Reason)
 
 pub fn Stage.takes_votes(self, now: Moment) -> Bool {
   self is :voting(last_day) and queensland.date(now) <= last_day
+}
+
+// Once a count has a winner, the officer can't set it aside.
+pub fn Stage.can_be_called_off(self) -> Bool {
+  match self {
+    :collecting | :voting(_) => true
+    :counted(tally) => approval.most_approved(tally).is_empty()
+    :decided(_) | :called_off(_) => false
+  }
 }
 
 // Whether one change may take a ballot from this stage to `next`.
@@ -29,6 +43,7 @@ pub fn Stage.leads_to(self, next: Stage) -> Bool {
     (:voting(last_day), :voting(new_last_day)) => last_day <= new_last_day
     (:voting(_), :counted(_)) => true
     (:counted(tally), :decided(decision)) => decision.tally == tally
+    (_, :called_off(_)) if @can_be_called_off() => true
     else => self == next
   }
 }

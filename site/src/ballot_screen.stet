@@ -1,10 +1,9 @@
 // One ballot. What's on it depends on its stage, and on who is looking.
-import editing { Draft }
-import icons { Icon }
 import ../../src/account
 import ../../src/ballots { Overview }
 import ../../src/needs
-import ./layout { Field, FormButtons, Modal, Shell }
+import ./ballot_heading { Heading }
+import ./layout { Shell }
 import ./next_step { NextStep }
 import ./outlook { AnyShortage, Forecasts }
 import ./roll_section { RollSection }
@@ -45,38 +44,4 @@ view Totals(ballot: Overview) {
       <div><dt>"Votes cast"</dt><dd>"{ballot.vote_count} of {ballot.grower_count}"</dd></div>
     }
   </dl>
-}
-
-view Heading(ballot: Overview, is_officer: Bool) {
-  var is_renaming = false
-
-  <header>
-    <h1>{ballot.title}</h1>
-    if is_officer {
-      <button class="ghost" on.click={@is_renaming = true}>
-        <Icon name={icons.pencil}/>"Rename"
-      </button>
-    }
-  </header>
-  if @is_renaming {
-    <RenameDialog ballot={ballot} on.close={@is_renaming = false}/>
-  }
-}
-
-view RenameDialog(ballot: Overview, on.close) {
-  var draft = Draft.of(ballot.title)
-
-  <Modal title="Rename this ballot" on.close={on.close()}>
-    <form
-      edits={edit @draft}
-      key={ballot.id}
-      on.submit={
-        await Server.ballots.rename(ballot.id, form)
-        on.close()
-      }
-    >
-      <Field label="Name" value={edit @draft} required autofocus/>
-      <FormButtons label="Save" on.cancel={on.close()}/>
-    </form>
-  </Modal>
 }

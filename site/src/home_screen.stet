@@ -1,9 +1,12 @@
 // The first screen, which lists the ballots.
 import icons { Icon }
 import router
+import ../../share/approval
 import ../../src/account
 import ../../src/ballots { Overview }
+import ./ballot_heading { Progress }
 import ./layout { Field, FormButtons, Modal, Shell }
+import ./words
 
 view HomeScreen() at "/" in Shell {
   live all_ballots = await Server.ballots.list()
@@ -33,13 +36,52 @@ view HomeScreen() at "/" in Shell {
     </div>
   }
   <ul class="ballots stack">
-    for ballot in @all_ballots { <BallotCard ballot={ballot}/> }
+    for ballot in @all_ballots { <BallotCard ballot={ballot} is_officer={@is_officer}/> }
   </ul>
   if @is_starting { <StartDialog on.close={@is_starting = false}/> }
 }
 
-view BallotCard(ballot: Overview) {
-  <li class="card"><h2><a href="/ballots/{ballot.id}">{ballot.title}</a></h2></li>
+view BallotCard(ballot: Overview, is_officer: Bool) {
+  live to_do = if is_officer { officers_task(ballot) } else { growers_task(ballot) }
+
+  <li class="card columns">
+    <div class="stack">
+      <h2><a href="/ballots/{ballot.id}">{ballot.title}</a></h2>
+      <p class="muted">
+        "{ballot.grower_count.with_noun("grower", "growers")}, {words.bins(ballot.total_need)} a day"
+      </p>
+      <span class="badge" class.warning={@to_do is not none}>{@to_do else status(ballot)}</span>
+    </div>
+    <Progress stage={ballot.stage}/>
+  </li>
+}
+
+fn growers_task(ballot: Overview) -> Text? {
+  has_to_vote = ballot.takes_votes and ballot.my_need is not none and ballot.my_vote is none
+  match ballot.stage {
+    :collecting if ballot.my_need is none => "Enter your need"
+    :voting(last_day) if has_to_vote => "Vote by {words.day(last_day)}"
+    else => none
+  }
+}
+
+fn officers_task(ballot: Overview) -> Text? {
+  match ballot.stage {
+    :voting(_) if ballot.is_ready_to_count => "Ready to count"
+    :counted(tally) if not approval.most_approved(tally).is_empty() => "Record the result"
+    else => none
+  }
+}
+
+fn status(ballot: Overview) -> Text {
+  match ballot.stage {
+    :collecting => "Collecting needs"
+    :voting(last_day) if ballot.takes_votes => "Voting until {words.day(last_day)}"
+    :voting(_) => "Voting has ended"
+    :counted(_) => "Votes counted"
+    :decided(decision) => "Decided: {words.in_sentence(decision.method)}"
+    :called_off(_) => "Called off"
+  }
 }
 
 view StartDialog(on.close) {

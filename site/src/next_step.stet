@@ -15,5 +15,8 @@ pub view NextStep(ballot: Overview, is_officer: Bool) {
     :voting(last_day) => <VotingPanel ballot={ballot} last_day={last_day} is_officer={is_officer}/>
     :counted(tally) => <CountedPanel ballot={ballot} tally={tally} is_officer={is_officer}/>
     :decided(decision) => <DecidedPanel decision={decision} vote_count={ballot.vote_count}/>
+    :called_off(reason) => <hgroup class="card">
+      <h2>"This ballot was called off"</h2><p>{reason}</p>
+    </hgroup>
   }
 }
