@@ -7,6 +7,7 @@ The brief leaves these open. Each has the answer that the app gives today.
 - **What if nobody approves anything?** No method can be recorded. The officer calls the ballot off and starts another.
 - **Who gets a bin that can't be split?** In proportion, the largest fraction gets it, and then the larger need. With equal bins the larger need gets it, and with equal cuts the larger need takes the odd cut. Between growers with the same need, whoever entered theirs first comes off better.
 - **What stops a grower from overstating a need?** Only the officer, who sees every need and can send one back before voting opens.
+- **What about a grower who enters no need in time?** They have no vote, and no share on that ballot's short days. The officer is warned before opening the vote. Bringing them in takes a new ballot.
 - **How secret are needs and votes?** No grower is shown another's need, and nobody is shown another's vote. But totals tell something: with two growers, the total need gives away the other's, and a unanimous count gives away every vote. Votes are saved under their growers' accounts, so whoever holds the server's disk can read them.
 
 ## Rules that must always hold
@@ -35,6 +36,7 @@ A *ballot* is one decision, usually a season's. It collects needs, goes to a vot
 - Voting isn't cut short: it's counted only after its last day, or once everyone has voted.
 - The count is the number of votes that approve each method.
 - The recorded method is one that no other beat, and that somebody approved. It's never changed.
+- A real shortage, a *short day*, is shared by the recorded method and the locked needs. Only an officer posts one, and a day that has passed is never changed.
 
 ## Other rules
 - A need is 1 to 2,000 bins. A ballot compares up to eight shortages, listed from the mildest.

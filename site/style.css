@@ -32,6 +32,7 @@ fieldset[name=code] { display: contents }
 .method-card > * { margin: 0 }
 
 .tiles { display: grid; grid-template-columns: repeat(auto-fill, minmax(min(15rem, 45%), 1fr)); gap: 1rem; padding: 0; list-style: none }
+.tiles.roomy { grid-template-columns: repeat(auto-fill, minmax(min(18rem, 100%), 1fr)) }
 .tiles > li { display: flex; flex-direction: column; gap: .25rem; margin: 0 }
 .tiles > li > :not(dialog) { margin: 0 }
 .figure { font-size: 1.6rem; font-weight: 650; line-height: 1.25 }
@@ -41,3 +42,6 @@ fieldset[name=code] { display: contents }
 .next-step > hgroup { flex: 1 1 20rem }
 .next-step > :not(dialog) { margin: 0 }
 .need-field { flex: none; width: 10.5rem; white-space: nowrap }
+
+.key-figure { font-weight: 700 }
+@media print { .screen-only { display: none } }

@@ -4,7 +4,7 @@ import calls
 import server/backend { Staff, User }
 import server/private_rows { Private }
 import ../share/approval { Tally, Vote }
-import ../share/methods { Need }
+import ../share/methods { Method, Need }
 import ../share/outcomes { Outcome }
 import ./ballot { Ballot, Entry }
 import ./roles { Role }
@@ -89,6 +89,10 @@ pub fn standing(db: State, user: User, id: Str) -> Standing? {
 }
 
 pub fn Standing.need(self) -> Need { @needs[@position] }
+
+pub fn Standing.share(self, method: Method, available: Size) -> Int {
+  methods.allocate(method, @needs, available)[@position]
+}
 
 pub fn Standing.outcome(self, available: Size) -> Outcome {
   outcomes.outcome(@needs, @position, available)

@@ -20,7 +20,7 @@ test "each route keeps users apart" with scenarios {
     :shared("/_calls/account/join"),
     :shared("/_calls/reset/*"),
     :shared("/_calls/ballots/list /_calls/ballots/one"),
-    :shared_input("/_calls/needs/* /_calls/votes/*", "id"),
+    :shared_input("/_calls/needs/* /_calls/votes/* /_calls/short_days/list", "id"),
   ])
 }
 
@@ -76,6 +76,12 @@ test "nobody can tell how a grower has voted, not even an officer" with scenario
   })
 }
 
+const only_for_officers = """
+  /_calls/people/* /_calls/shortages/* /_calls/opening/* /_calls/roll/* /_calls/results/*
+  /_calls/ballots/start /_calls/ballots/rename /_calls/short_days/run_sheet /_calls/short_days/post
+  /_calls/short_days/change /_calls/short_days/remove
+  """
+
 // List what a lower role may use after `except`, so that a route that's added later is refused too.
 const only_for_admins = """
   /_calls/people/* except /_calls/people/list /_calls/people/invite /_calls/people/withdraw
@@ -95,10 +101,7 @@ fn set_up_users(name: Str) -> Customer {
   Customer {
     people: [user],
     staff: [copy admin, copy clerk],  // They may see every user's data.
-    staff_only: [
-      "/_calls/people/*", "/_calls/ballots/start", "/_calls/ballots/rename", "/_calls/shortages/*",
-      "/_calls/opening/*", "/_calls/roll/*", "/_calls/results/*",
-    ],
+    staff_only: [only_for_officers],
     refused: [(signed_out, "/_calls/account/my_name"), (clerk, only_for_admins)],
     leavers: [(leaver, admin.new_call(Server.people.set_disabled(leaver_id, true)))],
   }
@@ -111,6 +114,14 @@ fn set_up_ballots(officer: TestClient, grower: TestClient, neighbour: TestClient
   voting = pair_with_needs(officer, grower, neighbour)
   voting.open_voting()
   voting.vote(grower, [:equal_bins])
+
+  decided = pair_with_needs(officer, grower, neighbour)
+  decided.open_voting()
+  decided.vote(grower, [:equal_bins])
+  decided.vote(neighbour, [])
+  decided.count_votes()
+  decided.record(:equal_bins)
+  decided.post_short_day(march(9), 50)
 }
 
 fn pair_with_needs(officer: TestClient, grower: TestClient, neighbour: TestClient) -> Mill {

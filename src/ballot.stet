@@ -18,6 +18,9 @@ pub data Shortage { cause: Cause, available: Bins }
 // A shortage that might happen, on which the methods are compared.
 pub data Scenario { key id: Text, shortage: Shortage }
 
+// A shortage that's real. Its shares aren't saved, since the needs and the method can't change.
+pub data ShortDay { shortage: Shortage }
+
 // A grower's usual daily need in one ballot. `turn` sorts after that of each earlier entry.
 pub data Entry { need: Need, turn: Text }
 

@@ -10,6 +10,7 @@ import ./people
 import ./reset
 import ./results
 import ./roll
+import ./short_days
 import ./shortages
 import ./state { database }
 import ./votes
@@ -31,6 +32,7 @@ pub fn add(edit router: backend.Router) {
   reset.add_routes(edit router)
   results.add_routes(edit router)
   roll.add_routes(edit router)
+  short_days.add_routes(edit router)
   shortages.add_routes(edit router)
   votes.add_routes(edit router)
   backend.add_sign_out(edit router, database)

@@ -7,11 +7,12 @@ import ../share/approval { Vote, approves_nothing }
 import ../share/methods { Method, Need }
 import ../share/outcomes { by_method }
 import ./account { joined, signed_in }
-import ./ballot { Shortage }
+import ./ballot { Bins, Shortage }
 import ./ballots { Overview }
 import ./needs
 import ./opening { Figures }
 import ./results
+import ./short_days
 import ./shortages
 import ./votes
 
@@ -85,3 +86,14 @@ pub fn mill_with_votes() -> Mill {
 pub fn Mill.count_votes(self) { @officer.send(Server.results.count_votes(@id)) }
 
 pub fn Mill.record(self, method: Method) { @officer.send(Server.results.record(@id, method, none)) }
+
+pub fn decided_mill() -> Mill {
+  mill = mill_with_votes()
+  mill.count_votes()
+  mill.record(:equal_bins)
+  mill
+}
+
+pub fn Mill.post_short_day(self, date: time.Date, available: Bins) {
+  @officer.send(Server.short_days.post(@id, date, Shortage { cause: "Derailment", available }))
+}

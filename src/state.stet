@@ -1,11 +1,13 @@
 // What the server saves, and the rules that it follows. Rows are held in memory, and each change is
 // synced to a log on disk before the reply is sent.
+import time
 import server/members
 import server/private_rows { Private }
 import server/saved_state
 import server/store
+import ../share/queensland
 import ./access
-import ./ballot { Ballot, Entry, Paper }
+import ./ballot { Ballot, Entry, Paper, ShortDay }
 import ./roles { Role }
 import ./stage { Reason }
 
@@ -22,6 +24,9 @@ pub type State {
   pub needs: store.Table<(Text, Text), Private<Entry>> = store.Table(),
   pub send_backs: store.Table<(Text, Text), Private<Reason>> = store.Table(),
   pub votes: store.Table<(Text, Text), Private<Paper>> = store.Table(),
+
+  // By the ballot's id and then the day.
+  pub short_days: store.Table<(Text, time.Date), ShortDay> = store.Table(),
 }
 
 pub State is store.Tables
@@ -46,7 +51,7 @@ pub State is saved_state.Stored {
   // This runs after every change, whichever mutation, job or sign-up made it. If a rule is broken,
   // nothing is saved.
   fn rules(before: State, after: State, edit tx: saved_state.Tx) {
-    State { names, ballots, needs, send_backs, votes } = after
+    State { names, ballots, needs, send_backs, votes, short_days } = after
     is_officer = tx.role >= Role.officer.rank()
 
     only_own_name = names.all_changes(before.names, (id, _, _) => id == tx.user_id)
@@ -117,6 +122,17 @@ pub State is saved_state.Stored {
 
     kept_count = tx.keeps_rule("the count is of every vote, once voting is over", counted_fairly)
     proved require kept_count
+
+    posted_ahead = short_days.all_changes(before.short_days, (key, _, _) => {
+      is_officer
+        and key.1 >= queensland.date(tx.now)
+        and ballots.get(key.0)?.stage is some(:decided(_))
+    })
+
+    tx.guard_rule(
+      "only an officer posts a short day, under a result, and never in the past",
+      posted_ahead,
+    )
   }
 }
 

@@ -129,3 +129,21 @@ test "a result comes from the count, and is never changed" {
   )
   expect not is_allowed(state_at(stage), "officer", db => set_stage(edit db, :decided(decision)))
 }
+
+test "only an officer posts a short day, under a result, and never in the past" {
+  decided = state_at(:decided(Decision {
+    tally: by_method(_ => 1),
+    method: :equal_bins,
+    tie_reason: "A toss",
+  }))
+
+  day = ShortDay { shortage: Shortage { cause: "Flood", available: 5 } }
+  expect is_allowed(decided, "officer", db => db.short_days.put(("b", march(5)), day))
+  expect not is_allowed(decided, "officer", db => db.short_days.put(("b", march(4)), day))
+  expect not is_allowed(decided, "ann", db => db.short_days.put(("b", march(5)), day))
+  expect not is_allowed(
+    state_at(:collecting),
+    "officer",
+    db => db.short_days.put(("b", march(5)), day),
+  )
+}

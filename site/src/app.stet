@@ -9,6 +9,7 @@ import ./home_screen
 import ./methods_screen
 import ./people_screen
 import ./reset_screens
+import ./run_sheet_screen
 import ./welcome { Welcome }
 
 const config = site.Config { language: "en-AU" }

@@ -2,11 +2,13 @@
 import ../../src/account
 import ../../src/ballots { Overview }
 import ../../src/needs
+import ../../src/short_days
 import ./ballot_heading { Heading }
 import ./layout { Shell }
 import ./next_step { NextStep }
 import ./outlook { AnyShortage, Forecasts }
 import ./roll_section { RollSection }
+import ./short_day_list { ShortDayList }
 import ./shortage_list { ShortageList }
 import ./vote_form { VoteForm }
 import ./words
@@ -14,6 +16,7 @@ import ./words
 view BallotScreen(id: Text) at "/ballots/{id}" in Shell {
   live ballot = await Server.ballots.one(id)
   live my_outlook = await Server.needs.outlook(id)
+  live days = await Server.short_days.list(id)
   live is_officer = await Server.account.is_officer()
   live is_locked = @ballot.stage is not :collecting
 
@@ -21,6 +24,9 @@ view BallotScreen(id: Text) at "/ballots/{id}" in Shell {
   <Heading ballot={@ballot} is_officer={@is_officer}/>
   <NextStep ballot={@ballot} is_officer={@is_officer}/>
   <Totals ballot={@ballot}/>
+  if @ballot.stage is :decided(decision) {
+    <ShortDayList ballot={@ballot} method={decision.method} days={@days} is_officer={@is_officer}/>
+  }
   <ShortageList ballot={@ballot} may_edit={@is_officer and not @is_locked}/>
   if @my_outlook is some(mine) {
     if @ballot.takes_votes {

@@ -1,0 +1,100 @@
+// How many bins go to each grower on one short day, for the officer to print for the loco crews.
+import browser
+import calls
+import editing { Draft }
+import fields
+import icons { Icon }
+import router
+import time { Date }
+import extra/data_table
+import widgets/dialog
+import ../../src/short_days { Delivery, Posting }
+import ./layout { FormButtons, Modal, Shell }
+import ./shortage_list { ShortageFields }
+import ./words
+
+view RunSheetScreen(id: Text, date: Date) at "/ballots/{id}/days/{date}" in Shell {
+  live sheet = await Server.short_days.run_sheet(id, date)
+  live sent = @sheet.deliveries.sum(it => it.bins)
+
+  <title>"Run sheet for {words.day(date)}"</title>
+  <nav><a href="/ballots/{id}">"← {@sheet.title}"</a></nav>
+  <header>
+    <hgroup>
+      <h1>"Run sheet for {words.day(date)}"</h1>
+      <p>{@sheet.posting.shortage.cause}</p>
+    </hgroup>
+    <div class="row screen-only">
+      if not @sheet.posting.is_past { <ChangeButtons id={id} posting={@sheet.posting}/> }
+      <button class="primary" on.click={window.print()}><Icon name={icons.printer}/>"Print"</button>
+    </div>
+  </header>
+  <dl class="stats">
+    <div><dt>"To send out"</dt><dd>{words.bins(@sent)}</dd></div>
+    <div>
+      <dt>"Short by"</dt><dd>{words.bins(@sheet.deliveries.sum(it => it.need) - @sent)}</dd>
+    </div>
+    <div><dt>"Method"</dt><dd>{@sheet.method.label}</dd></div>
+  </dl>
+  <DeliveryTable deliveries={@sheet.deliveries}/>
+}
+
+pub data Line { id: Text, name: Text, need: Int, bins: Int }
+pub Line is fields.Fields
+
+view DeliveryTable(deliveries: List<Delivery>) {
+  // One page holds every grower, so that none is left off the printout.
+  var query = data_table.Query { page_size: deliveries.size }
+  live lines = deliveries.map(it => Line { id: it.id, name: it.name, need: it.need, bins: it.bins })
+  live columns = [
+    data_table.column("name", "Grower"),
+    data_table.column("need", "Daily need"),
+    data_table.column("bins", "Bins to send", cell_class: "key-figure"),
+  ]
+  live table =
+    data_table.table(@lines, it => it.id, @columns, @query, default_sort: "name", on.query: @query = value)
+
+  <data_table.Table table={@table} label="Bins to send" cards={false}/>
+}
+
+view ChangeButtons(id: Text, posting: Posting) {
+  live decision = calls.deciding_on(posting)
+  var is_editing = false
+
+  fn remove() {
+    detail = "Growers will expect their usual bins that day."
+    if await dialog.confirm(
+      "Remove this short day?",
+      detail,
+      accept: "Remove it",
+      is_destructive: true,
+    ) {
+      await Server.short_days.remove(id, @decision.seen)
+      router.replace("/ballots/{id}")
+    }
+  }
+
+  <button class="ghost" on.click={@is_editing = true}>"Change"</button>
+  <button class="ghost" on.click={await remove()}>"Remove"</button>
+  if @is_editing {
+    <ChangeDialog id={id} posting={posting} on.close={@is_editing = false}/>
+  }
+}
+
+view ChangeDialog(id: Text, posting: Posting, on.close) {
+  var draft = Draft.of(posting.shortage)
+
+  <Modal title="Change this short day" on.close={on.close()}>
+    <form
+      edits={edit @draft}
+      key={posting.date}
+      on.submit={
+        await Server.short_days.change(id, posting.date, form)
+        on.close()
+      }
+    >
+      <ShortageFields shortage={edit @draft}/>
+      <FormButtons label="Save" on.cancel={on.close()}/>
+    </form>
+  </Modal>
+}

@@ -1,0 +1,114 @@
+// Real shortages during the harvest, whose bins are shared by the recorded method. `id` is always
+// the ballot's.
+import calls { Edit, Seen }
+import time { Date }
+import server/backend { Now, Staff, Tx, User }
+import ../share/methods { Method }
+import ../share/queensland
+import ./access
+import ./ballot { Shortage, ShortDay }
+import ./roll
+import ./state { State }
+
+pub data Posting { key date: Date, shortage: Shortage, is_past: Bool }
+pub data ListedDay { posting: Posting, my_bins: Int? }
+
+pub data Delivery { id: Text, name: Text, need: Int, bins: Int }
+pub data RunSheet { title: Text, method: Method, posting: Posting, deliveries: List<Delivery> }
+
+// These have the latest first.
+export query list(user: User, now: Now, db: State, id: Text) -> List<ListedDay> {
+  :decided(decision) = access.find_ballot(db, id).stage else return []
+  standing = access.standing(db, user, id)
+  db.short_days.all().under(id).reversed().to_list().map(((key, day)) => ListedDay {
+    posting: as_posting(key.1, day, now),
+    my_bins: standing.map(it => it.share(decision.method, day.shortage.available)),
+  })
+}
+
+export query run_sheet(officer: Staff, now: Now, db: State, id: Text, date: Date) -> RunSheet {
+  method = recorded_method(db, id)
+  posting = find_posting(db, id, date, now)
+  growers = roll.growers_in(db, officer, id)
+  shares = methods.allocate(method, growers.map(it => it.need), posting.shortage.available)
+  var deliveries = List<Delivery>()
+  for i, grower in growers {
+    deliveries.push(Delivery {
+      id: grower.id,
+      name: grower.name,
+      need: grower.need,
+      bins: shares[i],
+    })
+  }
+
+  RunSheet { title: access.find_ballot(db, id).title, method, posting, deliveries }
+}
+
+export mutation post(
+  _: Staff,
+  edit db: State,
+  edit tx: Tx,
+  id: Text,
+  date: Date,
+  shortage: Shortage,
+) {
+  _ = recorded_method(db, id)
+  if db.short_days.has((id, date)) {
+    fail calls.invalid(
+      "That day is already posted. Open its run sheet to change it.",
+      field: "date",
+    )
+  }
+
+  save(edit db, edit tx, id, date, shortage)
+}
+
+export mutation change(
+  _: Staff,
+  edit db: State,
+  edit tx: Tx,
+  id: Text,
+  date: Date,
+  shortage: Edit<Shortage>,
+) -> Shortage {
+  changed = shortage.over(find_posting(db, id, date, tx.now).shortage)
+  save(edit db, edit tx, id, date, changed)
+  changed
+}
+
+export mutation remove(_: Staff, edit db: State, edit tx: Tx, id: Text, seen: Seen<Posting>) {
+  date = seen.value.date
+  check_not_past(date, tx.now)
+  seen.check_unchanged(find_posting(db, id, date, tx.now))
+  db.short_days.remove((id, date))
+}
+
+fn save(edit db: State, edit tx: Tx, id: Str, date: Date, shortage: Shortage) {
+  check_not_past(date, tx.now)
+  total_need = access.total_need(db, id)
+  if shortage.available >= total_need {
+    fail calls.invalid("That isn't a shortage, since growers need {total_need.with_commas()} bins.")
+  }
+
+  db.short_days.put((id, date), ShortDay { shortage })
+}
+
+fn check_not_past(date: Date, now: Moment) {
+  if date < queensland.date(now) { fail calls.invalid("That day has already passed.") }
+}
+
+fn recorded_method(db: State, id: Str) -> Method {
+  :decided(decision) = access.find_ballot(db, id).stage
+    else fail calls.invalid("This ballot has no recorded method to share bins by.")
+  decision.method
+}
+
+fn find_posting(db: State, id: Str, date: Date, now: Moment) -> Posting {
+  day = db.short_days.get((id, date))
+    else fail calls.not_found("No shortage is posted for that day.")
+  as_posting(date, day, now)
+}
+
+fn as_posting(date: Date, day: ShortDay, now: Moment) -> Posting {
+  Posting { date, shortage: day.shortage, is_past: date < queensland.date(now) }
+}

@@ -1,0 +1,76 @@
+import test_tabs { css }
+import server/scenarios { wait }
+import ./main { play }
+import ./scenes { column, decided_mill, march, voting_mill }
+
+with scenarios
+
+test "a short day is shared by the recorded method, on the run sheet and the grower's screen"
+    with test_tabs {
+  play(() => {
+    mill = decided_mill()
+    office = mill.tab(mill.officer)
+    office.click("Post a short day")
+    office.type("Cause", "Derailment")
+    office.type("Bins available", "111")
+    office.click("Share the bins")
+    office.click("Run sheet for Tuesday 2 March")
+    expect column(office, 1) == ["ann", "bo", "cy"] and column(office, 3) == ["20", "45", "46"]
+    expect office.texts(css(".stats dd")) == ["111 bins", "89 bins", "Equal bins"]
+
+    farm = mill.tab(mill.cy)
+    expect farm.texts(css(".short-days .share")) == ["Your share 46 bins 74 short"]
+    expect farm.is_visible("Derailment: 111 of 200 bins")
+
+    office.click("Change")
+    office.type("Bins available", "150")
+    office.click("Save")
+    expect column(office, 3) == ["20", "60", "70"]
+
+    office.click("Remove")
+    office.click("Remove it")
+    expect office.is_visible("No short days are coming up.")
+  })
+}
+
+test "coming days are listed soonest first, and past ones are set aside" with test_tabs {
+  play(() => {
+    mill = decided_mill()
+    for day in [9, 1, 2] { mill.post_short_day(march(day), 100) }
+    wait(6h)
+    farm = mill.tab(mill.ann)
+    expect farm.texts(css(".short-days > ul h3")) == ["Tuesday 2 March", "Tuesday 9 March"]
+    expect farm.is_visible("1 earlier day")
+  })
+}
+
+test "a short day takes a recorded method" {
+  play(() => {
+    expect voting_mill().post_short_day(march(2), 100) fails e
+      and e.message.contains("no recorded method")
+  })
+}
+
+test "a day isn't posted twice or with enough bins, or touched once it has passed" {
+  play(() => {
+    mill = decided_mill()
+    expect mill.post_short_day(march(1), 200) fails e and e.message.contains("isn't a shortage")
+    mill.post_short_day(march(1), 199)
+    expect mill.post_short_day(march(1), 50) fails e and e.message.contains("already posted")
+    expect mill.ann.send(Server.short_days.run_sheet(mill.id, march(1))) fails e
+      and e.kind is :forbidden
+
+    posting = copy mill.officer.send(Server.short_days.list(mill.id))[0].posting
+    wait(30h)
+    worse = Shortage { cause: "Flood", available: 5 }
+    replies = [
+      mill.officer.post_call(Server.short_days.post(mill.id, march(2), worse)),
+      mill.officer.post_call(
+        Server.short_days.change(mill.id, march(1), Edit.of(posting.shortage, worse))
+      ),
+      mill.officer.post_call(Server.short_days.remove(mill.id, Seen.of(posting))),
+    ]
+
+    expect replies.all(reply => reply.contains("That day has already passed."))
+  })
+}
