@@ -45,3 +45,4 @@ A *ballot* is one decision, usually a season's. It collects needs, goes to a vot
 - Dates are Queensland's. The last day to vote is from tomorrow to 90 days ahead, and can only be moved later.
 - A vote that approves nothing still counts as having voted.
 - An officer can call a ballot off, with a reason that everyone sees, until its count has a winner. Ballots are never deleted.
+- Every grower is emailed when a ballot starts. Those in it are emailed when their need is sent back, when voting opens or is extended, when it's decided or called off, and when a short day is posted, changed or removed.

@@ -5,6 +5,7 @@ import ../share/approval { Vote }
 import ../share/methods { Need }
 import ./access
 import ./ballot { Ballot, Scenario, Title }
+import ./notices
 import ./stage { Reason, Stage }
 import ./state { State }
 
@@ -53,6 +54,7 @@ export query one(user: User, now: Now, db: State, id: Text) -> Overview {
 export mutation start(_: Staff, edit db: State, edit tx: Tx, title: Title) -> Text {
   id = tx.new_id()
   db.ballots.insert(id, Ballot { title })
+  notices.tell_all_growers(db, edit tx, id, "please enter your daily need")
   id
 }
 

@@ -5,6 +5,7 @@ import server/backend { Staff, Tx }
 import ../share/queensland
 import ./access
 import ./ballot { Scenario }
+import ./notices
 import ./roll { Grower }
 import ./state { State }
 
@@ -54,6 +55,7 @@ export mutation open_voting(
   check_last_day(last_day, tx.now)
   saved.stage = :voting(last_day)
   db.ballots.put(id, saved)
+  notices.tell_those_in(db, edit tx, id, "please vote by {queensland.day_name(last_day)}")
 }
 
 export mutation extend(_: Staff, edit db: State, edit tx: Tx, id: Text, last_day: time.Date) {
@@ -66,6 +68,7 @@ export mutation extend(_: Staff, edit db: State, edit tx: Tx, id: Text, last_day
   check_last_day(last_day, tx.now)
   saved.stage = :voting(last_day)
   db.ballots.put(id, saved)
+  notices.tell_those_in(db, edit tx, id, "voting now ends on {queensland.day_name(last_day)}")
 }
 
 // Growers always get at least one whole day.

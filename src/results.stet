@@ -4,6 +4,7 @@ import server/backend { Staff, Tx }
 import ../share/approval
 import ../share/methods { Method }
 import ./access
+import ./notices
 import ./stage { Decision, Reason }
 import ./state { State }
 
@@ -16,7 +17,14 @@ export mutation count_votes(_: Staff, edit db: State, edit tx: Tx, id: Text) {
   db.ballots.put(id, saved)
 }
 
-export mutation record(_: Staff, edit db: State, id: Text, method: Method, tie_reason: Reason?) {
+export mutation record(
+  _: Staff,
+  edit db: State,
+  edit tx: Tx,
+  id: Text,
+  method: Method,
+  tie_reason: Reason?,
+) {
   var saved = access.find_ballot(db, id)
   if saved.stage is :decided(_) { fail calls.invalid("The result has already been recorded.") }
   :counted(tally) = saved.stage else fail calls.invalid("This ballot has no count to record.")
@@ -32,11 +40,12 @@ export mutation record(_: Staff, edit db: State, id: Text, method: Method, tie_r
   saved.stage =
     :decided(Decision { tally, method, tie_reason: if is_tie { tie_reason } else { none } })
   db.ballots.put(id, saved)
+  notices.tell_those_in(db, edit tx, id, "the result is in")
 }
 
 // This is the way out if a wrong figure has been locked. The ballot stays on record, with its
 // reason.
-export mutation call_off(_: Staff, edit db: State, id: Text, reason: Reason) {
+export mutation call_off(_: Staff, edit db: State, edit tx: Tx, id: Text, reason: Reason) {
   var saved = access.find_ballot(db, id)
   if not saved.stage.can_be_called_off() {
     fail calls.invalid("This ballot is over, so it can't be called off.")
@@ -44,4 +53,5 @@ export mutation call_off(_: Staff, edit db: State, id: Text, reason: Reason) {
 
   saved.stage = :called_off(reason)
   db.ballots.put(id, saved)
+  notices.tell_those_in(db, edit tx, id, "this ballot has been called off")
 }

@@ -1,12 +1,13 @@
 // The officer's view of who is in a ballot. `id` is always the ballot's.
 import calls { Seen }
-import server/backend { Staff }
+import server/backend { Staff, Tx }
 import server/private_rows { Private }
 import ../share/methods { Need }
 import ../share/outcomes { ByMethod }
 import ./access
 import ./account { name_of }
 import ./ballot { Scenario }
+import ./notices
 import ./roles
 import ./stage { Reason }
 import ./state { database, State }
@@ -56,6 +57,7 @@ export query missing(_: Staff, id: Text) -> List<Text> {
 export mutation send_back(
   officer: Staff,
   edit db: State,
+  edit tx: Tx,
   id: Text,
   seen: Seen<Grower>,
   reason: Reason,
@@ -67,4 +69,5 @@ export mutation send_back(
   seen.check_unchanged(grower)
   db.needs.remove((id, grower.id))
   db.send_backs.put((id, grower.id), Private(grower.id, reason))
+  notices.tell(db, edit tx, id, grower.id, "your need has been sent back")
 }

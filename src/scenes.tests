@@ -20,11 +20,11 @@ pub data Mill { id: Text, officer: TestClient, ann: TestClient, bo: TestClient, 
 
 // A ballot that has two possible shortages, and no needs yet.
 pub fn new_mill() -> Mill {
-  officer = signed_in("admin")
+  (officer, ann, bo, cy) = (signed_in("admin"), joined("ann"), joined("bo"), joined("cy"))
   id = officer.send(Server.ballots.start("2027 crush"))
   officer.send(Server.shortages.add(id, Shortage { cause: "Flood", available: 50 }))
   officer.send(Server.shortages.add(id, Shortage { cause: "Loco down", available: 120 }))
-  Mill { id, officer, ann: joined("ann"), bo: joined("bo"), cy: joined("cy") }
+  Mill { id, officer, ann, bo, cy }
 }
 
 // They're entered in a different order from their names, accounts and sizes.

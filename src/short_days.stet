@@ -4,9 +4,10 @@ import calls { Edit, Seen }
 import time { Date }
 import server/backend { Now, Staff, Tx, User }
 import ../share/methods { Method }
-import ../share/queensland
+import ../share/queensland { day_name }
 import ./access
 import ./ballot { Shortage, ShortDay }
+import ./notices
 import ./roll
 import ./state { State }
 
@@ -60,7 +61,8 @@ export mutation post(
     )
   }
 
-  save(edit db, edit tx, id, date, shortage)
+  save(edit db, tx.now, id, date, shortage)
+  notices.tell_those_in(db, edit tx, id, "bins will be short on {day_name(date)}")
 }
 
 export mutation change(
@@ -72,7 +74,8 @@ export mutation change(
   shortage: Edit<Shortage>,
 ) -> Shortage {
   changed = shortage.over(find_posting(db, id, date, tx.now).shortage)
-  save(edit db, edit tx, id, date, changed)
+  save(edit db, tx.now, id, date, changed)
+  notices.tell_those_in(db, edit tx, id, "the shortage on {day_name(date)} has changed")
   changed
 }
 
@@ -81,10 +84,11 @@ export mutation remove(_: Staff, edit db: State, edit tx: Tx, id: Text, seen: Se
   check_not_past(date, tx.now)
   seen.check_unchanged(find_posting(db, id, date, tx.now))
   db.short_days.remove((id, date))
+  notices.tell_those_in(db, edit tx, id, "bins are no longer short on {day_name(date)}")
 }
 
-fn save(edit db: State, edit tx: Tx, id: Str, date: Date, shortage: Shortage) {
-  check_not_past(date, tx.now)
+fn save(edit db: State, now: Moment, id: Str, date: Date, shortage: Shortage) {
+  check_not_past(date, now)
   total_need = access.total_need(db, id)
   if shortage.available >= total_need {
     fail calls.invalid("That isn't a shortage, since growers need {total_need.with_commas()} bins.")

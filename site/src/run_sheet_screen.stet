@@ -51,8 +51,14 @@ view DeliveryTable(deliveries: List<Delivery>) {
     data_table.column("need", "Daily need"),
     data_table.column("bins", "Bins to send", cell_class: "key-figure"),
   ]
-  live table =
-    data_table.table(@lines, it => it.id, @columns, @query, default_sort: "name", on.query: @query = value)
+  live table = data_table.table(
+    @lines,
+    it => it.id,
+    @columns,
+    @query,
+    default_sort: "name",
+    on.query: @query = value,
+  )
 
   <data_table.Table table={@table} label="Bins to send" cards={false}/>
 }

@@ -1,11 +1,11 @@
 // The wording that several screens share.
 import time
-import zone
 import ../../share/methods { Method }
+import ../../share/queensland
 
 pub fn bins(count: Int) -> Text { count.with_noun("bin", "bins") }
 
-pub fn day(date: time.Date) -> Text { zone.format("%A %-d %B", date.start_of_day()) }
+pub fn day(date: time.Date) -> Text { queensland.day_name(date) }
 
 // This rounds down, so that it says 100% only when nothing is missing.
 pub fn percent(part: Int, whole: Int) -> Int {
