@@ -11,6 +11,7 @@
 h1, h2, h3, p { overflow-wrap: anywhere }
 ul:empty { display: none }
 ul.stack { padding: 0; list-style: none }
+.invite { max-width: none; --column-width: 12rem }
 .short-form { max-width: 28rem }
 
 .sign-in { width: 100%; max-width: 24rem; margin-inline: auto }
