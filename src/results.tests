@@ -20,6 +20,8 @@ test "the officer counts the votes and records the most approved method" with te
 
     farm = mill.tab(mill.cy)
     expect farm.is_visible("The growers chose equal bins")
+    expect farm.texts(css("article.method-equal_bins .badge")) == ["The method in use"]
+    expect farm.count(css("article .badge")) == 1
     expect farm.texts(css(".approvals"))
       == ["2 of 3 approved", "3 of 3 approved", "1 of 3 approved"]
     expect (farm.attribute(css(".method-proportional .bar div"), "style") else "").contains("66%")

@@ -16,7 +16,8 @@ test "a short day is shared by the recorded method, on the run sheet and the gro
     office.click("Share the bins")
     office.click("Run sheet for Tuesday 2 March")
     expect column(office, 1) == ["ann", "bo", "cy"] and column(office, 3) == ["20", "45", "46"]
-    expect office.texts(css(".stats dd")) == ["111 bins", "89 bins", "Equal bins"]
+    expect office.texts(css(".stats dd")) == ["111 bins", "89 bins"]
+    expect office.is_visible("Derailment · Equal bins")
 
     farm = mill.tab(mill.cy)
     expect farm.texts(css(".short-days .share")) == ["Your share 46 bins 74 short"]

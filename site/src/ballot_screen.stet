@@ -18,21 +18,27 @@ view BallotScreen(id: Text) at "/ballots/{id}" in Shell {
   live my_outlook = await Server.needs.outlook(id)
   live days = await Server.short_days.list(id)
   live is_officer = await Server.account.is_officer()
+  live is_shortage_coming = @days.any(day => not day.posting.is_past)
   live is_locked = @ballot.stage is not :collecting
 
   <title>{@ballot.title}</title>
   <Heading ballot={@ballot} is_officer={@is_officer}/>
+
+  // During the harvest, a coming short day matters more than how the vote went.
+  if @is_shortage_coming {
+    <ShortDayList ballot={@ballot} days={@days} is_officer={@is_officer}/>
+  }
   <NextStep ballot={@ballot} is_officer={@is_officer}/>
   <Totals ballot={@ballot}/>
-  if @ballot.stage is :decided(decision) {
-    <ShortDayList ballot={@ballot} method={decision.method} days={@days} is_officer={@is_officer}/>
+  if not @is_shortage_coming {
+    <ShortDayList ballot={@ballot} days={@days} is_officer={@is_officer}/>
   }
   <ShortageList ballot={@ballot} may_edit={@is_officer and not @is_locked}/>
-  if @my_outlook is some(mine) {
+  if @my_outlook is some(mine) and @ballot.stage is not :called_off(_) {
     if @ballot.takes_votes {
       <VoteForm id={id} mine={mine} my_vote={@ballot.my_vote}/>
     } else if not mine.forecasts.is_empty() {
-      <Forecasts outlook={mine} is_final={@is_locked}/>
+      <Forecasts outlook={mine} stage={@ballot.stage}/>
     }
     <AnyShortage outlook={mine}/>
   }

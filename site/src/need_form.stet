@@ -48,7 +48,7 @@ pub view NeedForm(ballot: Overview) {
       <div class="row">
         <span class="input need-field">
           <input aria-label="Your daily need" inputmode="numeric" value={edit @draft} required/>
-          "bins a day"
+          <span class="muted">"bins a day"</span>
         </span>
         <button class="primary">"Save my need"</button>
       </div>

@@ -1,1 +1,1 @@
-.any-shortage { align-items: center }
+.any-shortage { align-items: center; column-gap: 2.5rem }

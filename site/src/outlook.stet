@@ -2,6 +2,7 @@
 import ../../share/methods { Method }
 import ../../share/outcomes { curve_steps }
 import ../../src/needs { Outlook }
+import ../../src/stage { Stage }
 import ./drawings { CurveChart, MethodName, Share }
 import ./words
 
@@ -27,18 +28,24 @@ pub view MethodCards(outlook: Outlook, footer: view(Method)) {
   </div>
 }
 
-pub view Forecasts(outlook: Outlook, is_final: Bool) {
+pub view Forecasts(outlook: Outlook, stage: Stage) {
   <section class="stack">
     <hgroup>
       <h2>"What you'd get each day"</h2>
       <p>
         "A whole train stands for your {words.bins(outlook.need)}."
-        if not is_final {
+        if stage is :collecting {
           " These figures will move as other growers enter their needs."
         }
       </p>
     </hgroup>
-    <MethodCards outlook={outlook}/>
+    <MethodCards outlook={outlook}>
+      view footer(method) {
+        if stage is :decided(decision) and decision.method == method {
+          <span class="badge success">"The method in use"</span>
+        }
+      }
+    </MethodCards>
   </section>
 }
 

@@ -22,7 +22,7 @@ view RunSheetScreen(id: Text, date: Date) at "/ballots/{id}/days/{date}" in Shel
   <header>
     <hgroup>
       <h1>"Run sheet for {words.day(date)}"</h1>
-      <p>{@sheet.posting.shortage.cause}</p>
+      <p>"{@sheet.posting.shortage.cause} · {@sheet.method.label}"</p>
     </hgroup>
     <div class="row screen-only">
       if not @sheet.posting.is_past { <ChangeButtons id={id} posting={@sheet.posting}/> }
@@ -34,7 +34,6 @@ view RunSheetScreen(id: Text, date: Date) at "/ballots/{id}/days/{date}" in Shel
     <div>
       <dt>"Short by"</dt><dd>{words.bins(@sheet.deliveries.sum(it => it.need) - @sent)}</dd>
     </div>
-    <div><dt>"Method"</dt><dd>{@sheet.method.label}</dd></div>
   </dl>
   <DeliveryTable deliveries={@sheet.deliveries}/>
 }
@@ -47,9 +46,9 @@ view DeliveryTable(deliveries: List<Delivery>) {
   var query = data_table.Query { page_size: deliveries.size }
   live lines = deliveries.map(it => Line { id: it.id, name: it.name, need: it.need, bins: it.bins })
   live columns = [
-    data_table.column("name", "Grower"),
-    data_table.column("need", "Daily need"),
-    data_table.column("bins", "Bins to send", cell_class: "key-figure"),
+    data_table.column("name", "Grower", cell_class: "wrap"),
+    data_table.column("need", "Need"),
+    data_table.column("bins", "Send", cell_class: "key-figure"),
   ]
   live table = data_table.table(
     @lines,

@@ -1,7 +1,6 @@
 // The real shortages that have been posted under a decided ballot.
 import editing { Draft }
 import icons { Icon }
-import ../../share/methods { Method }
 import ../../share/queensland
 import ../../src/ballot { Shortage }
 import ../../src/ballots { Overview }
@@ -11,12 +10,14 @@ import ./layout { Field, FormButtons, Modal }
 import ./shortage_list { ShortageFields }
 import ./words
 
-pub view ShortDayList(ballot: Overview, method: Method, days: List<ListedDay>, is_officer: Bool) {
+pub view ShortDayList(ballot: Overview, days: List<ListedDay>, is_officer: Bool) {
   live coming = days.filter(day => not day.posting.is_past).reversed()
   live past = days.filter(day => day.posting.is_past)
   var is_posting = false
 
-  <section class="stack short-days method-{method.name}">
+  :decided(decision) = ballot.stage else return
+
+  <section class="stack short-days method-{decision.method.name}">
     <header>
       <hgroup>
         <h2>"Short days"</h2>

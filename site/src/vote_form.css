@@ -1,3 +1,4 @@
+section { scroll-margin-top: 5rem }
 form { max-width: none }
 .approve {
   display: flex;
