@@ -2,15 +2,12 @@
 import calls { Seen }
 import time
 import server/backend { Staff, Tx }
-import ../share/queensland
+import ../share/queensland { max_days_ahead }
 import ./access
 import ./ballot { Scenario }
 import ./notices
 import ./roll { Grower }
 import ./state { State }
-
-// The last day can never be brought forward, so a mistyped year has to be caught here.
-const max_days_ahead = 90
 
 // What's about to be locked.
 pub data Figures { growers: List<Grower>, scenarios: List<Scenario> }
@@ -73,8 +70,7 @@ export mutation extend(_: Staff, edit db: State, edit tx: Tx, id: Text, last_day
 
 // Growers always get at least one whole day.
 fn check_last_day(last_day: time.Date, now: Moment) {
-  days_ahead = Int(last_day.day_number()) - queensland.date(now).day_number()
-  if not (1 <= days_ahead <= max_days_ahead) {
+  if not (1 <= queensland.days_until(last_day, now) <= max_days_ahead) {
     fail calls.invalid(
       "Choose a day from tomorrow to {max_days_ahead} days ahead.",
       field: "last_day",

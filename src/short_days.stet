@@ -4,7 +4,7 @@ import calls { Edit, Seen }
 import time { Date }
 import server/backend { Now, Staff, Tx, User }
 import ../share/methods { Method }
-import ../share/queensland { day_name }
+import ../share/queensland { day_name, max_days_ahead }
 import ./access
 import ./ballot { Shortage, ShortDay }
 import ./notices
@@ -54,6 +54,10 @@ export mutation post(
   shortage: Shortage,
 ) {
   _ = recorded_method(db, id)
+  if queensland.days_until(date, tx.now) > max_days_ahead {
+    fail calls.invalid("Choose a day in the next {max_days_ahead} days.", field: "date")
+  }
+
   if db.short_days.has((id, date)) {
     fail calls.invalid(
       "That day is already posted. Open its run sheet to change it.",

@@ -75,3 +75,10 @@ test "a day isn't posted twice or with enough bins, or touched once it has passe
     expect replies.all(reply => reply.contains("That day has already passed."))
   })
 }
+
+test "a short day with a mistyped year is refused" {
+  play(() => {
+    expect decided_mill().post_short_day(Date.of(2072, 3, 2) else never, 100) fails e
+      and e.message == "Choose a day in the next 90 days."
+  })
+}
