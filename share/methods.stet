@@ -1,5 +1,6 @@
 // The three methods of sharing bins. The server uses them for real ballots, and the page for its
 // worked example.
+import ./levels { bins_to_reach, highest_level, one_level_up }
 import ./rounding { add_spares }
 
 // This is several times what the largest harvesting group fills, so it only catches a slip.
@@ -8,7 +9,7 @@ pub const max_need = 2_000
 pub type Need = Int where 1 <= it <= max_need, "Enter a whole number of bins, from 1 to 2,000."
 
 // No mill comes near this many growers. The limit lets the prover show that no sum overflows.
-const max_growers = 1_000_000
+pub const max_growers = 1_000_000
 
 pub table Method | label: Str {
   proportional   | "In proportion"
@@ -31,6 +32,15 @@ pub fn allocate(method: Method, needs: [Need], available: Size) -> List<Int> {
   // Nobody gets more than they need, or less than zero.
   claim every i in 0..needs.size { 0 <= result[i] <= needs[i] }
 
+  // Each method does what its name says.
+  claim if available < needs.sum(need => need) {
+    match method {
+      :proportional => is_proportional(result, needs, available)
+      :equal_bins => has_equal_bins(result, needs)
+      :equal_cuts => has_equal_cuts(result, needs)
+    }
+  }
+
   if available >= total(needs) { return needs.map(need => Int(need)) }
   match method {
     :proportional => in_proportion(needs, available)
@@ -45,15 +55,37 @@ spec fn hands_out(shares: [Int], needs: [Need], available: Int) -> Bool {
     and every i in 0..needs.size { 0 <= shares[i] <= needs[i] }
 }
 
+// Everyone is less than one bin from their exact share, which is need × available ÷ total.
+spec fn is_proportional(shares: [Int], needs: [Need], available: Int) -> Bool {
+  whole = needs.sum(need => need)
+  shares.size == needs.size and every i in 0..needs.size {
+    (shares[i] - 1) * whole < needs[i] * available < (shares[i] + 1) * whole
+  }
+}
+
+// Nobody who is left short is more than one bin behind anyone else.
+spec fn has_equal_bins(shares: [Int], needs: [Need]) -> Bool {
+  shares.size == needs.size and every i in 0..needs.size {
+    if shares[i] < needs[i] {
+      every j in 0..needs.size { shares[j] <= shares[i] + 1 }
+    }
+  }
+}
+
+// Nobody loses over one bin more than a grower who still gets some.
+spec fn has_equal_cuts(shares: [Int], needs: [Need]) -> Bool {
+  shares.size == needs.size and every i in 0..needs.size {
+    if shares[i] > 0 {
+      every j in 0..needs.size { needs[j] - shares[j] <= needs[i] - shares[i] + 1 }
+    }
+  }
+}
+
 // The odd bins go to the largest fractions, and then to the larger needs.
 fn in_proportion(needs: [Need], available: Size) -> List<Int> {
   proved require needs.size <= max_growers and available < total(needs)
   claim hands_out(result, needs, available)
-
-  // Everyone is less than one bin from their exact share, which is need × available ÷ total.
-  claim every i in 0..needs.size {
-    (result[i] - 1) * total(needs) < needs[i] * available < (result[i] + 1) * total(needs)
-  }
+  claim is_proportional(result, needs, available)
 
   whole = total(needs)
   var shares = List<Int>(), priorities = List<Int>()
@@ -83,13 +115,7 @@ fn in_proportion(needs: [Need], available: Size) -> List<Int> {
 fn equal_bins(needs: [Need], available: Size) -> List<Int> {
   proved require needs.size <= max_growers and available < total(needs)
   claim hands_out(result, needs, available)
-
-  // Nobody who is left short is more than one bin behind anyone else.
-  claim every i in 0..needs.size {
-    if result[i] < needs[i] {
-      every j in 0..needs.size { result[j] <= result[i] + 1 }
-    }
-  }
+  claim has_equal_bins(result, needs)
 
   level = highest_level(needs, available)
   shares = needs.map(need => min(need, level))
@@ -104,13 +130,7 @@ fn equal_bins(needs: [Need], available: Size) -> List<Int> {
 fn equal_cuts(needs: [Need], available: Size) -> List<Int> {
   proved require needs.size <= max_growers and available < total(needs)
   claim hands_out(result, needs, available)
-
-  // Nobody loses over one bin more than a grower who still gets some.
-  claim every i in 0..needs.size {
-    if result[i] > 0 {
-      every j in 0..needs.size { needs[j] - result[j] <= needs[i] - result[i] + 1 }
-    }
-  }
+  claim has_equal_cuts(result, needs)
 
   cut = highest_level(needs, total(needs) - available) + 1
   shares = needs.map(need => need - min(need, cut))
@@ -119,36 +139,4 @@ fn equal_cuts(needs: [Need], available: Size) -> List<Int> {
   prove shares.sum() == total(needs) - bins_to_reach(needs, cut)
   prove priorities.count(it => it > 0) == needs.count(need => need > cut - 1)
   add_spares(shares, priorities, available - shares.sum())
-}
-
-type Level = Int where 0 <= it < max_need
-
-// How many bins it takes to bring everyone up to `level`, or to their need if that's less.
-spec fn bins_to_reach(needs: [Need], level: Int) -> Int { needs.sum(need => min(need, level)) }
-
-// The highest level that `bins` are enough to reach.
-fn highest_level(needs: [Need], bins: Int) -> Level {
-  proved require needs.size <= max_growers and 0 <= bins <= total(needs)
-  claim bins_to_reach(needs, result) <= bins <= bins_to_reach(needs, result + 1)
-
-  proof sum_same(needs, need => min(need, max_need), need => need)
-  proof sum_bounds(needs, need => min(need, 0), 0, 0)
-  var low = 0, high = max_need
-  while low + 1 < high {
-    invariant 0 <= low < high <= max_need
-    invariant bins_to_reach(needs, low) <= bins <= bins_to_reach(needs, high)
-
-    middle = (low + high) / 2
-    if needs.sum(need => min(need, middle)) <= bins { low = middle } else { high = middle }
-  }
-
-  low
-}
-
-// The next level takes one more bin for each grower whose need is above this one.
-proof fn one_level_up(needs: [Need], level: Int) {
-  claim bins_to_reach(needs, level + 1)
-    == bins_to_reach(needs, level) + needs.count(need => need > level)
-
-  if needs.size > 0 { one_level_up(needs[..needs.size - 1], level) }
 }

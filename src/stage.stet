@@ -38,6 +38,11 @@ pub fn Stage.leads_to(self, next: Stage) -> Bool {
   claim if result and next is :collecting { self is :collecting }
   claim if result and self is :decided(_) { next == self }
 
+  // A count that has a winner stands, and only a method that won it can be recorded.
+  claim if result and self is :counted(counts) and any method: Method { counts.get(method) > 0 } {
+    next == self or (next is :decided(chosen) and approval.is_most_approved(counts, chosen.method))
+  }
+
   match (self, next) {
     (:collecting, :voting(_)) => true
     (:voting(last_day), :voting(new_last_day)) => last_day <= new_last_day
