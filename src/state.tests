@@ -49,6 +49,10 @@ test "nobody but the grower sets their need" {
   expect not is_allowed(before, "bo", db => db.needs.remove(("b", "ann")))
 }
 
+test "an officer can't enter a need" {
+  expect not is_allowed(state_at(:collecting), "officer", db => put_need(edit db, "officer", 25))
+}
+
 fn send_back(edit db: State, grower_id: Str) {
   db.needs.remove(("b", grower_id))
   db.send_backs.put(("b", grower_id), Private<Reason>(grower_id, "Too high"))

@@ -1,0 +1,94 @@
+// The rules that every change has to follow. Each compares the State before a change with the one
+// after it, and `State.rules` enforces them all.
+import server/private_rows { Private }
+import server/saved_state { Tx }
+import ../share/queensland
+import ./access
+import ./roles { Role }
+import ./state { State }
+
+fn is_officer(tx: Tx) -> Bool { tx.role >= Role.officer.rank() }
+
+fn is_own<T>(key: (Text, Text), row: Private<T>?, tx: Tx) -> Bool {
+  key.1 == tx.user_id and (row is none or row?.owner == tx.user_id)
+}
+
+fn is_collecting(db: State, id: Str) -> Bool { db.ballots.get(id)?.stage == :collecting }
+
+pub fn own_names(before: State, after: State, tx: Tx) -> Bool {
+  after.names.all_changes(before.names, (id, _, _) => id == tx.user_id or is_officer(tx))
+}
+
+// ## Ballots
+
+pub fn officers_run_ballots(before: State, after: State, tx: Tx) -> Bool {
+  after.ballots.all_changes(before.ballots, (_, _, _) => is_officer(tx))
+}
+
+pub fn stages_in_order(before: State, after: State) -> Bool {
+  after.ballots.all_changes(before.ballots, (_, was, now) => {
+    now is some(changed) and (was?.stage else :collecting).leads_to(changed.stage)
+  })
+}
+
+pub fn locked_shortages(before: State, after: State) -> Bool {
+  after.ballots.all_changes(before.ballots, (id, was, now) => {
+    was?.scenarios == now?.scenarios or is_collecting(after, id)
+  })
+}
+
+// ## Needs
+
+pub fn own_needs(before: State, after: State, tx: Tx) -> Bool {
+  after.needs.all_changes(before.needs, (key, _, row) => {
+    is_sent_back = is_officer(tx) and row is none and after.send_backs.has(key)
+    is_own(key, row, tx) or is_sent_back
+  })
+}
+
+pub fn only_growers_need(before: State, after: State, tx: Tx) -> Bool {
+  after.needs.all_changes(before.needs, (_, _, row) => row is none or not is_officer(tx))
+}
+
+pub fn locked_needs(before: State, after: State) -> Bool {
+  after.needs.all_changes(before.needs, (key, _, _) => {
+    is_collecting(before, key.0) and is_collecting(after, key.0)
+  })
+}
+
+// The reason stays until its grower clears it, by entering another need.
+pub fn officers_send_back(before: State, after: State, tx: Tx) -> Bool {
+  after.send_backs.all_changes(before.send_backs, (key, _, row) => {
+    if row is none { key.1 == tx.user_id } else { is_officer(tx) }
+  })
+}
+
+// ## Votes
+
+pub fn own_votes(before: State, after: State, tx: Tx) -> Bool {
+  after.votes.all_changes(before.votes, (key, _, row) => {
+    is_own(key, row, tx) and after.needs.has(key)
+  })
+}
+
+pub fn votes_in_time(before: State, after: State, tx: Tx) -> Bool {
+  after.votes.all_changes(before.votes, (key, _, _) => {
+    after.ballots.get(key.0) is some(saved) and saved.stage.takes_votes(tx.now)
+  })
+}
+
+pub fn fair_count(before: State, after: State, tx: Tx) -> Bool {
+  after.ballots.all_changes(before.ballots, (id, was, now) => {
+    some(:counted(tally)) = now?.stage else return true
+    was?.stage == now?.stage or access.final_tally(before, id, tx.now) == tally
+  })
+}
+
+// ## Short days
+
+pub fn posted_ahead(before: State, after: State, tx: Tx) -> Bool {
+  after.short_days.all_changes(before.short_days, (key, _, _) => {
+    is_decided = after.ballots.get(key.0)?.stage is some(:decided(_))
+    is_officer(tx) and is_decided and key.1 >= queensland.date(tx.now)
+  })
+}
