@@ -47,3 +47,4 @@ A *ballot* is one decision, usually a season's. It collects needs, goes to a vot
 - An officer can call a ballot off, with a reason that everyone sees, until its count has a winner. Ballots are never deleted.
 - Every grower is emailed when a ballot starts. Those in it are emailed when their need is sent back, when voting opens or is extended, when it's decided or called off, and when a short day is posted, changed or removed.
 - A short day is from today to 90 days ahead, and has fewer bins than the total need. A ballot has at most one for each date.
+- A need stays in its ballot if its grower is later disabled or made an officer, and one who is made an officer keeps that vote.
