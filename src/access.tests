@@ -6,11 +6,8 @@ import ./account { joined, signed_in }
 import ./main { play }
 import ./opening { Figures }
 import ./people { id_of, invited }
-import ./scenes { Mill, first_vote, march, new_mill, voting_mill }
-import ./ballot { Shortage }
-import ./ballots
+import ./scenes { Mill, ballot_for_two, first_vote, march, new_mill, voting_mill }
 import ./needs
-import ./shortages
 
 // This fails if a user can see or change what's another's, or use what's only for staff. It finds
 // each export by itself. What the app is meant to share is listed here.
@@ -109,26 +106,17 @@ fn set_up_users(name: Str) -> Customer {
 
 // Leaves a ballot at each stage, so that every export has one to work on.
 fn set_up_ballots(officer: TestClient, grower: TestClient, neighbour: TestClient) {
-  _ = pair_with_needs(officer, grower, neighbour)
+  _ = ballot_for_two(officer, grower, neighbour)
 
-  voting = pair_with_needs(officer, grower, neighbour)
+  voting = ballot_for_two(officer, grower, neighbour)
   voting.open_voting()
   voting.vote(grower, [:equal_bins])
 
-  decided = pair_with_needs(officer, grower, neighbour)
+  decided = ballot_for_two(officer, grower, neighbour)
   decided.open_voting()
   decided.vote(grower, [:equal_bins])
   decided.vote(neighbour, [])
   decided.count_votes()
   decided.record(:equal_bins)
   decided.post_short_day(march(9), 50)
-}
-
-fn pair_with_needs(officer: TestClient, grower: TestClient, neighbour: TestClient) -> Mill {
-  id = officer.send(Server.ballots.start("2027 crush"))
-  officer.send(Server.shortages.add(id, Shortage { cause: "Flood", available: 50 }))
-  mill = Mill { id, officer, ann: grower, bo: neighbour, cy: neighbour }
-  mill.enter_need(grower, 20)
-  mill.enter_need(neighbour, 60)
-  mill
 }

@@ -33,11 +33,11 @@ test "a grower can't start a ballot, and a visitor can't list them" with scenari
   })
 }
 
-test "the list tells a grower where a ballot is up to, and what they have to do"
+test "the list tells each person where a ballot is up to, and what they have to do"
     with scenarios, test_tabs {
   play(() => {
     mill = new_mill()
-    farm = mill.ann.open_tab("/")
+    (farm, office) = (mill.ann.open_tab("/"), mill.officer.open_tab("/"))
     expect status(farm) == ["Enter your need", "Needs"]
     mill.enter_need(mill.ann, 20)
     mill.enter_need(mill.bo, 60)
@@ -47,8 +47,11 @@ test "the list tells a grower where a ballot is up to, and what they have to do"
     expect status(farm) == ["Vote by Tuesday 2 March", "Vote"]
     mill.vote(mill.ann, [:equal_bins])
     expect status(farm) == ["Voting until Tuesday 2 March", "Vote"]
+    expect status(office) == ["Voting until Tuesday 2 March", "Vote"]
     mill.vote(mill.bo, [])
+    expect status(office) == ["Ready to count", "Vote"]
     mill.count_votes()
+    expect status(office) == ["Record the result", "Result"]
     expect status(farm) == ["Votes counted", "Result"]
     mill.record(:equal_bins)
     expect status(farm) == ["Decided: equal bins"]

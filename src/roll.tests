@@ -22,6 +22,16 @@ test "the officer sees every grower's bins in each shortage" with test_tabs {
   })
 }
 
+test "a grower who is one bin short isn't counted as having their need met" with test_tabs {
+  play(() => {
+    mill = new_mill()
+    mill.enter_need(mill.ann, 1)
+    mill.enter_need(mill.cy, 120)
+    expect mill.tab(mill.officer).texts(css(".summary.method-equal_bins dd"))
+      == ["120", "1", "0", "1"]
+  })
+}
+
 test "the officer sees which growers have no need yet, leaving out any who have left"
     with test_tabs {
   play(() => {

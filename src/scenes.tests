@@ -97,3 +97,13 @@ pub fn decided_mill() -> Mill {
 pub fn Mill.post_short_day(self, date: time.Date, available: Bins) {
   @officer.send(Server.short_days.post(@id, date, Shortage { cause: "Derailment", available }))
 }
+
+// Another ballot on the same server, in which only Ann and Bo have entered their needs.
+pub fn ballot_for_two(officer: TestClient, ann: TestClient, bo: TestClient) -> Mill {
+  id = officer.send(Server.ballots.start("River line"))
+  officer.send(Server.shortages.add(id, Shortage { cause: "Flood", available: 50 }))
+  mill = Mill { id, officer, ann, bo, cy: scenarios.anonymous() }
+  mill.enter_need(ann, 20)
+  mill.enter_need(bo, 60)
+  mill
+}

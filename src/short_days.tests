@@ -1,7 +1,7 @@
 import test_tabs { css }
 import server/scenarios { wait }
 import ./main { play }
-import ./scenes { column, decided_mill, march, voting_mill }
+import ./scenes { ballot_for_two, column, decided_mill, march, voting_mill }
 
 with scenarios
 
@@ -80,5 +80,30 @@ test "a short day with a mistyped year is refused" {
   play(() => {
     expect decided_mill().post_short_day(Date.of(2072, 3, 2) else never, 100) fails e
       and e.message == "Choose a day in the next 90 days."
+  })
+}
+
+test "a second ballot has its own count, method and short days" with test_tabs {
+  play(() => {
+    first = decided_mill()
+    first.post_short_day(march(2), 100)
+
+    second = ballot_for_two(first.officer, first.ann, first.bo)
+    second.open_voting()
+    second.vote(second.ann, [:proportional])
+    second.vote(second.bo, [])
+    second.count_votes()
+    second.record(:proportional)
+    second.post_short_day(march(3), 40)
+
+    farm = second.tab(second.ann)
+    expect farm.texts(css(".approvals"))
+      == ["1 of 2 approved", "0 of 2 approved", "0 of 2 approved"]
+    expect farm.texts(css(".short-days .share")) == ["Your share 10 bins 10 short"]
+    expect second.tab(first.cy).count(css(".share")) == 0
+
+    office = second.tab(second.officer)
+    office.click("Run sheet for Wednesday 3 March")
+    expect column(office, 3) == ["10", "30"]
   })
 }
