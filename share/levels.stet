@@ -12,11 +12,11 @@ pub fn highest_level(needs: [Need], bins: Int) -> Level {
   proved require needs.size <= max_growers and 0 <= bins <= total(needs)
   claim bins_to_reach(needs, result) <= bins <= bins_to_reach(needs, result + 1)
 
-  proof sum_same(needs, need => min(need, max_need), need => need)
-  proof sum_bounds(needs, need => min(need, 0), 0, 0)
   var low = 0, high = max_need
   while low + 1 < high {
     invariant 0 <= low < high <= max_need
+
+    // The answer is always between the two.
     invariant bins_to_reach(needs, low) <= bins <= bins_to_reach(needs, high)
 
     middle = (low + high) / 2

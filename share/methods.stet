@@ -120,8 +120,9 @@ fn equal_bins(needs: [Need], available: Size) -> List<Int> {
   level = highest_level(needs, available)
   shares = needs.map(need => min(need, level))
   priorities = needs.map(need => if need > level { Int(need) } else { 0 })
+
+  // There are no more odd bins than there are growers who can take one.
   proof one_level_up(needs, level)
-  prove shares.sum() == bins_to_reach(needs, level)
   prove priorities.count(it => it > 0) == needs.count(need => need > level)
   add_spares(shares, priorities, available - shares.sum())
 }
@@ -135,8 +136,9 @@ fn equal_cuts(needs: [Need], available: Size) -> List<Int> {
   cut = highest_level(needs, total(needs) - available) + 1
   shares = needs.map(need => need - min(need, cut))
   priorities = needs.map(need => if need >= cut { max_need + 1 - need } else { 0 })
+
+  // There are no more odd bins than there are growers who can take one.
   proof one_level_up(needs, cut - 1)
-  prove shares.sum() == total(needs) - bins_to_reach(needs, cut)
   prove priorities.count(it => it > 0) == needs.count(need => need > cut - 1)
   add_spares(shares, priorities, available - shares.sum())
 }

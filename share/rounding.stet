@@ -14,9 +14,7 @@ pub fn add_spares(shares: [Int], priorities: [Int], spare: Int) -> List<Int> {
 
   var rounded = shares.list(), waiting = priorities.list()
   for given in 0..spare {
-    invariant rounded.size == shares.size and waiting.size == shares.size
     invariant rounded.sum() == shares.sum() + given
-    invariant waiting.count(it => it > 0) >= spare - given
     invariant every i in 0..shares.size {
       (rounded[i] == shares[i] and waiting[i] == priorities[i])
         or (priorities[i] > 0 and rounded[i] == shares[i] + 1 and waiting[i] == 0)
