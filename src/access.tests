@@ -8,6 +8,7 @@ import ./opening { Figures }
 import ./people { id_of, invited }
 import ./scenes { Mill, ballot_for_two, first_vote, march, new_mill, voting_mill }
 import ./needs
+import ./results
 
 // This fails if a user can see or change what's another's, or use what's only for staff. It finds
 // each export by itself. What the app is meant to share is listed here.
@@ -70,6 +71,11 @@ test "nobody can tell how a grower has voted, not even an officer" with scenario
       () => mill.ann.post_call(first_vote(mill.id, [:equal_bins])),
       () => mill.ann.post_call(first_vote(mill.id, [:proportional, :equal_cuts])),
     )
+
+    // Nor do the officer's own steps give anything away.
+    _ = mill.officer.post_call(Server.results.count_votes(mill.id))
+    _ = mill.officer.post_call(Server.results.record(mill.id, :equal_bins, none))
+    _ = mill.officer.post_call(Server.opening.extend(mill.id, march(9)))
   })
 }
 
