@@ -8,7 +8,7 @@ The brief leaves these open. Each has the answer that the app gives today.
 - **Who gets a bin that can't be split?** In proportion, the largest fraction gets it, and then the larger need. With equal bins the larger need gets it, and with equal cuts the larger need takes the odd cut. Between growers with the same need, whoever entered theirs first comes off better.
 - **What stops a grower from overstating a need?** Only the officer, who sees every need and can send one back before voting opens.
 - **What about a grower who enters no need in time?** They have no vote, and no share on that ballot's short days. The officer is warned before opening the vote. Bringing them in takes a new ballot.
-- **How secret are needs and votes?** No grower is shown another's need, and nobody is shown another's vote. But totals tell something: with two growers, the total need gives away the other's, and a unanimous count gives away every vote. Votes are saved under their growers' accounts, so whoever holds the server's disk can read them.
+- **How secret are needs and votes?** No grower is shown another's need, and nobody is shown another's vote. But figures tell something. A grower's own outcomes hint at the sizes of the other needs, though not whose they are, and with two growers the total gives away the other's. A unanimous count gives away every vote. Votes are saved under their growers' accounts, so whoever holds the server's disk can read them.
 
 ## Rules that must always hold
 A *ballot* is one decision, usually a season's. It collects needs, goes to a vote, is counted, and has its result recorded.

@@ -4,12 +4,12 @@ Cane growers vote before harvest on how railway bins will be shared when there a
 
     ADMIN_EMAIL=you@example.com ADMIN_PASSWORD=a-long-password stet run --watch
 
-Open http://127.0.0.1:8081 and sign in. You're an admin, which includes being a traffic officer. Invite two or more growers under People, and start a ballot. Their invitations are printed in the terminal. This and `stet test` need Node 22.15 or later.
+Open http://127.0.0.1:8081 and sign in. You're an admin, which includes being a traffic officer. Invite two or more growers under People, and start a ballot. Their invitations are printed in the terminal, as they are by a built server if you set SMTP=log. `stet run --watch` and `stet test` need Node 22.15 or later.
 
 NOTES.md has the rules, and the questions that the brief left open.
 
 ## What's proved
-- **Sharing.** Given any needs of up to a million growers, each method gives an answer. In a shortage it hands out exactly the available whole bins, and nobody gets more than they need or less than zero.
+- **Sharing.** Given any needs of up to a million growers, no method crashes. In a shortage each hands out exactly the available whole bins, and nobody gets more than they need or less than zero.
 - **Each method is what it says, to within one bin.** In proportion, everyone is less than a bin from their exact share. With equal bins, nobody left short is more than a bin behind anyone. With equal cuts, nobody loses over a bin more than a grower who still gets some.
 - **The lock.** No call adds, changes or removes a need or a possible shortage once voting has opened, or unlocks them again.
 - **Who changes what.** Only an officer changes a ballot. Only the grower sets their own need or vote, though an officer can send a need back. Only someone with a need in a ballot votes in it, and only while its voting is open.
