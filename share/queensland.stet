@@ -3,7 +3,19 @@ import time
 import zone
 
 // Queensland is ten hours ahead of UTC all year, since it has no daylight saving.
-pub fn date(moment: Moment) -> time.Date { time.date(moment + 10h) }
+pub fn date(moment: Moment) -> time.Date {
+  claim if is_dated(moment) { every day: time.Date { (day < result) == is_over(day, moment) } }
+
+  time.date(moment + 10h)
+}
+
+// From 1970 to 9999, which is where the calendar ends.
+pub spec fn is_dated(moment: Moment) -> Bool { 0 <= moment.micros() < 253_400_000_000_000_000 }
+
+// Midnight in Queensland is at 14:00 UTC.
+pub spec fn is_over(day: time.Date, now: Moment) -> Bool {
+  now.micros() >= (day.day_number() * 24 + 14) * 3_600_000_000
+}
 
 // This is negative for a day that has passed.
 pub fn days_until(day: time.Date, now: Moment) -> Int {

@@ -89,6 +89,20 @@ test "a ballot never goes back a stage, and isn't removed" {
   expect not is_allowed(before, "officer", db => db.ballots.remove("b"))
 }
 
+test "a ballot that's called off is never revived, and keeps its reason" {
+  before = state_at(:called_off("A need was mistyped"))
+  next = each(Stage.collecting, Stage.voting(march(9)), Stage.called_off("Another reason"))
+  expect not is_allowed(before, "officer", db => set_stage(edit db, next))
+}
+
+test "a count is called off only if it has no winner" {
+  approvals = each(0, 1)
+  before =
+    state_at(:counted(by_method(method => if method is :equal_cuts { approvals } else { 0 })))
+  expect is_allowed(before, "officer", db => set_stage(edit db, :called_off("Try again")))
+    == (approvals == 0)
+}
+
 fn put_vote(edit db: State, grower_id: Str, approved: Method) {
   db.votes.put(("b", grower_id), Private(grower_id, Paper {
     vote: by_method(method => method == approved),
