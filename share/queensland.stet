@@ -4,7 +4,9 @@ import zone
 
 // Queensland is ten hours ahead of UTC all year, since it has no daylight saving.
 pub fn date(moment: Moment) -> time.Date {
-  claim if is_dated(moment) { every day: time.Date { (day < result) == is_over(day, moment) } }
+  claim if is_dated(moment) {
+    every day: time.Date { (day < result) == is_over(day, moment) }
+  }
 
   time.date(moment + 10h)
 }

@@ -7,7 +7,9 @@ import ../share/approval { Tally, Vote }
 import ../share/methods { Method, Need }
 import ../share/outcomes { Outcome }
 import ./ballot { Ballot, Entry }
+import ./facts
 import ./roles { Role }
+import ./rows
 import ./stage { Reason }
 import ./state { State }
 
@@ -121,10 +123,13 @@ pub fn own_vote(db: State, user: User, id: Str) -> Vote? {
 // This is the only way to the count. A running one would give away each vote as it came in.
 pub fn final_tally(db: State, id: Str, now: Moment) -> Tally? {
   claim (result is not none) == db.is_ready_to_count(id, now)
+  claim if result is some(tally) {
+    every method: Method { tally.get(method) == facts.approvals(db, id, method) }
+  }
 
   if not db.is_ready_to_count(id, now) { return none }
-  papers = db.votes.all().under(id).values()
+  papers = rows.under(db.votes, id)
   approval.count_approvals(
-    papers.map(stored => (stored.read(private_rows.read_as(stored.owner)) else never).vote)
+    papers.map(((_, stored)) => (stored.read(private_rows.read_as(stored.owner)) else never).vote)
   )
 }

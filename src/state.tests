@@ -131,6 +131,18 @@ test "the count is of every vote, once voting is over" {
   expect not is_allowed(before, "officer", db => set_stage(edit db, :counted(by_method(_ => 1))))
 }
 
+test "the count leaves out another ballot's votes, even if its id begins the same way" {
+  var before = state_at(:voting(march(4)))
+  put_vote(edit before, "ann", :equal_bins)
+  before.ballots.put("b2", Ballot { title: "2028", stage: :voting(march(4)) })
+  before.needs.put(("b2", "bo"), Private("bo", Entry { need: 5, turn: "bo" }))
+  before.votes.put(("b2", "bo"), Private("bo", Paper { vote: by_method(_ => true) }))
+  own = by_method(method => if method is :equal_bins { 1 } else { 0 })
+  both = by_method(method => own.get(method) + 1)
+  expect is_allowed(before, "officer", db => set_stage(edit db, :counted(own)))
+  expect not is_allowed(before, "officer", db => set_stage(edit db, :counted(both)))
+}
+
 test "a result comes from the count, and is never changed" {
   tally = by_method(_ => 1)
   decision = Decision { tally, method: :equal_bins, tie_reason: "A coin toss" }
