@@ -13,3 +13,9 @@ pub spec fn approvals(db: State, id: Str, method: Method) -> Int {
   papers = db.votes.entries().filter(((key, _)) => key.0 == id)
   papers.count(((_, paper)) => inside(paper) is some(it) and it.vote.get(method))
 }
+
+pub spec fn has_everyone_voted(db: State, id: Str) -> Bool {
+  every grower_id: Text {
+    if db.needs.row((id, grower_id)) is not none { db.votes.row((id, grower_id)) is not none }
+  }
+}

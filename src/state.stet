@@ -5,7 +5,9 @@ import server/members
 import server/private_rows { Private }
 import server/saved_state
 import server/store
+import ../share/queensland
 import ./ballot { Ballot, Entry, Paper, ShortDay }
+import ./facts
 import ./roles { Role }
 import ./rules
 import ./stage { Reason }
@@ -101,9 +103,15 @@ pub State is saved_state.Stored {
   }
 }
 
-// Voting is over once its last day has passed, or everyone has voted.
 pub fn State.is_ready_to_count(self, id: Str, now: Moment) -> Bool {
+  // Voting is over once its last day has passed, or everyone has voted.
+  claim if queensland.is_dated(now) {
+    result
+      == (@ballots.row(id)?.stage is some(:voting(last_day))
+        and (queensland.is_over(last_day, now) or facts.has_everyone_voted(self, id)))
+  }
+
   saved = @ballots.get(id) else return false
-  everyone_has_voted = @votes.count_under(id) == @needs.count_under(id)
-  saved.stage is :voting(_) and (everyone_has_voted or not saved.stage.takes_votes(now))
+  if saved.stage is not :voting(_) { return false }
+  not saved.stage.takes_votes(now) or @needs.all().under(id).keys().all(key => @votes.has(key))
 }

@@ -131,6 +131,14 @@ test "the count is of every vote, once voting is over" {
   expect not is_allowed(before, "officer", db => set_stage(edit db, :counted(by_method(_ => 1))))
 }
 
+test "voting ends early only when each grower has voted, however many votes there are" {
+  var db = state_at(:voting(march(9)))
+  second = each("bo", "stranger")
+  put_vote(edit db, "ann", :equal_bins)
+  put_vote(edit db, second, :equal_bins)
+  expect db.is_ready_to_count("b", march(5).start_of_day()) == (second == "bo")
+}
+
 test "the count leaves out another ballot's votes, even if its id begins the same way" {
   var before = state_at(:voting(march(4)))
   put_vote(edit before, "ann", :equal_bins)
