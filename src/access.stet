@@ -64,20 +64,43 @@ pub data GrowerNeed { grower_id: Text, need: Need }
 
 // A ballot's needs, in the order that they were entered. That's the order for odd bins.
 fn all_needs(db: State, id: Str) -> List<GrowerNeed> {
-  var entries = List<(Text, Entry)>()
-  for stored in db.needs.all().under(id).values() {
-    entries.push((stored.owner, stored.read(private_rows.read_as(stored.owner)) else never))
+  claim facts.is_roll(result, db, id)
+  claim result.sum(it => it.need) == facts.total_need(db, id)
+
+  var entries: List<(Text, Entry)> = rows.under(db.needs, id).map(((key, stored)) => {
+    (key.1, stored.read(private_rows.read_as(stored.owner)) else never)
+  })
+
+  prove entries.all_distinct(it => it.0)
+  prove every grower_id: Text {
+    if db.needs.row((id, grower_id)) is not none {
+      any it in entries { it.0 == grower_id }
+    }
   }
 
   entries.sort_by(((_, entry)) => entry.turn[..])
+  prove entries.all_distinct(it => it.0)
+  prove every grower_id: Text {
+    if db.needs.row((id, grower_id)) is not none {
+      any it in entries { it.0 == grower_id }
+    }
+  }
+
   entries.map(((grower_id, entry)) => GrowerNeed { grower_id, need: entry.need })
 }
+
+// This lets claims speak of a ballot's needs, without giving other code a way to them.
+pub spec fn roll(db: State, id: Str) -> [GrowerNeed] { all_needs(db, id) }
 
 // Only an officer may see who needs what.
 pub fn named_needs(db: State, _officer: Staff, id: Str) -> List<GrowerNeed> { all_needs(db, id) }
 
 // Anyone who may see a ballot may see this.
-pub fn total_need(db: State, id: Str) -> Int { all_needs(db, id).sum(it => it.need) }
+pub fn total_need(db: State, id: Str) -> Int {
+  claim result == facts.total_need(db, id)
+
+  all_needs(db, id).sum(it => it.need)
+}
 
 // A grower's place among a ballot's needs. Its fields are private, so a query can get that grower's
 // outcomes from it, and nobody else's.

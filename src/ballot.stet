@@ -31,5 +31,10 @@ pub data Ballot { title: Title, scenarios: List<Scenario> = [], stage: Stage = :
 
 // Every screen lists the scenarios in this order.
 pub fn Ballot.mildest_first(self) -> List<Scenario> {
+  claim is_permutation(result, @scenarios)
+  claim every i in 1..result.size {
+    result[i - 1].shortage.available >= result[i].shortage.available
+  }
+
   @scenarios.sorted_by(scenario => 0 - scenario.shortage.available)
 }

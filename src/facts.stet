@@ -1,10 +1,68 @@
-// What the saved rows say, in the words that claims use. None of this is built, and none of it
-// calls the code that it judges, so don't merge the two. `id` is always the ballot's.
+// What the saved rows say, in the words that claims use. None of this is built. Don't merge it with
+// the code that it judges, or call code from it that has no claims. `id` is always the ballot's.
 import server/private_rows { Private }
-import ../share/methods { Method }
+import ../share/methods { Method, Need }
+import ../share/outcomes { ByMethod }
+import ./access { GrowerNeed }
+import ./ballot { Entry }
 import ./state { State }
 
 spec fn inside<T: Copy + Owned>(row: Private<T>) -> T? { row.read(private_rows.read_as(row.owner)) }
+
+// ## Needs
+
+spec fn entry_of(db: State, id: Str, grower_id: Str) -> Entry? {
+  inside(try db.needs.row((id, grower_id)))
+}
+
+pub spec fn need_of(db: State, id: Str, grower_id: Str) -> Need? {
+  entry_of(db, id, grower_id)?.need
+}
+
+spec fn turn_of(db: State, id: Str, grower_id: Str) -> Text {
+  entry_of(db, id, grower_id)?.turn else ""
+}
+
+// Whether `roll` has each of the ballot's growers once, with the need that they saved, in turn.
+pub spec fn is_roll(roll: [GrowerNeed], db: State, id: Str) -> Bool {
+  roll.all_distinct(it => it.grower_id)
+    and every it in roll { need_of(db, id, it.grower_id) == it.need }
+    and every grower_id: Text {
+      if db.needs.row((id, grower_id)) is not none {
+        any it in roll { it.grower_id == grower_id }
+      }
+    }
+    and every i in 1..roll.size {
+      turn_of(db, id, roll[i - 1].grower_id) <= turn_of(db, id, roll[i].grower_id)
+    }
+}
+
+pub spec fn total_need(db: State, id: Str) -> Int {
+  db.needs.entries()
+    .filter(((key, _)) => key.0 == id)
+    .sum(((_, row)) => if inside(row) is some(entry) { Int(entry.need) } else { 0 })
+}
+
+// What the method gives this grower, among all the ballot's needs. It's none if they have no need.
+pub spec fn share_of(db: State, id: Str, grower_id: Str, method: Method, available: Size) -> Int? {
+  roll = access.roll(db, id)
+  position = try roll.find_where(it => it.grower_id == grower_id)
+  if roll.size > methods.max_growers { return none }
+  methods.allocate(method, roll.map(it => it.need), available).get(position)
+}
+
+// Whether `bins` has this grower's three shares, each under its own method's name.
+pub spec fn are_shares_of(
+  bins: ByMethod<Int>,
+  db: State,
+  id: Str,
+  grower_id: Str,
+  available: Size,
+) -> Bool {
+  share_of(db, id, grower_id, :proportional, available) == bins.proportional
+    and share_of(db, id, grower_id, :equal_bins, available) == bins.equal_bins
+    and share_of(db, id, grower_id, :equal_cuts, available) == bins.equal_cuts
+}
 
 // ## Votes
 
@@ -18,4 +76,8 @@ pub spec fn has_everyone_voted(db: State, id: Str) -> Bool {
   every grower_id: Text {
     if db.needs.row((id, grower_id)) is not none { db.votes.row((id, grower_id)) is not none }
   }
+}
+
+pub spec fn recorded_method(db: State, id: Str) -> Method? {
+  if db.ballots.row(id)?.stage is some(:decided(decision)) { decision.method } else { none }
 }

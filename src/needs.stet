@@ -6,6 +6,7 @@ import ../share/methods { Need }
 import ../share/outcomes { Outcome }
 import ./access
 import ./ballot { Entry }
+import ./facts
 import ./state { State }
 
 // The Edit begins from none for a grower's first figure. Changing it later keeps their turn.
@@ -37,6 +38,29 @@ pub data Outlook { need: Need, forecasts: List<Forecast>, curve: List<Outcome> }
 
 // What each method would give this grower, or none if they have no need in the ballot.
 export query outlook(user: User, db: State, id: Text) -> Outlook? {
+  claim succeeds == (db.ballots.row(id) is not none)
+  claim if succeeds { result?.need == facts.need_of(db, id, user.id) }
+
+  // There's a forecast for each of the ballot's shortages.
+  claim if succeeds and result is some(mine) and db.ballots.row(id) is some(listed) {
+    scenarios = listed.mildest_first()
+    mine.forecasts.size == scenarios.size and every i, it in mine.forecasts {
+      it.cause == scenarios[i].shortage.cause
+        and it.outcome.available == scenarios[i].shortage.available
+    }
+  }
+
+  // Every figure is this grower's own.
+  claim if succeeds and result is some(mine) {
+    every it in mine.forecasts {
+      facts.are_shares_of(it.outcome.bins, db, id, user.id, it.outcome.available)
+    }
+  }
+
+  claim if succeeds and result is some(mine) {
+    every it in mine.curve { facts.are_shares_of(it.bins, db, id, user.id, it.available) }
+  }
+
   saved = access.find_ballot(db, id)
   standing = try access.standing(db, user, id)
   forecasts = saved.mildest_first().map(scenario => Forecast {

@@ -7,6 +7,12 @@ pub type Key = (Text, Text)
 pub fn under<V: Copy + Owned>(table: store.Table<Key, V>, id: Str) -> List<(Key, V)> {
   // None is missed, none is repeated, and none is another ballot's.
   claim identical(result, table.entries().filter(((key, _)) => key.0 == id))
+  claim result.all_distinct(((key, _)) => key.1)
+  claim every grower_id: Text {
+    if table.row((id, grower_id)) is not none {
+      any (key, _) in result { key.1 == grower_id }
+    }
+  }
 
   found = table.all().under(id).to_list()
 

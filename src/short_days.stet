@@ -7,6 +7,7 @@ import ../share/methods { Method }
 import ../share/queensland { day_name, max_days_ahead }
 import ./access
 import ./ballot { Shortage, ShortDay }
+import ./facts
 import ./notices
 import ./roll
 import ./state { State }
@@ -19,6 +20,23 @@ pub data RunSheet { title: Text, method: Method, posting: Posting, deliveries: L
 
 // These have the latest first.
 export query list(user: User, now: Now, db: State, id: Text) -> List<ListedDay> {
+  // Each is as it was posted, with the user's own share by the recorded method.
+  claim if succeeds and facts.recorded_method(db, id) is some(method) {
+    every it in result {
+      db.short_days.row((id, it.posting.date))?.shortage == it.posting.shortage
+        and it.my_bins == facts.share_of(db, id, user.id, method, it.posting.shortage.available)
+    }
+  }
+
+  // None is left out.
+  claim if facts.recorded_method(db, id) is not none {
+    succeeds and every date: Date {
+      if db.short_days.row((id, date)) is not none {
+        any it in result { it.posting.date == date }
+      }
+    }
+  }
+
   :decided(decision) = access.find_ballot(db, id).stage else return []
   standing = access.standing(db, user, id)
   db.short_days.all().under(id).reversed().to_list().map(((key, day)) => ListedDay {
