@@ -5,6 +5,7 @@ import ../share/approval { Vote }
 import ../share/methods { Need }
 import ./access
 import ./ballot { Ballot, Scenario, Title }
+import ./facts
 import ./notices
 import ./stage { Reason, Stage }
 import ./state { State }
@@ -26,6 +27,9 @@ pub data Overview {
 }
 
 fn overview(db: State, user: User, now: Moment, id: Str, saved: Ballot) -> Overview {
+  claim result.total_need == facts.total_need(db, id)
+  claim if result.my_need is some(need) { facts.need_of(db, id, user.id) == need }
+
   Overview {
     id,
     title: saved.title,

@@ -4,9 +4,10 @@ import server/backend { Staff, Tx }
 import server/private_rows { Private }
 import ../share/methods { Need }
 import ../share/outcomes { ByMethod }
-import ./access
+import ./access { GrowerNeed }
 import ./account { name_of }
 import ./ballot { Scenario }
+import ./facts
 import ./notices
 import ./roles
 import ./stage { Reason }
@@ -30,9 +31,33 @@ pub fn growers_in(db: State, officer: Staff, id: Str) -> List<Grower> {
 }
 
 export query taking_part(officer: Staff, db: State, id: Text) -> Roll {
+  claim succeeds == (db.ballots.row(id) is not none)
+
+  // It has the ballot's growers, and each of its shortages.
+  claim if succeeds and db.ballots.row(id) is some(listed) {
+    result.growers.map(it => GrowerNeed { grower_id: it.id, need: it.need }) == access.roll(db, id)
+      and result.comparisons.map(it => it.scenario) == listed.mildest_first()
+  }
+
+  // Beside each grower are the same bins that the grower is shown.
+  claim if succeeds {
+    every it in result.comparisons {
+      it.shares.size == result.growers.size and every i, grower in result.growers {
+        facts.are_shares_of(it.shares[i], db, id, grower.id, it.scenario.shortage.available)
+      }
+    }
+  }
+
   saved = access.find_ballot(db, id)
   growers = growers_in(db, officer, id)
   needs = growers.map(grower => grower.need)
+
+  // No grower is listed twice, so looking one up by their id finds the same place.
+  prove needs == access.roll(db, id).map(it => it.need)
+  prove every i, grower in growers {
+    access.roll(db, id).find_where(it => it.grower_id == grower.id) == i
+  }
+
   comparisons = saved.mildest_first().map(scenario => Comparison {
     scenario,
     shares: outcomes.compare(needs, scenario.shortage.available),

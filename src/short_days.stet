@@ -46,6 +46,37 @@ export query list(user: User, now: Now, db: State, id: Text) -> List<ListedDay> 
 }
 
 export query run_sheet(officer: Staff, now: Now, db: State, id: Text, date: Date) -> RunSheet {
+  spec posted = db.short_days.row((id, date))?.shortage
+  claim succeeds == (facts.recorded_method(db, id) is not none and posted is not none)
+  claim if succeeds {
+    facts.recorded_method(db, id) == result.method and posted == result.posting.shortage
+  }
+
+  // Each of the ballot's growers has one line, with their name and the bins that they're shown.
+  claim if succeeds {
+    result.deliveries.map(it => it.id) == access.roll(db, id).map(it => it.grower_id)
+  }
+
+  claim if succeeds {
+    every it in result.deliveries {
+      it.name == (db.names.row(it.id) else "")
+        and facts.share_of(db, id, it.id, result.method, result.posting.shortage.available)
+          == it.bins
+    }
+  }
+
+  // No bin is made up or left at the mill, and nobody is sent more than they need.
+  claim if succeeds {
+    result.deliveries.sum(it => it.bins)
+      == min(result.posting.shortage.available, facts.total_need(db, id))
+  }
+
+  claim if succeeds {
+    every it in result.deliveries {
+      facts.need_of(db, id, it.id) is some(need) and it.need == need and 0 <= it.bins <= need
+    }
+  }
+
   method = recorded_method(db, id)
   posting = find_posting(db, id, date, now)
   growers = roll.growers_in(db, officer, id)
