@@ -27,7 +27,12 @@ pub fn officers_run_ballots(before: State, after: State, tx: Tx) -> Bool {
 
 pub fn stages_in_order(before: State, after: State) -> Bool {
   after.ballots.all_changes(before.ballots, (_, was, now) => {
-    now is some(changed) and (was?.stage else :collecting).leads_to(changed.stage)
+    changed = now else return false
+    if was is some(earlier) {
+      earlier.stage.leads_to(changed.stage)
+    } else {
+      changed.stage is :collecting
+    }
   })
 }
 
@@ -56,10 +61,13 @@ pub fn locked_needs(before: State, after: State) -> Bool {
   })
 }
 
-// The reason stays until its grower clears it, by entering another need.
+// The reason is for its grower to read, and stays until they clear it by entering another need.
 pub fn officers_send_back(before: State, after: State, tx: Tx) -> Bool {
   after.send_backs.all_changes(before.send_backs, (key, _, row) => {
-    if row is none { key.1 == tx.user_id } else { is_officer(tx) }
+    match row {
+      some(reason) => is_officer(tx) and reason.owner == key.1
+      none => key.1 == tx.user_id and after.needs.has(key)
+    }
   })
 }
 
@@ -67,7 +75,7 @@ pub fn officers_send_back(before: State, after: State, tx: Tx) -> Bool {
 
 pub fn own_votes(before: State, after: State, tx: Tx) -> Bool {
   after.votes.all_changes(before.votes, (key, _, row) => {
-    is_own(key, row, tx) and after.needs.has(key)
+    row is not none and is_own(key, row, tx) and after.needs.has(key)
   })
 }
 
@@ -90,5 +98,12 @@ pub fn posted_ahead(before: State, after: State, tx: Tx) -> Bool {
   after.short_days.all_changes(before.short_days, (key, _, _) => {
     is_decided = after.ballots.get(key.0)?.stage is some(:decided(_))
     is_officer(tx) and is_decided and key.1 >= queensland.date(tx.now)
+  })
+}
+
+pub fn really_short(before: State, after: State) -> Bool {
+  after.short_days.all_changes(before.short_days, (key, _, row) => {
+    day = row else return true
+    day.shortage.available < access.total_need(before, key.0)
   })
 }

@@ -163,6 +163,7 @@ fn recorded_method(db: State, id: Str) -> Method {
 fn find_posting(db: State, id: Str, date: Date, now: Moment) -> Posting {
   day = db.short_days.get((id, date))
     else fail calls.not_found("No shortage is posted for that day.")
+  _ = recorded_method(db, id)  // Only a decided ballot has short days.
   as_posting(date, day, now)
 }
 

@@ -88,18 +88,26 @@ pub State is saved_state.Stored {
     kept_count = tx.keeps_rule("the count is of every vote, once voting is over", fair_count)
     proved require kept_count
 
-    // These are only checked on each change.
-    own_names = rules.own_names(before, after, tx)
-    tx.guard_rule("only an officer can set someone else's name", own_names)
-
     only_growers_need = rules.only_growers_need(before, after, tx)
-    tx.guard_rule("an officer can't enter a need", only_growers_need)
+    kept_growers = tx.keeps_rule("an officer can't enter a need", only_growers_need)
+    proved require kept_growers
 
     officers_send_back = rules.officers_send_back(before, after, tx)
-    tx.guard_rule("only an officer sends a need back", officers_send_back)
+    kept_send_backs = tx.keeps_rule("only an officer sends a need back", officers_send_back)
+    proved require kept_send_backs
 
     posted_ahead = rules.posted_ahead(before, after, tx)
-    tx.guard_rule("only an officer posts a short day, under a result, in time", posted_ahead)
+    kept_ahead =
+      tx.keeps_rule("only an officer posts a short day, under a result, in time", posted_ahead)
+    proved require kept_ahead
+
+    really_short = rules.really_short(before, after)
+    kept_short = tx.keeps_rule("a short day has fewer bins than are needed", really_short)
+    proved require kept_short
+
+    own_names = rules.own_names(before, after, tx)
+    kept_names = tx.keeps_rule("only an officer can set someone else's name", own_names)
+    proved require kept_names
   }
 }
 

@@ -65,6 +65,21 @@ test "only an officer sends a need back, and never without a reason" {
   expect not is_allowed(before, "officer", db => db.needs.remove(("b", "ann")))
 }
 
+test "a reason is for its grower to read, and is cleared only by their next need" {
+  var db = state_at(:collecting)
+  expect not is_allowed(db, "officer", after => {
+    after.needs.remove(("b", "ann"))
+    after.send_backs.put(("b", "ann"), Private<Reason>("officer", "Too high"))
+  })
+
+  send_back(edit db, "ann")
+  expect not is_allowed(db, each("ann", "officer"), after => after.send_backs.remove(("b", "ann")))
+  expect is_allowed(db, "ann", after => {
+    put_need(edit after, "ann", 15)
+    after.send_backs.remove(("b", "ann"))
+  })
+}
+
 test "needs are locked once voting opens" {
   before = state_at(:voting(march(9)))
   expect not is_allowed(before, "ann", db => put_need(edit db, "ann", 25))
@@ -87,6 +102,10 @@ test "a ballot never goes back a stage, and isn't removed" {
   expect not is_allowed(before, "officer", db => set_stage(edit db, :voting(march(8))))
   expect not is_allowed(before, "officer", db => set_stage(edit db, :collecting))
   expect not is_allowed(before, "officer", db => db.ballots.remove("b"))
+}
+
+test "a ballot begins by collecting needs" {
+  expect not is_allowed(State {}, "officer", db => set_stage(edit db, :voting(march(9))))
 }
 
 test "a ballot that's called off is never revived, and keeps its reason" {
@@ -114,6 +133,13 @@ test "only a grower with a need votes, and only for themselves" {
   expect is_allowed(before, "ann", db => put_vote(edit db, "ann", :equal_bins))
   expect not is_allowed(before, each("bo", "officer"), db => put_vote(edit db, "ann", :equal_bins))
   expect not is_allowed(before, "cy", db => put_vote(edit db, "cy", :equal_bins))
+}
+
+test "a vote can be changed, but nobody removes one" {
+  var before = state_at(:voting(march(5)))
+  put_vote(edit before, "ann", :equal_bins)
+  expect is_allowed(before, "ann", db => put_vote(edit db, "ann", :equal_cuts))
+  expect not is_allowed(before, each("ann", "officer"), db => db.votes.remove(("b", "ann")))
 }
 
 test "a vote changes only while voting is open" {
@@ -184,4 +210,15 @@ test "only an officer posts a short day, under a result, and never in the past" 
     "officer",
     db => db.short_days.put(("b", march(5)), day),
   )
+}
+
+test "a short day has fewer bins than the 80 that are needed" {
+  decision = Decision { tally: by_method(_ => 1), method: :equal_bins, tie_reason: "A toss" }
+  day = ShortDay { shortage: Shortage { cause: "Flood", available: each(79, 80) } }
+  is_saved = is_allowed(
+    state_at(:decided(decision)),
+    "officer",
+    db => db.short_days.put(("b", march(5)), day),
+  )
+  expect is_saved == (day.shortage.available == 79)
 }
