@@ -28,5 +28,11 @@ pub fn is_most_approved(tally: Tally, method: Method) -> Bool {
 
 // This has several methods if they tie, and none if nobody approved any.
 pub fn most_approved(tally: Tally) -> List<Method> {
+  claim every method: Method { result.has(method) == is_most_approved(tally, method) }
+
   Method.all.filter(method => is_most_approved(tally, method))
+}
+
+pub spec fn ties_with_another(tally: Tally, method: Method) -> Bool {
+  [tally.proportional, tally.equal_bins, tally.equal_cuts].count(it => it == tally.get(method)) > 1
 }

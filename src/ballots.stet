@@ -29,6 +29,7 @@ pub data Overview {
 fn overview(db: State, user: User, now: Moment, id: Str, saved: Ballot) -> Overview {
   claim result.total_need == facts.total_need(db, id)
   claim if result.my_need is some(need) { facts.need_of(db, id, user.id) == need }
+  claim if result.my_vote is some(vote) { facts.vote_of(db, id, user.id) == vote }
 
   Overview {
     id,

@@ -1,13 +1,23 @@
 // What the saved rows say, in the words that claims use. None of this is built. Don't merge it with
 // the code that it judges, or call code from it that has no claims. `id` is always the ballot's.
 import server/private_rows { Private }
+import ../share/approval { Vote }
 import ../share/methods { Method, Need }
 import ../share/outcomes { ByMethod }
 import ./access { GrowerNeed }
 import ./ballot { Entry }
+import ./stage { Stage }
 import ./state { State }
 
 spec fn inside<T: Copy + Owned>(row: Private<T>) -> T? { row.read(private_rows.read_as(row.owner)) }
+
+// ## Ballots
+
+pub spec fn stage_of(db: State, id: Str) -> Stage? { db.ballots.row(id)?.stage }
+
+pub spec fn recorded_method(db: State, id: Str) -> Method? {
+  if stage_of(db, id) is some(:decided(decision)) { decision.method } else { none }
+}
 
 // ## Needs
 
@@ -66,6 +76,10 @@ pub spec fn are_shares_of(
 
 // ## Votes
 
+pub spec fn vote_of(db: State, id: Str, grower_id: Str) -> Vote? {
+  inside(try db.votes.row((id, grower_id)))?.vote
+}
+
 // How many of the votes that are saved under this ballot approve the method.
 pub spec fn approvals(db: State, id: Str, method: Method) -> Int {
   papers = db.votes.entries().filter(((key, _)) => key.0 == id)
@@ -76,8 +90,4 @@ pub spec fn has_everyone_voted(db: State, id: Str) -> Bool {
   every grower_id: Text {
     if db.needs.row((id, grower_id)) is not none { db.votes.row((id, grower_id)) is not none }
   }
-}
-
-pub spec fn recorded_method(db: State, id: Str) -> Method? {
-  if db.ballots.row(id)?.stage is some(:decided(decision)) { decision.method } else { none }
 }

@@ -7,6 +7,7 @@ import ../share/outcomes { Outcome }
 import ./access
 import ./ballot { Entry }
 import ./facts
+import ./roles { Role }
 import ./state { State }
 
 // The Edit begins from none for a grower's first figure. Changing it later keeps their turn.
@@ -17,6 +18,12 @@ export mutation enter(
   id: Text,
   change: Edit<Need?>,
 ) -> Need? {
+  // Unless their screen is stale, a grower's need is taken until the lock, as they gave it.
+  claim if change.over(access.own_entry(old db, user, id)?.need) returns some(given) {
+    succeeds == (facts.stage_of(old db, id) == :collecting and user.role < Role.officer.rank())
+      and (fails or facts.need_of(db, id, tx.user_id) == given)
+  }
+
   _ = access.unlocked_ballot(db, id)
   access.check_is_grower(user)
   earlier = access.own_entry(db, user, id)

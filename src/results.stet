@@ -4,11 +4,18 @@ import server/backend { Staff, Tx }
 import ../share/approval
 import ../share/methods { Method }
 import ./access
+import ./facts
 import ./notices
 import ./stage { Decision, Reason }
 import ./state { State }
 
 export mutation count_votes(_: Staff, edit db: State, edit tx: Tx, id: Text) {
+  claim succeeds == (old db).is_ready_to_count(id, tx.now)
+  claim if succeeds {
+    facts.stage_of(db, id) is some(:counted(counts))
+      and every method: Method { counts.get(method) == facts.approvals(old db, id, method) }
+  }
+
   var saved = access.find_ballot(db, id)
   if saved.stage is not :voting(_) { fail calls.invalid("This ballot isn't being voted on.") }
   tally = access.final_tally(db, id, tx.now)
@@ -25,6 +32,17 @@ export mutation record(
   method: Method,
   tie_reason: Reason?,
 ) {
+  // Any winner of the count can be recorded, but one that tied takes a reason, which is kept.
+  spec counted = facts.stage_of(old db, id)
+  spec is_tied = counted is some(:counted(counts)) and approval.ties_with_another(counts, method)
+  spec has_won = counted is some(:counted(counts)) and approval.is_most_approved(counts, method)
+  claim succeeds == (has_won and (not is_tied or tie_reason is not none))
+  claim if succeeds {
+    facts.stage_of(db, id) is some(:decided(decision))
+      and decision.method == method
+      and decision.tie_reason == if is_tied { tie_reason } else { none }
+  }
+
   var saved = access.find_ballot(db, id)
   if saved.stage is :decided(_) { fail calls.invalid("The result has already been recorded.") }
   :counted(tally) = saved.stage else fail calls.invalid("This ballot has no count to record.")

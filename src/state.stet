@@ -112,10 +112,12 @@ pub State is saved_state.Stored {
 }
 
 pub fn State.is_ready_to_count(self, id: Str, now: Moment) -> Bool {
+  claim if result { facts.stage_of(self, id) is some(:voting(_)) }
+
   // Voting is over once its last day has passed, or everyone has voted.
   claim if queensland.is_dated(now) {
     result
-      == (@ballots.row(id)?.stage is some(:voting(last_day))
+      == (facts.stage_of(self, id) is some(:voting(last_day))
         and (queensland.is_over(last_day, now) or facts.has_everyone_voted(self, id)))
   }
 
