@@ -15,6 +15,9 @@ import ./state { State }
 
 // Everyone who is signed in may read every ballot. These are by id, with the newest first.
 pub fn ballots(db: State, _user: User) -> List<(Text, Ballot)> {
+  claim result.size == db.ballots.size() and result.strictly_sorted((a, b) => b.0 < a.0)
+  claim every (id, saved) in result { identical(db.ballots.row(id), some(saved)) }
+
   db.ballots.all().reversed().to_list()
 }
 

@@ -27,7 +27,7 @@ pub data Overview {
 }
 
 fn overview(db: State, user: User, now: Moment, id: Str, saved: Ballot) -> Overview {
-  claim result.total_need == facts.total_need(db, id)
+  claim result.id == id and result.total_need == facts.total_need(db, id)
   claim if result.my_need is some(need) { facts.need_of(db, id, user.id) == need }
   claim if result.my_vote is some(vote) { facts.vote_of(db, id, user.id) == vote }
 
@@ -49,7 +49,20 @@ fn overview(db: State, user: User, now: Moment, id: Str, saved: Ballot) -> Overv
 }
 
 export query list(user: User, now: Now, db: State) -> List<Overview> {
-  access.ballots(db, user).map(((id, saved)) => overview(db, user, now, id, saved))
+  // This has every ballot, the newest first, and tells no more about one than its own overview
+  // does.
+  claim succeeds and result.size == db.ballots.size()
+  claim succeeds and result.strictly_sorted((a, b) => b.id < a.id)
+  claim succeeds and every it in result {
+    if one(user, now, db, it.id) returns alone { identical(it, alone) }
+  }
+
+  all = access.ballots(db, user)
+  listed = all.map(((id, saved)) => overview(db, user, now, id, saved))
+  prove every i, it in listed { it.id == all[i].0 }
+  prove every i, it in listed { identical(it, overview(db, user, now, all[i].0, all[i].1)) }
+  prove every i, it in listed { identical(access.find_ballot(db, it.id), all[i].1) }
+  listed
 }
 
 export query one(user: User, now: Now, db: State, id: Text) -> Overview {
