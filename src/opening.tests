@@ -6,6 +6,7 @@ import ../share/methods { Need }
 import ./account { joined }
 import ./ballot { Shortage }
 import ./main { play }
+import ./people { invited }
 import ./scenes { march, mill_with_needs, new_mill, voting_mill }
 import ./needs
 import ./shortages
@@ -83,6 +84,23 @@ test "when a new need races the opening, only one of them goes through" {
       after = mill.seen_by(mill.ann)
       expect after.my_need == if after.stage is :collecting { 99 } else { 20 }
     })
+  })
+}
+
+// The access test can't try this call as a grower, since its set-up has to go on to their vote.
+test "only a serving officer opens voting, even with the right figures" {
+  play(() => {
+    (mill, (clerk, clerk_id)) = (mill_with_needs(), invited("clerk", :officer))
+    request = Server.opening.open_voting(mill.id, mill.figures(), march(2))
+    mill.officer.send(Server.people.set_role(clerk_id, :grower))
+    for grower in [copy mill.ann, joined("di"), copy clerk] {
+      expect grower.send(request) fails e and e.kind is :forbidden
+    }
+
+    expect scenarios.anonymous().send(request) fails e and e.kind is :signed_out
+    mill.officer.send(Server.people.set_role(clerk_id, :officer))
+    clerk.send(request)
+    expect mill.seen_by(mill.ann).stage == :voting(march(2))
   })
 }
 

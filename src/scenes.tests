@@ -107,3 +107,24 @@ pub fn ballot_for_two(officer: TestClient, ann: TestClient, bo: TestClient) -> M
   mill.enter_need(bo, 60)
   mill
 }
+
+// Takes another ballot through a season, so that the generated tests see each of its calls work.
+pub fn use_every_call(officer: TestClient, grower: TestClient, neighbour: TestClient) -> Mill {
+  mill = ballot_for_two(officer, grower, neighbour)
+  grower.send(Server.needs.withdraw(mill.id, Seen<Need?>.of(20)))
+  mill.enter_need(grower, 25)
+  flood = copy mill.seen_by(officer).scenarios[0]
+  worse = Edit.of(flood.shortage, Shortage { ..flood.shortage, available: 40 })
+  _ = officer.send(Server.shortages.change(mill.id, flood.id, worse))
+  mill.open_voting()
+  officer.send(Server.opening.extend(mill.id, march(3)))
+  mill.vote(grower, [:equal_bins])
+  mill.vote(neighbour, [])
+  mill.count_votes()
+  mill.record(:equal_bins)
+  mill.post_short_day(march(9), 50)
+
+  mistaken = officer.send(Server.ballots.start("A false start"))
+  officer.send(Server.results.call_off(mistaken, "Started twice"))
+  mill
+}
