@@ -72,9 +72,9 @@ test "a need that arrives just after voting opens is refused, and the grower is 
 test "when a new need races the opening, only one of them goes through" {
   play(() => {
     mill = mill_with_needs()
-    figures = mill.figures()
+    (figures, officers_turn) = (mill.figures(), each(0, 1))
     simulate(only: [], () => {
-      replies = tasks.map_index(2, i => if i == 0 {
+      replies = tasks.map_index(2, i => if i == officers_turn {
         mill.officer.post_call(Server.opening.open_voting(mill.id, figures, march(2)))
       } else {
         mill.ann.post_call(Server.needs.enter(mill.id, Edit<Need?>.of(20, 99)))
@@ -84,6 +84,21 @@ test "when a new need races the opening, only one of them goes through" {
       after = mill.seen_by(mill.ann)
       expect after.my_need == if after.stage is :collecting { 99 } else { 20 }
     })
+  })
+}
+
+test "voting doesn't open on a need or a shortage that the officer hasn't seen" {
+  play(() => {
+    mill = mill_with_needs()
+    request = Server.opening.open_voting(mill.id, mill.figures(), march(2))
+    match each(0..3) {
+      0 => mill.enter_need(mill.ann, 99)
+      1 => mill.ann.send(Server.needs.withdraw(mill.id, Seen<Need?>.of(20)))
+      else =>
+        mill.officer.send(Server.shortages.add(mill.id, Shortage { cause: "Dry", available: 1 }))
+    }
+
+    expect mill.officer.send(request) fails e and e.code == "changed_elsewhere"
   })
 }
 

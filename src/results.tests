@@ -4,7 +4,8 @@ import test_tabs { css, wait }
 import server/scenarios
 import ./main { play }
 import ./opening
-import ./scenes { march, mill_with_votes, voting_mill }
+import ./people { invited }
+import ./scenes { march, mill_with_votes, small_mill, voting_mill }
 import ./votes
 
 with scenarios
@@ -99,16 +100,36 @@ test "a vote that races the count is either counted or refused" {
   play(() => {
     mill = mill_with_votes()
     taking_back = Edit.of(mill.seen_by(mill.ann).my_vote else never, approval.approves_nothing)
+    anns_turn = each(0, 1)
     simulate(only: [], () => {
-      replies = tasks.map_index(2, i => if i == 0 {
+      replies = tasks.map_index(2, i => if i == anns_turn {
         mill.ann.post_call(Server.votes.cast(mill.id, taking_back))
       } else {
         mill.officer.post_call(Server.results.count_votes(mill.id))
       })
 
       :counted(tally) = mill.seen_by(mill.bo).stage else never
-      expect tally.equal_bins == if replies[0].status() == 200 { 2 } else { 3 }
+      expect tally.equal_bins == if replies[anns_turn].status() == 200 { 2 } else { 3 }
     })
+  })
+}
+
+test "when two officers break a tie at once, only one choice is recorded" {
+  play(() => {
+    mill = small_mill()
+    officers = [copy mill.officer, invited("clerk", :officer).0]
+    mill.open_voting()
+    mill.vote(mill.ann, Method.all)
+    mill.vote(mill.bo, [])
+    mill.count_votes()
+    replies = simulate(only: [], () => tasks.map_index(2, i => {
+      officers[i].post_call(Server.results.record(mill.id, Method.all[i], "A coin toss"))
+    }))
+
+    :decided(decision) = mill.seen_by(mill.bo).stage else never
+    for i, reply in replies {
+      expect (reply.status() == 200) == (decision.method == Method.all[i])
+    }
   })
 }
 

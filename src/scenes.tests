@@ -128,3 +128,10 @@ pub fn use_every_call(officer: TestClient, grower: TestClient, neighbour: TestCl
   officer.send(Server.results.call_off(mistaken, "Started twice"))
   mill
 }
+
+// A server with only those two growers and no mail left to send, which keeps a simulation short.
+pub fn small_mill() -> Mill {
+  mill = ballot_for_two(signed_in("admin"), joined("ann"), joined("bo"))
+  scenarios.wait(1s)
+  mill
+}

@@ -3,7 +3,7 @@ import server/scenarios { kill, start }
 import ./account { joined }
 import ./main { play }
 import ./opening
-import ./scenes { first_vote, march, mill_with_needs, voting_mill }
+import ./scenes { first_vote, march, mill_with_needs, small_mill, voting_mill }
 
 with scenarios
 
@@ -80,7 +80,9 @@ test "a vote gets through a bad connection, and outlasts a restart" with test_ta
 test "a vote is saved once, even if the server crashes or its disk fails" {
   set_time_limit(2m)
   play(() => {
-    mill = voting_mill()
+    mill = small_mill()
+    mill.open_voting()
+    scenarios.wait(1s)
     same_call = mill.ann.with_header("idempotency-key", "first-vote")
     _ = simulate(() => same_call.post_call(first_vote(mill.id, [:equal_bins])))
     _ = same_call.send(first_vote(mill.id, [:equal_bins]))
