@@ -1,9 +1,13 @@
-import calls { Seen }
-import server/scenarios { Checkpoint, checkpoint, wait }
+import calls { Edit, Seen }
+import server/scenarios { Checkpoint, checkpoint, kill, start, wait }
 import ./account { signed_in }
 import ./main { play }
 import ./people { invited }
-import ./scenes { decided_mill, march, mill_with_needs }
+import ./scenes { decided_mill, march, mill_with_needs, voting_mill }
+import ./ballot { Shortage }
+import ./opening
+import ./results
+import ./short_days
 import ./roll
 import ./ballots
 
@@ -32,6 +36,71 @@ test "a grower is mailed at each step that concerns them" {
     ]
     expect headlines(since, "di") == ["2027 crush: please enter your daily need."]
     expect headlines(since, "admin").is_empty()
+  })
+}
+
+test "those in a ballot are told when it's extended or called off, and nobody else is" {
+  play(() => {
+    (mill, _) = (voting_mill(), invited("di"))
+    wait(1m)
+    since = checkpoint()
+    mill.officer.send(Server.opening.extend(mill.id, march(9)))
+    mill.officer.send(Server.results.call_off(mill.id, "Bo's 60 was a slip"))
+    for name in ["ann", "bo", "cy"] {
+      expect headlines(since, name) == [
+        "2027 crush: this ballot has been called off.",
+        "2027 crush: voting now ends on Tuesday 9 March.",
+      ]
+    }
+
+    expect headlines(since, "di").is_empty()
+  })
+}
+
+test "growers are told when a short day changes or is removed, but not of a refused one" {
+  play(() => {
+    mill = decided_mill()
+    mill.post_short_day(march(9), 100)
+    wait(1m)
+    since = checkpoint()
+    expect mill.post_short_day(march(10), 200) fails _
+    posted = Shortage { cause: "Derailment", available: 100 }
+    worse = Edit.of(posted, Shortage { ..posted, available: 70 })
+    _ = mill.officer.send(Server.short_days.change(mill.id, march(9), worse))
+    posting = copy mill.officer.send(Server.short_days.list(mill.id))[0].posting
+    mill.officer.send(Server.short_days.remove(mill.id, Seen.of(posting)))
+    expect headlines(since, "ann") == [
+      "2027 crush: bins are no longer short on Tuesday 9 March.",
+      "2027 crush: the shortage on Tuesday 9 March has changed.",
+    ]
+  })
+}
+
+// The tests of secrecy don't compare mail.
+test "a notice has only its headline and its link, and outlasts a crash" {
+  play(() => {
+    mill = mill_with_needs()
+    wait(1m)
+    since = checkpoint()
+    mill.open_voting()
+    kill()
+    start([])
+    wait(10m)
+    bodies = since.outgoing_calls("MAIL cy@example.com").map(call => call.body.utf8_lossy())
+    expected =
+      "2027 crush: please vote by Tuesday 2 March.\n\nhttps://app.example/ballots/{mill.id}\n"
+    expect not bodies.is_empty() and bodies.all(body => body == expected)
+  })
+}
+
+test "a ballot's name doesn't stop its notices, whatever is in it" {
+  play(() => {
+    (officer, _) = (signed_in("admin"), invited("di"))
+    since = checkpoint()
+    _ = officer.send(
+      Server.ballots.start(each("2027\tcrush", "2027\r\nBcc: x@example.com", "Côte 🚂", "a\u{0}b"))
+    )
+    expect headlines(since, "di").size == 1 and since.outgoing_calls("MAIL").size == 1
   })
 }
 
