@@ -50,6 +50,14 @@ test "an officer can't enter a need, and a stale screen can't overwrite one" {
   })
 }
 
+test "a stale screen can't withdraw a need" {
+  play(() => {
+    mill = mill_with_needs()
+    expect mill.ann.send(Server.needs.withdraw(mill.id, Seen<Need?>.of(25))) fails e
+      and e.code == "changed_elsewhere"
+  })
+}
+
 test "each ballot has its own needs" {
   play(() => {
     mill = mill_with_needs()

@@ -145,3 +145,15 @@ test "the last day is from tomorrow to 90 days ahead, and is never brought forwa
       and e.kind is :invalid
   })
 }
+
+test "voting can be extended to 90 days ahead, but not 91" {
+  play(() => {
+    mill = voting_mill()
+    (latest, too_late) =
+      (time.Date.of(2027, 5, 30) else never, time.Date.of(2027, 5, 31) else never)
+    expect mill.officer.send(Server.opening.extend(mill.id, too_late)) fails e
+      and e.message == "Choose a day from tomorrow to 90 days ahead."
+    mill.officer.send(Server.opening.extend(mill.id, latest))
+    expect mill.seen_by(mill.ann).stage == :voting(latest)
+  })
+}

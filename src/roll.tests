@@ -2,7 +2,7 @@ import test_tabs { css, wait }
 import server/scenarios
 import ./main { play }
 import ./people { invited }
-import ./scenes { column, mill_with_needs, new_mill }
+import ./scenes { ballot_for_two, column, mill_with_needs, new_mill }
 
 with scenarios
 
@@ -75,5 +75,18 @@ test "a need isn't sent back by a grower, or if it has changed, or once it's loc
     mill.enter_need(mill.bo, 60)
     mill.open_voting()
     expect mill.officer.send(sending) fails e and e.message.contains("locked")
+  })
+}
+
+test "each ballot has its own missing growers, and its own reasons for sending back" {
+  play(() => {
+    mill = mill_with_needs()
+    bo = copy mill.officer.send(Server.roll.taking_part(mill.id)).growers[0]
+    mill.officer.send(Server.roll.send_back(mill.id, Seen.of(bo), "Too high"))
+    other = ballot_for_two(mill.officer, mill.ann, mill.bo)
+    expect mill.officer.send(Server.roll.missing(mill.id)) == ["bo"]
+    expect mill.officer.send(Server.roll.missing(other.id)) == ["cy"]
+    expect mill.seen_by(mill.bo).my_send_back == "Too high"
+    expect other.seen_by(mill.bo).my_send_back is none
   })
 }

@@ -83,6 +83,31 @@ test "a short day with a mistyped year is refused" {
   })
 }
 
+test "a short day can be 90 days ahead, but not 91" {
+  play(() => {
+    mill = decided_mill()
+    mill.post_short_day(Date.of(2027, 5, 30) else never, 100)
+    expect mill.post_short_day(Date.of(2027, 5, 31) else never, 100) fails e
+      and e.message == "Choose a day in the next 90 days."
+  })
+}
+
+test "a short day isn't changed to have enough bins, or removed from a stale screen" {
+  play(() => {
+    mill = decided_mill()
+    mill.post_short_day(march(9), 100)
+    posting = copy mill.officer.send(Server.short_days.list(mill.id))[0].posting
+    enough = Edit.of(posting.shortage, Shortage { ..posting.shortage, available: 200 })
+    expect mill.officer.send(Server.short_days.change(mill.id, march(9), enough)) fails e
+      and e.message.contains("isn't a shortage")
+
+    worse = Edit.of(posting.shortage, Shortage { ..posting.shortage, available: 5 })
+    _ = mill.officer.send(Server.short_days.change(mill.id, march(9), worse))
+    expect mill.officer.send(Server.short_days.remove(mill.id, Seen.of(posting))) fails e
+      and e.code == "changed_elsewhere"
+  })
+}
+
 test "a second ballot has its own count, method and short days" with test_tabs {
   play(() => {
     first = decided_mill()
