@@ -97,6 +97,26 @@ test "the slider and its drawings show a grower's bins in any shortage" with tes
   })
 }
 
+test "each of a grower's figures is under the name of the method that gives it" with test_tabs {
+  play(() => {
+    mill = mill_with_needs()
+    farm = mill.tab(mill.cy)
+    expect farm.texts(css("article h3")) == ["In proportion", "Equal bins", "Equal cuts"]
+    expect farm.texts(css("article > p")) == [
+      "Everyone gets the same fraction of their need.",
+      "Everyone gets the same number of bins, up to their need.",
+      "Everyone loses the same number of bins, down to zero.",
+    ]
+    expect farm.texts(css("article strong"))
+      == ["72 bins", "30 bins", "50 bins", "17 bins", "90 bins", "50 bins"]
+    expect farm.texts(css(".any-shortage .share")) == [
+      "In proportion 90 bins 30 short",
+      "Equal bins 70 bins 50 short",
+      "Equal cuts 103 bins 17 short",
+    ]
+  })
+}
+
 test "the first to enter an equal need gets the odd bin, even after changing it" {
   play(() => {
     mill = new_mill()

@@ -11,6 +11,8 @@ test "the officer sees every grower's bins in each shortage" with test_tabs {
     mill = mill_with_needs()
     office = mill.tab(mill.officer)
     expect column(office, 1) == ["ann", "bo", "cy"] and column(office, 2) == ["20", "60", "120"]
+    expect office.texts(css("thead th"))[..5]
+      == ["Grower", "Daily need", "In proportion", "Equal bins", "Equal cuts"]
     expect column(office, 3) == ["12", "36", "72"]
     expect office.texts(css(".summary.method-equal_bins dd")) == ["120", "1", "0", "70"]
 

@@ -1,7 +1,8 @@
 import test_tabs { css }
 import server/scenarios { wait }
+import ./account { joined, signed_in }
 import ./main { play }
-import ./scenes { ballot_for_two, column, decided_mill, march, voting_mill }
+import ./scenes { ballot_for_two, column, decided_mill, march, new_mill, voting_mill }
 
 with scenarios
 
@@ -130,5 +131,26 @@ test "a second ballot has its own count, method and short days" with test_tabs {
     office = second.tab(second.officer)
     office.click("Run sheet for Wednesday 3 March")
     expect column(office, 3) == ["10", "30"]
+  })
+}
+
+test "a run sheet has every grower, even when they'd fill more than a page of a table"
+    with test_tabs {
+  set_time_limit(2m)
+  play(() => {
+    var mill = new_mill()
+    mill.enter_need(mill.ann, 10)
+    for number in 0..29 { mill.enter_need(joined("farm-{number}"), 10) }
+
+    // Each invitation signed the admin in again, which has pushed out their first session.
+    mill.officer = signed_in("admin")
+    mill.open_voting()
+    mill.vote(mill.ann, [:equal_cuts])
+    wait(30h)
+    mill.count_votes()
+    mill.record(:equal_cuts)
+    mill.post_short_day(march(9), 211)
+    sheet = mill.officer.open_tab("/ballots/{mill.id}/days/{march(9)}")
+    expect column(sheet, 3) == List.filled_by(30, i => if i == 0 { Text("8") } else { "7" })
   })
 }

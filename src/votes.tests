@@ -26,6 +26,17 @@ test "a grower votes and changes their mind, and has still voted once" with test
   })
 }
 
+test "a tick isn't left on the device for whoever uses it next" with test_tabs {
+  play(() => {
+    mill = voting_mill()
+    farm = mill.tab(mill.ann)
+    farm.click("Approve equal bins")
+    wait(5s)
+    farm.reload()
+    expect not farm.is_checked("Approve equal bins")
+  })
+}
+
 test "a grower can vote for none of the methods" with test_tabs {
   play(() => {
     mill = voting_mill()
