@@ -74,6 +74,7 @@ fn all_needs(db: State, id: Str) -> List<GrowerNeed> {
     (key.1, stored.read(private_rows.read_as(stored.owner)) else never)
   })
 
+  // Each grower is there just once, and sorting doesn't change that.
   prove entries.all_distinct(it => it.0)
   prove every grower_id: Text {
     if db.needs.row((id, grower_id)) is not none {

@@ -57,12 +57,7 @@ export query list(user: User, now: Now, db: State) -> List<Overview> {
     if one(user, now, db, it.id) returns alone { identical(it, alone) }
   }
 
-  all = access.ballots(db, user)
-  listed = all.map(((id, saved)) => overview(db, user, now, id, saved))
-  prove every i, it in listed { it.id == all[i].0 }
-  prove every i, it in listed { identical(it, overview(db, user, now, all[i].0, all[i].1)) }
-  prove every i, it in listed { identical(access.find_ballot(db, it.id), all[i].1) }
-  listed
+  access.ballots(db, user).map(((id, saved)) => overview(db, user, now, id, saved))
 }
 
 export query one(user: User, now: Now, db: State, id: Text) -> Overview {

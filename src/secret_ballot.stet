@@ -1,5 +1,6 @@
 // Proves that changing a saved vote makes no difference to any query about a ballot, at any stage,
-// for anyone but its voter. Nothing calls this code. Add each new query here.
+// for anyone but its voter. Nothing calls this code. Add each new query here. `roll.missing` is
+// left to secrets.tests, since it takes no State.
 import time { Date }
 import server/backend { Now, Staff, User }
 import server/private_rows { Private }
