@@ -7,8 +7,9 @@ The brief leaves these open. Each has the answer that the app gives today.
 - **What if nobody approves anything?** No method can be recorded. The officer calls the ballot off and starts another.
 - **Who gets a bin that can't be split?** In proportion, the largest fraction gets it, and then the larger need. With equal bins the larger need gets it, and with equal cuts the larger need takes the odd cut. Between growers with the same need, whoever entered theirs first comes off better.
 - **What stops a grower from overstating a need?** Only the officer, who sees every need and can send one back before voting opens.
+- **What stops an officer from inviting growers who don't exist?** Nothing in the app. Each invited address can enter a need and vote, and growers see only how many are taking part.
 - **What about a grower who enters no need in time?** They have no vote, and no share on that ballot's short days. The officer is warned before opening the vote. Bringing them in takes a new ballot.
-- **How secret are needs and votes?** No grower is shown another's need, and nobody is shown another's vote. But figures tell something. A grower's own outcomes hint at the sizes of the other needs, though not whose they are, and with two growers the total gives away the other's. A unanimous count gives away every vote. Votes are saved under their growers' accounts, so whoever holds the server's disk can read them.
+- **How secret are needs and votes?** No grower is shown another's need, and nobody is shown another's vote. But figures tell something. A grower's own outcomes, and the total as it grows, show the sizes of other needs, though not whose they are. With two growers the total gives away the other's. A unanimous count gives away every vote, and if only two voted, each can work out the other's. Votes are saved under their growers' accounts, so whoever holds the server's disk can read them.
 
 ## Rules that must always hold
 A *ballot* is one decision, usually a season's. It collects needs, goes to a vote, is counted, and has its result recorded.
@@ -31,8 +32,8 @@ A *ballot* is one decision, usually a season's. It collects needs, goes to a vot
 - Only an officer starts or changes a ballot or its shortages.
 - Nobody but the grower sets their need or their vote. An officer can only send a need back, with a reason that its grower sees.
 - Once voting opens, no need and no shortage is added, changed or removed, by anyone.
-- A ballot never goes back a stage.
-- Only a grower with a need in the ballot votes. They have one vote, which can be cast or changed only while voting is open.
+- A ballot never skips a stage or goes back one, and one that's called off is never revived.
+- Only a grower with a need in the ballot votes. They have one vote, which can be cast or changed only while voting is open, and is never removed.
 - Voting isn't cut short: it's counted only after its last day, or once everyone has voted.
 - The count is the number of votes that approve each method.
 - The recorded method is one that no other beat, and that somebody approved. It's never changed.
@@ -42,7 +43,7 @@ A *ballot* is one decision, usually a season's. It collects needs, goes to a vot
 - A need is 1 to 2,000 bins. A ballot compares up to eight shortages, listed from the mildest.
 - Growers see their outcomes as soon as they enter a need, marked as provisional until voting opens.
 - Voting opens only with two or more needs, and a shortage that's below their total.
-- Dates are Queensland's. The last day to vote is from tomorrow to 90 days ahead, and can only be moved later.
+- Dates are Queensland's. The last day to vote is from tomorrow to 90 days ahead, and can only be moved later. Moving one that has passed reopens voting, unless the votes have been counted.
 - A vote that approves nothing still counts as having voted.
 - An officer can call a ballot off, with a reason that everyone sees, until its count has a winner. Ballots are never deleted.
 - Every grower is emailed when a ballot starts. Those in it are emailed when their need is sent back, when voting opens or is extended, when it's decided or called off, and when a short day is posted, changed or removed.

@@ -11,21 +11,34 @@ NOTES.md has the rules, and the questions that the brief left open.
 ## What's proved
 - **Sharing.** Given any needs of up to a million growers, no method crashes. In a shortage each hands out exactly the available whole bins, and nobody gets more than they need or less than zero.
 - **Each method is what it says, to within one bin.** In proportion, everyone is less than a bin from their exact share. With equal bins, nobody left short is more than a bin behind anyone. With equal cuts, nobody loses over a bin more than a grower who still gets some.
+- **The figures that people are sent.** In a grower's forecasts, chart and short days, and in the officer's comparison, each figure is that grower's own bins under the named method. It's worked out from all of the ballot's saved needs, and no others.
+- **A run sheet** has each of the ballot's growers once, with the bins that they're shown themselves, by the recorded method. It adds up to the day's bins, and sends nobody more than they need.
 - **The lock.** No call adds, changes or removes a need or a possible shortage once voting has opened, or unlocks them again.
-- **Who changes what.** Only an officer changes a ballot. Only the grower sets their own need or vote, though an officer can send a need back. Only someone with a need in a ballot votes in it, and only while its voting is open.
-- **The result.** Only a method that won the saved count can be recorded. A count with a winner can't be called off, and a recorded result never changes.
+- **The stages.** A ballot never skips a stage or goes back one, is never deleted, and isn't revived once it's called off. Its last day is never brought forward.
+- **Who changes what.** Only an officer changes a ballot. Only the grower sets their own need or vote, and nobody removes a vote. An officer can't enter a need, but can send one back, with a reason that's saved for its grower.
+- **Voting.** Only someone with a need in a ballot votes in it, from its opening until it's counted or called off, and never after midnight in Queensland on its last day. It can be counted just when that has passed or everyone has voted.
+- **The result.** The count is the number of that ballot's saved votes that approve each method. Only a method that won it can be recorded, and one that tied takes a reason. A count with a winner can't be called off, and a recorded result never changes.
+- **Short days.** Only an officer posts, changes or removes one, only in a decided ballot, and never for a day that has passed. It has fewer bins than are needed.
+- **Valid calls work.** The calls that enter a need, cast a vote, count and record accept whatever these rules allow, unless the screen was stale, and save what was asked for.
+- **A vote is hidden from the ballot's queries.** Changing a saved vote makes no difference to what anyone else is sent, or refused, by the list of ballots, an overview, the forecasts, the short days, or the officer's comparison, readiness check or run sheet. That leaves any saved count as it is, since everyone sees it.
 
-The last three trust Stet's store, and cover the changes that this build makes.
+### Where the proofs stop
+- They go from the saved rows to what a query or a mutation returns. They trust Stet's store, and its sign-in to say who is calling and in what role. They don't cover the page.
+- Apart from the first, they say nothing of a call that panics, or that the store can't save.
+- They cover the changes that this build makes, and not rows that got there another way. The rules in `State.rules` are also checked on every change, but old rows aren't checked at a start.
+- Those that involve the time take the server's clock to be between 1970 and late in 9999.
 
 ## What's only tested
-- That the right needs go into a method, that each grower is shown their own share of the answer, and who gets an odd bin. The methods are also compared with dealing out bins one at a time.
-- Working out when voting is over, and finding a ballot's votes. Adding up the votes that are found is proved.
-- That no grower is shown another's need, and nobody another's vote. Those tables are private, and two tests change a secret and compare the replies. They can't find arguments for every mutation, and `stet test` lists those.
-- That a call which should work does, the rules for short days, the emails, and everything on the page. Scenes cover stale screens, races, lost replies, deadlines and crashes.
+- **Who gets an odd bin,** and that changing a need keeps a grower's turn. The methods are also compared with dealing out bins one at a time.
+- **The rest of secrecy.** src/secrets.tests changes a secret and compares every route's replies. It swaps two growers' needs in a ballot that's collecting, voting, counted, called off, or decided with a short day. It changes votes in the last four of those, and also a send-back's reason and an email address. It doesn't compare timing. NOTES.md says what totals and counts give away.
+- **Who may call what,** beyond the changes above. The generated access test can't try opening a vote as a grower, and `stet test` says so. src/opening.tests does that by hand.
+- **The other calls and limits,** such as what it takes to open voting, the 90 days, stale screens, accounts and the emails.
+- **The page,** including that each figure is drawn beside the right grower and method.
+- **Crashes and races.** A vote is tried with every single fault that Stet simulates. Three races are tried in only some of their orders, as `stet test` says. For thousands, run `stet test src/results.tests --only races --for 1m`.
 
 ## Finding your way
 - share/ has the arithmetic, which the server and the page both use. Start at methods.stet.
-- src/ is the server. state.stet has what's saved, rules.stet how it may change, and access.stet who may see it.
+- src/ is the server. state.stet has what's saved, rules.stet how it may change, and access.stet who may see it. facts.stet has the terms that claims use, and secret_ballot.stet the proof that votes are hidden.
 - site/src/ is the page. Start at ballot_screen.stet.
 
 The page uses Stet's look, data table, tabs, menus, dialogs, toasts and icons. The chart and the trains are drawn by hand, since Stet has no part for charts. Tooltips were left out, because growers will mostly be on phones, so each figure is printed beside its drawing.
