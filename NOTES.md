@@ -9,7 +9,7 @@ The brief leaves these open. Each has the answer that the app gives today.
 - **What stops a grower from overstating a need?** Only the officer, who sees every need and can send one back before voting opens.
 - **What stops an officer from inviting growers who don't exist?** Nothing in the app. Each invited address can enter a need and vote, and growers see only how many are taking part.
 - **What about a grower who enters no need in time?** They have no vote, and no share on that ballot's short days. The officer is warned before opening the vote. Bringing them in takes a new ballot.
-- **How secret are needs and votes?** No grower is shown another's need, and nobody is shown another's vote. But figures tell something. A grower's own outcomes, and the total as it grows, show the sizes of other needs, though not whose they are. With two growers the total gives away the other's. A unanimous count gives away every vote, and if only two voted, each can work out the other's. Votes are saved under their growers' accounts, so whoever holds the server's disk can read them.
+- **How secret are needs and votes?** No grower is shown another's need, and nobody is shown another's vote. But figures tell something. A grower's own outcomes, and the total as it grows, can show the sizes of other needs, though not whose they are. With two growers the total gives away the other's. A unanimous count gives away every vote, and if only two voted, each can work out the other's. Votes are saved under their growers' accounts, so whoever holds the server's disk can read them.
 
 ## Rules that must always hold
 A *ballot* is one decision, usually a season's. It collects needs, goes to a vote, is counted, and has its result recorded.

@@ -34,7 +34,7 @@ NOTES.md has the rules, and the questions that the brief left open.
 - **Who may call what,** beyond the changes above. The generated access test can't try opening a vote as a grower, and `stet test` says so. src/opening.tests does that by hand.
 - **The other calls and limits,** such as what it takes to open voting, the 90 days, stale screens, accounts and the emails.
 - **The page,** including that each figure is drawn beside the right grower and method.
-- **Crashes and races.** A vote is tried with every single fault that Stet simulates. Three races are tried in only some of their orders, as `stet test` says. For thousands, run `stet test src/results.tests --only races --for 1m`.
+- **Crashes and races.** A vote is tried with every single fault that Stet simulates. Three races are tried in only some of their orders, as `stet test` says. For thousands, give one more time, as in `stet test src/results.tests --only races --for 1m`.
 
 ## Finding your way
 - share/ has the arithmetic, which the server and the page both use. Start at methods.stet.
