@@ -1,5 +1,5 @@
 import calls { Edit, Seen }
-import server/scenarios { Checkpoint, checkpoint, kill, start, wait }
+import server/scenarios { Checkpoint, checkpoint, kill, set_peer, start, wait }
 import ./account { signed_in }
 import ./main { play }
 import ./people { invited }
@@ -16,11 +16,14 @@ with scenarios
 // The first line of each notice that they've been sent.
 fn headlines(since: Checkpoint, name: Str) -> List<Text> {
   wait(1m)
+  as_received(since, name).sorted()
+}
+
+fn as_received(since: Checkpoint, name: Str) -> List<Text> {
   mails = since.outgoing_calls("MAIL {name}@example.com").map(call => call.body.utf8_lossy())
   mails
     .filter(body => body.contains("https://app.example/ballots/"))
     .map(body => Text(body.lines()[0]))
-    .sorted()
 }
 
 test "a grower is mailed at each step that concerns them" {
@@ -122,5 +125,25 @@ test "nobody is mailed after they've left, or before they've accepted an invitat
     officer.send(Server.people.invite("Ed", "ed@example.com", :grower))
     _ = officer.send(Server.ballots.start("2028 crush"))
     expect headlines(since, "di").is_empty() and headlines(since, "ed").is_empty()
+  })
+}
+
+// ## When mail is held up
+
+test "a short day that's removed and posted again in an outage isn't last said to be off" {
+  play(() => {
+    mill = decided_mill()
+    mill.post_short_day(march(9), 100)
+    wait(1m)
+    since = checkpoint()
+    set_peer("smtp", :down)
+    posting = copy mill.officer.send(Server.short_days.list(mill.id))[0].posting
+    mill.officer.send(Server.short_days.remove(mill.id, Seen.of(posting)))
+    wait(2h)
+    mill.post_short_day(march(9), 70)
+    wait(1m)
+    set_peer("smtp", :ok)
+    wait(1h)
+    expect as_received(since, "ann").last() == "2027 crush: bins will be short on Tuesday 9 March."
   })
 }
