@@ -1,9 +1,10 @@
 import calls { Edit, Seen }
 import server/scenarios { Checkpoint, checkpoint, kill, set_peer, start, wait }
+import ../share/queensland
 import ./account { signed_in }
 import ./main { play }
 import ./people { invited }
-import ./scenes { decided_mill, march, mill_with_needs, voting_mill }
+import ./scenes { Mill, ballot_for_two, decided_mill, march, mill_with_needs, voting_mill }
 import ./ballot { Shortage }
 import ./opening
 import ./results
@@ -146,4 +147,84 @@ test "a short day that's removed and posted again in an outage isn't last said t
     wait(1h)
     expect as_received(since, "ann").last() == "2027 crush: bins will be short on Tuesday 9 March."
   })
+}
+
+type Day = ninth | tenth
+type Relay = up | down | slow
+type Pause = seconds | minutes
+type News = post_or_remove(Day) | change(Day) | extend | call_off
+
+// The relay's state while the officer acts, and the time until their next step.
+data Step { relay: Relay, news: News, pause: Pause }
+type Steps = List<Step> where it.size <= 6
+
+test "whatever the relay does, the last mail on each matter is the latest news" (steps: Steps) {
+  set_time_limit(2m)
+  play(() => {
+    decided = decided_mill()
+    voting = ballot_for_two(decided.officer, decided.ann, decided.bo)
+    voting.open_voting()
+    wait(1m)
+    since = checkpoint()
+
+    // By the words that pick out the mail on that matter.
+    var latest = Map<Text, Text>()
+    for step in steps {
+      set_peer("smtp", response_of(step.relay), optional: true)
+      if make_news(decided, voting, step.news) is some((matter, headline)) {
+        latest[matter] = headline
+      }
+
+      wait(if step.pause is :seconds { 2s } else { 15m })
+    }
+
+    set_peer("smtp", :ok, optional: true)
+    wait(30m)
+    for matter, headline in latest {
+      expect as_received(since, "ann").last_where(it => it.contains(matter)) == headline
+    }
+  })
+}
+
+table response_of(relay: Relay) -> scenarios.PeerResponse {
+  :up   => :ok
+  :down => :down
+  :slow => :slow(5s)
+}
+
+// Returns the matter and its headline, or none if the officer can't take that step now.
+fn make_news(decided: Mill, voting: Mill, news: News) -> (Text, Text)? {
+  match news {
+    :post_or_remove(day) | :change(day) => {
+      date = march(if day is :ninth { 9 } else { 10 })
+      name = queensland.day_name(date)
+      listed = decided.officer.send(Server.short_days.list(decided.id))
+      posting = listed.first_where(it => it.posting.date == date)?.posting else {
+        decided.post_short_day(date, 100)
+        return (name, "2027 crush: bins will be short on {name}.")
+      }
+
+      if news is :post_or_remove(_) {
+        decided.officer.send(Server.short_days.remove(decided.id, Seen.of(posting)))
+        return (name, "2027 crush: bins are no longer short on {name}.")
+      }
+
+      worse = Shortage { ..posting.shortage, available: posting.shortage.available - 1 }
+      _ = decided.officer.send(
+        Server.short_days.change(decided.id, date, Edit.of(posting.shortage, worse))
+      )
+      (name, "2027 crush: the shortage on {name} has changed.")
+    }
+    :extend => {
+      :voting(last_day) = voting.seen_by(voting.officer).stage else return none
+      later = last_day.plus_days(10) else never
+      voting.officer.send(Server.opening.extend(voting.id, later))
+      ("River line", "River line: voting now ends on {queensland.day_name(later)}.")
+    }
+    :call_off => {
+      if voting.seen_by(voting.officer).stage is :called_off(_) { return none }
+      voting.officer.send(Server.results.call_off(voting.id, "A slip"))
+      ("River line", "River line: this ballot has been called off.")
+    }
+  }
 }
