@@ -47,5 +47,6 @@ A *ballot* is one decision, usually a season's. It collects needs, goes to a vot
 - A vote that approves nothing still counts as having voted.
 - An officer can call a ballot off, with a reason that everyone sees, until its count has a winner. Ballots are never deleted.
 - Every grower is emailed when a ballot starts. Those in it are emailed when their need is sent back, when voting opens or is extended, when it's decided or called off, and when a short day is posted, changed or removed.
+- If mail is held up, later news of a ballot's progress, or of one short day, replaces any that's still waiting. So the last mail on each is the latest news.
 - A short day is from today to 90 days ahead, and has fewer bins than the total need. A ballot has at most one for each date.
 - A need stays in its ballot if its grower is later disabled or made an officer, and one who is made an officer keeps that vote.

@@ -3,6 +3,7 @@
 import error
 import json { Json }
 import smtp
+import time
 import server/backend { Tx }
 import server/jobs
 import server/mail
@@ -21,27 +22,42 @@ Outbox is jobs.Queue {
   Value = Notice
 }
 
-pub fn tell(db: State, edit tx: Tx, ballot_id: Str, member_id: Str, news: Str) {
+// What a notice is about: where the ballot is up to, or one of its short days.
+pub type Matter = progress | short_day(time.Date)
+
+// Jobs are retried in any order, so old news could arrive after what corrects it. To stop that, a
+// notice replaces any that's still waiting for the same person on the same matter.
+pub fn tell(db: State, edit tx: Tx, ballot_id: Str, member_id: Str, matter: Matter, news: Str) {
   headline = "{access.find_ballot(db, ballot_id).title}: {news}"
-  Outbox {}.add(edit tx, ballot_id, Notice { member_id, ballot_id, headline })
+  owner = match matter {
+    :progress => "{ballot_id} {member_id}"
+    :short_day(date) => "{ballot_id} {member_id} {date}"
+  }
+
+  Outbox {}.remove_for(edit tx, owner)
+  Outbox {}.add(edit tx, owner, Notice { member_id, ballot_id, headline })
 }
 
 // Tells the growers who have a need in the ballot.
-pub fn tell_those_in(db: State, edit tx: Tx, ballot_id: Str, news: Str) {
+pub fn tell_those_in(db: State, edit tx: Tx, ballot_id: Str, matter: Matter, news: Str) {
   for (_, grower_id) in db.needs.all().under(ballot_id).keys() {
-    tell(db, edit tx, ballot_id, grower_id, news)
+    tell(db, edit tx, ballot_id, grower_id, matter, news)
   }
 }
 
 pub fn tell_all_growers(db: State, edit tx: Tx, ballot_id: Str, news: Str) {
   for id in db.names.all().keys() {
     is_grower = tx.members.get(id) is some(member) and roles.with_rank(member.role) is :grower
-    if is_grower { tell(db, edit tx, ballot_id, id, news) }
+    if is_grower { tell(db, edit tx, ballot_id, id, :progress, news) }
   }
 }
 
 // Sends the queued notices until the server stops.
-pub fn send_queued() { Outbox {}.run_calls(database, :one_peer, send) }
+pub fn send_queued() {
+  // A notice that's already on its way can't be replaced, so the next one waits for it.
+  options = jobs.Options { max_concurrent_per_owner: 1 }
+  Outbox {}.run_calls(database, :one_peer, send, options: options)
+}
 
 fn send(job: jobs.Job<Notice>) {
   notice = job.value

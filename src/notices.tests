@@ -228,3 +228,20 @@ fn make_news(decided: Mill, voting: Mill, news: News) -> (Text, Text)? {
     }
   }
 }
+
+test "a notice doesn't overtake one on the same matter that the relay is still taking" {
+  play(() => {
+    mill = voting_mill()
+    wait(1m)
+    since = checkpoint()
+    set_peer("smtp", :slow(20s))
+    mill.officer.send(Server.opening.extend(mill.id, march(9)))
+    wait(2s)
+    set_peer("smtp", :ok)
+    mill.officer.send(Server.results.call_off(mill.id, "A slip"))
+    wait(15s)
+    expect as_received(since, "ann") == ["2027 crush: voting now ends on Tuesday 9 March."]
+    wait(1m)
+    expect as_received(since, "ann").last() == "2027 crush: this ballot has been called off."
+  })
+}

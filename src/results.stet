@@ -58,7 +58,7 @@ export mutation record(
   saved.stage =
     :decided(Decision { tally, method, tie_reason: if is_tie { tie_reason } else { none } })
   db.ballots.put(id, saved)
-  notices.tell_those_in(db, edit tx, id, "the result is in")
+  notices.tell_those_in(db, edit tx, id, :progress, "the result is in")
 }
 
 // This is the way out if a wrong figure has been locked. The ballot stays on record, with its
@@ -71,5 +71,5 @@ export mutation call_off(_: Staff, edit db: State, edit tx: Tx, id: Text, reason
 
   saved.stage = :called_off(reason)
   db.ballots.put(id, saved)
-  notices.tell_those_in(db, edit tx, id, "this ballot has been called off")
+  notices.tell_those_in(db, edit tx, id, :progress, "this ballot has been called off")
 }

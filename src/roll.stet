@@ -94,5 +94,5 @@ export mutation send_back(
   seen.check_unchanged(grower)
   db.needs.remove((id, grower.id))
   db.send_backs.put((id, grower.id), Private(grower.id, reason))
-  notices.tell(db, edit tx, id, grower.id, "your need has been sent back")
+  notices.tell(db, edit tx, id, grower.id, :progress, "your need has been sent back")
 }

@@ -115,7 +115,7 @@ export mutation post(
   }
 
   save(edit db, tx.now, id, date, shortage)
-  notices.tell_those_in(db, edit tx, id, "bins will be short on {day_name(date)}")
+  notices.tell_those_in(db, edit tx, id, :short_day(date), "bins will be short on {day_name(date)}")
 }
 
 export mutation change(
@@ -128,7 +128,7 @@ export mutation change(
 ) -> Shortage {
   changed = shortage.over(find_posting(db, id, date, tx.now).shortage)
   save(edit db, tx.now, id, date, changed)
-  notices.tell_those_in(db, edit tx, id, "the shortage on {day_name(date)} has changed")
+  notices.tell_those_in(db, edit tx, id, :short_day(date), "the shortage on {day_name(date)} has changed")
   changed
 }
 
@@ -137,7 +137,7 @@ export mutation remove(_: Staff, edit db: State, edit tx: Tx, id: Text, seen: Se
   check_not_past(date, tx.now)
   seen.check_unchanged(find_posting(db, id, date, tx.now))
   db.short_days.remove((id, date))
-  notices.tell_those_in(db, edit tx, id, "bins are no longer short on {day_name(date)}")
+  notices.tell_those_in(db, edit tx, id, :short_day(date), "bins are no longer short on {day_name(date)}")
 }
 
 fn save(edit db: State, now: Moment, id: Str, date: Date, shortage: Shortage) {
