@@ -1,4 +1,5 @@
 import calls { Edit, Seen }
+import test_tabs
 import server/scenarios { Checkpoint, checkpoint, kill, set_peer, start, wait }
 import ../share/queensland
 import ./account { signed_in }
@@ -77,6 +78,20 @@ test "growers are told when a short day changes or is removed, but not of a refu
       "2027 crush: bins are no longer short on Tuesday 9 March.",
       "2027 crush: the shortage on Tuesday 9 March has changed.",
     ]
+  })
+}
+
+test "saving a short day as it was doesn't tell growers that it has changed" with test_tabs {
+  play(() => {
+    mill = decided_mill()
+    mill.post_short_day(march(9), 100)
+    wait(1m)
+    since = checkpoint()
+    office = mill.officer.open_tab("/ballots/{mill.id}/days/{march(9)}")
+    office.click("Change")
+    office.click("Save")
+    expect not office.is_visible("Change this short day")
+    expect headlines(since, "ann").is_empty()
   })
 }
 
