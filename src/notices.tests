@@ -5,12 +5,13 @@ import ../share/queensland
 import ./account { signed_in }
 import ./main { play }
 import ./people { invited }
-import ./scenes { Mill, ballot_for_two, decided_mill, march, mill_with_needs, voting_mill }
+import ./scenes { Mill, Reached, ballot_for_two, decided_mill, march, mill_with_needs, voting_mill }
 import ./ballot { Shortage }
 import ./opening
 import ./results
 import ./short_days
 import ./roll
+import ./shortages
 import ./ballots
 
 with scenarios
@@ -93,6 +94,40 @@ test "saving a short day as it was doesn't tell growers that it has changed" wit
     expect not office.is_visible("Change this short day")
     expect headlines(since, "ann").is_empty()
   })
+}
+
+test "at every stage, an officer's call sends mail only if it changes something" {
+  play(() => {
+    mill = mill_with_needs()
+    mill.go_on_to(each(Reached.all))
+    (id, officer, shown) = (copy mill.id, copy mill.officer, mill.seen_by(mill.ann))
+    (loco, rain) = (copy shown.scenarios[0], Shortage { cause: "Rain", available: 100 })
+    for step in 0..8 {
+      // The second try is the one that has nothing left to change.
+      for _ in 0..2 {
+        wait(1m)
+        (since, before) = (checkpoint(), anns_view(mill))
+        _ = match step {
+          0 => officer.post_call(Server.ballots.rename(id, Edit.of(shown.title, shown.title)))
+          1 => officer.post_call(
+            Server.shortages.change(id, loco.id, Edit.of(loco.shortage, loco.shortage))
+          )
+          2 => officer.post_call(Server.opening.open_voting(id, mill.figures(), march(8)))
+          3 => officer.post_call(Server.opening.extend(id, march(9)))
+          4 => officer.post_call(Server.results.record(id, :equal_bins, none))
+          5 => officer.post_call(Server.short_days.post(id, march(9), rain))
+          6 => officer.post_call(Server.short_days.change(id, march(9), Edit.of(rain, rain)))
+          else => officer.post_call(Server.results.call_off(id, "A slip"))
+        }
+
+        expect headlines(since, "ann").is_empty() == (anns_view(mill) == before)
+      }
+    }
+  })
+}
+
+fn anns_view(mill: Mill) -> (ballots.Overview, List<short_days.ListedDay>) {
+  (mill.seen_by(mill.ann), mill.ann.send(Server.short_days.list(mill.id)))
 }
 
 // The tests of secrecy don't compare mail.

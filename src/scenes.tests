@@ -94,6 +94,20 @@ pub fn decided_mill() -> Mill {
   mill
 }
 
+pub type Reached = collecting | voting | voting_over | counted | decided | called_off
+
+// Takes a ballot that's collecting needs on to any stage. Only Ann votes.
+pub fn Mill.go_on_to(self, stage: Reached) {
+  if stage is :collecting { return }
+  @open_voting()
+  @vote(@ann, [:equal_bins])
+  if stage is :called_off { @officer.send(Server.results.call_off(@id, "A slip")) }
+  if stage is :voting | :called_off { return }
+  scenarios.wait(30h)
+  if stage is :counted | :decided { @count_votes() }
+  if stage is :decided { @record(:equal_bins) }
+}
+
 pub fn Mill.post_short_day(self, date: time.Date, available: Bins) {
   @officer.send(Server.short_days.post(@id, date, Shortage { cause: "Derailment", available }))
 }
