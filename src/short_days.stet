@@ -126,9 +126,17 @@ export mutation change(
   date: Date,
   shortage: Edit<Shortage>,
 ) -> Shortage {
-  changed = shortage.over(find_posting(db, id, date, tx.now).shortage)
+  posted = find_posting(db, id, date, tx.now).shortage
+  changed = shortage.over(posted)
   save(edit db, tx.now, id, date, changed)
-  notices.tell_those_in(db, edit tx, id, :short_day(date), "the shortage on {day_name(date)} has changed")
+  if changed == posted { return changed }
+  notices.tell_those_in(
+    db,
+    edit tx,
+    id,
+    :short_day(date),
+    "the shortage on {day_name(date)} has changed",
+  )
   changed
 }
 
@@ -137,7 +145,13 @@ export mutation remove(_: Staff, edit db: State, edit tx: Tx, id: Text, seen: Se
   check_not_past(date, tx.now)
   seen.check_unchanged(find_posting(db, id, date, tx.now))
   db.short_days.remove((id, date))
-  notices.tell_those_in(db, edit tx, id, :short_day(date), "bins are no longer short on {day_name(date)}")
+  notices.tell_those_in(
+    db,
+    edit tx,
+    id,
+    :short_day(date),
+    "bins are no longer short on {day_name(date)}",
+  )
 }
 
 fn save(edit db: State, now: Moment, id: Str, date: Date, shortage: Shortage) {
