@@ -92,3 +92,14 @@ test "each ballot has its own missing growers, and its own reasons for sending b
     expect other.seen_by(mill.bo).my_send_back is none
   })
 }
+
+test "a grower still sees why their need was sent back, if voting opens before they look"
+    with test_tabs {
+  play(() => {
+    mill = mill_with_needs()
+    bo = copy mill.officer.send(Server.roll.taking_part(mill.id)).growers[0]
+    mill.officer.send(Server.roll.send_back(mill.id, Seen.of(bo), "You've sold a block."))
+    mill.open_voting()
+    expect mill.tab(mill.bo).screen().contains("You've sold a block.")
+  })
+}
