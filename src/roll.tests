@@ -2,7 +2,7 @@ import test_tabs { css, wait }
 import server/scenarios
 import ./main { play }
 import ./people { invited }
-import ./scenes { ballot_for_two, column, mill_with_needs, new_mill }
+import ./scenes { Reached, ballot_for_two, column, mill_with_needs, new_mill }
 
 with scenarios
 
@@ -101,5 +101,17 @@ test "a grower still sees why their need was sent back, if voting opens before t
     mill.officer.send(Server.roll.send_back(mill.id, Seen.of(bo), "You've sold a block."))
     mill.open_voting()
     expect mill.tab(mill.bo).screen().contains("You've sold a block.")
+  })
+}
+
+test "at every stage, a reason is on its grower's screen and on nobody else's" with test_tabs {
+  play(() => {
+    mill = mill_with_needs()
+    bo = copy mill.officer.send(Server.roll.taking_part(mill.id)).growers[0]
+    mill.officer.send(Server.roll.send_back(mill.id, Seen.of(bo), "You've sold a block."))
+    mill.go_on_to(each(Reached.all))
+    expect mill.tab(mill.bo).texts(css(".alert"))
+      == ["The traffic office sent your need back: “You've sold a block.”"]
+    expect not mill.tab(mill.cy).screen().contains("sent your need back")
   })
 }
