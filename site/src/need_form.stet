@@ -22,9 +22,6 @@ pub view NeedForm(ballot: Overview) {
     }
   }
 
-  if ballot.my_send_back is some(reason) {
-    <p class="alert warning">"The traffic office sent your need back: “{reason}”"</p>
-  }
   <div class="card next-step">
     <hgroup>
       if ballot.my_need is none {

@@ -6,6 +6,9 @@ import ./result_panel { CountedPanel, DecidedPanel }
 import ./voting_panel { VotingPanel }
 
 pub view NextStep(ballot: Overview, is_officer: Bool) {
+  if ballot.my_send_back is some(reason) {
+    <p class="alert warning">"The traffic office sent your need back: “{reason}”"</p>
+  }
   match ballot.stage {
     :collecting => if is_officer {
       <OpeningPanel id={ballot.id}/>
