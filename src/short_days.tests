@@ -154,3 +154,11 @@ test "a run sheet has every grower, even when they'd fill more than a page of a 
     expect column(sheet, 3) == List.filled_by(30, i => if i == 0 { Text("8") } else { "7" })
   })
 }
+
+test "a grower with no need is told that a short day has no bins for them" with test_tabs {
+  play(() => {
+    mill = decided_mill()
+    mill.post_short_day(march(9), 100)
+    expect mill.tab(joined("di")).screen().contains("you get none of these bins")
+  })
+}
