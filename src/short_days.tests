@@ -1,8 +1,12 @@
 import test_tabs { css }
 import server/scenarios { wait }
+import ../share/methods { Need }
 import ./account { joined, signed_in }
 import ./main { play }
-import ./scenes { ballot_for_two, column, decided_mill, march, new_mill, voting_mill }
+import ./needs
+import ./scenes {
+  ballot_for_two, column, decided_mill, march, mill_with_needs, new_mill, voting_mill,
+}
 
 with scenarios
 
@@ -160,5 +164,28 @@ test "a grower with no need is told that a short day has no bins for them" with 
     mill = decided_mill()
     mill.post_short_day(march(9), 100)
     expect mill.tab(joined("di")).screen().contains("you get none of these bins")
+  })
+}
+
+test "every grower's screen says what the run sheet sends them, whether or not they're on it"
+    with test_tabs {
+  play(() => {
+    (mill, di, ed) = (mill_with_needs(), joined("di"), joined("ed"))
+    mill.enter_need(di, 30)
+    di.send(Server.needs.withdraw(mill.id, Seen<Need?>.of(30)))
+    bo = copy mill.officer.send(Server.roll.taking_part(mill.id)).growers[0]
+    mill.officer.send(Server.roll.send_back(mill.id, Seen.of(bo), "Too high"))
+    mill.go_on_to(:decided)
+    mill.post_short_day(march(9), each(0, 100))
+    sheet = mill.officer.send(Server.short_days.run_sheet(mill.id, march(9)))
+    for grower in [copy mill.ann, copy mill.bo, copy mill.cy, di, ed] {
+      name = grower.send(Server.account.my_name())
+      told = match sheet.deliveries.first_where(it => it.name == name) {
+        some(delivery) => "Your share {delivery.bins} bins"
+        none => "You have no need in this ballot, so you get none of these bins."
+      }
+
+      expect mill.tab(grower).texts(css(".short-days li"))[0].contains(told)
+    }
   })
 }
