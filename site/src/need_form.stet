@@ -27,7 +27,7 @@ pub view NeedForm(ballot: Overview) {
       if ballot.my_need is none {
         <h2>"How many bins do you fill on a usual day?"</h2>
         <p>
-          "Enter this before voting opens, or you won't have a vote. Only you and the traffic office are shown it."
+          "Enter this before voting opens, or you'll have no vote and no bins on a short day. Only you and the traffic office are shown it."
         </p>
       } else {
         <h2>"Your need is in"</h2>

@@ -54,6 +54,8 @@ view DayTiles(ballot: Overview, days: List<ListedDay>, is_officer: Bool) {
         </p>
         if day.my_bins is some(got) and ballot.my_need is some(need) {
           <Share label="Your share" got={got} need={need}/>
+        } else if not is_officer {
+          <p>"You have no need in this ballot, so you get none of these bins."</p>
         }
         if is_officer {
           <a href="/ballots/{ballot.id}/days/{date}" aria-label="Run sheet for {words.day(date)}">
