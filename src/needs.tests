@@ -1,6 +1,7 @@
 import test_tabs { css, wait }
 import server/scenarios
 import ../share/methods { Method }
+import ./account { joined, signed_in }
 import ./main { play }
 import ./scenes { mill_with_needs, new_mill }
 import ./ballots
@@ -127,5 +128,14 @@ test "the first to enter an equal need gets the odd bin, even after changing it"
       mine = grower.send(Server.needs.outlook(mill.id)) else never
       expect Method.all.all(method => mine.forecasts[1].outcome.bins.get(method) == in_flood)
     }
+  })
+}
+
+test "the chart is marked as provisional before any shortage has been entered" with test_tabs {
+  play(() => {
+    (officer, ann) = (signed_in("admin"), joined("ann"))
+    id = officer.send(Server.ballots.start("2027 crush"))
+    _ = ann.send(Server.needs.enter(id, Edit<Need?>.of(none, 20)))
+    expect ann.open_tab("/ballots/{id}").screen().contains("These figures will move")
   })
 }
