@@ -3,7 +3,7 @@ import server/scenarios
 import ../share/methods { Method }
 import ./account { joined, signed_in }
 import ./main { play }
-import ./scenes { mill_with_needs, new_mill }
+import ./scenes { Reached, mill_with_needs, new_mill }
 import ./ballots
 
 with scenarios
@@ -137,5 +137,18 @@ test "the chart is marked as provisional before any shortage has been entered" w
     id = officer.send(Server.ballots.start("2027 crush"))
     _ = ann.send(Server.needs.enter(id, Edit<Need?>.of(none, 20)))
     expect ann.open_tab("/ballots/{id}").screen().contains("These figures will move")
+  })
+}
+
+test "each section with a grower's outcomes is marked as provisional just until voting opens"
+    with test_tabs {
+  play(() => {
+    (mill, stage) = (mill_with_needs(), each(Reached.all))
+    mill.go_on_to(stage)
+    sections = mill.tab(mill.bo).texts(css("section")).filter(it => it.contains("Equal cuts"))
+    expect sections.is_empty() == (stage is :called_off)
+    for section in sections {
+      expect section.contains("These figures will move") == (stage is :collecting)
+    }
   })
 }
