@@ -40,7 +40,7 @@ view BallotScreen(id: Text) at "/ballots/{id}" in Shell {
     } else if not mine.forecasts.is_empty() {
       <Forecasts outlook={mine} stage={@ballot.stage}/>
     }
-    <AnyShortage outlook={mine}/>
+    <AnyShortage outlook={mine} stage={@ballot.stage}/>
   }
   if @is_officer { <RollSection ballot={@ballot}/> }
 }

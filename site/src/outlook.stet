@@ -34,9 +34,7 @@ pub view Forecasts(outlook: Outlook, stage: Stage) {
       <h2>"What you'd get each day"</h2>
       <p>
         "A whole train stands for your {words.bins(outlook.need)}."
-        if stage is :collecting {
-          " These figures will move as other growers enter their needs."
-        }
+        <Provisional stage={stage}/>
       </p>
     </hgroup>
     <MethodCards outlook={outlook}>
@@ -49,13 +47,16 @@ pub view Forecasts(outlook: Outlook, stage: Stage) {
   </section>
 }
 
-pub view AnyShortage(outlook: Outlook) {
+pub view AnyShortage(outlook: Outlook, stage: Stage) {
   var step = curve_steps * 3 / 4
 
   <section class="stack">
     <hgroup>
       <h2>"Try any shortage"</h2>
-      <p>"Slide to see how you'd fare if the mill had more bins, or fewer."</p>
+      <p>
+        "Slide to see how you'd fare if the mill had more bins, or fewer."
+        <Provisional stage={stage}/>
+      </p>
     </hgroup>
     <div class="card columns any-shortage">
       <div class="wide">
@@ -74,4 +75,8 @@ pub view AnyShortage(outlook: Outlook) {
       </div>
     </div>
   </section>
+}
+
+view Provisional(stage: Stage) {
+  if stage is :collecting { " These figures will move as other growers enter their needs." }
 }
