@@ -1,6 +1,7 @@
 import test_tabs { css, wait }
 import server/scenarios
 import ./main { play }
+import ./needs
 import ./people { invited }
 import ./scenes { Reached, ballot_for_two, column, mill_with_needs, new_mill }
 
@@ -113,5 +114,20 @@ test "at every stage, a reason is on its grower's screen and on nobody else's" w
     expect mill.tab(mill.bo).texts(css(".alert"))
       == ["The traffic office sent your need back: “You've sold a block.”"]
     expect not mill.tab(mill.cy).screen().contains("sent your need back")
+  })
+}
+
+test "the dialog for a withdrawn need doesn't vanish, and come back over the corrected one"
+    with test_tabs {
+  play(() => {
+    mill = mill_with_needs()
+    office = mill.tab(mill.officer)
+    office.click("Send back ann's need")
+    mill.ann.send(Server.needs.withdraw(mill.id, Seen<Need?>.of(20)))
+    wait(5s)
+    was_open = office.is_visible("Send it back")
+    mill.enter_need(mill.ann, 15)
+    wait(5s)
+    expect office.is_visible("Send it back") == was_open
   })
 }
