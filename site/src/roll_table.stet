@@ -13,7 +13,7 @@ pub Line is fields.Fields
 
 // `shares` is in the order of `growers`, or is empty if there's no shortage to show.
 pub view RollTable(ballot: Overview, growers: List<Grower>, shares: List<ByMethod<Int>>) {
-  var returning_id: Text? = none
+  var returning: Grower? = none
   live lines = List.filled_by(growers.size, i => line(growers[i], shares.get(i)))
   live shown_columns = columns(ballot.stage, has_shares: not shares.is_empty())
   live table = data_table.table(@lines, it => it.id, @shown_columns, default_sort: "name")
@@ -24,7 +24,7 @@ pub view RollTable(ballot: Overview, growers: List<Grower>, shares: List<ByMetho
         <button
           class="link"
           aria-label="Send back {row.name}'s need"
-          on.click={@returning_id = row.id}
+          on.click={@returning = growers.first_where(it => it.id == row.id)}
         >
           "Send back"
         </button>
@@ -33,8 +33,11 @@ pub view RollTable(ballot: Overview, growers: List<Grower>, shares: List<ByMetho
       }
     }
   </DataTable>
-  if growers.first_where(it => it.id == @returning_id) is some(grower) {
-    <SendBackDialog id={ballot.id} grower={grower} on.close={@returning_id = none}/>
+
+  // If the need goes, the dialog stays until it's closed, and the server explains a press.
+  if @returning is some(chosen) {
+    grower = growers.first_where(it => it.id == chosen.id) else chosen
+    <SendBackDialog id={ballot.id} grower={grower} on.close={@returning = none}/>
   }
 }
 
