@@ -52,7 +52,13 @@ export mutation open_voting(
   check_last_day(last_day, tx.now)
   saved.stage = :voting(last_day)
   db.ballots.put(id, saved)
-  notices.tell_those_in(db, edit tx, id, :progress, "please vote by {queensland.day_name(last_day)}")
+  notices.tell_those_in(
+    db,
+    edit tx,
+    id,
+    :progress,
+    "please vote by {queensland.day_name(last_day)}",
+  )
 }
 
 export mutation extend(_: Staff, edit db: State, edit tx: Tx, id: Text, last_day: time.Date) {
@@ -65,7 +71,13 @@ export mutation extend(_: Staff, edit db: State, edit tx: Tx, id: Text, last_day
   check_last_day(last_day, tx.now)
   saved.stage = :voting(last_day)
   db.ballots.put(id, saved)
-  notices.tell_those_in(db, edit tx, id, :progress, "voting now ends on {queensland.day_name(last_day)}")
+  notices.tell_those_in(
+    db,
+    edit tx,
+    id,
+    :progress,
+    "voting now ends on {queensland.day_name(last_day)}",
+  )
 }
 
 // Growers always get at least one whole day.

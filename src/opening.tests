@@ -157,3 +157,15 @@ test "voting can be extended to 90 days ahead, but not 91" {
     expect mill.seen_by(mill.ann).stage == :voting(latest)
   })
 }
+
+test "an officer who comes back long after the last day can take the extension that's offered"
+    with test_tabs {
+  play(() => {
+    mill = voting_mill()
+    scenarios.wait(240h)
+    office = mill.tab(mill.officer)
+    office.click("Allow more time")
+    office.click("Extend voting")
+    expect mill.seen_by(mill.ann).stage == :voting(march(18))
+  })
+}
