@@ -169,3 +169,30 @@ test "an officer who comes back long after the last day can take the extension t
     expect mill.seen_by(mill.ann).stage == :voting(march(18))
   })
 }
+
+// A scene starts at 7 pm, so six hours take an open screen past midnight.
+test "the last day that's offered gives a week more, within 90 days, however old the screen is"
+    with test_tabs {
+  play(() => {
+    mill = mill_with_needs()
+    last_day = each(none, some(march(2)), march(1).plus_days(88))
+    if last_day is some(day) {
+      mill.officer.send(Server.opening.open_voting(mill.id, mill.figures(), day))
+    }
+
+    days_later = each(0, 5)
+    scenarios.wait(24h * days_later)
+    office = mill.tab(mill.officer)
+    office.hide()
+    wait(6h)
+    office.show()
+    wait(5s)
+    office.click(if last_day is none { "Open voting" } else { "Allow more time" })
+    office.click(if last_day is none { "Lock and open" } else { "Extend voting" })
+
+    today = march(2 + days_later)
+    :voting(offered) = mill.seen_by(mill.ann).stage else panic("voting isn't open")
+    gained = offered.day_number() - max(today, last_day else today).day_number()
+    expect gained == 7 or (0 < gained < 7 and offered == today.plus_days(90))
+  })
+}
