@@ -25,7 +25,6 @@ view OpenButton(id: Text, readiness: Readiness) {
   live decision = calls.deciding_on(readiness.figures)
   live missing = Server.roll.missing(id)
   var is_asking = false
-  var today = queensland.date(Clock.now())
 
   <button class="primary" disabled={readiness.obstacle is not none} on.click={@is_asking = true}>
     <Icon name={icons.lock}/>"Open voting"
@@ -39,7 +38,7 @@ view OpenButton(id: Text, readiness: Readiness) {
             "{names.size.with_noun("grower", "growers")} with no need will have no vote and no share."
           </p>
         }
-        <LastDayField week_after={@today}/>
+        <LastDayField current={none}/>
         <FormButtons label="Lock and open" on.cancel={@is_asking = false}/>
       </form>
     </Modal>
@@ -59,19 +58,18 @@ pub view ExtendButton(id: Text, last_day: time.Date) {
           @is_asking = false
         }
       >
-        <LastDayField week_after={last_day}/>
+        <LastDayField current={last_day}/>
         <FormButtons label="Extend voting" on.cancel={@is_asking = false}/>
       </form>
     </Modal>
   }
 }
 
-view LastDayField(week_after: time.Date) {
-  <Field
-    label="Last day to vote"
-    name="last_day"
-    type="date"
-    value="{week_after.plus_days(7) else week_after}"
-    required
-  />
+// This offers a week more than growers have now, as far as the server allows.
+view LastDayField(current: time.Date?) {
+  var now = Clock.now()
+  live days_left = if current is some(day) { max(queensland.days_until(day, @now), 0) } else { 0 }
+  live offered = queensland.date(@now + 24h * min(@days_left + 7, queensland.max_days_ahead))
+
+  <Field label="Last day to vote" name="last_day" type="date" value="{@offered}" required/>
 }
