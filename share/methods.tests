@@ -63,3 +63,8 @@ test "a larger need never gets fewer bins than a smaller one" (needs: List<Need>
     }
   }
 }
+
+test "a hundred thousand growers are dealt their odd bins without a long wait" {
+  shares = allocate(:equal_bins, List.filled(100_000, Need(3)), 299_999)
+  expect shares.count(share => share == 3) == 99_999 and shares.last() == 2
+}
