@@ -68,3 +68,11 @@ test "a hundred thousand growers are dealt their odd bins without a long wait" {
   shares = allocate(:equal_bins, List.filled(100_000, Need(3)), 299_999)
   expect shares.count(share => share == 3) == 99_999 and shares.last() == 2
 }
+
+// A run's limit on steps stops any method whose work grows much faster than the number of growers.
+test "each method shares among the most growers that it allows, with many ties or few" {
+  (method, different_needs) = (each(Method.all), each(1, max_need))
+  needs = List.filled_by(max_growers, i => Need(max_need - i % different_needs))
+  available = total(needs) / 2 + max_growers / 3
+  expect allocate(method, needs, available).sum() == available
+}
