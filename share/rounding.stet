@@ -12,31 +12,51 @@ pub fn add_spares(shares: [Int], priorities: [Int], spare: Int) -> List<Int> {
     result[i] == shares[i] or (priorities[i] > 0 and result[i] == shares[i] + 1)
   }
 
-  var rounded = shares.list(), waiting = priorities.list()
-  for given in 0..spare {
-    invariant rounded.sum() == shares.sum() + given
-    invariant every i in 0..shares.size {
-      (rounded[i] == shares[i] and waiting[i] == priorities[i])
-        or (priorities[i] > 0 and rounded[i] == shares[i] + 1 and waiting[i] == 0)
+  // Everyone above the bar gets one, and what's left goes to the first of those who are on it.
+  bar = lowest_bar(priorities, spare)
+  var rounded = List<Int>(), left = spare - priorities.count(it => it > bar)
+  proof on_the_bar(priorities, bar)
+  for at, priority in priorities {
+    invariant rounded.size == at
+    invariant 0 <= left <= priorities.count(it => it == bar) - priorities[..at].count(it => it == bar)
+    invariant if bar == 0 { left == 0 }
+    invariant rounded.sum() + left + priorities.count(it => it > bar)
+      == shares[..at].sum() + spare + priorities[..at].count(it => it > bar)
+    invariant every i in 0..at {
+      rounded[i] == shares[i] or (priorities[i] > 0 and rounded[i] == shares[i] + 1)
     }
 
-    next = first_highest(waiting)
-    rounded[next] += 1
-    waiting[next] = 0
+    wins_tie = priority == bar and left > 0
+    if wins_tie { left -= 1 }
+    rounded.push(if priority > bar or wins_tie { shares[at] + 1 } else { shares[at] })
   }
 
   rounded
 }
 
-fn first_highest(priorities: [Int]) -> Size {
-  proved require not priorities.is_empty()
-  claim result < priorities.size
-  claim every priority in priorities { priority <= priorities[result] }
+// The lowest priority that no more than `spare` growers are above.
+fn lowest_bar(priorities: [Int], spare: Int) -> Int {
+  proved require 0 <= spare
+  claim result >= 0 and priorities.count(it => it > result) <= spare
+  claim result == 0 or spare < priorities.count(it => it > result - 1)
 
-  var best: Size = 0
-  for i, priority in priorities {
-    if priority > priorities[best] { best = i }
+  var low = 0, high = max(priorities.max() else 0, 0)
+  while low < high {
+    // The answer is always one of the two, or between them.
+    invariant 0 <= low <= high and priorities.count(it => it > high) <= spare
+    invariant low == 0 or spare < priorities.count(it => it > low - 1)
+
+    middle = low + (high - low) / 2
+    if priorities.count(it => it > middle) <= spare { high = middle } else { low = middle + 1 }
   }
 
-  best
+  low
+}
+
+// Lowering the bar by one lets in just those who were on it.
+proof fn on_the_bar(priorities: [Int], bar: Int) {
+  claim priorities.count(it => it > bar - 1)
+    == priorities.count(it => it > bar) + priorities.count(it => it == bar)
+
+  if priorities.size > 0 { on_the_bar(priorities[..priorities.size - 1], bar) }
 }
