@@ -18,7 +18,9 @@ pub fn add_spares(shares: [Int], priorities: [Int], spare: Int) -> List<Int> {
   proof on_the_bar(priorities, bar)
   for at, priority in priorities {
     invariant rounded.size == at
-    invariant 0 <= left <= priorities.count(it => it == bar) - priorities[..at].count(it => it == bar)
+    invariant 0
+      <= left
+      <= priorities.count(it => it == bar) - priorities[..at].count(it => it == bar)
     invariant if bar == 0 { left == 0 }
     invariant rounded.sum() + left + priorities.count(it => it > bar)
       == shares[..at].sum() + spare + priorities[..at].count(it => it > bar)

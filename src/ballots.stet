@@ -61,6 +61,10 @@ export query list(user: User, now: Now, db: State) -> List<Overview> {
 }
 
 export query one(user: User, now: Now, db: State, id: Text) -> Overview {
+  // Everyone is sent the stage as it's saved, which has any count and any result.
+  claim succeeds == (db.ballots.row(id) is not none)
+  claim if succeeds { facts.stage_of(db, id) == result.stage }
+
   overview(db, user, now, id, access.find_ballot(db, id))
 }
 

@@ -57,6 +57,11 @@ export query outlook(user: User, db: State, id: Text) -> Outlook? {
     }
   }
 
+  // The chart runs from no bins at all up to enough for everyone.
+  claim if succeeds and result is some(mine) {
+    mine.curve.first()?.available == 0 and mine.curve.last()?.available == facts.total_need(db, id)
+  }
+
   // Every figure is this grower's own.
   claim if succeeds and result is some(mine) {
     every it in mine.forecasts {

@@ -39,6 +39,10 @@ export query taking_part(officer: Staff, db: State, id: Text) -> Roll {
       and result.comparisons.map(it => it.scenario) == listed.mildest_first()
   }
 
+  claim if succeeds {
+    every it in result.growers { it.name == (db.names.row(it.id) else "") }
+  }
+
   // Beside each grower are the same bins that the grower is shown.
   claim if succeeds {
     every it in result.comparisons {

@@ -78,5 +78,7 @@ pub view AnyShortage(outlook: Outlook, stage: Stage) {
 }
 
 view Provisional(stage: Stage) {
-  if stage is :collecting { " These figures will move as other growers enter their needs." }
+  if stage is :collecting {
+    " These figures will move as other growers enter their needs."
+  }
 }
