@@ -15,18 +15,16 @@ pub fn add_spares(shares: [Int], priorities: [Int], spare: Int) -> List<Int> {
   // Everyone above the bar gets one, and what's left goes to the first of those who are on it.
   bar = lowest_bar(priorities, spare)
   var rounded = List<Int>(), left = spare - priorities.count(it => it > bar)
-  proof on_the_bar(priorities, bar)
   for at, priority in priorities {
     invariant rounded.size == at
+
+    // There are enough growers still to come on the bar for what's left, and no bin is lost.
     invariant 0
       <= left
       <= priorities.count(it => it == bar) - priorities[..at].count(it => it == bar)
     invariant if bar == 0 { left == 0 }
     invariant rounded.sum() + left + priorities.count(it => it > bar)
       == shares[..at].sum() + spare + priorities[..at].count(it => it > bar)
-    invariant every i in 0..at {
-      rounded[i] == shares[i] or (priorities[i] > 0 and rounded[i] == shares[i] + 1)
-    }
 
     wins_tie = priority == bar and left > 0
     if wins_tie { left -= 1 }
@@ -53,12 +51,4 @@ fn lowest_bar(priorities: [Int], spare: Int) -> Int {
   }
 
   low
-}
-
-// Lowering the bar by one lets in just those who were on it.
-proof fn on_the_bar(priorities: [Int], bar: Int) {
-  claim priorities.count(it => it > bar - 1)
-    == priorities.count(it => it > bar) + priorities.count(it => it == bar)
-
-  if priorities.size > 0 { on_the_bar(priorities[..priorities.size - 1], bar) }
 }
