@@ -11,13 +11,13 @@ NOTES.md has the rules, and the questions that the brief left open.
 ## What's proved
 - **Sharing.** Given any needs of up to a million growers, no method crashes. In a shortage each hands out exactly the available whole bins, and nobody gets more than they need or less than zero.
 - **Each method is what it says, to within one bin.** In proportion, everyone is less than a bin from their exact share. With equal bins, nobody left short is more than a bin behind anyone. With equal cuts, nobody loses over a bin more than a grower who still gets some.
-- **The figures that people are sent.** In a grower's forecasts, chart and short days, and in the officer's comparison, each figure is that grower's own bins under the named method. It's worked out from all of the ballot's saved needs, and no others.
+- **The figures that people are sent.** In a grower's forecasts, chart and short days, and in the officer's comparison, each figure is that grower's own bins under the named method. It's worked out from all of the ballot's saved needs, and no others. The chart runs from no bins up to enough for everyone.
 - **A run sheet** has each of the ballot's growers once, with the bins that they're shown themselves, by the recorded method. It adds up to the day's bins, and sends nobody more than they need.
 - **The lock.** No call adds, changes or removes a need or a possible shortage once voting has opened, or unlocks them again.
 - **The stages.** A ballot never skips a stage or goes back one, is never deleted, and isn't revived once it's called off. Its last day is never brought forward.
 - **Who changes what.** Only an officer changes a ballot. Only the grower sets their own need or vote, and nobody removes a vote. An officer can't enter a need, but can send one back, with a reason that's saved for its grower.
 - **Voting.** Only someone with a need in a ballot votes in it, from its opening until it's counted or called off, and never after midnight in Queensland on its last day. It can be counted just when that has passed or everyone has voted.
-- **The result.** The count is the number of that ballot's saved votes that approve each method. Only a method that won it can be recorded, and one that tied takes a reason. A count with a winner can't be called off, and a recorded result never changes.
+- **The result.** The count is the number of that ballot's saved votes that approve each method. Only a method that won it can be recorded, and one that tied takes a reason. A count with a winner can't be called off, and a recorded result never changes. Everyone is sent the count and the result as they were saved.
 - **Short days.** Only an officer posts, changes or removes one, only in a decided ballot, and never for a day that has passed. It has fewer bins than are needed.
 - **Valid calls work.** The calls that enter a need, cast a vote, count and record accept whatever these rules allow, unless the screen was stale, and save what was asked for.
 - **A vote is hidden from the ballot's queries.** Changing a saved vote makes no difference to what anyone else is sent, or refused, by the list of ballots, an overview, the forecasts, the short days, or the officer's comparison, readiness check or run sheet. That leaves any saved count as it is, since everyone sees it.
@@ -29,10 +29,11 @@ NOTES.md has the rules, and the questions that the brief left open.
 - Those that involve the time take the server's clock to be between 1970 and late in 9999.
 
 ## What's only tested
-- **Who gets an odd bin,** and that changing a need keeps a grower's turn. The methods are also compared with dealing out bins one at a time.
+- **Who gets an odd bin,** and that changing a need keeps a grower's turn. The methods are also compared with dealing out bins one at a time, and are run on a million growers.
 - **The rest of secrecy.** src/secrets.tests changes a secret and compares every route's replies. It swaps two growers' needs in a ballot that's collecting, voting, counted, called off, or decided with a short day. It changes votes in the last four of those, and also a send-back's reason and an email address. It doesn't compare timing. NOTES.md says what totals and counts give away.
 - **Who may call what,** beyond the changes above. The generated access test can't try opening a vote as a grower, and `stet test` says so. src/opening.tests does that by hand.
-- **The other calls and limits,** such as what it takes to open voting, the 90 days, stale screens, accounts and the emails.
+- **The other calls and limits,** such as what it takes to open voting, the 90 days, stale screens and accounts.
+- **The emails,** including that the last one about a ballot or a short day is its latest news, when the relay has been slow or down.
 - **The page,** including that each figure is drawn beside the right grower and method.
 - **Crashes and races.** A vote is tried with every single fault that Stet simulates. Three races are tried in only some of their orders, as `stet test` says. For thousands, give one more time, as in `stet test src/results.tests --only races --for 1m`.
 
