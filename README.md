@@ -6,7 +6,7 @@ Cane growers vote before harvest on how railway bins will be shared when there a
 
 Open http://127.0.0.1:8081 and sign in. You're an admin, which includes being a traffic officer. Invite two or more growers under People, and start a ballot. Their invitations are printed in the terminal, as they are by a built server if you set SMTP=log. `stet run --watch` and `stet test` need Node 22.15 or later.
 
-NOTES.md has the rules, and the questions that the brief left open.
+NOTES.md has the rules, their known limits, and the one question that's still open.
 
 ## What's proved
 - **Sharing.** Given any needs of up to a million growers, no method crashes. In a shortage each hands out exactly the available whole bins, and nobody gets more than they need or less than zero.
