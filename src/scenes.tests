@@ -2,18 +2,21 @@
 import calls { Edit, ExportCall, Seen }
 import test_tabs { BrowserTab, css }
 import time
-import server/scenarios { TestClient }
+import server/scenarios { TestClient, checkpoint, stored_rows }
 import ../share/approval { Vote, approves_nothing }
 import ../share/methods { Method, Need }
 import ../share/outcomes { by_method }
+import ../share/queensland
 import ./account { joined, signed_in }
 import ./ballot { Bins, Shortage }
 import ./ballots { Overview }
 import ./needs
 import ./opening { Figures }
 import ./results
+import ./roll
 import ./short_days
 import ./shortages
+import ./stage { Reason }
 import ./votes
 
 pub data Mill { id: Text, officer: TestClient, ann: TestClient, bo: TestClient, cy: TestClient }
@@ -36,12 +39,44 @@ pub fn mill_with_needs() -> Mill {
   mill
 }
 
+// Cy, Ann and Bo need 40, 100 and 60 bins, and the one possible shortage has 120.
+pub fn north_mill() -> Mill {
+  (officer, ann, bo, cy) = (signed_in("admin"), joined("Ann"), joined("Bo"), joined("Cy"))
+  id = officer.send(Server.ballots.start("North"))
+  officer.send(Server.shortages.add(id, Shortage { cause: "Loco down", available: 120 }))
+  mill = Mill { id, officer, ann, bo, cy }
+  mill.enter_need(mill.cy, 40)
+  mill.enter_need(mill.ann, 100)
+  mill.enter_need(mill.bo, 60)
+  mill
+}
+
 pub fn Mill.tab(self, person: TestClient) -> BrowserTab { person.open_tab("/ballots/{@id}") }
 
 pub fn Mill.seen_by(self, person: TestClient) -> Overview { person.send(Server.ballots.one(@id)) }
 
 pub fn Mill.enter_need(self, grower: TestClient, need: Need) {
   _ = grower.send(Server.needs.enter(@id, Edit.of(@seen_by(grower).my_need, some(need))))
+}
+
+pub fn Mill.send_back(self, name: Str, reason: Reason = "Too high") {
+  growers = @officer.send(Server.roll.taking_part(@id)).growers
+  grower = growers.first_where(it => it.name == name) else panic("they have no need")
+  @officer.send(Server.roll.send_back(@id, Seen.of(grower), reason))
+}
+
+// Returns why a call was refused, having checked that it changed nothing and mailed nobody.
+pub fn refusal(call: fn() fails calls.CallError) -> Text {
+  scenarios.wait(5s)
+  (since, before) = (checkpoint(), stored_rows())
+  _ = call() catch e {
+    scenarios.wait(5s)
+    expect e.kind is :invalid
+    expect stored_rows() == before and since.outgoing_calls("MAIL").is_empty()
+    return e.message
+  }
+
+  panic("the call wasn't refused")
 }
 
 // The cells in one column of the screen's table, counting from 1.
@@ -52,12 +87,23 @@ pub fn column(tab: BrowserTab, number: Int) -> List<Text> {
 // A scene starts at 7 pm on Monday 1 March 2027 in Queensland.
 pub fn march(day: Int) -> time.Date { time.Date.of(2027, 3, day) else never }
 
+pub fn june(day: Int) -> time.Date { time.Date.of(2027, 6, day) else never }
+
+fn server_time() -> Moment { Moment.checked_from_ms(checkpoint().at) else never }
+
+// Sets the server's clock to this time of day in Queensland.
+pub fn skip_to(day: time.Date, time_of_day: Duration) {
+  scenarios.move_clock(day.start_of_day() - 10h + time_of_day - server_time())
+}
+
+pub fn tomorrow() -> time.Date { queensland.date(server_time() + 24h) }
+
 pub fn Mill.figures(self) -> Seen<Figures> {
   Seen.of(@officer.send(Server.opening.readiness(@id)).figures)
 }
 
 pub fn Mill.open_voting(self) {
-  @officer.send(Server.opening.open_voting(@id, @figures(), march(2)))
+  @officer.send(Server.opening.open_voting(@id, @figures(), tomorrow()))
 }
 
 pub fn voting_mill() -> Mill {
