@@ -1,9 +1,26 @@
 // An officer can't take a vote from a grower, by sending their need back or changing their account.
-import server/scenarios
+import calls { Seen }
+import server/scenarios { TestClient }
+import ./account { joined }
 import ./main { play }
-import ./scenes { june, north_mill, refusal, skip_to }
+import ./scenes { Mill, june, north_mill, refusal, skip_to }
+import ./needs
 
 with scenarios
+
+table Who | label: Str {
+  ann     | "Ann"
+  bo      | "Bo"
+  cy      | "Cy"
+}
+
+fn client_of(mill: Mill, who: Who) -> TestClient {
+  match who {
+    :ann => copy mill.ann
+    :bo => copy mill.bo
+    :cy => copy mill.cy
+  }
+}
 
 // ## Waiting for a need that was sent back
 
@@ -38,6 +55,56 @@ test "another need ends the wait, and sending that back too starts a new one" {
       skip_to(june(11), 23h + 59m)
       expect refusal(() => mill.open_voting()).contains("until the end of Friday 11 June")
       skip_to(june(12), 0h)
+    }
+
+    mill.open_voting()
+  })
+}
+
+type NeedStep = send_back(Who) | enter(Who) | withdraw(Who) | next_day
+type NeedSteps = List<NeedStep> where it.size <= 8
+type Hour = Int where 0 <= it <= 23
+
+test "voting opens on the first day that nobody is awaited" (steps: NeedSteps, hour: Hour) {
+  set_time_limit(2m)
+  play(() => {
+    var today = 7
+    skip_to(june(today), 1h * hour)
+    mill = north_mill()
+    for name in ["Di", "Ed"] { mill.enter_need(joined(name), 100) }
+
+    // The day on which each was sent back, if they haven't entered a need since.
+    var sent_back = Map<Who, Int>()
+    for step in steps {
+      match step {
+        :send_back(who) => if mill.seen_by(client_of(mill, who)).my_need is not none {
+          mill.send_back(who.label)
+          sent_back[who] = today
+        }
+        :enter(who) => {
+          mill.enter_need(client_of(mill, who), 35)
+          _ = sent_back.swap_remove(who)
+        }
+        :withdraw(who) => {
+          grower = client_of(mill, who)
+          grower.send(Server.needs.withdraw(mill.id, Seen.of(mill.seen_by(grower).my_need)))
+        }
+        :next_day => {
+          today += 1
+          skip_to(june(today), 1h * hour)
+        }
+      }
+    }
+
+    while sent_back.any((_, day) => today <= day + 3) {
+      skip_to(june(today), 23h + 59m)
+      why = refusal(() => mill.open_voting())
+      for who in Who.all {
+        expect why.contains(who.label) == (sent_back.get(who) is some(day) and today <= day + 3)
+      }
+
+      today += 1
+      skip_to(june(today), 0h)
     }
 
     mill.open_voting()
