@@ -23,6 +23,7 @@ A *ballot* is one decision, usually a season's. It collects needs, goes to a vot
 ### Ballots
 - Only an officer starts or changes a ballot or its shortages.
 - Nobody but the grower sets their need or their vote. An officer can only send a need back, with a reason that its grower sees until they enter another, even after voting opens.
+- A sent-back need holds up the opening until its grower enters another, or until the third day after it was sent back has ended. Each send-back starts a new wait.
 - Once voting opens, no need and no shortage is added, changed or removed, by anyone.
 - A ballot never skips a stage or goes back one, and one that's called off is never revived.
 - Only a grower with a need in the ballot votes. They have one vote, which can be cast or changed only while voting is open, and is never removed.
@@ -36,6 +37,7 @@ A *ballot* is one decision, usually a season's. It collects needs, goes to a vot
 - A need is 1 to 2,000 bins. A ballot compares up to eight shortages, listed from the mildest.
 - Growers see their outcomes as soon as they enter a need, marked as provisional until voting opens.
 - Voting opens only with two or more needs, and a shortage that's below their total.
+- While a need is awaited, the officer sees whose it is and until when, and its grower sees that day. A send-back that was made before there were waits holds nothing up.
 - A grower with no need when voting opens has no vote, and no share on that ballot's short days. The officer is warned of that before opening.
 - In proportion, a bin that can't be split goes to the largest fraction, and then to the larger need. With equal bins the larger need gets it, and with equal cuts the larger need takes the odd cut. Between growers with the same need, whoever entered theirs first comes off better.
 - Dates are Queensland's. The last day to vote is from tomorrow to 90 days ahead, and can only be moved later. Moving one that has passed reopens voting, unless the votes have been counted.

@@ -1,11 +1,13 @@
 // Who may see and do what. Queries and mutations get their rows from these functions, and don't
 // test the user themselves. An export that's only for officers takes `Staff`.
 import calls
+import time { Date }
 import server/backend { Staff, User }
 import server/private_rows { Private }
 import ../share/approval { Tally, Vote }
 import ../share/methods { Method, Need }
 import ../share/outcomes { Outcome }
+import ../share/queensland
 import ./ballot { Ballot, Entry }
 import ./facts
 import ./roles { Role }
@@ -54,6 +56,22 @@ pub fn own_entry(db: State, user: User, id: Str) -> Entry? {
 
 pub fn own_send_back(db: State, user: User, id: Str) -> Reason? {
   own(user, try db.send_backs.get((id, user.id)))
+}
+
+// The last day that the opening will wait for this grower, or none if it isn't waiting for them.
+pub fn own_wait(db: State, user: User, id: Str, now: Moment) -> Date? {
+  last_day = try db.waits.get((id, user.id))
+  is_collecting = db.ballots.get(id)?.stage == :collecting
+  if is_collecting and queensland.date(now) <= last_day { last_day } else { none }
+}
+
+pub data Wait { grower_id: Text, last_day: Date }
+
+// Only an officer may see whose needs are still awaited.
+pub fn awaited(db: State, _officer: Staff, id: Str, now: Moment) -> List<Wait> {
+  rows.under(db.waits, id)
+    .map(((key, last_day)) => Wait { grower_id: key.1, last_day })
+    .filter(wait => queensland.date(now) <= wait.last_day)
 }
 
 // Returns none if the row is someone else's.

@@ -1,5 +1,6 @@
 // What everyone may read about a ballot, and starting one.
 import calls { Edit }
+import time
 import server/backend { Now, Staff, Tx, User }
 import ../share/approval { Vote }
 import ../share/methods { Need }
@@ -23,6 +24,7 @@ pub data Overview {
   vote_count: Int,
   my_need: Need?,
   my_send_back: Reason?,
+  my_wait: time.Date?,
   my_vote: Vote?,
 }
 
@@ -44,6 +46,7 @@ fn overview(db: State, user: User, now: Moment, id: Str, saved: Ballot) -> Overv
     vote_count: db.votes.count_under(id),
     my_need: access.own_entry(db, user, id)?.need,
     my_send_back: access.own_send_back(db, user, id),
+    my_wait: access.own_wait(db, user, id, now),
     my_vote: access.own_vote(db, user, id),
   }
 }

@@ -1,10 +1,12 @@
 // An officer can't take a vote from a grower, by sending their need back or changing their account.
 import calls { Seen }
+import test_tabs { css, wait }
 import server/scenarios { TestClient }
 import ./account { joined }
 import ./main { play }
-import ./scenes { Mill, june, north_mill, refusal, skip_to }
+import ./scenes { Mill, ballot_for_two, june, north_mill, refusal, skip_to }
 import ./needs
+import ./results
 
 with scenarios
 
@@ -58,6 +60,47 @@ test "another need ends the wait, and sending that back too starts a new one" {
     }
 
     mill.open_voting()
+  })
+}
+
+test "the officer sees who is awaited, beside any other obstacle, and each grower sees their own day"
+    with test_tabs {
+  play(() => {
+    skip_to(june(7), 9h)
+    mill = north_mill()
+    mill.send_back("Cy")
+    skip_to(june(8), 9h)
+    mill.send_back("Bo", "You've sold a block.")
+    (office, farm) = (mill.tab(mill.officer), mill.tab(mill.cy))
+    expect office.is_disabled("Open voting")
+    expect office.texts(css(".next-step p")) == [
+      "Bo's need was sent back, and they have until the end of Friday 11 June to enter another.",
+      "Cy's need was sent back, and they have until the end of Thursday 10 June to enter another.",
+      "At least two growers have to enter a need first.",
+    ]
+    expect farm.texts(css(".alert")) == [
+      "The traffic office sent your need back: “Too high” Voting will wait for you to enter another until the end of Thursday 10 June.",
+    ]
+    expect mill.seen_by(mill.bo).my_wait == june(11) and mill.seen_by(mill.ann).my_wait is none
+
+    mill.enter_need(mill.bo, 50)
+    skip_to(june(10), 23h + 59m)
+    wait(30s)
+    expect office.is_disabled("Open voting") and farm.screen().contains("Thursday 10 June")
+    wait(1m)
+    expect not office.is_disabled("Open voting") and not farm.screen().contains("will wait")
+  })
+}
+
+test "a wait holds up no other ballot, and ends if its own is called off" {
+  play(() => {
+    mill = north_mill()
+    other = ballot_for_two(mill.officer, mill.ann, mill.bo)
+    mill.send_back("Bo")
+    expect other.seen_by(mill.bo).my_wait is none
+    other.open_voting()
+    mill.officer.send(Server.results.call_off(mill.id, "A slip"))
+    expect mill.seen_by(mill.bo).my_wait is none
   })
 }
 

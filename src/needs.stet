@@ -31,6 +31,7 @@ export mutation enter(
   entry = Entry { need, turn: earlier?.turn else tx.new_id() }
   db.needs.put((id, tx.user_id), Private(tx.user_id, entry))
   db.send_backs.remove((id, tx.user_id))
+  db.waits.remove((id, tx.user_id))
   need
 }
 

@@ -1,9 +1,10 @@
 // Opening a ballot's voting, which locks its figures, and giving growers longer to vote.
 import calls { Seen }
 import time
-import server/backend { Staff, Tx }
+import server/backend { Now, Staff, Tx }
 import ../share/queensland { max_days_ahead }
 import ./access
+import ./account { name_of }
 import ./ballot { Scenario }
 import ./notices
 import ./roll { Grower }
@@ -12,12 +13,22 @@ import ./state { State }
 // What's about to be locked.
 pub data Figures { growers: List<Grower>, scenarios: List<Scenario> }
 
-// `obstacle` says why voting can't open yet.
-pub data Readiness { figures: Figures, obstacle: Text? }
+// Each obstacle is a sentence that says why voting can't open yet.
+pub data Readiness { figures: Figures, obstacles: List<Text> }
 
-export query readiness(officer: Staff, db: State, id: Text) -> Readiness {
+export query readiness(officer: Staff, now: Now, db: State, id: Text) -> Readiness {
+  readiness_of(db, officer, id, now)
+}
+
+fn readiness_of(db: State, officer: Staff, id: Str, now: Moment) -> Readiness {
   figures = figures_of(db, officer, id)
-  Readiness { figures, obstacle: obstacle(figures) }
+  var obstacles = access.awaited(db, officer, id, now).map(wait => {
+    (name, day) = (name_of(db, wait.grower_id), queensland.day_name(wait.last_day))
+    "{name}'s need was sent back, and they have until the end of {day} to enter another."
+  })
+
+  if flaw_in(figures) is some(flaw) { obstacles.push(flaw) }
+  Readiness { figures, obstacles }
 }
 
 fn figures_of(db: State, officer: Staff, id: Str) -> Figures {
@@ -27,7 +38,7 @@ fn figures_of(db: State, officer: Staff, id: Str) -> Figures {
   }
 }
 
-fn obstacle(figures: Figures) -> Text? {
+fn flaw_in(figures: Figures) -> Text? {
   total_need = figures.growers.sum(grower => grower.need)
   if figures.growers.size < 2 { return "At least two growers have to enter a need first." }
   if figures.scenarios.all(scenario => scenario.shortage.available >= total_need) {
@@ -46,9 +57,9 @@ export mutation open_voting(
   last_day: time.Date,
 ) {
   var saved = access.unlocked_ballot(db, id)
-  figures = figures_of(db, officer, id)
+  Readiness { figures, obstacles } = readiness_of(db, officer, id, tx.now)
   seen.check_unchanged(figures, "A need or a shortage has just changed. Check it, and try again.")
-  if obstacle(figures) is some(reason) { fail calls.invalid(reason) }
+  if not obstacles.is_empty() { fail calls.invalid(obstacles.join(" ")) }
   check_last_day(last_day, tx.now)
   saved.stage = :voting(last_day)
   db.ballots.put(id, saved)

@@ -4,6 +4,7 @@ import server/backend { Staff, Tx }
 import server/private_rows { Private }
 import ../share/methods { Need }
 import ../share/outcomes { ByMethod }
+import ../share/queensland
 import ./access { GrowerNeed }
 import ./account { name_of }
 import ./ballot { Scenario }
@@ -82,7 +83,10 @@ export query missing(_: Staff, id: Text) -> List<Text> {
     .sorted()
 }
 
-// An officer can't set a need, but can take one out and tell its grower why.
+const days_to_wait = 3
+
+// An officer can't set a need, but can take one out and tell its grower why. The opening then waits
+// for another, so that this can't be used to take their vote.
 export mutation send_back(
   officer: Staff,
   edit db: State,
@@ -98,5 +102,7 @@ export mutation send_back(
   seen.check_unchanged(grower)
   db.needs.remove((id, grower.id))
   db.send_backs.put((id, grower.id), Private(grower.id, reason))
+  last_day = queensland.date(tx.now).plus_days(days_to_wait) else panic("the calendar has run out")
+  db.waits.put((id, grower.id), last_day)
   notices.tell(db, edit tx, id, grower.id, :progress, "your need has been sent back")
 }

@@ -100,6 +100,7 @@ test "a grower still sees why their need was sent back, if voting opens before t
     mill = mill_with_needs()
     bo = copy mill.officer.send(Server.roll.taking_part(mill.id)).growers[0]
     mill.officer.send(Server.roll.send_back(mill.id, Seen.of(bo), "You've sold a block."))
+    scenarios.wait(96h)
     mill.open_voting()
     expect mill.tab(mill.bo).screen().contains("You've sold a block.")
   })
@@ -110,6 +111,7 @@ test "at every stage, a reason is on its grower's screen and on nobody else's" w
     mill = mill_with_needs()
     bo = copy mill.officer.send(Server.roll.taking_part(mill.id)).growers[0]
     mill.officer.send(Server.roll.send_back(mill.id, Seen.of(bo), "You've sold a block."))
+    scenarios.wait(96h)
     mill.go_on_to(each(Reached.all))
     expect mill.tab(mill.bo).texts(css(".alert"))
       == ["The traffic office sent your need back: “You've sold a block.”"]

@@ -4,7 +4,9 @@ import server/private_rows { Private }
 import server/saved_state { Tx }
 import ../share/queensland
 import ./access
+import ./ballot { Ballot }
 import ./roles { Role }
+import ./rows
 import ./state { State }
 
 fn is_officer(tx: Tx) -> Bool { tx.role >= Role.officer.rank() }
@@ -69,6 +71,34 @@ pub fn officers_send_back(before: State, after: State, tx: Tx) -> Bool {
       none => key.1 == tx.user_id and after.needs.has(key)
     }
   })
+}
+
+// Each send-back starts a wait, which only its grower can cut short, by entering another need.
+pub fn full_waits(before: State, after: State, tx: Tx) -> Bool {
+  third_day = queensland.date(tx.now).plus_days(3)
+  are_started = after.needs.all_changes(before.needs, (key, _, _) => {
+    key.1 == tx.user_id or (after.waits.has(key) and after.waits.get(key) == third_day)
+  })
+
+  are_started and after.waits.all_changes(before.waits, (key, _, row) => {
+    match row {
+      some(last_day) => is_officer(tx) and last_day == third_day
+      none => key.1 == tx.user_id and after.needs.has(key)
+    }
+  })
+}
+
+// ## Opening
+
+pub fn opens_after_waits(before: State, after: State, tx: Tx) -> Bool {
+  after.ballots.all_changes(before.ballots, (id, was, now) => {
+    if not is_opening(was, now) { return true }
+    rows.under(after.waits, id).all(((_, last_day)) => last_day < queensland.date(tx.now))
+  })
+}
+
+fn is_opening(was: Ballot?, now: Ballot?) -> Bool {
+  was?.stage == :collecting and now?.stage is some(:voting(_))
 }
 
 // ## Votes

@@ -68,15 +68,20 @@ pub fn Mill.send_back(self, name: Str, reason: Reason = "Too high") {
 // Returns why a call was refused, having checked that it changed nothing and mailed nobody.
 pub fn refusal(call: fn() fails calls.CallError) -> Text {
   scenarios.wait(5s)
-  (since, before) = (checkpoint(), stored_rows())
+  (since, before) = (checkpoint(), saved_rows())
   _ = call() catch e {
     scenarios.wait(5s)
     expect e.kind is :invalid
-    expect stored_rows() == before and since.outgoing_calls("MAIL").is_empty()
+    expect saved_rows() == before and since.outgoing_calls("MAIL").is_empty()
     return e.message
   }
 
   panic("the call wasn't refused")
+}
+
+// Stet keeps each reply under its call's key, even a refusal, so this leaves those out.
+fn saved_rows() -> List<scenarios.StoredRow> {
+  stored_rows().filter(row => not row.table.starts_with("kit_keys"))
 }
 
 // The cells in one column of the screen's table, counting from 1.

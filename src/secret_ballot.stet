@@ -73,11 +73,16 @@ pub fn in_roll(db: State, revote: Revote, officer: Staff, id: Text) -> ProofOnly
   revote.is_hidden_from(db, it => roll.taking_part(officer, it, id))
 }
 
-pub fn in_readiness(db: State, revote: Revote, officer: Staff, id: Text) -> ProofOnly<Bool>
-    fails nothing {
+pub fn in_readiness(
+  db: State,
+  revote: Revote,
+  officer: Staff,
+  now: Now,
+  id: Text,
+) -> ProofOnly<Bool> fails nothing {
   claim result
 
-  revote.is_hidden_from(db, it => opening.readiness(officer, it, id))
+  revote.is_hidden_from(db, it => opening.readiness(officer, now, it, id))
 }
 
 pub fn in_run_sheet(

@@ -175,6 +175,7 @@ test "every grower's screen says what the run sheet sends them, whether or not t
     di.send(Server.needs.withdraw(mill.id, Seen<Need?>.of(30)))
     bo = copy mill.officer.send(Server.roll.taking_part(mill.id)).growers[0]
     mill.officer.send(Server.roll.send_back(mill.id, Seen.of(bo), "Too high"))
+    wait(96h)
     mill.go_on_to(:decided)
     mill.post_short_day(march(9), each(0, 100))
     sheet = mill.officer.send(Server.short_days.run_sheet(mill.id, march(9)))

@@ -26,6 +26,10 @@ pub type State {
   pub send_backs: store.Table<(Text, Text), Private<Reason>> = store.Table(),
   pub votes: store.Table<(Text, Text), Private<Paper>> = store.Table(),
 
+  // The last day that the opening waits for a need that was sent back, by the same key. A send-back
+  // that was made before there were waits has none.
+  pub waits: store.Table<(Text, Text), time.Date> = store.Table(),
+
   // By the ballot's id and then the day.
   pub short_days: store.Table<(Text, time.Date), ShortDay> = store.Table(),
 }
@@ -53,7 +57,8 @@ pub State is saved_state.Stored {
   // nothing is saved.
   fn rules(before: State, after: State, edit tx: saved_state.Tx) {
     // A new table won't compile until it's listed here, as a reminder to give it a rule.
-    State { names: _, ballots: _, needs: _, send_backs: _, votes: _, short_days: _ } = after
+    State { names: _, ballots: _, needs: _, send_backs: _, votes: _, waits: _, short_days: _ } =
+      after
 
     // `stet prove` also shows that no mutation ever breaks these.
     officers_run_ballots = rules.officers_run_ballots(before, after, tx)
@@ -95,6 +100,14 @@ pub State is saved_state.Stored {
     officers_send_back = rules.officers_send_back(before, after, tx)
     kept_send_backs = tx.keeps_rule("only an officer sends a need back", officers_send_back)
     proved require kept_send_backs
+
+    full_waits = rules.full_waits(before, after, tx)
+    kept_waits = tx.keeps_rule("a need that's sent back is awaited for three days", full_waits)
+    proved require kept_waits
+
+    opens_after_waits = rules.opens_after_waits(before, after, tx)
+    kept_waiting = tx.keeps_rule("voting doesn't open while a need is awaited", opens_after_waits)
+    proved require kept_waiting
 
     posted_ahead = rules.posted_ahead(before, after, tx)
     kept_ahead =

@@ -56,19 +56,23 @@ test "an officer can't enter a need" {
 fn send_back(edit db: State, grower_id: Str) {
   db.needs.remove(("b", grower_id))
   db.send_backs.put(("b", grower_id), Private<Reason>(grower_id, "Too high"))
+  db.waits.put(("b", grower_id), march(8))
 }
 
 test "only an officer sends a need back, and never without a reason" {
   before = state_at(:collecting)
   expect is_allowed(before, "officer", db => send_back(edit db, "ann"))
   expect not is_allowed(before, "bo", db => send_back(edit db, each("ann", "cy")))
-  expect not is_allowed(before, "officer", db => db.needs.remove(("b", "ann")))
+  expect not is_allowed(before, "officer", db => {
+    send_back(edit db, "ann")
+    db.send_backs.remove(("b", "ann"))
+  })
 }
 
 test "a reason is for its grower to read, and is cleared only by their next need" {
   var db = state_at(:collecting)
   expect not is_allowed(db, "officer", after => {
-    after.needs.remove(("b", "ann"))
+    send_back(edit after, "ann")
     after.send_backs.put(("b", "ann"), Private<Reason>("officer", "Too high"))
   })
 
@@ -78,6 +82,42 @@ test "a reason is for its grower to read, and is cleared only by their next need
     put_need(edit after, "ann", 15)
     after.send_backs.remove(("b", "ann"))
   })
+}
+
+test "a send-back on 5 March starts a wait until the 8th" {
+  last_day = each(none, some(march(7)), some(march(8)), some(march(9)))
+  is_saved = is_allowed(state_at(:collecting), "officer", db => {
+    send_back(edit db, "ann")
+    db.waits.remove(("b", "ann"))
+    if last_day is some(day) { db.waits.put(("b", "ann"), day) }
+  })
+
+  expect is_saved == (last_day == march(8))
+}
+
+test "a wait is cut short only by its grower's next need" {
+  var db = state_at(:collecting)
+  send_back(edit db, "ann")
+  expect not is_allowed(db, each("ann", "officer"), after => after.waits.remove(("b", "ann")))
+  expect not is_allowed(db, "officer", after => after.waits.put(("b", "ann"), march(4)))
+  expect is_allowed(db, "ann", after => {
+    put_need(edit after, "ann", 15)
+    after.waits.remove(("b", "ann"))
+  })
+}
+
+test "voting opens only once each of that ballot's waits has ended" {
+  var before = state_at(:collecting)
+  (id, last_day) = (each("b", "b2"), march(each(4, 5)))
+  before.waits.put((id, "cy"), last_day)
+  expect is_allowed(before, "officer", db => set_stage(edit db, :voting(march(9))))
+    == (id == "b2" or last_day == march(4))
+}
+
+test "a need that was sent back before there were waits holds nothing up" {
+  var before = state_at(:collecting)
+  before.send_backs.put(("b", "cy"), Private<Reason>("cy", "Too high"))
+  expect is_allowed(before, "officer", db => set_stage(edit db, :voting(march(9))))
 }
 
 test "needs are locked once voting opens" {

@@ -13,9 +13,11 @@ pub view OpeningPanel(id: Text) {
   <div class="card next-step">
     <hgroup>
       <h2>"Growers are entering their needs"</h2>
-      <p>
-        {@readiness?.obstacle else "Open voting when the needs and shortages below look right."}
-      </p>
+      if @readiness is some(loaded) and not loaded.obstacles.is_empty() {
+        for i, obstacle in loaded.obstacles key i { <p>{obstacle}</p> }
+      } else {
+        <p>"Open voting when the needs and shortages below look right."</p>
+      }
     </hgroup>
     if @readiness is some(loaded) { <OpenButton id={id} readiness={loaded}/> }
   </div>
@@ -26,7 +28,11 @@ view OpenButton(id: Text, readiness: Readiness) {
   live missing = Server.roll.missing(id)
   var is_asking = false
 
-  <button class="primary" disabled={readiness.obstacle is not none} on.click={@is_asking = true}>
+  <button
+    class="primary"
+    disabled={not readiness.obstacles.is_empty()}
+    on.click={@is_asking = true}
+  >
     <Icon name={icons.lock}/>"Open voting"
   </button>
   if @is_asking {

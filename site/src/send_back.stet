@@ -15,7 +15,7 @@ pub view SendBackDialog(id: Text, grower: Grower, on.close) {
       }
     >
       <p>
-        "Their {words.bins(grower.need)} will come out of the ballot. They'll see your reason, and can enter a need again until voting opens."
+        "Their {words.bins(grower.need)} will come out of the ballot. They'll see your reason, and voting can't open until they enter another, or three more days have ended."
       </p>
       <Field label="Reason" name="reason" required autofocus/>
       <FormButtons label="Send it back" on.cancel={on.close()}/>
