@@ -4,6 +4,7 @@ import test_tabs { css, wait }
 import server/scenarios { TestClient }
 import ./account { joined }
 import ./main { play }
+import ./roles { Role }
 import ./scenes { Mill, ballot_for_two, june, north_mill, refusal, skip_to }
 import ./needs
 import ./results
@@ -151,5 +152,44 @@ test "voting opens on the first day that nobody is awaited" (steps: NeedSteps, h
     }
 
     mill.open_voting()
+  })
+}
+
+// ## Accounts
+
+test "voting doesn't open while someone with a need is disabled or an officer" {
+  play(() => {
+    mill = north_mill()
+    mill.set_disabled("Bo", true)
+    expect refusal(() => mill.open_voting()) == "Bo has a need in this ballot, but is disabled."
+    mill.set_disabled("Bo", false)
+    mill.set_role("Ann", :officer)
+    expect refusal(() => mill.open_voting()) == "Ann has a need in this ballot, but is an officer."
+    mill.set_role("Ann", :grower)
+    mill.open_voting()
+  })
+}
+
+test "from the opening to the result, nobody with a need is disabled or promoted" {
+  play(() => {
+    (mill, _) = (north_mill(), joined("Di"))
+    mill.open_voting()
+    mill.vote(mill.ann, [:equal_bins])
+    for name in ["Ann", "Bo"] {
+      why = "{name} has a need in “North”, and stays an active grower until its result is recorded or it's called off."
+      expect refusal(() => mill.set_disabled(name, true)) == why
+      for role in [Role.officer, Role.admin] {
+        expect refusal(() => mill.set_role(name, role)) == why
+      }
+    }
+
+    mill.set_disabled("Di", true)
+    mill.vote(mill.bo, [])
+    mill.vote(mill.cy, [])
+    mill.count_votes()
+    expect refusal(() => mill.set_disabled("Bo", true)).contains("Bo has a need in “North”")
+    mill.record(:equal_bins)
+    mill.set_disabled("Bo", true)
+    expect mill.seen_by(mill.bo) fails e and e.kind is :signed_out
   })
 }

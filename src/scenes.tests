@@ -12,7 +12,9 @@ import ./ballot { Bins, Shortage }
 import ./ballots { Overview }
 import ./needs
 import ./opening { Figures }
+import ./people { id_of }
 import ./results
+import ./roles { Role }
 import ./roll
 import ./short_days
 import ./shortages
@@ -63,6 +65,14 @@ pub fn Mill.send_back(self, name: Str, reason: Reason = "Too high") {
   growers = @officer.send(Server.roll.taking_part(@id)).growers
   grower = growers.first_where(it => it.name == name) else panic("they have no need")
   @officer.send(Server.roll.send_back(@id, Seen.of(grower), reason))
+}
+
+pub fn Mill.set_disabled(self, name: Str, is_disabled: Bool) {
+  @officer.send(Server.people.set_disabled(id_of(@officer, name), is_disabled))
+}
+
+pub fn Mill.set_role(self, name: Str, role: Role) {
+  @officer.send(Server.people.set_role(id_of(@officer, name), role))
 }
 
 // Returns why a call was refused, having checked that it changed nothing and mailed nobody.
