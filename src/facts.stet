@@ -76,6 +76,13 @@ pub spec fn are_shares_of(
 
 // ## Votes
 
+// Whether they have a need in any ballot that has opened, and has no result and isn't called off.
+pub spec fn is_voter(db: State, member_id: Str) -> Bool {
+  any id: Text {
+    stage_of(db, id) is some(:voting(_) | :counted(_)) and db.needs.row((id, member_id)) is not none
+  }
+}
+
 pub spec fn vote_of(db: State, id: Str, grower_id: Str) -> Vote? {
   inside(try db.votes.row((id, grower_id)))?.vote
 }

@@ -2,7 +2,7 @@
 import calls { Seen }
 import test_tabs { css, wait }
 import server/scenarios { TestClient }
-import ./account { joined }
+import ./account { joined, signed_in }
 import ./main { play }
 import ./roles { Role }
 import ./scenes { Mill, ballot_for_two, june, north_mill, refusal, skip_to }
@@ -192,4 +192,68 @@ test "from the opening to the result, nobody with a need is disabled or promoted
     mill.set_disabled("Bo", true)
     expect mill.seen_by(mill.bo) fails e and e.kind is :signed_out
   })
+}
+
+type AccountStep = disable(Who) | enable(Who) | give(Who, Role) | go_on | call_off
+type AccountSteps = List<AccountStep> where it.size <= 10
+
+test "whatever is done to accounts, everyone with a need can vote, and only that is refused" (
+  is_open_at_first: Bool,
+  steps: AccountSteps,
+) {
+  set_time_limit(2m)
+  play(() => {
+    // Cy's only need is in a ballot that never opens, so Cy's account can always be changed.
+    north = north_mill()
+    mill = ballot_for_two(north.officer, north.ann, north.bo)
+    if is_open_at_first { mill.open_voting() }
+    var disabled = Set<Who>(), promoted = Set<Who>()
+    for step in steps {
+      stage = mill.seen_by(mill.officer).stage
+      is_under_way = stage is :voting(_) | :counted(_)
+      match step {
+        :disable(who) if is_under_way and who is not :cy =>
+          expect refusal(() => mill.set_disabled(who.label, true)).contains("River line")
+        :give(who, role) if is_under_way and who is not :cy and role is not :grower =>
+          expect refusal(() => mill.set_role(who.label, role)).contains("River line")
+        :disable(who) | :enable(who) => {
+          mill.set_disabled(who.label, step is :disable(_))
+          if step is :disable(_) { _ = disabled.add(who) } else { _ = disabled.swap_remove(who) }
+        }
+        :give(who, role) => {
+          mill.set_role(who.label, role)
+          if role is :grower { _ = promoted.swap_remove(who) } else { _ = promoted.add(who) }
+        }
+        :go_on => go_on(mill, Who.all.filter(who => {
+          who is not :cy and (disabled.has(who) or promoted.has(who))
+        }))
+        :call_off => if stage is :collecting | :voting(_) {
+          mill.officer.send(Server.results.call_off(mill.id, "A slip"))
+        }
+      }
+    }
+
+    if mill.seen_by(mill.officer).stage is :voting(_) { go_on(mill, []) }
+  })
+}
+
+// Takes Ann and Bo's ballot to its next stage, unless the opening has to be refused for `unfit`.
+fn go_on(mill: Mill, unfit: [Who]) {
+  match mill.seen_by(mill.officer).stage {
+    :collecting if unfit.is_empty() => mill.open_voting()
+    :collecting => {
+      why = refusal(() => mill.open_voting())
+      expect Who.all.filter(who => why.contains(who.label)) == unfit
+    }
+    :voting(_) => {
+      for voter in [signed_in("ann"), signed_in("bo")] {
+        expect not voter.send(Server.account.is_officer())
+        mill.vote(voter, [:equal_bins])
+      }
+
+      mill.count_votes()
+    }
+    :counted(_) => mill.record(:equal_bins)
+    :decided(_) | :called_off(_) => {}
+  }
 }

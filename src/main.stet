@@ -10,6 +10,7 @@ import server/compression
 import server/config
 import server/earlier_pages
 import server/http
+import server/members
 import server/private_rows
 import server/saved_state
 import ./access
@@ -25,6 +26,12 @@ claim never uses private_rows.read_as except [access.own, access.all_needs, acce
 
 // Votes can still change once everyone has voted, so no query may work out the count for itself.
 claim never uses access.final_tally except [results.count_votes, rules.fair_count]
+
+// `State.rules` can't compare accounts before and after a change. So nothing else can disable or
+// promote a member, and these two claim to spare anyone who has a need in a ballot that's under way.
+claim never uses members.set_role except [people.give_role]
+claim never uses members.disable except [people.set_disabled]
+claim never uses members.remove_account
 
 fn main() {
   system.private_file_modes()  // so that this machine's other users can't read what it saves

@@ -97,6 +97,17 @@ pub fn opens_after_waits(before: State, after: State, tx: Tx) -> Bool {
   })
 }
 
+pub fn opens_with_growers(before: State, after: State, tx: Tx) -> Bool {
+  after.ballots.all_changes(before.ballots, (id, was, now) => {
+    if not is_opening(was, now) { return true }
+    rows.under(after.needs, id).all(((key, _)) => {
+      tx.members.get(key.1) is some(member)
+        and not member.disabled
+        and member.role < Role.officer.rank()
+    })
+  })
+}
+
 fn is_opening(was: Ballot?, now: Ballot?) -> Bool {
   was?.stage == :collecting and now?.stage is some(:voting(_))
 }

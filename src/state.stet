@@ -109,6 +109,10 @@ pub State is saved_state.Stored {
     kept_waiting = tx.keeps_rule("voting doesn't open while a need is awaited", opens_after_waits)
     proved require kept_waiting
 
+    opens_with_growers = rules.opens_with_growers(before, after, tx)
+    kept_fit = tx.keeps_rule("voting opens only if each need's grower can vote", opens_with_growers)
+    proved require kept_fit
+
     posted_ahead = rules.posted_ahead(before, after, tx)
     kept_ahead =
       tx.keeps_rule("only an officer posts a short day, under a result, in time", posted_ahead)

@@ -107,7 +107,8 @@ test "a wait is cut short only by its grower's next need" {
 }
 
 test "voting opens only once each of that ballot's waits has ended" {
-  var before = state_at(:collecting)
+  var before = State {}
+  set_stage(edit before, :collecting)
   (id, last_day) = (each("b", "b2"), march(each(4, 5)))
   before.waits.put((id, "cy"), last_day)
   expect is_allowed(before, "officer", db => set_stage(edit db, :voting(march(9))))
@@ -115,9 +116,28 @@ test "voting opens only once each of that ballot's waits has ended" {
 }
 
 test "a need that was sent back before there were waits holds nothing up" {
-  var before = state_at(:collecting)
+  var before = State {}
+  set_stage(edit before, :collecting)
   before.send_backs.put(("b", "cy"), Private<Reason>("cy", "Too high"))
   expect is_allowed(before, "officer", db => set_stage(edit db, :voting(march(9))))
+}
+
+test "voting opens only if everyone with a need is a grower who can sign in" {
+  (role, is_disabled) = (each(Role.all), each(false, true))
+  var tx = saved_state.fake_tx("officer", march(5).start_of_day(), Role.officer.rank())
+  id = copy members.add_account(edit tx, "ann@example.com", members.no_password(), database).id
+  members.set_role(edit tx, id, role.rank(), members.allowed_by_app(), database)
+  if is_disabled {
+    members.disable(edit tx, id, members.allowed_by_app(), database)
+  }
+
+  var before = State {}
+  set_stage(edit before, :collecting)
+  put_need(edit before, id, 20)
+  var after = copy before
+  set_stage(edit after, :voting(march(9)))
+  saved_state.run_rules(before, after, edit tx)
+  expect (tx.broken_rule is none) == (role is :grower and not is_disabled)
 }
 
 test "needs are locked once voting opens" {
