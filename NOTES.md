@@ -24,6 +24,8 @@ A *ballot* is one decision, usually a season's. It collects needs, goes to a vot
 - Only an officer starts or changes a ballot or its shortages.
 - Nobody but the grower sets their need or their vote. An officer can only send a need back, with a reason that its grower sees until they enter another, even after voting opens.
 - A sent-back need holds up the opening until its grower enters another, or until the third day after it was sent back has ended. Each send-back starts a new wait.
+- Voting can't open while anyone with a need in the ballot is disabled, an officer or an admin.
+- From the opening until the result is recorded or the ballot is called off, no officer or admin can take a vote from anyone with a need in it. They can't be disabled, or made an officer or an admin.
 - Once voting opens, no need and no shortage is added, changed or removed, by anyone.
 - A ballot never skips a stage or goes back one, and one that's called off is never revived.
 - Only a grower with a need in the ballot votes. They have one vote, which can be cast or changed only while voting is open, and is never removed.
@@ -48,10 +50,12 @@ A *ballot* is one decision, usually a season's. It collects needs, goes to a vot
 - Every other grower is emailed when a ballot starts. Those in it are emailed when their need is sent back, when voting opens or is extended, when it's decided or called off, and when a short day is posted, changed or removed.
 - If mail is held up, later news of a ballot's progress, or of one short day, replaces any that's still waiting. So the last mail on each is the latest news.
 - A short day is from today to 90 days ahead, and has fewer bins than the total need. A ballot has at most one for each date.
-- A need stays in its ballot if its grower is later disabled or made an officer, and one who is made an officer keeps that vote.
+- A need stays in its ballot if its grower is disabled or promoted, and the officer sees who is holding up the opening in that way. Enabling someone, or making them a grower again, is always allowed.
+- A ballot that opened before accounts were protected carries on, even if someone with a need in it is disabled or an officer. Such an officer keeps their vote.
 
 ### Known limits
 - Odd bins don't take turns, so they favour the same grower on every short day. In proportion, one more bin at the mill can also cost a grower one: needs of 6, 6 and 2 share ten bins as 4, 4, 2, and eleven as 5, 5, 1.
 - The officer's review is the only check on overstating a need, which pays: in the page's example, a farm that says 120 in place of 60 gets 56 bins in place of 36 in proportion, and 60 in place of 30 with equal cuts.
 - Totals and counts give something away. A grower's own outcomes, and the total as it grows, can show the sizes of other needs. With two growers the total gives away the other's. A unanimous count gives away every vote, and if only two voted, each can work out the other's.
+- A vote is protected only once its grower has a need in the ballot. An officer can disable someone before they enter one, or while theirs is sent back, and open voting without them after any wait.
 - Votes are saved under their growers' accounts, so whoever holds the server's disk can read them.

@@ -8,6 +8,7 @@ import ../share/approval { Tally, Vote }
 import ../share/methods { Method, Need }
 import ../share/outcomes { Outcome }
 import ../share/queensland
+import ./account { name_of }
 import ./ballot { Ballot, Entry }
 import ./facts
 import ./roles { Role }
@@ -158,6 +159,19 @@ pub fn check_may_vote(db: State, user_id: Str, id: Str, now: Moment) {
 
   if not db.needs.has((id, user_id)) {
     fail calls.forbidden("Only growers who entered a need in this ballot can vote in it.")
+  }
+}
+
+// Disabling someone would take their vote, and promoting them would let them break their own tie.
+pub fn check_is_not_voter(db: State, _officer: Staff, member_id: Str) {
+  claim fails == facts.is_voter(db, member_id)
+
+  for (id, saved) in db.ballots.all().to_list() {
+    if saved.stage is :voting(_) | :counted(_) and db.needs.has((id, member_id)) {
+      fail calls.invalid(
+        "{name_of(db, member_id)} has a need in “{saved.title}”, and stays an active grower until its result is recorded or it's called off."
+      )
+    }
   }
 }
 

@@ -1,11 +1,14 @@
 // An officer can't take a vote from a grower, by sending their need back or changing their account.
 import calls { Seen }
+import tasks
 import test_tabs { css, wait }
 import server/scenarios { TestClient }
 import ./account { joined, signed_in }
 import ./main { play }
+import ./opening
+import ./people { id_of }
 import ./roles { Role }
-import ./scenes { Mill, ballot_for_two, june, north_mill, refusal, skip_to }
+import ./scenes { Mill, ballot_for_two, june, march, north_mill, refusal, skip_to, small_mill }
 import ./needs
 import ./results
 
@@ -191,6 +194,70 @@ test "from the opening to the result, nobody with a need is disabled or promoted
     mill.record(:equal_bins)
     mill.set_disabled("Bo", true)
     expect mill.seen_by(mill.bo) fails e and e.kind is :signed_out
+  })
+}
+
+test "the officer's screens say who holds up the opening, and why an account can't be changed"
+    with test_tabs {
+  play(() => {
+    mill = north_mill()
+    office = mill.tab(mill.officer)
+    mill.set_disabled("Bo", true)
+    mill.set_role("Ann", :admin)
+    wait(5s)
+    expect office.is_disabled("Open voting")
+    expect office.texts(css(".next-step p")) == [
+      "Ann has a need in this ballot, but is an admin.",
+      "Bo has a need in this ballot, but is disabled.",
+    ]
+
+    mill.set_disabled("Bo", false)
+    mill.set_role("Ann", :grower)
+    mill.open_voting()
+    office.visit("/people")
+    office.click("Manage bo@example.com")
+    office.click(each("Disable", "Make officer"))
+    expect office.screen().contains("Bo has a need in “North”")
+  })
+}
+
+test "a need stays in a decided ballot if its grower is disabled or made an officer" {
+  play(() => {
+    mill = north_mill()
+    mill.go_on_to(:decided)
+    mill.set_role("Ann", :officer)
+    mill.set_disabled("Cy", true)
+    expect mill.seen_by(mill.bo).total_need == 200
+  })
+}
+
+test "a grower in two ballots keeps their account until both are over" {
+  play(() => {
+    north = north_mill()
+    both = [copy north, ballot_for_two(north.officer, north.ann, north.bo)]
+    for mill in both { mill.open_voting() }
+    first = each(0, 1)
+    north.officer.send(Server.results.call_off(both[first].id, "A slip"))
+    still_open = both[1 - first].seen_by(north.bo)
+    expect refusal(() => north.set_disabled("Bo", true)).contains(still_open.title)
+    north.officer.send(Server.results.call_off(still_open.id, "A slip"))
+    north.set_disabled("Bo", true)
+  })
+}
+
+test "when the opening races a change to a grower's account, only one of them goes through" {
+  play(() => {
+    mill = small_mill()
+    (figures, bo_id, opening_turn) = (mill.figures(), id_of(mill.officer, "bo"), each(0, 1))
+    change = each(Server.people.set_disabled(bo_id, true), Server.people.set_role(bo_id, :officer))
+    calls_made = [Server.opening.open_voting(mill.id, figures, march(2)), change]
+    replies = simulate(only: [], () => tasks.map_index(2, i => {
+      mill.officer.post_call(calls_made[(i + opening_turn) % 2])
+    }))
+
+    expect replies.map(reply => reply.status()).sorted() == [200, 400]
+    is_open = mill.seen_by(mill.ann).stage is :voting(_)
+    expect is_open == (replies[opening_turn].status() == 200)
   })
 }
 

@@ -7,6 +7,7 @@
 import server/backend { After, Staff, Tx }
 import server/members
 import server/password_reset
+import ./access
 import ./account
 import ./account { UserName }
 import ./account_mail
@@ -85,6 +86,7 @@ fn give_role(staff: Staff, db: State, edit tx: Tx, id: Str, role: Role) {
     rank == Role.grower.rank() or not facts.is_voter(db, member_id)
   }
 
+  if role is not :grower { access.check_is_not_voter(db, staff, id) }
   members.set_role(edit tx, id, role.rank(), members.as_staff(staff), database)
 }
 
@@ -99,6 +101,7 @@ export mutation set_disabled(
   claim before members.disable(_, disabled_id, _, _) { not facts.is_voter(old db, disabled_id) }
 
   if is_disabled {
+    access.check_is_not_voter(db, staff, id)
     members.disable(edit tx, id, members.as_staff(staff), database)
   } else {
     members.enable(edit tx, id, members.as_staff(staff), database)

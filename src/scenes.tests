@@ -2,7 +2,7 @@
 import calls { Edit, ExportCall, Seen }
 import test_tabs { BrowserTab, css }
 import time
-import server/scenarios { TestClient, checkpoint, stored_rows }
+import server/scenarios { StoredRow, TestClient, checkpoint, stored_rows }
 import ../share/approval { Vote, approves_nothing }
 import ../share/methods { Method, Need }
 import ../share/outcomes { by_method }
@@ -89,9 +89,11 @@ pub fn refusal(call: fn() fails calls.CallError) -> Text {
   panic("the call wasn't refused")
 }
 
-// Stet keeps each reply under its call's key, even a refusal, so this leaves those out.
-fn saved_rows() -> List<scenarios.StoredRow> {
-  stored_rows().filter(row => not row.table.starts_with("kit_keys"))
+// This leaves out what Stet saves for any call: its reply, and when its session was last used.
+fn saved_rows() -> List<StoredRow> {
+  stored_rows().filter(row => not row.table.starts_with("kit_keys")).map(row => {
+    if row.table.starts_with("kit_member_sessions") { StoredRow { ..row, value: "" } } else { row }
+  })
 }
 
 // The cells in one column of the screen's table, counting from 1.

@@ -3,6 +3,7 @@
 // left to secrets.tests, since it takes no State.
 import time { Date }
 import server/backend { Now, Staff, User }
+import server/members { Members }
 import server/private_rows { Private }
 import ../share/approval { Vote }
 import ../share/queensland
@@ -73,8 +74,10 @@ pub fn in_roll(db: State, revote: Revote, officer: Staff, id: Text) -> ProofOnly
   revote.is_hidden_from(db, it => roll.taking_part(officer, it, id))
 }
 
+// `opening.readiness` takes no State, and only passes the saved one to this function.
 pub fn in_readiness(
   db: State,
+  accounts: Members,
   revote: Revote,
   officer: Staff,
   now: Now,
@@ -82,7 +85,7 @@ pub fn in_readiness(
 ) -> ProofOnly<Bool> fails nothing {
   claim result
 
-  revote.is_hidden_from(db, it => opening.readiness(officer, now, it, id))
+  revote.is_hidden_from(db, it => opening.readiness_of(it, accounts, officer, id, now))
 }
 
 pub fn in_run_sheet(

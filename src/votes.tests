@@ -3,7 +3,6 @@ import server/scenarios { kill, start }
 import ./account { joined }
 import ./main { play }
 import ./opening
-import ./people { id_of }
 import ./scenes { first_vote, march, mill_with_needs, small_mill, voting_mill }
 
 with scenarios
@@ -55,21 +54,6 @@ test "nobody votes before voting opens, or without a need" with test_tabs {
     expect mill.vote(mill.officer, [:equal_bins]) fails e and e.kind is :forbidden
     expect mill.tab(di)
       .is_visible("You had no need entered when voting opened, so you have no vote.")
-  })
-}
-
-test "a need stays if its grower is disabled or made an officer, who keeps their vote" {
-  play(() => {
-    mill = voting_mill()
-    mill.officer.send(Server.people.set_role(id_of(mill.officer, "ann"), :officer))
-    mill.officer.send(Server.people.set_disabled(id_of(mill.officer, "cy"), true))
-    mill.vote(mill.ann, [:equal_bins])
-    mill.vote(mill.bo, [])
-    expect mill.vote(mill.cy, []) fails e and e.kind is :signed_out
-
-    // So an officer can't end the vote early by disabling whoever has yet to vote.
-    seen = mill.seen_by(mill.bo)
-    expect seen.total_need == 200 and seen.vote_count == 2 and not seen.is_ready_to_count
   })
 }
 
