@@ -1,0 +1,62 @@
+// A day's bins go out once, however many ballots a grower is in.
+import calls { Seen }
+import time { Date }
+import server/scenarios { TestClient }
+import ../share/methods { Need }
+import ./account { joined }
+import ./ballot { Shortage, Title }
+import ./main { play }
+import ./scenes { Mill, march, north_mill, refusal }
+import ./ballots
+import ./shortages
+import ./short_days
+
+with scenarios
+
+fn decide_in_proportion(mill: Mill, growers: [TestClient]) {
+  mill.open_voting()
+  for grower in growers { mill.vote(grower, [:proportional]) }
+  mill.count_votes()
+  mill.record(:proportional)
+}
+
+// Another decided ballot on the same server.
+fn line_beside(north: Mill, title: Title, needs: [(TestClient, Need)]) -> Mill {
+  mill = Mill { ..north, id: north.officer.send(Server.ballots.start(title)) }
+  mill.officer.send(Server.shortages.add(mill.id, Shortage { cause: "Flood", available: 10 }))
+  for (grower, need) in needs { mill.enter_need(grower, need) }
+  decide_in_proportion(mill, needs.map(it => copy it.0))
+  mill
+}
+
+fn deliveries(mill: Mill, date: Date) -> List<Text> {
+  sheet = mill.officer.send(Server.short_days.run_sheet(mill.id, date))
+  sheet.deliveries.map(it => "{it.name} {it.bins}")
+}
+
+fn remove_day(mill: Mill, date: Date) {
+  listed = mill.officer.send(Server.short_days.list(mill.id))
+  day = listed.first_where(it => it.posting.date == date) else panic("that day isn't posted")
+  mill.officer.send(Server.short_days.remove(mill.id, Seen.of(day.posting)))
+}
+
+test "ballots share a date only if they have no grower in common" {
+  play(() => {
+    (north, di, ed) = (north_mill(), joined("Di"), joined("Ed"))
+    decide_in_proportion(north, [copy north.ann, copy north.bo, copy north.cy])
+    rerun = line_beside(north, "Rerun", [(copy north.bo, 60), (copy di, 50)])
+    south = line_beside(north, "South", [(copy di, 50), (ed, 30)])
+
+    north.post_short_day(march(2), 60)
+    expect deliveries(north, march(2)) == ["Cy 12", "Ann 30", "Bo 18"]
+    expect refusal(() => rerun.post_short_day(march(2), 60))
+      == "That day is already posted in “North”, and a grower can't be on two run sheets for one day."
+
+    south.post_short_day(march(2), 40)
+    expect deliveries(south, march(2)) == ["Di 25", "Ed 15"]
+    remove_day(north, march(2))
+    why = refusal(() => rerun.post_short_day(march(2), 60))
+    expect why.contains("“South”") and not why.contains("North")
+    rerun.post_short_day(march(3), 60)
+  })
+}
