@@ -148,3 +148,16 @@ pub fn really_short(before: State, after: State) -> Bool {
     day.shortage.available < access.total_need(before, key.0)
   })
 }
+
+// A day that's already posted can still be changed, even if it was posted before this rule.
+pub fn one_run_sheet_each(before: State, after: State) -> Bool {
+  after.short_days.all_changes(before.short_days, (key, was, now) => {
+    if was is not none or now is none { return true }
+    (id, date) = key
+    after.ballots.all().keys().all(other => {
+      other == id
+        or not after.short_days.has((other, date))
+        or rows.under(after.needs, id).all(((entered, _)) => not after.needs.has((other, entered.1)))
+    })
+  })
+}

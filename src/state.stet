@@ -122,6 +122,11 @@ pub State is saved_state.Stored {
     kept_short = tx.keeps_rule("a short day has fewer bins than are needed", really_short)
     proved require kept_short
 
+    one_run_sheet_each = rules.one_run_sheet_each(before, after)
+    kept_apart =
+      tx.keeps_rule("no new short day puts a grower on two run sheets", one_run_sheet_each)
+    proved require kept_apart
+
     own_names = rules.own_names(before, after, tx)
     kept_names = tx.keeps_rule("only an officer can set someone else's name", own_names)
     proved require kept_names

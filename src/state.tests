@@ -2,7 +2,7 @@
 // would notice if a rule were weakened or removed.
 import ../share/methods { Method, Need }
 import ../share/outcomes { by_method }
-import ./ballot { Scenario, Shortage }
+import ./ballot { Bins, Scenario, Shortage }
 import ./scenes { march }
 import ./stage { Decision, Stage }
 
@@ -281,4 +281,34 @@ test "a short day has fewer bins than the 80 that are needed" {
     db => db.short_days.put(("b", march(5)), day),
   )
   expect is_saved == (day.shortage.available == 79)
+}
+
+// Ann and Bo's ballot "b" is decided, and so is "b2", whose one grower is short on 6 March.
+fn state_beside(other_grower: Str) -> State {
+  decision = Decision { tally: by_method(_ => 1), method: :equal_bins, tie_reason: "A toss" }
+  var db = state_at(:decided(decision))
+  db.ballots.put("b2", Ballot { title: "Rerun", stage: :decided(decision) })
+  db.needs.put(("b2", other_grower), Private(other_grower, Entry { need: 50, turn: "1" }))
+  db.short_days.put(("b2", march(6)), flood_with(5))
+  db
+}
+
+fn flood_with(available: Bins) -> ShortDay {
+  ShortDay { shortage: Shortage { cause: "Flood", available } }
+}
+
+test "no new short day puts a grower on two run sheets" {
+  (grower, date) = (each("ann", "bo", "cy"), march(each(6, 7)))
+  expect is_allowed(
+    state_beside(grower),
+    "officer",
+    db => db.short_days.put(("b", date), flood_with(5)),
+  ) == (grower == "cy" or date == march(7))
+}
+
+test "a day that was posted twice before that rule can still be changed or removed" {
+  var before = state_beside("bo")
+  before.short_days.put(("b", march(6)), flood_with(5))
+  expect is_allowed(before, "officer", db => db.short_days.put(("b", march(6)), flood_with(9)))
+  expect is_allowed(before, "officer", db => db.short_days.remove(("b", march(6))))
 }
