@@ -34,6 +34,7 @@ A *ballot* is one decision, usually a season's. It collects needs, goes to a vot
 - The recorded method is one that no other beat, and that somebody approved. It's never changed.
 - The officer breaks a tie by picking one of the tied methods, and has to give a reason, which everyone sees.
 - A real shortage, a *short day*, is shared by the recorded method and the locked needs. Only an officer posts one, and a day that has passed is never changed.
+- No new short day puts a grower on two run sheets for one date.
 
 ## Other rules
 - A need is 1 to 2,000 bins. A ballot compares up to eight shortages, listed from the mildest.
@@ -50,6 +51,7 @@ A *ballot* is one decision, usually a season's. It collects needs, goes to a vot
 - Every other grower is emailed when a ballot starts. Those in it are emailed when their need is sent back, when voting opens or is extended, when it's decided or called off, and when a short day is posted, changed or removed.
 - If mail is held up, later news of a ballot's progress, or of one short day, replaces any that's still waiting. So the last mail on each is the latest news.
 - A short day is from today to 90 days ahead, and has fewer bins than the total need. A ballot has at most one for each date.
+- A short day is refused if any of the ballot's growers is in another ballot that has one on that date, and the refusal names each such ballot. Ballots with no grower in common are separate lines, and may share a date. A day that was posted twice before this rule stays, and can be changed or removed.
 - A need stays in its ballot if its grower is disabled or promoted, and the officer sees who is holding up the opening in that way. Enabling someone, or making them a grower again, is always allowed.
 - A ballot that opened before accounts were protected carries on, even if someone with a need in it is disabled or an officer. Such an officer keeps their vote.
 

@@ -28,7 +28,8 @@ claim never uses private_rows.read_as except [access.own, access.all_needs, acce
 claim never uses access.final_tally except [results.count_votes, rules.fair_count]
 
 // `State.rules` can't compare accounts before and after a change. So nothing else can disable or
-// promote a member, and these two claim to spare anyone who has a need in a ballot that's under way.
+// promote a member, and these two claim to spare anyone who has a need in a ballot that's under
+// way.
 claim never uses members.set_role except [people.give_role]
 claim never uses members.disable except [people.set_disabled]
 claim never uses members.remove_account

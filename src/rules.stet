@@ -157,7 +157,8 @@ pub fn one_run_sheet_each(before: State, after: State) -> Bool {
     after.ballots.all().keys().all(other => {
       other == id
         or not after.short_days.has((other, date))
-        or rows.under(after.needs, id).all(((entered, _)) => not after.needs.has((other, entered.1)))
+        or rows.under(after.needs, id)
+          .all(((entered, _)) => not after.needs.has((other, entered.1)))
     })
   })
 }

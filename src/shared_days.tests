@@ -1,12 +1,14 @@
 // A day's bins go out once, however many ballots a grower is in.
 import calls { Seen }
+import tasks
+import test_tabs
 import time { Date }
 import server/scenarios { TestClient }
 import ../share/methods { Need }
 import ./account { joined }
 import ./ballot { Shortage, Title }
 import ./main { play }
-import ./scenes { Mill, march, north_mill, refusal }
+import ./scenes { Mill, march, north_mill, refusal, small_mill }
 import ./ballots
 import ./shortages
 import ./short_days
@@ -58,5 +60,43 @@ test "ballots share a date only if they have no grower in common" {
     why = refusal(() => rerun.post_short_day(march(2), 60))
     expect why.contains("“South”") and not why.contains("North")
     rerun.post_short_day(march(3), 60)
+  })
+}
+
+test "the officer is told of every ballot that's in the way, and keeps what they typed"
+    with test_tabs {
+  play(() => {
+    (north, di) = (north_mill(), joined("Di"))
+    decide_in_proportion(north, [copy north.ann, copy north.bo, copy north.cy])
+    rerun = line_beside(north, "Rerun", [(copy north.bo, 60), (copy di, 50)])
+    south = line_beside(north, "South", [(di, 50), (joined("Ed"), 30)])
+    for mill in [north, south] { mill.post_short_day(march(2), 40) }
+
+    office = rerun.tab(rerun.officer)
+    office.click("Post a short day")
+    office.type("Cause", "Derailment")
+    office.type("Bins available", "60")
+    office.click("Share the bins")
+    expect office.screen().contains("That day is already posted in “North” and “South”")
+    expect office.value("Bins available") == "60"
+  })
+}
+
+test "when one day is posted in two ballots of the same growers at once, only one is saved" {
+  play(() => {
+    first = small_mill()
+    decide_in_proportion(first, [copy first.ann, copy first.bo])
+    both = [copy first, line_beside(first, "Rerun", [(copy first.ann, 20), (copy first.bo, 60)])]
+    flood = Shortage { cause: "Flood", available: 60 }
+    scenarios.wait(1s)
+    replies = simulate(only: [], () => tasks.map_index(2, i => {
+      first.officer.post_call(Server.short_days.post(both[i].id, march(2), flood))
+    }))
+
+    expect replies.map(reply => reply.status()).sorted() == [200, 400]
+    for i, mill in both {
+      expect first.ann.send(Server.short_days.list(mill.id)).is_empty()
+        == (replies[i].status() == 400)
+    }
   })
 }

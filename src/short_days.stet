@@ -6,10 +6,11 @@ import server/backend { Now, Staff, Tx, User }
 import ../share/methods { Method }
 import ../share/queensland { day_name, max_days_ahead }
 import ./access
-import ./ballot { Shortage, ShortDay }
+import ./ballot { Ballot, Shortage, ShortDay }
 import ./facts
 import ./notices
 import ./roll
+import ./rows
 import ./state { State }
 
 pub data Posting { key date: Date, shortage: Shortage, is_past: Bool }
@@ -114,6 +115,15 @@ export mutation post(
     )
   }
 
+  clashes = clashing_ballots(db, id, date)
+  if not clashes.is_empty() {
+    titles = clashes.map(it => "“{it.title}”").join(" and ")
+    fail calls.invalid(
+      "That day is already posted in {titles}, and a grower can't be on two run sheets for one day.",
+      field: "date",
+    )
+  }
+
   save(edit db, tx.now, id, date, shortage)
   notices.tell_those_in(db, edit tx, id, :short_day(date), "bins will be short on {day_name(date)}")
 }
@@ -162,6 +172,29 @@ fn save(edit db: State, now: Moment, id: Str, date: Date, shortage: Shortage) {
   }
 
   db.short_days.put((id, date), ShortDay { shortage })
+}
+
+// The ballots that have any of this one's growers on a run sheet for that date.
+fn clashing_ballots(db: State, id: Str, date: Date) -> List<Ballot> {
+  claim result.is_empty() == every other: Text, grower_id: Text {
+    db.ballots.row(other) is none
+      or db.short_days.row((other, date)) is none
+      or db.needs.row((other, grower_id)) is none
+      or db.needs.row((id, grower_id)) is none
+  }
+
+  db.ballots.all()
+    .to_list()
+    .filter(((other, _)) => db.short_days.has((other, date)) and share_a_grower(db, id, other))
+    .map(((_, saved)) => saved)
+}
+
+fn share_a_grower(db: State, id: Str, other: Str) -> Bool {
+  claim result == any grower_id: Text {
+    db.needs.row((id, grower_id)) is not none and db.needs.row((other, grower_id)) is not none
+  }
+
+  rows.under(db.needs, id).any(((key, _)) => db.needs.has((other, key.1)))
 }
 
 fn check_not_past(date: Date, now: Moment) {
