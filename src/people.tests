@@ -5,6 +5,7 @@ import ./main { play }
 import ./people
 import ./reset
 import ./roles { Role }
+import ./scenes { refusal }
 
 // Returns someone whom the admin has invited, and their account's id.
 pub fn invited(name: Str, role: Role = :grower) -> (TestClient, Text) {
@@ -59,5 +60,21 @@ test "an admin can disable another, even the first, but not themselves" with sce
     ann.send(Server.people.set_disabled(id_of(ann, "admin"), true))
     expect first.send(Server.people.list()) fails e and e.kind is :signed_out
     expect ann.send(Server.people.set_disabled(ann_id, true)) fails e and e.kind is :forbidden
+  })
+}
+
+test "an invitation is refused if another person has its name" with scenarios {
+  play(() => {
+    (_, admin) = (invited("Ann"), signed_in("admin"))
+    expect refusal(() => admin.send(Server.people.invite(" ANN ", "rossi@example.com", :grower)))
+      == "Someone else is already called Ann. Use a name that tells them apart."
+
+    for _ in 0..2 {
+      since = checkpoint()
+      admin.send(Server.people.invite("Ann Rossi", "rossi@example.com", :grower))
+      _ = mailed_code("rossi", since)
+    }
+
+    expect admin.send(Server.people.list()).map(it => it.name) == ["Admin", "Ann", "Ann Rossi"]
   })
 }
