@@ -130,6 +130,10 @@ pub State is saved_state.Stored {
     own_names = rules.own_names(before, after, tx)
     kept_names = tx.keeps_rule("only an officer can set someone else's name", own_names)
     proved require kept_names
+
+    distinct_names = rules.distinct_names(before, after, tx)
+    kept_distinct = tx.keeps_rule("nobody is given another person's name", distinct_names)
+    proved require kept_distinct
   }
 }
 

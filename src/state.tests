@@ -20,6 +20,18 @@ test "only an officer can set someone else's name" {
   expect not is_allowed(State {}, "bo", db => db.names.put("ann", "Ann"))
 }
 
+test "nobody is given another person's name, but one that was already shared stays" {
+  var db = State {}
+  db.names.put("ann", "Ann")
+  db.names.put("bo", "Bo")
+  (id, name): (Str, UserName) = (each("bo", "cy"), each("Ann", " ANN "))
+  expect not is_allowed(db, "officer", after => after.names.put(id, name))
+  expect is_allowed(db, "officer", after => after.names.put(id, "Ann Rossi"))
+
+  db.names.put(id, "Ann")
+  expect is_allowed(db, "officer", after => after.names.put(id, name))
+}
+
 test "only an officer starts or changes a ballot" {
   expect is_allowed(State {}, "officer", db => db.ballots.put("b", Ballot { title: "2027" }))
   expect not is_allowed(State {}, "ann", db => db.ballots.put("b", Ballot { title: "2027" }))
