@@ -37,6 +37,7 @@ A *ballot* is one decision, usually a season's. It collects needs, goes to a vot
 - No new short day puts a grower on two run sheets for one date.
 
 ## Other rules
+- An invitation is refused if anyone else has its name, ignoring case and spaces at either end. That includes officers, the disabled, and those who have yet to accept. An address can be invited again under its own name, and names that were already shared stay. Each admin that ADMIN_EMAIL adds is called Admin.
 - A need is 1 to 2,000 bins. A ballot compares up to eight shortages, listed from the mildest.
 - Growers see their outcomes as soon as they enter a need, marked as provisional until voting opens.
 - Voting opens only with two or more needs, and a shortage that's below their total.

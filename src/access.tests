@@ -36,7 +36,7 @@ fn set_up_users(name: Str) -> Customer {
   expect signed_out.post("/_calls/sign_out", "").status() == 204
   ((clerk, _), (leaver, leaver_id)) =
     (invited("clerk-{name}", :officer), invited("left-{name}", :officer))
-  admin.send(Server.people.invite(name, "typo-{name}@example.com", :grower))
+  admin.send(Server.people.invite("typo-{name}", "typo-{name}@example.com", :grower))
   (typo_id, neighbour) = (id_of(admin, "typo-{name}"), joined("neighbour-{name}"))
   set_up_ballots(admin, user, neighbour)
 

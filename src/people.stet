@@ -4,6 +4,8 @@
 //
 // Nothing here sets a password or an address, since whoever can do that can sign in as anyone, and
 // read what's private to them. People choose their own passwords, by a link that's mailed to them.
+import calls
+import unicode
 import server/backend { After, Staff, Tx }
 import server/members
 import server/password_reset
@@ -66,8 +68,23 @@ Invitation is backend.Change {
     if @role is not :grower { roles.check_at_least(staff.role, :admin) }
     member = password_reset.invite(edit tx, @email, members.as_staff(staff), database)
     give_role(staff, db, edit tx, member.id, @role)
+    if namesake(db, member.id, @name) is some(taken) {
+      fail calls.invalid(
+        "Someone else is already called {unicode.trim(taken)}. Use a name that tells them apart.",
+        field: "name",
+      )
+    }
+
     db.names.put(member.id, @name)
   }
+}
+
+// Another person's name that reads the same as this one. Someone who is invited again may keep
+// their own, even if they've shared it since before that was refused.
+fn namesake(db: State, id: Str, name: Str) -> UserName? {
+  key = unicode.name_key(name)
+  if db.names.get(id) is some(own) and unicode.name_key(own) == key { return none }
+  db.names.all().to_list().first_where(((_, other)) => unicode.name_key(other) == key)?.1
 }
 
 // Removes someone who hasn't accepted, which ends their link and frees their address.

@@ -1,3 +1,4 @@
+import tasks
 import test_tabs { open_tab }
 import server/scenarios { TestClient, anonymous, checkpoint }
 import ./account { mailed_code, signed_in }
@@ -76,5 +77,48 @@ test "an invitation is refused if another person has its name" with scenarios {
     }
 
     expect admin.send(Server.people.list()).map(it => it.name) == ["Admin", "Ann", "Ann Rossi"]
+  })
+}
+
+test "a name is taken by anyone who is listed, until their invitation is withdrawn" with scenarios {
+  play(() => {
+    ((_, left_id), admin) = (invited("Left"), signed_in("admin"))
+    admin.send(Server.people.set_disabled(left_id, true))
+    admin.send(Server.people.invite(" Zoë", "zoe@example.com", :officer))
+    admin.send(Server.people.invite("Di", "di@example.com", :grower))
+    (name, email): (UserName, Text) =
+      (each("admin", "LEFT\u{a0}", "ZOË", "Zoe\u{308}"), each("new@example.com", "di@example.com"))
+    expect refusal(() => admin.send(Server.people.invite(name, email, :grower)))
+      .contains("already called")
+
+    admin.send(Server.people.withdraw(id_of(admin, "zoe")))
+    admin.send(Server.people.invite("Zoë", email, :grower))
+  })
+}
+
+test "someone who already shares a name can be invited again under it" {
+  var db = State {}
+  for id in ["first", "second"] { db.names.put(id, "Ann") }
+  expect namesake(db, "second", each("Ann", " ANN ")) is none
+  expect namesake(db, "third", "ann") == "Ann"
+}
+
+test "when two people are invited under one name at once, only one is added" with scenarios {
+  play(() => {
+    admin = signed_in("admin")
+    replies = simulate(only: [], () => tasks.map_index(2, i => {
+      admin.post_call(Server.people.invite("Ann", "ann-{i}@example.com", :grower))
+    }))
+
+    expect replies.map(reply => reply.status()).sorted() == [200, 400]
+    expect admin.send(Server.people.list()).map(it => it.name) == ["Admin", "Ann"]
+  })
+}
+
+test "a new ADMIN_EMAIL still adds an admin, though the first has the same name" with scenarios {
+  play(() => {
+    scenarios.kill()
+    scenarios.start(["ADMIN_EMAIL=second@example.com"])
+    expect signed_in("second").send(Server.people.list()).map(it => it.name) == ["Admin", "Admin"]
   })
 }
