@@ -3,6 +3,7 @@ import server/scenarios { TestClient }
 import ./account { joined, signed_in }
 import ./main { play }
 import ./people { id_of, invited }
+import ./roles { Role }
 import ./scenes { ballot_for_two, use_every_call }
 
 // This fails if a user can see or change what's another's, or use what's only for staff. It finds
@@ -39,6 +40,9 @@ fn set_up_users(name: Str) -> Customer {
   admin.send(Server.people.invite("typo-{name}", "typo-{name}@example.com", :grower))
   (typo_id, neighbour) = (id_of(admin, "typo-{name}"), joined("neighbour-{name}"))
   set_up_ballots(admin, user, neighbour)
+
+  // Those with a need in an open ballot can't be promoted, so this shows the test someone who can.
+  for role in Role.all.reversed() { admin.send(Server.people.set_role(typo_id, role)) }
 
   // This only works once, so it comes last, where the test can have others try it first.
   admin.send(Server.people.withdraw(typo_id))
