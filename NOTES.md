@@ -8,9 +8,10 @@ A *ballot* is one decision, usually a season's. It collects needs, goes to a vot
 
 ### Who may see and do what
 - **A visitor** may read how the methods work, and sees no ballot. Nobody joins without an invitation.
-- **A grower** enters their own need, sees their own outcomes, and casts their own vote. Of other growers they see only totals.
+- **A grower** enters their own need, sees their own outcomes, and casts their own vote. Of other growers they see only totals, and the names of those who have a vote.
 - **A traffic officer** invites growers, runs ballots, and enters shortages. They see each grower's need and outcomes, and who has voted. They can't enter a need.
 - **An admin** is a traffic officer who also gives out roles.
+- No grower is shown another's need, or whether or how they voted.
 - Nobody is shown how someone else voted, and nobody sees the count until voting has ended.
 
 ### Sharing bins
@@ -45,6 +46,7 @@ A *ballot* is one decision, usually a season's. It collects needs, goes to a vot
 - A grower with no need when voting opens has no vote, and no share on that ballot's short days. The officer is warned of that before opening.
 - In proportion, a bin that can't be split goes to the largest fraction, and then to the larger need. With equal bins the larger need gets it, and with equal cuts the larger need takes the odd cut. Between growers with the same need, whoever entered theirs first comes off better.
 - Dates are Queensland's. The last day to vote is from tomorrow to 90 days ahead, and can only be moved later. Moving one that has passed reopens voting, unless the votes have been counted.
+- While a ballot is being voted on, counted or decided, everyone who is signed in sees the names of those with a need in it. They're in alphabetical order, ignoring case and accents. At other stages there's no list.
 - A vote that approves nothing still counts as having voted.
 - If nobody approves anything, no method can be recorded. The officer calls the ballot off and starts another.
 - An officer can call a ballot off, with a reason that everyone sees, until its count has a winner. Ballots are never deleted.
@@ -59,6 +61,7 @@ A *ballot* is one decision, usually a season's. It collects needs, goes to a vot
 ### Known limits
 - Odd bins don't take turns, so they favour the same grower on every short day. In proportion, one more bin at the mill can also cost a grower one: needs of 6, 6 and 2 share ten bins as 4, 4, 2, and eleven as 5, 5, 1.
 - The officer's review is the only check on overstating a need, which pays: in the page's example, a farm that says 120 in place of 60 gets 56 bins in place of 36 in proportion, and 60 in place of 30 with equal cuts.
-- Totals and counts give something away. A grower's own outcomes, and the total as it grows, can show the sizes of other needs. With two growers the total gives away the other's. A unanimous count gives away every vote, and if only two voted, each can work out the other's.
+- Totals and counts give something away. A grower's own outcomes, and the total as it grows, can show the sizes of other needs. With two growers the total gives away the other's, and the list of voters says whose it is. The number of votes cast shows who has voted when it's none, or all, of the others. A unanimous count gives away every vote, and if only two voted, each can work out the other's.
 - A vote is protected only once its grower has a need in the ballot. An officer can disable someone before they enter one, or while theirs is sent back, and open voting without them after any wait.
+- An officer can invite a grower who doesn't exist. The list of voters is the only check on that.
 - Votes are saved under their growers' accounts, so whoever holds the server's disk can read them.

@@ -13,7 +13,7 @@ test "each route keeps users apart" with scenarios {
   access_test.run(play, set_up_users, [
     :shared("/_calls/account/join"),
     :shared("/_calls/reset/*"),
-    :shared("/_calls/ballots/list /_calls/ballots/one"),
+    :shared("/_calls/ballots/list /_calls/ballots/one /_calls/ballots/voters"),
     :shared_input("/_calls/needs/* /_calls/votes/* /_calls/short_days/list", "id"),
   ])
 }

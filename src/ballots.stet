@@ -1,13 +1,17 @@
 // What everyone may read about a ballot, and starting one.
 import calls { Edit }
 import time
+import unicode
+import extra/text_order
 import server/backend { Now, Staff, Tx, User }
 import ../share/approval { Vote }
 import ../share/methods { Need }
 import ./access
+import ./account { name_of }
 import ./ballot { Ballot, Scenario, Title }
 import ./facts
 import ./notices
+import ./rows
 import ./stage { Reason, Stage }
 import ./state { State }
 
@@ -70,6 +74,26 @@ export query one(user: User, now: Now, db: State, id: Text) -> Overview {
 
   overview(db, user, now, id, access.find_ballot(db, id))
 }
+
+// The names of those with a need in the ballot, or none at a stage when they aren't shown. This is
+// apart from the overview, so that the list of ballots doesn't sort and send every ballot's names.
+export query voters(_: User, db: State, id: Text) -> List<Text>? {
+  claim succeeds == (db.ballots.row(id) is not none)
+  claim if succeeds {
+    (result is not none) == (facts.stage_of(db, id) is some(:voting(_) | :counted(_) | :decided(_)))
+  }
+
+  // Each grower is there once, and their order depends on nothing but their names.
+  claim if succeeds and result is some(names) {
+    is_permutation(names, facts.names_in(db, id))
+      and every i in 1..names.size { alphabetical(names[i - 1]) <= alphabetical(names[i]) }
+  }
+
+  if access.find_ballot(db, id).stage is :collecting | :called_off(_) { return none }
+  rows.under(db.needs, id).map(((key, _)) => name_of(db, key.1)).sorted_by(alphabetical)
+}
+
+fn alphabetical(name: Text) -> (Text, Text) { (text_order.sort_key(unicode.trim(name)), name) }
 
 export mutation start(_: Staff, edit db: State, edit tx: Tx, title: Title) -> Text {
   id = tx.new_id()

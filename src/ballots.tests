@@ -1,8 +1,12 @@
 import test_tabs { BrowserTab, css, wait }
 import server/scenarios { anonymous }
-import ./account { joined, signed_in }
+import ./account { UserName, joined, mailed_code, signed_in }
 import ./main { play }
-import ./scenes { new_mill }
+import ./scenes { Reached, ballot_for_two, new_mill, north_mill }
+import ./needs
+import ./short_days
+import ./people
+import ./reset
 
 test "an officer starts ballots, and a grower sees the newest first" with scenarios, test_tabs {
   play(() => {
@@ -61,4 +65,63 @@ test "the list tells each person where a ballot is up to, and what they have to 
 fn status(tab: BrowserTab) -> List<Text> {
   wait(15s)
   tab.texts(css(".ballots .badge")) + tab.texts(css("[aria-current=step]"))
+}
+
+test "once voting opens, everyone who is signed in sees who has a vote" with scenarios, test_tabs {
+  play(() => {
+    (mill, di) = (north_mill(), joined("Di"))
+    farm = mill.tab(mill.bo)
+    sent = [
+      mill.bo.post_call(Server.ballots.list()),
+      mill.bo.post_call(Server.ballots.one(mill.id)),
+      mill.bo.post_call(Server.ballots.voters(mill.id)),
+      mill.bo.post_call(Server.needs.outlook(mill.id)),
+      mill.bo.post_call(Server.short_days.list(mill.id)),
+    ]
+    for name in ["Ann", "Cy", "Di"] {
+      expect not farm.screen().contains(name) and not sent.any(reply => reply.contains(name))
+    }
+
+    mill.open_voting()
+    wait(5s)
+    for tab in [copy farm, mill.tab(di), mill.tab(mill.officer)] {
+      expect tab.texts(css(".voters p")) == ["Ann, Bo, Cy"]
+    }
+
+    mill.vote(mill.cy, [:equal_bins])
+    wait(5s)
+    expect farm.is_visible("1 of 3") and farm.texts(css(".voters p")) == ["Ann, Bo, Cy"]
+    expect anonymous().send(Server.ballots.voters(mill.id)) fails e and e.kind is :signed_out
+  })
+}
+
+test "the voters are listed while a ballot is voted on, counted or decided"
+    with scenarios, test_tabs {
+  play(() => {
+    (mill, stage) = (north_mill(), each(Reached.all))
+    mill.go_on_to(stage)
+    is_listed = stage is not :collecting and stage is not :called_off
+    expect mill.bo.send(Server.ballots.voters(mill.id))?.join(", ")
+      == if is_listed { some("Ann, Bo, Cy") } else { none }
+    expect mill.tab(mill.bo).is_visible("Growers in this ballot") == is_listed
+  })
+}
+
+test "the voters are that ballot's own, in order whatever their case, accents or spaces"
+    with scenarios {
+  play(() => {
+    north = north_mill()
+    mill = ballot_for_two(north.officer, north.cy, north.bo)
+    names: List<UserName> = ["Eva", " Zed", "Émile", "de Luca", "abe"]
+    for i, name in names {
+      since = scenarios.checkpoint()
+      mill.officer.send(Server.people.invite(name, "farm-{i}@example.com", :grower))
+      anonymous().send(Server.reset.set_password(mailed_code("farm-{i}", since), "a-password"))
+      mill.enter_need(signed_in("farm-{i}"), 10 + i)
+    }
+
+    mill.open_voting()
+    expect north.ann.send(Server.ballots.voters(mill.id))?.join(",")
+      == "abe,Bo,Cy,de Luca,Émile,Eva, Zed"
+  })
 }

@@ -53,6 +53,13 @@ pub spec fn total_need(db: State, id: Str) -> Int {
     .sum(((_, row)) => if inside(row) is some(entry) { Int(entry.need) } else { 0 })
 }
 
+// The name of each grower who has a need in the ballot.
+pub spec fn names_in(db: State, id: Str) -> [Text] {
+  db.needs.entries()
+    .filter(((key, _)) => key.0 == id)
+    .map(((key, _)) => db.names.row(key.1) else "")
+}
+
 // What the method gives this grower, among all the ballot's needs. It's none if they have no need.
 pub spec fn share_of(db: State, id: Str, grower_id: Str, method: Method, available: Size) -> Int? {
   roll = access.roll(db, id)

@@ -22,12 +22,15 @@ pub fn own_names(before: State, after: State, tx: Tx) -> Bool {
   after.names.all_changes(before.names, (id, _, _) => id == tx.user_id or is_officer(tx))
 }
 
-// Names that were already shared stay. An admin who's added at a start names themselves "Admin", and
-// has to get in even if there's another.
+// Names that were already shared stay. An admin who's added at a start names themselves "Admin",
+// and has to get in even if there's another.
 pub fn distinct_names(before: State, after: State, tx: Tx) -> Bool {
   after.names.all_changes(before.names, (id, was, now) => {
     key = unicode.name_key(now else return true)
-    if id == tx.user_id or (was is some(earlier) and unicode.name_key(earlier) == key) { return true }
+    if id == tx.user_id or (was is some(earlier) and unicode.name_key(earlier) == key) {
+      return true
+    }
+
     after.names.all().to_list().all(((other, name)) => other == id or unicode.name_key(name) != key)
   })
 }

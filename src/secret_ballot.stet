@@ -53,6 +53,16 @@ pub fn in_overview(db: State, revote: Revote, user: User, now: Now, id: Text) ->
   proof_only(is_hidden or not queensland.is_dated(now))
 }
 
+// This list doesn't even tell who has voted, so it's the same whatever votes are saved.
+pub fn in_voters(db: State, other: State, user: User, id: Text) -> ProofOnly<Bool> fails nothing {
+  claim result
+
+  revoted = State { ..copy db, votes: copy other.votes }
+  before = answer(db, it => ballots.voters(user, it, id))
+  after = answer(revoted, it => ballots.voters(user, it, id))
+  proof_only(identical(before, after))
+}
+
 pub fn in_outlook(db: State, revote: Revote, user: User, id: Text) -> ProofOnly<Bool>
     fails nothing {
   claim result

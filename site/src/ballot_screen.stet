@@ -15,6 +15,7 @@ import ./words
 
 view BallotScreen(id: Text) at "/ballots/{id}" in Shell {
   live ballot = await Server.ballots.one(id)
+  live voters = await Server.ballots.voters(id)
   live my_outlook = await Server.needs.outlook(id)
   live days = await Server.short_days.list(id)
   live is_officer = await Server.account.is_officer()
@@ -30,6 +31,7 @@ view BallotScreen(id: Text) at "/ballots/{id}" in Shell {
   }
   <NextStep ballot={@ballot} is_officer={@is_officer}/>
   <Totals ballot={@ballot}/>
+  if @voters is some(names) { <Voters names={names}/> }
   if not @is_shortage_coming {
     <ShortDayList ballot={@ballot} days={@days} is_officer={@is_officer}/>
   }
@@ -56,4 +58,13 @@ view Totals(ballot: Overview) {
       <div><dt>"Votes cast"</dt><dd>"{ballot.vote_count} of {ballot.grower_count}"</dd></div>
     }
   </dl>
+}
+
+view Voters(names: List<Text>) {
+  <section class="voters">
+    <hgroup>
+      <h2>"Growers in this ballot"</h2>
+      <p>{names.map(name => name.trim()).join(", ")}</p>
+    </hgroup>
+  </section>
 }
