@@ -83,7 +83,8 @@ test "the officer sees who is awaited, beside any other obstacle, and each growe
       "At least two growers have to enter a need first.",
     ]
     expect farm.texts(css(".alert")) == [
-      "The traffic office sent your need back: “Too high” Voting will wait for you to enter another until the end of Thursday 10 June.",
+      "The traffic office sent your need back: “Too high”",
+      "Voting will wait for you to enter another until the end of Thursday 10 June.",
     ]
     expect mill.seen_by(mill.bo).my_wait == june(11) and mill.seen_by(mill.ann).my_wait is none
 

@@ -8,11 +8,11 @@ import ./words
 
 pub view NextStep(ballot: Overview, is_officer: Bool) {
   if ballot.my_send_back is some(reason) {
-    <p class="alert warning">
-      "The traffic office sent your need back: “{reason}”"
-      if ballot.my_wait is some(last_day) {
-        " Voting will wait for you to enter another until the end of {words.day(last_day)}."
-      }
+    <p class="alert warning">"The traffic office sent your need back: “{reason}”"</p>
+  }
+  if ballot.my_wait is some(last_day) {
+    <p class="alert">
+      "Voting will wait for you to enter another until the end of {words.day(last_day)}."
     </p>
   }
   match ballot.stage {
