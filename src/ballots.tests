@@ -82,6 +82,7 @@ test "once voting opens, everyone who is signed in sees who has a vote" with sce
       expect not farm.screen().contains(name) and not sent.any(reply => reply.contains(name))
     }
 
+    expect farm.is_visible("80 short, enough for 60% of the need")
     mill.open_voting()
     wait(5s)
     for tab in [copy farm, mill.tab(di), mill.tab(mill.officer)] {

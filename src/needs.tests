@@ -20,7 +20,7 @@ test "a grower enters, changes and withdraws a need, and the totals follow" with
     }
 
     expect farm.texts(css(".shortages .muted"))
-      == ["80 short, so 60% of the need", "150 short, so 25% of the need"]
+      == ["80 short, enough for 60% of the need", "150 short, enough for 25% of the need"]
 
     farm.click("Withdraw it")
     farm.click("Withdraw")
