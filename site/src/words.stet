@@ -18,7 +18,7 @@ pub fn shortfall(got: Int, need: Int) -> Text {
 
 pub fn severity(available: Int, total_need: Int) -> Text {
   if available >= total_need { return "Enough for everyone" }
-  "{shortfall(available, total_need)}, so {percent(available, total_need)}% of the need"
+  "{shortfall(available, total_need)}, enough for {percent(available, total_need)}% of the need"
 }
 
 pub table in_sentence(method: Method) -> Literal {
