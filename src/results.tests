@@ -5,7 +5,7 @@ import server/scenarios
 import ./main { play }
 import ./opening
 import ./people { invited }
-import ./scenes { march, mill_with_votes, small_mill, voting_mill }
+import ./scenes { march, mill_with_votes, north_mill, refusal, small_mill, voting_mill }
 import ./votes
 
 with scenarios
@@ -80,6 +80,28 @@ test "the officer breaks a tie between the tied methods, and has to say how" wit
     farm = mill.tab(mill.ann)
     expect farm.is_visible("The growers chose equal cuts")
     expect farm.is_visible("The traffic officer broke a tie: “A coin toss”")
+  })
+}
+
+test "when two methods have one approval each, neither is recorded without a reason"
+    with test_tabs {
+  play(() => {
+    mill = north_mill()
+    mill.open_voting()
+    mill.vote(mill.ann, [:proportional])
+    mill.vote(mill.bo, [:equal_bins])
+    mill.vote(mill.cy, [])
+    mill.count_votes()
+    for method in [Method.proportional, Method.equal_bins] {
+      expect refusal(() => mill.record(method)) == "Tell the growers how you broke the tie."
+    }
+
+    mill.officer.send(Server.results.record(mill.id, :equal_bins, "Tossed a coin"))
+    farm = mill.tab(mill.cy)
+    expect farm.texts(css(".approvals"))
+      == ["1 of 3 approved", "1 of 3 approved", "0 of 3 approved"]
+    expect farm.is_visible("The growers chose equal bins")
+    expect farm.is_visible("The traffic officer broke a tie: “Tossed a coin”")
   })
 }
 

@@ -266,6 +266,15 @@ test "a result comes from the count, and is never changed" {
   expect not is_allowed(state_at(stage), "officer", db => set_stage(edit db, :decided(decision)))
 }
 
+test "a method that tied is never recorded without a reason" {
+  tally = by_method(method => if method is :equal_cuts { 0 } else { 1 })
+  (method, tie_reason): (Method, Reason?) =
+    (each(:proportional, :equal_bins), each(none, "Tossed a coin"))
+  decided = Stage.decided(Decision { tally, method, tie_reason })
+  expect is_allowed(state_at(:counted(tally)), "officer", db => set_stage(edit db, decided))
+    == (tie_reason is not none)
+}
+
 test "only an officer posts a short day, under a result, and never in the past" {
   decided = state_at(:decided(Decision {
     tally: by_method(_ => 1),
