@@ -3,11 +3,13 @@
 import unicode
 import server/private_rows { Private }
 import server/saved_state { Tx }
+import ../share/methods { Method }
 import ../share/queensland
 import ./access
 import ./ballot { Ballot }
 import ./roles { Role }
 import ./rows
+import ./stage { Decision }
 import ./state { State }
 
 fn is_officer(tx: Tx) -> Bool { tx.role >= Role.officer.rank() }
@@ -144,6 +146,14 @@ pub fn fair_count(before: State, after: State, tx: Tx) -> Bool {
   after.ballots.all_changes(before.ballots, (id, was, now) => {
     some(:counted(tally)) = now?.stage else return true
     was?.stage == now?.stage or access.final_tally(before, id, tx.now) == tally
+  })
+}
+
+pub fn explained_ties(before: State, after: State) -> Bool {
+  after.ballots.all_changes(before.ballots, (_, was, now) => {
+    some(:decided(Decision { tally, method, tie_reason })) = now?.stage else return true
+    won_outright = Method.all.all(other => other == method or tally.get(other) < tally.get(method))
+    was?.stage == now?.stage or won_outright or tie_reason is not none
   })
 }
 

@@ -93,6 +93,10 @@ pub State is saved_state.Stored {
     kept_count = tx.keeps_rule("the count is of every vote, once voting is over", fair_count)
     proved require kept_count
 
+    explained_ties = rules.explained_ties(before, after)
+    kept_ties = tx.keeps_rule("a tie is recorded only with a reason", explained_ties)
+    proved require kept_ties
+
     only_growers_need = rules.only_growers_need(before, after, tx)
     kept_growers = tx.keeps_rule("an officer can't enter a need", only_growers_need)
     proved require kept_growers
