@@ -16,9 +16,12 @@ NOTES.md has the rules, their known limits, and the one question that's still op
 - **The lock.** No call adds, changes or removes a need or a possible shortage once voting has opened, or unlocks them again.
 - **The stages.** A ballot never skips a stage or goes back one, is never deleted, and isn't revived once it's called off. Its last day is never brought forward.
 - **Who changes what.** Only an officer changes a ballot. Only the grower sets their own need or vote, and nobody removes a vote. An officer can't enter a need, but can send one back, with a reason that's saved for its grower.
+- **Nobody loses their vote to an officer.** Each send-back starts a wait until the third day after it has ended, which only its grower's next need cuts short. Voting never opens during one, or while anyone with a need is disabled, an officer or an admin. From then until the result is recorded or the ballot is called off, no call disables or promotes any of them, and none removes their account.
+- **The list of voters** has the name of each grower with a need in the ballot, and no others, just while it's being voted on, counted or decided. It's sorted by the names alone, and is the same whatever votes are saved.
+- **Names.** No invitation gives someone a name that another person has, as Stet's `unicode.name_key` compares them, unless they already shared it.
 - **Voting.** Only someone with a need in a ballot votes in it, from its opening until it's counted or called off, and never after midnight in Queensland on its last day. It can be counted just when that has passed or everyone has voted.
-- **The result.** The count is the number of that ballot's saved votes that approve each method. Only a method that won it can be recorded, and one that tied takes a reason. A count with a winner can't be called off, and a recorded result never changes. Everyone is sent the count and the result as they were saved.
-- **Short days.** Only an officer posts, changes or removes one, only in a decided ballot, and never for a day that has passed. It has fewer bins than are needed.
+- **The result.** The count is the number of that ballot's saved votes that approve each method. Only a method that won it can be recorded, and one that tied takes a reason, whichever call records it. A count with a winner can't be called off, and a recorded result never changes. Everyone is sent the count and the result as they were saved.
+- **Short days.** Only an officer posts, changes or removes one, only in a decided ballot, and never for a day that has passed. It has fewer bins than are needed, and a new one never puts a grower on two run sheets for one date.
 - **Valid calls work.** The calls that enter a need, cast a vote, count and record accept whatever these rules allow, unless the screen was stale, and save what was asked for.
 - **A vote is hidden from the ballot's queries.** Changing a saved vote makes no difference to what anyone else is sent, or refused, by the list of ballots, an overview, the forecasts, the short days, or the officer's comparison, readiness check or run sheet. That leaves any saved count as it is, since everyone sees it.
 
@@ -32,10 +35,12 @@ NOTES.md has the rules, their known limits, and the one question that's still op
 - **Who gets an odd bin,** and that changing a need keeps a grower's turn. The methods are also compared with dealing out bins one at a time, and are run on a million growers.
 - **The rest of secrecy.** src/secrets.tests changes a secret and compares every route's replies. It swaps two growers' needs in a ballot that's collecting, voting, counted, called off, or decided with a short day. It changes votes in the last four of those, and also a send-back's reason and an email address. It doesn't compare timing. NOTES.md says what totals and counts give away.
 - **Who may call what,** beyond the changes above. The generated access test can't try opening a vote as a grower, and `stet test` says so. src/opening.tests does that by hand.
-- **The other calls and limits,** such as what it takes to open voting, the 90 days, stale screens and accounts.
+- **The other calls and limits,** such as the rest of what it takes to open voting, the 90 days, stale screens and accounts. So is that an opening, a short day, an invitation or a change to an account goes through when nothing is in its way, and that a refusal names the right people, day or ballot and mails nobody.
+- **That the voters' order is alphabetical.**
+- **What earlier builds saved:** a send-back with no wait, a shared name, a day that was posted twice, and an open ballot with a disabled or promoted grower.
 - **The emails,** including that the last one about a ballot or a short day is its latest news, when the relay has been slow or down.
 - **The page,** including that each figure is drawn beside the right grower and method.
-- **Crashes and races.** A vote is tried with every single fault that Stet simulates. Three races are tried in only some of their orders, as `stet test` says. For thousands, give one more time, as in `stet test src/results.tests --only races --for 1m`.
+- **Crashes and races.** A vote is tried with every single fault that Stet simulates. Some races are tried in only some of their orders, and `stet test` says which. For thousands, give one more time, as in `stet test src/results.tests --only races --for 1m`.
 
 ## Finding your way
 - share/ has the arithmetic, which the server and the page both use. Start at methods.stet.
