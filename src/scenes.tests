@@ -199,7 +199,7 @@ pub fn use_every_call(officer: TestClient, grower: TestClient, neighbour: TestCl
   mill.vote(neighbour, [])
   mill.count_votes()
   mill.record(:equal_bins)
-  mill.post_short_day(march(9), 50)
+  mill.post_short_day(march(10), 50)
 
   mistaken = officer.send(Server.ballots.start("A false start"))
   officer.send(Server.results.call_off(mistaken, "Started twice"))

@@ -135,7 +135,7 @@ fn vote_stays_secret(go_on: concurrent fn(Mill)) {
     go_on(mill)
     pry(mill, outsiders)
     other = use_every_call(mill.officer, mill.bo, mill.ann)
-    _ = mill.officer.send(Server.short_days.run_sheet(other.id, march(9)))
+    _ = mill.officer.send(Server.short_days.run_sheet(other.id, march(10)))
   })
 }
 
@@ -166,7 +166,7 @@ fn counted_votes_stay_secret(go_on: concurrent fn(Mill)) {
     expect call_off(mill) fails _
     pry(mill, outsiders)
     other = use_every_call(mill.officer, mill.bo, mill.ann)
-    _ = mill.officer.send(Server.short_days.run_sheet(other.id, march(9)))
+    _ = mill.officer.send(Server.short_days.run_sheet(other.id, march(10)))
   })
 }
 
