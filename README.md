@@ -16,7 +16,7 @@ NOTES.md has the rules, their known limits, and the one question that's still op
 - **The lock.** No call adds, changes or removes a need or a possible shortage once voting has opened, or unlocks them again.
 - **The stages.** A ballot never skips a stage or goes back one, is never deleted, and isn't revived once it's called off. Its last day is never brought forward.
 - **Who changes what.** Only an officer changes a ballot. Only the grower sets their own need or vote, and nobody removes a vote. An officer can't enter a need, but can send one back, with a reason that's saved for its grower.
-- **Nobody loses their vote to an officer.** Each send-back starts a wait until the third day after it has ended, which only its grower's next need cuts short. Voting never opens during one, or while anyone with a need is disabled, an officer or an admin. From then until the result is recorded or the ballot is called off, no call disables or promotes any of them, and none removes their account.
+- **Nobody loses their vote to an officer.** Sending someone else's need back starts a wait until the end of the third day after, which only its grower's next need cuts short. Voting never opens during one, or while anyone with a need is disabled, an officer or an admin. From then until the result is recorded or the ballot is called off, no call disables or promotes any of them, and none removes their account.
 - **The list of voters** has the name of each grower with a need in the ballot, and no others, just while it's being voted on, counted or decided. It's sorted by the names alone, and is the same whatever votes are saved.
 - **Names.** No invitation gives someone a name that another person has, as Stet's `unicode.name_key` compares them, unless they already shared it.
 - **Voting.** Only someone with a need in a ballot votes in it, from its opening until it's counted or called off, and never after midnight in Queensland on its last day. It can be counted just when that has passed or everyone has voted.
