@@ -28,7 +28,7 @@ test "in proportion, a larger fraction beats a larger need" {
 }
 
 // Deals the bins out one at a time, as someone might at the siding.
-fn deal(method: Method, needs: [Need], available: Int) -> List<Int> {
+pub fn deal(method: Method, needs: [Need], available: Int) -> List<Int> {
   var given = List.filled(needs.size, 0)
   whole = needs.sum(need => need)
   for _ in 0..available {
