@@ -1,0 +1,77 @@
+// One grower's limits in one ballot, day by day.
+import time { Date }
+import ../share/handing_back { Limit }
+import ./stage { Reason }
+
+// Both ends are included, and with no last day they go on for good.
+pub data Days { first: Date, last: Date? }
+
+pub fn Days.has(self, day: Date) -> Bool {
+  claim result == (@first <= day and not (@last is some(end) and end < day))
+
+  @first <= day and day <= (@last else day)
+}
+
+// What holds on a day. It has a reason if an officer set or cleared the limit.
+pub data Setting { limit: Limit? = none, reason: Reason? = none }
+
+// A setting lasts from its step's day until the next step's.
+pub data Step { from: Date, setting: Setting }
+
+pub data Schedule { steps: List<Step> = [] }
+  where every i in 1..steps.size { steps[i - 1].from < steps[i].from }
+
+// How many of the steps have begun by that day.
+fn Schedule.begun_by(self, day: Date) -> Size {
+  claim result <= @steps.size
+  claim every i in 0..@steps.size { (i < result) == (@steps[i].from <= day) }
+
+  @steps.partition_point(it => it.from <= day)
+}
+
+pub fn Schedule.on(self, day: Date) -> Setting {
+  begun = @begun_by(day)
+  if begun == 0 { Setting {} } else { @steps[begun - 1].setting }
+}
+
+// Starts `setting` on that day, in place of all that was to come. No step is added if it already
+// holds, so that neighbouring days that agree are one run.
+fn Schedule.switching(self, from: Date, setting: Setting) -> Schedule {
+  claim every day: Date {
+    result.on(day) == if from <= day { setting } else { @on(day) }
+  }
+
+  eve = from.plus_days(-1) else panic("the calendar has run out")
+  var steps: List<Step> = @steps[..@begun_by(eve)]
+  if @on(eve) != setting { steps.push(Step { from, setting }) }
+  Schedule { steps }
+}
+
+pub fn Schedule.replacing(self, days: Days, setting: Setting) -> Schedule {
+  require days.has(days.first)
+  claim every day: Date {
+    result.on(day) == if days.has(day) { setting } else { @on(day) }
+  }
+
+  started = @switching(days.first, setting)
+  last = days.last else return started
+  next_day = last.plus_days(1) else panic("the calendar has run out")
+  resumed = started.switching(next_day, @on(next_day))
+  Schedule { steps: resumed.steps + @steps[@begun_by(next_day)..] }
+}
+
+pub data Run { days: Days, setting: Setting }
+
+// The days from `today` on that have a limit or a reason, in order.
+pub fn Schedule.runs_from(self, today: Date) -> List<Run> {
+  var runs = List<Run>()
+  for i, step in @steps {
+    last = @steps.get(i + 1).map(next => next.from.plus_days(-1) else never)
+    days = Days { first: if step.from < today { today } else { step.from }, last }
+    if step.setting != Setting {} and days.has(days.first) {
+      runs.push(Run { days, setting: step.setting })
+    }
+  }
+
+  runs
+}
