@@ -13,6 +13,7 @@ import ./ballot { Ballot, Entry }
 import ./facts
 import ./roles { Role }
 import ./rows
+import ./schedule { Schedule }
 import ./stage { Reason }
 import ./state { State }
 
@@ -38,6 +39,12 @@ pub fn unlocked_ballot(db: State, id: Str) -> Ballot {
   }
 
   saved
+}
+
+pub fn recorded_method(db: State, id: Str) -> Method {
+  :decided(decision) = find_ballot(db, id).stage
+    else fail calls.invalid("This ballot has no recorded method to share bins by.")
+  decision.method
 }
 
 // ## Needs
@@ -118,6 +125,10 @@ pub spec fn roll(db: State, id: Str) -> [GrowerNeed] { all_needs(db, id) }
 // Only an officer may see who needs what.
 pub fn named_needs(db: State, _officer: Staff, id: Str) -> List<GrowerNeed> { all_needs(db, id) }
 
+pub fn named_need(db: State, _officer: Staff, id: Str, grower_id: Str) -> Need? {
+  all_needs(db, id).first_where(it => it.grower_id == grower_id)?.need
+}
+
 // Anyone who may see a ballot may see this.
 pub fn total_need(db: State, id: Str) -> Int {
   claim result == facts.total_need(db, id)
@@ -147,6 +158,20 @@ pub fn Standing.outcome(self, available: Size) -> Outcome {
 }
 
 pub fn Standing.curve(self) -> List<Outcome> { outcomes.curve(@needs, @position) }
+
+// ## Limits
+
+fn schedule_of(db: State, id: Str, grower_id: Str) -> Schedule {
+  stored = db.limits.get((id, grower_id)) else return Schedule {}
+  stored.read(private_rows.read_as(stored.owner)) else never
+}
+
+pub fn own_schedule(db: State, user: User, id: Str) -> Schedule { schedule_of(db, id, user.id) }
+
+// Only an officer may see another's limits.
+pub fn named_schedule(db: State, _officer: Staff, id: Str, grower_id: Str) -> Schedule {
+  schedule_of(db, id, grower_id)
+}
 
 // ## Votes
 

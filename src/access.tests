@@ -14,6 +14,7 @@ test "each route keeps users apart" with scenarios {
     :shared("/_calls/account/join"),
     :shared("/_calls/reset/*"),
     :shared("/_calls/ballots/list /_calls/ballots/one /_calls/ballots/voters"),
+    :shared_input("/_calls/limits/mine /_calls/limits/set_own", "id"),
     :shared_input("/_calls/needs/* /_calls/votes/* /_calls/short_days/list", "id"),
   ])
 }
@@ -21,7 +22,8 @@ test "each route keeps users apart" with scenarios {
 const only_for_officers = """
   /_calls/people/* /_calls/shortages/* /_calls/opening/* /_calls/roll/* /_calls/results/*
   /_calls/ballots/start /_calls/ballots/rename /_calls/short_days/run_sheet /_calls/short_days/post
-  /_calls/short_days/change /_calls/short_days/remove
+  /_calls/short_days/change /_calls/short_days/remove /_calls/limits/everyone
+  /_calls/limits/set_for
   """
 
 // List what a lower role may use after `except`, so that a route that's added later is refused too.

@@ -4,6 +4,7 @@ import server/http
 import ./account
 import ./account_mail
 import ./ballots
+import ./limits
 import ./needs
 import ./notices
 import ./opening
@@ -27,6 +28,7 @@ pub fn config() -> http.Config {
 pub fn add(edit router: backend.Router) {
   account.add_routes(edit router)
   ballots.add_routes(edit router)
+  limits.add_routes(edit router)
   needs.add_routes(edit router)
   opening.add_routes(edit router)
   people.add_routes(edit router)

@@ -4,18 +4,21 @@ import test_tabs { BrowserTab, css }
 import time
 import server/scenarios { StoredRow, TestClient, checkpoint, stored_rows }
 import ../share/approval { Vote, approves_nothing }
+import ../share/handing_back { Limit }
 import ../share/methods { Method, Need }
 import ../share/outcomes { by_method }
 import ../share/queensland
 import ./account { joined, signed_in }
 import ./ballot { Bins, Shortage }
 import ./ballots { Overview }
+import ./limits
 import ./needs
 import ./opening { Figures }
 import ./people { id_of }
 import ./results
 import ./roles { Role }
 import ./roll
+import ./schedule { Days }
 import ./short_days
 import ./shortages
 import ./stage { Reason }
@@ -76,12 +79,12 @@ pub fn Mill.set_role(self, name: Str, role: Role) {
 }
 
 // Returns why a call was refused, having checked that it changed nothing and mailed nobody.
-pub fn refusal(call: fn() fails calls.CallError) -> Text {
+pub fn refusal(call: fn() fails calls.CallError, kind: calls.CallErrorKind = :invalid) -> Text {
   scenarios.wait(5s)
   (since, before) = (checkpoint(), saved_rows())
   _ = call() catch e {
     scenarios.wait(5s)
-    expect e.kind is :invalid
+    expect e.kind == kind
     expect saved_rows() == before and since.outgoing_calls("MAIL").is_empty()
     return e.message
   }
@@ -173,6 +176,35 @@ pub fn Mill.go_on_to(self, stage: Reached) {
 
 pub fn Mill.post_short_day(self, date: time.Date, available: Bins) {
   @officer.send(Server.short_days.post(@id, date, Shortage { cause: "Derailment", available }))
+}
+
+pub fn Mill.decide(self, method: Method, growers: [TestClient]) {
+  @open_voting()
+  for grower in growers { @vote(grower, [method]) }
+  @count_votes()
+  @record(method)
+}
+
+// The North ballot at 9 am on Monday 7 June, decided, with 120 bins posted for 7, 8 and 9 June.
+pub fn june_mill(method: Method = :proportional) -> Mill {
+  skip_to(june(7), 9h)
+  mill = north_mill()
+  mill.decide(method, [copy mill.ann, copy mill.bo, copy mill.cy])
+  for day in 7..=9 { mill.post_short_day(june(day), 120) }
+  scenarios.wait(1m)
+  mill
+}
+
+// These days are in June.
+pub fn between(first: Int, last: Int) -> Days { Days { first: june(first), last: june(last) } }
+pub fn onward(first: Int) -> Days { Days { first: june(first), last: none } }
+
+pub fn Mill.set_limit(self, grower: TestClient, bins: Limit, days: Days) {
+  grower.send(Server.limits.set_own(@id, bins, days))
+}
+
+pub fn Mill.set_limit_for(self, name: Str, bins: Limit, days: Days, reason: Reason) {
+  @officer.send(Server.limits.set_for(@id, id_of(@officer, name), bins, days, reason))
 }
 
 // Another ballot on the same server, in which only Ann and Bo have entered their needs.

@@ -15,19 +15,12 @@ import ./short_days
 
 with scenarios
 
-fn decide_in_proportion(mill: Mill, growers: [TestClient]) {
-  mill.open_voting()
-  for grower in growers { mill.vote(grower, [:proportional]) }
-  mill.count_votes()
-  mill.record(:proportional)
-}
-
 // Another decided ballot on the same server.
 fn line_beside(north: Mill, title: Title, needs: [(TestClient, Need)]) -> Mill {
   mill = Mill { ..north, id: north.officer.send(Server.ballots.start(title)) }
   mill.officer.send(Server.shortages.add(mill.id, Shortage { cause: "Flood", available: 10 }))
   for (grower, need) in needs { mill.enter_need(grower, need) }
-  decide_in_proportion(mill, needs.map(it => copy it.0))
+  mill.decide(:proportional, needs.map(it => copy it.0))
   mill
 }
 
@@ -45,7 +38,7 @@ fn remove_day(mill: Mill, date: Date) {
 test "ballots share a date only if they have no grower in common" {
   play(() => {
     (north, di, ed) = (north_mill(), joined("Di"), joined("Ed"))
-    decide_in_proportion(north, [copy north.ann, copy north.bo, copy north.cy])
+    north.decide(:proportional, [copy north.ann, copy north.bo, copy north.cy])
     rerun = line_beside(north, "Rerun", [(copy north.bo, 60), (copy di, 50)])
     south = line_beside(north, "South", [(copy di, 50), (ed, 30)])
 
@@ -67,7 +60,7 @@ test "the officer is told of every ballot that's in the way, and keeps what they
     with test_tabs {
   play(() => {
     (north, di) = (north_mill(), joined("Di"))
-    decide_in_proportion(north, [copy north.ann, copy north.bo, copy north.cy])
+    north.decide(:proportional, [copy north.ann, copy north.bo, copy north.cy])
     rerun = line_beside(north, "Rerun", [(copy north.bo, 60), (copy di, 50)])
     south = line_beside(north, "South", [(di, 50), (joined("Ed"), 30)])
     for mill in [north, south] { mill.post_short_day(march(2), 40) }
@@ -85,7 +78,7 @@ test "the officer is told of every ballot that's in the way, and keeps what they
 test "when one day is posted in two ballots of the same growers at once, only one is saved" {
   play(() => {
     first = small_mill()
-    decide_in_proportion(first, [copy first.ann, copy first.bo])
+    first.decide(:proportional, [copy first.ann, copy first.bo])
     both = [copy first, line_beside(first, "Rerun", [(copy first.ann, 20), (copy first.bo, 60)])]
     flood = Shortage { cause: "Flood", available: 60 }
     scenarios.wait(1s)

@@ -78,7 +78,7 @@ export query run_sheet(officer: Staff, now: Now, db: State, id: Text, date: Date
     }
   }
 
-  method = recorded_method(db, id)
+  method = access.recorded_method(db, id)
   posting = find_posting(db, id, date, now)
   growers = roll.growers_in(db, officer, id)
   shares = methods.allocate(method, growers.map(it => it.need), posting.shortage.available)
@@ -103,7 +103,7 @@ export mutation post(
   date: Date,
   shortage: Shortage,
 ) {
-  _ = recorded_method(db, id)
+  _ = access.recorded_method(db, id)
   if queensland.days_until(date, tx.now) > max_days_ahead {
     fail calls.invalid("Choose a day in the next {max_days_ahead} days.", field: "date")
   }
@@ -201,16 +201,10 @@ fn check_not_past(date: Date, now: Moment) {
   if date < queensland.date(now) { fail calls.invalid("That day has already passed.") }
 }
 
-fn recorded_method(db: State, id: Str) -> Method {
-  :decided(decision) = access.find_ballot(db, id).stage
-    else fail calls.invalid("This ballot has no recorded method to share bins by.")
-  decision.method
-}
-
 fn find_posting(db: State, id: Str, date: Date, now: Moment) -> Posting {
   day = db.short_days.get((id, date))
     else fail calls.not_found("No shortage is posted for that day.")
-  _ = recorded_method(db, id)  // Only a decided ballot has short days.
+  _ = access.recorded_method(db, id)  // Only a decided ballot has short days.
   as_posting(date, day, now)
 }
 

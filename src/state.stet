@@ -10,6 +10,7 @@ import ./ballot { Ballot, Entry, Paper, ShortDay }
 import ./facts
 import ./roles { Role }
 import ./rules
+import ./schedule { Schedule }
 import ./stage { Reason }
 
 // A form shows the message that follows each `where`.
@@ -25,6 +26,7 @@ pub type State {
   pub needs: store.Table<(Text, Text), Private<Entry>> = store.Table(),
   pub send_backs: store.Table<(Text, Text), Private<Reason>> = store.Table(),
   pub votes: store.Table<(Text, Text), Private<Paper>> = store.Table(),
+  pub limits: store.Table<(Text, Text), Private<Schedule>> = store.Table(),
 
   // The last day that the opening waits for a need that was sent back, by the same key. A send-back
   // that was made before there were waits has none.
@@ -57,7 +59,7 @@ pub State is saved_state.Stored {
   // nothing is saved.
   fn rules(before: State, after: State, edit tx: saved_state.Tx) {
     // A new table won't compile until it's listed here, as a reminder to give it a rule.
-    State { names: _, ballots: _, needs: _, send_backs: _, votes: _, waits: _, short_days: _ } =
+    State { names: _, ballots: _, needs: _, send_backs: _, votes: _, limits: _, waits: _, short_days: _ } =
       after
 
     // `stet prove` also shows that no mutation ever breaks these.
