@@ -9,6 +9,7 @@ import ./access
 import ./ballot { Ballot }
 import ./roles { Role }
 import ./rows
+import ./schedule { Schedule, Step }
 import ./stage { Decision }
 import ./state { State }
 
@@ -185,4 +186,52 @@ pub fn one_run_sheet_each(before: State, after: State) -> Bool {
           .all(((entered, _)) => not after.needs.has((other, entered.1)))
     })
   })
+}
+
+// ## Limits
+
+pub fn own_limits(before: State, after: State, tx: Tx) -> Bool {
+  after.limits.all_changes(before.limits, (key, _, row) => {
+    is_decided = after.ballots.get(key.0)?.stage is some(:decided(_))
+    row?.owner == key.1
+      and (key.1 == tx.user_id or is_officer(tx))
+      and is_decided
+      and after.needs.has(key)
+  })
+}
+
+pub fn limits_ahead(before: State, after: State, tx: Tx) -> Bool {
+  today = queensland.date(tx.now)
+  after.limits.all_changes(before.limits, (_, was, now) => {
+    all_new_settings(was, now, it => it.from > today or (it.from == today and is_officer(tx)))
+  })
+}
+
+pub fn limits_within_needs(before: State, after: State) -> Bool {
+  after.limits.all_changes(before.limits, (key, was, now) => {
+    need = inside(after.needs.get(key))?.need else return false
+    all_new_settings(was, now, it => it.setting.limit is not some(limit) or limit < need)
+  })
+}
+
+pub fn explained_limits(before: State, after: State, tx: Tx) -> Bool {
+  after.limits.all_changes(before.limits, (key, was, now) => {
+    key.1 == tx.user_id or all_new_settings(was, now, it => it.setting.reason is not none)
+  })
+}
+
+// Tests the first day of each stretch whose setting has changed. Neither schedule changes between
+// its steps, so those are the only days to look at.
+fn all_new_settings(was: Private<Schedule>?, now: Private<Schedule>?, rule: fn(Step) -> Bool) -> Bool {
+  (earlier, later) = (inside(was) else Schedule {}, inside(now) else Schedule {})
+  (earlier.steps + later.steps).all(step => {
+    setting = later.on(step.from)
+    setting == earlier.on(step.from) or rule(Step { from: step.from, setting })
+  })
+}
+
+// A rule sends nobody what it reads.
+fn inside<T: Copy + Owned>(row: Private<T>?) -> T? {
+  stored = try row
+  copy try stored.read(private_rows.read_as(stored.owner))
 }

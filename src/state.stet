@@ -59,8 +59,16 @@ pub State is saved_state.Stored {
   // nothing is saved.
   fn rules(before: State, after: State, edit tx: saved_state.Tx) {
     // A new table won't compile until it's listed here, as a reminder to give it a rule.
-    State { names: _, ballots: _, needs: _, send_backs: _, votes: _, limits: _, waits: _, short_days: _ } =
-      after
+    State {
+      names: _,
+      ballots: _,
+      needs: _,
+      send_backs: _,
+      votes: _,
+      limits: _,
+      waits: _,
+      short_days: _,
+    } = after
 
     // `stet prove` also shows that no mutation ever breaks these.
     officers_run_ballots = rules.officers_run_ballots(before, after, tx)
@@ -132,6 +140,24 @@ pub State is saved_state.Stored {
     kept_apart =
       tx.keeps_rule("no new short day puts a grower on two run sheets", one_run_sheet_each)
     proved require kept_apart
+
+    own_limits = rules.own_limits(before, after, tx)
+    kept_own_limits =
+      tx.keeps_rule("only its grower or an officer sets a limit, under a result", own_limits)
+    proved require kept_own_limits
+
+    limits_ahead = rules.limits_ahead(before, after, tx)
+    kept_past =
+      tx.keeps_rule("a limit changes from tomorrow, or by an officer from today", limits_ahead)
+    proved require kept_past
+
+    limits_within_needs = rules.limits_within_needs(before, after)
+    kept_within = tx.keeps_rule("a limit is below its grower's need", limits_within_needs)
+    proved require kept_within
+
+    explained_limits = rules.explained_limits(before, after, tx)
+    kept_reasons = tx.keeps_rule("changing another's limit takes a reason", explained_limits)
+    proved require kept_reasons
 
     own_names = rules.own_names(before, after, tx)
     kept_names = tx.keeps_rule("only an officer can set someone else's name", own_names)

@@ -1,9 +1,11 @@
 // These tests break each rule in `State.rules` on purpose. The mutations never do, so nothing else
 // would notice if a rule were weakened or removed.
+import ../share/handing_back { Limit }
 import ../share/methods { Method, Need }
 import ../share/outcomes { by_method }
 import ./ballot { Bins, Scenario, Shortage }
 import ./scenes { march }
+import ./schedule { Days, Setting, Step }
 import ./stage { Decision, Stage }
 
 // Returns whether the rules let `user_id` make this edit on 5 March. Only "officer" is one.
@@ -332,4 +334,71 @@ test "a day that was posted twice before that rule can still be changed or remov
   before.short_days.put(("b", march(6)), flood_with(5))
   expect is_allowed(before, "officer", db => db.short_days.put(("b", march(6)), flood_with(9)))
   expect is_allowed(before, "officer", db => db.short_days.remove(("b", march(6))))
+}
+
+// The ballot is decided, and Ann has had a limit of 5 since 2 March.
+fn state_with_limit() -> State {
+  decision = Decision { tally: by_method(_ => 1), method: :equal_bins, tie_reason: "A toss" }
+  var db = state_at(:decided(decision))
+  put_steps(edit db, "ann", [since_the_second])
+  db
+}
+
+const since_the_second = Step { from: march(2), setting: Setting { limit: 5 } }
+
+fn put_steps(edit db: State, grower_id: Str, take steps: List<Step>) {
+  db.limits.put(("b", grower_id), Private(grower_id, Schedule { steps }))
+}
+
+// Gives Ann this limit from that day of March on.
+fn put_limit(edit db: State, first: Int, limit: Limit?, reason: Reason? = "Wet") {
+  limits = Schedule { steps: [since_the_second] }.replacing(
+    Days { first: march(first), last: none },
+    Setting { limit, reason },
+  )
+  put_steps(edit db, "ann", limits.steps)
+}
+
+test "only its grower or an officer sets a limit, and it stays that grower's to read" {
+  before = state_with_limit()
+  expect is_allowed(before, each("ann", "officer"), db => put_limit(edit db, 6, 0))
+  expect not is_allowed(before, "bo", db => put_limit(edit db, 6, 0))
+  expect not is_allowed(
+    before,
+    "officer",
+    db => db.limits.put(("b", "bo"), Private("ann", Schedule {})),
+  )
+}
+
+test "a limit takes a need in a decided ballot" {
+  steps = [Step { from: march(6), setting: Setting { limit: 0 } }]
+  expect is_allowed(state_with_limit(), "bo", db => put_steps(edit db, "bo", steps))
+  expect not is_allowed(state_with_limit(), "cy", db => put_steps(edit db, "cy", steps))
+  counted = state_at(:counted(by_method(_ => 1)))
+  expect not is_allowed(counted, "bo", db => put_steps(edit db, "bo", steps))
+}
+
+test "on 5 March, a grower's limit changes from the 6th, and by an officer from the 5th" {
+  (first, limit): (Int, Limit?) = (each(1, 4, 5, 6), each(none, 0))
+  before = state_with_limit()
+  expect is_allowed(before, "ann", db => put_limit(edit db, first, limit)) == (first >= 6)
+  expect is_allowed(before, "officer", db => put_limit(edit db, first, limit)) == (first >= 5)
+}
+
+test "the limits of days that have passed aren't dropped" {
+  (before, user_id) = (state_with_limit(), each("ann", "officer"))
+  later = Step { from: march(6), setting: Setting { limit: 5, reason: "Wet" } }
+  expect not is_allowed(before, user_id, db => put_steps(edit db, "ann", [later]))
+  expect not is_allowed(before, user_id, db => db.limits.remove(("b", "ann")))
+}
+
+test "a limit is below the 20 bins that its grower needs" {
+  limit: Limit = each(19, 20, 21)
+  expect is_allowed(state_with_limit(), "ann", db => put_limit(edit db, 6, limit)) == (limit == 19)
+}
+
+test "an officer neither sets nor clears another's limit without a reason" {
+  (before, limit): (State, Limit?) = (state_with_limit(), each(none, 0))
+  expect is_allowed(before, "ann", db => put_limit(edit db, 6, limit, reason: none))
+  expect not is_allowed(before, "officer", db => put_limit(edit db, 6, limit, reason: none))
 }
