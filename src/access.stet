@@ -5,6 +5,7 @@ import time { Date }
 import server/backend { Staff, User }
 import server/private_rows { Private }
 import ../share/approval { Tally, Vote }
+import ../share/handing_back { Limit }
 import ../share/methods { Method, Need }
 import ../share/outcomes { Outcome }
 import ../share/queensland
@@ -149,10 +150,6 @@ pub fn standing(db: State, user: User, id: Str) -> Standing? {
 
 pub fn Standing.need(self) -> Need { @needs[@position] }
 
-pub fn Standing.share(self, method: Method, available: Size) -> Int {
-  methods.allocate(method, @needs, available)[@position]
-}
-
 pub fn Standing.outcome(self, available: Size) -> Outcome {
   outcomes.outcome(@needs, @position, available)
 }
@@ -171,6 +168,34 @@ pub fn own_schedule(db: State, user: User, id: Str) -> Schedule { schedule_of(db
 // Only an officer may see another's limits.
 pub fn named_schedule(db: State, _officer: Staff, id: Str, grower_id: Str) -> Schedule {
   schedule_of(db, id, grower_id)
+}
+
+// A ballot's needs and limits, in turn. Its fields are private, so a grower's query can get their
+// own bins from it, and nobody else's.
+pub type Roster { growers: List<GrowerNeed>, schedules: List<Schedule> }
+
+pub fn roster(db: State, id: Str) -> Roster {
+  growers = all_needs(db, id)
+  schedules = growers.map(it => schedule_of(db, id, it.grower_id))
+  Roster { growers, schedules }
+}
+
+fn Roster.share_day(self, method: Method, date: Date, available: Size) -> List<Int> {
+  fillable = List.filled_by(@growers.size, i => {
+    @schedules[i].on(date).limit else Limit(@growers[i].need)
+  })
+
+  handing_back.share_day(method, @growers.map(it => it.need), fillable, available)
+}
+
+// This is none if the user has no need in the ballot.
+pub fn Roster.own_bins(self, user: User, method: Method, date: Date, available: Size) -> Int? {
+  position = try @growers.find_where(it => it.grower_id == user.id)
+  @share_day(method, date, available)[position]
+}
+
+pub fn Roster.all_bins(self, _officer: Staff, method: Method, date: Date, available: Size) -> List<Int> {
+  @share_day(method, date, available)
 }
 
 // ## Votes

@@ -18,7 +18,8 @@ pub data Shortage { cause: Cause, available: Bins }
 // A shortage that might happen, on which the methods are compared.
 pub data Scenario { key id: Text, shortage: Shortage }
 
-// A shortage that's real. Its shares aren't saved, since the needs and the method can't change.
+// A shortage that's real. Its shares aren't saved, since the needs and the method can't change,
+// and nor can the limits of a day that has passed.
 pub data ShortDay { shortage: Shortage }
 
 // A grower's usual daily need in one ballot. `turn` sorts after that of each earlier entry.

@@ -1,11 +1,14 @@
 // What the saved rows say, in the words that claims use. None of this is built. Don't merge it with
 // the code that it judges, or call code from it that has no claims. `id` is always the ballot's.
+import time { Date }
 import server/private_rows { Private }
 import ../share/approval { Vote }
+import ../share/handing_back { Limit }
 import ../share/methods { Method, Need }
 import ../share/outcomes { ByMethod }
 import ./access { GrowerNeed }
 import ./ballot { Entry }
+import ./schedule { Schedule, Setting }
 import ./stage { Stage }
 import ./state { State }
 
@@ -79,6 +82,38 @@ pub spec fn are_shares_of(
   share_of(db, id, grower_id, :proportional, available) == bins.proportional
     and share_of(db, id, grower_id, :equal_bins, available) == bins.equal_bins
     and share_of(db, id, grower_id, :equal_cuts, available) == bins.equal_cuts
+}
+
+// ## Limits
+
+pub spec fn schedule_of(db: State, id: Str, grower_id: Str) -> Schedule {
+  row = db.limits.row((id, grower_id)) else return Schedule {}
+  inside(row) else Schedule {}
+}
+
+pub spec fn setting_of(db: State, id: Str, grower_id: Str, date: Date) -> Setting {
+  schedule_of(db, id, grower_id).on(date)
+}
+
+// What each of the ballot's growers can fill on that day, in turn.
+pub spec fn fillable(db: State, id: Str, date: Date) -> [Limit] {
+  access.roll(db, id).map(it => setting_of(db, id, it.grower_id, date).limit else Limit(it.need))
+}
+
+// What this grower gets once bins have been handed back. It's none if they have no need.
+pub spec fn final_bins(
+  db: State,
+  id: Str,
+  grower_id: Str,
+  method: Method,
+  date: Date,
+  available: Size,
+) -> Int? {
+  roll = access.roll(db, id)
+  position = try roll.find_where(it => it.grower_id == grower_id)
+  (needs, most) = (roll.map(it => it.need), fillable(db, id, date))
+  if roll.size > methods.max_growers or any i in 0..roll.size { most[i] > needs[i] } { return none }
+  handing_back.share_day(method, needs, most, available).get(position)
 }
 
 // ## Votes

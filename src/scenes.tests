@@ -207,6 +207,11 @@ pub fn Mill.set_limit_for(self, name: Str, bins: Limit, days: Days, reason: Reas
   @officer.send(Server.limits.set_for(@id, id_of(@officer, name), bins, days, reason))
 }
 
+// A run sheet's bins, in the order that the needs were entered.
+pub fn Mill.bins_on(self, date: time.Date) -> List<Int> {
+  @officer.send(Server.short_days.run_sheet(@id, date)).deliveries.map(it => it.bins)
+}
+
 // Another ballot on the same server, in which only Ann and Bo have entered their needs.
 pub fn ballot_for_two(officer: TestClient, ann: TestClient, bo: TestClient) -> Mill {
   id = officer.send(Server.ballots.start("River line"))

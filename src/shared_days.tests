@@ -16,7 +16,7 @@ import ./short_days
 with scenarios
 
 // Another decided ballot on the same server.
-fn line_beside(north: Mill, title: Title, needs: [(TestClient, Need)]) -> Mill {
+pub fn line_beside(north: Mill, title: Title, needs: [(TestClient, Need)]) -> Mill {
   mill = Mill { ..north, id: north.officer.send(Server.ballots.start(title)) }
   mill.officer.send(Server.shortages.add(mill.id, Shortage { cause: "Flood", available: 10 }))
   for (grower, need) in needs { mill.enter_need(grower, need) }

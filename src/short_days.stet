@@ -11,21 +11,25 @@ import ./facts
 import ./notices
 import ./roll
 import ./rows
+import ./schedule { Setting }
 import ./state { State }
 
 pub data Posting { key date: Date, shortage: Shortage, is_past: Bool }
-pub data ListedDay { posting: Posting, my_bins: Int? }
+pub data ListedDay { posting: Posting, my_bins: Int?, my_setting: Setting }
 
-pub data Delivery { id: Text, name: Text, need: Int, bins: Int }
+pub data Delivery { id: Text, name: Text, need: Int, limit: Int?, bins: Int }
 pub data RunSheet { title: Text, method: Method, posting: Posting, deliveries: List<Delivery> }
 
 // These have the latest first.
 export query list(user: User, now: Now, db: State, id: Text) -> List<ListedDay> {
-  // Each is as it was posted, with the user's own share by the recorded method.
+  // Each is as it was posted, with the user's own limit, and their bins by the recorded method.
   claim if succeeds and facts.recorded_method(db, id) is some(method) {
     every it in result {
       db.short_days.row((id, it.posting.date))?.shortage == it.posting.shortage
-        and it.my_bins == facts.share_of(db, id, user.id, method, it.posting.shortage.available)
+        and it.my_setting == facts.setting_of(db, id, user.id, it.posting.date)
+        and it.my_bins == facts.final_bins(
+          db, id, user.id, method, it.posting.date, it.posting.shortage.available,
+        )
     }
   }
 
@@ -39,10 +43,11 @@ export query list(user: User, now: Now, db: State, id: Text) -> List<ListedDay> 
   }
 
   :decided(decision) = access.find_ballot(db, id).stage else return []
-  standing = access.standing(db, user, id)
+  (roster, my_limits) = (access.roster(db, id), access.own_schedule(db, user, id))
   db.short_days.all().under(id).reversed().to_list().map(((key, day)) => ListedDay {
     posting: as_posting(key.1, day, now),
-    my_bins: standing.map(it => it.share(decision.method, day.shortage.available)),
+    my_bins: roster.own_bins(user, decision.method, key.1, day.shortage.available),
+    my_setting: my_limits.on(key.1),
   })
 }
 
@@ -53,7 +58,8 @@ export query run_sheet(officer: Staff, now: Now, db: State, id: Text, date: Date
     facts.recorded_method(db, id) == result.method and posted == result.posting.shortage
   }
 
-  // Each of the ballot's growers has one line, with their name and the bins that they're shown.
+  // Each of the ballot's growers has one line, with their name, their limit and the bins that
+  // they're shown.
   claim if succeeds {
     result.deliveries.map(it => it.id) == access.roll(db, id).map(it => it.grower_id)
   }
@@ -61,15 +67,17 @@ export query run_sheet(officer: Staff, now: Now, db: State, id: Text, date: Date
   claim if succeeds {
     every it in result.deliveries {
       it.name == (db.names.row(it.id) else "")
-        and facts.share_of(db, id, it.id, result.method, result.posting.shortage.available)
+        and it.limit == facts.setting_of(db, id, it.id, date).limit
+        and facts.final_bins(db, id, it.id, result.method, date, result.posting.shortage.available)
           == it.bins
     }
   }
 
-  // No bin is made up or left at the mill, and nobody is sent more than they need.
+  // No bin is made up, or left at the mill if someone can fill it, and nobody is sent more than
+  // they need.
   claim if succeeds {
     result.deliveries.sum(it => it.bins)
-      == min(result.posting.shortage.available, facts.total_need(db, id))
+      == min(result.posting.shortage.available, facts.fillable(db, id, date).sum(it => it))
   }
 
   claim if succeeds {
@@ -78,16 +86,25 @@ export query run_sheet(officer: Staff, now: Now, db: State, id: Text, date: Date
     }
   }
 
+  // Limits never cost a grower a bin that they can fill, and nobody is sent more than their own.
+  claim if succeeds {
+    every it in result.deliveries {
+      facts.share_of(db, id, it.id, result.method, result.posting.shortage.available) is some(share)
+        and min(share, it.limit else it.need) <= it.bins <= (it.limit else it.need)
+    }
+  }
+
   method = access.recorded_method(db, id)
   posting = find_posting(db, id, date, now)
   growers = roll.growers_in(db, officer, id)
-  shares = methods.allocate(method, growers.map(it => it.need), posting.shortage.available)
+  shares = access.roster(db, id).all_bins(officer, method, date, posting.shortage.available)
   var deliveries = List<Delivery>()
   for i, grower in growers {
     deliveries.push(Delivery {
       id: grower.id,
       name: grower.name,
       need: grower.need,
+      limit: access.named_schedule(db, officer, id, grower.id).on(date).limit.map(it => Int(it)),
       bins: shares[i],
     })
   }

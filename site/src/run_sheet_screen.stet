@@ -16,6 +16,8 @@ import ./words
 view RunSheetScreen(id: Text, date: Date) at "/ballots/{id}/days/{date}" in Shell {
   live sheet = await Server.short_days.run_sheet(id, date)
   live sent = @sheet.deliveries.sum(it => it.bins)
+  live fillable = @sheet.deliveries.sum(it => it.limit else it.need)
+  live spare = @sheet.posting.shortage.available - @sent
 
   <title>"Run sheet for {words.day(date)}"</title>
   <nav><a href="/ballots/{id}">"← {@sheet.title}"</a></nav>
@@ -31,23 +33,26 @@ view RunSheetScreen(id: Text, date: Date) at "/ballots/{id}/days/{date}" in Shel
   </header>
   <dl class="stats">
     <div><dt>"To send out"</dt><dd>{words.bins(@sent)}</dd></div>
-    <div>
-      <dt>"Short by"</dt><dd>{words.bins(@sheet.deliveries.sum(it => it.need) - @sent)}</dd>
-    </div>
+    <div><dt>"Short by"</dt><dd>{words.bins(@fillable - @sent)}</dd></div>
+    if @spare > 0 {
+      <div><dt>"Spare"</dt><dd>{words.bins(@spare)}</dd></div>
+    }
   </dl>
   <DeliveryTable deliveries={@sheet.deliveries}/>
 }
 
-pub data Line { id: Text, name: Text, need: Int, bins: Int }
+pub data Line { id: Text, name: Text, need: Int, limit: Int?, bins: Int }
 pub Line is fields.Fields
 
 view DeliveryTable(deliveries: List<Delivery>) {
   // One page holds every grower, so that none is left off the printout.
   var query = data_table.Query { page_size: deliveries.size }
-  live lines = deliveries.map(it => Line { id: it.id, name: it.name, need: it.need, bins: it.bins })
+  live lines = deliveries.map(it => Line { id: it.id, name: it.name, need: it.need, limit: it.limit, bins: it.bins })
+  live has_limits = deliveries.any(it => it.limit is not none)
   live columns = [
     data_table.column("name", "Grower", cell_class: "wrap"),
     data_table.column("need", "Need"),
+    data_table.column("limit", "Limit", hidden: not @has_limits),
     data_table.column("bins", "Send", cell_class: "key-figure"),
   ]
   live table = data_table.table(

@@ -53,7 +53,19 @@ view DayTiles(ballot: Overview, days: List<ListedDay>, is_officer: Bool) {
           "{shortage.cause}: {shortage.available.with_commas()} of {words.bins(ballot.total_need)}"
         </p>
         if day.my_bins is some(got) and ballot.my_need is some(need) {
-          <Share label="Your share" got={got} need={need}/>
+          if day.my_setting.limit == 0 {
+            <p class="figure">"Not cutting"</p>
+          } else {
+            <Share label="Your share" got={got} need={day.my_setting.limit else need}/>
+            if day.my_setting.limit is some(limit) {
+              <p class="muted">"Your limit is {words.bins(limit)}."</p>
+            }
+          }
+
+          // By now it has left the list of limits, perhaps before they read their mail.
+          if day.posting.is_past and day.my_setting.reason is some(reason) {
+            <p class="muted">{words.from_the_office(reason)}</p>
+          }
         } else if not is_officer {
           <p>"You have no need in this ballot, so you get none of these bins."</p>
         }

@@ -21,6 +21,8 @@ pub fn severity(available: Int, total_need: Int) -> Text {
   "{shortfall(available, total_need)}, enough for {percent(available, total_need)}% of the need"
 }
 
+pub fn from_the_office(reason: Str) -> Text { "From the traffic office: “{reason}”" }
+
 pub table in_sentence(method: Method) -> Literal {
   :proportional => "proportional shares"
   :equal_bins   => "equal bins"
