@@ -10,7 +10,7 @@ import ../share/methods { Method, Need }
 import ../share/outcomes { Outcome }
 import ../share/queensland
 import ./account { name_of }
-import ./ballot { Ballot, Entry }
+import ./ballot { Ballot, Bins, Entry }
 import ./facts
 import ./roles { Role }
 import ./rows
@@ -196,6 +196,19 @@ pub fn Roster.own_bins(self, user: User, method: Method, date: Date, available: 
 
 pub fn Roster.all_bins(self, _officer: Staff, method: Method, date: Date, available: Size) -> List<Int> {
   @share_day(method, date, available)
+}
+
+// The ids of the growers whose bins on any of these days are different in `later`.
+pub fn Roster.changed_in(self, later: Roster, method: Method, days: [(Date, Bins)]) -> List<Text> {
+  var changed = Set<Text>()
+  for (date, available) in days {
+    (was, now) = (@share_day(method, date, available), later.share_day(method, date, available))
+    for i, grower in @growers {
+      if was[i] != now[i] { changed.add(grower.grower_id) }
+    }
+  }
+
+  @growers.map(it => copy it.grower_id).filter(id => changed.has(id))
 }
 
 // ## Votes

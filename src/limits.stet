@@ -7,6 +7,7 @@ import ../share/handing_back { Limit }
 import ../share/methods { Need }
 import ../share/queensland { max_days_ahead }
 import ./access
+import ./notices
 import ./roll
 import ./schedule { Days, Run, Schedule, Setting }
 import ./stage { Reason }
@@ -49,7 +50,15 @@ export mutation set_own(
 
   check_days(days, tx.now)
   setting = Setting { limit: as_limit(bins, need) }
-  save(edit db, id, tx.user_id, access.own_schedule(db, user, id).replacing(days, setting))
+  grower_id = copy tx.user_id
+  save(
+    edit db,
+    edit tx,
+    id,
+    grower_id,
+    days,
+    access.own_schedule(db, user, id).replacing(days, setting),
+  )
 }
 
 export mutation set_for(
@@ -72,7 +81,19 @@ export mutation set_for(
   check_days(days, tx.now)
   setting = Setting { limit: as_limit(bins, need), reason }
   earlier = access.named_schedule(db, officer, id, grower_id)
-  save(edit db, id, grower_id, earlier.replacing(days, setting))
+  later = earlier.replacing(days, setting)
+  if later != earlier and grower_id != tx.user_id {
+    notices.tell(
+      db,
+      edit tx,
+      id,
+      grower_id,
+      :own_limit,
+      "the traffic office has changed your limit",
+    )
+  }
+
+  save(edit db, edit tx, id, grower_id, days, later)
 }
 
 fn check_days(days: Days, now: Moment) {
@@ -102,6 +123,18 @@ fn as_limit(bins: Limit, need: Need) -> Limit? {
   if bins == need { none } else { bins }
 }
 
-fn save(edit db: State, id: Str, grower_id: Str, take limits: Schedule) {
+// Also tells each other grower whose bins have changed on any of those days that's posted.
+fn save(edit db: State, edit tx: Tx, id: Str, grower_id: Str, days: Days, take limits: Schedule) {
+  method = access.recorded_method(db, id)
+  posted = db.short_days.all()
+    .under(id)
+    .to_list()
+    .filter(((key, _)) => days.has(key.1))
+    .map(((key, day)) => (key.1, day.shortage.available))
+  earlier = access.roster(db, id)
   db.limits.put((id, grower_id), Private(grower_id, limits))
+  for other_id in earlier.changed_in(access.roster(db, id), method, posted) {
+    if other_id == grower_id { continue }
+    notices.tell(db, edit tx, id, other_id, :moved_bins, "your bins on a short day have changed")
+  }
 }

@@ -1,5 +1,5 @@
 // Emails that tell growers when a ballot needs them. Each is queued in the change that causes it,
-// and has only a headline and a link, so no need or vote travels by mail.
+// and has only a headline and a link, so no need, limit or vote travels by mail.
 import error
 import json { Json }
 import smtp
@@ -22,8 +22,9 @@ Outbox is jobs.Queue {
   Value = Notice
 }
 
-// What a notice is about: where the ballot is up to, or one of its short days.
-pub type Matter = progress | short_day(time.Date)
+// What a notice is about: where the ballot is up to, one of its short days, bins that another's
+// limit has moved, or the grower's own limit.
+pub type Matter = progress | short_day(time.Date) | moved_bins | own_limit
 
 // Jobs are retried in any order, so old news could arrive after what corrects it. To stop that, a
 // notice replaces any that's still waiting for the same person on the same matter.
@@ -32,6 +33,8 @@ pub fn tell(db: State, edit tx: Tx, ballot_id: Str, member_id: Str, matter: Matt
   owner = match matter {
     :progress => "{ballot_id} {member_id}"
     :short_day(date) => "{ballot_id} {member_id} {date}"
+    :moved_bins => "{ballot_id} {member_id} bins"
+    :own_limit => "{ballot_id} {member_id} limit"
   }
 
   Outbox {}.remove_for(edit tx, owner)

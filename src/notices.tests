@@ -17,7 +17,7 @@ import ./ballots
 with scenarios
 
 // The first line of each notice that they've been sent.
-fn headlines(since: Checkpoint, name: Str) -> List<Text> {
+pub fn headlines(since: Checkpoint, name: Str) -> List<Text> {
   wait(1m)
   as_received(since, name).sorted()
 }

@@ -6,7 +6,7 @@ import time { Date }
 import server/scenarios { TestClient }
 import ../share/methods { Need }
 import ./account { joined }
-import ./ballot { Shortage, Title }
+import ./ballot { Bins, Shortage, Title }
 import ./main { play }
 import ./scenes { Mill, march, north_mill, refusal, small_mill }
 import ./ballots
@@ -16,9 +16,14 @@ import ./short_days
 with scenarios
 
 // Another decided ballot on the same server.
-pub fn line_beside(north: Mill, title: Title, needs: [(TestClient, Need)]) -> Mill {
+pub fn line_beside(
+  north: Mill,
+  title: Title,
+  needs: [(TestClient, Need)],
+  worst: Bins = 10,
+) -> Mill {
   mill = Mill { ..north, id: north.officer.send(Server.ballots.start(title)) }
-  mill.officer.send(Server.shortages.add(mill.id, Shortage { cause: "Flood", available: 10 }))
+  mill.officer.send(Server.shortages.add(mill.id, Shortage { cause: "Flood", available: worst }))
   for (grower, need) in needs { mill.enter_need(grower, need) }
   mill.decide(:proportional, needs.map(it => copy it.0))
   mill
