@@ -45,7 +45,7 @@ fieldset[name=code] { display: contents }
 .next-step { display: flex; flex-wrap: wrap; align-items: center; gap: 1rem; border-color: transparent; background: var(--selected) }
 .next-step > hgroup { flex: 1 1 20rem }
 .next-step > :not(dialog) { margin: 0 }
-.short-days + .next-step { margin-top: 2.5rem }
+:is(.short-days, .limits) + .next-step { margin-top: 2.5rem }
 .need-field { flex: none; width: 10.5rem; padding-inline-end: .6rem; white-space: nowrap }
 
 .key-figure { font-weight: 700 }

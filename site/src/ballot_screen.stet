@@ -2,11 +2,12 @@
 import ../../src/account
 import ../../src/ballots { Overview }
 import ../../src/needs
-import ../../src/short_days
+import ../../src/short_days { ListedDay }
 import ./ballot_heading { Heading }
 import ./layout { Shell }
 import ./next_step { NextStep }
 import ./outlook { AnyShortage, Forecasts }
+import ./own_limits { OwnLimits }
 import ./roll_section { RollSection }
 import ./short_day_list { ShortDayList }
 import ./shortage_list { ShortageList }
@@ -27,13 +28,13 @@ view BallotScreen(id: Text) at "/ballots/{id}" in Shell {
 
   // During the harvest, a coming short day matters more than how the vote went.
   if @is_shortage_coming {
-    <ShortDayList ballot={@ballot} days={@days} is_officer={@is_officer}/>
+    <Harvest ballot={@ballot} days={@days} is_officer={@is_officer}/>
   }
   <NextStep ballot={@ballot} is_officer={@is_officer}/>
   <Totals ballot={@ballot}/>
   if @voters is some(names) { <Voters names={names}/> }
   if not @is_shortage_coming {
-    <ShortDayList ballot={@ballot} days={@days} is_officer={@is_officer}/>
+    <Harvest ballot={@ballot} days={@days} is_officer={@is_officer}/>
   }
   <ShortageList ballot={@ballot} may_edit={@is_officer and not @is_locked}/>
   if @my_outlook is some(mine) and @ballot.stage is not :called_off(_) {
@@ -45,6 +46,12 @@ view BallotScreen(id: Text) at "/ballots/{id}" in Shell {
     <AnyShortage outlook={mine} stage={@ballot.stage}/>
   }
   if @is_officer { <RollSection ballot={@ballot}/> }
+}
+
+view Harvest(ballot: Overview, days: List<ListedDay>, is_officer: Bool) {
+  if ballot.stage is not :decided(_) { return }
+  <ShortDayList ballot={ballot} days={days} is_officer={is_officer}/>
+  if ballot.my_need is some(need) { <OwnLimits id={ballot.id} need={need}/> }
 }
 
 view Totals(ballot: Overview) {

@@ -1,11 +1,26 @@
 // The wording that several screens share.
 import time
+import ../../share/handing_back { Limit }
 import ../../share/methods { Method }
 import ../../share/queensland
+import ../../src/schedule { Days }
 
 pub fn bins(count: Int) -> Text { count.with_noun("bin", "bins") }
 
 pub fn day(date: time.Date) -> Text { queensland.day_name(date) }
+
+pub fn days(run: Days) -> Text {
+  last = run.last else return "From {day(run.first)} on"
+  if last == run.first { day(last) } else { "{day(run.first)} to {day(last)}" }
+}
+
+pub fn limit(most: Limit?) -> Text {
+  match most {
+    none => "No limit"
+    some(0) => "Not cutting"
+    some(count) => "Up to {bins(count)}"
+  }
+}
 
 // This rounds down, so that it says 100% only when nothing is missing.
 pub fn percent(part: Int, whole: Int) -> Int {

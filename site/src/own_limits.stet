@@ -1,0 +1,95 @@
+// Where a grower says how many bins they can fill.
+import icons { Icon }
+import ../../share/methods { Need }
+import ../../share/queensland
+import ../../src/limits
+import ../../src/schedule { Days, Run }
+import ./layout { FormButtons, Modal }
+import ./limit_fields { BinsField, DaysFields, only }
+import ./words
+
+pub view OwnLimits(id: Text, need: Need) {
+  live runs = Server.limits.mine(id)
+  var setting: Days? = none
+  var clearing: Days? = none
+
+  // Today's trains are out, so both forms begin from tomorrow.
+  fn begin_clearing(days: Days) {
+    tomorrow = queensland.date(Clock.now() + 24h)
+    @clearing = Days { ..days, first: if days.first < tomorrow { tomorrow } else { days.first } }
+  }
+
+  <section class="stack limits">
+    <header>
+      <hgroup>
+        <h2>"Your limits"</h2>
+        <p>"If you can't fill all your bins, say so, and the rest go to growers who can."</p>
+      </hgroup>
+      <button on.click={@setting = only(queensland.date(Clock.now() + 24h))}>
+        <Icon name={icons.plus}/>"Set a limit"
+      </button>
+    </header>
+    if @runs is some(loaded) {
+      if loaded.is_empty() { <p class="empty">"You have no limits from today on."</p> }
+      <ul class="list">
+        for run in loaded key run.days.first {
+          <RunItem run={run} on.clear={begin_clearing(run.days)}/>
+        }
+      </ul>
+    }
+    if @setting is some(days) {
+      <SetDialog id={id} need={need} offered={days} on.close={@setting = none}/>
+    }
+    if @clearing is some(days) {
+      <ClearDialog id={id} need={need} offered={days} on.close={@clearing = none}/>
+    }
+  </section>
+}
+
+view RunItem(run: Run, on.clear) {
+  var today = queensland.date(Clock.now())
+
+  <li>
+    <div>
+      {words.limit(run.setting.limit)}
+      <small>{words.days(run.days)}</small>
+      if run.setting.reason is some(reason) { <small>{words.from_the_office(reason)}</small> }
+    </div>
+    if run.setting.limit is not none and run.days.last != @today {
+      <button aria-label="Clear {words.days(run.days)}" on.click={on.clear()}>"Clear"</button>
+    }
+  </li>
+}
+
+view SetDialog(id: Text, need: Need, offered: Days, on.close) {
+  <Modal title="How many bins can you fill?" on.close={on.close()}>
+    <form
+      on.submit={
+        await Server.limits.set_own(id, form)
+        await on.close()
+      }
+    >
+      <p>
+        "Enter 0 if you aren't cutting, or your usual {need.with_commas()} to clear a limit. A limit never costs you a bin that you can fill."
+      </p>
+      <BinsField/>
+      <DaysFields offered={offered}/>
+      <FormButtons label="Save the limit" on.cancel={on.close()}/>
+    </form>
+  </Modal>
+}
+
+view ClearDialog(id: Text, need: Need, offered: Days, on.close) {
+  <Modal title="Clear this limit?" on.close={on.close()}>
+    <form
+      on.submit={
+        await Server.limits.set_own(id, need, form)
+        await on.close()
+      }
+    >
+      <p>"On these days you'll be able to fill your usual {words.bins(need)}."</p>
+      <DaysFields offered={offered}/>
+      <FormButtons label="Clear the limit" on.cancel={on.close()}/>
+    </form>
+  </Modal>
+}

@@ -1,0 +1,97 @@
+// The page's lists and forms for limits. Each scene begins at 9 am on Monday 7 June 2027.
+import test_tabs { BrowserTab, css }
+import server/scenarios
+import ./account { joined }
+import ./main { play }
+import ./scenes { between, june, june_mill, onward, voting_mill }
+
+with scenarios
+
+fn listed(farm: BrowserTab) -> List<Text> { farm.texts(css(".limits li > div")) }
+
+fn fill_in(tab: BrowserTab, bins: Str, first: Int, last: Int?) {
+  tab.type("Most bins each day", bins)
+  tab.type("First day", "{june(first)}")
+  if last is some(day) { tab.type("Last day", "{june(day)}") } else { tab.click("No last day") }
+}
+
+test "a grower sets and clears limits on a phone, and sees them as runs of days" with test_tabs {
+  play(() => {
+    mill = june_mill()
+    farm = mill.tab(mill.bo)
+    farm.resize(390, 800)
+    expect farm.is_visible("You have no limits from today on.")
+    for (bins, first, last) in [(0, 8, 12), (20, 9, 9), (60, 10, 10)] {
+      farm.click("Set a limit")
+      expect farm.value("First day") == "2027-06-08" and farm.value("Last day") == "2027-06-08"
+      fill_in(farm, "{bins}", first, last)
+      farm.click("Save the limit")
+    }
+
+    expect listed(farm) == [
+      "Not cutting Tuesday 8 June",
+      "Up to 20 bins Wednesday 9 June",
+      "Not cutting Friday 11 June to Saturday 12 June",
+    ]
+
+    farm.click("Clear Wednesday 9 June")
+    farm.click("Clear the limit")
+    farm.click("Set a limit")
+    fill_in(farm, "0", 13, none)
+    farm.click("Save the limit")
+    expect listed(farm) == ["Not cutting Tuesday 8 June", "Not cutting From Friday 11 June on"]
+    expect listed(mill.tab(mill.ann)).is_empty()
+  })
+}
+
+test "a grower sees an officer's reason, and can clear that limit from tomorrow" with test_tabs {
+  play(() => {
+    mill = june_mill()
+    mill.set_limit_for("Bo", 0, onward(7), "Sold the farm")
+    farm = mill.tab(mill.bo)
+    reason = "From the traffic office: “Sold the farm”"
+    expect listed(farm) == ["Not cutting From Monday 7 June on {reason}"]
+    expect not mill.tab(mill.cy).screen().contains("Sold the farm")
+
+    farm.click("Clear From Monday 7 June on")
+    farm.click("Clear the limit")
+    expect listed(farm) == ["Not cutting Monday 7 June {reason}"]
+    expect farm.count(css(".limits li button")) == 0
+
+    mill.set_limit_for("Bo", 60, between(7, 7), "My mistake")
+    farm.reload()
+    expect listed(farm) == ["No limit Monday 7 June From the traffic office: “My mistake”"]
+  })
+}
+
+test "a refused limit says why beside its field, and keeps what was typed" with test_tabs {
+  play(() => {
+    mill = june_mill()
+    farm = mill.tab(mill.bo)
+    farm.click("Set a limit")
+    wrong: List<(Text, Int, Int, Text)> = [
+      ("61", 8, 8, "A limit can't be over the daily need of 60."),
+      ("-1", 8, 8, "Enter a whole number of bins, from 0 to the daily need."),
+      ("2.5", 8, 8, "Enter a whole number."),
+      ("0", 7, 8, "Start tomorrow or later, as today's trains are out."),
+      ("0", 9, 8, "The last day can't be before the first."),
+    ]
+
+    for (bins, first, last, why) in wrong {
+      fill_in(farm, bins, first, last)
+      farm.click("Save the limit")
+      expect farm.texts(css(".field-error")) == [why] and farm.value("Most bins each day") == bins
+    }
+
+    expect listed(farm).is_empty()
+  })
+}
+
+test "limits are offered only in a decided ballot, to a grower with a need" with test_tabs {
+  play(() => {
+    mill = if each(true, false) { june_mill() } else { voting_mill() }
+    is_decided = mill.seen_by(mill.ann).stage is :decided(_)
+    expect mill.tab(mill.ann).is_visible("Your limits") == is_decided
+    expect not mill.tab(joined("Di")).is_visible("Your limits")
+  })
+}
