@@ -194,7 +194,13 @@ pub fn Roster.own_bins(self, user: User, method: Method, date: Date, available: 
   @share_day(method, date, available)[position]
 }
 
-pub fn Roster.all_bins(self, _officer: Staff, method: Method, date: Date, available: Size) -> List<Int> {
+pub fn Roster.all_bins(
+  self,
+  _officer: Staff,
+  method: Method,
+  date: Date,
+  available: Size,
+) -> List<Int> {
   @share_day(method, date, available)
 }
 

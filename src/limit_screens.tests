@@ -95,3 +95,50 @@ test "limits are offered only in a decided ballot, to a grower with a need" with
     expect not mill.tab(joined("Di")).is_visible("Your limits")
   })
 }
+
+fn rows(office: BrowserTab) -> List<Text> { office.texts(css(".limits tbody tr")) }
+
+test "the officer sees everyone's runs of days, by name and then by date" with test_tabs {
+  play(() => {
+    mill = june_mill()
+    expect mill.tab(mill.officer).is_visible("Nobody has a limit from today on.")
+    mill.set_limit(mill.bo, 0, between(8, 12))
+    mill.set_limit(mill.bo, 20, between(9, 9))
+    mill.set_limit(mill.bo, 60, between(10, 10))
+    mill.set_limit_for("Cy", 15, onward(7), "Short of drivers")
+    expect rows(mill.tab(mill.officer)) == [
+      "Bo 60 0 Tuesday 8 June Clear",
+      "Bo 60 20 Wednesday 9 June Clear",
+      "Bo 60 0 Friday 11 June to Saturday 12 June Clear",
+      "Cy 40 15 From Monday 7 June on Short of drivers Clear",
+    ]
+
+    expect not mill.tab(mill.ann).is_visible("Growers' limits")
+  })
+}
+
+test "the officer sets and clears the limit of a grower who has left, each with a reason"
+    with test_tabs {
+  play(() => {
+    mill = june_mill()
+    mill.set_disabled("Bo", true)
+    office = mill.tab(mill.officer)
+    office.click("Set a grower's limit")
+    expect office.value("First day") == "2027-06-07"
+    office.type("Grower", "bo")
+    office.click("Bo (needs 60)")
+    fill_in(office, "0", 7, none)
+    office.click("Save the limit")
+    expect office.count(css(".field-error")) == 1 and rows(office).is_empty()
+    office.type("Reason, which they'll see", "Sold the farm")
+    office.click("Save the limit")
+    expect rows(office) == ["Bo 60 0 From Monday 7 June on Sold the farm Clear"]
+
+    office.click("Clear Bo's limit, From Monday 7 June on")
+    office.type("First day", "2027-06-09")
+    office.type("Reason, which they'll see", "The sale fell through")
+    office.click("Clear the limit")
+    expect rows(office) == ["Bo 60 0 Monday 7 June to Tuesday 8 June Sold the farm Clear"]
+    expect mill.bins_on(june(8)) == [34, 86, 0] and mill.bins_on(june(9)) == [24, 60, 36]
+  })
+}

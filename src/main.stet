@@ -22,7 +22,13 @@ import ./secret_ballot  // so that its claims are proved
 import ./state { database }
 
 // Nothing else can look inside a private row.
-claim never uses private_rows.read_as except [access.own, access.all_needs, access.schedule_of, access.final_tally, rules.inside]
+claim never uses private_rows.read_as except [
+  access.own,
+  access.all_needs,
+  access.schedule_of,
+  access.final_tally,
+  rules.inside,
+]
 
 // Votes can still change once everyone has voted, so no query may work out the count for itself.
 claim never uses access.final_tally except [results.count_votes, rules.fair_count]

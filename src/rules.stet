@@ -222,7 +222,11 @@ pub fn explained_limits(before: State, after: State, tx: Tx) -> Bool {
 
 // Tests the first day of each stretch whose setting has changed. Neither schedule changes between
 // its steps, so those are the only days to look at.
-fn all_new_settings(was: Private<Schedule>?, now: Private<Schedule>?, rule: fn(Step) -> Bool) -> Bool {
+fn all_new_settings(
+  was: Private<Schedule>?,
+  now: Private<Schedule>?,
+  rule: fn(Step) -> Bool,
+) -> Bool {
   (earlier, later) = (inside(was) else Schedule {}, inside(now) else Schedule {})
   (earlier.steps + later.steps).all(step => {
     setting = later.on(step.from)

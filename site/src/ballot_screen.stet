@@ -5,6 +5,7 @@ import ../../src/needs
 import ../../src/short_days { ListedDay }
 import ./ballot_heading { Heading }
 import ./layout { Shell }
+import ./limit_table { EveryonesLimits }
 import ./next_step { NextStep }
 import ./outlook { AnyShortage, Forecasts }
 import ./own_limits { OwnLimits }
@@ -52,6 +53,7 @@ view Harvest(ballot: Overview, days: List<ListedDay>, is_officer: Bool) {
   if ballot.stage is not :decided(_) { return }
   <ShortDayList ballot={ballot} days={days} is_officer={is_officer}/>
   if ballot.my_need is some(need) { <OwnLimits id={ballot.id} need={need}/> }
+  if is_officer { <EveryonesLimits id={ballot.id}/> }
 }
 
 view Totals(ballot: Overview) {

@@ -13,7 +13,13 @@ pub view DaysFields(offered: Days) {
 
   <Field label="First day" name="first" type="date" value="{offered.first}" required/>
   if not @has_no_end {
-    <Field label="Last day" name="last" type="date" value="{offered.last else offered.first}" required/>
+    <Field
+      label="Last day"
+      name="last"
+      type="date"
+      value="{offered.last else offered.first}"
+      required
+    />
   }
   <label><input type="checkbox" checked={edit @has_no_end}/>"No last day"</label>
 }

@@ -65,12 +65,13 @@ view SetDialog(id: Text, need: Need, offered: Days, on.close) {
   <Modal title="How many bins can you fill?" on.close={on.close()}>
     <form
       on.submit={
+        // allow(unchecked-edit): a later limit is meant to replace earlier ones, whoever set them.
         await Server.limits.set_own(id, form)
         await on.close()
       }
     >
       <p>
-        "Enter 0 if you aren't cutting, or your usual {need.with_commas()} to clear a limit. A limit never costs you a bin that you can fill."
+        "Enter 0 if you aren't cutting, or your usual {need.with_commas()} to clear a limit. On a short day, you keep as much of your share as you can fill."
       </p>
       <BinsField/>
       <DaysFields offered={offered}/>
@@ -83,6 +84,7 @@ view ClearDialog(id: Text, need: Need, offered: Days, on.close) {
   <Modal title="Clear this limit?" on.close={on.close()}>
     <form
       on.submit={
+        // allow(unchecked-edit): a later limit is meant to replace earlier ones, whoever set them.
         await Server.limits.set_own(id, need, form)
         await on.close()
       }

@@ -47,7 +47,14 @@ pub Line is fields.Fields
 view DeliveryTable(deliveries: List<Delivery>) {
   // One page holds every grower, so that none is left off the printout.
   var query = data_table.Query { page_size: deliveries.size }
-  live lines = deliveries.map(it => Line { id: it.id, name: it.name, need: it.need, limit: it.limit, bins: it.bins })
+  live lines = deliveries.map(it => Line {
+    id: it.id,
+    name: it.name,
+    need: it.need,
+    limit: it.limit,
+    bins: it.bins,
+  })
+
   live has_limits = deliveries.any(it => it.limit is not none)
   live columns = [
     data_table.column("name", "Grower", cell_class: "wrap"),
