@@ -142,3 +142,13 @@ test "the officer sets and clears the limit of a grower who has left, each with 
     expect mill.bins_on(june(8)) == [34, 86, 0] and mill.bins_on(june(9)) == [24, 60, 36]
   })
 }
+
+test "the page on the methods explains handing back, with an example" with test_tabs {
+  play(() => {
+    tab = joined("ann").open_tab("/methods")
+    expect tab.count(css(".handing-back li")) == 4
+    expect tab.is_visible(
+      "In proportion, the three farms share 120 bins as 12, 36 and 72. If the medium farm isn't cutting, the small farm gets 17 and the large farm 103."
+    )
+  })
+}

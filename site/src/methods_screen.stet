@@ -1,4 +1,5 @@
 // How the methods work, shown on three made-up farms.
+import ../../share/handing_back
 import ../../share/methods { Method, Need }
 import ../../share/outcomes
 import ./drawings { CurveChart, MethodName, Share }
@@ -30,6 +31,33 @@ view MethodsScreen() at "/methods" in Shell {
       <li>"With equal cuts, the larger needs take the odd cuts."</li>
       <li>"Between growers with the same need, whoever entered theirs first gets the odd bin."</li>
     </ul>
+  </section>
+  <HandingBack/>
+}
+
+view HandingBack() {
+  live shares = methods.allocate(:proportional, example_needs, 120)
+  live passed_on = handing_back.share_day(:proportional, example_needs, [20, 0, 120], 120)
+
+  <section class="handing-back">
+    <h2>"Handing back bins that you can't fill"</h2>
+    <p>
+      "Once a method is recorded, you can set a limit: the most bins that you can fill each day. A short day is then shared like this."
+    </p>
+    <ol>
+      <li>"The bins are shared by the recorded method and the locked needs."</li>
+      <li>"Each grower hands back any bins above their limit."</li>
+      <li>
+        "Those are shared by the same method among the growers who could fill more. Each one's need in this sharing is how many more they could fill."
+      </li>
+      <li>"Bins that nobody can fill are spare."</li>
+    </ol>
+    <p>
+      "You get at least your share with no limits, or your own limit if that's less. Odd bins are settled in each sharing by itself."
+    </p>
+    <p>
+      "In proportion, the three farms share 120 bins as {@shares[0]}, {@shares[1]} and {@shares[2]}. If the medium farm isn't cutting, the small farm gets {@passed_on[0]} and the large farm {@passed_on[2]}."
+    </p>
   </section>
 }
 
