@@ -49,6 +49,16 @@ test "the bins of a grower who isn't cutting go to the others, on just those day
   })
 }
 
+test "a run sheet that's already open gains its first limit" with test_tabs {
+  play(() => {
+    mill = june_mill()
+    sheet = run_sheet(mill, 8)
+    mill.set_limit(mill.bo, 20, between(8, 8))
+    scenarios.wait(10s)
+    expect column(sheet, 3) == ["", "20", ""] and column(sheet, 4) == ["71", "20", "29"]
+  })
+}
+
 test "they're passed on by the recorded method" {
   play(() => {
     is_equal_bins = each(true, false)

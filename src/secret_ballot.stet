@@ -10,6 +10,7 @@ import ../share/queensland
 import ./ballot { Paper }
 import ./ballots
 import ./facts
+import ./limits
 import ./needs
 import ./opening
 import ./roll
@@ -75,6 +76,25 @@ pub fn in_short_days(db: State, revote: Revote, user: User, now: Now, id: Text) 
   claim result
 
   revote.is_hidden_from(db, it => short_days.list(user, now, it, id))
+}
+
+pub fn in_own_limits(db: State, revote: Revote, user: User, now: Now, id: Text) -> ProofOnly<Bool>
+    fails nothing {
+  claim result
+
+  revote.is_hidden_from(db, it => limits.mine(user, now, it, id))
+}
+
+pub fn in_all_limits(
+  db: State,
+  revote: Revote,
+  officer: Staff,
+  now: Now,
+  id: Text,
+) -> ProofOnly<Bool> fails nothing {
+  claim result
+
+  revote.is_hidden_from(db, it => limits.everyone(officer, now, it, id))
 }
 
 pub fn in_roll(db: State, revote: Revote, officer: Staff, id: Text) -> ProofOnly<Bool>

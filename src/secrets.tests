@@ -6,6 +6,7 @@ import server/two_worlds { Worlds }
 import ../share/methods { Method, Need }
 import ../share/outcomes { by_method }
 import ./ballot { Shortage }
+import ./limits
 import ./main { play }
 import ./needs
 import ./opening { Figures }
@@ -13,6 +14,7 @@ import ./people { id_of }
 import ./results
 import ./roll { Grower }
 import ./scenes { Mill, first_vote, march, mill_with_needs, new_mill, use_every_call, voting_mill }
+import ./schedule { Days }
 import ./short_days
 import ./votes
 
@@ -105,6 +107,31 @@ test "a grower can't tell why another's need was sent back" {
   })
 }
 
+// ## Limits
+
+// Ann's need of 20 is met in both worlds, so her own bins have nothing to give away. The other
+// bins, and the spare ones, are different.
+test "a grower can't tell who has a limit, what it is, or why" {
+  set_time_limit(5m)
+  two_worlds.run(play, worlds => {
+    mill = mill_with_needs()
+    vote_and_count(mill)
+    decide_and_post(mill)
+    (bo, cy) = (id_of(mill.officer, "bo"), id_of(mill.officer, "cy"))
+    (one_day, for_good) =
+      (Days { first: march(9), last: march(9) }, Days { first: march(1), last: none })
+    outsiders = [copy mill.ann, anonymous()]
+    _ = worlds.secretly_either(
+      owner: mill.bo,
+      outsiders: outsiders,
+      () => mill.officer.post_call(Server.limits.set_for(mill.id, bo, 30, one_day, "Too wet")),
+      () => mill.officer.post_call(Server.limits.set_for(mill.id, cy, 0, for_good, "Sold up")),
+    )
+    pry(mill, outsiders)
+    _ = use_every_call(mill.officer, mill.ann, mill.bo)
+  })
+}
+
 // ## Votes
 
 test "not even an officer can tell how a grower has voted, while voting is open" {
@@ -136,6 +163,7 @@ fn vote_stays_secret(go_on: concurrent fn(Mill)) {
     pry(mill, outsiders)
     other = use_every_call(mill.officer, mill.bo, mill.ann)
     _ = mill.officer.send(Server.short_days.run_sheet(other.id, march(10)))
+    other.set_limit(mill.bo, 5, Days { first: march(10), last: none })
   })
 }
 
@@ -167,6 +195,7 @@ fn counted_votes_stay_secret(go_on: concurrent fn(Mill)) {
     pry(mill, outsiders)
     other = use_every_call(mill.officer, mill.bo, mill.ann)
     _ = mill.officer.send(Server.short_days.run_sheet(other.id, march(10)))
+    other.set_limit(mill.bo, 5, Days { first: march(10), last: none })
   })
 }
 
@@ -220,6 +249,9 @@ fn pry(mill: Mill, outsiders: [TestClient]) {
     }))
 
     _ = outsider.post_call(Server.short_days.run_sheet(id, march(9)))
+    ninth = Days { first: march(9), last: march(9) }
+    _ = outsider.post_call(Server.limits.set_own(id, 15, ninth))
+    _ = outsider.post_call(Server.limits.set_for(id, growers[2].id, 30, ninth, "Too wet"))
     _ = outsider.post_call(Server.people.withdraw(growers[0].id))
   }
 
