@@ -16,8 +16,9 @@ pub fn share_day(method: Method, needs: [Need], fillable: [Limit], available: Si
   // A bin is left at the mill only if nobody can fill it.
   claim result.sum() == min(available, fillable.sum(it => it))
 
-  // Nobody loses a bin that they can fill, or is sent one that they can't.
-  claim every i in 0..needs.size { min(first[i], fillable[i]) <= result[i] <= fillable[i] }
+  // Nobody is sent a bin that they can't fill, or loses one of their first share that they can.
+  claim every i in 0..needs.size { 0 <= result[i] <= fillable[i] }
+  claim every i in 0..needs.size { min(first[i], fillable[i]) <= result[i] }
 
   // Where nobody has a bin to hand back, nothing moves.
   claim if every i in 0..needs.size { first[i] <= fillable[i] } { result == first }

@@ -159,6 +159,8 @@ pub fn Standing.curve(self) -> List<Outcome> { outcomes.curve(@needs, @position)
 // ## Limits
 
 fn schedule_of(db: State, id: Str, grower_id: Str) -> Schedule {
+  claim identical(result, facts.schedule_of(db, id, grower_id))
+
   stored = db.limits.get((id, grower_id)) else return Schedule {}
   stored.read(private_rows.read_as(stored.owner)) else never
 }
@@ -174,34 +176,81 @@ pub fn named_schedule(db: State, _officer: Staff, id: Str, grower_id: Str) -> Sc
 // own bins from it, and nobody else's.
 pub type Roster { growers: List<GrowerNeed>, schedules: List<Schedule> }
 
+pub spec fn Roster.is_of(self, db: State, id: Str) -> Bool {
+  identical(@growers[..], roll(db, id))
+    and @schedules.size == @growers.size
+    and every i, it in @growers {
+      identical(@schedules[i], facts.schedule_of(db, id, it.grower_id))
+    }
+}
+
 pub fn roster(db: State, id: Str) -> Roster {
+  claim result.is_of(db, id)
+
   growers = all_needs(db, id)
   schedules = growers.map(it => schedule_of(db, id, it.grower_id))
   Roster { growers, schedules }
 }
 
-fn Roster.share_day(self, method: Method, date: Date, available: Size) -> List<Int> {
-  fillable = List.filled_by(@growers.size, i => {
-    @schedules[i].on(date).limit else Limit(@growers[i].need)
-  })
+fn Roster.fillable(self, date: Date) -> List<Limit> {
+  claim every db: State, id: Text {
+    if @is_of(db, id) { result == facts.fillable(db, id, date) }
+  }
 
-  handing_back.share_day(method, @growers.map(it => it.need), fillable, available)
+  List.filled_by(@growers.size, i => @schedules[i].on(date).limit else Limit(@growers[i].need))
+}
+
+fn Roster.share_day(self, method: Method, date: Date, available: Size) -> List<Int> {
+  claim every db: State, id: Text {
+    if @is_of(db, id) { facts.is_run_sheet(result, db, id, method, date, available) }
+  }
+
+  handing_back.share_day(method, @growers.map(it => it.need), @fillable(date), available)
 }
 
 // This is none if the user has no need in the ballot.
 pub fn Roster.own_bins(self, user: User, method: Method, date: Date, available: Size) -> Int? {
+  claim every db: State, id: Text {
+    if @is_of(db, id) {
+      result == facts.final_bins(db, id, user.id, method, date, available)
+    }
+  }
+
   position = try @growers.find_where(it => it.grower_id == user.id)
   @share_day(method, date, available)[position]
 }
 
-pub fn Roster.all_bins(
-  self,
+// Only an officer may see everyone's final bins. These are in turn.
+pub fn named_bins(
+  db: State,
   _officer: Staff,
+  id: Str,
   method: Method,
   date: Date,
   available: Size,
 ) -> List<Int> {
-  @share_day(method, date, available)
+  claim result.size == roll(db, id).size
+  claim result.sum() == min(available, facts.fillable(db, id, date).sum(it => it))
+  claim every i, it in roll(db, id) {
+    facts.final_bins(db, id, it.grower_id, method, date, available) == result[i]
+  }
+
+  claim every i, it in roll(db, id) {
+    most = facts.setting_of(db, id, it.grower_id, date).limit else Limit(it.need)
+    0 <= result[i] <= most <= it.need
+      and if facts.share_of(db, id, it.grower_id, method, available) is some(share) {
+        min(share, most) <= result[i]
+      }
+  }
+
+  everyone = roster(db, id)
+
+  // No grower is listed twice, so looking one up by their id finds the same place.
+  prove every i, grower in roll(db, id) {
+    roll(db, id).find_where(it => it.grower_id == grower.grower_id) == i
+  }
+
+  everyone.share_day(method, date, available)
 }
 
 // The ids of the growers whose bins on any of these days are different in `later`.

@@ -116,6 +116,22 @@ pub spec fn final_bins(
   handing_back.share_day(method, needs, most, available).get(position)
 }
 
+// Whether `bins` has each grower's final bins, in turn.
+pub spec fn is_run_sheet(
+  bins: [Int],
+  db: State,
+  id: Str,
+  method: Method,
+  date: Date,
+  available: Size,
+) -> Bool {
+  roll = access.roll(db, id)
+  (needs, most) = (roll.map(it => it.need), fillable(db, id, date))
+  roll.size <= methods.max_growers
+    and every i in 0..roll.size { most[i] <= needs[i] }
+    and bins == handing_back.share_day(method, needs, most, available)
+}
+
 // ## Votes
 
 // Whether they have a need in any ballot that has opened, and has no result and isn't called off.

@@ -7,6 +7,7 @@ import ../share/handing_back { Limit }
 import ../share/methods { Need }
 import ../share/queensland { max_days_ahead }
 import ./access
+import ./facts
 import ./notices
 import ./roll
 import ./schedule { Days, Run, Schedule, Setting }
@@ -15,6 +16,11 @@ import ./state { State }
 
 // The user's own limits, from today on.
 export query mine(user: User, now: Now, db: State, id: Text) -> List<Run> {
+  claim succeeds == (db.ballots.row(id) is not none)
+  claim if succeeds {
+    facts.schedule_of(db, id, user.id).has_runs(result, queensland.date(now))
+  }
+
   _ = access.find_ballot(db, id)
   access.own_schedule(db, user, id).runs_from(queensland.date(now))
 }
@@ -23,6 +29,18 @@ pub data GrowerLimits { key id: Text, name: Text, need: Need, runs: List<Run> }
 
 // Each of the ballot's growers, with any limits from today on.
 export query everyone(officer: Staff, now: Now, db: State, id: Text) -> List<GrowerLimits> {
+  claim succeeds == (db.ballots.row(id) is not none)
+  claim if succeeds {
+    result.map(it => it.id) == access.roll(db, id).map(it => it.grower_id)
+  }
+
+  claim if succeeds {
+    every it in result {
+      it.name == (db.names.row(it.id) else "")
+        and facts.schedule_of(db, id, it.id).has_runs(it.runs, queensland.date(now))
+    }
+  }
+
   _ = access.find_ballot(db, id)
   roll.growers_in(db, officer, id).map(grower => GrowerLimits {
     id: grower.id,
@@ -41,8 +59,13 @@ export mutation set_own(
   bins: Limit,
   days: Days,
 ) {
+  claim if user.id == tx.user_id {
+    succeeds == may_set(old db, id, user.id, bins, days, tx.now, soonest: 1)
+      and (fails or is_set(old db, db, id, user.id, bins, days, reason: none))
+  }
+
   _ = access.recorded_method(db, id)
-  need = access.own_entry(db, user, id)?.need
+  need = access.standing(db, user, id)?.need()
     else fail calls.invalid("You have no need in this ballot, so you can't have a limit.")
   if days.first <= queensland.date(tx.now) {
     fail calls.invalid("Start tomorrow or later, as today's trains are out.", field: "first")
@@ -50,15 +73,9 @@ export mutation set_own(
 
   check_days(days, tx.now)
   setting = Setting { limit: as_limit(bins, need) }
+  later = access.own_schedule(db, user, id).replacing(days, setting)
   grower_id = copy tx.user_id
-  save(
-    edit db,
-    edit tx,
-    id,
-    grower_id,
-    days,
-    access.own_schedule(db, user, id).replacing(days, setting),
-  )
+  save(edit db, edit tx, id, grower_id, days, later)
 }
 
 export mutation set_for(
@@ -71,6 +88,9 @@ export mutation set_for(
   days: Days,
   reason: Reason,
 ) {
+  claim succeeds == may_set(old db, id, grower_id, bins, days, tx.now, soonest: 0)
+  claim if succeeds { is_set(old db, db, id, grower_id, bins, days, reason) }
+
   _ = access.recorded_method(db, id)
   need = access.named_need(db, officer, id, grower_id)
     else fail calls.invalid("They have no need in this ballot, so they can't have a limit.")
@@ -83,17 +103,55 @@ export mutation set_for(
   earlier = access.named_schedule(db, officer, id, grower_id)
   later = earlier.replacing(days, setting)
   if later != earlier and grower_id != tx.user_id {
-    notices.tell(
-      db,
-      edit tx,
-      id,
-      grower_id,
-      :own_limit,
-      "the traffic office has changed your limit",
-    )
+    news = "the traffic office has changed your limit"
+    notices.tell(db, edit tx, id, grower_id, :own_limit, news)
   }
 
   save(edit db, edit tx, id, grower_id, days, later)
+}
+
+// `soonest` is 0 if the limit may start today, and 1 if it has to wait for tomorrow.
+spec fn may_set(
+  db: State,
+  id: Str,
+  grower_id: Str,
+  bins: Limit,
+  days: Days,
+  now: Moment,
+  soonest: Int,
+) -> Bool {
+  today = queensland.date(now).day_number()
+  (first, last) = (days.first.day_number(), (days.last else days.first).day_number())
+  facts.recorded_method(db, id) is not none
+    and facts.need_of(db, id, grower_id) is some(need)
+    and bins <= need
+    and today + soonest <= first <= last <= today + 90
+}
+
+// Those days have the new limit, and no other day, grower or ballot has changed.
+spec fn is_set(
+  before: State,
+  after: State,
+  id: Str,
+  grower_id: Str,
+  bins: Limit,
+  days: Days,
+  reason: Reason?,
+) -> Bool {
+  limit = if facts.need_of(before, id, grower_id) is some(need) and bins < need {
+    some(bins)
+  } else {
+    none
+  }
+
+  after.limits.differs_only_at(before.limits, (id, grower_id)) and every day: Date {
+    facts.setting_of(after, id, grower_id, day)
+      == if days.has(day) {
+        Setting { limit, reason }
+      } else {
+        facts.setting_of(before, id, grower_id, day)
+      }
+  }
 }
 
 fn check_days(days: Days, now: Moment) {
@@ -125,6 +183,10 @@ fn as_limit(bins: Limit, need: Need) -> Limit? {
 
 // Also tells each other grower whose bins have changed on any of those days that's posted.
 fn save(edit db: State, edit tx: Tx, id: Str, grower_id: Str, days: Days, take limits: Schedule) {
+  claim succeeds == (facts.recorded_method(old db, id) is not none)
+  claim if succeeds { identical(facts.schedule_of(db, id, grower_id), old limits) }
+  claim db.limits.differs_only_at((old db).limits, (id, grower_id))
+
   method = access.recorded_method(db, id)
   posted = db.short_days.all()
     .under(id)

@@ -30,6 +30,13 @@ fn Schedule.begun_by(self, day: Date) -> Size {
 }
 
 pub fn Schedule.on(self, day: Date) -> Setting {
+  claim if @steps.is_empty() or day < @steps[0].from { result == Setting {} }
+  claim every i, step in @steps {
+    if step.from <= day and (i + 1 == @steps.size or day < @steps[i + 1].from) {
+      result == step.setting
+    }
+  }
+
   begun = @begun_by(day)
   if begun == 0 { Setting {} } else { @steps[begun - 1].setting }
 }
@@ -62,10 +69,33 @@ pub fn Schedule.replacing(self, days: Days, setting: Setting) -> Schedule {
 
 pub data Run { days: Days, setting: Setting }
 
+// Whether `runs` gives the setting of each day from `today` on that has one, and says nothing else.
+pub spec fn Schedule.has_runs(self, runs: [Run], today: Date) -> Bool {
+  every day: Date {
+    every run in runs {
+      if run.days.has(day) { today <= day and run.setting == @on(day) }
+    } and (day < today or @on(day) == Setting {} or any run in runs { run.days.has(day) })
+  }
+}
+
 // The days from `today` on that have a limit or a reason, in order.
 pub fn Schedule.runs_from(self, today: Date) -> List<Run> {
+  claim @has_runs(result, today)
+
   var runs = List<Run>()
   for i, step in @steps {
+    invariant every run in runs {
+      every day: Date {
+        if run.days.has(day) { today <= day and run.setting == @on(day) }
+      }
+    }
+
+    invariant every day: Date {
+      if today <= day and @begun_by(day) <= i and @on(day) != Setting {} {
+        any run in runs { run.days.has(day) }
+      }
+    }
+
     last = @steps.get(i + 1).map(next => next.from.plus_days(-1) else never)
     days = Days { first: if step.from < today { today } else { step.from }, last }
     if step.setting != Setting {} and days.has(days.first) {

@@ -89,15 +89,16 @@ export query run_sheet(officer: Staff, now: Now, db: State, id: Text, date: Date
   // Limits never cost a grower a bin that they can fill, and nobody is sent more than their own.
   claim if succeeds {
     every it in result.deliveries {
-      facts.share_of(db, id, it.id, result.method, result.posting.shortage.available) is some(share)
-        and min(share, it.limit else it.need) <= it.bins <= (it.limit else it.need)
+      most = it.limit else it.need
+      unlimited = facts.share_of(db, id, it.id, result.method, result.posting.shortage.available)
+      it.bins <= most and if unlimited is some(share) { min(share, most) <= it.bins }
     }
   }
 
   method = access.recorded_method(db, id)
   posting = find_posting(db, id, date, now)
   growers = roll.growers_in(db, officer, id)
-  shares = access.roster(db, id).all_bins(officer, method, date, posting.shortage.available)
+  shares = access.named_bins(db, officer, id, method, date, posting.shortage.available)
   var deliveries = List<Delivery>()
   for i, grower in growers {
     deliveries.push(Delivery {
