@@ -63,8 +63,18 @@ pub fn Schedule.replacing(self, days: Days, setting: Setting) -> Schedule {
   started = @switching(days.first, setting)
   last = days.last else return started
   next_day = last.plus_days(1) else panic("the calendar has run out")
-  resumed = started.switching(next_day, @on(next_day))
-  Schedule { steps: resumed.steps + @steps[@begun_by(next_day)..] }
+  prove every day: Date { (last < day) == (next_day <= day) }
+  started.switching(next_day, @on(next_day)).rejoining(self, next_day)
+}
+
+// Goes on with the other's steps, after a day on which the two agree.
+fn Schedule.rejoining(self, other: Schedule, from: Date) -> Schedule {
+  proved require @on(from) == other.on(from)
+  claim every day: Date {
+    result.on(day) == if from <= day { other.on(day) } else { @on(day) }
+  }
+
+  Schedule { steps: @steps[..@begun_by(from)] + other.steps[other.begun_by(from)..] }
 }
 
 pub data Run { days: Days, setting: Setting }
@@ -84,6 +94,7 @@ pub fn Schedule.runs_from(self, today: Date) -> List<Run> {
 
   var runs = List<Run>()
   for i, step in @steps {
+    // The runs so far are right, and leave out no day that the earlier steps cover.
     invariant every run in runs {
       every day: Date {
         if run.days.has(day) { today <= day and run.setting == @on(day) }
