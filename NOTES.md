@@ -1,6 +1,7 @@
 # Notes
 
 ## Open questions
+- **Should a limit lower its grower's part of the bins that others hand back?** Today it can, as the second sharing goes by what more each can fill. With needs of 40, 100 and 60, 120 bins in proportion and the third grower limited to 20, the second gets 71 with no limit, but 66 with a limit of 70. Her 60 with no limits at all is safe, but she does better by overstating what she can fill.
 - **Does an officer need a reason to clear a limit?** Today they do, since clearing is setting a limit of the locked need. Its grower sees those days as "No limit", with the reason, until they've passed or are set again.
 
 ## Rules that must always hold
@@ -45,7 +46,7 @@ A *limit* is the most bins that a grower can fill each day, in one decided ballo
 - A grower sets their own from tomorrow on. An officer sets anyone's from today on, with a reason that its grower sees.
 - A later limit replaces earlier ones on just the days that it covers, whoever set them.
 - A short day is first shared by the locked needs, and each grower hands back any bins above their limit. Those are shared by the same method among the growers who could fill more, in their order of entry, with what more each can fill as their need. The rest are spare.
-- Limits never cost a grower a bin that they can fill. They get at least the smaller of their own limit and their share with no limits, and never more than their limit or need.
+- Limits never cost a grower a bin of their share that they can fill. They get at least the smaller of their own limit and their share with no limits, and never more than their limit or need.
 - A run sheet adds up to the day's bins, or to all that can be filled if that's less.
 - Once a day has passed, nothing changes its limits or anyone's bins.
 

@@ -1,18 +1,19 @@
 # Before the Bins Run Short
 
-Cane growers vote before harvest on how railway bins will be shared when there aren't enough. Growers enter their daily need, and the traffic officer enters possible shortages. Each grower sees what three methods would give them, and approves those that they could live with. The officer records the most approved. When bins really do run short, the app shares them by that method, emails the growers, and gives the officer a run sheet to print.
+Cane growers vote before harvest on how railway bins will be shared when there aren't enough. Growers enter their daily need, and the traffic officer enters possible shortages. Each grower sees what three methods would give them, and approves those that they could live with. The officer records the most approved. When bins really do run short, the app shares them by that method, emails the growers, and gives the officer a run sheet to print. A grower who can't fill their bins sets a limit, and the rest are passed on.
 
     ADMIN_EMAIL=you@example.com ADMIN_PASSWORD=a-long-password stet run --watch
 
 Open http://127.0.0.1:8081 and sign in. You're an admin, which includes being a traffic officer. Invite two or more growers under People, and start a ballot. Their invitations are printed in the terminal, as they are by a built server if you set SMTP=log. `stet run --watch` and `stet test` need Node 22.15 or later.
 
-NOTES.md has the rules, their known limits, and the one question that's still open.
+NOTES.md has the rules, their known limits, and the questions that are still open.
 
 ## What's proved
 - **Sharing.** Given any needs of up to a million growers, no method crashes. In a shortage each hands out exactly the available whole bins, and nobody gets more than they need or less than zero.
 - **Each method is what it says, to within one bin.** In proportion, everyone is less than a bin from their exact share. With equal bins, nobody left short is more than a bin behind anyone. With equal cuts, nobody loses over a bin more than a grower who still gets some.
-- **The figures that people are sent.** In a grower's forecasts, chart and short days, and in the officer's comparison, each figure is that grower's own bins under the named method. It's worked out from all of the ballot's saved needs, and no others. The chart runs from no bins up to enough for everyone.
-- **A run sheet** has each of the ballot's growers once, with the bins that they're shown themselves, by the recorded method. It adds up to the day's bins, and sends nobody more than they need.
+- **The figures that people are sent.** In a grower's forecasts, chart and short days, and in the officer's comparison, each figure is that grower's own bins under the named method. It's worked out from all of the ballot's saved needs, and no others. A short day's also uses that day's saved limits, and the rest use none. The chart runs from no bins up to enough for everyone.
+- **A run sheet** has each of the ballot's growers once, with their limit and the bins that they're shown themselves, by the recorded method. It adds up to the day's bins, or to all that can be filled if that's less.
+- **Handing back.** A run sheet sends nobody more than their limit or need, or less than the smaller of their limit and their share with no limits. If nobody has a bin to hand back, the shares are as they'd be with no limits. How the bins that are handed back get divided is only tested.
 - **The lock.** No call adds, changes or removes a need or a possible shortage once voting has opened, or unlocks them again.
 - **The stages.** A ballot never skips a stage or goes back one, is never deleted, and isn't revived once it's called off. Its last day is never brought forward.
 - **Who changes what.** Only an officer changes a ballot. Only the grower sets their own need or vote, and nobody removes a vote. An officer can't enter a need, but can send one back, with a reason that's saved for its grower.
@@ -22,8 +23,10 @@ NOTES.md has the rules, their known limits, and the one question that's still op
 - **Voting.** Only someone with a need in a ballot votes in it, from its opening until it's counted or called off, and never after midnight in Queensland on its last day. It can be counted just when that has passed or everyone has voted.
 - **The result.** The count is the number of that ballot's saved votes that approve each method. Only a method that won it can be recorded, and one that tied takes a reason, whichever call records it. A count with a winner can't be called off, and a recorded result never changes. Everyone is sent the count and the result as they were saved.
 - **Short days.** Only an officer posts, changes or removes one, only in a decided ballot, and never for a day that has passed. It has fewer bins than are needed, and a new one never puts a grower on two run sheets for one date.
+- **Limits.** Only its grower or an officer sets one, in a decided ballot in which that grower has a need. A limit is accepted just when it's within the need, starts tomorrow or later (today or later for an officer), doesn't end before it starts, and has no day over 90 ahead. It then replaces that grower's limit and reason on just its own days, and the locked need clears the limit. No call changes the limits of a day that has passed, or another's limit without a reason.
+- **The lists of limits.** A grower's list has their own saved limits and reasons from today on, and nothing else. The officer's has each grower's, under their name. A short day gives a grower no limit or reason but their own.
 - **Valid calls work.** The calls that enter a need, cast a vote, count and record accept whatever these rules allow, unless the screen was stale, and save what was asked for.
-- **A vote is hidden from the ballot's queries.** Changing a saved vote makes no difference to what anyone else is sent, or refused, by the list of ballots, an overview, the forecasts, the short days, or the officer's comparison, readiness check or run sheet. That leaves any saved count as it is, since everyone sees it.
+- **A vote is hidden from the ballot's queries.** Changing a saved vote makes no difference to what anyone else is sent, or refused, by the list of ballots, an overview, the forecasts, the short days, the lists of limits, or the officer's comparison, readiness check or run sheet. That leaves any saved count as it is, since everyone sees it.
 
 ### Where the proofs stop
 - They go from the saved rows to what a query or a mutation returns. They trust Stet's store, and its sign-in to say who is calling and in what role. They don't cover the page.
@@ -33,21 +36,22 @@ NOTES.md has the rules, their known limits, and the one question that's still op
 
 ## What's only tested
 - **Who gets an odd bin,** and that changing a need keeps a grower's turn. The methods are also compared with dealing out bins one at a time, and are run on a million growers.
-- **The rest of secrecy.** src/secrets.tests changes a secret and compares every route's replies. It swaps two growers' needs in a ballot that's collecting, voting, counted, called off, or decided with a short day. It changes votes in the last four of those, and also a send-back's reason and an email address. It doesn't compare timing. NOTES.md says what totals and counts give away.
-- **Who may call what,** beyond the changes above. The generated access test can't try opening a vote as a grower, and `stet test` says so. src/opening.tests does that by hand.
-- **The other calls and limits,** such as the rest of what it takes to open voting, the 90 days, stale screens and accounts. So is that an opening, a short day, an invitation or a change to an account goes through when nothing is in its way, and that a refusal names the right people, day or ballot and mails nobody.
+- **Who gets the bins that are handed back.** That's compared with doing the four steps by hand, a bin at a time, and run on a million growers. That limits are listed in order, with neighbouring days joined, is compared with a calendar.
+- **The rest of secrecy.** src/secrets.tests changes a secret and compares every route's replies. It swaps two growers' needs in a ballot that's collecting, voting, counted, called off, or decided with a short day. It changes votes in the last four of those, and also a send-back's reason, an email address, and who has what limit and why. It doesn't compare timing. NOTES.md says what totals and counts give away.
+- **Who may call what,** beyond the changes above. The generated access test can't try opening a vote as a grower, and `stet test` says so. src/opening.tests does that by hand. It also has no limit to look for, since setting one would stop it from trying the count and the result, so src/secrets.tests covers those.
+- **The other calls and bounds,** such as the rest of what it takes to open voting, the 90 days for a vote or a short day, stale screens and accounts. So is that an opening, a short day, an invitation or a change to an account goes through when nothing is in its way, and that a refusal names the right people, day or ballot and mails nobody.
 - **That the voters' order is alphabetical.**
 - **What earlier builds saved:** a send-back with no wait, a shared name, a day that was posted twice, and an open ballot with a disabled or promoted grower.
-- **The emails,** including that the last one about a ballot or a short day is its latest news, when the relay has been slow or down.
-- **The page,** including that each figure is drawn beside the right grower and method.
+- **The emails,** including who is told when a limit changes, and that the last one about a ballot or a short day is its latest news, when the relay has been slow or down.
+- **The page,** including that each figure is drawn beside the right grower and method, and a run sheet's "Short by" and spare bins.
 - **Crashes and races.** A vote is tried with every single fault that Stet simulates. Some races are tried in only some of their orders, and `stet test` says which. For thousands, give one more time, as in `stet test src/results.tests --only races --for 1m`.
 
 ## Finding your way
-- share/ has the arithmetic, which the server and the page both use. Start at methods.stet.
-- src/ is the server. state.stet has what's saved, rules.stet how it may change, and access.stet who may see it. facts.stet has the terms that claims use, and secret_ballot.stet the proof that votes are hidden.
+- share/ has the arithmetic, which the server and the page both use. Start at methods.stet, and then handing_back.stet.
+- src/ is the server. state.stet has what's saved, rules.stet how it may change, and access.stet who may see it. schedule.stet has how one grower's limits are kept, facts.stet the terms that claims use, and secret_ballot.stet the proof that votes are hidden.
 - site/src/ is the page. Start at ballot_screen.stet.
 
-The page uses Stet's look, data table, tabs, menus, dialogs, toasts and icons. The chart and the trains are drawn by hand, since Stet has no part for charts. Tooltips were left out, because growers will mostly be on phones, so each figure is printed beside its drawing.
+The page uses Stet's look, data table, combobox, tabs, menus, dialogs, toasts and icons. The chart and the trains are drawn by hand, since Stet has no part for charts. Tooltips were left out, because growers will mostly be on phones, so each figure is printed beside its drawing.
 
 ## Putting it online
 Stet's pages are experimental, and `stet doc KNOWN.pages` lists their known bugs.
