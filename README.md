@@ -24,7 +24,7 @@ NOTES.md has the rules, their known limits, and the questions that are still ope
 - **The result.** The count is the number of that ballot's saved votes that approve each method. Only a method that won it can be recorded, and one that tied takes a reason, whichever call records it. A count with a winner can't be called off, and a recorded result never changes. Everyone is sent the count and the result as they were saved.
 - **Short days.** Only an officer posts, changes or removes one, only in a decided ballot, and never for a day that has passed. It has fewer bins than are needed, and a new one never puts a grower on two run sheets for one date.
 - **Limits.** Only its grower or an officer sets one, in a decided ballot in which that grower has a need. A limit is accepted just when it's within the need, starts tomorrow or later (today or later for an officer), doesn't end before it starts, and has no day over 90 ahead. It then replaces that grower's limit and reason on just its own days, and the locked need clears the limit. No call changes the limits of a day that has passed, or another's limit without a reason.
-- **The lists of limits.** A grower's list has their own saved limits and reasons from today on, and nothing else. The officer's has each grower's, under their name. A short day gives a grower no limit or reason but their own.
+- **The lists of limits.** For each day from today on, a grower's list gives the limit and reason that are saved for them, and it covers no earlier day. The officer's does so for each grower, under their name. A short day gives a grower no limit or reason but their own.
 - **Valid calls work.** The calls that enter a need, cast a vote, count and record accept whatever these rules allow, unless the screen was stale, and save what was asked for.
 - **A vote is hidden from the ballot's queries.** Changing a saved vote makes no difference to what anyone else is sent, or refused, by the list of ballots, an overview, the forecasts, the short days, the lists of limits, or the officer's comparison, readiness check or run sheet. That leaves any saved count as it is, since everyone sees it.
 
