@@ -1,8 +1,7 @@
 # Notes
 
 ## Open questions
-- **Should a limit lower its grower's part of the bins that others hand back?** Today it can, as the second sharing goes by what more each can fill. With needs of 40, 100 and 60, 120 bins in proportion and the third grower limited to 20, the second gets 71 with no limit, but 66 with a limit of 70. Her 60 with no limits at all is safe, but she does better by overstating what she can fill.
-- **Does an officer need a reason to clear a limit?** Today they do, since clearing is setting a limit of the locked need. Its grower sees those days as "No limit", with the reason, until they've passed or are set again.
+- **Should the new sharing also rewrite days that had already passed?** Today it doesn't. It's meant for days that are already posted, but nothing may change anyone's bins once a day has passed, and those trains have run. So a day before the *changeover* keeps the bins that it showed, even where a limit cost its grower some.
 
 ## Rules that must always hold
 A *ballot* is one decision, usually a season's. It collects needs, goes to a vote, is counted, and has its result recorded.
@@ -17,7 +16,7 @@ A *ballot* is one decision, usually a season's. It collects needs, goes to a vot
 - Nobody is shown how someone else voted, and nobody sees the count until voting has ended.
 
 ### Sharing bins
-These hold of each sharing. A short day with limits has two, and the one-bin rules don't hold of their sum.
+These hold of each sharing. A short day with limits can have several, and the one-bin rules and odd bins apply to each, and not to their sum.
 - In a shortage, every method hands out exactly the bins that are available, in whole bins.
 - Nobody gets more than they need, or less than zero.
 - In proportion to need: everyone is less than one bin from their exact share.
@@ -43,12 +42,15 @@ These hold of each sharing. A short day with limits has two, and the one-bin rul
 ### Limits
 A *limit* is the most bins that a grower can fill each day, in one decided ballot. What they *can fill* is their limit, or else their locked need.
 - A limit is a whole number from 0 to the locked need, and only a grower with a need has one.
-- A grower sets their own from tomorrow on. An officer sets anyone's from today on, with a reason that its grower sees.
+- A grower sets their own from tomorrow on. An officer sets or clears anyone's from today on, with a reason that its grower sees.
 - A later limit replaces earlier ones on just the days that it covers, whoever set them.
-- A short day is first shared by the locked needs, and each grower hands back any bins above their limit. Those are shared by the same method among the growers who could fill more, in their order of entry, with what more each can fill as their need. The rest are spare.
+- A short day is first shared by the locked needs, and each grower hands back any bins above their limit. Those are shared by the same method among the growers who could fill more, in their order of entry. Each one's need in that sharing is their locked need less what they already have, whatever their limit.
+- Any bins that take someone above their limit, and any that the sharing left over, are shared again in the same way, until no bin is left or nobody can fill more. The rest are spare.
+- A limit only caps. With everyone else's limits the same, a grower gets the smaller of their own limit and what they'd get without one.
 - Limits never cost a grower a bin of their share that they can fill. They get at least the smaller of their own limit and their share with no limits, and never more than their limit or need.
 - A run sheet adds up to the day's bins, or to all that can be filled if that's less.
 - Once a day has passed, nothing changes its limits or anyone's bins.
+- So the sharing above holds from the *changeover*, the day on which a build that has it first opened the data. That's saved once, and never moves. On earlier days the handed-back bins are shared once, with what more each grower can fill as their need.
 
 ## Other rules
 - An invitation is refused if anyone else has its name, ignoring case and spaces at either end. That includes officers, the disabled, and those who have yet to accept. An address can be invited again under its own name, and names that were already shared stay. Each admin that ADMIN_EMAIL adds is called Admin.
@@ -66,10 +68,11 @@ A *limit* is the most bins that a grower can fill each day, in one decided ballo
 - Nobody is emailed about a ballot while they're disabled or have yet to accept their invitation, and they aren't sent what they missed.
 - Every other grower is emailed when a ballot starts. Those in it are emailed when their need is sent back, when voting opens or is extended, when it's decided or called off, and when a short day is posted, changed or removed.
 - When a limit is set or cleared, each other grower whose bins change on a posted day gets one email, which names no grower and no number of bins. Its own grower gets one if an officer changed their limit or its reason, and none for their own change.
+- Nobody is emailed about the changeover, even if it moves their bins on a posted day.
 - If mail is held up, later news of a ballot's progress, of one short day, of bins that limits have moved, or of the grower's own limit, replaces any on the same matter that's still waiting. So the last mail on each is the latest news.
 - A short day is from today to 90 days ahead, and has fewer bins than the total need. A ballot has at most one for each date.
 - A short day is refused if any of the ballot's growers is in another ballot that has one on that date, and the refusal names each such ballot. Ballots with no grower in common are separate lines, and may share a date. A day that was posted twice before this rule stays, and can be changed or removed.
-- A limit runs from a first day to a last, both included, or has no last day. Neither is over 90 days ahead, and the days needn't be posted. Giving the locked need clears it.
+- A limit runs from a first day to a last, both included, or has no last day. Neither is over 90 days ahead, and the days needn't be posted. Giving the locked need clears it. If an officer does that, its grower sees those days as "No limit", with the reason, until they've passed or are set again.
 - Limits are listed from today on, as runs of days with the same limit and reason. An officer's reason also stays on a short day that has passed, for its grower.
 - A grower's short day shows their final bins against what they can fill, or "Not cutting" with a limit of 0. A run sheet keeps every grower, is short by only the bins that could be filled, and shows any limits and spare bins.
 - Locked needs, the total need, forecasts, comparisons and the rules for posting a day all ignore limits.
