@@ -5,9 +5,20 @@ import ./methods { Method, Need, allocate, max_growers, max_need }
 pub type Limit = Int
   where 0 <= it <= max_need, "Enter a whole number of bins, from 0 to the daily need."
 
+// When handed-back bins are shared, a grower's need is this less what they already have. Going by
+// the limit can cost its grower bins, so that's only for days that had passed before the
+// changeover.
+pub type Basis = locked_need | limit
+
 // Returns each grower's final bins, in the order of `needs`. Everyone hands back what they can't
-// fill of their share, and those bins are shared again by the same method.
-pub fn share_day(method: Method, needs: [Need], fillable: [Limit], available: Size) -> List<Int> {
+// fill of their share, and those bins are shared again by the same method, as often as it takes.
+pub fn share_day(
+  method: Method,
+  needs: [Need],
+  fillable: [Limit],
+  available: Size,
+  basis: Basis = :locked_need,
+) -> List<Int> {
   require needs.size <= max_growers and fillable.size == needs.size
   require every i in 0..needs.size { fillable[i] <= needs[i] }
   spec first = allocate(method, needs, available)
@@ -23,42 +34,52 @@ pub fn share_day(method: Method, needs: [Need], fillable: [Limit], available: Si
   // Where nobody has a bin to hand back, nothing moves.
   claim if every i in 0..needs.size { first[i] <= fillable[i] } { result == first }
 
-  shares = allocate(method, needs, available)
-  var kept = List<Int>(), room = List<Limit>()
-  for at, share in shares {
-    invariant kept.size == at and room.size == at
-    invariant every i in 0..at {
-      kept[i] == min(shares[i], fillable[i]) and kept[i] + room[i] == fillable[i]
-    }
-
-    invariant kept.sum() <= shares[..at].sum()
-    invariant kept.sum() + room.sum(it => it) == fillable[..at].sum(it => it)
-
-    kept.push(min(share, fillable[at]))
-    room.push(fillable[at] - kept[at])
+  var bins = capped(allocate(method, needs, available), fillable)
+  while bins.sum() < min(available, fillable.sum(it => it)) {
+    bins = share_again(method, needs, fillable, available, basis, bins)
   }
 
-  handed_back = shares.sum() - kept.sum()
-  if handed_back == 0 { return kept }
-  pass_on(method, kept, room, handed_back)
+  bins
 }
 
-// Adds `bins` to what's kept, sharing them among those with room for more, with that as their need.
-fn pass_on(method: Method, kept: [Int], room: [Limit], bins: Size) -> List<Int> {
-  proved require kept.size == room.size <= max_growers
-  claim result.size == room.size
-  claim result.sum() == kept.sum() + min(bins, room.sum(it => it))
-  claim every i in 0..room.size { kept[i] <= result[i] <= kept[i] + room[i] }
+// What each grower keeps, once they've handed back any bins above their limit.
+fn capped(bins: [Int], fillable: [Limit]) -> List<Int> {
+  List.filled_by(bins.size, i => min(bins[i], fillable[i]))
+}
 
-  wants = room.filter(it => it > 0).map(it => Need(it))
+// Shares the bins that nobody has kept among those who could fill more, and caps the totals.
+fn share_again(
+  method: Method,
+  needs: [Need],
+  fillable: [Limit],
+  available: Size,
+  basis: Basis,
+  kept: [Int],
+) -> List<Int> {
+  unmet = List.filled_by(kept.size, i => {
+    most = if basis is :locked_need { Limit(needs[i]) } else { fillable[i] }
+    Limit(if kept[i] < fillable[i] { most - kept[i] } else { 0 })
+  })
+
+  capped(pass_on(method, kept, unmet, available - kept.sum()), fillable)
+}
+
+// Adds `bins` to what's kept, sharing them by these needs. Those with none take no part.
+fn pass_on(method: Method, kept: [Int], unmet: [Limit], bins: Size) -> List<Int> {
+  proved require kept.size == unmet.size <= max_growers
+  claim result.size == unmet.size
+  claim result.sum() == kept.sum() + min(bins, unmet.sum(it => it))
+  claim every i in 0..unmet.size { kept[i] <= result[i] <= kept[i] + unmet[i] }
+
+  wants = unmet.filter(it => it > 0).map(it => Need(it))
   extras = allocate(method, wants, bins)
   var totals = List<Int>(), next = 0
-  for at, more in room {
-    invariant totals.size == at and next == room[..at].filter(it => it > 0).size
+  for at, more in unmet {
+    invariant totals.size == at and next == unmet[..at].filter(it => it > 0).size
     invariant totals.sum() == kept[..at].sum() + extras[..next].sum()
-    invariant every i in 0..at { kept[i] <= totals[i] <= kept[i] + room[i] }
+    invariant every i in 0..at { kept[i] <= totals[i] <= kept[i] + unmet[i] }
 
-    proof filter_join(room[..at], room[at..], it => it > 0)
+    proof filter_join(unmet[..at], unmet[at..], it => it > 0)
     if more > 0 {
       totals.push(kept[at] + extras[next])
       next += 1

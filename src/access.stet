@@ -205,7 +205,7 @@ fn Roster.share_day(self, method: Method, date: Date, available: Size) -> List<I
     if @is_of(db, id) { facts.is_run_sheet(result, db, id, method, date, available) }
   }
 
-  handing_back.share_day(method, @growers.map(it => it.need), @fillable(date), available)
+  handing_back.share_day(method, @growers.map(it => it.need), @fillable(date), available, basis: :limit)
 }
 
 // This is none if the user has no need in the ballot.

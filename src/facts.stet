@@ -113,7 +113,7 @@ pub spec fn final_bins(
   position = try roll.find_where(it => it.grower_id == grower_id)
   (needs, most) = (roll.map(it => it.need), fillable(db, id, date))
   if roll.size > methods.max_growers or any i in 0..roll.size { most[i] > needs[i] } { return none }
-  handing_back.share_day(method, needs, most, available).get(position)
+  handing_back.share_day(method, needs, most, available, basis: :limit).get(position)
 }
 
 // Whether `bins` has each grower's final bins, in turn.
@@ -129,7 +129,7 @@ pub spec fn is_run_sheet(
   (needs, most) = (roll.map(it => it.need), fillable(db, id, date))
   roll.size <= methods.max_growers
     and every i in 0..roll.size { most[i] <= needs[i] }
-    and bins == handing_back.share_day(method, needs, most, available)
+    and bins == handing_back.share_day(method, needs, most, available, basis: :limit)
 }
 
 // ## Votes
