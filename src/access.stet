@@ -11,6 +11,7 @@ import ../share/outcomes { Outcome }
 import ../share/queensland
 import ./account { name_of }
 import ./ballot { Ballot, Bins, Entry }
+import ./changeover { basis_on }
 import ./facts
 import ./roles { Role }
 import ./rows
@@ -174,10 +175,11 @@ pub fn named_schedule(db: State, _officer: Staff, id: Str, grower_id: Str) -> Sc
 
 // A ballot's needs and limits, in turn. Its fields are private, so a grower's query can get their
 // own bins from it, and nobody else's.
-pub type Roster { growers: List<GrowerNeed>, schedules: List<Schedule> }
+pub type Roster { growers: List<GrowerNeed>, schedules: List<Schedule>, changeover: Date? }
 
 pub spec fn Roster.is_of(self, db: State, id: Str) -> Bool {
   identical(@growers[..], roll(db, id))
+    and @changeover == db.changeover
     and @schedules.size == @growers.size
     and every i, it in @growers {
       identical(@schedules[i], facts.schedule_of(db, id, it.grower_id))
@@ -189,7 +191,7 @@ pub fn roster(db: State, id: Str) -> Roster {
 
   growers = all_needs(db, id)
   schedules = growers.map(it => schedule_of(db, id, it.grower_id))
-  Roster { growers, schedules }
+  Roster { growers, schedules, changeover: db.changeover }
 }
 
 fn Roster.fillable(self, date: Date) -> List<Limit> {
@@ -205,7 +207,8 @@ fn Roster.share_day(self, method: Method, date: Date, available: Size) -> List<I
     if @is_of(db, id) { facts.is_run_sheet(result, db, id, method, date, available) }
   }
 
-  handing_back.share_day(method, @growers.map(it => it.need), @fillable(date), available, basis: :limit)
+  (needs, basis) = (@growers.map(it => it.need), basis_on(date, @changeover))
+  handing_back.share_day(method, needs, @fillable(date), available, basis: basis)
 }
 
 // This is none if the user has no need in the ballot.

@@ -19,7 +19,7 @@ pub data Shortage { cause: Cause, available: Bins }
 pub data Scenario { key id: Text, shortage: Shortage }
 
 // A shortage that's real. Its shares aren't saved, since the needs and the method can't change,
-// and nor can the limits of a day that has passed.
+// and nor can the limits of a day that has passed, or which side of the changeover it's on.
 pub data ShortDay { shortage: Shortage }
 
 // A grower's usual daily need in one ballot. `turn` sorts after that of each earlier entry.

@@ -3,7 +3,7 @@
 import time { Date }
 import server/private_rows { Private }
 import ../share/approval { Vote }
-import ../share/handing_back { Limit }
+import ../share/handing_back { Basis, Limit }
 import ../share/methods { Method, Need }
 import ../share/outcomes { ByMethod }
 import ./access { GrowerNeed }
@@ -100,6 +100,15 @@ pub spec fn fillable(db: State, id: Str, date: Date) -> [Limit] {
   access.roll(db, id).map(it => setting_of(db, id, it.grower_id, date).limit else Limit(it.need))
 }
 
+// Whether the day had passed when a build that shares by locked needs first opened the data.
+pub spec fn is_before_changeover(db: State, date: Date) -> Bool {
+  db.changeover is not some(first) or date < first
+}
+
+spec fn basis_of(db: State, date: Date) -> Basis {
+  if is_before_changeover(db, date) { :limit } else { :locked_need }
+}
+
 // What this grower gets once bins have been handed back. It's none if they have no need.
 pub spec fn final_bins(
   db: State,
@@ -113,7 +122,7 @@ pub spec fn final_bins(
   position = try roll.find_where(it => it.grower_id == grower_id)
   (needs, most) = (roll.map(it => it.need), fillable(db, id, date))
   if roll.size > methods.max_growers or any i in 0..roll.size { most[i] > needs[i] } { return none }
-  handing_back.share_day(method, needs, most, available, basis: :limit).get(position)
+  handing_back.share_day(method, needs, most, available, basis: basis_of(db, date)).get(position)
 }
 
 // Whether `bins` has each grower's final bins, in turn.
@@ -129,7 +138,7 @@ pub spec fn is_run_sheet(
   (needs, most) = (roll.map(it => it.need), fillable(db, id, date))
   roll.size <= methods.max_growers
     and every i in 0..roll.size { most[i] <= needs[i] }
-    and bins == handing_back.share_day(method, needs, most, available, basis: :limit)
+    and bins == handing_back.share_day(method, needs, most, available, basis: basis_of(db, date))
 }
 
 // ## Votes

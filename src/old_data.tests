@@ -1,16 +1,25 @@
-// Earlier builds let a voter be disabled or promoted, and such a ballot has to go on working.
+// What earlier builds saved has to go on working.
 import system
+import test_tabs
+import server/backend
+import server/http
 import server/members
 import server/rules as callers
 import server/saved_state { Tx }
-import server/scenarios { kill, start }
+import server/scenarios { checkpoint, kill, start }
 import ./account { signed_in }
 import ./main { play_with }
+import ./passed_on { shares }
 import ./roles { Role }
-import ./scenes { north_mill, refusal }
+import ./routes
+import ./scenes { between, june, june_mill, north_mill, onward, refusal, skip_to }
 import ./state { database }
+import ./people
+import ./short_days
 
 with scenarios
+
+// ## A voter who was disabled or promoted
 
 fn main_after_old_edits() -> u8 {
   if Env.get("OLD_EDITS") is not none {
@@ -57,5 +66,78 @@ test "an open ballot carries on with a disabled grower, and an officer who keeps
 
     mill.count_votes()
     mill.record(:equal_bins)
+  })
+}
+
+// ## Limits from before the changeover
+
+// Until the upgrade this saves no changeover, so it shares and saves as the earlier build did.
+fn main_with_upgrade() -> u8 {
+  if Env.get("UPGRADED") is not none { return main.main() }
+  _ = serve_without_changeover() catch _ { panic("the server didn't start") }
+  0
+}
+
+fn serve_without_changeover() {
+  with saved_state.Store = database.open(state.store_options) {
+    people.add_first_admin()
+    http.serve(
+      "127.0.0.1",
+      scenarios.port,
+      routes.config(),
+      routes.identify,
+      backend.error_response,
+      store: database.upkeep(),
+      router => routes.add(edit router),
+    )
+  }
+}
+
+fn restart_upgraded(day: Int, time_of_day: Duration) {
+  scenarios.wait(1m)
+  kill()
+  skip_to(june(day), time_of_day)
+  start(["UPGRADED=yes"])
+}
+
+test "a day that's already posted is shared the new way, and nobody is emailed" with test_tabs {
+  play_with(main_with_upgrade, () => {
+    mill = june_mill()
+    mill.set_limit(mill.ann, 70, between(8, 8))
+    mill.set_limit(mill.bo, 20, between(8, 8))
+    expect mill.bins_on(june(8)) == [34, 66, 20]
+    scenarios.wait(1m)
+
+    since = checkpoint()
+    restart_upgraded(7, 10h)
+    expect mill.bins_on(june(8)) == [30, 70, 20]
+    expect shares(mill, mill.cy)[1] == "Your share 30 bins 10 short"
+    expect shares(mill, mill.ann)[1] == "Your share 70 bins need met"
+    expect shares(mill, mill.bo)[1] == "Your share 20 bins need met"
+    scenarios.wait(1h)
+    expect since.outgoing_calls("MAIL").is_empty()
+  })
+}
+
+test "days that had passed keep their bins, at the upgrade and at every later start" {
+  play_with(main_with_upgrade, () => {
+    mill = june_mill()
+    mill.set_limit_for("Ann", 70, onward(7), "One harvester is down")
+    mill.set_limit_for("Bo", 20, onward(7), "Short of drivers")
+
+    // The upgrade is just before or at the midnight that ends 8 June.
+    is_late = each(false, true)
+    if is_late { restart_upgraded(9, 0s) } else { restart_upgraded(8, 23h + 59m) }
+    sheets: List<List<Int>> = [
+      [34, 66, 20],
+      if is_late { [34, 66, 20] } else { [30, 70, 20] },
+      [30, 70, 20],
+    ]
+    for is_later in [false, true] {
+      if is_later { restart_upgraded(10, 9h) }
+      expect [7, 8, 9].map(day => mill.bins_on(june(day))) == sheets
+      listed = mill.ann.send(Server.short_days.list(mill.id))
+      expect listed.reversed().map(it => it.my_bins) == sheets.map(bins => some(bins[1]))
+    }
   })
 }

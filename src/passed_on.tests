@@ -24,7 +24,7 @@ fn run_sheet(mill: Mill, day: Int) -> BrowserTab {
 
 fn totals(sheet: BrowserTab) -> List<Text> { sheet.texts(css(".stats dt, .stats dd")) }
 
-fn shares(mill: Mill, grower: TestClient) -> List<Text> {
+pub fn shares(mill: Mill, grower: TestClient) -> List<Text> {
   mill.tab(grower).texts(css(".short-days :is(.share, .figure)"))
 }
 
@@ -77,7 +77,7 @@ test "a limit caps what's passed on to its grower, and the rest is spare" with t
     expect mill.tab(mill.ann).is_visible("Your limit is 70 bins.")
 
     mill.set_limit(mill.bo, 20, between(8, 8))
-    expect mill.bins_on(june(8)) == [34, 66, 20]
+    expect mill.bins_on(june(8)) == [30, 70, 20]
     mill.set_limit(mill.bo, 0, between(8, 8))
     expect mill.bins_on(june(8)) == [40, 70, 0]
     sheet = run_sheet(mill, 8)

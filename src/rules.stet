@@ -220,6 +220,12 @@ pub fn explained_limits(before: State, after: State, tx: Tx) -> Bool {
   })
 }
 
+// Moving it either way would change the bins of the days in between, which have passed.
+pub fn fixed_changeover(before: State, after: State, tx: Tx) -> Bool {
+  after.changeover == before.changeover
+    or (before.changeover is none and after.changeover == queensland.date(tx.now))
+}
+
 // Tests the first day of each stretch whose setting has changed. Neither schedule changes between
 // its steps, so those are the only days to look at.
 fn all_new_settings(

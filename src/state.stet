@@ -34,6 +34,9 @@ pub type State {
 
   // By the ballot's id and then the day.
   pub short_days: store.Table<(Text, time.Date), ShortDay> = store.Table(),
+
+  // The first day whose handed-back bins go by locked needs. It's none in an earlier build's data.
+  pub changeover: time.Date? = none,
 }
 
 pub State is store.Tables
@@ -68,6 +71,7 @@ pub State is saved_state.Stored {
       limits: _,
       waits: _,
       short_days: _,
+      changeover: _,
     } = after
 
     // `stet prove` also shows that no mutation ever breaks these.
@@ -158,6 +162,10 @@ pub State is saved_state.Stored {
     explained_limits = rules.explained_limits(before, after, tx)
     kept_reasons = tx.keeps_rule("changing another's limit takes a reason", explained_limits)
     proved require kept_reasons
+
+    fixed_changeover = rules.fixed_changeover(before, after, tx)
+    kept_changeover = tx.keeps_rule("the changeover is saved once, on its day", fixed_changeover)
+    proved require kept_changeover
 
     own_names = rules.own_names(before, after, tx)
     kept_names = tx.keeps_rule("only an officer can set someone else's name", own_names)

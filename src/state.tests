@@ -402,3 +402,12 @@ test "an officer neither sets nor clears another's limit without a reason" {
   expect is_allowed(before, "ann", db => put_limit(edit db, 6, limit, reason: none))
   expect not is_allowed(before, "officer", db => put_limit(edit db, 6, limit, reason: none))
 }
+
+test "the changeover is saved on its own day, and is never moved or removed" {
+  (day, user_id) = (march(each(4, 5, 6)), each("", "officer"))
+  expect is_allowed(State {}, user_id, db => { db.changeover = day }) == (day == march(5))
+
+  before = State { changeover: march(2) }
+  expect not is_allowed(before, user_id, db => { db.changeover = day })
+  expect not is_allowed(before, user_id, db => { db.changeover = none })
+}
