@@ -10,11 +10,14 @@ import ./shared_days { line_beside }
 
 with scenarios
 
-const moved = "North: your bins on a short day have changed."
+pub const moved = "North: your bins on a short day have changed."
 const by_officer = "North: the traffic office has changed your limit."
 
 // Everything that's mailed for a call, as each person's name and their headline.
-fn mail_for(call: fn() fails calls.CallError, names: [Str] = ["Cy", "Ann", "Bo"]) -> List<Text> {
+pub fn mail_for(
+  call: fn() fails calls.CallError,
+  names: [Str] = ["Cy", "Ann", "Bo"],
+) -> List<Text> {
   wait(1m)
   since = checkpoint()
   call()

@@ -18,11 +18,11 @@ import ./short_days
 
 with scenarios
 
-fn run_sheet(mill: Mill, day: Int) -> BrowserTab {
+pub fn run_sheet(mill: Mill, day: Int) -> BrowserTab {
   mill.officer.open_tab("/ballots/{mill.id}/days/{june(day)}")
 }
 
-fn totals(sheet: BrowserTab) -> List<Text> { sheet.texts(css(".stats dt, .stats dd")) }
+pub fn totals(sheet: BrowserTab) -> List<Text> { sheet.texts(css(".stats dt, .stats dd")) }
 
 pub fn shares(mill: Mill, grower: TestClient) -> List<Text> {
   mill.tab(grower).texts(css(".short-days :is(.share, .figure)"))
