@@ -146,9 +146,15 @@ test "the officer sets and clears the limit of a grower who has left, each with 
 test "the page on the methods explains handing back, with an example" with test_tabs {
   play(() => {
     tab = joined("ann").open_tab("/methods")
-    expect tab.count(css(".handing-back li")) == 4
+    expect tab.count(css(".handing-back li")) == 5
+    expect tab.texts(css(".handing-back li"))[2].contains("locked need less what they already have")
+    expect tab.is_visible("A limit only caps what you would have got.")
     expect tab.is_visible(
       "In proportion, the three farms share 120 bins as 12, 36 and 72. If the medium farm isn't cutting, the small farm gets 17 and the large farm 103."
+    )
+
+    expect tab.is_visible(
+      "If the large farm then sets a limit of 102, it gets 102, and the small farm 18."
     )
   })
 }

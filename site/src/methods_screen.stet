@@ -38,6 +38,7 @@ view MethodsScreen() at "/methods" in Shell {
 view HandingBack() {
   live shares = methods.allocate(:proportional, example_needs, 120)
   live passed_on = handing_back.share_day(:proportional, example_needs, [20, 0, 120], 120)
+  live capped = handing_back.share_day(:proportional, example_needs, [20, 0, 102], 120)
 
   <section class="handing-back">
     <h2>"Handing back bins that you can't fill"</h2>
@@ -48,15 +49,22 @@ view HandingBack() {
       <li>"The bins are shared by the recorded method and the locked needs."</li>
       <li>"Each grower hands back any bins above their limit."</li>
       <li>
-        "Those are shared by the same method among the growers who could fill more. Each one's need in this sharing is how many more they could fill."
+        "Those are shared by the same method among the growers who could fill more, in the order that they entered their needs. Each one's need in this sharing is their locked need less what they already have, whatever their limit."
       </li>
-      <li>"Bins that nobody can fill are spare."</li>
+      <li>
+        "Any bins that take someone above their limit are handed back in turn. Those, and any that were left over, are shared again in the same way."
+      </li>
+      <li>"That goes on until no bin is left or nobody can fill more. The rest are spare."</li>
     </ol>
     <p>
-      "You get at least your share with no limits, or your own limit if that's less. Odd bins are settled in each sharing by itself."
+      <strong>"A limit only caps what you would have got."</strong>
+      " With everyone else's limits the same, you get the smaller of your limit and what you'd get without one. Odd bins are settled in each sharing by itself."
     </p>
     <p>
       "In proportion, the three farms share 120 bins as {@shares[0]}, {@shares[1]} and {@shares[2]}. If the medium farm isn't cutting, the small farm gets {@passed_on[0]} and the large farm {@passed_on[2]}."
+    </p>
+    <p>
+      "If the large farm then sets a limit of 102, it gets {@capped[2]}, and the small farm {@capped[0]}."
     </p>
   </section>
 }
