@@ -22,6 +22,7 @@ pub fn share_day(
   require needs.size <= max_growers and fillable.size == needs.size
   require every i in 0..needs.size { fillable[i] <= needs[i] }
   spec first = allocate(method, needs, available)
+  claim terminates
   claim result.size == needs.size
 
   // A bin is left at the mill only if nobody can fill it.
@@ -36,14 +37,31 @@ pub fn share_day(
 
   var bins = capped(allocate(method, needs, available), fillable)
   while bins.sum() < min(available, fillable.sum(it => it)) {
+    invariant may_keep(bins, needs, fillable, available)
+    invariant every i in 0..needs.size { min(first[i], fillable[i]) <= bins[i] }
+    invariant if every i in 0..needs.size { first[i] <= fillable[i] } { bins == first }
+    decreases available - bins.sum()
+
     bins = share_again(method, needs, fillable, available, basis, bins)
   }
 
   bins
 }
 
+// Nobody has more than they can fill, and no bin is made up.
+spec fn may_keep(bins: [Int], needs: [Need], fillable: [Limit], available: Size) -> Bool {
+  bins.size == needs.size
+    and fillable.size == needs.size <= max_growers
+    and bins.sum() <= available
+    and every i in 0..needs.size { 0 <= bins[i] <= fillable[i] <= needs[i] }
+}
+
 // What each grower keeps, once they've handed back any bins above their limit.
 fn capped(bins: [Int], fillable: [Limit]) -> List<Int> {
+  proved require bins.size == fillable.size <= max_growers
+  claim result.size == bins.size and result.sum() <= bins.sum()
+  claim every i in 0..bins.size { result[i] == min(bins[i], fillable[i]) }
+
   List.filled_by(bins.size, i => min(bins[i], fillable[i]))
 }
 
@@ -56,6 +74,14 @@ fn share_again(
   basis: Basis,
   kept: [Int],
 ) -> List<Int> {
+  proved require may_keep(kept, needs, fillable, available)
+  proved require kept.sum() < min(available, fillable.sum(it => it))
+  claim may_keep(result, needs, fillable, available)
+  claim every i in 0..needs.size { kept[i] <= result[i] }
+
+  // Whoever is given a bin can keep at least one, so the sharing comes to an end.
+  claim kept.sum() < result.sum()
+
   unmet = List.filled_by(kept.size, i => {
     most = if basis is :locked_need { Limit(needs[i]) } else { fillable[i] }
     Limit(if kept[i] < fillable[i] { most - kept[i] } else { 0 })
