@@ -35,11 +35,18 @@ pub fn share_day(
   // Where nobody has a bin to hand back, nothing moves.
   claim if every i in 0..needs.size { first[i] <= fillable[i] } { result == first }
 
+  // `a_limit_only_caps` follows the sharings by this.
+  claim allocate(method, needs, available) returns _ and capped(first, fillable) returns _
+  claim settled(method, needs, fillable, available, basis, capped(first, fillable)) is some(bins)
+    and bins == result
+
   var bins = capped(allocate(method, needs, available), fillable)
   while bins.sum() < min(available, fillable.sum(it => it)) {
     invariant may_keep(bins, needs, fillable, available)
     invariant every i in 0..needs.size { min(first[i], fillable[i]) <= bins[i] }
     invariant if every i in 0..needs.size { first[i] <= fillable[i] } { bins == first }
+    invariant settled(method, needs, fillable, available, basis, bins)
+      == settled(method, needs, fillable, available, basis, capped(first, fillable))
     decreases available - bins.sum()
 
     bins = share_again(method, needs, fillable, available, basis, bins)
@@ -59,6 +66,7 @@ spec fn may_keep(bins: [Int], needs: [Need], fillable: [Limit], available: Size)
 // What each grower keeps, once they've handed back any bins above their limit.
 fn capped(bins: [Int], fillable: [Limit]) -> List<Int> {
   proved require bins.size == fillable.size <= max_growers
+  claim never panics
   claim result.size == bins.size and result.sum() <= bins.sum()
   claim every i in 0..bins.size { result[i] == min(bins[i], fillable[i]) }
 
@@ -115,4 +123,126 @@ fn pass_on(method: Method, kept: [Int], unmet: [Limit], bins: Size) -> List<Int>
   }
 
   totals
+}
+
+// ## An honest limit costs nothing
+
+// With everyone else's limits the same, a grower gets the smaller of their own limit and what
+// they'd get without one.
+pub proof fn a_limit_only_caps(
+  method: Method,
+  needs: [Need],
+  fillable: [Limit],
+  unlimited: [Limit],
+  available: Size,
+  grower: Int,
+) {
+  require is_lifted(unlimited, fillable, needs, grower)
+  claim if share_day(method, needs, fillable, available) returns bins
+      and share_day(method, needs, unlimited, available) returns free {
+    bins[grower] == min(fillable[grower], free[grower])
+  }
+
+  if allocate(method, needs, available) returns first {
+    (kept, kept_free) = (capped(first, fillable), capped(first, unlimited))
+    in_step(method, needs, fillable, unlimited, available, grower, kept, kept_free)
+  }
+}
+
+// Whether `unlimited` is what everyone can fill once this grower's limit is cleared.
+pub spec fn is_lifted(unlimited: [Limit], fillable: [Limit], needs: [Need], grower: Int) -> Bool {
+  0 <= grower < needs.size <= max_growers
+    and fillable.size == needs.size
+    and unlimited.size == needs.size
+    and every i in 0..needs.size {
+      fillable[i] <= needs[i]
+        and unlimited[i] == if i == grower { Int(needs[i]) } else { Int(fillable[i]) }
+    }
+}
+
+// Everyone's bins after all the sharings that are still to come, or none if one doesn't return.
+spec fn settled(
+  method: Method,
+  needs: [Need],
+  fillable: [Limit],
+  available: Size,
+  basis: Basis,
+  kept: [Int],
+) -> List<Int>? {
+  require may_keep(kept, needs, fillable, available)
+  decreases available - kept.sum()
+
+  if kept.sum() >= min(available, fillable.sum(it => it)) { return kept }
+  next = try next_sharing(method, needs, fillable, available, basis, kept)
+  settled(method, needs, fillable, available, basis, next)
+}
+
+// To a proof, this is none if the sharing doesn't return.
+fn next_sharing(
+  method: Method,
+  needs: [Need],
+  fillable: [Limit],
+  available: Size,
+  basis: Basis,
+  kept: [Int],
+) -> List<Int>? {
+  proved require may_keep(kept, needs, fillable, available)
+  proved require kept.sum() < min(available, fillable.sum(it => it))
+
+  share_again(method, needs, fillable, available, basis, kept)
+}
+
+// No sharing takes away a bin that was kept.
+proof fn stays_kept(
+  method: Method,
+  needs: [Need],
+  fillable: [Limit],
+  available: Size,
+  kept: [Int],
+) {
+  require may_keep(kept, needs, fillable, available)
+  decreases available - kept.sum()
+  claim if settled(method, needs, fillable, available, :locked_need, kept) is some(bins) {
+    bins.size == needs.size and every i in 0..needs.size { kept[i] <= bins[i] <= fillable[i] }
+  }
+
+  if kept.sum() < min(available, fillable.sum(it => it))
+      and next_sharing(method, needs, fillable, available, :locked_need, kept) is some(next) {
+    stays_kept(method, needs, fillable, available, next)
+  }
+}
+
+// Each sharing is the same with the limit as without it, until its grower reaches it. From then on
+// they stay there with it, and can only gain without it.
+proof fn in_step(
+  method: Method,
+  needs: [Need],
+  fillable: [Limit],
+  unlimited: [Limit],
+  available: Size,
+  grower: Int,
+  kept: [Int],
+  free: [Int],
+) {
+  require is_lifted(unlimited, fillable, needs, grower)
+  require may_keep(kept, needs, fillable, available), may_keep(free, needs, unlimited, available)
+  require every i in 0..needs.size { kept[i] == min(free[i], fillable[i]) }
+  decreases available - kept.sum()
+  claim if settled(method, needs, fillable, available, :locked_need, kept) is some(last)
+      and settled(method, needs, unlimited, available, :locked_need, free) is some(last_free) {
+    last[grower] == min(fillable[grower], last_free[grower])
+  }
+
+  stays_kept(method, needs, fillable, available, kept)
+  stays_kept(method, needs, unlimited, available, free)
+  if kept[grower] < fillable[grower] {
+    prove kept == free
+    prove kept.sum() < fillable.sum(it => it) and kept.sum() < unlimited.sum(it => it)
+    if kept.sum() < available
+        and next_sharing(method, needs, fillable, available, :locked_need, kept) is some(next)
+        and next_sharing(method, needs, unlimited, available, :locked_need, free)
+          is some(next_free) {
+      in_step(method, needs, fillable, unlimited, available, grower, next, next_free)
+    }
+  }
 }

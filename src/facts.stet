@@ -125,6 +125,40 @@ pub spec fn final_bins(
   handing_back.share_day(method, needs, most, available, basis: basis_of(db, date)).get(position)
 }
 
+// From the changeover on, a grower's final bins are the smaller of their limit and what they'd get
+// in `cleared`, where they have none and everything else about the day is the same.
+pub proof fn a_limit_only_caps(
+  db: State,
+  cleared: State,
+  id: Str,
+  grower_id: Str,
+  method: Method,
+  date: Date,
+  available: Size,
+) {
+  require not is_before_changeover(db, date), cleared.changeover == db.changeover
+  require identical(access.roll(cleared, id), access.roll(db, id))
+  require every other: Text {
+    setting_of(cleared, id, other, date).limit
+      == if other == grower_id { none } else { setting_of(db, id, other, date).limit }
+  }
+
+  claim if setting_of(db, id, grower_id, date).limit is some(limit)
+      and final_bins(db, id, grower_id, method, date, available) is some(bins) {
+    final_bins(cleared, id, grower_id, method, date, available) is some(unlimited)
+      and bins == min(limit, unlimited)
+  }
+
+  roll = access.roll(db, id)
+  (needs, most, lifted) =
+    (roll.map(it => it.need), fillable(db, id, date), fillable(cleared, id, date))
+  if roll.find_where(it => it.grower_id == grower_id) is some(position)
+      and roll.size <= methods.max_growers
+      and every i in 0..roll.size { most[i] <= needs[i] } {
+    handing_back.a_limit_only_caps(method, needs, most, lifted, available, position)
+  }
+}
+
 // Whether `bins` has each grower's final bins, in turn.
 pub spec fn is_run_sheet(
   bins: [Int],
