@@ -42,6 +42,7 @@ pub fn share_day(
 
   var bins = capped(allocate(method, needs, available), fillable)
   while bins.sum() < min(available, fillable.sum(it => it)) {
+    // Between sharings, everything above a limit has been handed back.
     invariant may_keep(bins, needs, fillable, available)
     invariant every i in 0..needs.size { min(first[i], fillable[i]) <= bins[i] }
     invariant if every i in 0..needs.size { first[i] <= fillable[i] } { bins == first }
