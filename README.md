@@ -13,7 +13,8 @@ NOTES.md has the rules, their known limits, and the questions that are still ope
 - **Each method is what it says, to within one bin.** In proportion, everyone is less than a bin from their exact share. With equal bins, nobody left short is more than a bin behind anyone. With equal cuts, nobody loses over a bin more than a grower who still gets some.
 - **The figures that people are sent.** In a grower's forecasts, chart and short days, and in the officer's comparison, each figure is that grower's own bins under the named method. It's worked out from all of the ballot's saved needs, and no others. A short day's also uses that day's saved limits, and the rest use none. The chart runs from no bins up to enough for everyone.
 - **A run sheet** has each of the ballot's growers once, with their limit and the bins that they're shown themselves, by the recorded method. It adds up to the day's bins, or to all that can be filled if that's less.
-- **Handing back.** A run sheet sends nobody more than their limit or need, or less than the smaller of their limit and their share with no limits. If nobody has a bin to hand back, the shares are as they'd be with no limits. How the bins that are handed back get divided is only tested.
+- **Handing back.** A run sheet sends nobody more than their limit or need, or less than the smaller of their limit and their share with no limits. If nobody has a bin to hand back, the shares are as they'd be with no limits. The sharing and handing back always comes to an end. How each sharing divides the handed-back bins is only tested.
+- **A limit only caps.** With everyone else's limits the same, a grower gets the smaller of their own limit and what they'd get without one. That holds from the *changeover*, the day on which a build with this rule first opened the data. No call moves that day once it's saved. That the first start saves it, and that earlier days keep the bins that the earlier build gave, are only tested.
 - **The lock.** No call adds, changes or removes a need or a possible shortage once voting has opened, or unlocks them again.
 - **The stages.** A ballot never skips a stage or goes back one, is never deleted, and isn't revived once it's called off. Its last day is never brought forward.
 - **Who changes what.** Only an officer changes a ballot. Only the grower sets their own need or vote, and nobody removes a vote. An officer can't enter a need, but can send one back, with a reason that's saved for its grower.
@@ -36,19 +37,19 @@ NOTES.md has the rules, their known limits, and the questions that are still ope
 
 ## What's only tested
 - **Who gets an odd bin,** and that changing a need keeps a grower's turn. The methods are also compared with dealing out bins one at a time, and are run on a million growers.
-- **Who gets the bins that are handed back.** That's compared with doing the four steps by hand, a bin at a time, and run on a million growers. That limits are listed in order, with neighbouring days joined, is compared with a calendar.
+- **Who gets the bins that are handed back.** That's compared with doing the steps by hand, a bin at a time, for days on both sides of the changeover. The current steps are also run on a million growers. That limits are listed in order, with neighbouring days joined, is compared with a calendar.
 - **The rest of secrecy.** src/secrets.tests changes a secret and compares every route's replies. It swaps two growers' needs in a ballot that's collecting, voting, counted, called off, or decided with a short day. It changes votes in the last four of those, and also a send-back's reason, an email address, and who has what limit and why. It doesn't compare timing. NOTES.md says what totals and counts give away.
 - **Who may call what,** beyond the changes above. The generated access test can't try opening a vote as a grower, and `stet test` says so. src/opening.tests does that by hand. It also has no limit to look for, since setting one would stop it from trying the count and the result, so src/secrets.tests covers those.
 - **The other calls and bounds,** such as the rest of what it takes to open voting, the 90 days for a vote or a short day, stale screens and accounts. So is that an opening, a short day, an invitation or a change to an account goes through when nothing is in its way, and that a refusal names the right people, day or ballot and mails nobody.
 - **That the voters' order is alphabetical.**
-- **What earlier builds saved:** a send-back with no wait, a shared name, a day that was posted twice, and an open ballot with a disabled or promoted grower.
+- **What earlier builds saved:** a send-back with no wait, a shared name, a day that was posted twice, limits from before the changeover, and an open ballot with a disabled or promoted grower.
 - **The emails,** including who is told when a limit changes, and that the last one about a ballot or a short day is its latest news, when the relay has been slow or down.
 - **The page,** including that each figure is drawn beside the right grower and method, and a run sheet's "Short by" and spare bins.
 - **Crashes and races.** A vote is tried with every single fault that Stet simulates. Some races are tried in only some of their orders, and `stet test` says which. For thousands, give one more time, as in `stet test src/results.tests --only races --for 1m`.
 
 ## Finding your way
 - share/ has the arithmetic, which the server and the page both use. Start at methods.stet, and then handing_back.stet.
-- src/ is the server. state.stet has what's saved, rules.stet how it may change, and access.stet who may see it. schedule.stet has how one grower's limits are kept, facts.stet the terms that claims use, and secret_ballot.stet the proof that votes are hidden.
+- src/ is the server. state.stet has what's saved, rules.stet how it may change, and access.stet who may see it. schedule.stet has how one grower's limits are kept, changeover.stet which days are shared the earlier way, facts.stet the terms that claims use, and secret_ballot.stet the proof that votes are hidden.
 - site/src/ is the page. Start at ballot_screen.stet.
 
 The page uses Stet's look, data table, combobox, tabs, menus, dialogs, toasts and icons. The chart and the trains are drawn by hand, since Stet has no part for charts. Tooltips were left out, because growers will mostly be on phones, so each figure is printed beside its drawing.
@@ -59,6 +60,6 @@ Stet's pages are experimental, and `stet doc KNOWN.pages` lists their known bugs
 For a hosting service, run `stet release --verify --target x86_64-linux-gnu` and then `stet deploy docker`, which adds a Dockerfile and out/backup. Ship everything in out/, and give it these settings. `stet doc DEPLOY BACKUPS` has the rest.
 - HOST=0.0.0.0 serves other machines, and PORT is 8080 by default. HOSTS lists the names that people call it by, separated by commas, such as notes.example.com or a router's nas.lan or nas.fritz.box. The server refuses any other, apart from an address or a local name such as localhost.
 - STET_BEHIND_PROXY=https says that a proxy in front of it handles TLS. With no proxy, as on a local network, set it to `none`. Passwords and cookies then travel unencrypted.
-- DATA is the folder that it saves in, which has to be on a disk that lasts. After the first start, set DATA_THERE=1, so that it won't start empty if that disk is missing. Back it up with `out/backup --from FOLDER --to NEW_FOLDER`, and never with cp.
+- DATA is the folder that it saves in, which has to be on a disk that lasts. After the first start, set DATA_THERE=1, so that it won't start empty if that disk is missing. Back it up with `out/backup --from FOLDER --to NEW_FOLDER`, and never with cp. Do that before an upgrade too, since a build from before the changeover refuses the data once this one has started on it.
 - ADMIN_EMAIL and ADMIN_PASSWORD add an admin. Use an address that's yours, since its mail can reset the password. If no admin can sign in, a new address adds another. Any admin can demote or disable the others.
 - SMTP is the mail relay's HOST:PORT, and SMTP_LOGIN is user:password@HOST if it needs a login. MAIL_FROM is the sender's address, and SITE_URL is where a mail's links lead.
