@@ -6,39 +6,41 @@ Cane growers vote before harvest on how railway bins will be shared when there a
 
 Open http://127.0.0.1:8081 and sign in. You're an admin, which includes being a traffic officer. Invite two or more growers under People, and start a ballot. Their invitations are printed in the terminal, as they are by a built server if you set SMTP=log. `stet run --watch` and `stet test` need Node 22.15 or later.
 
-NOTES.md has the rules, their known limits, and the questions that are still open.
+NOTES.md has the rules, their known limits, and the questions that are still open. REVIEWS.md has the bugs and gaps that a review found.
 
 ## What's proved
 - **Sharing.** Given any needs of up to a million growers, no method crashes. In a shortage each hands out exactly the available whole bins, and nobody gets more than they need or less than zero.
-- **Each method is what it says, to within one bin.** In proportion, everyone is less than a bin from their exact share. With equal bins, nobody left short is more than a bin behind anyone. With equal cuts, nobody loses over a bin more than a grower who still gets some.
-- **The figures that people are sent.** In a grower's forecasts, chart and short days, and in the officer's comparison, each figure is that grower's own bins under the named method. It's worked out from all of the ballot's saved needs, and no others. A short day's also uses that day's saved limits, and the rest use none. The chart runs from no bins up to enough for everyone.
-- **A run sheet** has each of the ballot's growers once, with their limit and the bins that they're shown themselves, by the recorded method. It adds up to the day's bins, or to all that can be filled if that's less.
-- **Handing back.** A run sheet sends nobody more than their limit or need, or less than the smaller of their limit and their share with no limits. If nobody has a bin to hand back, the shares are as they'd be with no limits. The sharing and handing back always comes to an end. How each sharing divides the handed-back bins is only tested.
-- **A limit only caps.** With everyone else's limits the same, a grower gets the smaller of their own limit and what they'd get without one. That holds from the *changeover*, the day on which a build with this rule first opened the data. No call moves that day once it's saved. That the first start saves it, and that earlier days keep the bins that the earlier build gave, are only tested.
+- **Each method is what it says, to within one bin.** In proportion, everyone is less than a bin from their exact share. With equal bins, nobody left short is more than a bin behind anyone. With equal cuts, nobody loses over a bin more than a grower who still gets some. That's before any bins are handed back, so it needn't hold of a run sheet with limits.
+- **The figures that people are sent.** Each figure in a grower's forecasts, chart and short days, and in the officer's comparison, is that grower's own bins under the named method. It comes from all of that ballot's saved needs. Only a short day's figure also uses limits. The chart runs from no bins up to enough for everyone.
+- **A run sheet** lists each of the ballot's growers once, with their limit and the same bins that they're sent for their own page. It goes by the recorded method, and adds up to the day's bins, or to all that can be filled if that's less.
+- **Handing back.** Nobody gets more than their limit or need. Everyone keeps as much as they can fill of the share that they'd get if nobody had a limit. If nobody has a bin to hand back, no share changes. Passing bins on always comes to an end, but who gets them is only tested.
+- **A limit only caps.** With everyone else's limits the same, a grower gets the smaller of their own limit and what they'd get without one. That holds from the *changeover*, the day on which this rule first ran on your data, and no call moves that day. On earlier days a limit could cost its grower bins. Saving the changeover, and keeping those earlier days as they were, are only tested.
 - **The lock.** No call adds, changes or removes a need or a possible shortage once voting has opened, or unlocks them again.
 - **The stages.** A ballot never skips a stage or goes back one, is never deleted, and isn't revived once it's called off. Its last day is never brought forward.
 - **Who changes what.** Only an officer changes a ballot. Only the grower sets their own need or vote, and nobody removes a vote. An officer can't enter a need, but can send one back, with a reason that's saved for its grower.
-- **Nobody loses their vote to an officer.** Sending someone else's need back starts a wait until the end of the third day after, which only its grower's next need cuts short. Voting never opens during one, or while anyone with a need is disabled, an officer or an admin. From then until the result is recorded or the ballot is called off, no call disables or promotes any of them, and none removes their account.
+- **Once voting opens, everyone with a need keeps their vote.** Voting never opens while anyone with a need is disabled, an officer or an admin. Nor can they be disabled, promoted or removed from then until the result is recorded or the ballot is called off.
+- **A need that's sent back is waited for.** Voting can't open until its grower enters another, or the third day after the send-back has ended. Nothing protects a grower who has no need in the ballot, so an officer can disable them during that wait, and then open voting without them.
 - **The list of voters** has the name of each grower with a need in the ballot, and no others, just while it's being voted on, counted or decided. It's sorted by the names alone, and is the same whatever votes are saved.
-- **Names.** No invitation gives someone a name that another person has, as Stet's `unicode.name_key` compares them, unless they already shared it.
-- **Voting.** Only someone with a need in a ballot votes in it, from its opening until it's counted or called off, and never after midnight in Queensland on its last day. It can be counted just when that has passed or everyone has voted.
+- **Names.** No invitation gives someone a name that another person has, ignoring case and spaces at either end, unless they already shared it. Names that only look alike count as different.
+- **Voting.** Only someone with a need in a ballot votes in it, from its opening until it's counted or called off, and never after its last day has ended in Queensland. Until the count, an officer can move that day later, even once it has passed. A ballot can be counted when its last day has ended or everyone has voted, and no sooner.
 - **The result.** The count is the number of that ballot's saved votes that approve each method. Only a method that won it can be recorded, and one that tied takes a reason, whichever call records it. A count with a winner can't be called off, and a recorded result never changes. Everyone is sent the count and the result as they were saved.
 - **Short days.** Only an officer posts, changes or removes one, only in a decided ballot, and never for a day that has passed. It has fewer bins than are needed, and a new one never puts a grower on two run sheets for one date.
-- **Limits.** Only its grower or an officer sets one, in a decided ballot in which that grower has a need. A limit is accepted just when it's within the need, starts tomorrow or later (today or later for an officer), doesn't end before it starts, and has no day over 90 ahead. It then replaces that grower's limit and reason on just its own days, and the locked need clears the limit. No call changes the limits of a day that has passed, or another's limit without a reason.
-- **The lists of limits.** For each day from today on, a grower's list gives the limit and reason that are saved for them, and it covers no earlier day. The officer's does so for each grower, under their name. A short day gives a grower no limit or reason but their own.
+- **Limits.** Only its grower or an officer sets a limit, and only in a decided ballot where that grower has a need. No call changes the limits of a day that has passed, or someone else's limit without a reason.
+- **Setting a limit.** It has to be within the need, and start tomorrow or later (today or later for an officer). Its last day, if it has one, can't be before its first, and neither can be over 90 days ahead. Any such limit is accepted, and replaces that grower's limit and reason on its own days and no others. Giving the locked need clears the limit.
+- **The lists of limits.** A grower's list gives their saved limit and reason for each day from today on. The officer's list does the same for every grower, under their name. A short day gives a grower no limit or reason but their own.
 - **Valid calls work.** The calls that enter a need, cast a vote, count and record accept whatever these rules allow, unless the screen was stale, and save what was asked for.
-- **A vote is hidden from the ballot's queries.** Changing a saved vote makes no difference to what anyone else is sent, or refused, by the list of ballots, an overview, the forecasts, the short days, the lists of limits, or the officer's comparison, readiness check or run sheet. That leaves any saved count as it is, since everyone sees it.
+- **How someone voted is hidden.** Changing one saved vote changes nothing that anyone else is sent about a ballot: its entry in the list, its overview, forecasts, short days and lists of limits, or the officer's comparison, readiness check and run sheet. The exception is the count, which everyone sees once it's made, and which can give votes away. That needs and limits stay secret is only tested.
 
 ### Where the proofs stop
 - They go from the saved rows to what a query or a mutation returns. They trust Stet's store, and its sign-in to say who is calling and in what role. They don't cover the page.
-- Apart from the first, they say nothing of a call that panics, or that the store can't save.
+- Only the three methods are proved never to crash. The other proofs say nothing of a call that crashes, or that the store can't save.
 - They cover the changes that this build makes, and not rows that got there another way. The rules in `State.rules` are also checked on every change, but old rows aren't checked at a start.
 - Those that involve the time take the server's clock to be between 1970 and late in 9999.
 
 ## What's only tested
 - **Who gets an odd bin,** and that changing a need keeps a grower's turn. The methods are also compared with dealing out bins one at a time, and are run on a million growers.
 - **Who gets the bins that are handed back.** That's compared with doing the steps by hand, a bin at a time, for days on both sides of the changeover. The current steps are also run on a million growers. That limits are listed in order, with neighbouring days joined, is compared with a calendar.
-- **The rest of secrecy.** src/secrets.tests changes a secret and compares every route's replies. It swaps two growers' needs in a ballot that's collecting, voting, counted, called off, or decided with a short day. It changes votes in the last four of those, and also a send-back's reason, an email address, and who has what limit and why. It doesn't compare timing. NOTES.md says what totals and counts give away.
+- **The rest of secrecy.** src/secrets.tests changes a secret and compares every route's replies. It swaps two growers' needs in a ballot that's collecting, voting, counted, called off, or decided with a short day. It changes votes in the last four of those, and also a send-back's reason, an email address, and who has what limit and why. It doesn't compare timing, or change *who* has voted, which is proved hidden only from the list of voters. NOTES.md says what totals and counts give away.
 - **Who may call what,** beyond the changes above. The generated access test can't try opening a vote as a grower, and `stet test` says so. src/opening.tests does that by hand. It also has no limit to look for, since setting one would stop it from trying the count and the result, so src/secrets.tests covers those.
 - **The other calls and bounds,** such as the rest of what it takes to open voting, the 90 days for a vote or a short day, stale screens and accounts. So is that an opening, a short day, an invitation or a change to an account goes through when nothing is in its way, and that a refusal names the right people, day or ballot and mails nobody.
 - **That the voters' order is alphabetical.**
