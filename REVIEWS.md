@@ -37,3 +37,34 @@ I saw each of these, and each could hurt someone. NOTES.md doesn't warn of the f
 - **Repeats, races and restarts.** Sixty limits from a grower and an officer at once all outlasted a kill. A call repeated after the restart didn't undo a later one.
 - **The upgrade.** This build opened data saved by the build of 73e3411, and gave the ticket's seventh case.
 - **Dates and the page.** I tried years 0 and 9999, days 90 and 91, pages left open over midnight, a server and a browser on Los Angeles time, a phone's width, and 300 random steps each as a grower and an officer.
+
+## 8 January 2027, a second look, at 52dd667
+I looked where the review above didn't, mostly in Chromium on the built server, with a mail relay of my own. I found one small bug on the page, and no wrong share, leaked secret or lost saved data. No code has changed since that review, so its two bugs are still open.
+
+### Bug
+1. **The form for sending a need back closes while it's being filled in.** It's like the first bug above, but at another stage and on another form.
+   - *Input:* a ballot is collecting needs, and has no possible shortage yet. An officer presses "Send back" on Bo's need and types a reason. Before they send it, another officer adds the first shortage.
+   - *Right:* the form stays, with the reason. Bo's need hasn't changed, and can still be sent back.
+   - *Seen:* the form closes by itself, and nothing is sent back. A message says "This page has changed, and your text may not have been saved", and quotes the reason.
+   - It also closes when the last shortage is removed, and is empty when opened again. It closes too if the ballot has a shortage and its only need is withdrawn. With two needs, a withdrawal leaves the form and its reason, as src/roll.tests expects.
+
+### For the owner to decide
+I saw each of these, and none is in the list above. NOTES.md doesn't warn of the first four.
+- **A second invitation to an address silently replaces the first farm.** I invited "Rossi North" and then "Rossi South" at one family's address, before either had accepted. Both times the page said "Their invitation is on its way", and only Rossi South was left. Once the first has accepted, the second is refused.
+- **Sending a need back costs its grower their turn for odd bins.** Cy, Ann and Bo each entered 10, in that order. Cy's was sent back, and Cy entered 10 again. The order became Ann, Bo and Cy. Changing a need keeps its turn.
+- **Two shortages with one cause can't be told apart where they're compared.** With "Loco down" at 150 bins and at 10, each of a grower's cards has two rows called "Loco down", with no figure for the mill. The officer gets two tabs of that name.
+- **An invitation outlasts the admin who sent it.** An admin invited another admin, and was then disabled. The link still set a password. So when an admin is removed, look under People for their invitations.
+- **One officer can outvote the growers.** As a plain officer I invited three made-up farms at my own address (`off+0@…` and so on), each needing one bin. Their method beat the two real growers' by 3 to 2. The growers see only the three names.
+- **A grower who accepts after a ballot starts is never told of it.** Di accepted just after the start, and voting opened at once on two others' needs. Her only email was the invitation, and with no need she has no vote or share in it. The officer's warning is the only check.
+- **Odd bins add up over a season.** Three needs of 10 shared two bins on 30 days as 30, 30 and 0. And needs of 6, 6 and 2 did share ten bins as 4, 4 and 2, and eleven as 5, 5 and 1.
+
+### What I tried, and found right
+- **A shared computer.** After a sign-out or an ended session, the next grower saw nothing of the last one's need or typing, on the screen or in the browser's storage. A demoted officer's open pages lost the growers' figures within three seconds.
+- **Two screens at once.** A vote from two devices, two officers changing or removing one short day, and a need that changed under "Lock and open" were each refused with a message.
+- **A bad line.** A vote that arrived after midnight was refused, and the grower was told. An offline run sheet said that it was out of date, and caught up. A reply that was lost for a minute said "This may or may not have been saved", and starting the ballot again then made a second one.
+- **Typing and tables.** I tried needs such as "1,200", "1.200" and "1e2", retyping a chosen grower, bad addresses in the browser, and sorts, filters and pages whose rows or columns then went. A 96-character name wraps on a run sheet, at a phone's width and a page's. One with 100 letters and no space pushes the figures out of view, which I didn't count.
+- **Mail.** Titles with line breaks, emoji and text like a mail header arrived safely. One mailbox that kept refusing held up nobody else's.
+- **The data folder.** A second server on it, a journal that was cut short, changed or missing, and DATA_THERE with no data each stopped the start with a message. It opened through a link.
+- **Size.** With 1,100 growers, each with a limit, and 45 posted days, a grower's days and setting a limit each took under 25 ms. The run sheet drew every row and added up, before and after sorting.
+
+I didn't try backups, since `stet deploy docker` needs a tool that this copy of Stet doesn't have. Nor did I check README.md's "What's proved" again.
