@@ -185,11 +185,17 @@ pub fn Mill.decide(self, method: Method, growers: [TestClient]) {
   @record(method)
 }
 
-// The North ballot at 9 am on Monday 7 June, decided, with 120 bins posted for 7, 8 and 9 June.
-pub fn june_mill(method: Method = :proportional) -> Mill {
+// The North ballot at 9 am on Monday 7 June, decided, with no short day.
+pub fn decided_north(method: Method = :proportional) -> Mill {
   skip_to(june(7), 9h)
   mill = north_mill()
   mill.decide(method, [copy mill.ann, copy mill.bo, copy mill.cy])
+  mill
+}
+
+// The same, with 120 bins posted for 7, 8 and 9 June.
+pub fn june_mill(method: Method = :proportional) -> Mill {
+  mill = decided_north(method: method)
   for day in 7..=9 { mill.post_short_day(june(day), 120) }
   scenarios.wait(1m)
   mill

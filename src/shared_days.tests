@@ -15,8 +15,8 @@ import ./short_days
 
 with scenarios
 
-// Another decided ballot on the same server.
-pub fn line_beside(
+// Another ballot on the same server, which is ready to open.
+pub fn start_beside(
   north: Mill,
   title: Title,
   needs: [(TestClient, Need)],
@@ -25,6 +25,17 @@ pub fn line_beside(
   mill = Mill { ..north, id: north.officer.send(Server.ballots.start(title)) }
   mill.officer.send(Server.shortages.add(mill.id, Shortage { cause: "Flood", available: worst }))
   for (grower, need) in needs { mill.enter_need(grower, need) }
+  mill
+}
+
+// The same, decided in proportion.
+pub fn line_beside(
+  north: Mill,
+  title: Title,
+  needs: [(TestClient, Need)],
+  worst: Bins = 10,
+) -> Mill {
+  mill = start_beside(north, title, needs, worst: worst)
   mill.decide(:proportional, needs.map(it => copy it.0))
   mill
 }
@@ -34,7 +45,7 @@ fn deliveries(mill: Mill, date: Date) -> List<Text> {
   sheet.deliveries.map(it => "{it.name} {it.bins}")
 }
 
-fn remove_day(mill: Mill, date: Date) {
+pub fn remove_day(mill: Mill, date: Date) {
   listed = mill.officer.send(Server.short_days.list(mill.id))
   day = listed.first_where(it => it.posting.date == date) else panic("that day isn't posted")
   mill.officer.send(Server.short_days.remove(mill.id, Seen.of(day.posting)))
