@@ -188,6 +188,18 @@ pub fn one_run_sheet_each(before: State, after: State) -> Bool {
   })
 }
 
+// A ballot's id sorts after those of the ballots that were started before it.
+pub fn newest_result(before: State, after: State) -> Bool {
+  after.short_days.all_changes(before.short_days, (key, was, now) => {
+    if was is not none or now is none { return true }
+    rows.under(after.needs, key.0).all(((entered, _)) => {
+      after.ballots.all().to_list().all(((other, saved)) => {
+        other <= key.0 or saved.stage is not :decided(_) or not after.needs.has((other, entered.1))
+      })
+    })
+  })
+}
+
 // ## Limits
 
 pub fn own_limits(before: State, after: State, tx: Tx) -> Bool {

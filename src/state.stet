@@ -145,6 +145,11 @@ pub State is saved_state.Stored {
       tx.keeps_rule("no new short day puts a grower on two run sheets", one_run_sheet_each)
     proved require kept_apart
 
+    newest_result = rules.newest_result(before, after)
+    kept_newest =
+      tx.keeps_rule("a new short day goes by each grower's newest result", newest_result)
+    proved require kept_newest
+
     own_limits = rules.own_limits(before, after, tx)
     kept_own_limits =
       tx.keeps_rule("only its grower or an officer sets a limit, under a result", own_limits)

@@ -306,13 +306,14 @@ test "a short day has fewer bins than the 80 that are needed" {
   expect is_saved == (day.shortage.available == 79)
 }
 
-// Ann and Bo's ballot "b" is decided, and so is "b2", whose one grower is short on 6 March.
-fn state_beside(other_grower: Str) -> State {
+// Ann and Bo's ballot "b" is decided, and so is another, whose one grower is short on 6 March. That
+// one is older if its id sorts first.
+fn state_beside(other_grower: Str, other: Str = "a") -> State {
   decision = Decision { tally: by_method(_ => 1), method: :equal_bins, tie_reason: "A toss" }
   var db = state_at(:decided(decision))
-  db.ballots.put("b2", Ballot { title: "Rerun", stage: :decided(decision) })
-  db.needs.put(("b2", other_grower), Private(other_grower, Entry { need: 50, turn: "1" }))
-  db.short_days.put(("b2", march(6)), flood_with(5))
+  db.ballots.put(other, Ballot { title: "Rerun", stage: :decided(decision) })
+  db.needs.put((other, other_grower), Private(other_grower, Entry { need: 50, turn: "1" }))
+  db.short_days.put((other, march(6)), flood_with(5))
   db
 }
 
@@ -329,8 +330,19 @@ test "no new short day puts a grower on two run sheets" {
   ) == (grower == "cy" or date == march(7))
 }
 
-test "a day that was posted twice before that rule can still be changed or removed" {
-  var before = state_beside("bo")
+test "no new short day is posted once a newer ballot of any of its growers is decided" {
+  (grower, other, is_decided) = (each("ann", "bo", "cy"), each("a", "b2"), each(false, true))
+  var before = state_beside(grower, other: other)
+  if not is_decided {
+    before.ballots.put(other, Ballot { title: "Rerun", stage: :counted(by_method(_ => 1)) })
+  }
+
+  expect is_allowed(before, "officer", db => db.short_days.put(("b", march(7)), flood_with(5)))
+    == (grower == "cy" or other == "a" or not is_decided)
+}
+
+test "a day that was posted before those two rules can still be changed or removed" {
+  var before = state_beside("bo", other: each("a", "b2"))
   before.short_days.put(("b", march(6)), flood_with(5))
   expect is_allowed(before, "officer", db => db.short_days.put(("b", march(6)), flood_with(9)))
   expect is_allowed(before, "officer", db => db.short_days.remove(("b", march(6))))
