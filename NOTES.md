@@ -38,6 +38,7 @@ These hold of each sharing. A short day with limits can have several, and the on
 - The officer breaks a tie by picking one of the tied methods, and has to give a reason, which everyone sees.
 - A real shortage, a *short day*, is shared by the recorded method, the locked needs and that day's limits. Only an officer posts one, and a day that has passed is never changed.
 - No new short day puts a grower on two run sheets for one date.
+- A decided ballot is *replaced* once any ballot that was started after it, and has a grower in common with it, is decided. No new short day is posted in a replaced ballot, and replacing one changes nobody's bins on a day that's already posted.
 
 ### Limits
 A *limit* is the most bins that a grower can fill each day, in one decided ballot. What they *can fill* is their limit, or else their locked need.
@@ -72,6 +73,7 @@ A *limit* is the most bins that a grower can fill each day, in one decided ballo
 - If mail is held up, later news of a ballot's progress, of one short day, of bins that limits have moved, or of the grower's own limit, replaces any on the same matter that's still waiting. So the last mail on each is the latest news.
 - A short day is from today to 90 days ahead, and has fewer bins than the total need. A ballot has at most one for each date.
 - A short day is refused if any of the ballot's growers is in another ballot that has one on that date, and the refusal names each such ballot. Ballots with no grower in common are separate lines, and may share a date. A day that was posted twice before this rule stays, and can be changed or removed.
+- A replaced ballot's refusal of a short day names each ballot that replaces it, the oldest first. Its page says the same to everyone, and has no "Post a short day". Its posted days keep their dates from other run sheets, and can still be changed, removed and given limits.
 - A limit runs from a first day to a last, both included, or has no last day. Neither is over 90 days ahead, and the days needn't be posted. Giving the locked need clears it. If an officer does that, its grower sees those days as "No limit", with the reason, until they've passed or are set again.
 - Limits are listed from today on, as runs of days with the same limit and reason. An officer's reason also stays on a short day that has passed, for its grower.
 - A grower's short day shows their final bins against what they can fill, or "Not cutting" with a limit of 0. A run sheet keeps every grower, is short by only the bins that could be filled, and shows any limits and spare bins.

@@ -2,6 +2,8 @@
 
 Cane growers vote before harvest on how railway bins will be shared when there aren't enough. Growers enter their daily need, and the traffic officer enters possible shortages. Each grower sees what three methods would give them, and approves those that they could live with. The officer records the most approved. When bins really do run short, the app shares them by that method, emails the growers, and gives the officer a run sheet to print. A grower who can't fill their bins sets a limit, and the rest are passed on.
 
+A decided ballot is *replaced* once one that was started after it, and has a grower in common with it, is decided. It keeps its short days, but takes no new ones. One grower in common is enough, so a line that loses a grower to a newer ballot has to vote again.
+
     ADMIN_EMAIL=you@example.com ADMIN_PASSWORD=a-long-password stet run --watch
 
 Open http://127.0.0.1:8081 and sign in. You're an admin, which includes being a traffic officer. Invite two or more growers under People, and start a ballot. Their invitations are printed in the terminal, as they are by a built server if you set SMTP=log. `stet run --watch` and `stet test` need Node 22.15 or later.
@@ -25,11 +27,12 @@ NOTES.md has the rules, their known limits, and the questions that are still ope
 - **Voting.** Only someone with a need in a ballot votes in it, from its opening until it's counted or called off, and never after its last day has ended in Queensland. Until the count, an officer can move that day later, even once it has passed. A ballot can be counted when its last day has ended or everyone has voted, and no sooner.
 - **The result.** The count is the number of that ballot's saved votes that approve each method. Only a method that won it can be recorded, and one that tied takes a reason, whichever call records it. A count with a winner can't be called off, and a recorded result never changes. Everyone is sent the count and the result as they were saved.
 - **Short days.** Only an officer posts, changes or removes one, only in a decided ballot, and never for a day that has passed. It has fewer bins than are needed, and a new one never puts a grower on two run sheets for one date.
+- **Replaced ballots.** No call adds a short day to a replaced ballot, and everyone is sent a notice just when a ballot is replaced. Recording a result changes nothing but that ballot's own row, so no posted day's bins move. Which ballot was started later is taken from the order of the store's ids. The names in the notice are only tested.
 - **Limits.** Only its grower or an officer sets a limit, and only in a decided ballot where that grower has a need. No call changes the limits of a day that has passed, or someone else's limit without a reason.
 - **Setting a limit.** It has to be within the need, and start tomorrow or later (today or later for an officer). Its last day, if it has one, can't be before its first, and neither can be over 90 days ahead. Any such limit is accepted, and replaces that grower's limit and reason on its own days and no others. Giving the locked need clears the limit.
 - **The lists of limits.** A grower's list gives their saved limit and reason for each day from today on. The officer's list does the same for every grower, under their name. A short day gives a grower no limit or reason but their own.
 - **Valid calls work.** The calls that enter a need, cast a vote, count and record accept whatever these rules allow, unless the screen was stale, and save what was asked for.
-- **How someone voted is hidden.** Changing one saved vote changes nothing that anyone else is sent about a ballot: its entry in the list, its overview, forecasts, short days and lists of limits, or the officer's comparison, readiness check and run sheet. The exception is the count, which everyone sees once it's made, and which can give votes away. That needs and limits stay secret is only tested.
+- **How someone voted is hidden.** Changing one saved vote changes nothing that anyone else is sent about a ballot: its entry in the list, its overview, forecasts, short days, lists of limits and any notice that it's replaced, or the officer's comparison, readiness check and run sheet. The exception is the count, which everyone sees once it's made, and which can give votes away. That needs and limits stay secret is only tested.
 
 ### Where the proofs stop
 - They go from the saved rows to what a query or a mutation returns. They trust Stet's store, and its sign-in to say who is calling and in what role. They don't cover the page.

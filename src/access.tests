@@ -14,6 +14,7 @@ test "each route keeps users apart" with scenarios {
     :shared("/_calls/account/join"),
     :shared("/_calls/reset/*"),
     :shared("/_calls/ballots/list /_calls/ballots/one /_calls/ballots/voters"),
+    :shared("/_calls/short_days/replacement"),
     :shared_input("/_calls/limits/mine /_calls/limits/set_own", "id"),
     :shared_input("/_calls/needs/* /_calls/votes/* /_calls/short_days/list", "id"),
   ])

@@ -22,6 +22,16 @@ pub spec fn recorded_method(db: State, id: Str) -> Method? {
   if stage_of(db, id) is some(:decided(decision)) { decision.method } else { none }
 }
 
+// Whether it's decided, and so is a ballot that was started after it and has one of its growers.
+pub spec fn is_replaced(db: State, id: Str) -> Bool {
+  recorded_method(db, id) is not none and any newer: Text, grower_id: Text {
+    id < newer
+      and recorded_method(db, newer) is not none
+      and db.needs.row((id, grower_id)) is not none
+      and db.needs.row((newer, grower_id)) is not none
+  }
+}
+
 // ## Needs
 
 spec fn entry_of(db: State, id: Str, grower_id: Str) -> Entry? {

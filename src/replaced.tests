@@ -1,5 +1,6 @@
-// A newer result replaces an older one. Each scene begins at 9 am on Monday 7 June 2027.
+// A newer result replaces an older one.
 import calls { Edit }
+import tasks
 import test_tabs { css }
 import server/scenarios { TestClient, kill, start }
 import ../share/methods { Need }
@@ -7,7 +8,7 @@ import ./account { joined }
 import ./ballot { Shortage }
 import ./main { play }
 import ./results
-import ./scenes { Mill, between, decided_north, june, refusal }
+import ./scenes { Mill, between, decided_north, june, march, refusal, small_mill }
 import ./shared_days { line_beside, remove_day, start_beside }
 import ./short_days
 
@@ -90,5 +91,35 @@ test "ballots replace those that were started before them, whichever was decided
     why = replaced_by("“Early” and “Late”")
     expect refusal(() => south.post_short_day(june(9), 40)) == why
     expect south.tab(north.ann).is_visible(why)
+  })
+}
+
+test "a day that's posted while its ballot is being replaced is either saved or refused whole" {
+  play(() => {
+    older = small_mill()
+    older.decide(:proportional, [copy older.ann, copy older.bo])
+    newer = new_season(older)
+    newer.open_voting()
+    for grower in [copy older.ann, copy older.bo] { newer.vote(grower, [:equal_bins]) }
+    newer.count_votes()
+    scenarios.wait(1s)
+    calls_made = [
+      Server.short_days.post(older.id, march(2), Shortage { cause: "Flood", available: 60 }),
+      Server.results.record(newer.id, :equal_bins, none),
+    ]
+
+    turn = each(0, 1)
+    replies = simulate(only: [], () => tasks.map_index(2, i => {
+      older.officer.post_call(calls_made[(i + turn) % 2])
+    }))
+
+    expect replies[1 - turn].status() == 200
+    if replies[turn].status() == 200 {
+      expect older.bins_on(march(2)) == [15, 45]
+      expect refusal(() => newer.post_short_day(march(2), 60)).contains("already posted")
+    } else {
+      expect replies[turn].status() == 400 and replies[turn].contains("replaced by “New season”")
+      newer.post_short_day(march(2), 60)
+    }
   })
 }

@@ -43,6 +43,10 @@ export mutation record(
       and decision.tie_reason == if is_tied { tie_reason } else { none }
   }
 
+  // It may replace an older ballot, but changes nothing that any posted day's bins come from.
+  claim identical(db, State { ..old db, ballots: db.ballots })
+  claim db.ballots.differs_only_at((old db).ballots, id)
+
   var saved = access.find_ballot(db, id)
   if saved.stage is :decided(_) { fail calls.invalid("The result has already been recorded.") }
   :counted(tally) = saved.stage else fail calls.invalid("This ballot has no count to record.")

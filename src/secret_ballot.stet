@@ -78,6 +78,13 @@ pub fn in_short_days(db: State, revote: Revote, user: User, now: Now, id: Text) 
   revote.is_hidden_from(db, it => short_days.list(user, now, it, id))
 }
 
+pub fn in_replacement(db: State, revote: Revote, user: User, id: Text) -> ProofOnly<Bool>
+    fails nothing {
+  claim result
+
+  revote.is_hidden_from(db, it => short_days.replacement(user, it, id))
+}
+
 pub fn in_own_limits(db: State, revote: Revote, user: User, now: Now, id: Text) -> ProofOnly<Bool>
     fails nothing {
   claim result

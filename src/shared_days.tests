@@ -55,16 +55,15 @@ test "ballots share a date only if they have no grower in common" {
   play(() => {
     (north, di, ed) = (north_mill(), joined("Di"), joined("Ed"))
     north.decide(:proportional, [copy north.ann, copy north.bo, copy north.cy])
-    rerun = line_beside(north, "Rerun", [(copy north.bo, 60), (copy di, 50)])
     south = line_beside(north, "South", [(copy di, 50), (ed, 30)])
-
-    north.post_short_day(march(2), 60)
+    for day in [2, 4] { north.post_short_day(march(day), 60) }
     expect deliveries(north, march(2)) == ["Cy 12", "Ann 30", "Bo 18"]
-    expect refusal(() => rerun.post_short_day(march(2), 60))
-      == "That day is already posted in “North”, and a grower can't be on two run sheets for one day."
-
     south.post_short_day(march(2), 40)
     expect deliveries(south, march(2)) == ["Di 25", "Ed 15"]
+
+    rerun = line_beside(north, "Rerun", [(copy north.bo, 60), (copy di, 50)])
+    expect refusal(() => rerun.post_short_day(march(4), 60))
+      == "That day is already posted in “North”, and a grower can't be on two run sheets for one day."
     remove_day(north, march(2))
     why = refusal(() => rerun.post_short_day(march(2), 60))
     expect why.contains("“South”") and not why.contains("North")
@@ -77,9 +76,9 @@ test "the officer is told of every ballot that's in the way, and keeps what they
   play(() => {
     (north, di) = (north_mill(), joined("Di"))
     north.decide(:proportional, [copy north.ann, copy north.bo, copy north.cy])
-    rerun = line_beside(north, "Rerun", [(copy north.bo, 60), (copy di, 50)])
-    south = line_beside(north, "South", [(di, 50), (joined("Ed"), 30)])
-    for mill in [north, south] { mill.post_short_day(march(2), 40) }
+    south = line_beside(north, "South", [(copy di, 50), (joined("Ed"), 30)])
+    for mill in [copy north, south] { mill.post_short_day(march(2), 40) }
+    rerun = line_beside(north, "Rerun", [(copy north.bo, 60), (di, 50)])
 
     office = rerun.tab(rerun.officer)
     office.click("Post a short day")

@@ -113,6 +113,16 @@ export query run_sheet(officer: Staff, now: Now, db: State, id: Text, date: Date
   RunSheet { title: access.find_ballot(db, id).title, method, posting, deliveries }
 }
 
+// Says which ballots have replaced this one, or is none if it hasn't been replaced. This is apart
+// from the overview, so that the list of ballots doesn't compare every pair of them.
+export query replacement(_: User, db: State, id: Text) -> Text? {
+  claim succeeds == (db.ballots.row(id) is not none)
+  claim if succeeds { (result is not none) == facts.is_replaced(db, id) }
+
+  if access.find_ballot(db, id).stage is not :decided(_) { return none }
+  replacement_of(db, id)
+}
+
 export mutation post(
   _: Staff,
   edit db: State,
@@ -122,6 +132,7 @@ export mutation post(
   shortage: Shortage,
 ) {
   _ = access.recorded_method(db, id)
+  if replacement_of(db, id) is some(why) { fail calls.invalid(why) }
   if queensland.days_until(date, tx.now) > max_days_ahead {
     fail calls.invalid("Choose a day in the next {max_days_ahead} days.", field: "date")
   }
@@ -135,9 +146,8 @@ export mutation post(
 
   clashes = clashing_ballots(db, id, date)
   if not clashes.is_empty() {
-    titles = clashes.map(it => "“{it.title}”").join(" and ")
     fail calls.invalid(
-      "That day is already posted in {titles}, and a grower can't be on two run sheets for one day.",
+      "That day is already posted in {titles(clashes)}, and a grower can't be on two run sheets for one day.",
       field: "date",
     )
   }
@@ -206,6 +216,20 @@ fn clashing_ballots(db: State, id: Str, date: Date) -> List<Ballot> {
     .filter(((other, _)) => db.short_days.has((other, date)) and share_a_grower(db, id, other))
     .map(((_, saved)) => saved)
 }
+
+// For a decided ballot. Its id sorts before those of the ballots that were started after it.
+fn replacement_of(db: State, id: Str) -> Text? {
+  newer = db.ballots.all()
+    .to_list()
+    .filter(((other, saved)) => {
+      id < other and saved.stage is :decided(_) and share_a_grower(db, id, other)
+    })
+    .map(((_, saved)) => saved)
+  if newer.is_empty() { return none }
+  "This ballot has been replaced by {titles(newer)}, so it takes no new short days."
+}
+
+fn titles(named: [Ballot]) -> Text { named.map(it => "“{it.title}”").join(" and ") }
 
 fn share_a_grower(db: State, id: Str, other: Str) -> Bool {
   claim result == any grower_id: Text {

@@ -20,22 +20,25 @@ view BallotScreen(id: Text) at "/ballots/{id}" in Shell {
   live voters = await Server.ballots.voters(id)
   live my_outlook = await Server.needs.outlook(id)
   live days = await Server.short_days.list(id)
+  live replacement = await Server.short_days.replacement(id)
   live is_officer = await Server.account.is_officer()
   live is_shortage_coming = @days.any(day => not day.posting.is_past)
+  live may_post = @is_officer and @replacement is none
   live is_locked = @ballot.stage is not :collecting
 
   <title>{@ballot.title}</title>
   <Heading ballot={@ballot} is_officer={@is_officer}/>
+  if @replacement is some(notice) { <p class="alert warning">{notice}</p> }
 
   // During the harvest, a coming short day matters more than how the vote went.
   if @is_shortage_coming {
-    <Harvest ballot={@ballot} days={@days} is_officer={@is_officer}/>
+    <Harvest ballot={@ballot} days={@days} is_officer={@is_officer} may_post={@may_post}/>
   }
   <NextStep ballot={@ballot} is_officer={@is_officer}/>
   <Totals ballot={@ballot}/>
   if @voters is some(names) { <Voters names={names}/> }
   if not @is_shortage_coming {
-    <Harvest ballot={@ballot} days={@days} is_officer={@is_officer}/>
+    <Harvest ballot={@ballot} days={@days} is_officer={@is_officer} may_post={@may_post}/>
   }
   <ShortageList ballot={@ballot} may_edit={@is_officer and not @is_locked}/>
   if @my_outlook is some(mine) and @ballot.stage is not :called_off(_) {
@@ -49,9 +52,9 @@ view BallotScreen(id: Text) at "/ballots/{id}" in Shell {
   if @is_officer { <RollSection ballot={@ballot}/> }
 }
 
-view Harvest(ballot: Overview, days: List<ListedDay>, is_officer: Bool) {
+view Harvest(ballot: Overview, days: List<ListedDay>, is_officer: Bool, may_post: Bool) {
   if ballot.stage is not :decided(_) { return }
-  <ShortDayList ballot={ballot} days={days} is_officer={is_officer}/>
+  <ShortDayList ballot={ballot} days={days} is_officer={is_officer} may_post={may_post}/>
   if ballot.my_need is some(need) { <OwnLimits id={ballot.id} need={need}/> }
   if is_officer { <EveryonesLimits id={ballot.id}/> }
 }

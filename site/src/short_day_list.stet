@@ -10,7 +10,7 @@ import ./layout { Field, FormButtons, Modal }
 import ./shortage_list { ShortageFields }
 import ./words
 
-pub view ShortDayList(ballot: Overview, days: List<ListedDay>, is_officer: Bool) {
+pub view ShortDayList(ballot: Overview, days: List<ListedDay>, is_officer: Bool, may_post: Bool) {
   live coming = days.filter(day => not day.posting.is_past).reversed()
   live past = days.filter(day => day.posting.is_past)
   var is_posting = false
@@ -23,7 +23,7 @@ pub view ShortDayList(ballot: Overview, days: List<ListedDay>, is_officer: Bool)
         <h2>"Short days"</h2>
         <p>"When bins really do run short, the traffic office posts the day here."</p>
       </hgroup>
-      if is_officer {
+      if may_post {
         <button class="primary" on.click={@is_posting = true}>
           <Icon name={icons.plus}/>"Post a short day"
         </button>
