@@ -88,3 +88,100 @@ test "a change to an admin that's refused withdraws nothing" {
     expect accept(pat)
   })
 }
+
+// ## Any changes to accounts
+
+type Mailbox = kim | max | pat
+type Change = invite(Role) | accept | disable | enable | give(Role) | withdraw
+type Changes = List<(Mailbox, Change)> where it.size <= 8
+
+data Account { role: Role, is_invited: Bool, is_disabled: Bool = false }
+
+// What the ticket says of each account, and the newest link that each mailbox has been sent.
+data Model {
+  accounts: Map<Mailbox, Account> = Map(),
+  links: Map<Mailbox, Text> = Map(),
+  working_links: Set<Mailbox> = Set(),
+}
+
+fn Model.remove(edit self, mailbox: Mailbox) {
+  _ = @accounts.swap_remove(mailbox)
+  _ = @working_links.swap_remove(mailbox)
+}
+
+fn Model.update(edit self, mailbox: Mailbox, was: Account, now: Account) {
+  @accounts[mailbox] = now
+  if now.is_disabled { _ = @working_links.swap_remove(mailbox) }
+  is_removed = now.role is not :admin or (now.is_disabled and not was.is_disabled)
+  if was.is_invited or was.role is not :admin or not is_removed { return }
+  for other in Mailbox.all {
+    if @accounts.get(other) is some(it) and it.is_invited and it.role is not :grower {
+      @remove(other)
+    }
+  }
+}
+
+// Makes the change on the server too, unless there's no account that it could be made to.
+fn Model.apply(edit self, me: TestClient, mailbox: Mailbox, change: Change) {
+  match (change, copy @accounts.get(mailbox)) {
+    (:invite(role), none | some(Account { is_invited: true, is_disabled: false, .. })) => {
+      @links[mailbox] = invite(me, mailbox.name, mailbox.name, role)
+      _ = @working_links.add(mailbox)
+      @accounts[mailbox] = Account { role, is_invited: true }
+    }
+    (:accept, _) => if @links.get(mailbox) is some(link) {
+      works = @working_links.swap_remove(mailbox)
+      expect accept(link) == works
+      if works and edit @accounts.get(mailbox) is some(account) { account.is_invited = false }
+    }
+    (:disable | :enable, some(was)) => {
+      _ = me.send(Server.people.set_disabled(id_of(me, mailbox.name), change is :disable))
+      @update(mailbox, was, Account { ..was, is_disabled: change is :disable })
+    }
+    (:give(role), some(was)) => {
+      _ = me.send(Server.people.set_role(id_of(me, mailbox.name), role))
+      @update(mailbox, was, Account { ..was, role })
+    }
+    (:withdraw, some(was)) if was.is_invited => {
+      me.send(Server.people.withdraw(id_of(me, mailbox.name)))
+      @remove(mailbox)
+    }
+    else => {}
+  }
+}
+
+fn Model.compare(self, me: TestClient) {
+  listed = me.send(Server.people.list())
+  for mailbox in Mailbox.all {
+    person = listed.first_where(it => it.email == "{mailbox.name}@example.com")
+    expect @accounts.get(mailbox) == person.map(it => Account {
+      role: it.role,
+      is_invited: it.is_invited,
+      is_disabled: it.is_disabled,
+    })
+  }
+}
+
+test "whatever is done to accounts, just the right people stay, and just their links work" (
+  for_max: Role,
+  for_pat: Role,
+  changes: Changes,
+) {
+  set_time_limit(2m)
+  play(() => {
+    me = signed_in("admin")
+    first: Changes = [
+      (:kim, :invite(:admin)),
+      (:kim, :accept),
+      (:max, :invite(for_max)),
+      (:pat, :invite(for_pat)),
+    ]
+    var model = Model {}
+    for (mailbox, change) in first + changes {
+      model.apply(me, mailbox, change)
+      model.compare(me)
+    }
+
+    for mailbox in Mailbox.all { model.apply(me, mailbox, :accept) }
+  })
+}
