@@ -11,6 +11,7 @@ A *ballot* is one decision, usually a season's. It collects needs, goes to a vot
 - **A grower** enters their own need, sees their own outcomes, casts their own vote, and sets their own limits. Of other growers they see only totals, and the names of those who have a vote.
 - **A traffic officer** invites growers, runs ballots, and enters shortages. They see each grower's need, outcomes and limits, and who has voted. They can't enter a need.
 - **An admin** is a traffic officer who also gives out roles.
+- When an admin who has accepted is disabled or demoted, every unaccepted invitation to be an officer or an admin is withdrawn in the same change, whoever sent it. None of those can be accepted afterwards.
 - No grower is shown another's need, or whether or how they voted.
 - No grower sets or is shown another's limit, or its reason.
 - Nobody is shown how someone else voted, and nobody sees the count until voting has ended.
@@ -55,6 +56,7 @@ A *limit* is the most bins that a grower can fill each day, in one decided ballo
 
 ## Other rules
 - An invitation is refused if anyone else has its name, ignoring case and spaces at either end. That includes officers, the disabled, and those who have yet to accept. An address can be invited again under its own name, and names that were already shared stay. Each admin that ADMIN_EMAIL adds is called Admin.
+- Whoever disables or demotes an admin is shown the names of the invitations that were withdrawn, until they dismiss the message. Those people leave the list, and can be invited again. Demoting an admin who is already disabled withdraws them too, but disabling them again doesn't, and nor does any change to an admin who has yet to accept.
 - A need is 1 to 2,000 bins. A ballot compares up to eight shortages, listed from the mildest.
 - Growers see their outcomes as soon as they enter a need, marked as provisional until voting opens.
 - Voting opens only with two or more needs, and a shortage that's below their total.

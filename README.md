@@ -46,6 +46,7 @@ NOTES.md has the rules, their known limits, and the questions that are still ope
 - **The rest of secrecy.** src/secrets.tests changes a secret and compares every route's replies. It swaps two growers' needs in a ballot that's collecting, voting, counted, called off, or decided with a short day. It changes votes in the last four of those, and also a send-back's reason, an email address, and who has what limit and why. It doesn't compare timing, or change *who* has voted, which is proved hidden only from the list of voters. NOTES.md says what totals and counts give away.
 - **Who may call what,** beyond the changes above. The generated access test can't try opening a vote as a grower, and `stet test` says so. src/opening.tests does that by hand. It also has no limit to look for, since setting one would stop it from trying the count and the result, so src/secrets.tests covers those.
 - **The other calls and bounds,** such as the rest of what it takes to open voting, the 90 days for a vote or a short day, stale screens and accounts. So is that an opening, a short day, an invitation or a change to an account goes through when nothing is in its way, and that a refusal names the right people, day or ballot and mails nobody.
+- **That removing an admin withdraws the waiting invitations to be an officer or an admin.** Drawn runs of changes to accounts are compared with a model of who stays, and whose link works.
 - **That the voters' order is alphabetical.**
 - **What earlier builds saved:** a send-back with no wait, a shared name, a day that was posted twice, limits from before the changeover, and an open ballot with a disabled or promoted grower.
 - **The emails,** including who is told when a limit changes, and that the last one about a ballot or a short day is its latest news, when the relay has been slow or down.
@@ -66,5 +67,5 @@ For a hosting service, run `stet release --verify --target x86_64-linux-gnu` and
 - HOST=0.0.0.0 serves other machines, and PORT is 8080 by default. HOSTS lists the names that people call it by, separated by commas, such as notes.example.com or a router's nas.lan or nas.fritz.box. The server refuses any other, apart from an address or a local name such as localhost.
 - STET_BEHIND_PROXY=https says that a proxy in front of it handles TLS. With no proxy, as on a local network, set it to `none`. Passwords and cookies then travel unencrypted.
 - DATA is the folder that it saves in, which has to be on a disk that lasts. After the first start, set DATA_THERE=1, so that it won't start empty if that disk is missing. Back it up with `out/backup --from FOLDER --to NEW_FOLDER`, and never with cp. Do that before an upgrade too, since a build from before the changeover refuses the data once this one has started on it.
-- ADMIN_EMAIL and ADMIN_PASSWORD add an admin. Use an address that's yours, since its mail can reset the password. If no admin can sign in, a new address adds another. Any admin can demote or disable the others.
+- ADMIN_EMAIL and ADMIN_PASSWORD add an admin. Use an address that's yours, since its mail can reset the password. If no admin can sign in, a new address adds another. Any admin can demote or disable the others, which withdraws every unaccepted invitation to be an officer or an admin.
 - SMTP is the mail relay's HOST:PORT, and SMTP_LOGIN is user:password@HOST if it needs a login. MAIL_FROM is the sender's address, and SITE_URL is where a mail's links lead.

@@ -45,7 +45,7 @@ fn set_up_users(name: Str) -> Customer {
   set_up_ballots(admin, user, neighbour)
 
   // Those with a need in an open ballot can't be promoted, so this shows the test someone who can.
-  for role in Role.all.reversed() { admin.send(Server.people.set_role(typo_id, role)) }
+  for role in Role.all.reversed() { _ = admin.send(Server.people.set_role(typo_id, role)) }
 
   // This only works once, so it comes last, where the test can have others try it first.
   admin.send(Server.people.withdraw(typo_id))

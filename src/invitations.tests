@@ -1,4 +1,5 @@
 // What becomes of invitations that have yet to be accepted.
+import tasks
 import test_tabs { BrowserTab, css }
 import server/scenarios { TestClient, anonymous, checkpoint }
 import ./account { UserName, mailed_code, signed_in }
@@ -86,6 +87,38 @@ test "a change to an admin that's refused withdraws nothing" {
     }
 
     expect accept(pat)
+  })
+}
+
+test "an invitation that an admin sends while being removed doesn't outlast them" {
+  play(() => {
+    ((kim, kim_id), me) = (invited("Kim", :admin), signed_in("admin"))
+    removal =
+      each(Server.people.set_disabled(kim_id, true), Server.people.set_role(kim_id, :officer))
+    replies = simulate(only: [], () => tasks.map_index(2, i => if i == 0 {
+      kim.post_call(Server.people.invite("Spare", "spare@example.com", :admin))
+    } else {
+      me.post_call(removal)
+    }))
+
+    expect replies[1].status() == 200 and names(me) == ["Admin", "Kim"]
+    expect replies[1].contains("Spare") == (replies[0].status() == 200)
+  })
+}
+
+test "a link that's used while an admin is being removed either works or is named as withdrawn" {
+  play(() => {
+    ((kim, kim_id), me) = (invited("Kim", :admin), signed_in("admin"))
+    link = invite(kim, "Spare", "spare", :admin)
+    replies = simulate(only: [], () => tasks.map_index(2, i => if i == 0 {
+      anonymous().post_call(Server.reset.set_password(link, "a-password"))
+    } else {
+      me.post_call(Server.people.set_disabled(kim_id, true))
+    }))
+
+    is_withdrawn = replies[1].contains("Spare")
+    expect replies[1].status() == 200 and (replies[0].status() == 200) != is_withdrawn
+    expect names(me).has("Spare") != is_withdrawn
   })
 }
 

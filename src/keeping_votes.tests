@@ -251,9 +251,13 @@ test "when the opening races a change to a grower's account, only one of them go
     mill = small_mill()
     (figures, bo_id, opening_turn) = (mill.figures(), id_of(mill.officer, "bo"), each(0, 1))
     change = each(Server.people.set_disabled(bo_id, true), Server.people.set_role(bo_id, :officer))
-    calls_made = [Server.opening.open_voting(mill.id, figures, march(2)), change]
+    opening = Server.opening.open_voting(mill.id, figures, march(2))
     replies = simulate(only: [], () => tasks.map_index(2, i => {
-      mill.officer.post_call(calls_made[(i + opening_turn) % 2])
+      if i == opening_turn {
+        mill.officer.post_call(opening)
+      } else {
+        mill.officer.post_call(change)
+      }
     }))
 
     expect replies.map(reply => reply.status()).sorted() == [200, 400]

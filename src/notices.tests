@@ -172,7 +172,7 @@ test "only its grower is told that a need was sent back" {
 test "nobody is mailed after they've left, or before they've accepted an invitation" {
   play(() => {
     (officer, since) = (signed_in("admin"), checkpoint())
-    officer.send(Server.people.set_disabled(invited("di").1, true))
+    _ = officer.send(Server.people.set_disabled(invited("di").1, true))
     officer.send(Server.people.invite("Ed", "ed@example.com", :grower))
     _ = officer.send(Server.ballots.start("2028 crush"))
     expect headlines(since, "di").is_empty() and headlines(since, "ed").is_empty()

@@ -107,13 +107,13 @@ test "only a serving officer opens voting, even with the right figures" {
   play(() => {
     (mill, (clerk, clerk_id)) = (mill_with_needs(), invited("clerk", :officer))
     request = Server.opening.open_voting(mill.id, mill.figures(), march(2))
-    mill.officer.send(Server.people.set_role(clerk_id, :grower))
+    _ = mill.officer.send(Server.people.set_role(clerk_id, :grower))
     for grower in [copy mill.ann, joined("di"), copy clerk] {
       expect grower.send(request) fails e and e.kind is :forbidden
     }
 
     expect scenarios.anonymous().send(request) fails e and e.kind is :signed_out
-    mill.officer.send(Server.people.set_role(clerk_id, :officer))
+    _ = mill.officer.send(Server.people.set_role(clerk_id, :officer))
     clerk.send(request)
     expect mill.seen_by(mill.ann).stage == :voting(march(2))
   })

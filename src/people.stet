@@ -7,7 +7,7 @@
 import calls
 import unicode
 import server/backend { After, Staff, Tx }
-import server/members
+import server/members { Member }
 import server/password_reset
 import ./access
 import ./account
@@ -67,7 +67,7 @@ Invitation is backend.Change {
   fn save(self, staff: Staff, edit db: State, edit tx: Tx) {
     if @role is not :grower { roles.check_at_least(staff.role, :admin) }
     member = password_reset.invite(edit tx, @email, members.as_staff(staff), database)
-    give_role(staff, db, edit tx, member.id, @role)
+    _ = give_role(staff, edit db, edit tx, member.id, @role)
     if namesake(db, member.id, @name) is some(taken) {
       fail calls.invalid(
         "Someone else is already called {unicode.trim(taken)}. Use a name that tells them apart.",
@@ -93,18 +93,27 @@ export mutation withdraw(staff: Staff, edit db: State, edit tx: Tx, id: Text) {
   db.names.remove(id)
 }
 
-export mutation set_role(staff: Staff, edit db: State, edit tx: Tx, id: Text, role: Role) {
+// This and `set_disabled` return the names of those whose invitations were withdrawn.
+export mutation set_role(
+  staff: Staff,
+  edit db: State,
+  edit tx: Tx,
+  id: Text,
+  role: Role,
+) -> List<Text> {
   roles.check_at_least(staff.role, :admin)
-  give_role(staff, db, edit tx, id, role)
+  give_role(staff, edit db, edit tx, id, role)
 }
 
-fn give_role(staff: Staff, db: State, edit tx: Tx, id: Str, role: Role) {
+fn give_role(staff: Staff, edit db: State, edit tx: Tx, id: Str, role: Role) -> List<Text> {
   claim before members.set_role(_, member_id, rank, _, _) {
-    rank == Role.grower.rank() or not facts.is_voter(db, member_id)
+    rank == Role.grower.rank() or not facts.is_voter(old db, member_id)
   }
 
   if role is not :grower { access.check_is_not_voter(db, staff, id) }
+  removes_admin = role is not :admin and tx.members.get(id) is some(it) and is_accepted_admin(it)
   members.set_role(edit tx, id, role.rank(), members.as_staff(staff), database)
+  if removes_admin { withdraw_staff_invitations(staff, edit db, edit tx) } else { [] }
 }
 
 // For someone who has left. They're signed out and can't sign in, and their rows stay.
@@ -114,13 +123,37 @@ export mutation set_disabled(
   edit tx: Tx,
   id: Text,
   is_disabled: Bool,
-) {
+) -> List<Text> {
   claim before members.disable(_, disabled_id, _, _) { not facts.is_voter(old db, disabled_id) }
 
-  if is_disabled {
-    access.check_is_not_voter(db, staff, id)
-    members.disable(edit tx, id, members.as_staff(staff), database)
-  } else {
+  if not is_disabled {
     members.enable(edit tx, id, members.as_staff(staff), database)
+    return []
   }
+
+  access.check_is_not_voter(db, staff, id)
+  removes_admin = tx.members.get(id) is some(it) and is_accepted_admin(it) and not it.disabled
+  members.disable(edit tx, id, members.as_staff(staff), database)
+  if removes_admin { withdraw_staff_invitations(staff, edit db, edit tx) } else { [] }
+}
+
+fn is_accepted_admin(member: Member) -> Bool {
+  roles.with_rank(member.role) is :admin and not member.invited
+}
+
+// An admin who's removed could come back by an invitation. They may have promoted one that someone
+// else sent, so it doesn't matter whose it is.
+fn withdraw_staff_invitations(staff: Staff, edit db: State, edit tx: Tx) -> List<Text> {
+  waiting =
+    tx.members.list().items.filter(it => it.invited and roles.with_rank(it.role) is not :grower)
+  names = waiting.map(it => account.name_of(db, it.id)).sorted()
+  for member in waiting {
+    invariant every id: Text {
+      db.names.row(id) is none or db.names.row(id) == (old db).names.row(id)
+    }
+
+    withdraw(staff, edit db, edit tx, member.id)
+  }
+
+  names
 }

@@ -58,7 +58,7 @@ test "officers can't give a role, or change their equals or an admin" with scena
 test "an admin can disable another, even the first, but not themselves" with scenarios {
   play(() => {
     ((ann, ann_id), first) = (invited("ann", :admin), signed_in("admin"))
-    ann.send(Server.people.set_disabled(id_of(ann, "admin"), true))
+    _ = ann.send(Server.people.set_disabled(id_of(ann, "admin"), true))
     expect first.send(Server.people.list()) fails e and e.kind is :signed_out
     expect ann.send(Server.people.set_disabled(ann_id, true)) fails e and e.kind is :forbidden
   })
@@ -83,7 +83,7 @@ test "an invitation is refused if another person has its name" with scenarios {
 test "a name is taken by anyone who is listed, until their invitation is withdrawn" with scenarios {
   play(() => {
     ((_, left_id), admin) = (invited("Left"), signed_in("admin"))
-    admin.send(Server.people.set_disabled(left_id, true))
+    _ = admin.send(Server.people.set_disabled(left_id, true))
     admin.send(Server.people.invite(" Zoë", "zoe@example.com", :officer))
     admin.send(Server.people.invite("Di", "di@example.com", :grower))
     (name, email): (UserName, Text) =

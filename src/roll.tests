@@ -41,7 +41,7 @@ test "the officer sees which growers have no need yet, leaving out any who have 
     mill = new_mill()
     expect mill.tab(mill.officer).is_visible("Nobody has entered a need.")
     mill.enter_need(mill.bo, 60)
-    mill.officer.send(Server.people.set_disabled(invited("di").1, true))
+    _ = mill.officer.send(Server.people.set_disabled(invited("di").1, true))
     expect mill.tab(mill.officer).is_visible("No need entered by ann, cy.")
   })
 }

@@ -71,11 +71,11 @@ pub fn Mill.send_back(self, name: Str, reason: Reason = "Too high") {
 }
 
 pub fn Mill.set_disabled(self, name: Str, is_disabled: Bool) {
-  @officer.send(Server.people.set_disabled(id_of(@officer, name), is_disabled))
+  _ = @officer.send(Server.people.set_disabled(id_of(@officer, name), is_disabled))
 }
 
 pub fn Mill.set_role(self, name: Str, role: Role) {
-  @officer.send(Server.people.set_role(id_of(@officer, name), role))
+  _ = @officer.send(Server.people.set_role(id_of(@officer, name), role))
 }
 
 // Returns why a call was refused, having checked that it changed nothing and mailed nobody.
