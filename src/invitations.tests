@@ -122,6 +122,66 @@ test "a link that's used while an admin is being removed either works or is name
   })
 }
 
+// ## A second invitation to one address
+
+const held_by_rossi_north = "Rossi North is already invited at that address. Use another address, or withdraw that invitation."
+
+test "another farm isn't invited at an address whose invitation is waiting" {
+  play(() => {
+    me = signed_in("admin")
+    link = invite(me, "Rossi North", "rossi", each(Role.all))
+    email = each("rossi@example.com", "ROSSI@example.com")
+    expect refusal(() => me.send(Server.people.invite("Rossi South", email, :grower)))
+      == held_by_rossi_north
+    expect names(me) == ["Admin", "Rossi North"] and accept(link)
+  })
+}
+
+test "the same name gets a new link, and another can have the address once that's withdrawn" {
+  play(() => {
+    me = signed_in("admin")
+    first = invite(me, "Rossi North", "rossi", :grower)
+    second = invite(me, " rossi north ", "rossi", :grower)
+    expect not accept(first) and names(me).size == 2
+    if each(false, true) {
+      expect accept(second)
+    } else {
+      me.send(Server.people.withdraw(id_of(me, "rossi")))
+      third = invite(me, "Rossi South", "rossi", :grower)
+      expect not accept(second) and accept(third) and names(me) == ["Admin", "Rossi South"]
+    }
+  })
+}
+
+test "an officer is told who has the address, even if that person is disabled or outranks them"
+    with test_tabs {
+  play(() => {
+    ((lee, _), me) = (invited("Lee", :officer), signed_in("admin"))
+    _ = invite(me, "Rossi North", "rossi", each(:grower, :admin))
+    _ = me.send(Server.people.set_disabled(id_of(me, "rossi"), each(false, true)))
+    office = lee.open_tab("/people")
+    office.type("Their name", "Rossi South")
+    office.type("Their email", "rossi@example.com")
+    office.click("Invite")
+    expect office.texts(css(".field-error")) == [held_by_rossi_north]
+    expect office.value("Their name") == "Rossi South"
+    expect column(office, 1) == ["Admin", "Lee", "Rossi North"]
+  })
+}
+
+test "when two farms are invited at one address at once, only one is saved" {
+  play(() => {
+    me = signed_in("admin")
+    farms: List<UserName> = ["Rossi North", "Rossi South"]
+    replies = simulate(only: [], () => tasks.map_index(2, i => {
+      me.post_call(Server.people.invite(farms[i], "rossi@example.com", :grower))
+    }))
+
+    expect replies.map(reply => reply.status()).sorted() == [200, 400]
+    for i, farm in farms { expect names(me).has(farm) == (replies[i].status() == 200) }
+  })
+}
+
 // ## Any changes to accounts
 
 type Mailbox = kim | max | pat
