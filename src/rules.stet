@@ -38,6 +38,14 @@ pub fn distinct_names(before: State, after: State, tx: Tx) -> Bool {
   })
 }
 
+// An account is one farm's, so giving it another name would leave that farm with none.
+pub fn lasting_names(before: State, after: State) -> Bool {
+  after.names.all_changes(before.names, (_, was, now) => {
+    (some(earlier), some(later)) = (was, now) else return true
+    unicode.name_key(earlier) == unicode.name_key(later)
+  })
+}
+
 // ## Ballots
 
 pub fn officers_run_ballots(before: State, after: State, tx: Tx) -> Bool {

@@ -179,6 +179,10 @@ pub State is saved_state.Stored {
     distinct_names = rules.distinct_names(before, after, tx)
     kept_distinct = tx.keeps_rule("nobody is given another person's name", distinct_names)
     proved require kept_distinct
+
+    lasting_names = rules.lasting_names(before, after)
+    kept_lasting = tx.keeps_rule("an account never passes to another name", lasting_names)
+    proved require kept_lasting
   }
 }
 

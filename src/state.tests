@@ -28,10 +28,22 @@ test "nobody is given another person's name, but one that was already shared sta
   db.names.put("bo", "Bo")
   (id, name): (Str, UserName) = (each("bo", "cy"), each("Ann", " ANN "))
   expect not is_allowed(db, "officer", after => after.names.put(id, name))
-  expect is_allowed(db, "officer", after => after.names.put(id, "Ann Rossi"))
+  expect is_allowed(db, "officer", after => after.names.put("cy", "Ann Rossi"))
 
   db.names.put(id, "Ann")
   expect is_allowed(db, "officer", after => after.names.put(id, name))
+}
+
+test "an account never passes to another name, though it can be respelled or removed" {
+  var db = State {}
+  db.names.put("rossi", "Rossi North")
+  expect not is_allowed(
+    db,
+    each("officer", "rossi"),
+    after => after.names.put("rossi", "Rossi South"),
+  )
+  expect is_allowed(db, "officer", after => after.names.put("rossi", " rossi north "))
+  expect is_allowed(db, "officer", after => after.names.remove("rossi"))
 }
 
 test "only an officer starts or changes a ballot" {
