@@ -12,6 +12,7 @@ A *ballot* is one decision, usually a season's. It collects needs, goes to a vot
 - **A traffic officer** invites growers, runs ballots, and enters shortages. They see each grower's need, outcomes and limits, and who has voted. They can't enter a need.
 - **An admin** is a traffic officer who also gives out roles.
 - When an admin who has accepted is disabled or demoted, every unaccepted invitation to be an officer or an admin is withdrawn in the same change, whoever sent it. None of those can be accepted afterwards.
+- An invitation never takes the place of another farm's. An account's name can only be respelled, in its case or the spaces at either end.
 - No grower is shown another's need, or whether or how they voted.
 - No grower sets or is shown another's limit, or its reason.
 - Nobody is shown how someone else voted, and nobody sees the count until voting has ended.
@@ -55,7 +56,8 @@ A *limit* is the most bins that a grower can fill each day, in one decided ballo
 - So the sharing above holds from the *changeover*, the day on which a build that has it first opened the data. That's saved once, and never moves. On earlier days the handed-back bins are shared once, with what more each grower can fill as their need.
 
 ## Other rules
-- An invitation is refused if anyone else has its name, ignoring case and spaces at either end. That includes officers, the disabled, and those who have yet to accept. An address can be invited again under its own name, and names that were already shared stay. Each admin that ADMIN_EMAIL adds is called Admin.
+- An invitation is refused if anyone else has its name, ignoring case and spaces at either end. That includes officers, the disabled, and those who have yet to accept. Names that were already shared stay. Each admin that ADMIN_EMAIL adds is called Admin.
+- An address whose invitation is unaccepted can be invited again under the same name, which sends a new link. Any other name is refused, even if the invitation has expired or is disabled. The refusal names who has the address, and says to use another or withdraw that invitation.
 - Whoever disables or demotes an admin is shown the names of the invitations that were withdrawn, until they dismiss the message. Those people leave the list, and can be invited again. Demoting an admin who is already disabled withdraws them too, but disabling them again doesn't, and nor does any change to an admin who has yet to accept.
 - A need is 1 to 2,000 bins. A ballot compares up to eight shortages, listed from the mildest.
 - Growers see their outcomes as soon as they enter a need, marked as provisional until voting opens.

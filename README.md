@@ -23,7 +23,7 @@ NOTES.md has the rules, their known limits, and the questions that are still ope
 - **Once voting opens, everyone with a need keeps their vote.** Voting never opens while anyone with a need is disabled, an officer or an admin. Nor can they be disabled, promoted or removed from then until the result is recorded or the ballot is called off.
 - **A need that's sent back is waited for.** Voting can't open until its grower enters another, or the third day after the send-back has ended. Nothing protects a grower who has no need in the ballot, so an officer can disable them during that wait, and then open voting without them.
 - **The list of voters** has the name of each grower with a need in the ballot, and no others, just while it's being voted on, counted or decided. It's sorted by the names alone, and is the same whatever votes are saved.
-- **Names.** No invitation gives someone a name that another person has, ignoring case and spaces at either end, unless they already shared it. Names that only look alike count as different.
+- **Names.** No invitation gives someone a name that another person has, ignoring case and spaces at either end, unless they already shared it. Nor does one give an existing account a different name, so inviting an address again can't hand it to another farm. Names that only look alike count as different.
 - **Voting.** Only someone with a need in a ballot votes in it, from its opening until it's counted or called off, and never after its last day has ended in Queensland. Until the count, an officer can move that day later, even once it has passed. A ballot can be counted when its last day has ended or everyone has voted, and no sooner.
 - **The result.** The count is the number of that ballot's saved votes that approve each method. Only a method that won it can be recorded, and one that tied takes a reason, whichever call records it. A count with a winner can't be called off, and a recorded result never changes. Everyone is sent the count and the result as they were saved.
 - **Short days.** Only an officer posts, changes or removes one, only in a decided ballot, and never for a day that has passed. It has fewer bins than are needed, and a new one never puts a grower on two run sheets for one date.

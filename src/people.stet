@@ -66,7 +66,14 @@ data Invitation { name: UserName, email: Text, role: Role }
 Invitation is backend.Change {
   fn save(self, staff: Staff, edit db: State, edit tx: Tx) {
     if @role is not :grower { roles.check_at_least(staff.role, :admin) }
+
+    // Inviting fails if the holder is disabled or outranks the caller, and doesn't say who that is.
+    if tx.members.by_name(@email) is some(holder) and holder.invited {
+      check_is_not_anothers(db, holder.id, @name)
+    }
+
     member = password_reset.invite(edit tx, @email, members.as_staff(staff), database)
+    check_is_not_anothers(db, member.id, @name)
     _ = give_role(staff, edit db, edit tx, member.id, @role)
     if namesake(db, member.id, @name) is some(taken) {
       fail calls.invalid(
@@ -76,6 +83,16 @@ Invitation is backend.Change {
     }
 
     db.names.put(member.id, @name)
+  }
+}
+
+// An address that's already invited leads to the same account, which has to stay that person's.
+fn check_is_not_anothers(db: State, id: Str, name: Str) {
+  if db.names.get(id) is some(held) and unicode.name_key(held) != unicode.name_key(name) {
+    fail calls.invalid(
+      "{unicode.trim(held)} is already invited at that address. Use another address, or withdraw that invitation.",
+      field: "email",
+    )
   }
 }
 

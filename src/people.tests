@@ -89,9 +89,9 @@ test "a name is taken by anyone who is listed, until their invitation is withdra
     (name, email): (UserName, Text) =
       (each("admin", "LEFT\u{a0}", "ZOË", "Zoe\u{308}"), each("new@example.com", "di@example.com"))
     expect refusal(() => admin.send(Server.people.invite(name, email, :grower)))
-      .contains("already called")
+      .contains(if email == "di@example.com" { "Di is already invited" } else { "already called" })
 
-    admin.send(Server.people.withdraw(id_of(admin, "zoe")))
+    for mailbox in ["zoe", "di"] { admin.send(Server.people.withdraw(id_of(admin, mailbox))) }
     admin.send(Server.people.invite("Zoë", email, :grower))
   })
 }
