@@ -1,15 +1,21 @@
 // An open form keeps what was typed while others change the ballot.
-import calls { Seen }
+import calls { Edit, Seen }
 import test_tabs { BrowserTab, css }
-import server/scenarios { wait }
+import server/scenarios { TestClient, stored_rows, wait }
 import ./ballot { Bins, Shortage }
+import ./ballots
 import ./main { play }
 import ./needs
+import ./opening
 import ./people { invited }
-import ./scenes { Mill, decided_north, june, mill_with_needs }
-import ./shared_days { remove_day }
+import ./scenes {
+  Mill, decided_north, june, march, mill_with_needs, onward, skip_to, small_mill, voting_mill,
+}
+import ./shared_days { line_beside, remove_day }
 import ./shortages
+import ../share/handing_back { Limit }
 import ../share/methods { Need }
+import ./short_days
 
 with scenarios
 
@@ -91,5 +97,267 @@ test "the form for sending back the only need stays when shortages come and go" 
     } else {
       expect mill.seen_by(mill.bo).my_send_back == "Too high"
     }
+  })
+}
+
+test "the form for editing a shortage stays when that's removed, and is refused" with test_tabs {
+  play(() => {
+    mill = small_mill()
+    form = fill_in(mill.office(), ["Edit Flood"], [("Bins available", "33")], "Save")
+    mill.remove_shortages()
+    expect_kept([copy form])
+    form.tab.click("Save")
+    expect errors(form.tab) == ["That shortage has been removed."] and form.is_kept()
+  })
+}
+
+test "the form for changing a short day stays when that's removed or has passed, and is refused"
+    with test_tabs {
+  play(() => {
+    mill = decided_north()
+    mill.post_short_day(june(7), 120)
+    sheet = mill.officer.open_tab("/ballots/{mill.id}/days/{june(7)}")
+    form = fill_in(sheet, ["Change"], [("Bins available", "33")], "Save")
+    is_removed = each(false, true)
+    if is_removed { remove_day(mill, june(7)) } else { skip_to(june(8), 1m) }
+    expect_kept([copy form])
+    sheet.click("Save")
+    why = if is_removed {
+      "No shortage is posted for that day."
+    } else {
+      "That day has already passed."
+    }
+
+    expect errors(sheet) == [why] and form.is_kept()
+
+    sheet.click("Cancel")
+    expect not sheet.is_visible("Change") and sheet.is_visible("Print") != is_removed
+    expect sheet.is_visible(why) == is_removed
+  })
+}
+
+// ## Every form, under any changes
+
+data Form { tab: BrowserTab, entries: List<(Text, Text)>, button: Text }
+
+// Opens a form by those clicks, and types each entry in its field.
+fn fill_in(tab: BrowserTab, clicks: [Str], entries: [(Text, Text)], button: Str) -> Form {
+  for target in clicks { tab.click(target) }
+  for (field, typed) in entries { tab.type(field, typed) }
+  Form { tab, entries, button }
+}
+
+fn Form.is_kept(self) -> Bool {
+  @tab.is_visible(@button) and @entries.all(((field, typed)) => @tab.value(field) == typed)
+}
+
+fn expect_kept(forms: [Form]) {
+  wait(3s)
+  for form in forms { expect form.is_kept() }
+}
+
+fn ballot_rows() -> List<scenarios.StoredRow> {
+  stored_rows().filter(row => not row.table.starts_with("kit_"))
+}
+
+// Each save is someone else's change to the forms that are still open.
+fn expect_saved_or_refused(forms: [Form]) {
+  for i, form in forms {
+    expect_kept(forms[i..])
+    before = ballot_rows()
+    form.tab.click(form.button)
+    if errors(form.tab).is_empty() {
+      expect ballot_rows() != before
+    } else {
+      expect ballot_rows() == before
+      expect form.is_kept()
+    }
+
+    form.tab.close()
+  }
+}
+
+fn Mill.office(self) -> BrowserTab { @tab(@officer) }
+
+fn Mill.renaming(self) -> Form {
+  fill_in(@office(), ["Manage this ballot", "Rename"], [("Name", "Hill line")], "Save")
+}
+
+fn Mill.calling_off(self) -> Form {
+  fill_in(@office(), ["Manage this ballot", "Call off"], [("Reason", "A slip")], "Call it off")
+}
+
+fn Mill.rename(self) {
+  title = @seen_by(@officer).title
+  _ = @officer.send(Server.ballots.rename(@id, Edit.of(title, "{title}!")))
+}
+
+type Who = ann | bo
+type FewBins = Int where 1 <= it <= 15
+
+fn Mill.grower(self, who: Who) -> TestClient {
+  if who is :ann { @ann } else { @bo }
+}
+
+type EarlyChange =
+  | add_shortage(FewBins)
+  | ease_worst_shortage
+  | remove_shortages
+  | enter(Who, FewBins)
+  | withdraw(Who)
+  | send_back(Who)
+  | rename
+
+type EarlyChanges = List<EarlyChange> where it.size <= 6
+
+fn Mill.make_early(self, change: EarlyChange) {
+  match change {
+    :add_shortage(available) => @add_shortage(available)
+    :ease_worst_shortage => if @seen_by(@officer).scenarios.last() is some(worst) {
+      eased = Edit.of(worst.shortage, Shortage { cause: "Drizzle", available: 70 })
+      _ = @officer.send(Server.shortages.change(@id, worst.id, eased))
+    }
+    :remove_shortages => @remove_shortages()
+    :enter(who, need) => @enter_need(@grower(who), need)
+    :withdraw(who) => {
+      seen = Seen.of(@seen_by(@grower(who)).my_need)
+      @grower(who).send(Server.needs.withdraw(@id, seen))
+    }
+    :send_back(who) => if @seen_by(@grower(who)).my_need is not none { @send_back(who.name) }
+    :rename => @rename()
+  }
+}
+
+test "every form stays through any changes while needs are collected" (changes: EarlyChanges)
+    with test_tabs {
+  set_time_limit(2m)
+  play(() => {
+    mill = small_mill()
+    shortage: List<(Text, Text)> = [("Cause", "Fire"), ("Bins available", "33")]
+    forms = [
+      fill_in(mill.office(), ["Edit Flood"], shortage, "Save"),
+      fill_in(mill.office(), ["Add a shortage"], shortage, "Add"),
+      fill_in(mill.office(), ["Send back bo's need"], [("Reason", "Too low")], "Send it back"),
+      fill_in(mill.tab(mill.bo), [], [("Your daily need", "55")], "Save my need"),
+      mill.renaming(),
+      fill_in(
+        mill.office(),
+        ["Open voting"],
+        [("Last day to vote", "2027-03-20")],
+        "Lock and open",
+      ),
+      mill.calling_off(),
+    ]
+
+    for change in changes {
+      mill.make_early(change)
+      expect_kept(forms)
+    }
+
+    expect_saved_or_refused(forms)
+  })
+}
+
+test "every form stays through each change while votes are cast" with test_tabs {
+  play(() => {
+    mill = voting_mill()
+    farm = mill.tab(mill.bo)
+    last_day = [(Text("Last day to vote"), Text("2027-03-20"))]
+    forms = [
+      fill_in(farm, ["Approve equal bins"], [], "Save my vote"),
+      fill_in(mill.office(), ["Allow more time"], last_day, "Extend voting"),
+      mill.renaming(),
+      mill.calling_off(),
+    ]
+
+    for grower in [copy mill.ann, copy mill.cy] { mill.vote(grower, [:equal_cuts]) }
+    expect_kept(forms)
+    mill.officer.send(Server.opening.extend(mill.id, march(each(10, 25))))
+    mill.rename()
+    expect_kept(forms)
+    expect farm.is_checked("Approve equal bins")
+    expect_saved_or_refused(forms)
+  })
+}
+
+test "the form for breaking a tie stays when the ballot is renamed" with test_tabs {
+  play(() => {
+    mill = small_mill()
+    mill.open_voting()
+    for grower in [copy mill.ann, copy mill.bo] { mill.vote(grower, [:equal_bins, :equal_cuts]) }
+    mill.count_votes()
+    (office, how) = (mill.office(), [(Text("How you chose"), Text("A coin toss"))])
+    clicks: [Str] = ["Break the tie", css("input[value=equal_cuts]")]
+    expect_saved_or_refused([mill.renaming(), fill_in(office, clicks, how, "Record the result")])
+    expect mill.seen_by(mill.bo).stage is :decided(_)
+  })
+}
+
+// A day that's toggled is posted if it wasn't, and removed if it was.
+type HarvestChange =
+  | toggle_first_day
+  | toggle_later_day
+  | change_first_day(FewBins)
+  | limit(FewBins)
+  | clear_limit
+  | replace_ballot
+  | rename
+  | let_first_day_pass
+
+type HarvestChanges = List<HarvestChange> where it.size <= 6
+
+fn Mill.make_in_harvest(self, change: HarvestChange) {
+  day = june(if change is :toggle_later_day { 12 } else { 7 })
+  posted = @officer.send(Server.short_days.list(@id)).first_where(it => it.posting.date == day)
+  match (change, posted?.posting) {
+    // This is refused if the ballot has been replaced, or the day has passed.
+    (:toggle_first_day | :toggle_later_day, none) => {
+      _ = @officer.post_call(Server.short_days.post(@id, day, Shortage {
+        cause: "Storm",
+        available: 9,
+      }))
+    }
+    (:toggle_first_day | :toggle_later_day, some(it)) if not it.is_past => remove_day(self, day)
+    (:change_first_day(available), some(it)) if not it.is_past => {
+      worse = Edit.of(it.shortage, Shortage { cause: "Storm", available })
+      _ = @officer.send(Server.short_days.change(@id, day, worse))
+    }
+    (:limit(bins), _) => @set_limit_for("Bo", bins, onward(10), "Wet")
+    (:clear_limit, _) => @set_limit(@bo, 60, onward(9))
+    (:replace_ballot, _) => _ = line_beside(self, "New season", [(copy @ann, 50), (copy @bo, 110)])
+    (:rename, _) => @rename()
+    (:let_first_day_pass, _) => skip_to(june(8), 1m)
+    else => {}
+  }
+}
+
+test "every form stays through any changes during the harvest" (changes: HarvestChanges)
+    with test_tabs {
+  set_time_limit(2m)
+  play(() => {
+    mill = decided_north()
+    mill.post_short_day(june(7), 120)
+    mill.set_limit(mill.bo, 0, onward(20))
+    run = "From Sunday 20 June on"
+    (bins, reason) = ("Most bins each day", "Reason, which they'll see")
+    shortage: List<(Text, Text)> = [("Cause", "Fire"), ("Bins available", "33")]
+    sheet = mill.officer.open_tab("/ballots/{mill.id}/days/{june(7)}")
+    setting = fill_in(mill.office(), ["Set a grower's limit"], [("Grower", "cy")], "Save the limit")
+    forms = [
+      fill_in(sheet, ["Change"], shortage, "Save"),
+      fill_in(mill.office(), ["Post a short day"], shortage, "Share the bins"),
+      fill_in(mill.tab(mill.bo), ["Set a limit"], [(bins, "20")], "Save the limit"),
+      fill_in(setting.tab, ["Cy (needs 40)"], [(bins, "5"), (reason, "Wet")], "Save the limit"),
+      fill_in(mill.office(), ["Clear Bo's limit, {run}"], [(reason, "Dry")], "Clear the limit"),
+      fill_in(mill.tab(mill.bo), ["Clear {run}"], [("First day", "2027-06-25")], "Clear the limit"),
+      mill.renaming(),
+    ]
+
+    for change in changes {
+      mill.make_in_harvest(change)
+      expect_kept(forms)
+    }
+
+    expect_saved_or_refused(forms)
   })
 }
