@@ -84,6 +84,7 @@ A *limit* is the most bins that a grower can fill each day, in one decided ballo
 - Locked needs, the total need, forecasts, comparisons and the rules for posting a day all ignore limits.
 - When a grower leaves after the result, the officer sets a limit of 0 with no last day. Disabling or enabling someone changes no limit.
 - An officer who has a need in a ballot can set their own limit either as a grower or as an officer, and isn't emailed about it.
+- An open form stays, with what was typed, when someone else changes the ballot without moving it to another stage. That's so even if the need, shortage or short day that it's about has gone. Saving then works, or is refused with a reason.
 - A need stays in its ballot if its grower is disabled or promoted, and the officer sees who is holding up the opening in that way. Enabling someone, or making them a grower again, is always allowed.
 - A ballot that opened before accounts were protected carries on, even if someone with a need in it is disabled or an officer. Such an officer keeps their vote.
 

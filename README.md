@@ -50,7 +50,7 @@ NOTES.md has the rules, their known limits, and the questions that are still ope
 - **That the voters' order is alphabetical.**
 - **What earlier builds saved:** a send-back with no wait, a shared name, a day that was posted twice, limits from before the changeover, and an open ballot with a disabled or promoted grower.
 - **The emails,** including who is told when a limit changes, and that the last one about a ballot or a short day is its latest news, when the relay has been slow or down.
-- **The page,** including that each figure is drawn beside the right grower and method, and a run sheet's "Short by" and spare bins.
+- **The page,** including that each figure is drawn beside the right grower and method, and a run sheet's "Short by" and spare bins. That an open form keeps its typing is tried on each of a ballot's forms, while others make drawn changes.
 - **Crashes and races.** A vote is tried with every single fault that Stet simulates. Some races are tried in only some of their orders, and `stet test` says which. For thousands, give one more time, as in `stet test src/results.tests --only races --for 1m`.
 
 ## Finding your way

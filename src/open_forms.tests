@@ -4,6 +4,7 @@ import test_tabs { BrowserTab, css }
 import server/scenarios { TestClient, stored_rows, wait }
 import ./ballot { Bins, Shortage }
 import ./ballots
+import ./limits
 import ./main { play }
 import ./needs
 import ./opening
@@ -161,13 +162,13 @@ fn ballot_rows() -> List<scenarios.StoredRow> {
 }
 
 // Each save is someone else's change to the forms that are still open.
-fn expect_saved_or_refused(forms: [Form]) {
+fn expect_saved_or_refused(forms: [Form], is_already_so: Bool = false) {
   for i, form in forms {
     expect_kept(forms[i..])
     before = ballot_rows()
     form.tab.click(form.button)
     if errors(form.tab).is_empty() {
-      expect ballot_rows() != before
+      expect (ballot_rows() == before) == is_already_so
     } else {
       expect ballot_rows() == before
       expect form.is_kept()
@@ -228,27 +229,31 @@ fn Mill.make_early(self, change: EarlyChange) {
   }
 }
 
-test "every form stays through any changes while needs are collected" (changes: EarlyChanges)
-    with test_tabs {
+type EarlyForm = edit_shortage | add_shortage | send_back | need | open_voting | rename | call_off
+
+const fire: List<(Text, Text)> = [("Cause", "Fire"), ("Bins available", "33")]
+
+fn Mill.open_early(self, form: EarlyForm) -> Form {
+  match form {
+    :edit_shortage => fill_in(@office(), ["Edit Flood"], fire, "Save")
+    :add_shortage => fill_in(@office(), ["Add a shortage"], fire, "Add")
+    :send_back => fill_in(@office(), ["Send back bo's need"], [("Reason", "Low")], "Send it back")
+    :need => fill_in(@tab(@bo), [], [("Your daily need", "55")], "Save my need")
+    :open_voting =>
+      fill_in(@office(), ["Open voting"], [("Last day to vote", "2027-03-20")], "Lock and open")
+    :rename => @renaming()
+    :call_off => @calling_off()
+  }
+}
+
+test "any form stays through any changes while needs are collected" (
+  kind: EarlyForm,
+  changes: EarlyChanges,
+) with test_tabs {
   set_time_limit(2m)
   play(() => {
     mill = small_mill()
-    shortage: List<(Text, Text)> = [("Cause", "Fire"), ("Bins available", "33")]
-    forms = [
-      fill_in(mill.office(), ["Edit Flood"], shortage, "Save"),
-      fill_in(mill.office(), ["Add a shortage"], shortage, "Add"),
-      fill_in(mill.office(), ["Send back bo's need"], [("Reason", "Too low")], "Send it back"),
-      fill_in(mill.tab(mill.bo), [], [("Your daily need", "55")], "Save my need"),
-      mill.renaming(),
-      fill_in(
-        mill.office(),
-        ["Open voting"],
-        [("Last day to vote", "2027-03-20")],
-        "Lock and open",
-      ),
-      mill.calling_off(),
-    ]
-
+    forms = [mill.open_early(kind)]
     for change in changes {
       mill.make_early(change)
       expect_kept(forms)
@@ -331,33 +336,47 @@ fn Mill.make_in_harvest(self, change: HarvestChange) {
   }
 }
 
-test "every form stays through any changes during the harvest" (changes: HarvestChanges)
-    with test_tabs {
+type HarvestForm = change_day | post_day | set_own | set_for | clear_own | clear_for | rename
+
+fn Mill.open_in_harvest(self, form: HarvestForm) -> Form {
+  (bins, reason, run) =
+    ("Most bins each day", "Reason, which they'll see", "From Sunday 20 June on")
+  match form {
+    :change_day =>
+      fill_in(@officer.open_tab("/ballots/{@id}/days/{june(7)}"), ["Change"], fire, "Save")
+    :post_day => fill_in(@office(), ["Post a short day"], fire, "Share the bins")
+    :set_own => fill_in(@tab(@bo), ["Set a limit"], [(bins, "20")], "Save the limit")
+    :set_for => {
+      office = @office()
+      office.click("Set a grower's limit")
+      office.type("Grower", "cy")
+      fill_in(office, ["Cy (needs 40)"], [(bins, "5"), (reason, "Wet")], "Save the limit")
+    }
+    :clear_own =>
+      fill_in(@tab(@bo), ["Clear {run}"], [("First day", "2027-06-25")], "Clear the limit")
+    :clear_for =>
+      fill_in(@office(), ["Clear Bo's limit, {run}"], [(reason, "Dry")], "Clear the limit")
+    :rename => @renaming()
+  }
+}
+
+test "any form stays through any changes during the harvest" (
+  kind: HarvestForm,
+  changes: HarvestChanges,
+) with test_tabs {
   set_time_limit(2m)
   play(() => {
     mill = decided_north()
     mill.post_short_day(june(7), 120)
     mill.set_limit(mill.bo, 0, onward(20))
-    run = "From Sunday 20 June on"
-    (bins, reason) = ("Most bins each day", "Reason, which they'll see")
-    shortage: List<(Text, Text)> = [("Cause", "Fire"), ("Bins available", "33")]
-    sheet = mill.officer.open_tab("/ballots/{mill.id}/days/{june(7)}")
-    setting = fill_in(mill.office(), ["Set a grower's limit"], [("Grower", "cy")], "Save the limit")
-    forms = [
-      fill_in(sheet, ["Change"], shortage, "Save"),
-      fill_in(mill.office(), ["Post a short day"], shortage, "Share the bins"),
-      fill_in(mill.tab(mill.bo), ["Set a limit"], [(bins, "20")], "Save the limit"),
-      fill_in(setting.tab, ["Cy (needs 40)"], [(bins, "5"), (reason, "Wet")], "Save the limit"),
-      fill_in(mill.office(), ["Clear Bo's limit, {run}"], [(reason, "Dry")], "Clear the limit"),
-      fill_in(mill.tab(mill.bo), ["Clear {run}"], [("First day", "2027-06-25")], "Clear the limit"),
-      mill.renaming(),
-    ]
-
+    forms = [mill.open_in_harvest(kind)]
     for change in changes {
       mill.make_in_harvest(change)
       expect_kept(forms)
     }
 
-    expect_saved_or_refused(forms)
+    // Clearing a limit that has gone works, and leaves nothing to change.
+    has_no_limit = mill.bo.send(Server.limits.mine(mill.id)).is_empty()
+    expect_saved_or_refused(forms, is_already_so: kind is :clear_own and has_no_limit)
   })
 }

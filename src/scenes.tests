@@ -19,7 +19,7 @@ import ./results
 import ./roles { Role }
 import ./roll
 import ./schedule { Days }
-import ./short_days
+import ./short_days { RunSheet }
 import ./shortages
 import ./stage { Reason }
 import ./votes
@@ -213,9 +213,13 @@ pub fn Mill.set_limit_for(self, name: Str, bins: Limit, days: Days, reason: Reas
   @officer.send(Server.limits.set_for(@id, id_of(@officer, name), bins, days, reason))
 }
 
+pub fn Mill.sheet_on(self, date: time.Date) -> RunSheet {
+  @officer.send(Server.short_days.run_sheet(@id, date)) else panic("that day isn't posted")
+}
+
 // A run sheet's bins, in the order that the needs were entered.
 pub fn Mill.bins_on(self, date: time.Date) -> List<Int> {
-  @officer.send(Server.short_days.run_sheet(@id, date)).deliveries.map(it => it.bins)
+  @sheet_on(date).deliveries.map(it => it.bins)
 }
 
 // Another ballot on the same server, in which only Ann and Bo have entered their needs.

@@ -41,8 +41,7 @@ pub fn line_beside(
 }
 
 fn deliveries(mill: Mill, date: Date) -> List<Text> {
-  sheet = mill.officer.send(Server.short_days.run_sheet(mill.id, date))
-  sheet.deliveries.map(it => "{it.name} {it.bins}")
+  mill.sheet_on(date).deliveries.map(it => "{it.name} {it.bins}")
 }
 
 pub fn remove_day(mill: Mill, date: Date) {

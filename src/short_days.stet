@@ -51,52 +51,54 @@ export query list(user: User, now: Now, db: State, id: Text) -> List<ListedDay> 
   })
 }
 
-export query run_sheet(officer: Staff, now: Now, db: State, id: Text, date: Date) -> RunSheet {
+// This is none if the day isn't posted. A refusal would take the screen away, with any open form.
+export query run_sheet(officer: Staff, now: Now, db: State, id: Text, date: Date) -> RunSheet? {
   spec posted = db.short_days.row((id, date))?.shortage
-  claim succeeds == (facts.recorded_method(db, id) is not none and posted is not none)
-  claim if succeeds {
-    facts.recorded_method(db, id) == result.method and posted == result.posting.shortage
+  claim succeeds == (facts.recorded_method(db, id) is not none)
+  claim if succeeds { (result is none) == (posted is none) }
+  claim if succeeds and result is some(sheet) {
+    facts.recorded_method(db, id) == sheet.method and posted == sheet.posting.shortage
   }
 
   // Each of the ballot's growers has one line, with their name, their limit and the bins that
   // they're shown.
-  claim if succeeds {
-    result.deliveries.map(it => it.id) == access.roll(db, id).map(it => it.grower_id)
+  claim if succeeds and result is some(sheet) {
+    sheet.deliveries.map(it => it.id) == access.roll(db, id).map(it => it.grower_id)
   }
 
-  claim if succeeds {
-    every it in result.deliveries {
+  claim if succeeds and result is some(sheet) {
+    every it in sheet.deliveries {
       it.name == (db.names.row(it.id) else "")
         and it.limit == facts.setting_of(db, id, it.id, date).limit
-        and facts.final_bins(db, id, it.id, result.method, date, result.posting.shortage.available)
+        and facts.final_bins(db, id, it.id, sheet.method, date, sheet.posting.shortage.available)
           == it.bins
     }
   }
 
   // No bin is made up, or left at the mill if someone can fill it, and nobody is sent more than
   // they need.
-  claim if succeeds {
-    result.deliveries.sum(it => it.bins)
-      == min(result.posting.shortage.available, facts.fillable(db, id, date).sum(it => it))
+  claim if succeeds and result is some(sheet) {
+    sheet.deliveries.sum(it => it.bins)
+      == min(sheet.posting.shortage.available, facts.fillable(db, id, date).sum(it => it))
   }
 
-  claim if succeeds {
-    every it in result.deliveries {
+  claim if succeeds and result is some(sheet) {
+    every it in sheet.deliveries {
       facts.need_of(db, id, it.id) is some(need) and it.need == need and 0 <= it.bins <= need
     }
   }
 
   // Limits never cost a grower a bin that they can fill, and nobody is sent more than their own.
-  claim if succeeds {
-    every it in result.deliveries {
+  claim if succeeds and result is some(sheet) {
+    every it in sheet.deliveries {
       most = it.limit else it.need
-      unlimited = facts.share_of(db, id, it.id, result.method, result.posting.shortage.available)
+      unlimited = facts.share_of(db, id, it.id, sheet.method, sheet.posting.shortage.available)
       it.bins <= most and if unlimited is some(share) { min(share, most) <= it.bins }
     }
   }
 
   method = access.recorded_method(db, id)
-  posting = find_posting(db, id, date, now)
+  posting = as_posting(date, try db.short_days.get((id, date)), now)
   growers = roll.growers_in(db, officer, id)
   shares = access.named_bins(db, officer, id, method, date, posting.shortage.available)
   var deliveries = List<Delivery>()

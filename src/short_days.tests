@@ -178,7 +178,7 @@ test "every grower's screen says what the run sheet sends them, whether or not t
     wait(96h)
     mill.go_on_to(:decided)
     mill.post_short_day(march(9), each(0, 100))
-    sheet = mill.officer.send(Server.short_days.run_sheet(mill.id, march(9)))
+    sheet = mill.sheet_on(march(9))
     for grower in [copy mill.ann, copy mill.bo, copy mill.cy, di, ed] {
       name = grower.send(Server.account.my_name())
       told = match sheet.deliveries.first_where(it => it.name == name) {

@@ -30,15 +30,14 @@ view BallotScreen(id: Text) at "/ballots/{id}" in Shell {
   <Heading ballot={@ballot} is_officer={@is_officer}/>
   if @replacement is some(notice) { <p class="alert warning">{notice}</p> }
 
-  // During the harvest, a coming short day matters more than how the vote went.
-  if @is_shortage_coming {
-    <Harvest ballot={@ballot} days={@days} is_officer={@is_officer} may_post={@may_post}/>
-  }
-  <NextStep ballot={@ballot} is_officer={@is_officer}/>
-  <Totals ballot={@ballot}/>
-  if @voters is some(names) { <Voters names={names}/> }
+  // During the harvest, a coming short day matters more than how the vote went. It's the summary
+  // that moves, since it has no forms by then, and drawing Harvest afresh would close its own.
   if not @is_shortage_coming {
-    <Harvest ballot={@ballot} days={@days} is_officer={@is_officer} may_post={@may_post}/>
+    <Summary ballot={@ballot} voters={@voters} is_officer={@is_officer}/>
+  }
+  <Harvest ballot={@ballot} days={@days} is_officer={@is_officer} may_post={@may_post}/>
+  if @is_shortage_coming {
+    <Summary ballot={@ballot} voters={@voters} is_officer={@is_officer}/>
   }
   <ShortageList ballot={@ballot} may_edit={@is_officer and not @is_locked}/>
   if @my_outlook is some(mine) and @ballot.stage is not :called_off(_) {
@@ -50,6 +49,12 @@ view BallotScreen(id: Text) at "/ballots/{id}" in Shell {
     <AnyShortage outlook={mine} stage={@ballot.stage}/>
   }
   if @is_officer { <RollSection ballot={@ballot}/> }
+}
+
+view Summary(ballot: Overview, voters: List<Text>?, is_officer: Bool) {
+  <NextStep ballot={ballot} is_officer={is_officer}/>
+  <Totals ballot={ballot}/>
+  if voters is some(names) { <Voters names={names}/> }
 }
 
 view Harvest(ballot: Overview, days: List<ListedDay>, is_officer: Bool, may_post: Bool) {

@@ -5,6 +5,7 @@ import ../../src/ballots { Overview }
 import ../../src/roll { Comparison, Grower, Roll }
 import ./drawings { MethodName }
 import ./roll_table { RollTable }
+import ./send_back { SendBackDialog }
 
 pub view RollSection(ballot: Overview) {
   live everyone = Server.roll.taking_part(ballot.id)
@@ -24,6 +25,7 @@ pub view RollSection(ballot: Overview) {
 
 view Comparisons(ballot: Overview, everyone: Roll) {
   var chosen_id = ""
+  var returning: Grower? = none
   live chosen = everyone.comparisons.first_where(it => it.scenario.id == @chosen_id)
     else everyone.comparisons.first()
 
@@ -43,10 +45,26 @@ view Comparisons(ballot: Overview, everyone: Roll) {
           <Summary method={method} growers={everyone.growers} comparison={comparison}/>
         }
       </div>
-      <RollTable ballot={ballot} growers={everyone.growers} shares={comparison.shares}/>
+      <RollTable
+        ballot={ballot}
+        growers={everyone.growers}
+        shares={comparison.shares}
+        on.send_back={@returning = value}
+      />
     </tabs.Panel>
   } else {
-    <RollTable ballot={ballot} growers={everyone.growers} shares={[]}/>
+    <RollTable
+      ballot={ballot}
+      growers={everyone.growers}
+      shares={[]}
+      on.send_back={@returning = value}
+    />
+  }
+
+  // This outlasts both tables. If the need goes, it stays open, and the server explains a press.
+  if @returning is some(opened) {
+    grower = everyone.growers.first_where(it => it.id == opened.id) else opened
+    <SendBackDialog id={ballot.id} grower={grower} on.close={@returning = none}/>
   }
 }
 

@@ -6,14 +6,17 @@ import ../../share/outcomes { ByMethod, by_method }
 import ../../src/ballots { Overview }
 import ../../src/roll { Grower }
 import ../../src/stage { Stage }
-import ./send_back { SendBackDialog }
 
 pub data Line { id: Text, name: Text, need: Int, bins: ByMethod<Int>, vote: Text }
 pub Line is fields.Fields
 
 // `shares` is in the order of `growers`, or is empty if there's no shortage to show.
-pub view RollTable(ballot: Overview, growers: List<Grower>, shares: List<ByMethod<Int>>) {
-  var returning: Grower? = none
+pub view RollTable(
+  ballot: Overview,
+  growers: List<Grower>,
+  shares: List<ByMethod<Int>>,
+  on.send_back: Grower,
+) {
   live lines = List.filled_by(growers.size, i => line(growers[i], shares.get(i)))
   live shown_columns = columns(ballot.stage, has_shares: not shares.is_empty())
   live table = data_table.table(@lines, it => it.id, @shown_columns, default_sort: "name")
@@ -24,7 +27,9 @@ pub view RollTable(ballot: Overview, growers: List<Grower>, shares: List<ByMetho
         <button
           class="link"
           aria-label="Send back {row.name}'s need"
-          on.click={@returning = growers.first_where(it => it.id == row.id)}
+          on.click={
+            if growers.first_where(it => it.id == row.id) is some(grower) { on.send_back(grower) }
+          }
         >
           "Send back"
         </button>
@@ -33,12 +38,6 @@ pub view RollTable(ballot: Overview, growers: List<Grower>, shares: List<ByMetho
       }
     }
   </DataTable>
-
-  // If the need goes, the dialog stays until it's closed, and the server explains a press.
-  if @returning is some(chosen) {
-    grower = growers.first_where(it => it.id == chosen.id) else chosen
-    <SendBackDialog id={ballot.id} grower={grower} on.close={@returning = none}/>
-  }
 }
 
 fn line(grower: Grower, bins: ByMethod<Int>?) -> Line {

@@ -8,26 +8,44 @@ import router
 import time { Date }
 import extra/data_table
 import widgets/dialog
-import ../../src/short_days { Delivery, Posting }
+import ../../src/short_days { Delivery, Posting, RunSheet }
 import ./layout { FormButtons, Modal, Shell }
 import ./shortage_list { ShortageFields }
 import ./words
 
 view RunSheetScreen(id: Text, date: Date) at "/ballots/{id}/days/{date}" in Shell {
   live sheet = await Server.short_days.run_sheet(id, date)
-  live sent = @sheet.deliveries.sum(it => it.bins)
-  live fillable = @sheet.deliveries.sum(it => it.limit else it.need)
-  live spare = @sheet.posting.shortage.available - @sent
+  var changing: Posting? = none
 
   <title>"Run sheet for {words.day(date)}"</title>
-  <nav><a href="/ballots/{id}">"← {@sheet.title}"</a></nav>
+  if @sheet is some(posted) {
+    <Sheet id={id} sheet={posted} on.change={@changing = posted.posting}/>
+  } else {
+    <nav><a href="/ballots/{id}">"← Back to the ballot"</a></nav>
+    <h1>"No shortage is posted for that day."</h1>
+  }
+
+  // If the day is removed or passes, this stays open, and the server explains a press.
+  if @changing is some(opened) {
+    <ChangeDialog id={id} posting={@sheet?.posting else opened} on.close={@changing = none}/>
+  }
+}
+
+view Sheet(id: Text, sheet: RunSheet, on.change) {
+  live sent = sheet.deliveries.sum(it => it.bins)
+  live fillable = sheet.deliveries.sum(it => it.limit else it.need)
+  live spare = sheet.posting.shortage.available - @sent
+
+  <nav><a href="/ballots/{id}">"← {sheet.title}"</a></nav>
   <header>
     <hgroup>
-      <h1>"Run sheet for {words.day(date)}"</h1>
-      <p>"{@sheet.posting.shortage.cause} · {@sheet.method.label}"</p>
+      <h1>"Run sheet for {words.day(sheet.posting.date)}"</h1>
+      <p>"{sheet.posting.shortage.cause} · {sheet.method.label}"</p>
     </hgroup>
     <div class="row screen-only">
-      if not @sheet.posting.is_past { <ChangeButtons id={id} posting={@sheet.posting}/> }
+      if not sheet.posting.is_past {
+        <ChangeButtons id={id} posting={sheet.posting} on.change={on.change()}/>
+      }
       <button class="primary" on.click={window.print()}><Icon name={icons.printer}/>"Print"</button>
     </div>
   </header>
@@ -38,7 +56,7 @@ view RunSheetScreen(id: Text, date: Date) at "/ballots/{id}/days/{date}" in Shel
       <div><dt>"Spare"</dt><dd>{words.bins(@spare)}</dd></div>
     }
   </dl>
-  <DeliveryTable deliveries={@sheet.deliveries}/>
+  <DeliveryTable deliveries={sheet.deliveries}/>
 }
 
 pub data Line { id: Text, name: Text, need: Int, limit: Int?, bins: Int }
@@ -74,9 +92,8 @@ view DeliveryTable(deliveries: List<Delivery>) {
   <data_table.Table table={@table} label="Bins to send" cards={false}/>
 }
 
-view ChangeButtons(id: Text, posting: Posting) {
+view ChangeButtons(id: Text, posting: Posting, on.change) {
   live decision = calls.deciding_on(posting)
-  var is_editing = false
 
   fn remove() {
     detail = "Growers will expect their usual bins that day."
@@ -91,11 +108,8 @@ view ChangeButtons(id: Text, posting: Posting) {
     }
   }
 
-  <button class="ghost" on.click={@is_editing = true}>"Change"</button>
+  <button class="ghost" on.click={on.change()}>"Change"</button>
   <button class="ghost" on.click={await remove()}>"Remove"</button>
-  if @is_editing {
-    <ChangeDialog id={id} posting={posting} on.close={@is_editing = false}/>
-  }
 }
 
 view ChangeDialog(id: Text, posting: Posting, on.close) {

@@ -11,6 +11,7 @@ import ./words
 
 pub view ShortageList(ballot: Overview, may_edit: Bool) {
   var is_adding = false
+  var changing: Scenario? = none
 
   <section class="stack">
     <header>
@@ -27,19 +28,29 @@ pub view ShortageList(ballot: Overview, may_edit: Bool) {
     }
     <ul class="tiles shortages">
       for scenario in ballot.scenarios {
-        <ShortageTile ballot={ballot} scenario={scenario} may_edit={may_edit}/>
+        <ShortageTile
+          ballot={ballot}
+          scenario={scenario}
+          may_edit={may_edit}
+          on.change={@changing = scenario}
+        />
       }
     </ul>
     if @is_adding {
       <AddDialog id={ballot.id} on.close={@is_adding = false}/>
     }
+
+    // This outlasts its tile. If the shortage goes, it stays open, and the server explains a press.
+    if @changing is some(opened) {
+      scenario = ballot.scenarios.first_where(it => it.id == opened.id) else opened
+      <EditDialog id={ballot.id} scenario={scenario} on.close={@changing = none}/>
+    }
   </section>
 }
 
-view ShortageTile(ballot: Overview, scenario: Scenario, may_edit: Bool) {
+view ShortageTile(ballot: Overview, scenario: Scenario, may_edit: Bool, on.change) {
   live shortage = scenario.shortage
   live decision = calls.deciding_on(scenario)
-  var is_editing = false
 
   fn remove() {
     if await dialog.confirm("Remove “{@shortage.cause}”?", accept: "Remove", is_destructive: true) {
@@ -55,16 +66,13 @@ view ShortageTile(ballot: Overview, scenario: Scenario, may_edit: Bool) {
     }
     if may_edit {
       <div class="row">
-        <button class="link" aria-label="Edit {@shortage.cause}" on.click={@is_editing = true}>
+        <button class="link" aria-label="Edit {@shortage.cause}" on.click={on.change()}>
           "Edit"
         </button>
         <button class="link" aria-label="Remove {@shortage.cause}" on.click={await remove()}>
           "Remove"
         </button>
       </div>
-    }
-    if @is_editing {
-      <EditDialog id={ballot.id} scenario={scenario} on.close={@is_editing = false}/>
     }
   </li>
 }
