@@ -1,9 +1,11 @@
 // The page's lists and forms for limits. Each scene begins at 9 am on Monday 7 June 2027.
 import test_tabs { BrowserTab, css }
+import time { Date }
 import server/scenarios
 import ./account { joined }
 import ./main { play }
-import ./scenes { between, june, june_mill, onward, voting_mill }
+import ./scenes { between, decided_north, june, june_mill, onward, skip_to, voting_mill }
+import ./schedule { Days }
 
 with scenarios
 
@@ -140,6 +142,47 @@ test "the officer sets and clears the limit of a grower who has left, each with 
     office.click("Clear the limit")
     expect rows(office) == ["Bo 60 0 Monday 7 June to Tuesday 8 June Sold the farm Clear"]
     expect mill.bins_on(june(8)) == [34, 86, 0] and mill.bins_on(june(9)) == [24, 60, 36]
+  })
+}
+
+fn clear_buttons(tab: BrowserTab) -> Int { tab.count(css(".limits button", text: "Clear")) }
+
+fn after_7_june(days: Int) -> Date { june(7).plus_days(days) else never }
+
+test "a page that's left open stops offering a grower Clear for a day that has begun"
+    with test_tabs {
+  play(() => {
+    mill = decided_north()
+    mill.set_limit(mill.bo, 0, between(8, 8))
+    skip_to(june(7), 23h + 59m)
+    (farm, office) = (mill.tab(mill.bo), mill.tab(mill.officer))
+    expect clear_buttons(farm) == 1 and clear_buttons(office) == 1
+    scenarios.wait(2m)
+    expect listed(farm) == ["Not cutting Tuesday 8 June"]
+    expect clear_buttons(farm) == 0 and clear_buttons(office) == 1
+  })
+}
+
+test "Clear isn't offered for a run that starts 91 days ahead, until the next day" with test_tabs {
+  play(() => {
+    mill = decided_north()
+    mill.set_limit(mill.bo, 0, onward(8))
+    mill.set_limit(mill.bo, 60, Days { first: june(8), last: after_7_june(90) })
+    skip_to(june(7), 23h + 59m)
+    (farm, office) = (mill.tab(mill.bo), mill.tab(mill.officer))
+    expect listed(farm) == ["Not cutting From Monday 6 September on"]
+    expect clear_buttons(farm) == 0 and clear_buttons(office) == 0
+    expect rows(office) == ["Bo 60 0 From Monday 6 September on"]
+
+    scenarios.wait(2m)
+    expect clear_buttons(farm) == 1 and clear_buttons(office) == 1
+    is_officer = each(false, true)
+    tab = if is_officer { office } else { farm }
+    tab.click(css(".limits button", text: "Clear"))
+    expect tab.value("First day") == "2027-09-06" and tab.is_checked("No last day")
+    if is_officer { tab.type("Reason, which they'll see", "Replanted") }
+    tab.click("Clear the limit")
+    expect mill.tab(mill.officer).is_visible("Nobody has a limit from today on.")
   })
 }
 
