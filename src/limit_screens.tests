@@ -2,7 +2,10 @@
 import test_tabs { BrowserTab, css }
 import time { Date }
 import server/scenarios
+import ../share/handing_back { Limit }
+import ../share/queensland
 import ./account { joined }
+import ./limits
 import ./main { play }
 import ./scenes { between, decided_north, june, june_mill, onward, skip_to, voting_mill }
 import ./schedule { Days }
@@ -184,6 +187,71 @@ test "Clear isn't offered for a run that starts 91 days ahead, until the next da
     tab.click("Clear the limit")
     expect mill.tab(mill.officer).is_visible("Nobody has a limit from today on.")
   })
+}
+
+// Days after 7 June, near each end of those that can be changed.
+type Ahead = Int where 0 <= it <= 2 or 88 <= it <= 90
+data Drawn { choice: Choice, first: Ahead, last: Ahead? }
+
+table Choice | bins: Limit {
+  stopped    | 0
+  some_bins  | 20
+  all_bins   | 60
+}
+
+type DrawnLimits = List<Drawn> where it.size <= 4
+type Nights = Int where 0 <= it <= 2
+
+test "on a page left open, Clear is offered for just the runs that it can clear, and works" (
+  drawn: DrawnLimits,
+  nights: Nights,
+  is_officer: Bool,
+) with test_tabs {
+  set_time_limit(2m)
+  play(() => {
+    mill = decided_north()
+    for it in drawn {
+      last = it.last.map(ahead => after_7_june(max(ahead, it.first)))
+      mill.set_limit_for("Bo", it.choice.bins, Days { first: after_7_june(it.first), last }, "Wet")
+    }
+
+    tab = mill.tab(if is_officer { mill.officer } else { mill.bo })
+    if nights > 0 { scenarios.wait(24h * nights - 9h + 1m) }
+    soonest = if is_officer { nights } else { nights + 1 }
+    changeable = List.filled_by(nights + 91 - soonest, i => after_7_june(soonest + i))
+    for _ in 0..=2 * drawn.size {
+      clearable = mill.bo.send(Server.limits.mine(mill.id))
+        .filter(run => run.setting.limit is not none and changeable.any(day => run.days.has(day)))
+      expect clear_buttons(tab) == clearable.size
+      run = clearable.first() else return
+      first = changeable.first_where(day => run.days.has(day)) else never
+      tab.click(clear_label(run.days, is_officer))
+      expect tab.value("First day") == "{first}"
+      expect if run.days.last is some(last) {
+        tab.value("Last day") == "{last}"
+      } else {
+        tab.is_checked("No last day")
+      }
+
+      if is_officer { tab.type("Reason, which they'll see", "Dry") }
+      tab.click("Clear the limit")
+      expect not tab.is_visible("Clear the limit")
+      scenarios.wait(1s)
+    }
+
+    panic("a limit was never cleared")
+  })
+}
+
+fn clear_label(days: Days, is_officer: Bool) -> Text {
+  first = queensland.day_name(days.first)
+  named = match days.last {
+    none => "From {first} on"
+    some(last) if last == days.first => first
+    some(last) => "{first} to {queensland.day_name(last)}"
+  }
+
+  if is_officer { "Clear Bo's limit, {named}" } else { "Clear {named}" }
 }
 
 test "the page on the methods explains handing back, with an example" with test_tabs {
