@@ -80,6 +80,7 @@ A *limit* is the most bins that a grower can fill each day, in one decided ballo
 - A replaced ballot's refusal of a short day names each ballot that replaces it, the oldest first. Its page says the same to everyone, and has no "Post a short day". Its posted days keep their dates from other run sheets, and can still be changed, removed and given limits.
 - A limit runs from a first day to a last, both included, or has no last day. Neither is over 90 days ahead, and the days needn't be posted. Giving the locked need clears it. If an officer does that, its grower sees those days as "No limit", with the reason, until they've passed or are set again.
 - Limits are listed from today on, as runs of days with the same limit and reason. An officer's reason also stays on a short day that has passed, for its grower.
+- "Clear" is offered, to a grower or an officer, only for a limit's run with a day that they may change now, and its form begins with those days. That goes by the server's date, which an open page follows within a minute of midnight. A form that's already open keeps its days, and is refused if they can no longer be changed.
 - A grower's short day shows their final bins against what they can fill, or "Not cutting" with a limit of 0. A run sheet keeps every grower, is short by only the bins that could be filled, and shows any limits and spare bins.
 - Locked needs, the total need, forecasts, comparisons and the rules for posting a day all ignore limits.
 - When a grower leaves after the result, the officer sets a limit of 0 with no last day. Disabling or enabling someone changes no limit.

@@ -30,7 +30,7 @@ NOTES.md has the rules, their known limits, and the questions that are still ope
 - **Replaced ballots.** No call adds a short day to a replaced ballot, and everyone is sent a notice just when a ballot is replaced. Recording a result changes nothing but that ballot's own row, so no posted day's bins move. Which ballot was started later is taken from the order of the store's ids. The names in the notice are only tested.
 - **Limits.** Only its grower or an officer sets a limit, and only in a decided ballot where that grower has a need. No call changes the limits of a day that has passed, or someone else's limit without a reason.
 - **Setting a limit.** It has to be within the need, and start tomorrow or later (today or later for an officer). Its last day, if it has one, can't be before its first, and neither can be over 90 days ahead. Any such limit is accepted, and replaces that grower's limit and reason on its own days and no others. Giving the locked need clears the limit.
-- **The lists of limits.** A grower's list gives their saved limit and reason for each day from today on. The officer's list does the same for every grower, under their name. A short day gives a grower no limit or reason but their own.
+- **The lists of limits.** A grower's list gives their saved limit and reason for each day from today on. The officer's list does the same for every grower, under their name. Each run of a limit comes with days to clear just if it has a day that the caller may change now. Those are all of its days that they may change, and are dates that setting a limit accepts. A short day gives a grower no limit or reason but their own.
 - **Valid calls work.** The calls that enter a need, cast a vote, count and record accept whatever these rules allow, unless the screen was stale, and save what was asked for.
 - **How someone voted is hidden.** Changing one saved vote changes nothing that anyone else is sent about a ballot: its entry in the list, its overview, forecasts, short days, lists of limits and any notice that it's replaced, or the officer's comparison, readiness check and run sheet. The exception is the count, which everyone sees once it's made, and which can give votes away. That needs and limits stay secret is only tested.
 
@@ -50,7 +50,7 @@ NOTES.md has the rules, their known limits, and the questions that are still ope
 - **That the voters' order is alphabetical.**
 - **What earlier builds saved:** a send-back with no wait, a shared name, a day that was posted twice, limits from before the changeover, and an open ballot with a disabled or promoted grower.
 - **The emails,** including who is told when a limit changes, and that the last one about a ballot or a short day is its latest news, when the relay has been slow or down.
-- **The page,** including that each figure is drawn beside the right grower and method, and a run sheet's "Short by" and spare bins. That an open form keeps its typing is tried on each of a ballot's forms, while others make drawn changes.
+- **The page,** including that each figure is drawn beside the right grower and method, and a run sheet's "Short by" and spare bins. So is that "Clear" follows the lists of limits past midnight. That an open form keeps its typing is tried on each of a ballot's forms, while others make drawn changes.
 - **Crashes and races.** A vote is tried with every single fault that Stet simulates. Some races are tried in only some of their orders, and `stet test` says which. For thousands, give one more time, as in `stet test src/results.tests --only races --for 1m`.
 
 ## Finding your way

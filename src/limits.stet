@@ -14,18 +14,22 @@ import ./schedule { Days, Run, Schedule, Setting }
 import ./stage { Reason }
 import ./state { State }
 
+// `clearable` is the part of a run that the caller may clear now. A query that takes `now` is run
+// again every few seconds, so an open page follows it past midnight, by the server's clock.
+pub data ListedRun { days: Days, setting: Setting, clearable: Days? }
+
 // The user's own limits, from today on.
-export query mine(user: User, now: Now, db: State, id: Text) -> List<Run> {
+export query mine(user: User, now: Now, db: State, id: Text) -> List<ListedRun> {
   claim succeeds == (db.ballots.row(id) is not none)
   claim if succeeds {
-    facts.schedule_of(db, id, user.id).has_runs(result, queensland.date(now))
+    is_listing(result, facts.schedule_of(db, id, user.id), now, soonest: 1)
   }
 
   _ = access.find_ballot(db, id)
-  access.own_schedule(db, user, id).runs_from(queensland.date(now))
+  listing(access.own_schedule(db, user, id), now, soonest: 1)
 }
 
-pub data GrowerLimits { key id: Text, name: Text, need: Need, runs: List<Run> }
+pub data GrowerLimits { key id: Text, name: Text, need: Need, runs: List<ListedRun> }
 
 // Each of the ballot's growers, with any limits from today on.
 export query everyone(officer: Staff, now: Now, db: State, id: Text) -> List<GrowerLimits> {
@@ -37,7 +41,7 @@ export query everyone(officer: Staff, now: Now, db: State, id: Text) -> List<Gro
   claim if succeeds {
     every it in result {
       it.name == (db.names.row(it.id) else "")
-        and facts.schedule_of(db, id, it.id).has_runs(it.runs, queensland.date(now))
+        and is_listing(it.runs, facts.schedule_of(db, id, it.id), now, soonest: 0)
     }
   }
 
@@ -46,8 +50,59 @@ export query everyone(officer: Staff, now: Now, db: State, id: Text) -> List<Gro
     id: grower.id,
     name: grower.name,
     need: grower.need,
-    runs: access.named_schedule(db, officer, id, grower.id).runs_from(queensland.date(now)),
+    runs: listing(access.named_schedule(db, officer, id, grower.id), now, soonest: 0),
   })
+}
+
+// `soonest` is 0 if a change may start today, and 1 if it has to wait for tomorrow.
+fn listing(limits: Schedule, now: Moment, soonest: Int) -> List<ListedRun> {
+  claim is_listing(result, limits, now, soonest)
+
+  limits.runs_from(queensland.date(now)).map(run => ListedRun {
+    days: run.days,
+    setting: run.setting,
+    clearable: if run.setting.limit is not none {
+      changeable_part(run.days, now, soonest)
+    } else {
+      none
+    },
+  })
+}
+
+fn changeable_part(days: Days, now: Moment, soonest: Int) -> Days? {
+  claim is_changeable_part(result, days, now, soonest)
+
+  today = queensland.date(now)
+  (some(earliest), some(latest)) = (today.plus_days(soonest), today.plus_days(max_days_ahead))
+    else panic("the calendar has run out")
+  part = Days {
+    first: if days.first < earliest { earliest } else { days.first },
+    last: days.last.map(last => if last > latest { latest } else { last }),
+  }
+
+  if part.first <= (part.last else latest) { part } else { none }
+}
+
+spec fn is_listing(listed: [ListedRun], limits: Schedule, now: Moment, soonest: Int) -> Bool {
+  runs = listed.map(it => Run { days: it.days, setting: it.setting })
+  limits.has_runs(runs, queensland.date(now)) and every it in listed {
+    if it.setting.limit is none {
+      it.clearable is none
+    } else {
+      is_changeable_part(it.clearable, it.days, now, soonest)
+    }
+  }
+}
+
+// What's offered is accepted, and is within the run. It leaves out no day that may be changed.
+spec fn is_changeable_part(part: Days?, run: Days, now: Moment, soonest: Int) -> Bool {
+  (part is not some(offered) or may_change(offered, now, soonest)) and every day: Date {
+    if part is some(days) and days.has(day) {
+      run.has(day)
+    } else {
+      not (run.has(day) and may_change(Days { first: day, last: day }, now, soonest))
+    }
+  }
 }
 
 // Giving the locked need clears a limit, here and in `set_for`.
@@ -110,7 +165,6 @@ export mutation set_for(
   save(edit db, edit tx, id, grower_id, days, later)
 }
 
-// `soonest` is 0 if the limit may start today, and 1 if it has to wait for tomorrow.
 spec fn may_set(
   db: State,
   id: Str,
@@ -120,12 +174,16 @@ spec fn may_set(
   now: Moment,
   soonest: Int,
 ) -> Bool {
-  today = queensland.date(now).day_number()
-  (first, last) = (days.first.day_number(), (days.last else days.first).day_number())
   facts.recorded_method(db, id) is not none
     and facts.need_of(db, id, grower_id) is some(need)
     and bins <= need
-    and today + soonest <= first <= last <= today + 90
+    and may_change(days, now, soonest)
+}
+
+spec fn may_change(days: Days, now: Moment, soonest: Int) -> Bool {
+  today = queensland.date(now).day_number()
+  (first, last) = (days.first.day_number(), (days.last else days.first).day_number())
+  today + soonest <= first <= last <= today + 90
 }
 
 // Those days have the new limit, and no other day, grower or ballot has changed.

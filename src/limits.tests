@@ -17,8 +17,12 @@ fn run_of(days: Days, limit: Limit?, reason: Reason? = none) -> Run {
 fn runs_of(mill: Mill, grower: TestClient) -> List<Run> {
   (own, name) = (grower.send(Server.limits.mine(mill.id)), grower.send(Server.account.my_name()))
   listed = mill.officer.send(Server.limits.everyone(mill.id))
-  expect listed.first_where(it => it.name == name)?.runs == own
-  own
+  expect listed.first_where(it => it.name == name).map(it => as_runs(it.runs)) == as_runs(own)
+  as_runs(own)
+}
+
+fn as_runs(listed: [ListedRun]) -> List<Run> {
+  listed.map(it => Run { days: it.days, setting: it.setting })
 }
 
 test "a later limit replaces earlier ones on just its own days, and the locked need clears them" {

@@ -35,7 +35,7 @@ pub view EveryonesLimits(id: Text) {
   </section>
 }
 
-pub data Line { grower_id: Text, name: Text, need: Need, limit: Int, days: Days, reason: Text }
+pub data Line { grower_id: Text, name: Text, need: Need, limit: Int, days: Days, reason: Text, clearable: Days? }
 pub Line is fields.Fields
 
 // A limit that an officer has cleared is left out. It's only kept for its grower to read why.
@@ -47,11 +47,12 @@ fn lines_of(grower: GrowerLimits) -> List<Line> {
     limit: try run.setting.limit,
     days: run.days,
     reason: run.setting.reason else "",
+    clearable: run.clearable,
   })
 }
 
 view LimitTable(id: Text, growers: List<GrowerLimits>) {
-  var clearing: Line? = none
+  var clearing: (Line, Days)? = none
   live lines = growers.flat_map(lines_of)
   live columns = [
     data_table.column("name", "Grower", cell_class: "wrap"),
@@ -71,20 +72,22 @@ view LimitTable(id: Text, growers: List<GrowerLimits>) {
       view cell(row, field) {
         match field {
           "days.first" => "{words.days(row.days)}"
-          "actions" => <button
-            class="link"
-            aria-label="Clear {row.name}'s limit, {words.days(row.days)}"
-            on.click={@clearing = row}
-          >
-            "Clear"
-          </button>
+          "actions" => if row.clearable is some(days) {
+            <button
+              class="link"
+              aria-label="Clear {row.name}'s limit, {words.days(row.days)}"
+              on.click={@clearing = (row, days)}
+            >
+              "Clear"
+            </button>
+          }
           else => "{@table.cell_text(row, field)}"
         }
       }
     </DataTable>
   }
-  if @clearing is some(line) {
-    <ClearDialog id={id} line={line} on.close={@clearing = none}/>
+  if @clearing is some((line, days)) {
+    <ClearDialog id={id} line={line} offered={days} on.close={@clearing = none}/>
   }
 }
 
@@ -128,7 +131,7 @@ fn label_of(grower: GrowerLimits) -> Text {
   "{grower.name.trim()} (needs {grower.need.with_commas()})"
 }
 
-view ClearDialog(id: Text, line: Line, on.close) {
+view ClearDialog(id: Text, line: Line, offered: Days, on.close) {
   <Modal title="Clear {line.name}'s limit?" on.close={on.close()}>
     <form
       on.submit={
@@ -138,7 +141,7 @@ view ClearDialog(id: Text, line: Line, on.close) {
       }
     >
       <p>"On these days they'll be able to fill their usual {words.bins(line.need)}."</p>
-      <DaysFields offered={line.days}/>
+      <DaysFields offered={offered}/>
       <ReasonField/>
       <FormButtons label="Clear the limit" on.cancel={on.close()}/>
     </form>

@@ -2,8 +2,8 @@
 import icons { Icon }
 import ../../share/methods { Need }
 import ../../share/queensland
-import ../../src/limits
-import ../../src/schedule { Days, Run }
+import ../../src/limits { ListedRun }
+import ../../src/schedule { Days }
 import ./layout { FormButtons, Modal }
 import ./limit_fields { BinsField, DaysFields, only }
 import ./words
@@ -12,12 +12,6 @@ pub view OwnLimits(id: Text, need: Need) {
   live runs = Server.limits.mine(id)
   var setting: Days? = none
   var clearing: Days? = none
-
-  // Today's trains are out, so both forms begin from tomorrow.
-  fn begin_clearing(days: Days) {
-    tomorrow = queensland.date(Clock.now() + 24h)
-    @clearing = Days { ..days, first: if days.first < tomorrow { tomorrow } else { days.first } }
-  }
 
   <section class="stack limits">
     <header>
@@ -33,7 +27,7 @@ pub view OwnLimits(id: Text, need: Need) {
       if loaded.is_empty() { <p class="empty">"You have no limits from today on."</p> }
       <ul class="list">
         for run in loaded key run.days.first {
-          <RunItem run={run} on.clear={begin_clearing(run.days)}/>
+          <RunItem run={run} on.clear={@clearing = value}/>
         }
       </ul>
     }
@@ -46,17 +40,15 @@ pub view OwnLimits(id: Text, need: Need) {
   </section>
 }
 
-view RunItem(run: Run, on.clear) {
-  var today = queensland.date(Clock.now())
-
+view RunItem(run: ListedRun, on.clear: Days) {
   <li>
     <div>
       {words.limit(run.setting.limit)}
       <small>{words.days(run.days)}</small>
       if run.setting.reason is some(reason) { <small>{words.from_the_office(reason)}</small> }
     </div>
-    if run.setting.limit is not none and run.days.last != @today {
-      <button aria-label="Clear {words.days(run.days)}" on.click={on.clear()}>"Clear"</button>
+    if run.clearable is some(days) {
+      <button aria-label="Clear {words.days(run.days)}" on.click={on.clear(days)}>"Clear"</button>
     }
   </li>
 }
