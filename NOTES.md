@@ -1,7 +1,7 @@
 # Notes
 
 ## Open questions
-- **Should the new sharing also rewrite days that had already passed?** Today it doesn't. It's meant for days that are already posted, but nothing may change anyone's bins once a day has passed, and those trains have run. So a day before the *changeover* keeps the bins that it showed, even where a limit cost its grower some.
+- **Should an upgrade withdraw the invitations of admins who were removed under an earlier build?** Today it doesn't, since nothing saved says who was demoted, or which invitations were waiting then. So after upgrading, look under People for invitations to be an officer or an admin that you don't expect.
 
 ## Rules that must always hold
 A *ballot* is one decision, usually a season's. It collects needs, goes to a vote, is counted, and has its result recorded.
@@ -91,9 +91,14 @@ A *limit* is the most bins that a grower can fill each day, in one decided ballo
 
 ### Known limits
 - Odd bins don't take turns, so they favour the same grower on every short day. In proportion, one more bin at the mill can also cost a grower one: needs of 6, 6 and 2 share ten bins as 4, 4, 2, and eleven as 5, 5, 1.
-- The officer's review is the only check on overstating a need, which pays: in the page's example, a farm that says 120 in place of 60 gets 56 bins in place of 36 in proportion, and 60 in place of 30 with equal cuts.
+- The officer's review is the only check on overstating a need, which pays: in the page's example, a farm that says 120 in place of 60 gets 56 bins in place of 36 in proportion, and 60 in place of 30 with equal cuts. A limit removes the one drawback, since a farm that overstates can set a limit of what it really fills, and is then never sent a bin too many.
+- One grower's lower limit can cost another a bin. In proportion, with needs of 90, 70, 70 and 20 and 150 bins, the first grower's limit of 51 gives 51, 43, 43 and 13, and a limit of 50 gives 50, 44, 44 and 12.
+- A send-back loses its grower's turn for odd bins, even if they enter the same figure again.
 - Totals and counts give something away. A grower's own outcomes, and the total as it grows, can show the sizes of other needs. With two growers the total gives away the other's, and the list of voters says whose it is. The number of votes cast shows who has voted when it's none, or all, of the others. A unanimous count gives away every vote, and if only two voted, each can work out the other's.
 - A grower's own bins may show that somebody handed some back, and in a ballot of two that can give away the other's limit.
 - A vote is protected only once its grower has a need in the ballot. An officer can disable someone before they enter one, or while theirs is sent back, and open voting without them after any wait.
 - An officer can invite a grower who doesn't exist. The list of voters is the only check on that.
 - Votes are saved under their growers' accounts, so whoever holds the server's disk can read them.
+- Names that only look alike are accepted, such as those that differ by a space inside or a letter from another alphabet. So are two shortages with the same cause, which can't be told apart on a grower's cards or the officer's tabs.
+- Mail is dropped once the relay has been down for three days.
+- The changeover trusts the server's clock at the first start. It also changes that same day's run sheet, with no email, so upgrade on a day that isn't short.

@@ -1,5 +1,7 @@
 # Reviews
 
+Each review describes the commit that it names. Their three bugs have since been fixed, and so have the gaps about old ballots, a second invitation to an address, and a removed admin's invitations. The owner has decided that the other gaps stay as built.
+
 ## 8 January 2027, at df92b1a
 I found two small bugs, both on the page. I found no wrong share, count or lock, and no saved data was lost.
 
