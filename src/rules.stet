@@ -200,10 +200,12 @@ pub fn one_run_sheet_each(before: State, after: State) -> Bool {
 pub fn newest_result(before: State, after: State) -> Bool {
   after.short_days.all_changes(before.short_days, (key, was, now) => {
     if was is not none or now is none { return true }
-    rows.under(after.needs, key.0).all(((entered, _)) => {
-      after.ballots.all().to_list().all(((other, saved)) => {
-        other <= key.0 or saved.stage is not :decided(_) or not after.needs.has((other, entered.1))
-      })
+    id = key.0
+    after.ballots.all().to_list().all(((other, saved)) => {
+      other <= id
+        or saved.stage is not :decided(_)
+        or rows.under(after.needs, id)
+          .all(((entered, _)) => not after.needs.has((other, entered.1)))
     })
   })
 }

@@ -35,7 +35,16 @@ pub view EveryonesLimits(id: Text) {
   </section>
 }
 
-pub data Line { grower_id: Text, name: Text, need: Need, limit: Int, days: Days, reason: Text, clearable: Days? }
+pub data Line {
+  grower_id: Text,
+  name: Text,
+  need: Need,
+  limit: Int,
+  days: Days,
+  reason: Text,
+  clearable: Days?,
+}
+
 pub Line is fields.Fields
 
 // A limit that an officer has cleared is left out. It's only kept for its grower to read why.
