@@ -23,14 +23,14 @@ NOTES.md has the rules, their known limits, and the questions that are still ope
 - **Once voting opens, everyone with a need keeps their vote.** Voting never opens while anyone with a need is disabled, an officer or an admin. Nor can they be disabled, promoted or removed from then until the result is recorded or the ballot is called off.
 - **A need that's sent back is waited for.** Voting can't open until its grower enters another, or the third day after the send-back has ended. Nothing protects a grower who has no need in the ballot, so an officer can disable them during that wait, and then open voting without them.
 - **The list of voters** has the name of each grower with a need in the ballot, and no others, just while it's being voted on, counted or decided. It's sorted by the names alone, and is the same whatever votes are saved.
-- **Names.** No invitation gives someone a name that another person has, ignoring case and spaces at either end, unless they already shared it. Nor does one give an existing account a different name, so inviting an address again can't hand it to another farm. Names that only look alike count as different.
+- **Names.** No invitation gives someone a name that another person has, ignoring case and spaces at either end, unless they already shared it. Nor does one give an existing account a different name. That a second farm at a waiting address is refused, and leaves the first one's account and link, is only tested. Names that only look alike count as different.
 - **Voting.** Only someone with a need in a ballot votes in it, from its opening until it's counted or called off, and never after its last day has ended in Queensland. Until the count, an officer can move that day later, even once it has passed. A ballot can be counted when its last day has ended or everyone has voted, and no sooner.
 - **The result.** The count is the number of that ballot's saved votes that approve each method. Only a method that won it can be recorded, and one that tied takes a reason, whichever call records it. A count with a winner can't be called off, and a recorded result never changes. Everyone is sent the count and the result as they were saved.
 - **Short days.** Only an officer posts, changes or removes one, only in a decided ballot, and never for a day that has passed. It has fewer bins than are needed, and a new one never puts a grower on two run sheets for one date.
-- **Replaced ballots.** No call adds a short day to a replaced ballot, and everyone is sent a notice just when a ballot is replaced. Recording a result changes nothing but that ballot's own row, so no posted day's bins move. Which ballot was started later is taken from the order of the store's ids. The names in the notice are only tested.
+- **Replaced ballots.** No call adds a short day to a replaced ballot, and everyone is sent a notice just when a ballot is replaced. Recording a result changes no need, limit, short day or other ballot, so no posted day's bins move. Which ballot was started later is taken from the order of the store's ids. The names in the notice are only tested.
 - **Limits.** Only its grower or an officer sets a limit, and only in a decided ballot where that grower has a need. No call changes the limits of a day that has passed, or someone else's limit without a reason.
 - **Setting a limit.** It has to be within the need, and start tomorrow or later (today or later for an officer). Its last day, if it has one, can't be before its first, and neither can be over 90 days ahead. Any such limit is accepted, and replaces that grower's limit and reason on its own days and no others. Giving the locked need clears the limit.
-- **The lists of limits.** A grower's list gives their saved limit and reason for each day from today on. The officer's list does the same for every grower, under their name. Each run of a limit comes with days to clear just if it has a day that the caller may change now. Those are all of its days that they may change, and are dates that setting a limit accepts. A short day gives a grower no limit or reason but their own.
+- **The lists of limits.** A grower's list gives their saved limit and reason for each day from today on. The officer's list does the same for every grower, under their name. Each run of a limit comes with days to clear just if it has a day that the caller may change now. Those lie within the run, include each of its days that they may change, and are dates that setting a limit accepts. A short day gives a grower no limit or reason but their own.
 - **Valid calls work.** The calls that enter a need, cast a vote, count and record accept whatever these rules allow, unless the screen was stale, and save what was asked for.
 - **How someone voted is hidden.** Changing one saved vote changes nothing that anyone else is sent about a ballot: its entry in the list, its overview, forecasts, short days, lists of limits and any notice that it's replaced, or the officer's comparison, readiness check and run sheet. The exception is the count, which everyone sees once it's made, and which can give votes away. That needs and limits stay secret is only tested.
 
