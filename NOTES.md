@@ -1,93 +1,92 @@
 # Notes
 
-## Open questions
-- **Should an upgrade withdraw the invitations of admins who were removed under an earlier build?** Today it doesn't, since nothing saved says who was demoted, or which invitations were waiting then. So after upgrading, look under People for invitations to be an officer or an admin that you don't expect.
-
 ## Rules that must always hold
 A *ballot* is one decision, usually a season's. It collects needs, goes to a vote, is counted, and has its result recorded.
 
 ### Who may see and do what
 - **A visitor** may read how the methods work, and sees no ballot. Nobody joins without an invitation.
-- **A grower** enters their own need, sees their own outcomes, casts their own vote, and sets their own limits. Of other growers they see only totals, and the names of those who have a vote.
-- **A traffic officer** invites growers, runs ballots, and enters shortages. They see each grower's need, outcomes and limits, and who has voted. They can't enter a need.
+- **A grower** enters their own need, sees their own outcomes, casts their own vote, and sets their own limits. Of other growers they see only totals and the names of those who have a vote, and never a need, a limit, a limit's reason, or whether they voted.
+- **A traffic officer** invites growers, and only an officer starts or changes a ballot, its shortages or its short days. They see each grower's need, outcomes and limits, and who has voted. They can't enter a need, or set anyone else's need or vote.
 - **An admin** is a traffic officer who also gives out roles.
-- When an admin who has accepted is disabled or demoted, every unaccepted invitation to be an officer or an admin is withdrawn in the same change, whoever sent it. None of those can be accepted afterwards.
-- An invitation never takes the place of another farm's. An account's name can only be respelled, in its case or the spaces at either end.
-- No grower is shown another's need, or whether or how they voted.
-- No grower sets or is shown another's limit, or its reason.
 - Nobody is shown how someone else voted, and nobody sees the count until voting has ended.
+
+### Invitations
+- An invitation never takes another person's name or account. It's refused if anyone else has its name, even an officer or someone who is disabled or has yet to accept. A waiting address can be invited again only under the same name, even if its invitation has expired or is disabled. So an account's name can only be respelled, as names are compared without their case or the spaces at either end.
+- When an admin who has accepted is disabled or demoted, every unaccepted invitation to be an officer or an admin is withdrawn in the same change, whoever sent it, and can't be accepted afterwards. Demoting one who is already disabled counts, but disabling them again doesn't.
 
 ### Sharing bins
 These hold of each sharing. A short day with limits can have several, and the one-bin rules and odd bins apply to each, and not to their sum.
-- In a shortage, every method hands out exactly the bins that are available, in whole bins.
-- Nobody gets more than they need, or less than zero.
-- In proportion to need: everyone is less than one bin from their exact share.
-- Equal bins: nobody who is left short is more than one bin behind anyone else.
-- Equal cuts: nobody loses over one bin more than a grower who still gets some.
+- In a shortage, every method hands out exactly the available whole bins, and nobody gets more than they need or less than zero.
+- In proportion to need, everyone is less than one bin from their exact share.
+- With equal bins, nobody who is left short is more than one bin behind anyone else.
+- With equal cuts, nobody loses over one bin more than a grower who still gets some.
 
 ### Ballots
-- Only an officer starts or changes a ballot or its shortages.
-- Nobody but the grower sets their need or their vote. An officer can only send a need back, with a reason that its grower sees until they enter another, even after voting opens.
-- A sent-back need holds up the opening until its grower enters another, or until the third day after it was sent back has ended. Each send-back starts a new wait.
-- Voting can't open while anyone with a need in the ballot is disabled, an officer or an admin.
-- From the opening until the result is recorded or the ballot is called off, no officer or admin can take a vote from anyone with a need in it. They can't be disabled, or made an officer or an admin.
-- Once voting opens, no need and no shortage is added, changed or removed, by anyone.
-- A ballot never skips a stage or goes back one, and one that's called off is never revived.
+- A ballot never skips a stage or goes back one, is never deleted, and isn't revived once it's called off.
+- An officer can send a need back, with a reason that its grower sees until they enter another, even after voting opens. That holds up the opening until they enter another, or until the third day after the send-back has ended. Each send-back starts a new wait.
+- Voting can't open while anyone with a need in the ballot is disabled, an officer or an admin. Nor can they be made any of those from then until the result is recorded or the ballot is called off.
+- Once voting opens, no need and no possible shortage is added, changed or removed, by anyone.
 - Only a grower with a need in the ballot votes. They have one vote, which can be cast or changed only while voting is open, and is never removed.
-- Voting isn't cut short: it's counted only after its last day, or once everyone has voted.
-- The count is the number of votes that approve each method.
-- The recorded method is one that no other beat, and that somebody approved. It's never changed.
-- The officer breaks a tie by picking one of the tied methods, and has to give a reason, which everyone sees.
-- A real shortage, a *short day*, is shared by the recorded method, the locked needs and that day's limits. Only an officer posts one, and a day that has passed is never changed.
-- No new short day puts a grower on two run sheets for one date.
-- A decided ballot is *replaced* once any ballot that was started after it, and has a grower in common with it, is decided. No new short day is posted in a replaced ballot, and replacing one changes nobody's bins on a day that's already posted.
+- The count is the number of votes that approve each method. It's made only after the last day, or once everyone has voted.
+- The recorded method is one that no other beat, and that somebody approved. It's never changed. The officer breaks a tie by picking one of the tied methods, with a reason that everyone sees.
+
+### Short days
+- A real shortage, a *short day*, is shared by the recorded method, the locked needs and that day's limits. Once a day has passed, nothing changes it, its limits or anyone's bins.
+- No new short day puts a grower on two run sheets for one date. Ballots with no grower in common may share a date.
+- A decided ballot is *replaced* once any ballot that was started after it, and has a grower in common with it, is decided. It then takes no new short day. Those that it has keep their bins and their dates, and can still be changed, removed and given limits.
 
 ### Limits
 A *limit* is the most bins that a grower can fill each day, in one decided ballot. What they *can fill* is their limit, or else their locked need.
-- A limit is a whole number from 0 to the locked need, and only a grower with a need has one.
-- A grower sets their own from tomorrow on. An officer sets or clears anyone's from today on, with a reason that its grower sees.
-- A later limit replaces earlier ones on just the days that it covers, whoever set them.
-- A short day is first shared by the locked needs, and each grower hands back any bins above their limit. Those are shared by the same method among the growers who could fill more, in their order of entry. Each one's need in that sharing is their locked need less what they already have, whatever their limit.
-- Any bins that take someone above their limit, and any that the sharing left over, are shared again in the same way, until no bin is left or nobody can fill more. The rest are spare.
+- Only a grower with a need has a limit. It's a whole number from 0 to the locked need, and giving the locked need clears it.
+- A grower sets their own from tomorrow on. An officer sets anyone's from today on, with a reason that its grower sees.
+- A limit runs from a first day to a last, both included, or has no last day. Neither is over 90 days ahead, and the days needn't be posted. It replaces earlier limits on just those days, whoever set them.
+- A short day is first shared by the locked needs, and each grower hands back any bins above their limit. Those are shared by the same method among the growers who could fill more, in their order of entry. Each one's need in that sharing is their locked need less what they already have, whatever their limit. Any bins that take someone above their limit, and any that are left over, are shared again in the same way, until no bin is left or nobody can fill more. The rest are spare.
+- So a run sheet adds up to the day's bins, or to all that can be filled if that's less. Nobody gets more than they can fill, and everyone keeps as much as they can fill of the share that they'd get if nobody had a limit.
 - A limit only caps. With everyone else's limits the same, a grower gets the smaller of their own limit and what they'd get without one.
-- Limits never cost a grower a bin of their share that they can fill. They get at least the smaller of their own limit and their share with no limits, and never more than their limit or need.
-- A run sheet adds up to the day's bins, or to all that can be filled if that's less.
-- Once a day has passed, nothing changes its limits or anyone's bins.
-- So the sharing above holds from the *changeover*, the day on which a build that has it first opened the data. That's saved once, and never moves. On earlier days the handed-back bins are shared once, with what more each grower can fill as their need.
+- That way of sharing holds from the *changeover*, the day on which a build that has it first opened the data. That day is saved once, and never moves. On earlier days the handed-back bins are shared once, with what more each grower can fill as their need.
 
 ## Other rules
-- An invitation is refused if anyone else has its name, ignoring case and spaces at either end. That includes officers, the disabled, and those who have yet to accept. Names that were already shared stay. Each admin that ADMIN_EMAIL adds is called Admin.
-- An address whose invitation is unaccepted can be invited again under the same name, which sends a new link. Any other name is refused, even if the invitation has expired or is disabled. The refusal names who has the address, and says to use another or withdraw that invitation.
-- Whoever disables or demotes an admin is shown the names of the invitations that were withdrawn, until they dismiss the message. Those people leave the list, and can be invited again. Demoting an admin who is already disabled withdraws them too, but disabling them again doesn't, and nor does any change to an admin who has yet to accept.
+Every date is Queensland's.
+
+### Accounts
+- Inviting someone again sends a new link. The refusal of another name at their address says who has it, and to use another or withdraw that invitation.
+- Whoever disables or demotes an admin is shown the names of the invitations that were withdrawn, until they dismiss the message. Those people leave the list, and can be invited again.
+- Each admin that ADMIN_EMAIL adds is called Admin.
+- Enabling someone, or making them a grower again, is always allowed.
+- A grower who is disabled or promoted keeps their need and their limits, so they're still sent bins. When one leaves after the result, the officer sets a limit of 0 with no last day.
+
+### Needs and voting
 - A need is 1 to 2,000 bins. A ballot compares up to eight shortages, listed from the mildest.
 - Growers see their outcomes as soon as they enter a need, marked as provisional until voting opens.
-- Voting opens only with two or more needs, and a shortage that's below their total.
-- While a need is awaited, the officer sees whose it is and until when, and its grower sees that day. A send-back that was made before there were waits holds nothing up.
-- A grower with no need when voting opens has no vote, and no share on that ballot's short days. The officer is warned of that before opening. One who joins later has no share until a new ballot.
 - In proportion, a bin that can't be split goes to the largest fraction, and then to the larger need. With equal bins the larger need gets it, and with equal cuts the larger need takes the odd cut. Between growers with the same need, whoever entered theirs first comes off better.
-- Dates are Queensland's. The last day to vote is from tomorrow to 90 days ahead, and can only be moved later. Moving one that has passed reopens voting, unless the votes have been counted.
-- While a ballot is being voted on, counted or decided, everyone who is signed in sees the names of those with a need in it. They're in alphabetical order, ignoring case and accents. At other stages there's no list.
+- Voting opens only with two or more needs, and a shortage that's below their total. The officer sees who is holding up the opening, and why. While a need is awaited, they and its grower see until when.
+- A grower with no need when voting opens has no vote, and no share on that ballot's short days. The officer is warned of that before opening. One who joins later has no share until a new ballot.
+- The last day to vote is from tomorrow to 90 days ahead, and can only be moved later. Moving one that has passed reopens voting, unless the votes have been counted.
+- Everyone who is signed in sees the names of those with a need in a ballot, just while it's being voted on, counted or decided. They're in alphabetical order, ignoring case and accents.
 - A vote that approves nothing still counts as having voted.
-- If nobody approves anything, no method can be recorded. The officer calls the ballot off and starts another.
-- An officer can call a ballot off, with a reason that everyone sees, until its count has a winner. Ballots are never deleted.
+- An officer can call a ballot off, with a reason that everyone sees, until its count has a winner. That's the way out if nobody approves anything.
+
+### Short days and limits
+- A short day is from today to 90 days ahead, and has fewer bins than the total need, whatever the limits. A ballot has at most one for each date.
+- A short day that's refused because of other ballots names each of them, the oldest first. A replaced ballot's page says the same to everyone, and has no "Post a short day".
+- Limits change only a short day's bins, and no total need, forecast or comparison. A grower sees their final bins against what they can fill, or "Not cutting" with a limit of 0. A run sheet keeps every grower, is short by only the bins that could be filled, and shows any limits and spare bins.
+- Limits are listed from today on, as runs of days with the same limit and reason. Days that an officer has cleared are listed for their grower as "No limit", with the reason. An officer's reason also stays on a short day that has passed, for its grower.
+- "Clear" is offered only for a run with a day that the person may change now, and its form begins with those days. That goes by the server's date, which an open page follows within a minute of midnight.
+- An officer who has a need in a ballot can set their own limit either as a grower or as an officer.
+
+### Forms
+- An open form stays, with what was typed, when midnight passes or someone else changes the ballot without moving it to another stage. That's so even if what it's about has gone. Saving then works, or is refused with a reason.
+
+### Email
+- Every grower is emailed when a ballot starts. Those in it are emailed when their need is sent back, when voting opens or is extended, when it's decided or called off, and when a short day is posted, changed or removed.
+- When a limit is set or cleared, each other grower whose bins change on a posted day gets one email, which names no grower and no number of bins. Its own grower gets one only if someone else changed their limit or its reason.
 - Nobody is emailed about a ballot while they're disabled or have yet to accept their invitation, and they aren't sent what they missed.
-- Every other grower is emailed when a ballot starts. Those in it are emailed when their need is sent back, when voting opens or is extended, when it's decided or called off, and when a short day is posted, changed or removed.
-- When a limit is set or cleared, each other grower whose bins change on a posted day gets one email, which names no grower and no number of bins. Its own grower gets one if an officer changed their limit or its reason, and none for their own change.
-- Nobody is emailed about the changeover, even if it moves their bins on a posted day.
-- If mail is held up, later news of a ballot's progress, of one short day, of bins that limits have moved, or of the grower's own limit, replaces any on the same matter that's still waiting. So the last mail on each is the latest news.
-- A short day is from today to 90 days ahead, and has fewer bins than the total need. A ballot has at most one for each date.
-- A short day is refused if any of the ballot's growers is in another ballot that has one on that date, and the refusal names each such ballot. Ballots with no grower in common are separate lines, and may share a date. A day that was posted twice before this rule stays, and can be changed or removed.
-- A replaced ballot's refusal of a short day names each ballot that replaces it, the oldest first. Its page says the same to everyone, and has no "Post a short day". Its posted days keep their dates from other run sheets, and can still be changed, removed and given limits.
-- A limit runs from a first day to a last, both included, or has no last day. Neither is over 90 days ahead, and the days needn't be posted. Giving the locked need clears it. If an officer does that, its grower sees those days as "No limit", with the reason, until they've passed or are set again.
-- Limits are listed from today on, as runs of days with the same limit and reason. An officer's reason also stays on a short day that has passed, for its grower.
-- "Clear" is offered, to a grower or an officer, only for a limit's run with a day that they may change now, and its form begins with those days. That goes by the server's date, which an open page follows within a minute of midnight. A form that's already open keeps its days, and is refused if they can no longer be changed.
-- A grower's short day shows their final bins against what they can fill, or "Not cutting" with a limit of 0. A run sheet keeps every grower, is short by only the bins that could be filled, and shows any limits and spare bins.
-- Locked needs, the total need, forecasts, comparisons and the rules for posting a day all ignore limits.
-- When a grower leaves after the result, the officer sets a limit of 0 with no last day. Disabling or enabling someone changes no limit.
-- An officer who has a need in a ballot can set their own limit either as a grower or as an officer, and isn't emailed about it.
-- An open form stays, with what was typed, when someone else changes the ballot without moving it to another stage. That's so even if the need, shortage or short day that it's about has gone. Saving then works, or is refused with a reason.
-- A need stays in its ballot if its grower is disabled or promoted, and the officer sees who is holding up the opening in that way. Enabling someone, or making them a grower again, is always allowed.
-- A ballot that opened before accounts were protected carries on, even if someone with a need in it is disabled or an officer. Such an officer keeps their vote.
+- If mail is held up, later news replaces any on the same matter that's still waiting, so the last mail on each is the latest news. The matters are a ballot's progress, each short day, bins that limits have moved, and the grower's own limit.
+
+### What earlier builds saved
+- An upgrade withdraws no invitation, and emails nobody about bins that the changeover moves.
+- Two people may still share a name. A send-back may have no wait, and then holds nothing up. A day may be posted in two of a grower's ballots, and can be changed or removed.
+- An open ballot carries on even if someone with a need in it is disabled or an officer. Such an officer keeps their vote.
 
 ### Known limits
 - Odd bins don't take turns, so they favour the same grower on every short day. In proportion, one more bin at the mill can also cost a grower one: needs of 6, 6 and 2 share ten bins as 4, 4, 2, and eleven as 5, 5, 1.
@@ -101,4 +100,4 @@ A *limit* is the most bins that a grower can fill each day, in one decided ballo
 - Votes are saved under their growers' accounts, so whoever holds the server's disk can read them.
 - Names that only look alike are accepted, such as those that differ by a space inside or a letter from another alphabet. So are two shortages with the same cause, which can't be told apart on a grower's cards or the officer's tabs.
 - Mail is dropped once the relay has been down for three days.
-- The changeover trusts the server's clock at the first start. It also changes that same day's run sheet, with no email, so upgrade on a day that isn't short.
+- The changeover trusts the server's clock at the first start. It also changes that same day's run sheet, so upgrade on a day that isn't short.

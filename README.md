@@ -8,7 +8,7 @@ A decided ballot is *replaced* once one that was started after it, and has a gro
 
 Open http://127.0.0.1:8081 and sign in. You're an admin, which includes being a traffic officer. Invite two or more growers under People, and start a ballot. Their invitations are printed in the terminal, as they are by a built server if you set SMTP=log. `stet run --watch` and `stet test` need Node 22.15 or later.
 
-NOTES.md has the rules, their known limits, and the questions that are still open. REVIEWS.md has the bugs and gaps that a review found.
+NOTES.md has the rules and their known limits.
 
 ## What's proved
 - **Sharing.** Given any needs of up to a million growers, no method crashes. In a shortage each hands out exactly the available whole bins, and nobody gets more than they need or less than zero.
@@ -69,3 +69,5 @@ For a hosting service, run `stet release --verify --target x86_64-linux-gnu` and
 - DATA is the folder that it saves in, which has to be on a disk that lasts. After the first start, set DATA_THERE=1, so that it won't start empty if that disk is missing. Back it up with `out/backup --from FOLDER --to NEW_FOLDER`, and never with cp. Do that before an upgrade too, since a build from before the changeover refuses the data once this one has started on it.
 - ADMIN_EMAIL and ADMIN_PASSWORD add an admin. Use an address that's yours, since its mail can reset the password. If no admin can sign in, a new address adds another. Any admin can demote or disable the others, which withdraws every unaccepted invitation to be an officer or an admin.
 - SMTP is the mail relay's HOST:PORT, and SMTP_LOGIN is user:password@HOST if it needs a login. MAIL_FROM is the sender's address, and SITE_URL is where a mail's links lead.
+
+After an upgrade, look under People for invitations to be an officer or an admin that you don't expect. An upgrade withdraws none, so an admin who was removed under an earlier build may have left some.
