@@ -1,10 +1,10 @@
 import server/access_test { Customer }
 import server/scenarios { TestClient }
-import ./account { joined, signed_in }
+import ./helpers/accounts { id_of, joined, signed_in }
+import ./helpers/scenes { ballot_for_two, use_every_call }
 import ./main { play }
-import ./people { id_of, invited }
+import ./people
 import ./roles { Role }
-import ./scenes { ballot_for_two, use_every_call }
 
 // This fails if a user can see or change what's another's, or use what's only for staff. It finds
 // each export by itself. What the app is meant to share is listed here.
@@ -38,8 +38,8 @@ const only_for_admins = """
 fn set_up_users(name: Str) -> Customer {
   (user, signed_out, admin) = (joined(name), joined("old-{name}"), signed_in("admin"))
   expect signed_out.post("/_calls/sign_out", "").status() == 204
-  ((clerk, _), (leaver, leaver_id)) =
-    (invited("clerk-{name}", :officer), invited("left-{name}", :officer))
+  (clerk, leaver) = (joined("clerk-{name}", :officer), joined("left-{name}", :officer))
+  leaver_id = id_of(admin, "left-{name}")
   admin.send(Server.people.invite("typo-{name}", "typo-{name}@example.com", :grower))
   (typo_id, neighbour) = (id_of(admin, "typo-{name}"), joined("neighbour-{name}"))
   set_up_ballots(admin, user, neighbour)

@@ -1,12 +1,11 @@
 import test_tabs { BrowserTab, css, wait }
 import server/scenarios { anonymous }
-import ./account { UserName, joined, mailed_code, signed_in }
+import ./account { UserName }
+import ./helpers/accounts { accept, invite, joined, signed_in }
+import ./helpers/scenes { Reached, ballot_for_two, new_mill, north_mill }
 import ./main { play }
-import ./scenes { Reached, ballot_for_two, new_mill, north_mill }
 import ./needs
 import ./short_days
-import ./people
-import ./reset
 
 test "an officer starts ballots, and a grower sees the newest first" with scenarios, test_tabs {
   play(() => {
@@ -115,9 +114,7 @@ test "the voters are that ballot's own, in order whatever their case, accents or
     mill = ballot_for_two(north.officer, north.cy, north.bo)
     names: List<UserName> = ["Eva", " Zed", "Émile", "de Luca", "abe"]
     for i, name in names {
-      since = scenarios.checkpoint()
-      mill.officer.send(Server.people.invite(name, "farm-{i}@example.com", :grower))
-      anonymous().send(Server.reset.set_password(mailed_code("farm-{i}", since), "a-password"))
+      expect accept(invite(mill.officer, name, "farm-{i}", :grower))
       mill.enter_need(signed_in("farm-{i}"), 10 + i)
     }
 

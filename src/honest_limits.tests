@@ -4,13 +4,12 @@ import test_tabs
 import server/scenarios { TestClient }
 import ../share/handing_back { Limit }
 import ../share/methods { Need }
-import ./account { joined }
 import ./ballot { Bins }
-import ./limit_mail { mail_for, moved }
+import ./helpers/accounts { joined }
+import ./helpers/checks { mail_for, shares, totals }
+import ./helpers/dates { between, june }
+import ./helpers/scenes { Mill, june_mill, line_beside }
 import ./main { play }
-import ./passed_on { run_sheet, shares, totals }
-import ./scenes { Mill, between, june, june_mill }
-import ./shared_days { line_beside }
 
 with scenarios
 
@@ -24,9 +23,10 @@ test "a limit of 70 gets 70 where no limit gets 71, and only Cy is emailed" with
   play(() => {
     mill = june_mill()
     expect bins_after(mill, mill.bo, 20) == [29, 71, 20]
-    expect mail_for(() => mill.set_limit(mill.ann, 70, between(8, 8))) == ["Cy, {moved}"]
+    expect mail_for(() => mill.set_limit(mill.ann, 70, between(8, 8)))
+      == ["Cy, North: your bins on a short day have changed."]
     expect mill.bins_on(june(8)) == [30, 70, 20]
-    expect shares(mill, mill.ann)[1] == "Your share 70 bins need met"
+    expect shares(mill.tab(mill.ann))[1] == "Your share 70 bins need met"
   })
 }
 
@@ -36,7 +36,7 @@ test "limits above what their growers get move no bins, and email nobody" with t
     mill.set_limit(mill.bo, 20, between(8, 8))
     expect mail_for(() => mill.set_limit(mill.ann, 75, between(8, 8))).is_empty()
     expect mill.bins_on(june(8)) == [29, 71, 20]
-    expect shares(mill, mill.ann)[1] == "Your share 71 bins 4 short"
+    expect shares(mill.tab(mill.ann))[1] == "Your share 71 bins 4 short"
     expect mail_for(() => mill.set_limit(mill.cy, 30, between(8, 8))).is_empty()
     expect mill.bins_on(june(8)) == [29, 71, 20]
   })
@@ -64,7 +64,7 @@ test "bins are spare only once nobody can fill more" with test_tabs {
     mill = june_mill()
     expect bins_after(mill, mill.bo, 0) == [34, 86, 0]
     expect bins_after(mill, mill.ann, 70) == [40, 70, 0]
-    expect totals(run_sheet(mill, 8))[2..] == ["Short by", "0 bins", "Spare", "10 bins"]
+    expect totals(mill.sheet_tab(june(8)))[2..] == ["Short by", "0 bins", "Spare", "10 bins"]
   })
 }
 

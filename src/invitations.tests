@@ -1,27 +1,16 @@
 // What becomes of invitations that have yet to be accepted.
 import tasks
 import test_tabs { BrowserTab, css }
-import server/scenarios { TestClient, anonymous, checkpoint }
-import ./account { UserName, mailed_code, signed_in }
+import server/scenarios { TestClient, anonymous }
+import ./account { UserName }
+import ./helpers/accounts { accept, id_of, invite, joined, signed_in }
+import ./helpers/checks { column, refusal }
 import ./main { play }
-import ./people { id_of, invited }
+import ./people
 import ./reset
 import ./roles { Role }
-import ./scenes { column, refusal }
 
 with scenarios
-
-// Returns the code in the link that's mailed to `mailbox`@example.com.
-fn invite(staff: TestClient, name: UserName, mailbox: Str, role: Role) -> Text {
-  since = checkpoint()
-  staff.send(Server.people.invite(name, "{mailbox}@example.com", role))
-  mailed_code(mailbox, since)
-}
-
-// Returns whether the link set a password.
-fn accept(code: Str) -> Bool {
-  anonymous().post_call(Server.reset.set_password(code, "a-password")).status() == 200
-}
 
 fn names(staff: TestClient) -> List<Text> { staff.send(Server.people.list()).map(it => it.name) }
 
@@ -35,7 +24,7 @@ fn manage(office: BrowserTab, mailbox: Str, action: Str) {
 test "disabling or demoting an admin withdraws every invitation to be an officer or an admin"
     with test_tabs {
   play(() => {
-    ((kim, _), me) = (invited("Kim", :admin), signed_in("admin"))
+    (kim, me) = (joined("Kim", :admin), signed_in("admin"))
     (spare, di) = (invite(kim, "Spare", "spare", :admin), invite(kim, "Di", "di", :grower))
     max = invite(kim, "Max", "max", :grower)
     _ = kim.send(Server.people.set_role(id_of(kim, "max"), :officer))
@@ -58,7 +47,7 @@ test "disabling or demoting an admin withdraws every invitation to be an officer
 
 test "no other change to an account withdraws an invitation" with test_tabs {
   play(() => {
-    (_, _, _) = (invited("Kim", :admin), invited("Lee", :officer), invited("Di"))
+    (_, _, _) = (joined("Kim", :admin), joined("Lee", :officer), joined("Di"))
     me = signed_in("admin")
     pat = invite(me, "Pat", "pat", :officer)
     _ = invite(me, "Spare", "spare", :admin)
@@ -79,7 +68,8 @@ test "no other change to an account withdraws an invitation" with test_tabs {
 
 test "a change to an admin that's refused withdraws nothing" {
   play(() => {
-    ((kim, kim_id), (lee, _)) = (invited("Kim", :admin), invited("Lee", :officer))
+    (kim, lee) = (joined("Kim", :admin), joined("Lee", :officer))
+    kim_id = id_of(kim, "Kim")
     pat = invite(kim, "Pat", "pat", :officer)
     change = each(Server.people.set_disabled(kim_id, true), Server.people.set_role(kim_id, :grower))
     for staff in [kim, lee] {
@@ -92,7 +82,8 @@ test "a change to an admin that's refused withdraws nothing" {
 
 test "an invitation that an admin sends while being removed doesn't outlast them" {
   play(() => {
-    ((kim, kim_id), me) = (invited("Kim", :admin), signed_in("admin"))
+    (kim, me) = (joined("Kim", :admin), signed_in("admin"))
+    kim_id = id_of(me, "Kim")
     removal =
       each(Server.people.set_disabled(kim_id, true), Server.people.set_role(kim_id, :officer))
     replies = simulate(only: [], () => tasks.map_index(2, i => if i == 0 {
@@ -108,7 +99,8 @@ test "an invitation that an admin sends while being removed doesn't outlast them
 
 test "a link that's used while an admin is being removed either works or is named as withdrawn" {
   play(() => {
-    ((kim, kim_id), me) = (invited("Kim", :admin), signed_in("admin"))
+    (kim, me) = (joined("Kim", :admin), signed_in("admin"))
+    kim_id = id_of(me, "Kim")
     link = invite(kim, "Spare", "spare", :admin)
     replies = simulate(only: [], () => tasks.map_index(2, i => if i == 0 {
       anonymous().post_call(Server.reset.set_password(link, "a-password"))
@@ -156,7 +148,7 @@ test "the same name gets a new link, and another can have the address once that'
 test "an officer is told who has the address, even if that person is disabled or outranks them"
     with test_tabs {
   play(() => {
-    ((lee, _), me) = (invited("Lee", :officer), signed_in("admin"))
+    (lee, me) = (joined("Lee", :officer), signed_in("admin"))
     _ = invite(me, "Rossi North", "rossi", each(:grower, :admin))
     _ = me.send(Server.people.set_disabled(id_of(me, "rossi"), each(false, true)))
     office = lee.open_tab("/people")

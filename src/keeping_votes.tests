@@ -3,14 +3,17 @@ import calls { Seen }
 import tasks
 import test_tabs { css, wait }
 import server/scenarios { TestClient }
-import ./account { joined, signed_in }
+import ./helpers/accounts { id_of, joined, signed_in }
+import ./helpers/checks { refusal }
+import ./helpers/dates { june, march, skip_to }
+import ./helpers/scenes { Mill, ballot_for_two, north_mill, small_mill }
 import ./main { play }
-import ./opening
-import ./people { id_of }
-import ./roles { Role }
-import ./scenes { Mill, ballot_for_two, june, march, north_mill, refusal, skip_to, small_mill }
 import ./needs
+import ./opening
+import ./people
 import ./results
+import ./roles { Role }
+import ./account
 
 with scenarios
 

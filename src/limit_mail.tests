@@ -1,30 +1,16 @@
 // Who is emailed about a limit. Each scene begins at 9 am on Monday 7 June 2027.
-import calls
 import server/scenarios { checkpoint, set_peer, wait }
 import ../share/methods { Need }
-import ./account { joined }
+import ./helpers/accounts { joined }
+import ./helpers/checks { headlines, mail_for }
+import ./helpers/dates { between, june, onward }
+import ./helpers/scenes { Mill, june_mill, line_beside }
 import ./main { play }
-import ./notices { headlines }
-import ./scenes { between, june, june_mill, onward }
-import ./shared_days { line_beside }
 
 with scenarios
 
-pub const moved = "North: your bins on a short day have changed."
+const moved = "North: your bins on a short day have changed."
 const by_officer = "North: the traffic office has changed your limit."
-
-// Everything that's mailed for a call, as each person's name and their headline.
-pub fn mail_for(
-  call: fn() fails calls.CallError,
-  names: [Str] = ["Cy", "Ann", "Bo"],
-) -> List<Text> {
-  wait(1m)
-  since = checkpoint()
-  call()
-  mail = names.flat_map(name => headlines(since, name.lower_ascii()).map(it => "{name}, {it}"))
-  expect since.outgoing_calls("MAIL").size == mail.size
-  mail
-}
 
 test "each other grower gets one email, however many of their days have changed" {
   play(() => {
@@ -90,7 +76,7 @@ test "a grower who has become an officer isn't emailed about their own change" {
   play(() => {
     mill = june_mill()
     mill.set_role("Bo", :officer)
-    as_bo = scenes.Mill { ..mill, officer: mill.bo }
+    as_bo = Mill { ..mill, officer: mill.bo }
     expect mail_for(() => as_bo.set_limit_for("Bo", 0, onward(7), "Working at the mill"))
       == ["Cy, {moved}", "Ann, {moved}"]
   })

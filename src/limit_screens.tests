@@ -4,10 +4,11 @@ import time { Date }
 import server/scenarios
 import ../share/handing_back { Limit }
 import ../share/queensland
-import ./account { joined }
+import ./helpers/accounts { joined }
+import ./helpers/dates { between, june, onward, skip_to }
+import ./helpers/scenes { decided_north, june_mill, voting_mill }
 import ./limits
 import ./main { play }
-import ./scenes { between, decided_north, june, june_mill, onward, skip_to, voting_mill }
 import ./schedule { Days }
 
 with scenarios

@@ -1,9 +1,11 @@
 // Setting and clearing limits. Each scene begins at 9 am on Monday 7 June 2027.
 import server/scenarios { TestClient }
-import ./account { joined }
+import ./helpers/accounts { id_of, joined }
+import ./helpers/checks { refusal }
+import ./helpers/dates { between, june, onward, skip_to }
+import ./helpers/scenes { Mill, ballot_for_two, june_mill }
 import ./main { play }
-import ./people { id_of }
-import ./scenes { Mill, ballot_for_two, between, june, june_mill, onward, refusal, skip_to }
+import ./account
 
 with scenarios
 

@@ -1,10 +1,10 @@
 import test_tabs { css, wait }
 import server/scenarios
 import ../share/methods { Method }
-import ./account { joined, signed_in }
-import ./main { play }
-import ./scenes { Reached, mill_with_needs, new_mill }
 import ./ballots
+import ./helpers/accounts { joined, signed_in }
+import ./helpers/scenes { Reached, mill_with_needs, new_mill }
+import ./main { play }
 
 with scenarios
 

@@ -1,38 +1,29 @@
 import calls { Edit, Seen }
 import test_tabs
-import server/scenarios { Checkpoint, checkpoint, kill, set_peer, start, wait }
+import server/scenarios { checkpoint, kill, set_peer, start, wait }
 import ../share/queensland
-import ./account { signed_in }
-import ./main { play }
-import ./people { invited }
-import ./scenes { Mill, Reached, ballot_for_two, decided_mill, march, mill_with_needs, voting_mill }
 import ./ballot { Shortage }
-import ./opening
-import ./results
-import ./short_days
-import ./roll
-import ./shortages
 import ./ballots
+import ./helpers/accounts { id_of, joined, signed_in }
+import ./helpers/checks { as_received, headlines }
+import ./helpers/dates { march }
+import ./helpers/scenes {
+  Mill, Reached, ballot_for_two, decided_mill, mill_with_needs, voting_mill,
+}
+import ./main { play }
+import ./opening
+import ./people
+import ./results
+import ./roll
+import ./short_days
+import ./shortages
 
 with scenarios
-
-// The first line of each notice that they've been sent.
-pub fn headlines(since: Checkpoint, name: Str) -> List<Text> {
-  wait(1m)
-  as_received(since, name).sorted()
-}
-
-fn as_received(since: Checkpoint, name: Str) -> List<Text> {
-  mails = since.outgoing_calls("MAIL {name}@example.com").map(call => call.body.utf8_lossy())
-  mails
-    .filter(body => body.contains("https://app.example/ballots/"))
-    .map(body => Text(body.lines()[0]))
-}
 
 test "a grower is mailed at each step that concerns them" {
   play(() => {
     since = checkpoint()
-    _ = invited("di")
+    _ = joined("di")
     decided_mill().post_short_day(march(9), 100)
     expect headlines(since, "ann") == [
       "2027 crush: bins will be short on Tuesday 9 March.",
@@ -47,7 +38,7 @@ test "a grower is mailed at each step that concerns them" {
 
 test "those in a ballot are told when it's extended or called off, and nobody else is" {
   play(() => {
-    (mill, _) = (voting_mill(), invited("di"))
+    (mill, _) = (voting_mill(), joined("di"))
     wait(1m)
     since = checkpoint()
     mill.officer.send(Server.opening.extend(mill.id, march(9)))
@@ -88,7 +79,7 @@ test "saving a short day as it was doesn't tell growers that it has changed" wit
     mill.post_short_day(march(9), 100)
     wait(1m)
     since = checkpoint()
-    office = mill.officer.open_tab("/ballots/{mill.id}/days/{march(9)}")
+    office = mill.sheet_tab(march(9))
     office.click("Change")
     office.click("Save")
     expect not office.is_visible("Change this short day")
@@ -149,7 +140,7 @@ test "a notice has only its headline and its link, and outlasts a crash" {
 
 test "a ballot's name doesn't stop its notices, whatever is in it" {
   play(() => {
-    (officer, _) = (signed_in("admin"), invited("di"))
+    (officer, _) = (signed_in("admin"), joined("di"))
     since = checkpoint()
     _ = officer.send(
       Server.ballots.start(each("2027\tcrush", "2027\r\nBcc: x@example.com", "Côte 🚂", "a\u{0}b"))
@@ -172,7 +163,8 @@ test "only its grower is told that a need was sent back" {
 test "nobody is mailed after they've left, or before they've accepted an invitation" {
   play(() => {
     (officer, since) = (signed_in("admin"), checkpoint())
-    _ = officer.send(Server.people.set_disabled(invited("di").1, true))
+    _ = joined("di")
+    _ = officer.send(Server.people.set_disabled(id_of(officer, "di"), true))
     officer.send(Server.people.invite("Ed", "ed@example.com", :grower))
     _ = officer.send(Server.ballots.start("2028 crush"))
     expect headlines(since, "di").is_empty() and headlines(since, "ed").is_empty()

@@ -7,15 +7,16 @@ import server/members
 import server/rules as callers
 import server/saved_state { Tx }
 import server/scenarios { checkpoint, kill, start }
-import ./account { signed_in }
+import ./helpers/accounts { signed_in }
+import ./helpers/checks { refusal, shares }
+import ./helpers/dates { between, june, onward, skip_to }
+import ./helpers/scenes { june_mill, north_mill }
 import ./main { play_with }
-import ./passed_on { shares }
+import ./people
 import ./roles { Role }
 import ./routes
-import ./scenes { between, june, june_mill, north_mill, onward, refusal, skip_to }
-import ./state { database }
-import ./people
 import ./short_days
+import ./state { database }
 
 with scenarios
 
@@ -111,9 +112,9 @@ test "a day that's already posted is shared the new way, and nobody is emailed" 
     since = checkpoint()
     restart_upgraded(7, 10h)
     expect mill.bins_on(june(8)) == [30, 70, 20]
-    expect shares(mill, mill.cy)[1] == "Your share 30 bins 10 short"
-    expect shares(mill, mill.ann)[1] == "Your share 70 bins need met"
-    expect shares(mill, mill.bo)[1] == "Your share 20 bins need met"
+    expect shares(mill.tab(mill.cy))[1] == "Your share 30 bins 10 short"
+    expect shares(mill.tab(mill.ann))[1] == "Your share 70 bins need met"
+    expect shares(mill.tab(mill.bo))[1] == "Your share 20 bins need met"
     scenarios.wait(1h)
     expect since.outgoing_calls("MAIL").is_empty()
   })

@@ -2,21 +2,20 @@
 import calls { Edit, Seen }
 import test_tabs { BrowserTab, css }
 import server/scenarios { TestClient, stored_rows, wait }
+import ../share/methods { Need }
 import ./ballot { Bins, Shortage }
 import ./ballots
+import ./helpers/accounts { joined }
+import ./helpers/dates { june, march, onward, skip_to }
+import ./helpers/scenes {
+  Mill, decided_north, line_beside, mill_with_needs, small_mill, voting_mill,
+}
 import ./limits
 import ./main { play }
 import ./needs
 import ./opening
-import ./people { invited }
-import ./scenes {
-  Mill, decided_north, june, march, mill_with_needs, onward, skip_to, small_mill, voting_mill,
-}
-import ./shared_days { line_beside, remove_day }
-import ./shortages
-import ../share/handing_back { Limit }
-import ../share/methods { Need }
 import ./short_days
+import ./shortages
 
 with scenarios
 
@@ -35,7 +34,7 @@ fn errors(tab: BrowserTab) -> List<Text> { tab.texts(css(".form-error, .field-er
 test "forms for a limit and a short day stay when the first coming day is posted" with test_tabs {
   play(() => {
     mill = decided_north()
-    (farm, office) = (mill.tab(mill.bo), mill.tab(invited("Clerk", :officer).0))
+    (farm, office) = (mill.tab(mill.bo), mill.tab(joined("Clerk", :officer)))
     farm.click("Set a limit")
     farm.type("Most bins each day", "20")
     office.click("Post a short day")
@@ -62,7 +61,7 @@ test "a form for a limit stays when the last coming day is removed" with test_ta
     farm = mill.tab(mill.bo)
     farm.click("Set a limit")
     farm.type("Most bins each day", "20")
-    remove_day(mill, june(8))
+    mill.remove_short_day(june(8))
     wait(5s)
     expect farm.is_visible("No short days are coming up.") and farm.is_visible("Save the limit")
     farm.click("Save the limit")
@@ -117,10 +116,10 @@ test "the form for changing a short day stays when that's removed or has passed,
   play(() => {
     mill = decided_north()
     mill.post_short_day(june(7), 120)
-    sheet = mill.officer.open_tab("/ballots/{mill.id}/days/{june(7)}")
+    sheet = mill.sheet_tab(june(7))
     form = fill_in(sheet, ["Change"], [("Bins available", "33")], "Save")
     is_removed = each(false, true)
-    if is_removed { remove_day(mill, june(7)) } else { skip_to(june(8), 1m) }
+    if is_removed { mill.remove_short_day(june(7)) } else { skip_to(june(8), 1m) }
     expect_kept([copy form])
     sheet.click("Save")
     why = if is_removed {
@@ -322,7 +321,7 @@ fn Mill.make_in_harvest(self, change: HarvestChange) {
         available: 9,
       }))
     }
-    (:toggle_first_day | :toggle_later_day, some(it)) if not it.is_past => remove_day(self, day)
+    (:toggle_first_day | :toggle_later_day, some(it)) if not it.is_past => @remove_short_day(day)
     (:change_first_day(available), some(it)) if not it.is_past => {
       worse = Edit.of(it.shortage, Shortage { cause: "Storm", available })
       _ = @officer.send(Server.short_days.change(@id, day, worse))
@@ -342,8 +341,7 @@ fn Mill.open_in_harvest(self, form: HarvestForm) -> Form {
   (bins, reason, run) =
     ("Most bins each day", "Reason, which they'll see", "From Sunday 20 June on")
   match form {
-    :change_day =>
-      fill_in(@officer.open_tab("/ballots/{@id}/days/{june(7)}"), ["Change"], fire, "Save")
+    :change_day => fill_in(@sheet_tab(june(7)), ["Change"], fire, "Save")
     :post_day => fill_in(@office(), ["Post a short day"], fire, "Share the bins")
     :set_own => fill_in(@tab(@bo), ["Set a limit"], [(bins, "20")], "Save the limit")
     :set_for => {

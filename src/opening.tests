@@ -3,11 +3,11 @@ import tasks
 import test_tabs { wait }
 import server/scenarios
 import ../share/methods { Need }
-import ./account { joined }
 import ./ballot { Shortage }
+import ./helpers/accounts { joined }
+import ./helpers/dates { march }
+import ./helpers/scenes { mill_with_needs, new_mill, voting_mill }
 import ./main { play }
-import ./people { invited }
-import ./scenes { march, mill_with_needs, new_mill, voting_mill }
 import ./needs
 import ./shortages
 
@@ -105,15 +105,15 @@ test "voting doesn't open on a need or a shortage that the officer hasn't seen" 
 // The access test can't try this call as a grower, since its set-up has to go on to their vote.
 test "only a serving officer opens voting, even with the right figures" {
   play(() => {
-    (mill, (clerk, clerk_id)) = (mill_with_needs(), invited("clerk", :officer))
+    (mill, clerk) = (mill_with_needs(), joined("clerk", :officer))
     request = Server.opening.open_voting(mill.id, mill.figures(), march(2))
-    _ = mill.officer.send(Server.people.set_role(clerk_id, :grower))
+    mill.set_role("clerk", :grower)
     for grower in [copy mill.ann, joined("di"), copy clerk] {
       expect grower.send(request) fails e and e.kind is :forbidden
     }
 
     expect scenarios.anonymous().send(request) fails e and e.kind is :signed_out
-    _ = mill.officer.send(Server.people.set_role(clerk_id, :officer))
+    mill.set_role("clerk", :officer)
     clerk.send(request)
     expect mill.seen_by(mill.ann).stage == :voting(march(2))
   })

@@ -2,48 +2,39 @@
 // Cy's, Ann's and Bo's.
 import calls { Edit }
 import tasks
-import test_tabs { BrowserTab, css }
+import test_tabs { css }
 import time { Date }
-import server/scenarios { TestClient, kill, start }
-import ./account { joined, signed_in }
+import server/scenarios { kill, start }
 import ./ballot { Shortage }
+import ./helpers/accounts { id_of, joined, signed_in }
+import ./helpers/checks { column, refusal, shares, totals }
+import ./helpers/dates { between, june, onward, skip_to }
+import ./helpers/scenes { june_mill, line_beside }
 import ./limits
 import ./main { play }
 import ./needs
-import ./people { id_of }
 import ./roll
-import ./scenes { Mill, between, column, june, june_mill, onward, refusal, skip_to }
-import ./shared_days { line_beside }
 import ./short_days
 
 with scenarios
-
-pub fn run_sheet(mill: Mill, day: Int) -> BrowserTab {
-  mill.officer.open_tab("/ballots/{mill.id}/days/{june(day)}")
-}
-
-pub fn totals(sheet: BrowserTab) -> List<Text> { sheet.texts(css(".stats dt, .stats dd")) }
-
-pub fn shares(mill: Mill, grower: TestClient) -> List<Text> {
-  mill.tab(grower).texts(css(".short-days :is(.share, .figure)"))
-}
 
 test "the bins of a grower who isn't cutting go to the others, on just those days" with test_tabs {
   play(() => {
     mill = june_mill()
     mill.set_limit(mill.bo, 0, between(8, 9))
     expect mill.bins_on(june(7)) == [24, 60, 36]
-    expect run_sheet(mill, 7).texts(css("thead th")) == ["Grower", "Need", "Send"]
+    expect mill.sheet_tab(june(7)).texts(css("thead th")) == ["Grower", "Need", "Send"]
     for day in [8, 9] {
-      sheet = run_sheet(mill, day)
+      sheet = mill.sheet_tab(june(day))
       expect sheet.texts(css("thead th")) == ["Grower", "Need", "Limit", "Send"]
       expect column(sheet, 1) == ["Ann", "Bo", "Cy"] and column(sheet, 2) == ["100", "60", "40"]
       expect column(sheet, 3) == ["", "0", ""] and column(sheet, 4) == ["86", "0", "34"]
       expect totals(sheet) == ["To send out", "120 bins", "Short by", "20 bins"]
     }
 
-    expect shares(mill, mill.bo) == ["Your share 36 bins 24 short", "Not cutting", "Not cutting"]
-    expect shares(mill, mill.cy)
+    expect shares(mill.tab(mill.bo))
+      == ["Your share 36 bins 24 short", "Not cutting", "Not cutting"]
+    expect shares(mill.tab(mill.cy))
       == ["Your share 24 bins 16 short", "Your share 34 bins 6 short", "Your share 34 bins 6 short"]
     expect mill.tab(mill.cy).count(css("p", text: "Derailment: 120 of 200 bins")) == 3
   })
@@ -52,7 +43,7 @@ test "the bins of a grower who isn't cutting go to the others, on just those day
 test "a run sheet that's already open gains its first limit" with test_tabs {
   play(() => {
     mill = june_mill()
-    sheet = run_sheet(mill, 8)
+    sheet = mill.sheet_tab(june(8))
     mill.set_limit(mill.bo, 20, between(8, 8))
     scenarios.wait(10s)
     expect column(sheet, 3) == ["", "20", ""] and column(sheet, 4) == ["71", "20", "29"]
@@ -73,14 +64,14 @@ test "a limit caps what's passed on to its grower, and the rest is spare" with t
     mill = june_mill()
     mill.set_limit(mill.ann, 70, between(8, 8))
     expect mill.bins_on(june(8)) == [24, 60, 36]
-    expect shares(mill, mill.ann)[1] == "Your share 60 bins 10 short"
+    expect shares(mill.tab(mill.ann))[1] == "Your share 60 bins 10 short"
     expect mill.tab(mill.ann).is_visible("Your limit is 70 bins.")
 
     mill.set_limit(mill.bo, 20, between(8, 8))
     expect mill.bins_on(june(8)) == [30, 70, 20]
     mill.set_limit(mill.bo, 0, between(8, 8))
     expect mill.bins_on(june(8)) == [40, 70, 0]
-    sheet = run_sheet(mill, 8)
+    sheet = mill.sheet_tab(june(8))
     expect totals(sheet) == ["To send out", "110 bins", "Short by", "0 bins", "Spare", "10 bins"]
 
     for grower in [copy mill.cy, copy mill.ann] { mill.set_limit(grower, 0, between(8, 8)) }
@@ -135,7 +126,7 @@ test "from midnight, nothing changes a day's limits or bins" with test_tabs {
         start([])
       }
 
-      sheet = run_sheet(mill, 8)
+      sheet = mill.sheet_tab(june(8))
       expect column(sheet, 3) == ["", "0", ""] and column(sheet, 4) == ["86", "0", "34"]
       sheet.close()
     }
@@ -167,7 +158,7 @@ test "the total need, the forecasts and the rules for posting all ignore limits"
     (eased, enough) = (Shortage { ..posted, available: 150 }, Shortage { ..posted, available: 200 })
     _ = mill.officer.send(Server.short_days.change(mill.id, june(8), Edit.of(posted, eased)))
     expect mill.bins_on(june(8)) == [40, 100, 0]
-    expect totals(run_sheet(mill, 8))[4..] == ["Spare", "10 bins"]
+    expect totals(mill.sheet_tab(june(8)))[4..] == ["Spare", "10 bins"]
     to_enough = Server.short_days.change(mill.id, june(8), Edit.of(eased, enough))
     expect refusal(() => { _ = mill.officer.send(to_enough) }).contains("isn't a shortage")
   })

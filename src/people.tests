@@ -1,26 +1,10 @@
 import tasks
-import test_tabs { open_tab }
-import server/scenarios { TestClient, anonymous, checkpoint }
-import ./account { mailed_code, signed_in }
+import test_tabs
+import server/scenarios { checkpoint }
+import ./helpers/accounts { accept, id_of, invite, joined, mailed_code, signed_in }
+import ./helpers/checks { refusal }
 import ./main { play }
 import ./people
-import ./reset
-import ./roles { Role }
-import ./scenes { refusal }
-
-// Returns someone whom the admin has invited, and their account's id.
-pub fn invited(name: Str, role: Role = :grower) -> (TestClient, Text) {
-  (admin, since) = (signed_in("admin"), checkpoint())
-  admin.send(Server.people.invite(name, "{name.lower_ascii()}@example.com", role))
-  anonymous().send(Server.reset.set_password(mailed_code(name, since), "a-password"))
-  (signed_in(name), id_of(admin, name))
-}
-
-pub fn id_of(staff: TestClient, name: Str) -> Text {
-  everyone = staff.send(Server.people.list())
-  copy (everyone.first_where(it => it.email == "{name.lower_ascii()}@example.com")
-    else panic("not listed")).id
-}
 
 test "an admin invites someone as an officer, demotes them, and disables them"
     with scenarios, test_tabs {
@@ -31,7 +15,7 @@ test "an admin invites someone as an officer, demotes them, and disables them"
     office.type("Their email", "ann@example.com")
     office.type("Their role", "officer")
     office.click("Invite")
-    anonymous().send(Server.reset.set_password(mailed_code("ann", since), "a-password"))
+    expect accept(mailed_code("ann", since))
 
     ann = signed_in("ann")
     expect ann.send(Server.people.list()).size == 2
@@ -46,7 +30,7 @@ test "an admin invites someone as an officer, demotes them, and disables them"
 
 test "officers can't give a role, or change their equals or an admin" with scenarios {
   play(() => {
-    ((ann, _), _) = (invited("ann", :officer), invited("bo", :officer))
+    (ann, _) = (joined("ann", :officer), joined("bo", :officer))
     inviting = Server.people.invite("cy", "cy@example.com", :officer)
     expect ann.send(inviting) fails e and e.kind is :forbidden
     for person in ann.send(Server.people.list()) {
@@ -57,7 +41,8 @@ test "officers can't give a role, or change their equals or an admin" with scena
 
 test "an admin can disable another, even the first, but not themselves" with scenarios {
   play(() => {
-    ((ann, ann_id), first) = (invited("ann", :admin), signed_in("admin"))
+    (ann, first) = (joined("ann", :admin), signed_in("admin"))
+    ann_id = id_of(first, "ann")
     _ = ann.send(Server.people.set_disabled(id_of(ann, "admin"), true))
     expect first.send(Server.people.list()) fails e and e.kind is :signed_out
     expect ann.send(Server.people.set_disabled(ann_id, true)) fails e and e.kind is :forbidden
@@ -66,24 +51,19 @@ test "an admin can disable another, even the first, but not themselves" with sce
 
 test "an invitation is refused if another person has its name" with scenarios {
   play(() => {
-    (_, admin) = (invited("Ann"), signed_in("admin"))
+    (_, admin) = (joined("Ann"), signed_in("admin"))
     expect refusal(() => admin.send(Server.people.invite(" ANN ", "rossi@example.com", :grower)))
       == "Someone else is already called Ann. Use a name that tells them apart."
 
-    for _ in 0..2 {
-      since = checkpoint()
-      admin.send(Server.people.invite("Ann Rossi", "rossi@example.com", :grower))
-      _ = mailed_code("rossi", since)
-    }
-
+    for _ in 0..2 { _ = invite(admin, "Ann Rossi", "rossi", :grower) }
     expect admin.send(Server.people.list()).map(it => it.name) == ["Admin", "Ann", "Ann Rossi"]
   })
 }
 
 test "a name is taken by anyone who is listed, until their invitation is withdrawn" with scenarios {
   play(() => {
-    ((_, left_id), admin) = (invited("Left"), signed_in("admin"))
-    _ = admin.send(Server.people.set_disabled(left_id, true))
+    (_, admin) = (joined("Left"), signed_in("admin"))
+    _ = admin.send(Server.people.set_disabled(id_of(admin, "Left"), true))
     admin.send(Server.people.invite(" Zoë", "zoe@example.com", :officer))
     admin.send(Server.people.invite("Di", "di@example.com", :grower))
     (name, email): (UserName, Text) =

@@ -1,15 +1,16 @@
 // A newer result replaces an older one.
 import calls { Edit }
 import tasks
-import test_tabs { css }
+import test_tabs
 import server/scenarios { TestClient, kill, start }
 import ../share/methods { Need }
-import ./account { joined }
 import ./ballot { Shortage }
+import ./helpers/accounts { joined }
+import ./helpers/checks { refusal }
+import ./helpers/dates { between, june, march }
+import ./helpers/scenes { Mill, decided_north, line_beside, small_mill, start_beside }
 import ./main { play }
 import ./results
-import ./scenes { Mill, between, decided_north, june, march, refusal, small_mill }
-import ./shared_days { line_beside, remove_day, start_beside }
 import ./short_days
 
 with scenarios
@@ -68,7 +69,7 @@ test "a replaced ballot's days keep their bins and their date, and can be change
     _ = north.officer.send(Server.short_days.change(north.id, june(8), worse))
     expect north.bins_on(june(8)) == [23, 57, 20]
 
-    remove_day(north, june(8))
+    north.remove_short_day(june(8))
     expect refusal(() => north.post_short_day(june(8), 120)) == replaced_by("“New season”")
     newer.post_short_day(june(8), 120)
   })

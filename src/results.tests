@@ -2,10 +2,12 @@ import calls { Edit }
 import tasks
 import test_tabs { css, wait }
 import server/scenarios
+import ./helpers/accounts { joined }
+import ./helpers/checks { refusal }
+import ./helpers/dates { march }
+import ./helpers/scenes { mill_with_votes, north_mill, small_mill, voting_mill }
 import ./main { play }
 import ./opening
-import ./people { invited }
-import ./scenes { march, mill_with_votes, north_mill, refusal, small_mill, voting_mill }
 import ./votes
 
 with scenarios
@@ -139,7 +141,7 @@ test "a vote that races the count is either counted or refused" {
 test "when two officers break a tie at once, only one choice is recorded" {
   play(() => {
     mill = small_mill()
-    officers = [copy mill.officer, invited("clerk", :officer).0]
+    officers = [copy mill.officer, joined("clerk", :officer)]
     mill.open_voting()
     mill.vote(mill.ann, Method.all)
     mill.vote(mill.bo, [])

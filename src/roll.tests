@@ -1,9 +1,10 @@
 import test_tabs { css, wait }
 import server/scenarios
+import ./helpers/accounts { joined }
+import ./helpers/checks { column }
+import ./helpers/scenes { Reached, ballot_for_two, mill_with_needs, new_mill }
 import ./main { play }
 import ./needs
-import ./people { invited }
-import ./scenes { Reached, ballot_for_two, column, mill_with_needs, new_mill }
 
 with scenarios
 
@@ -41,7 +42,8 @@ test "the officer sees which growers have no need yet, leaving out any who have 
     mill = new_mill()
     expect mill.tab(mill.officer).is_visible("Nobody has entered a need.")
     mill.enter_need(mill.bo, 60)
-    _ = mill.officer.send(Server.people.set_disabled(invited("di").1, true))
+    _ = joined("di")
+    mill.set_disabled("di", true)
     expect mill.tab(mill.officer).is_visible("No need entered by ann, cy.")
   })
 }

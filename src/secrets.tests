@@ -2,18 +2,20 @@
 // only a secret, and fails if any route then sends an outsider something different.
 import calls { Edit, Seen }
 import server/scenarios { Reply, TestClient, anonymous }
-import server/two_worlds { Worlds }
+import server/two_worlds
 import ../share/methods { Method, Need }
 import ../share/outcomes { by_method }
 import ./ballot { Shortage }
+import ./helpers/accounts { id_of }
+import ./helpers/dates { march }
+import ./helpers/scenes { Mill, first_vote, mill_with_needs, new_mill, use_every_call, voting_mill }
 import ./limits
 import ./main { play }
 import ./needs
 import ./opening { Figures }
-import ./people { id_of }
+import ./people
 import ./results
 import ./roll { Grower }
-import ./scenes { Mill, first_vote, march, mill_with_needs, new_mill, use_every_call, voting_mill }
 import ./schedule { Days }
 import ./short_days
 import ./votes

@@ -1,53 +1,21 @@
 // A day's bins go out once, however many ballots a grower is in.
-import calls { Seen }
+import calls
 import tasks
 import test_tabs
 import time { Date }
-import server/scenarios { TestClient }
-import ../share/methods { Need }
-import ./account { joined }
-import ./ballot { Bins, Shortage, Title }
+import server/scenarios
+import ./ballot { Bins, Shortage }
+import ./helpers/accounts { joined }
+import ./helpers/checks { refusal }
+import ./helpers/dates { march }
+import ./helpers/scenes { Mill, line_beside, north_mill, small_mill }
 import ./main { play }
-import ./scenes { Mill, march, north_mill, refusal, small_mill }
-import ./ballots
-import ./shortages
 import ./short_days
 
 with scenarios
 
-// Another ballot on the same server, which is ready to open.
-pub fn start_beside(
-  north: Mill,
-  title: Title,
-  needs: [(TestClient, Need)],
-  worst: Bins = 10,
-) -> Mill {
-  mill = Mill { ..north, id: north.officer.send(Server.ballots.start(title)) }
-  mill.officer.send(Server.shortages.add(mill.id, Shortage { cause: "Flood", available: worst }))
-  for (grower, need) in needs { mill.enter_need(grower, need) }
-  mill
-}
-
-// The same, decided in proportion.
-pub fn line_beside(
-  north: Mill,
-  title: Title,
-  needs: [(TestClient, Need)],
-  worst: Bins = 10,
-) -> Mill {
-  mill = start_beside(north, title, needs, worst: worst)
-  mill.decide(:proportional, needs.map(it => copy it.0))
-  mill
-}
-
 fn deliveries(mill: Mill, date: Date) -> List<Text> {
   mill.sheet_on(date).deliveries.map(it => "{it.name} {it.bins}")
-}
-
-pub fn remove_day(mill: Mill, date: Date) {
-  listed = mill.officer.send(Server.short_days.list(mill.id))
-  day = listed.first_where(it => it.posting.date == date) else panic("that day isn't posted")
-  mill.officer.send(Server.short_days.remove(mill.id, Seen.of(day.posting)))
 }
 
 test "ballots share a date only if they have no grower in common" {
@@ -63,7 +31,7 @@ test "ballots share a date only if they have no grower in common" {
     rerun = line_beside(north, "Rerun", [(copy north.bo, 60), (copy di, 50)])
     expect refusal(() => rerun.post_short_day(march(4), 60))
       == "That day is already posted in “North”, and a grower can't be on two run sheets for one day."
-    remove_day(north, march(2))
+    north.remove_short_day(march(2))
     why = refusal(() => rerun.post_short_day(march(2), 60))
     expect why.contains("“South”") and not why.contains("North")
     rerun.post_short_day(march(3), 60)

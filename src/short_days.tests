@@ -1,12 +1,13 @@
 import test_tabs { css }
 import server/scenarios { wait }
 import ../share/methods { Need }
-import ./account { joined, signed_in }
+import ./helpers/accounts { joined, signed_in }
+import ./helpers/checks { column }
+import ./helpers/dates { march }
+import ./helpers/scenes { ballot_for_two, decided_mill, mill_with_needs, new_mill, voting_mill }
 import ./main { play }
 import ./needs
-import ./scenes {
-  ballot_for_two, column, decided_mill, march, mill_with_needs, new_mill, voting_mill,
-}
+import ./account
 
 with scenarios
 
@@ -154,7 +155,7 @@ test "a run sheet has every grower, even when they'd fill more than a page of a 
     mill.count_votes()
     mill.record(:equal_cuts)
     mill.post_short_day(march(9), 211)
-    sheet = mill.officer.open_tab("/ballots/{mill.id}/days/{march(9)}")
+    sheet = mill.sheet_tab(march(9))
     expect column(sheet, 3) == List.filled_by(30, i => if i == 0 { Text("8") } else { "7" })
   })
 }

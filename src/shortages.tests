@@ -1,8 +1,8 @@
 import test_tabs { BrowserTab, css }
 import server/scenarios
-import ./account { joined, signed_in }
-import ./main { play }
 import ./ballots
+import ./helpers/accounts { joined, signed_in }
+import ./main { play }
 
 fn add_by_form(office: BrowserTab, cause: Str, available: Str) {
   office.click("Add a shortage")

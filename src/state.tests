@@ -4,7 +4,7 @@ import ../share/handing_back { Limit }
 import ../share/methods { Method, Need }
 import ../share/outcomes { by_method }
 import ./ballot { Bins, Scenario, Shortage }
-import ./scenes { march }
+import ./helpers/dates { march }
 import ./schedule { Days, Setting, Step }
 import ./stage { Decision, Stage }
 

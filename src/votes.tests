@@ -1,9 +1,11 @@
 import test_tabs { wait }
 import server/scenarios { kill, start }
-import ./account { joined }
+import ./helpers/accounts { joined }
+import ./helpers/checks { column }
+import ./helpers/dates { march }
+import ./helpers/scenes { first_vote, mill_with_needs, small_mill, voting_mill }
 import ./main { play }
 import ./opening
-import ./scenes { first_vote, march, mill_with_needs, small_mill, voting_mill }
 
 with scenarios
 
@@ -21,7 +23,7 @@ test "a grower votes and changes their mind, and has still voted once" with test
     expect farm.is_visible("This change isn't saved yet.")
     farm.click("Save my vote")
     expect farm.is_visible("You approved equal bins and equal cuts.") and farm.is_visible("1 of 3")
-    expect scenes.column(mill.tab(mill.officer), 6) == ["Voted", "Not voted", "Not voted"]
+    expect column(mill.tab(mill.officer), 6) == ["Voted", "Not voted", "Not voted"]
   })
 }
 

@@ -1,28 +1,28 @@
 // What the scenes share. Most use three growers who need 20, 60 and 120 bins, 200 in all.
 import calls { Edit, ExportCall, Seen }
-import test_tabs { BrowserTab, css }
+import test_tabs { BrowserTab }
 import time
-import server/scenarios { StoredRow, TestClient, checkpoint, stored_rows }
-import ../share/approval { Vote, approves_nothing }
-import ../share/handing_back { Limit }
-import ../share/methods { Method, Need }
-import ../share/outcomes { by_method }
-import ../share/queensland
-import ./account { joined, signed_in }
-import ./ballot { Bins, Shortage }
-import ./ballots { Overview }
-import ./limits
-import ./needs
-import ./opening { Figures }
-import ./people { id_of }
-import ./results
-import ./roles { Role }
-import ./roll
-import ./schedule { Days }
-import ./short_days { RunSheet }
-import ./shortages
-import ./stage { Reason }
-import ./votes
+import server/scenarios { TestClient }
+import ../../share/approval { Vote, approves_nothing }
+import ../../share/handing_back { Limit }
+import ../../share/methods { Method, Need }
+import ../../share/outcomes { by_method }
+import ../ballot { Bins, Shortage, Title }
+import ../ballots { Overview }
+import ../limits
+import ../needs
+import ../opening { Figures }
+import ../people
+import ../results
+import ../roles { Role }
+import ../roll
+import ../schedule { Days }
+import ../short_days { RunSheet }
+import ../shortages
+import ../stage { Reason }
+import ../votes
+import ./accounts { id_of, joined, signed_in }
+import ./dates { june, march, skip_to, tomorrow }
 
 pub data Mill { id: Text, officer: TestClient, ann: TestClient, bo: TestClient, cy: TestClient }
 
@@ -58,6 +58,10 @@ pub fn north_mill() -> Mill {
 
 pub fn Mill.tab(self, person: TestClient) -> BrowserTab { person.open_tab("/ballots/{@id}") }
 
+pub fn Mill.sheet_tab(self, date: time.Date) -> BrowserTab {
+  @officer.open_tab("/ballots/{@id}/days/{date}")
+}
+
 pub fn Mill.seen_by(self, person: TestClient) -> Overview { person.send(Server.ballots.one(@id)) }
 
 pub fn Mill.enter_need(self, grower: TestClient, need: Need) {
@@ -77,46 +81,6 @@ pub fn Mill.set_disabled(self, name: Str, is_disabled: Bool) {
 pub fn Mill.set_role(self, name: Str, role: Role) {
   _ = @officer.send(Server.people.set_role(id_of(@officer, name), role))
 }
-
-// Returns why a call was refused, having checked that it changed nothing and mailed nobody.
-pub fn refusal(call: fn() fails calls.CallError, kind: calls.CallErrorKind = :invalid) -> Text {
-  scenarios.wait(5s)
-  (since, before) = (checkpoint(), saved_rows())
-  _ = call() catch e {
-    scenarios.wait(5s)
-    expect e.kind == kind
-    expect saved_rows() == before and since.outgoing_calls("MAIL").is_empty()
-    return e.message
-  }
-
-  panic("the call wasn't refused")
-}
-
-// This leaves out what Stet saves for any call: its reply, and when its session was last used.
-fn saved_rows() -> List<StoredRow> {
-  stored_rows().filter(row => not row.table.starts_with("kit_keys")).map(row => {
-    if row.table.starts_with("kit_member_sessions") { StoredRow { ..row, value: "" } } else { row }
-  })
-}
-
-// The cells in one column of the screen's table, counting from 1.
-pub fn column(tab: BrowserTab, number: Int) -> List<Text> {
-  tab.texts(css("tbody tr > :nth-child({number})"))
-}
-
-// A scene starts at 7 pm on Monday 1 March 2027 in Queensland.
-pub fn march(day: Int) -> time.Date { time.Date.of(2027, 3, day) else never }
-
-pub fn june(day: Int) -> time.Date { time.Date.of(2027, 6, day) else never }
-
-fn server_time() -> Moment { Moment.checked_from_ms(checkpoint().at) else never }
-
-// Sets the server's clock to this time of day in Queensland.
-pub fn skip_to(day: time.Date, time_of_day: Duration) {
-  scenarios.move_clock(day.start_of_day() - 10h + time_of_day - server_time())
-}
-
-pub fn tomorrow() -> time.Date { queensland.date(server_time() + 24h) }
 
 pub fn Mill.figures(self) -> Seen<Figures> {
   Seen.of(@officer.send(Server.opening.readiness(@id)).figures)
@@ -178,6 +142,12 @@ pub fn Mill.post_short_day(self, date: time.Date, available: Bins) {
   @officer.send(Server.short_days.post(@id, date, Shortage { cause: "Derailment", available }))
 }
 
+pub fn Mill.remove_short_day(self, date: time.Date) {
+  listed = @officer.send(Server.short_days.list(@id))
+  day = listed.first_where(it => it.posting.date == date) else panic("that day isn't posted")
+  @officer.send(Server.short_days.remove(@id, Seen.of(day.posting)))
+}
+
 pub fn Mill.decide(self, method: Method, growers: [TestClient]) {
   @open_voting()
   for grower in growers { @vote(grower, [method]) }
@@ -200,10 +170,6 @@ pub fn june_mill(method: Method = :proportional) -> Mill {
   scenarios.wait(1m)
   mill
 }
-
-// These days are in June.
-pub fn between(first: Int, last: Int) -> Days { Days { first: june(first), last: june(last) } }
-pub fn onward(first: Int) -> Days { Days { first: june(first), last: none } }
 
 pub fn Mill.set_limit(self, grower: TestClient, bins: Limit, days: Days) {
   grower.send(Server.limits.set_own(@id, bins, days))
@@ -229,6 +195,31 @@ pub fn ballot_for_two(officer: TestClient, ann: TestClient, bo: TestClient) -> M
   mill = Mill { id, officer, ann, bo, cy: scenarios.anonymous() }
   mill.enter_need(ann, 20)
   mill.enter_need(bo, 60)
+  mill
+}
+
+// Another ballot on the same server, which is ready to open.
+pub fn start_beside(
+  north: Mill,
+  title: Title,
+  needs: [(TestClient, Need)],
+  worst: Bins = 10,
+) -> Mill {
+  mill = Mill { ..north, id: north.officer.send(Server.ballots.start(title)) }
+  mill.officer.send(Server.shortages.add(mill.id, Shortage { cause: "Flood", available: worst }))
+  for (grower, need) in needs { mill.enter_need(grower, need) }
+  mill
+}
+
+// The same, decided in proportion.
+pub fn line_beside(
+  north: Mill,
+  title: Title,
+  needs: [(TestClient, Need)],
+  worst: Bins = 10,
+) -> Mill {
+  mill = start_beside(north, title, needs, worst: worst)
+  mill.decide(:proportional, needs.map(it => copy it.0))
   mill
 }
 
