@@ -1,7 +1,7 @@
 import server/access_test { Customer }
 import server/scenarios { TestClient }
 import ./helpers/accounts { id_of, joined, signed_in }
-import ./helpers/scenes { ballot_for_two, use_every_call }
+import ./helpers/scenes { river_with_needs, use_every_call }
 import ./main { play }
 import ./people
 import ./roles { Role }
@@ -60,9 +60,9 @@ fn set_up_users(name: Str) -> Customer {
 
 // Leaves a ballot at each stage, so that every export has one to work on.
 fn set_up_ballots(officer: TestClient, grower: TestClient, neighbour: TestClient) {
-  _ = ballot_for_two(officer, grower, neighbour)
+  _ = river_with_needs(officer, grower, neighbour)
 
-  voting = ballot_for_two(officer, grower, neighbour)
+  voting = river_with_needs(officer, grower, neighbour)
   voting.open_voting()
   voting.vote(grower, [:equal_bins])
 

@@ -2,7 +2,8 @@ import test_tabs { BrowserTab, css, wait }
 import server/scenarios { anonymous }
 import ./account { UserName }
 import ./helpers/accounts { accept, invite, joined, signed_in }
-import ./helpers/scenes { Reached, ballot_for_two, new_mill, north_mill }
+import ./helpers/mill { Reached }
+import ./helpers/scenes { crush_without_needs, north_with_needs, river_with_needs }
 import ./main { play }
 import ./needs
 import ./short_days
@@ -39,7 +40,7 @@ test "a grower can't start a ballot, and a visitor can't list them" with scenari
 test "the list tells each person where a ballot is up to, and what they have to do"
     with scenarios, test_tabs {
   play(() => {
-    mill = new_mill()
+    mill = crush_without_needs()
     (farm, office) = (mill.ann.open_tab("/"), mill.officer.open_tab("/"))
     expect status(farm) == ["Enter your need", "Needs"]
     mill.enter_need(mill.ann, 20)
@@ -68,7 +69,7 @@ fn status(tab: BrowserTab) -> List<Text> {
 
 test "once voting opens, everyone who is signed in sees who has a vote" with scenarios, test_tabs {
   play(() => {
-    (mill, di) = (north_mill(), joined("Di"))
+    (mill, di) = (north_with_needs(), joined("Di"))
     farm = mill.tab(mill.bo)
     sent = [
       mill.bo.post_call(Server.ballots.list()),
@@ -98,7 +99,7 @@ test "once voting opens, everyone who is signed in sees who has a vote" with sce
 test "the voters are listed while a ballot is voted on, counted or decided"
     with scenarios, test_tabs {
   play(() => {
-    (mill, stage) = (north_mill(), each(Reached.all))
+    (mill, stage) = (north_with_needs(), each(Reached.all))
     mill.go_on_to(stage)
     is_listed = stage is not :collecting and stage is not :called_off
     expect mill.bo.send(Server.ballots.voters(mill.id))?.join(", ")
@@ -110,8 +111,8 @@ test "the voters are listed while a ballot is voted on, counted or decided"
 test "the voters are that ballot's own, in order whatever their case, accents or spaces"
     with scenarios {
   play(() => {
-    north = north_mill()
-    mill = ballot_for_two(north.officer, north.cy, north.bo)
+    north = north_with_needs()
+    mill = river_with_needs(north.officer, north.cy, north.bo)
     names: List<UserName> = ["Eva", " Zed", "Émile", "de Luca", "abe"]
     for i, name in names {
       expect accept(invite(mill.officer, name, "farm-{i}", :grower))

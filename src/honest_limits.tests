@@ -8,7 +8,8 @@ import ./ballot { Bins }
 import ./helpers/accounts { joined }
 import ./helpers/checks { mail_for, shares, totals }
 import ./helpers/dates { between, june }
-import ./helpers/scenes { Mill, june_mill, line_beside }
+import ./helpers/mill { Mill }
+import ./helpers/scenes { north_with_short_days }
 import ./main { play }
 
 with scenarios
@@ -21,7 +22,7 @@ fn bins_after(mill: Mill, grower: TestClient, limit: Limit) -> List<Int> {
 
 test "a limit of 70 gets 70 where no limit gets 71, and only Cy is emailed" with test_tabs {
   play(() => {
-    mill = june_mill()
+    mill = north_with_short_days()
     expect bins_after(mill, mill.bo, 20) == [29, 71, 20]
     expect mail_for(() => mill.set_limit(mill.ann, 70, between(8, 8)))
       == ["Cy, North: your bins on a short day have changed."]
@@ -32,7 +33,7 @@ test "a limit of 70 gets 70 where no limit gets 71, and only Cy is emailed" with
 
 test "limits above what their growers get move no bins, and email nobody" with test_tabs {
   play(() => {
-    mill = june_mill()
+    mill = north_with_short_days()
     mill.set_limit(mill.bo, 20, between(8, 8))
     expect mail_for(() => mill.set_limit(mill.ann, 75, between(8, 8))).is_empty()
     expect mill.bins_on(june(8)) == [29, 71, 20]
@@ -44,7 +45,7 @@ test "limits above what their growers get move no bins, and email nobody" with t
 
 test "a limit only caps with equal cuts" {
   play(() => {
-    mill = june_mill(:equal_cuts)
+    mill = north_with_short_days(:equal_cuts)
     expect bins_after(mill, mill.bo, 20) == [20, 80, 20]
     expect bins_after(mill, mill.ann, 80) == [20, 80, 20]
     expect bins_after(mill, mill.ann, 75) == [25, 75, 20]
@@ -53,7 +54,7 @@ test "a limit only caps with equal cuts" {
 
 test "a limit only caps with equal bins" {
   play(() => {
-    mill = june_mill(:equal_bins)
+    mill = north_with_short_days(:equal_bins)
     mill.set_limit(mill.bo, 20, between(8, 8))
     expect bins_after(mill, mill.ann, 70) == [40, 60, 20]
   })
@@ -61,7 +62,7 @@ test "a limit only caps with equal bins" {
 
 test "bins are spare only once nobody can fill more" with test_tabs {
   play(() => {
-    mill = june_mill()
+    mill = north_with_short_days()
     expect bins_after(mill, mill.bo, 0) == [34, 86, 0]
     expect bins_after(mill, mill.ann, 70) == [40, 70, 0]
     expect totals(mill.sheet_tab(june(8)))[2..] == ["Short by", "0 bins", "Spare", "10 bins"]
@@ -70,9 +71,9 @@ test "bins are spare only once nobody can fill more" with test_tabs {
 
 // Another ballot, decided in proportion, whose other growers have these needs.
 fn south_line(needs: [Need], available: Bins) -> (Mill, List<TestClient>) {
-  north = june_mill()
+  north = north_with_short_days()
   growers = List.filled_by(needs.size, i => (joined("south{i}"), needs[i]))
-  south = line_beside(north, "South", growers, worst: available)
+  south = north.decided_ballot("South", growers)
   south.post_short_day(june(8), available)
   (south, growers.map(it => copy it.0))
 }

@@ -2,41 +2,28 @@
 import calls { Seen }
 import tasks
 import test_tabs { css, wait }
-import server/scenarios { TestClient }
+import server/scenarios
+import ./account
 import ./helpers/accounts { id_of, joined, signed_in }
 import ./helpers/checks { refusal }
 import ./helpers/dates { june, march, skip_to }
-import ./helpers/scenes { Mill, ballot_for_two, north_mill, small_mill }
+import ./helpers/mill { Mill, Who }
+import ./helpers/scenes { north_with_needs, river_alone, river_with_needs }
 import ./main { play }
 import ./needs
 import ./opening
 import ./people
 import ./results
 import ./roles { Role }
-import ./account
 
 with scenarios
-
-table Who | label: Str {
-  ann     | "Ann"
-  bo      | "Bo"
-  cy      | "Cy"
-}
-
-fn client_of(mill: Mill, who: Who) -> TestClient {
-  match who {
-    :ann => copy mill.ann
-    :bo => copy mill.bo
-    :cy => copy mill.cy
-  }
-}
 
 // ## Waiting for a need that was sent back
 
 test "a need that's sent back on Monday holds up the opening until Thursday has ended" {
   play(() => {
     skip_to(june(7), 9h)
-    mill = north_mill()
+    mill = north_with_needs()
     mill.send_back("Cy")
     waiting =
       "Cy's need was sent back, and they have until the end of Thursday 10 June to enter another."
@@ -54,7 +41,7 @@ test "a need that's sent back on Monday holds up the opening until Thursday has 
 test "another need ends the wait, and sending that back too starts a new one" {
   play(() => {
     skip_to(june(7), 9h)
-    mill = north_mill()
+    mill = north_with_needs()
     mill.send_back("Cy")
     skip_to(june(8), 9h)
     mill.enter_need(mill.cy, 35)
@@ -74,7 +61,7 @@ test "the officer sees who is awaited, beside any other obstacle, and each growe
     with test_tabs {
   play(() => {
     skip_to(june(7), 9h)
-    mill = north_mill()
+    mill = north_with_needs()
     mill.send_back("Cy")
     skip_to(june(8), 9h)
     mill.send_back("Bo", "You've sold a block.")
@@ -102,8 +89,8 @@ test "the officer sees who is awaited, beside any other obstacle, and each growe
 
 test "a wait holds up no other ballot, and ends if its own is called off" {
   play(() => {
-    mill = north_mill()
-    other = ballot_for_two(mill.officer, mill.ann, mill.bo)
+    mill = north_with_needs()
+    other = river_with_needs(mill.officer, mill.ann, mill.bo)
     mill.send_back("Bo")
     expect other.seen_by(mill.bo).my_wait is none
     other.open_voting()
@@ -121,23 +108,23 @@ test "voting opens on the first day that nobody is awaited" (steps: NeedSteps, h
   play(() => {
     var today = 7
     skip_to(june(today), 1h * hour)
-    mill = north_mill()
+    mill = north_with_needs()
     for name in ["Di", "Ed"] { mill.enter_need(joined(name), 100) }
 
     // The day on which each was sent back, if they haven't entered a need since.
     var sent_back = Map<Who, Int>()
     for step in steps {
       match step {
-        :send_back(who) => if mill.seen_by(client_of(mill, who)).my_need is not none {
+        :send_back(who) => if mill.seen_by(mill.grower(who)).my_need is not none {
           mill.send_back(who.label)
           sent_back[who] = today
         }
         :enter(who) => {
-          mill.enter_need(client_of(mill, who), 35)
+          mill.enter_need(mill.grower(who), 35)
           _ = sent_back.swap_remove(who)
         }
         :withdraw(who) => {
-          grower = client_of(mill, who)
+          grower = mill.grower(who)
           grower.send(Server.needs.withdraw(mill.id, Seen.of(mill.seen_by(grower).my_need)))
         }
         :next_day => {
@@ -166,7 +153,7 @@ test "voting opens on the first day that nobody is awaited" (steps: NeedSteps, h
 
 test "voting doesn't open while someone with a need is disabled or an officer" {
   play(() => {
-    mill = north_mill()
+    mill = north_with_needs()
     mill.set_disabled("Bo", true)
     expect refusal(() => mill.open_voting()) == "Bo has a need in this ballot, but is disabled."
     mill.set_disabled("Bo", false)
@@ -179,7 +166,7 @@ test "voting doesn't open while someone with a need is disabled or an officer" {
 
 test "from the opening to the result, nobody with a need is disabled or promoted" {
   play(() => {
-    (mill, _) = (north_mill(), joined("Di"))
+    (mill, _) = (north_with_needs(), joined("Di"))
     mill.open_voting()
     mill.vote(mill.ann, [:equal_bins])
     for name in ["Ann", "Bo"] {
@@ -204,7 +191,7 @@ test "from the opening to the result, nobody with a need is disabled or promoted
 test "the officer's screens say who holds up the opening, and why an account can't be changed"
     with test_tabs {
   play(() => {
-    mill = north_mill()
+    mill = north_with_needs()
     office = mill.tab(mill.officer)
     mill.set_disabled("Bo", true)
     mill.set_role("Ann", :admin)
@@ -227,7 +214,7 @@ test "the officer's screens say who holds up the opening, and why an account can
 
 test "a need stays in a decided ballot if its grower is disabled or made an officer" {
   play(() => {
-    mill = north_mill()
+    mill = north_with_needs()
     mill.go_on_to(:decided)
     mill.set_role("Ann", :officer)
     mill.set_disabled("Cy", true)
@@ -237,8 +224,8 @@ test "a need stays in a decided ballot if its grower is disabled or made an offi
 
 test "a grower in two ballots keeps their account until both are over" {
   play(() => {
-    north = north_mill()
-    both = [copy north, ballot_for_two(north.officer, north.ann, north.bo)]
+    north = north_with_needs()
+    both = [copy north, river_with_needs(north.officer, north.ann, north.bo)]
     for mill in both { mill.open_voting() }
     first = each(0, 1)
     north.officer.send(Server.results.call_off(both[first].id, "A slip"))
@@ -251,7 +238,7 @@ test "a grower in two ballots keeps their account until both are over" {
 
 test "when the opening races a change to a grower's account, only one of them goes through" {
   play(() => {
-    mill = small_mill()
+    mill = river_alone()
     (figures, bo_id, opening_turn) = (mill.figures(), id_of(mill.officer, "bo"), each(0, 1))
     change = each(Server.people.set_disabled(bo_id, true), Server.people.set_role(bo_id, :officer))
     opening = Server.opening.open_voting(mill.id, figures, march(2))
@@ -279,8 +266,8 @@ test "whatever is done to accounts, everyone with a need can vote, and only that
   set_time_limit(2m)
   play(() => {
     // Cy's only need is in a ballot that never opens, so Cy's account can always be changed.
-    north = north_mill()
-    mill = ballot_for_two(north.officer, north.ann, north.bo)
+    north = north_with_needs()
+    mill = river_with_needs(north.officer, north.ann, north.bo)
     if is_open_at_first { mill.open_voting() }
     var disabled = Set<Who>(), promoted = Set<Who>()
     for step in steps {

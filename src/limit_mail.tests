@@ -4,7 +4,8 @@ import ../share/methods { Need }
 import ./helpers/accounts { joined }
 import ./helpers/checks { headlines, mail_for }
 import ./helpers/dates { between, june, onward }
-import ./helpers/scenes { Mill, june_mill, line_beside }
+import ./helpers/mill { Mill }
+import ./helpers/scenes { north_with_short_days }
 import ./main { play }
 
 with scenarios
@@ -14,7 +15,7 @@ const by_officer = "North: the traffic office has changed your limit."
 
 test "each other grower gets one email, however many of their days have changed" {
   play(() => {
-    (mill, since) = (june_mill(), checkpoint())
+    (mill, since) = (north_with_short_days(), checkpoint())
     for bins in [0, 60] {
       expect mail_for(() => mill.set_limit(mill.bo, bins, between(8, 9)))
         == ["Cy, {moved}", "Ann, {moved}"]
@@ -28,7 +29,7 @@ test "each other grower gets one email, however many of their days have changed"
 
 test "nobody is emailed about a limit that moves no bins on a posted day" {
   play(() => {
-    mill = june_mill()
+    mill = north_with_short_days()
     expect mail_for(() => mill.set_limit(mill.ann, 70, between(8, 8))).is_empty()
     expect mail_for(() => mill.set_limit(mill.bo, 0, onward(10))).is_empty()
   })
@@ -36,7 +37,7 @@ test "nobody is emailed about a limit that moves no bins on a posted day" {
 
 test "a grower is emailed if only the first or the last of the days has changed" {
   play(() => {
-    mill = june_mill()
+    mill = north_with_short_days()
     mill.set_limit(mill.bo, 0, each(between(8, 8), between(9, 9)))
     expect mail_for(() => mill.set_limit(mill.bo, 0, between(8, 9)))
       == ["Cy, {moved}", "Ann, {moved}"]
@@ -47,9 +48,9 @@ test "only those whose bins change are emailed" {
   play(() => {
     names: [Str] = ["Di", "Ed", "Flo", "Gus"]
     needs: [Need] = [1, 3, 3, 2]
-    north = june_mill()
+    north = north_with_short_days()
     growers = List.filled_by(4, i => (joined(names[i]), needs[i]))
-    south = line_beside(north, "South", growers, worst: 4)
+    south = north.decided_ballot("South", growers)
     south.post_short_day(june(8), 4)
     expect south.bins_on(june(8)) == [1, 1, 1, 1]
     expect mail_for(() => south.set_limit(growers[3].0, 0, between(8, 8)), names: names)
@@ -60,7 +61,7 @@ test "only those whose bins change are emailed" {
 
 test "a grower gets one email when an officer sets or clears their limit" {
   play(() => {
-    mill = june_mill()
+    mill = north_with_short_days()
     for bins in [0, 60] {
       expect mail_for(() => mill.set_limit_for("Bo", bins, onward(7), "Sold the farm"))
         == ["Cy, {moved}", "Ann, {moved}", "Bo, {by_officer}"]
@@ -74,7 +75,7 @@ test "a grower gets one email when an officer sets or clears their limit" {
 
 test "a grower who has become an officer isn't emailed about their own change" {
   play(() => {
-    mill = june_mill()
+    mill = north_with_short_days()
     mill.set_role("Bo", :officer)
     as_bo = Mill { ..mill, officer: mill.bo }
     expect mail_for(() => as_bo.set_limit_for("Bo", 0, onward(7), "Working at the mill"))
@@ -84,7 +85,7 @@ test "a grower who has become an officer isn't emailed about their own change" {
 
 test "in an outage, news of a limit replaces only the same news" {
   play(() => {
-    (mill, since) = (june_mill(), checkpoint())
+    (mill, since) = (north_with_short_days(), checkpoint())
     set_peer("smtp", :down)
     mill.post_short_day(june(10), 120)
     mill.set_limit_for("Ann", 70, onward(8), "One harvester is down")

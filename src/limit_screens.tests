@@ -6,7 +6,7 @@ import ../share/handing_back { Limit }
 import ../share/queensland
 import ./helpers/accounts { joined }
 import ./helpers/dates { between, june, onward, skip_to }
-import ./helpers/scenes { decided_north, june_mill, voting_mill }
+import ./helpers/scenes { decided_north, north_with_short_days, voting_crush }
 import ./limits
 import ./main { play }
 import ./schedule { Days }
@@ -23,7 +23,7 @@ fn fill_in(tab: BrowserTab, bins: Str, first: Int, last: Int?) {
 
 test "a grower sets and clears limits on a phone, and sees them as runs of days" with test_tabs {
   play(() => {
-    mill = june_mill()
+    mill = north_with_short_days()
     farm = mill.tab(mill.bo)
     farm.resize(390, 800)
     expect farm.is_visible("You have no limits from today on.")
@@ -52,7 +52,7 @@ test "a grower sets and clears limits on a phone, and sees them as runs of days"
 
 test "a grower sees an officer's reason, and can clear that limit from tomorrow" with test_tabs {
   play(() => {
-    mill = june_mill()
+    mill = north_with_short_days()
     mill.set_limit_for("Bo", 0, onward(7), "Sold the farm")
     farm = mill.tab(mill.bo)
     reason = "From the traffic office: “Sold the farm”"
@@ -72,7 +72,7 @@ test "a grower sees an officer's reason, and can clear that limit from tomorrow"
 
 test "a refused limit says why beside its field, and keeps what was typed" with test_tabs {
   play(() => {
-    mill = june_mill()
+    mill = north_with_short_days()
     farm = mill.tab(mill.bo)
     farm.click("Set a limit")
     wrong: List<(Text, Int, Int, Text)> = [
@@ -95,7 +95,7 @@ test "a refused limit says why beside its field, and keeps what was typed" with 
 
 test "limits are offered only in a decided ballot, to a grower with a need" with test_tabs {
   play(() => {
-    mill = if each(true, false) { june_mill() } else { voting_mill() }
+    mill = if each(true, false) { north_with_short_days() } else { voting_crush() }
     is_decided = mill.seen_by(mill.ann).stage is :decided(_)
     expect mill.tab(mill.ann).is_visible("Your limits") == is_decided
     expect not mill.tab(joined("Di")).is_visible("Your limits")
@@ -106,7 +106,7 @@ fn rows(office: BrowserTab) -> List<Text> { office.texts(css(".limits tbody tr")
 
 test "the officer sees everyone's runs of days, by name and then by date" with test_tabs {
   play(() => {
-    mill = june_mill()
+    mill = north_with_short_days()
     expect mill.tab(mill.officer).is_visible("Nobody has a limit from today on.")
     mill.set_limit(mill.bo, 0, between(8, 12))
     mill.set_limit(mill.bo, 20, between(9, 9))
@@ -126,7 +126,7 @@ test "the officer sees everyone's runs of days, by name and then by date" with t
 test "the officer sets and clears the limit of a grower who has left, each with a reason"
     with test_tabs {
   play(() => {
-    mill = june_mill()
+    mill = north_with_short_days()
     mill.set_disabled("Bo", true)
     office = mill.tab(mill.officer)
     office.click("Set a grower's limit")

@@ -1,11 +1,12 @@
 // Setting and clearing limits. Each scene begins at 9 am on Monday 7 June 2027.
 import server/scenarios { TestClient }
+import ./account
 import ./helpers/accounts { id_of, joined }
 import ./helpers/checks { refusal }
 import ./helpers/dates { between, june, onward, skip_to }
-import ./helpers/scenes { Mill, ballot_for_two, june_mill }
+import ./helpers/mill { Mill }
+import ./helpers/scenes { north_with_short_days, river_with_needs }
 import ./main { play }
-import ./account
 
 with scenarios
 
@@ -29,7 +30,7 @@ fn as_runs(listed: [ListedRun]) -> List<Run> {
 
 test "a later limit replaces earlier ones on just its own days, and the locked need clears them" {
   play(() => {
-    mill = june_mill()
+    mill = north_with_short_days()
     mill.set_limit(mill.bo, 0, between(8, 12))
     mill.set_limit(mill.bo, 20, between(9, 9))
     mill.set_limit(mill.bo, 60, between(10, 10))
@@ -44,7 +45,7 @@ test "a later limit replaces earlier ones on just its own days, and the locked n
 
 test "an officer's limit starts today and has a reason, and its grower can replace it" {
   play(() => {
-    mill = june_mill()
+    mill = north_with_short_days()
     mill.set_limit_for("Bo", 0, onward(7), "Sold the farm")
     expect runs_of(mill, mill.bo) == [run_of(onward(7), 0, "Sold the farm")]
     mill.set_limit(mill.bo, 60, between(8, 8))
@@ -59,7 +60,7 @@ test "an officer's limit starts today and has a reason, and its grower can repla
 
 test "a limit is refused if it's over the need, or its days are wrong" {
   play(() => {
-    mill = june_mill()
+    mill = north_with_short_days()
     (too_long, too_late) =
       (Days { first: june(8), last: september(6) }, Days { first: september(6), last: none })
     wrong: List<(Limit, Days, Text)> = [
@@ -94,7 +95,7 @@ fn send_altered(person: TestClient, call: calls.ExportCall<()>, valid: Str, inva
 
 test "a limit of -1 or 2.5 is refused, and so is an officer's with no reason" {
   play(() => {
-    mill = june_mill()
+    mill = north_with_short_days()
     own = Server.limits.set_own(mill.id, 17, between(8, 8))
     for bins in ["-1", "2.5"] {
       expect refusal(() => send_altered(mill.bo, own, `"bins":17`, "\"bins\":{bins}"))
@@ -110,14 +111,14 @@ test "a limit of -1 or 2.5 is refused, and so is an officer's with no reason" {
 
 test "only a grower with a need in a decided ballot has a limit, and no other grower sets it" {
   play(() => {
-    (mill, di) = (june_mill(), joined("Di"))
+    (mill, di) = (north_with_short_days(), joined("Di"))
     expect refusal(() => mill.set_limit(di, 0, onward(8))).contains("You have no need")
     expect refusal(() => mill.set_limit_for("Di", 0, onward(8), "Wet")).contains("have no need")
     for_bo = Server.limits.set_for(mill.id, id_of(mill.officer, "Bo"), 0, onward(8), "Wet")
     _ = refusal(() => mill.ann.send(for_bo), kind: :forbidden)
     expect mill.ann.send(Server.limits.everyone(mill.id)) fails e and e.kind is :forbidden
 
-    counted = ballot_for_two(mill.officer, mill.ann, mill.bo)
+    counted = river_with_needs(mill.officer, mill.ann, mill.bo)
     counted.open_voting()
     for grower in [copy mill.ann, copy mill.bo] { counted.vote(grower, [:equal_bins]) }
     counted.count_votes()
@@ -129,7 +130,7 @@ test "only a grower with a need in a decided ballot has a limit, and no other gr
 
 test "disabling, enabling or promoting a grower changes no limit" {
   play(() => {
-    mill = june_mill()
+    mill = north_with_short_days()
     mill.set_limit(mill.bo, 20, onward(8))
     before = mill.officer.send(Server.limits.everyone(mill.id))
     for is_disabled in [true, false] {

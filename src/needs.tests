@@ -3,14 +3,15 @@ import server/scenarios
 import ../share/methods { Method }
 import ./ballots
 import ./helpers/accounts { joined, signed_in }
-import ./helpers/scenes { Reached, mill_with_needs, new_mill }
+import ./helpers/mill { Reached }
+import ./helpers/scenes { crush_with_needs, crush_without_needs }
 import ./main { play }
 
 with scenarios
 
 test "a grower enters, changes and withdraws a need, and the totals follow" with test_tabs {
   play(() => {
-    mill = new_mill()
+    mill = crush_without_needs()
     mill.enter_need(mill.bo, 60)
     farm = mill.tab(mill.ann)
     for (need, total) in [("25", "85 bins"), ("140", "200 bins")] {
@@ -31,7 +32,7 @@ test "a grower enters, changes and withdraws a need, and the totals follow" with
 
 test "a need that isn't a sensible whole number is explained" with test_tabs {
   play(() => {
-    mill = new_mill()
+    mill = crush_without_needs()
     farm = mill.tab(mill.ann)
     farm.type("Your daily need", each("0", "-4", "2001", "12.5"))
     farm.click("Save my need")
@@ -42,7 +43,7 @@ test "a need that isn't a sensible whole number is explained" with test_tabs {
 
 test "an officer can't enter a need, and a stale screen can't overwrite one" {
   play(() => {
-    mill = mill_with_needs()
+    mill = crush_with_needs()
     expect mill.enter_need(mill.officer, 10) fails e and e.kind is :forbidden
 
     stale = Server.needs.enter(mill.id, Edit<Need?>.of(none, 99))
@@ -53,7 +54,7 @@ test "an officer can't enter a need, and a stale screen can't overwrite one" {
 
 test "a stale screen can't withdraw a need" {
   play(() => {
-    mill = mill_with_needs()
+    mill = crush_with_needs()
     expect mill.ann.send(Server.needs.withdraw(mill.id, Seen<Need?>.of(25))) fails e
       and e.code == "changed_elsewhere"
   })
@@ -61,7 +62,7 @@ test "a stale screen can't withdraw a need" {
 
 test "each ballot has its own needs" {
   play(() => {
-    mill = mill_with_needs()
+    mill = crush_with_needs()
     other = mill.ann.send(Server.ballots.one(mill.officer.send(Server.ballots.start("2028"))))
     expect other.my_need is none and other.total_need == 0 and other.grower_count == 0
   })
@@ -69,7 +70,7 @@ test "each ballot has its own needs" {
 
 test "a grower sees their own bins in each shortage, as others enter their needs" with test_tabs {
   play(() => {
-    mill = new_mill()
+    mill = crush_without_needs()
     mill.enter_need(mill.bo, 60)
     farm = mill.tab(mill.bo)
     expect farm.texts(css("article.method-equal_cuts strong")) == ["60 bins", "50 bins"]
@@ -86,7 +87,7 @@ test "a grower sees their own bins in each shortage, as others enter their needs
 
 test "the slider and its drawings show a grower's bins in any shortage" with test_tabs {
   play(() => {
-    mill = mill_with_needs()
+    mill = crush_with_needs()
     farm = mill.tab(mill.cy)
     farm.type("Bins at the mill", "14")
     expect farm.is_visible("The mill has 140 of 200 bins")
@@ -100,7 +101,7 @@ test "the slider and its drawings show a grower's bins in any shortage" with tes
 
 test "each of a grower's figures is under the name of the method that gives it" with test_tabs {
   play(() => {
-    mill = mill_with_needs()
+    mill = crush_with_needs()
     farm = mill.tab(mill.cy)
     expect farm.texts(css("article h3")) == ["In proportion", "Equal bins", "Equal cuts"]
     expect farm.texts(css("article > p")) == [
@@ -120,7 +121,7 @@ test "each of a grower's figures is under the name of the method that gives it" 
 
 test "the first to enter an equal need gets the odd bin, even after changing it" {
   play(() => {
-    mill = new_mill()
+    mill = crush_without_needs()
     for grower in [copy mill.cy, copy mill.ann, copy mill.bo] { mill.enter_need(grower, 30) }
     mill.enter_need(mill.cy, 31)
     mill.enter_need(mill.cy, 30)
@@ -143,7 +144,7 @@ test "the chart is marked as provisional before any shortage has been entered" w
 test "each section with a grower's outcomes is marked as provisional just until voting opens"
     with test_tabs {
   play(() => {
-    (mill, stage) = (mill_with_needs(), each(Reached.all))
+    (mill, stage) = (crush_with_needs(), each(Reached.all))
     mill.go_on_to(stage)
     sections = mill.tab(mill.bo).texts(css("section")).filter(it => it.contains("Equal cuts"))
     expect sections.is_empty() == (stage is :called_off)

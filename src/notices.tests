@@ -7,9 +7,8 @@ import ./ballots
 import ./helpers/accounts { id_of, joined, signed_in }
 import ./helpers/checks { as_received, headlines }
 import ./helpers/dates { march }
-import ./helpers/scenes {
-  Mill, Reached, ballot_for_two, decided_mill, mill_with_needs, voting_mill,
-}
+import ./helpers/mill { Mill, Reached }
+import ./helpers/scenes { crush_with_needs, decided_crush, river_with_needs, voting_crush }
 import ./main { play }
 import ./opening
 import ./people
@@ -24,7 +23,7 @@ test "a grower is mailed at each step that concerns them" {
   play(() => {
     since = checkpoint()
     _ = joined("di")
-    decided_mill().post_short_day(march(9), 100)
+    decided_crush().post_short_day(march(9), 100)
     expect headlines(since, "ann") == [
       "2027 crush: bins will be short on Tuesday 9 March.",
       "2027 crush: please enter your daily need.",
@@ -38,7 +37,7 @@ test "a grower is mailed at each step that concerns them" {
 
 test "those in a ballot are told when it's extended or called off, and nobody else is" {
   play(() => {
-    (mill, _) = (voting_mill(), joined("di"))
+    (mill, _) = (voting_crush(), joined("di"))
     wait(1m)
     since = checkpoint()
     mill.officer.send(Server.opening.extend(mill.id, march(9)))
@@ -56,7 +55,7 @@ test "those in a ballot are told when it's extended or called off, and nobody el
 
 test "growers are told when a short day changes or is removed, but not of a refused one" {
   play(() => {
-    mill = decided_mill()
+    mill = decided_crush()
     mill.post_short_day(march(9), 100)
     wait(1m)
     since = checkpoint()
@@ -75,7 +74,7 @@ test "growers are told when a short day changes or is removed, but not of a refu
 
 test "saving a short day as it was doesn't tell growers that it has changed" with test_tabs {
   play(() => {
-    mill = decided_mill()
+    mill = decided_crush()
     mill.post_short_day(march(9), 100)
     wait(1m)
     since = checkpoint()
@@ -89,7 +88,7 @@ test "saving a short day as it was doesn't tell growers that it has changed" wit
 
 test "at every stage, an officer's call sends mail only if it changes something" {
   play(() => {
-    mill = mill_with_needs()
+    mill = crush_with_needs()
     mill.go_on_to(each(Reached.all))
     (id, officer, shown) = (copy mill.id, copy mill.officer, mill.seen_by(mill.ann))
     (loco, rain) = (copy shown.scenarios[0], Shortage { cause: "Rain", available: 100 })
@@ -124,7 +123,7 @@ fn anns_view(mill: Mill) -> (ballots.Overview, List<short_days.ListedDay>) {
 // The tests of secrecy don't compare mail.
 test "a notice has only its headline and its link, and outlasts a crash" {
   play(() => {
-    mill = mill_with_needs()
+    mill = crush_with_needs()
     wait(1m)
     since = checkpoint()
     mill.open_voting()
@@ -151,7 +150,7 @@ test "a ballot's name doesn't stop its notices, whatever is in it" {
 
 test "only its grower is told that a need was sent back" {
   play(() => {
-    mill = mill_with_needs()
+    mill = crush_with_needs()
     bo = copy mill.officer.send(Server.roll.taking_part(mill.id)).growers[0]
     since = checkpoint()
     mill.officer.send(Server.roll.send_back(mill.id, Seen.of(bo), "Too high"))
@@ -175,7 +174,7 @@ test "nobody is mailed after they've left, or before they've accepted an invitat
 
 test "a short day that's removed and posted again in an outage isn't last said to be off" {
   play(() => {
-    mill = decided_mill()
+    mill = decided_crush()
     mill.post_short_day(march(9), 100)
     wait(1m)
     since = checkpoint()
@@ -203,8 +202,8 @@ type Steps = List<Step> where it.size <= 6
 test "whatever the relay does, the last mail on each matter is the latest news" (steps: Steps) {
   set_time_limit(2m)
   play(() => {
-    decided = decided_mill()
-    voting = ballot_for_two(decided.officer, decided.ann, decided.bo)
+    decided = decided_crush()
+    voting = river_with_needs(decided.officer, decided.ann, decided.bo)
     voting.open_voting()
     wait(1m)
     since = checkpoint()
@@ -273,7 +272,7 @@ fn make_news(decided: Mill, voting: Mill, news: News) -> (Text, Text)? {
 
 test "a notice doesn't overtake one on the same matter that the relay is still taking" {
   play(() => {
-    mill = voting_mill()
+    mill = voting_crush()
     wait(1m)
     since = checkpoint()
     set_peer("smtp", :slow(20s))

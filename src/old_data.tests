@@ -10,7 +10,7 @@ import server/scenarios { checkpoint, kill, start }
 import ./helpers/accounts { signed_in }
 import ./helpers/checks { refusal, shares }
 import ./helpers/dates { between, june, onward, skip_to }
-import ./helpers/scenes { june_mill, north_mill }
+import ./helpers/scenes { north_with_needs, north_with_short_days }
 import ./main { play_with }
 import ./people
 import ./roles { Role }
@@ -46,7 +46,7 @@ fn account_id(tx: Tx, name: Str) -> Text {
 
 test "an open ballot carries on with a disabled grower, and an officer who keeps their vote" {
   play_with(main_after_old_edits, () => {
-    mill = north_mill()
+    mill = north_with_needs()
     mill.open_voting()
     kill()
     start(["OLD_EDITS=yes"])
@@ -103,7 +103,7 @@ fn restart_upgraded(day: Int, time_of_day: Duration) {
 
 test "a day that's already posted is shared the new way, and nobody is emailed" with test_tabs {
   play_with(main_with_upgrade, () => {
-    mill = june_mill()
+    mill = north_with_short_days()
     mill.set_limit(mill.ann, 70, between(8, 8))
     mill.set_limit(mill.bo, 20, between(8, 8))
     expect mill.bins_on(june(8)) == [34, 66, 20]
@@ -122,7 +122,7 @@ test "a day that's already posted is shared the new way, and nobody is emailed" 
 
 test "days that had passed keep their bins, at the upgrade and at every later start" {
   play_with(main_with_upgrade, () => {
-    mill = june_mill()
+    mill = north_with_short_days()
     mill.set_limit_for("Ann", 70, onward(7), "One harvester is down")
     mill.set_limit_for("Bo", 20, onward(7), "Short of drivers")
 

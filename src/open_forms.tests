@@ -1,15 +1,14 @@
 // An open form keeps what was typed while others change the ballot.
 import calls { Edit, Seen }
 import test_tabs { BrowserTab, css }
-import server/scenarios { TestClient, stored_rows, wait }
+import server/scenarios { stored_rows, wait }
 import ../share/methods { Need }
 import ./ballot { Bins, Shortage }
 import ./ballots
 import ./helpers/accounts { joined }
 import ./helpers/dates { june, march, onward, skip_to }
-import ./helpers/scenes {
-  Mill, decided_north, line_beside, mill_with_needs, small_mill, voting_mill,
-}
+import ./helpers/mill { Mill, Who }
+import ./helpers/scenes { crush_with_needs, decided_north, river_alone, voting_crush }
 import ./limits
 import ./main { play }
 import ./needs
@@ -71,11 +70,11 @@ test "a form for a limit stays when the last coming day is removed" with test_ta
 
 test "the form for sending back the only need stays when shortages come and go" with test_tabs {
   play(() => {
-    mill = mill_with_needs()
+    mill = crush_with_needs()
     mill.remove_shortages()
-    for name in ["ann", "cy"] { mill.send_back(name) }
+    for name in ["Ann", "Cy"] { mill.send_back(name) }
     office = mill.tab(mill.officer)
-    office.click("Send back bo's need")
+    office.click("Send back Bo's need")
     office.type("Reason", "Too high")
     mill.add_shortage(10)
     wait(5s)
@@ -102,7 +101,7 @@ test "the form for sending back the only need stays when shortages come and go" 
 
 test "the form for editing a shortage stays when that's removed, and is refused" with test_tabs {
   play(() => {
-    mill = small_mill()
+    mill = river_alone()
     form = fill_in(mill.office(), ["Edit Flood"], [("Bins available", "33")], "Save")
     mill.remove_shortages()
     expect_kept([copy form])
@@ -192,20 +191,17 @@ fn Mill.rename(self) {
   _ = @officer.send(Server.ballots.rename(@id, Edit.of(title, "{title}!")))
 }
 
-type Who = ann | bo
+// River line has no Cy.
+type AnnOrBo = Who where it is not :cy
 type FewBins = Int where 1 <= it <= 15
-
-fn Mill.grower(self, who: Who) -> TestClient {
-  if who is :ann { @ann } else { @bo }
-}
 
 type EarlyChange =
   | add_shortage(FewBins)
   | ease_worst_shortage
   | remove_shortages
-  | enter(Who, FewBins)
-  | withdraw(Who)
-  | send_back(Who)
+  | enter(AnnOrBo, FewBins)
+  | withdraw(AnnOrBo)
+  | send_back(AnnOrBo)
   | rename
 
 type EarlyChanges = List<EarlyChange> where it.size <= 6
@@ -223,7 +219,7 @@ fn Mill.make_early(self, change: EarlyChange) {
       seen = Seen.of(@seen_by(@grower(who)).my_need)
       @grower(who).send(Server.needs.withdraw(@id, seen))
     }
-    :send_back(who) => if @seen_by(@grower(who)).my_need is not none { @send_back(who.name) }
+    :send_back(who) => if @seen_by(@grower(who)).my_need is not none { @send_back(who.label) }
     :rename => @rename()
   }
 }
@@ -236,7 +232,7 @@ fn Mill.open_early(self, form: EarlyForm) -> Form {
   match form {
     :edit_shortage => fill_in(@office(), ["Edit Flood"], fire, "Save")
     :add_shortage => fill_in(@office(), ["Add a shortage"], fire, "Add")
-    :send_back => fill_in(@office(), ["Send back bo's need"], [("Reason", "Low")], "Send it back")
+    :send_back => fill_in(@office(), ["Send back Bo's need"], [("Reason", "Low")], "Send it back")
     :need => fill_in(@tab(@bo), [], [("Your daily need", "55")], "Save my need")
     :open_voting =>
       fill_in(@office(), ["Open voting"], [("Last day to vote", "2027-03-20")], "Lock and open")
@@ -251,7 +247,7 @@ test "any form stays through any changes while needs are collected" (
 ) with test_tabs {
   set_time_limit(2m)
   play(() => {
-    mill = small_mill()
+    mill = river_alone()
     forms = [mill.open_early(kind)]
     for change in changes {
       mill.make_early(change)
@@ -264,7 +260,7 @@ test "any form stays through any changes while needs are collected" (
 
 test "every form stays through each change while votes are cast" with test_tabs {
   play(() => {
-    mill = voting_mill()
+    mill = voting_crush()
     farm = mill.tab(mill.bo)
     last_day = [(Text("Last day to vote"), Text("2027-03-20"))]
     forms = [
@@ -286,7 +282,7 @@ test "every form stays through each change while votes are cast" with test_tabs 
 
 test "the form for breaking a tie stays when the ballot is renamed" with test_tabs {
   play(() => {
-    mill = small_mill()
+    mill = river_alone()
     mill.open_voting()
     for grower in [copy mill.ann, copy mill.bo] { mill.vote(grower, [:equal_bins, :equal_cuts]) }
     mill.count_votes()
@@ -328,7 +324,7 @@ fn Mill.make_in_harvest(self, change: HarvestChange) {
     }
     (:limit(bins), _) => @set_limit_for("Bo", bins, onward(10), "Wet")
     (:clear_limit, _) => @set_limit(@bo, 60, onward(9))
-    (:replace_ballot, _) => _ = line_beside(self, "New season", [(copy @ann, 50), (copy @bo, 110)])
+    (:replace_ballot, _) => _ = @decided_ballot("New season", [(copy @ann, 50), (copy @bo, 110)])
     (:rename, _) => @rename()
     (:let_first_day_pass, _) => skip_to(june(8), 1m)
     else => {}
@@ -347,7 +343,7 @@ fn Mill.open_in_harvest(self, form: HarvestForm) -> Form {
     :set_for => {
       office = @office()
       office.click("Set a grower's limit")
-      office.type("Grower", "cy")
+      office.type("Grower", "Cy")
       fill_in(office, ["Cy (needs 40)"], [(bins, "5"), (reason, "Wet")], "Save the limit")
     }
     :clear_own =>

@@ -6,7 +6,7 @@ import ../share/methods { Need }
 import ./ballot { Shortage }
 import ./helpers/accounts { joined }
 import ./helpers/dates { march }
-import ./helpers/scenes { mill_with_needs, new_mill, voting_mill }
+import ./helpers/scenes { crush_with_needs, crush_without_needs, voting_crush }
 import ./main { play }
 import ./needs
 import ./shortages
@@ -15,7 +15,7 @@ with scenarios
 
 test "the officer opens voting and extends it, and the figures can't be edited" with test_tabs {
   play(() => {
-    mill = mill_with_needs()
+    mill = crush_with_needs()
     _ = joined("di")
     office = mill.tab(mill.officer)
     office.click("Open voting")
@@ -34,7 +34,7 @@ test "the officer opens voting and extends it, and the figures can't be edited" 
 
 test "once voting opens, the server refuses every change to a need or a shortage" {
   play(() => {
-    mill = voting_mill()
+    mill = voting_crush()
     before = mill.seen_by(mill.ann)
     (id, scenario, drought) =
       (copy mill.id, copy before.scenarios[0], Shortage { cause: "Dry", available: 1 })
@@ -57,7 +57,7 @@ test "once voting opens, the server refuses every change to a need or a shortage
 test "a need that arrives just after voting opens is refused, and the grower is told"
     with test_tabs {
   play(() => {
-    mill = mill_with_needs()
+    mill = crush_with_needs()
     farm = mill.tab(mill.ann)
     farm.type("Your daily need", "90")
     farm.set_network(:late_request(3s))
@@ -71,7 +71,7 @@ test "a need that arrives just after voting opens is refused, and the grower is 
 
 test "when a new need races the opening, only one of them goes through" {
   play(() => {
-    mill = mill_with_needs()
+    mill = crush_with_needs()
     (figures, officers_turn) = (mill.figures(), each(0, 1))
     simulate(only: [], () => {
       replies = tasks.map_index(2, i => if i == officers_turn {
@@ -89,7 +89,7 @@ test "when a new need races the opening, only one of them goes through" {
 
 test "voting doesn't open on a need or a shortage that the officer hasn't seen" {
   play(() => {
-    mill = mill_with_needs()
+    mill = crush_with_needs()
     request = Server.opening.open_voting(mill.id, mill.figures(), march(2))
     match each(0..3) {
       0 => mill.enter_need(mill.ann, 99)
@@ -105,7 +105,7 @@ test "voting doesn't open on a need or a shortage that the officer hasn't seen" 
 // The access test can't try this call as a grower, since its set-up has to go on to their vote.
 test "only a serving officer opens voting, even with the right figures" {
   play(() => {
-    (mill, clerk) = (mill_with_needs(), joined("clerk", :officer))
+    (mill, clerk) = (crush_with_needs(), joined("clerk", :officer))
     request = Server.opening.open_voting(mill.id, mill.figures(), march(2))
     mill.set_role("clerk", :grower)
     for grower in [copy mill.ann, joined("di"), copy clerk] {
@@ -121,7 +121,7 @@ test "only a serving officer opens voting, even with the right figures" {
 
 test "voting takes two growers and a real shortage" {
   play(() => {
-    mill = new_mill()
+    mill = crush_without_needs()
     mill.enter_need(mill.ann, 20)
     expect mill.open_voting() fails e and e.message.contains("two growers")
     mill.enter_need(mill.bo, 30)
@@ -133,7 +133,7 @@ test "voting takes two growers and a real shortage" {
 
 test "the last day is from tomorrow to 90 days ahead, and is never brought forward" {
   play(() => {
-    mill = mill_with_needs()
+    mill = crush_with_needs()
     for days_ahead in [-1, 0, 91] {
       day = march(1).plus_days(days_ahead) else never
       expect mill.officer.send(Server.opening.open_voting(mill.id, mill.figures(), day)) fails e
@@ -148,7 +148,7 @@ test "the last day is from tomorrow to 90 days ahead, and is never brought forwa
 
 test "voting can be extended to 90 days ahead, but not 91" {
   play(() => {
-    mill = voting_mill()
+    mill = voting_crush()
     (latest, too_late) =
       (time.Date.of(2027, 5, 30) else never, time.Date.of(2027, 5, 31) else never)
     expect mill.officer.send(Server.opening.extend(mill.id, too_late)) fails e
@@ -161,7 +161,7 @@ test "voting can be extended to 90 days ahead, but not 91" {
 test "an officer who comes back long after the last day can take the extension that's offered"
     with test_tabs {
   play(() => {
-    mill = voting_mill()
+    mill = voting_crush()
     scenarios.wait(240h)
     office = mill.tab(mill.officer)
     office.click("Allow more time")
@@ -174,7 +174,7 @@ test "an officer who comes back long after the last day can take the extension t
 test "the last day that's offered gives a week more, within 90 days, however old the screen is"
     with test_tabs {
   play(() => {
-    mill = mill_with_needs()
+    mill = crush_with_needs()
     last_day = each(none, some(march(2)), march(1).plus_days(88))
     if last_day is some(day) {
       mill.officer.send(Server.opening.open_voting(mill.id, mill.figures(), day))

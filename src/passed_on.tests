@@ -9,7 +9,7 @@ import ./ballot { Shortage }
 import ./helpers/accounts { id_of, joined, signed_in }
 import ./helpers/checks { column, refusal, shares, totals }
 import ./helpers/dates { between, june, onward, skip_to }
-import ./helpers/scenes { june_mill, line_beside }
+import ./helpers/scenes { north_with_short_days }
 import ./limits
 import ./main { play }
 import ./needs
@@ -20,7 +20,7 @@ with scenarios
 
 test "the bins of a grower who isn't cutting go to the others, on just those days" with test_tabs {
   play(() => {
-    mill = june_mill()
+    mill = north_with_short_days()
     mill.set_limit(mill.bo, 0, between(8, 9))
     expect mill.bins_on(june(7)) == [24, 60, 36]
     expect mill.sheet_tab(june(7)).texts(css("thead th")) == ["Grower", "Need", "Send"]
@@ -42,7 +42,7 @@ test "the bins of a grower who isn't cutting go to the others, on just those day
 
 test "a run sheet that's already open gains its first limit" with test_tabs {
   play(() => {
-    mill = june_mill()
+    mill = north_with_short_days()
     sheet = mill.sheet_tab(june(8))
     mill.set_limit(mill.bo, 20, between(8, 8))
     scenarios.wait(10s)
@@ -53,7 +53,7 @@ test "a run sheet that's already open gains its first limit" with test_tabs {
 test "they're passed on by the recorded method" {
   play(() => {
     is_equal_bins = each(true, false)
-    mill = june_mill(if is_equal_bins { :equal_bins } else { :equal_cuts })
+    mill = north_with_short_days(if is_equal_bins { :equal_bins } else { :equal_cuts })
     mill.set_limit(mill.bo, 0, between(8, 9))
     expect mill.bins_on(june(8)) == if is_equal_bins { [40, 80, 0] } else { [30, 90, 0] }
   })
@@ -61,7 +61,7 @@ test "they're passed on by the recorded method" {
 
 test "a limit caps what's passed on to its grower, and the rest is spare" with test_tabs {
   play(() => {
-    mill = june_mill()
+    mill = north_with_short_days()
     mill.set_limit(mill.ann, 70, between(8, 8))
     expect mill.bins_on(june(8)) == [24, 60, 36]
     expect shares(mill.tab(mill.ann))[1] == "Your share 60 bins 10 short"
@@ -83,7 +83,7 @@ test "a limit caps what's passed on to its grower, and the rest is spare" with t
 
 test "a limit holds on a day that's posted after it was set" {
   play(() => {
-    mill = june_mill()
+    mill = north_with_short_days()
     mill.set_limit(mill.bo, 0, between(8, 12))
     mill.set_limit(mill.bo, 20, between(9, 9))
     mill.set_limit(mill.bo, 60, between(10, 10))
@@ -95,7 +95,7 @@ test "a limit holds on a day that's posted after it was set" {
 
 test "a grower who has left gets no bins from today, for as long as the ballot is used" {
   play(() => {
-    var mill = june_mill()
+    var mill = north_with_short_days()
     mill.set_limit_for("Bo", 0, onward(7), "Sold the farm")
     for day in 7..=9 { expect mill.bins_on(june(day)) == [34, 86, 0] }
     mill.set_limit(mill.bo, 60, between(8, 8))
@@ -111,7 +111,7 @@ test "a grower who has left gets no bins from today, for as long as the ballot i
 
 test "from midnight, nothing changes a day's limits or bins" with test_tabs {
   play(() => {
-    mill = june_mill()
+    mill = north_with_short_days()
     mill.set_limit(mill.bo, 0, onward(8))
     skip_to(june(9), 0s)
     expect refusal(() => mill.set_limit_for("Bo", 60, onward(8), "Back at work"))
@@ -135,7 +135,7 @@ test "from midnight, nothing changes a day's limits or bins" with test_tabs {
 
 test "a grower can still read why an officer limited a day that has passed" with test_tabs {
   play(() => {
-    mill = june_mill()
+    mill = north_with_short_days()
     mill.set_limit_for("Bo", 0, between(7, 7), "Siding washed out")
     skip_to(june(8), 9h)
     farm = mill.tab(mill.bo)
@@ -146,7 +146,7 @@ test "a grower can still read why an officer limited a day that has passed" with
 
 test "the total need, the forecasts and the rules for posting all ignore limits" with test_tabs {
   play(() => {
-    mill = june_mill()
+    mill = north_with_short_days()
     outlook = Server.needs.outlook(mill.id)
     comparison = Server.roll.taking_part(mill.id)
     before = (mill.seen_by(mill.bo), mill.bo.send(outlook), mill.officer.send(comparison))
@@ -166,8 +166,8 @@ test "the total need, the forecasts and the rules for posting all ignore limits"
 
 test "a limit belongs to one ballot, and frees no date in another" {
   play(() => {
-    mill = june_mill()
-    rerun = line_beside(mill, "Rerun", [(copy mill.bo, 60), (joined("Di"), 40)])
+    mill = north_with_short_days()
+    rerun = mill.decided_ballot("Rerun", [(copy mill.bo, 60), (joined("Di"), 40)])
     for day in [8, 10] { mill.set_limit(mill.bo, 0, between(day, day)) }
     expect refusal(() => rerun.post_short_day(june(8), 50)).contains("already posted in “North”")
     rerun.post_short_day(june(10), 50)
@@ -178,7 +178,7 @@ test "a limit belongs to one ballot, and frees no date in another" {
 
 test "when a grower and an officer set limits at once, neither loses the other's days" {
   play(() => {
-    mill = june_mill()
+    mill = north_with_short_days()
     bo_id = id_of(mill.officer, "Bo")
     replies = simulate(only: [], () => tasks.map_index(2, i => if i == 0 {
       mill.bo.post_call(Server.limits.set_own(mill.id, 20, between(8, 9)))

@@ -8,7 +8,8 @@ import ./ballot { Shortage }
 import ./helpers/accounts { joined }
 import ./helpers/checks { refusal }
 import ./helpers/dates { between, june, march }
-import ./helpers/scenes { Mill, decided_north, line_beside, small_mill, start_beside }
+import ./helpers/mill { Mill }
+import ./helpers/scenes { decided_north, river_alone }
 import ./main { play }
 import ./results
 import ./short_days
@@ -16,7 +17,7 @@ import ./short_days
 with scenarios
 
 fn new_season(north: Mill) -> Mill {
-  start_beside(north, "New season", [(copy north.ann, 50), (copy north.bo, 110)])
+  north.start_ballot("New season", [(copy north.ann, 50), (copy north.bo, 110)])
 }
 
 fn replaced_by(titles: Str) -> Text {
@@ -80,12 +81,12 @@ test "ballots replace those that were started before them, whichever was decided
   play(() => {
     (north, di, ed) = (decided_north(), joined("Di"), joined("Ed"))
     needs: List<(TestClient, Need)> = [(copy di, 50), (copy ed, 30)]
-    south = line_beside(north, "South", needs)
+    south = north.decided_ballot("South", needs)
     north.officer.send(Server.results.call_off(new_season(north).id, "A slip"))
     north.post_short_day(june(8), 120)
 
-    early = start_beside(north, "Early", needs)
-    late = line_beside(north, "Late", needs)
+    early = north.start_ballot("Early", needs)
+    late = north.decided_ballot("Late", needs)
     early.decide(:proportional, [di, ed])
     late.post_short_day(june(8), 40)
     expect refusal(() => early.post_short_day(june(9), 40)) == replaced_by("“Late”")
@@ -97,7 +98,7 @@ test "ballots replace those that were started before them, whichever was decided
 
 test "a day that's posted while its ballot is being replaced is either saved or refused whole" {
   play(() => {
-    older = small_mill()
+    older = river_alone()
     older.decide(:proportional, [copy older.ann, copy older.bo])
     newer = new_season(older)
     newer.open_voting()

@@ -5,7 +5,7 @@ import server/scenarios
 import ./helpers/accounts { joined }
 import ./helpers/checks { refusal }
 import ./helpers/dates { march }
-import ./helpers/scenes { mill_with_votes, north_mill, small_mill, voting_mill }
+import ./helpers/scenes { crush_with_votes, north_with_needs, river_alone, voting_crush }
 import ./main { play }
 import ./opening
 import ./votes
@@ -14,7 +14,7 @@ with scenarios
 
 test "the officer counts the votes and records the most approved method" with test_tabs {
   play(() => {
-    mill = mill_with_votes()
+    mill = crush_with_votes()
     office = mill.tab(mill.officer)
     office.click("Count the votes")
     office.click("End voting and count")
@@ -33,7 +33,7 @@ test "the officer counts the votes and records the most approved method" with te
 
 test "the votes aren't counted while a grower still has time to vote" with test_tabs {
   play(() => {
-    mill = voting_mill()
+    mill = voting_crush()
     mill.vote(mill.ann, [:equal_bins])
     mill.vote(mill.bo, [])
     expect mill.tab(mill.officer).is_disabled("Count the votes")
@@ -48,7 +48,7 @@ test "the votes aren't counted while a grower still has time to vote" with test_
 
 test "only an officer records, only the winner, and only once" {
   play(() => {
-    mill = mill_with_votes()
+    mill = crush_with_votes()
     expect mill.record(:equal_bins) fails e and e.message.contains("no count")
     expect mill.ann.send(Server.results.count_votes(mill.id)) fails e and e.kind is :forbidden
     mill.count_votes()
@@ -64,7 +64,7 @@ test "only an officer records, only the winner, and only once" {
 
 test "the officer breaks a tie between the tied methods, and has to say how" with test_tabs {
   play(() => {
-    mill = voting_mill()
+    mill = voting_crush()
     mill.vote(mill.ann, [:equal_bins, :proportional])
     mill.vote(mill.bo, [:proportional, :equal_cuts])
     mill.vote(mill.cy, [:equal_cuts])
@@ -88,7 +88,7 @@ test "the officer breaks a tie between the tied methods, and has to say how" wit
 test "when two methods have one approval each, neither is recorded without a reason"
     with test_tabs {
   play(() => {
-    mill = north_mill()
+    mill = north_with_needs()
     mill.open_voting()
     mill.vote(mill.ann, [:proportional])
     mill.vote(mill.bo, [:equal_bins])
@@ -109,7 +109,7 @@ test "when two methods have one approval each, neither is recorded without a rea
 
 test "a method that nobody approved isn't recorded" with test_tabs {
   play(() => {
-    mill = voting_mill()
+    mill = voting_crush()
     wait(30h)
     mill.count_votes()
     expect mill.tab(mill.officer).is_visible("No method was approved")
@@ -122,7 +122,7 @@ test "a method that nobody approved isn't recorded" with test_tabs {
 
 test "a vote that races the count is either counted or refused" {
   play(() => {
-    mill = mill_with_votes()
+    mill = crush_with_votes()
     taking_back = Edit.of(mill.seen_by(mill.ann).my_vote else never, approval.approves_nothing)
     anns_turn = each(0, 1)
     simulate(only: [], () => {
@@ -140,7 +140,7 @@ test "a vote that races the count is either counted or refused" {
 
 test "when two officers break a tie at once, only one choice is recorded" {
   play(() => {
-    mill = small_mill()
+    mill = river_alone()
     officers = [copy mill.officer, joined("clerk", :officer)]
     mill.open_voting()
     mill.vote(mill.ann, Method.all)
@@ -159,7 +159,7 @@ test "when two officers break a tie at once, only one choice is recorded" {
 
 test "a ballot that's called off says why, takes no votes, and is never counted" with test_tabs {
   play(() => {
-    mill = voting_mill()
+    mill = voting_crush()
     mill.vote(mill.ann, [:equal_bins])
     office = mill.tab(mill.officer)
     office.click("Manage this ballot")
@@ -176,7 +176,7 @@ test "a ballot that's called off says why, takes no votes, and is never counted"
 
 test "an officer who dislikes the count can't call the ballot off" {
   play(() => {
-    mill = mill_with_votes()
+    mill = crush_with_votes()
     mill.count_votes()
     expect not mill.seen_by(mill.officer).can_be_called_off
     expect mill.officer.send(Server.results.call_off(mill.id, "Try again")) fails e

@@ -2,7 +2,8 @@ import test_tabs { css, wait }
 import server/scenarios
 import ./helpers/accounts { joined }
 import ./helpers/checks { column }
-import ./helpers/scenes { Reached, ballot_for_two, mill_with_needs, new_mill }
+import ./helpers/mill { Reached }
+import ./helpers/scenes { crush_with_needs, crush_without_needs, river_with_needs }
 import ./main { play }
 import ./needs
 
@@ -10,9 +11,9 @@ with scenarios
 
 test "the officer sees every grower's bins in each shortage" with test_tabs {
   play(() => {
-    mill = mill_with_needs()
+    mill = crush_with_needs()
     office = mill.tab(mill.officer)
-    expect column(office, 1) == ["ann", "bo", "cy"] and column(office, 2) == ["20", "60", "120"]
+    expect column(office, 1) == ["Ann", "Bo", "Cy"] and column(office, 2) == ["20", "60", "120"]
     expect office.texts(css("thead th"))[..5]
       == ["Grower", "Daily need", "In proportion", "Equal bins", "Equal cuts"]
     expect column(office, 3) == ["12", "36", "72"]
@@ -28,7 +29,7 @@ test "the officer sees every grower's bins in each shortage" with test_tabs {
 
 test "a grower who is one bin short isn't counted as having their need met" with test_tabs {
   play(() => {
-    mill = new_mill()
+    mill = crush_without_needs()
     mill.enter_need(mill.ann, 1)
     mill.enter_need(mill.cy, 120)
     expect mill.tab(mill.officer).texts(css(".summary.method-equal_bins dd"))
@@ -39,24 +40,24 @@ test "a grower who is one bin short isn't counted as having their need met" with
 test "the officer sees which growers have no need yet, leaving out any who have left"
     with test_tabs {
   play(() => {
-    mill = new_mill()
+    mill = crush_without_needs()
     expect mill.tab(mill.officer).is_visible("Nobody has entered a need.")
     mill.enter_need(mill.bo, 60)
     _ = joined("di")
     mill.set_disabled("di", true)
-    expect mill.tab(mill.officer).is_visible("No need entered by ann, cy.")
+    expect mill.tab(mill.officer).is_visible("No need entered by Ann, Cy.")
   })
 }
 
 test "a need is sent back with a reason, which its grower sees until they enter another"
     with test_tabs {
   play(() => {
-    mill = mill_with_needs()
+    mill = crush_with_needs()
     office = mill.tab(mill.officer)
-    office.click("Send back cy's need")
+    office.click("Send back Cy's need")
     office.type("Reason", "You filled 80 last year.")
     office.click("Send it back")
-    expect column(office, 1) == ["ann", "bo"] and mill.seen_by(mill.bo).my_send_back is none
+    expect column(office, 1) == ["Ann", "Bo"] and mill.seen_by(mill.bo).my_send_back is none
 
     farm = mill.tab(mill.cy)
     expect farm.screen().contains("You filled 80 last year.")
@@ -71,7 +72,7 @@ test "a need is sent back with a reason, which its grower sees until they enter 
 
 test "a need isn't sent back by a grower, or if it has changed, or once it's locked" {
   play(() => {
-    mill = mill_with_needs()
+    mill = crush_with_needs()
     bo = copy mill.officer.send(Server.roll.taking_part(mill.id)).growers[0]
     sending = Server.roll.send_back(mill.id, Seen.of(bo), "Too high")
     expect mill.ann.send(sending) fails e and e.kind is :forbidden
@@ -85,12 +86,12 @@ test "a need isn't sent back by a grower, or if it has changed, or once it's loc
 
 test "each ballot has its own missing growers, and its own reasons for sending back" {
   play(() => {
-    mill = mill_with_needs()
+    mill = crush_with_needs()
     bo = copy mill.officer.send(Server.roll.taking_part(mill.id)).growers[0]
     mill.officer.send(Server.roll.send_back(mill.id, Seen.of(bo), "Too high"))
-    other = ballot_for_two(mill.officer, mill.ann, mill.bo)
-    expect mill.officer.send(Server.roll.missing(mill.id)) == ["bo"]
-    expect mill.officer.send(Server.roll.missing(other.id)) == ["cy"]
+    other = river_with_needs(mill.officer, mill.ann, mill.bo)
+    expect mill.officer.send(Server.roll.missing(mill.id)) == ["Bo"]
+    expect mill.officer.send(Server.roll.missing(other.id)) == ["Cy"]
     expect mill.seen_by(mill.bo).my_send_back == "Too high"
     expect other.seen_by(mill.bo).my_send_back is none
   })
@@ -99,7 +100,7 @@ test "each ballot has its own missing growers, and its own reasons for sending b
 test "a grower still sees why their need was sent back, if voting opens before they look"
     with test_tabs {
   play(() => {
-    mill = mill_with_needs()
+    mill = crush_with_needs()
     bo = copy mill.officer.send(Server.roll.taking_part(mill.id)).growers[0]
     mill.officer.send(Server.roll.send_back(mill.id, Seen.of(bo), "You've sold a block."))
     scenarios.wait(96h)
@@ -110,7 +111,7 @@ test "a grower still sees why their need was sent back, if voting opens before t
 
 test "at every stage, a reason is on its grower's screen and on nobody else's" with test_tabs {
   play(() => {
-    mill = mill_with_needs()
+    mill = crush_with_needs()
     bo = copy mill.officer.send(Server.roll.taking_part(mill.id)).growers[0]
     mill.officer.send(Server.roll.send_back(mill.id, Seen.of(bo), "You've sold a block."))
     scenarios.wait(96h)
@@ -124,9 +125,9 @@ test "at every stage, a reason is on its grower's screen and on nobody else's" w
 test "the dialog for a withdrawn need doesn't vanish, and come back over the corrected one"
     with test_tabs {
   play(() => {
-    mill = mill_with_needs()
+    mill = crush_with_needs()
     office = mill.tab(mill.officer)
-    office.click("Send back ann's need")
+    office.click("Send back Ann's need")
     mill.ann.send(Server.needs.withdraw(mill.id, Seen<Need?>.of(20)))
     wait(5s)
     was_open = office.is_visible("Send it back")
@@ -139,10 +140,10 @@ test "the dialog for a withdrawn need doesn't vanish, and come back over the cor
 test "whatever becomes of a need, its dialog keeps the reason and sends back nothing unseen"
     with test_tabs {
   play(() => {
-    mill = mill_with_needs()
+    mill = crush_with_needs()
     office = mill.tab(mill.officer)
     bo = copy mill.officer.send(Server.roll.taking_part(mill.id)).growers[0]
-    office.click("Send back bo's need")
+    office.click("Send back Bo's need")
     office.type("Reason", "Too high")
     match each(0..4) {
       0 => mill.bo.send(Server.needs.withdraw(mill.id, Seen<Need?>.of(60)))

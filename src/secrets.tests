@@ -8,7 +8,8 @@ import ../share/outcomes { by_method }
 import ./ballot { Shortage }
 import ./helpers/accounts { id_of }
 import ./helpers/dates { march }
-import ./helpers/scenes { Mill, first_vote, mill_with_needs, new_mill, use_every_call, voting_mill }
+import ./helpers/mill { Mill, first_vote }
+import ./helpers/scenes { crush_with_needs, crush_without_needs, use_every_call, voting_crush }
 import ./limits
 import ./main { play }
 import ./needs
@@ -25,7 +26,7 @@ with scenarios
 test "only staff can tell what a member's email address is" {
   set_time_limit(5m)
   two_worlds.run(play, worlds => {
-    mill = new_mill()
+    mill = crush_without_needs()
     _ = worlds.secretly_either(
       owner: mill.officer,
       outsiders: [copy mill.bo, anonymous()],
@@ -73,7 +74,7 @@ test "a grower can't tell who has which need, on a short day" {
 // Bo and Cy swap their needs, which leaves the total as it was.
 fn needs_stay_secret(go_on: concurrent fn(Mill)) {
   two_worlds.run(play, worlds => {
-    mill = new_mill()
+    mill = crush_without_needs()
     mill.enter_need(mill.ann, 20)
     outsiders = [copy mill.ann, anonymous()]
     _ = worlds.secretly_either(
@@ -96,7 +97,7 @@ fn enter_both(mill: Mill, for_bo: Need, for_cy: Need) -> Reply {
 test "a grower can't tell why another's need was sent back" {
   set_time_limit(5m)
   two_worlds.run(play, worlds => {
-    mill = mill_with_needs()
+    mill = crush_with_needs()
     bo = Seen.of(mill.officer.send(Server.roll.taking_part(mill.id)).growers[0])
     _ = worlds.secretly_either(
       owner: mill.bo,
@@ -116,10 +117,10 @@ test "a grower can't tell why another's need was sent back" {
 test "a grower can't tell who has a limit, what it is, or why" {
   set_time_limit(5m)
   two_worlds.run(play, worlds => {
-    mill = mill_with_needs()
+    mill = crush_with_needs()
     vote_and_count(mill)
     decide_and_post(mill)
-    (bo, cy) = (id_of(mill.officer, "bo"), id_of(mill.officer, "cy"))
+    (bo, cy) = (id_of(mill.officer, "Bo"), id_of(mill.officer, "Cy"))
     (one_day, for_good) =
       (Days { first: march(9), last: march(9) }, Days { first: march(1), last: none })
     outsiders = [copy mill.ann, anonymous()]
@@ -153,7 +154,7 @@ test "not even an officer can tell how a grower voted, once the ballot is called
 // Until there's a count, it's a secret which methods have any approval at all.
 fn vote_stays_secret(go_on: concurrent fn(Mill)) {
   two_worlds.run(play, worlds => {
-    mill = voting_mill()
+    mill = voting_crush()
     outsiders = [copy mill.officer, copy mill.bo]
     _ = worlds.secretly_either(
       owner: mill.ann,
@@ -182,7 +183,7 @@ test "not even an officer can tell who cast which vote, on a short day" {
 // Ann and Cy swap their votes, which leaves the count as it was: a tie, with equal bins in it.
 fn counted_votes_stay_secret(go_on: concurrent fn(Mill)) {
   two_worlds.run(play, worlds => {
-    mill = voting_mill()
+    mill = voting_crush()
     mill.vote(mill.bo, [])
     outsiders = [copy mill.officer, copy mill.bo]
     _ = worlds.secretly_either(
@@ -227,7 +228,7 @@ fn decide_and_post(mill: Mill) {
 // that compared one before refusing it would give the secret away. None moves the ballot on.
 fn pry(mill: Mill, outsiders: [TestClient]) {
   (id, shown) = (copy mill.id, mill.seen_by(mill.officer))
-  guesses: List<(Text, Need)> = [("ann", 20), ("cy", 120), ("bo", 60)]
+  guesses: List<(Text, Need)> = [("Ann", 20), ("Cy", 120), ("Bo", 60)]
   growers = guesses.map(((name, need)) => Grower {
     id: id_of(mill.officer, name),
     name,

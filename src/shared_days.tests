@@ -8,7 +8,8 @@ import ./ballot { Bins, Shortage }
 import ./helpers/accounts { joined }
 import ./helpers/checks { refusal }
 import ./helpers/dates { march }
-import ./helpers/scenes { Mill, line_beside, north_mill, small_mill }
+import ./helpers/mill { Mill }
+import ./helpers/scenes { north_with_needs, river_alone }
 import ./main { play }
 import ./short_days
 
@@ -20,15 +21,15 @@ fn deliveries(mill: Mill, date: Date) -> List<Text> {
 
 test "ballots share a date only if they have no grower in common" {
   play(() => {
-    (north, di, ed) = (north_mill(), joined("Di"), joined("Ed"))
+    (north, di, ed) = (north_with_needs(), joined("Di"), joined("Ed"))
     north.decide(:proportional, [copy north.ann, copy north.bo, copy north.cy])
-    south = line_beside(north, "South", [(copy di, 50), (ed, 30)])
+    south = north.decided_ballot("South", [(copy di, 50), (ed, 30)])
     for day in [2, 4] { north.post_short_day(march(day), 60) }
     expect deliveries(north, march(2)) == ["Cy 12", "Ann 30", "Bo 18"]
     south.post_short_day(march(2), 40)
     expect deliveries(south, march(2)) == ["Di 25", "Ed 15"]
 
-    rerun = line_beside(north, "Rerun", [(copy north.bo, 60), (copy di, 50)])
+    rerun = north.decided_ballot("Rerun", [(copy north.bo, 60), (copy di, 50)])
     expect refusal(() => rerun.post_short_day(march(4), 60))
       == "That day is already posted in “North”, and a grower can't be on two run sheets for one day."
     north.remove_short_day(march(2))
@@ -41,11 +42,11 @@ test "ballots share a date only if they have no grower in common" {
 test "the officer is told of every ballot that's in the way, and keeps what they typed"
     with test_tabs {
   play(() => {
-    (north, di) = (north_mill(), joined("Di"))
+    (north, di) = (north_with_needs(), joined("Di"))
     north.decide(:proportional, [copy north.ann, copy north.bo, copy north.cy])
-    south = line_beside(north, "South", [(copy di, 50), (joined("Ed"), 30)])
+    south = north.decided_ballot("South", [(copy di, 50), (joined("Ed"), 30)])
     for mill in [copy north, south] { mill.post_short_day(march(2), 40) }
-    rerun = line_beside(north, "Rerun", [(copy north.bo, 60), (di, 50)])
+    rerun = north.decided_ballot("Rerun", [(copy north.bo, 60), (di, 50)])
 
     office = rerun.tab(rerun.officer)
     office.click("Post a short day")
@@ -59,9 +60,9 @@ test "the officer is told of every ballot that's in the way, and keeps what they
 
 test "when one day is posted in two ballots of the same growers at once, only one is saved" {
   play(() => {
-    first = small_mill()
+    first = river_alone()
     first.decide(:proportional, [copy first.ann, copy first.bo])
-    both = [copy first, line_beside(first, "Rerun", [(copy first.ann, 20), (copy first.bo, 60)])]
+    both = [copy first, first.decided_ballot("Rerun", [(copy first.ann, 20), (copy first.bo, 60)])]
     flood = Shortage { cause: "Flood", available: 60 }
     scenarios.wait(1s)
     replies = simulate(only: [], () => tasks.map_index(2, i => {

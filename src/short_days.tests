@@ -1,27 +1,29 @@
 import test_tabs { css }
 import server/scenarios { wait }
 import ../share/methods { Need }
+import ./account
 import ./helpers/accounts { joined, signed_in }
 import ./helpers/checks { column }
 import ./helpers/dates { march }
-import ./helpers/scenes { ballot_for_two, decided_mill, mill_with_needs, new_mill, voting_mill }
+import ./helpers/scenes {
+  crush_with_needs, crush_without_needs, decided_crush, river_with_needs, voting_crush,
+}
 import ./main { play }
 import ./needs
-import ./account
 
 with scenarios
 
 test "a short day is shared by the recorded method, on the run sheet and the grower's screen"
     with test_tabs {
   play(() => {
-    mill = decided_mill()
+    mill = decided_crush()
     office = mill.tab(mill.officer)
     office.click("Post a short day")
     office.type("Cause", "Derailment")
     office.type("Bins available", "111")
     office.click("Share the bins")
     office.click("Run sheet for Tuesday 2 March")
-    expect column(office, 1) == ["ann", "bo", "cy"] and column(office, 3) == ["20", "45", "46"]
+    expect column(office, 1) == ["Ann", "Bo", "Cy"] and column(office, 3) == ["20", "45", "46"]
     expect office.texts(css(".stats dd")) == ["111 bins", "89 bins"]
     expect office.is_visible("Derailment · Equal bins")
 
@@ -42,7 +44,7 @@ test "a short day is shared by the recorded method, on the run sheet and the gro
 
 test "coming days are listed soonest first, and past ones are set aside" with test_tabs {
   play(() => {
-    mill = decided_mill()
+    mill = decided_crush()
     for day in [9, 1, 2] { mill.post_short_day(march(day), 100) }
     wait(6h)
     farm = mill.tab(mill.ann)
@@ -53,14 +55,14 @@ test "coming days are listed soonest first, and past ones are set aside" with te
 
 test "a short day takes a recorded method" {
   play(() => {
-    expect voting_mill().post_short_day(march(2), 100) fails e
+    expect voting_crush().post_short_day(march(2), 100) fails e
       and e.message.contains("no recorded method")
   })
 }
 
 test "a day isn't posted twice or with enough bins, or touched once it has passed" {
   play(() => {
-    mill = decided_mill()
+    mill = decided_crush()
     expect mill.post_short_day(march(1), 200) fails e and e.message.contains("isn't a shortage")
     mill.post_short_day(march(1), 199)
     expect mill.post_short_day(march(1), 50) fails e and e.message.contains("already posted")
@@ -84,14 +86,14 @@ test "a day isn't posted twice or with enough bins, or touched once it has passe
 
 test "a short day with a mistyped year is refused" {
   play(() => {
-    expect decided_mill().post_short_day(Date.of(2072, 3, 2) else never, 100) fails e
+    expect decided_crush().post_short_day(Date.of(2072, 3, 2) else never, 100) fails e
       and e.message == "Choose a day in the next 90 days."
   })
 }
 
 test "a short day can be 90 days ahead, but not 91" {
   play(() => {
-    mill = decided_mill()
+    mill = decided_crush()
     mill.post_short_day(Date.of(2027, 5, 30) else never, 100)
     expect mill.post_short_day(Date.of(2027, 5, 31) else never, 100) fails e
       and e.message == "Choose a day in the next 90 days."
@@ -100,7 +102,7 @@ test "a short day can be 90 days ahead, but not 91" {
 
 test "a short day isn't changed to have enough bins, or removed from a stale screen" {
   play(() => {
-    mill = decided_mill()
+    mill = decided_crush()
     mill.post_short_day(march(9), 100)
     posting = copy mill.officer.send(Server.short_days.list(mill.id))[0].posting
     enough = Edit.of(posting.shortage, Shortage { ..posting.shortage, available: 200 })
@@ -116,10 +118,10 @@ test "a short day isn't changed to have enough bins, or removed from a stale scr
 
 test "a second ballot has its own count, method and short days" with test_tabs {
   play(() => {
-    first = decided_mill()
+    first = decided_crush()
     first.post_short_day(march(2), 100)
 
-    second = ballot_for_two(first.officer, first.ann, first.bo)
+    second = river_with_needs(first.officer, first.ann, first.bo)
     second.open_voting()
     second.vote(second.ann, [:proportional])
     second.vote(second.bo, [])
@@ -143,7 +145,7 @@ test "a run sheet has every grower, even when they'd fill more than a page of a 
     with test_tabs {
   set_time_limit(2m)
   play(() => {
-    var mill = new_mill()
+    var mill = crush_without_needs()
     mill.enter_need(mill.ann, 10)
     for number in 0..29 { mill.enter_need(joined("farm-{number}"), 10) }
 
@@ -162,7 +164,7 @@ test "a run sheet has every grower, even when they'd fill more than a page of a 
 
 test "a grower with no need is told that a short day has no bins for them" with test_tabs {
   play(() => {
-    mill = decided_mill()
+    mill = decided_crush()
     mill.post_short_day(march(9), 100)
     expect mill.tab(joined("di")).screen().contains("you get none of these bins")
   })
@@ -171,7 +173,7 @@ test "a grower with no need is told that a short day has no bins for them" with 
 test "every grower's screen says what the run sheet sends them, whether or not they're on it"
     with test_tabs {
   play(() => {
-    (mill, di, ed) = (mill_with_needs(), joined("di"), joined("ed"))
+    (mill, di, ed) = (crush_with_needs(), joined("di"), joined("ed"))
     mill.enter_need(di, 30)
     di.send(Server.needs.withdraw(mill.id, Seen<Need?>.of(30)))
     bo = copy mill.officer.send(Server.roll.taking_part(mill.id)).growers[0]

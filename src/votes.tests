@@ -3,7 +3,8 @@ import server/scenarios { kill, start }
 import ./helpers/accounts { joined }
 import ./helpers/checks { column }
 import ./helpers/dates { march }
-import ./helpers/scenes { first_vote, mill_with_needs, small_mill, voting_mill }
+import ./helpers/mill { first_vote }
+import ./helpers/scenes { crush_with_needs, river_alone, voting_crush }
 import ./main { play }
 import ./opening
 
@@ -11,7 +12,7 @@ with scenarios
 
 test "a grower votes and changes their mind, and has still voted once" with test_tabs {
   play(() => {
-    mill = voting_mill()
+    mill = voting_crush()
     farm = mill.tab(mill.ann)
     farm.click("Approve proportional shares")
     farm.click("Approve equal bins")
@@ -29,7 +30,7 @@ test "a grower votes and changes their mind, and has still voted once" with test
 
 test "a tick isn't left on the device for whoever uses it next" with test_tabs {
   play(() => {
-    mill = voting_mill()
+    mill = voting_crush()
     farm = mill.tab(mill.ann)
     farm.click("Approve equal bins")
     wait(5s)
@@ -40,7 +41,7 @@ test "a tick isn't left on the device for whoever uses it next" with test_tabs {
 
 test "a grower can vote for none of the methods" with test_tabs {
   play(() => {
-    mill = voting_mill()
+    mill = voting_crush()
     farm = mill.tab(mill.ann)
     farm.click("Vote for none of them")
     expect farm.is_visible("You approved none of the methods.") and farm.is_visible("1 of 3")
@@ -49,7 +50,7 @@ test "a grower can vote for none of the methods" with test_tabs {
 
 test "nobody votes before voting opens, or without a need" with test_tabs {
   play(() => {
-    (mill, di) = (mill_with_needs(), joined("di"))
+    (mill, di) = (crush_with_needs(), joined("di"))
     expect mill.vote(mill.ann, [:equal_bins]) fails e and e.message == "Voting hasn't opened yet."
     mill.open_voting()
     expect mill.vote(di, [:equal_bins]) fails e and e.kind is :forbidden
@@ -61,7 +62,7 @@ test "nobody votes before voting opens, or without a need" with test_tabs {
 
 test "a stale screen can't overwrite a vote" {
   play(() => {
-    mill = voting_mill()
+    mill = voting_crush()
     mill.vote(mill.ann, [:equal_bins])
     expect mill.vote(mill.ann, [:equal_cuts]) fails e and e.code == "changed_elsewhere"
   })
@@ -69,7 +70,7 @@ test "a stale screen can't overwrite a vote" {
 
 test "voting ends at midnight in Queensland, unless it's extended" with test_tabs {
   play(() => {
-    mill = voting_mill()
+    mill = voting_crush()
     wait(28h + 55m)
     mill.vote(mill.ann, [:equal_bins])
     wait(6m)
@@ -85,7 +86,7 @@ test "voting ends at midnight in Queensland, unless it's extended" with test_tab
 
 test "a vote gets through a bad connection, and outlasts a restart" with test_tabs {
   play(() => {
-    mill = voting_mill()
+    mill = voting_crush()
     farm = mill.tab(mill.ann)
     farm.click("Approve equal cuts")
     farm.set_network(each(:lost_request(1), :lost_reply(1)))
@@ -101,7 +102,7 @@ test "a vote gets through a bad connection, and outlasts a restart" with test_ta
 test "a vote is saved once, even if the server crashes or its disk fails" {
   set_time_limit(2m)
   play(() => {
-    mill = small_mill()
+    mill = river_alone()
     mill.open_voting()
     scenarios.wait(1s)
     same_call = mill.ann.with_header("idempotency-key", "first-vote")
