@@ -5,6 +5,7 @@ import server/scenarios
 import ../share/handing_back { Limit }
 import ../share/queensland
 import ./helpers/accounts { joined }
+import ./helpers/checks { column }
 import ./helpers/dates { between, june, onward, skip_to }
 import ./helpers/scenes { decided_north, north_with_short_days, voting_crush }
 import ./limits
@@ -149,6 +150,27 @@ test "the officer sets and clears the limit of a grower who has left, each with 
   })
 }
 
+test "a grower can still read why an officer limited a day that has passed" with test_tabs {
+  play(() => {
+    mill = north_with_short_days()
+    mill.set_limit_for("Bo", 0, between(7, 7), "Siding washed out")
+    skip_to(june(8), 9h)
+    farm = mill.tab(mill.bo)
+    farm.click("1 earlier day")
+    expect farm.is_visible("From the traffic office: “Siding washed out”")
+  })
+}
+
+test "a run sheet that's already open gains its first limit" with test_tabs {
+  play(() => {
+    mill = north_with_short_days()
+    sheet = mill.sheet_tab(june(8))
+    mill.set_limit(mill.bo, 20, between(8, 8))
+    scenarios.wait(10s)
+    expect column(sheet, 3) == ["", "20", ""] and column(sheet, 4) == ["71", "20", "29"]
+  })
+}
+
 fn clear_buttons(tab: BrowserTab) -> Int { tab.count(css(".limits button", text: "Clear")) }
 
 fn after_7_june(days: Int) -> Date { june(7).plus_days(days) else never }
@@ -253,20 +275,4 @@ fn clear_label(days: Days, is_officer: Bool) -> Text {
   }
 
   if is_officer { "Clear Bo's limit, {named}" } else { "Clear {named}" }
-}
-
-test "the page on the methods explains handing back, with an example" with test_tabs {
-  play(() => {
-    tab = joined("ann").open_tab("/methods")
-    expect tab.count(css(".handing-back li")) == 5
-    expect tab.texts(css(".handing-back li"))[2].contains("locked need less what they already have")
-    expect tab.is_visible("A limit only caps what you would have got.")
-    expect tab.is_visible(
-      "In proportion, the three farms share 120 bins as 12, 36 and 72. If the medium farm isn't cutting, the small farm gets 17 and the large farm 103."
-    )
-
-    expect tab.is_visible(
-      "If the large farm then sets a limit of 102, it gets 102, and the small farm 18."
-    )
-  })
 }

@@ -1,4 +1,6 @@
-// Setting and clearing limits. Each scene begins at 9 am on Monday 7 June 2027.
+// Which limits are accepted, and how they're listed. Each scene begins at 9 am on Monday 7 June
+// 2027.
+import tasks
 import server/scenarios { TestClient }
 import ./account
 import ./helpers/accounts { id_of, joined }
@@ -140,5 +142,21 @@ test "disabling, enabling or promoting a grower changes no limit" {
 
     mill.set_role("Bo", :officer)
     expect mill.officer.send(Server.limits.everyone(mill.id)) == before
+  })
+}
+
+test "when a grower and an officer set limits at once, neither loses the other's days" {
+  play(() => {
+    mill = north_with_short_days()
+    bo_id = id_of(mill.officer, "Bo")
+    replies = simulate(only: [], () => tasks.map_index(2, i => if i == 0 {
+      mill.bo.post_call(Server.limits.set_own(mill.id, 20, between(8, 9)))
+    } else {
+      mill.officer.post_call(Server.limits.set_for(mill.id, bo_id, 0, between(7, 8), "Wet"))
+    }))
+
+    expect replies.all(reply => reply.status() == 200)
+    expect mill.bins_on(june(7)) == [34, 86, 0] and mill.bins_on(june(9)) == [29, 71, 20]
+    expect mill.bins_on(june(8)) == [34, 86, 0] or mill.bins_on(june(8)) == [29, 71, 20]
   })
 }

@@ -1,14 +1,18 @@
-// Short days with limits. Each scene begins at 9 am on Monday 7 June 2027, and bins are listed as
-// Cy's, Ann's and Bo's.
+// Who gets the bins on a short day with limits. Each scene begins at 9 am on Monday 7 June 2027,
+// and bins are listed in the order of entry: Cy, Ann and Bo. limits.tests has which limits are
+// accepted, and share/handing_back.tests the arithmetic by itself.
 import calls { Edit }
 import tasks
 import test_tabs { css }
 import time { Date }
-import server/scenarios { kill, start }
-import ./ballot { Shortage }
-import ./helpers/accounts { id_of, joined, signed_in }
-import ./helpers/checks { column, refusal, shares, totals }
+import server/scenarios { TestClient, kill, start }
+import ../share/handing_back { Limit }
+import ../share/methods { Need }
+import ./ballot { Bins, Shortage }
+import ./helpers/accounts { joined, signed_in }
+import ./helpers/checks { column, mail_for, refusal, shares, totals }
 import ./helpers/dates { between, june, onward, skip_to }
+import ./helpers/mill { Mill }
 import ./helpers/scenes { north_with_short_days }
 import ./limits
 import ./main { play }
@@ -17,6 +21,8 @@ import ./roll
 import ./short_days
 
 with scenarios
+
+// ## Passing bins on
 
 test "the bins of a grower who isn't cutting go to the others, on just those days" with test_tabs {
   play(() => {
@@ -37,16 +43,6 @@ test "the bins of a grower who isn't cutting go to the others, on just those day
     expect shares(mill.tab(mill.cy))
       == ["Your share 24 bins 16 short", "Your share 34 bins 6 short", "Your share 34 bins 6 short"]
     expect mill.tab(mill.cy).count(css("p", text: "Derailment: 120 of 200 bins")) == 3
-  })
-}
-
-test "a run sheet that's already open gains its first limit" with test_tabs {
-  play(() => {
-    mill = north_with_short_days()
-    sheet = mill.sheet_tab(june(8))
-    mill.set_limit(mill.bo, 20, between(8, 8))
-    scenarios.wait(10s)
-    expect column(sheet, 3) == ["", "20", ""] and column(sheet, 4) == ["71", "20", "29"]
   })
 }
 
@@ -80,6 +76,93 @@ test "a limit caps what's passed on to its grower, and the rest is spare" with t
     expect column(sheet, 4) == ["0", "0", "0"]
   })
 }
+
+// Sets a limit for 8 June, and returns that run sheet's bins.
+fn bins_after(mill: Mill, grower: TestClient, limit: Limit) -> List<Int> {
+  mill.set_limit(grower, limit, between(8, 8))
+  mill.bins_on(june(8))
+}
+
+test "bins are spare only once nobody can fill more" with test_tabs {
+  play(() => {
+    mill = north_with_short_days()
+    expect bins_after(mill, mill.bo, 0) == [34, 86, 0]
+    expect bins_after(mill, mill.ann, 70) == [40, 70, 0]
+    expect totals(mill.sheet_tab(june(8)))[2..] == ["Short by", "0 bins", "Spare", "10 bins"]
+  })
+}
+
+// Another ballot, decided in proportion, whose other growers have these needs.
+fn south_line(needs: [Need], available: Bins) -> (Mill, List<TestClient>) {
+  north = north_with_short_days()
+  growers = List.filled_by(needs.size, i => (joined("south{i}"), needs[i]))
+  south = north.decided_ballot("South", growers)
+  south.post_short_day(june(8), available)
+  (south, growers.map(it => copy it.0))
+}
+
+test "bins that take someone over their limit are handed back in turn" {
+  play(() => {
+    (south, growers) = south_line([40, 100, 60, 50], 150)
+    expect south.bins_on(june(8)) == [24, 60, 36, 30]
+    expect bins_after(south, growers[2], 0) == [32, 79, 0, 39]
+    expect bins_after(south, growers[1], 70) == [36, 70, 0, 44]
+    expect bins_after(south, growers[3], 42) == [38, 70, 0, 42]
+  })
+}
+
+// ## A limit only caps
+
+test "a limit of 70 gets 70 where no limit gets 71, and only Cy is emailed" with test_tabs {
+  play(() => {
+    mill = north_with_short_days()
+    expect bins_after(mill, mill.bo, 20) == [29, 71, 20]
+    expect mail_for(() => mill.set_limit(mill.ann, 70, between(8, 8)))
+      == ["Cy, North: your bins on a short day have changed."]
+    expect mill.bins_on(june(8)) == [30, 70, 20]
+    expect shares(mill.tab(mill.ann))[1] == "Your share 70 bins need met"
+  })
+}
+
+test "limits above what their growers get move no bins, and email nobody" with test_tabs {
+  play(() => {
+    mill = north_with_short_days()
+    mill.set_limit(mill.bo, 20, between(8, 8))
+    expect mail_for(() => mill.set_limit(mill.ann, 75, between(8, 8))).is_empty()
+    expect mill.bins_on(june(8)) == [29, 71, 20]
+    expect shares(mill.tab(mill.ann))[1] == "Your share 71 bins 4 short"
+    expect mail_for(() => mill.set_limit(mill.cy, 30, between(8, 8))).is_empty()
+    expect mill.bins_on(june(8)) == [29, 71, 20]
+  })
+}
+
+test "a limit only caps with equal cuts" {
+  play(() => {
+    mill = north_with_short_days(:equal_cuts)
+    expect bins_after(mill, mill.bo, 20) == [20, 80, 20]
+    expect bins_after(mill, mill.ann, 80) == [20, 80, 20]
+    expect bins_after(mill, mill.ann, 75) == [25, 75, 20]
+  })
+}
+
+test "a limit only caps with equal bins" {
+  play(() => {
+    mill = north_with_short_days(:equal_bins)
+    mill.set_limit(mill.bo, 20, between(8, 8))
+    expect bins_after(mill, mill.ann, 70) == [40, 60, 20]
+  })
+}
+
+test "a limit doesn't cost its grower an odd bin" {
+  play(() => {
+    (south, growers) = south_line([1, 3, 3, 2], 4)
+    expect south.bins_on(june(8)) == [1, 1, 1, 1]
+    expect bins_after(south, growers[3], 0) == [1, 2, 1, 0]
+    expect bins_after(south, growers[1], 2) == [1, 2, 1, 0]
+  })
+}
+
+// ## What a limit applies to
 
 test "a limit holds on a day that's posted after it was set" {
   play(() => {
@@ -133,17 +216,6 @@ test "from midnight, nothing changes a day's limits or bins" with test_tabs {
   })
 }
 
-test "a grower can still read why an officer limited a day that has passed" with test_tabs {
-  play(() => {
-    mill = north_with_short_days()
-    mill.set_limit_for("Bo", 0, between(7, 7), "Siding washed out")
-    skip_to(june(8), 9h)
-    farm = mill.tab(mill.bo)
-    farm.click("1 earlier day")
-    expect farm.is_visible("From the traffic office: “Siding washed out”")
-  })
-}
-
 test "the total need, the forecasts and the rules for posting all ignore limits" with test_tabs {
   play(() => {
     mill = north_with_short_days()
@@ -173,21 +245,5 @@ test "a limit belongs to one ballot, and frees no date in another" {
     rerun.post_short_day(june(10), 50)
     expect rerun.bins_on(june(10)) == [30, 20]
     expect mill.bo.send(Server.limits.mine(rerun.id)).is_empty()
-  })
-}
-
-test "when a grower and an officer set limits at once, neither loses the other's days" {
-  play(() => {
-    mill = north_with_short_days()
-    bo_id = id_of(mill.officer, "Bo")
-    replies = simulate(only: [], () => tasks.map_index(2, i => if i == 0 {
-      mill.bo.post_call(Server.limits.set_own(mill.id, 20, between(8, 9)))
-    } else {
-      mill.officer.post_call(Server.limits.set_for(mill.id, bo_id, 0, between(7, 8), "Wet"))
-    }))
-
-    expect replies.all(reply => reply.status() == 200)
-    expect mill.bins_on(june(7)) == [34, 86, 0] and mill.bins_on(june(9)) == [29, 71, 20]
-    expect mill.bins_on(june(8)) == [34, 86, 0] or mill.bins_on(june(8)) == [29, 71, 20]
   })
 }
