@@ -1,4 +1,4 @@
-// What becomes of invitations that have yet to be accepted.
+// Which invitations are refused, and what becomes of those that have yet to be accepted.
 import tasks
 import test_tabs { BrowserTab, css }
 import server/scenarios { TestClient, anonymous }
@@ -171,6 +171,47 @@ test "when two farms are invited at one address at once, only one is saved" {
 
     expect replies.map(reply => reply.status()).sorted() == [200, 400]
     for i, farm in farms { expect names(me).has(farm) == (replies[i].status() == 200) }
+  })
+}
+
+// ## A name that someone has
+
+test "an invitation is refused if another person has its name" {
+  play(() => {
+    (_, admin) = (joined("Ann"), signed_in("admin"))
+    expect refusal(() => admin.send(Server.people.invite(" ANN ", "rossi@example.com", :grower)))
+      == "Someone else is already called Ann. Use a name that tells them apart."
+
+    for _ in 0..2 { _ = invite(admin, "Ann Rossi", "rossi", :grower) }
+    expect admin.send(Server.people.list()).map(it => it.name) == ["Admin", "Ann", "Ann Rossi"]
+  })
+}
+
+test "a name is taken by anyone who is listed, until their invitation is withdrawn" {
+  play(() => {
+    (_, admin) = (joined("Left"), signed_in("admin"))
+    _ = admin.send(Server.people.set_disabled(id_of(admin, "Left"), true))
+    admin.send(Server.people.invite(" Zoë", "zoe@example.com", :officer))
+    admin.send(Server.people.invite("Di", "di@example.com", :grower))
+    (name, email): (UserName, Text) =
+      (each("admin", "LEFT\u{a0}", "ZOË", "Zoe\u{308}"), each("new@example.com", "di@example.com"))
+    expect refusal(() => admin.send(Server.people.invite(name, email, :grower)))
+      .contains(if email == "di@example.com" { "Di is already invited" } else { "already called" })
+
+    for mailbox in ["zoe", "di"] { admin.send(Server.people.withdraw(id_of(admin, mailbox))) }
+    admin.send(Server.people.invite("Zoë", email, :grower))
+  })
+}
+
+test "when two people are invited under one name at once, only one is added" {
+  play(() => {
+    admin = signed_in("admin")
+    replies = simulate(only: [], () => tasks.map_index(2, i => {
+      admin.post_call(Server.people.invite("Ann", "ann-{i}@example.com", :grower))
+    }))
+
+    expect replies.map(reply => reply.status()).sorted() == [200, 400]
+    expect admin.send(Server.people.list()).map(it => it.name) == ["Admin", "Ann"]
   })
 }
 

@@ -13,6 +13,7 @@ import ./limits
 import ./main { play }
 import ./needs
 import ./opening
+import ./roll
 import ./short_days
 import ./shortages
 
@@ -96,6 +97,49 @@ test "the form for sending back the only need stays when shortages come and go" 
     } else {
       expect mill.seen_by(mill.bo).my_send_back == "Too high"
     }
+  })
+}
+
+test "the dialog for a withdrawn need doesn't vanish, and come back over the corrected one"
+    with test_tabs {
+  play(() => {
+    mill = crush_with_needs()
+    office = mill.tab(mill.officer)
+    office.click("Send back Ann's need")
+    mill.ann.send(Server.needs.withdraw(mill.id, Seen<Need?>.of(20)))
+    wait(5s)
+    was_open = office.is_visible("Send it back")
+    mill.enter_need(mill.ann, 15)
+    wait(5s)
+    expect office.is_visible("Send it back") == was_open
+  })
+}
+
+test "whatever becomes of a need, its dialog keeps the reason and sends back nothing unseen"
+    with test_tabs {
+  play(() => {
+    mill = crush_with_needs()
+    office = mill.tab(mill.officer)
+    bo = copy mill.officer.send(Server.roll.taking_part(mill.id)).growers[0]
+    office.click("Send back Bo's need")
+    office.type("Reason", "Too high")
+    match each(0..4) {
+      0 => mill.bo.send(Server.needs.withdraw(mill.id, Seen<Need?>.of(60)))
+      1 => mill.officer.send(Server.roll.send_back(mill.id, Seen.of(bo), "A slip?"))
+      2 => mill.enter_need(mill.bo, 55)
+      else => mill.open_voting()
+    }
+
+    wait(5s)
+    if each(false, true) and mill.seen_by(mill.bo).stage is :collecting {
+      mill.enter_need(mill.bo, 40)
+      wait(5s)
+    }
+
+    before = mill.seen_by(mill.bo)
+    expect office.is_visible("Send it back") and office.value("Reason") == "Too high"
+    office.click("Send it back")
+    expect mill.seen_by(mill.bo) == before and office.value("Reason") == "Too high"
   })
 }
 

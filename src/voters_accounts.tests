@@ -1,155 +1,21 @@
-// An officer can't take a vote from a grower, by sending their need back or changing their account.
-import calls { Seen }
+// An officer can't take a vote from a grower by disabling or promoting them.
+import calls
 import tasks
 import test_tabs { css, wait }
 import server/scenarios
 import ./account
 import ./helpers/accounts { id_of, joined, signed_in }
 import ./helpers/checks { refusal }
-import ./helpers/dates { june, march, skip_to }
+import ./helpers/dates { march }
 import ./helpers/mill { Mill, Who }
 import ./helpers/scenes { north_with_needs, river_alone, river_with_needs }
 import ./main { play }
-import ./needs
 import ./opening
 import ./people
 import ./results
 import ./roles { Role }
 
 with scenarios
-
-// ## Waiting for a need that was sent back
-
-test "a need that's sent back on Monday holds up the opening until Thursday has ended" {
-  play(() => {
-    skip_to(june(7), 9h)
-    mill = north_with_needs()
-    mill.send_back("Cy")
-    waiting =
-      "Cy's need was sent back, and they have until the end of Thursday 10 June to enter another."
-    expect refusal(() => mill.open_voting()) == waiting
-    skip_to(june(10), 23h + 59m)
-    expect refusal(() => mill.open_voting()) == waiting
-
-    skip_to(june(11), 0h)
-    mill.open_voting()
-    seen = mill.seen_by(mill.bo)
-    expect seen.stage is :voting(_) and seen.grower_count == 2 and seen.total_need == 160
-  })
-}
-
-test "another need ends the wait, and sending that back too starts a new one" {
-  play(() => {
-    skip_to(june(7), 9h)
-    mill = north_with_needs()
-    mill.send_back("Cy")
-    skip_to(june(8), 9h)
-    mill.enter_need(mill.cy, 35)
-    expect mill.seen_by(mill.bo).total_need == 195
-    if each(false, true) {
-      mill.send_back("Cy")
-      skip_to(june(11), 23h + 59m)
-      expect refusal(() => mill.open_voting()).contains("until the end of Friday 11 June")
-      skip_to(june(12), 0h)
-    }
-
-    mill.open_voting()
-  })
-}
-
-test "the officer sees who is awaited, beside any other obstacle, and each grower sees their own day"
-    with test_tabs {
-  play(() => {
-    skip_to(june(7), 9h)
-    mill = north_with_needs()
-    mill.send_back("Cy")
-    skip_to(june(8), 9h)
-    mill.send_back("Bo", "You've sold a block.")
-    (office, farm) = (mill.tab(mill.officer), mill.tab(mill.cy))
-    expect office.is_disabled("Open voting")
-    expect office.texts(css(".next-step p")) == [
-      "Bo's need was sent back, and they have until the end of Friday 11 June to enter another.",
-      "Cy's need was sent back, and they have until the end of Thursday 10 June to enter another.",
-      "At least two growers have to enter a need first.",
-    ]
-    expect farm.texts(css(".alert")) == [
-      "The traffic office sent your need back: “Too high”",
-      "Voting will wait for you to enter another until the end of Thursday 10 June.",
-    ]
-    expect mill.seen_by(mill.bo).my_wait == june(11) and mill.seen_by(mill.ann).my_wait is none
-
-    mill.enter_need(mill.bo, 50)
-    skip_to(june(10), 23h + 59m)
-    wait(30s)
-    expect office.is_disabled("Open voting") and farm.screen().contains("Thursday 10 June")
-    wait(1m)
-    expect not office.is_disabled("Open voting") and not farm.screen().contains("will wait")
-  })
-}
-
-test "a wait holds up no other ballot, and ends if its own is called off" {
-  play(() => {
-    mill = north_with_needs()
-    other = river_with_needs(mill.officer, mill.ann, mill.bo)
-    mill.send_back("Bo")
-    expect other.seen_by(mill.bo).my_wait is none
-    other.open_voting()
-    mill.officer.send(Server.results.call_off(mill.id, "A slip"))
-    expect mill.seen_by(mill.bo).my_wait is none
-  })
-}
-
-type NeedStep = send_back(Who) | enter(Who) | withdraw(Who) | next_day
-type NeedSteps = List<NeedStep> where it.size <= 8
-type Hour = Int where 0 <= it <= 23
-
-test "voting opens on the first day that nobody is awaited" (steps: NeedSteps, hour: Hour) {
-  set_time_limit(2m)
-  play(() => {
-    var today = 7
-    skip_to(june(today), 1h * hour)
-    mill = north_with_needs()
-    for name in ["Di", "Ed"] { mill.enter_need(joined(name), 100) }
-
-    // The day on which each was sent back, if they haven't entered a need since.
-    var sent_back = Map<Who, Int>()
-    for step in steps {
-      match step {
-        :send_back(who) => if mill.seen_by(mill.grower(who)).my_need is not none {
-          mill.send_back(who.label)
-          sent_back[who] = today
-        }
-        :enter(who) => {
-          mill.enter_need(mill.grower(who), 35)
-          _ = sent_back.swap_remove(who)
-        }
-        :withdraw(who) => {
-          grower = mill.grower(who)
-          grower.send(Server.needs.withdraw(mill.id, Seen.of(mill.seen_by(grower).my_need)))
-        }
-        :next_day => {
-          today += 1
-          skip_to(june(today), 1h * hour)
-        }
-      }
-    }
-
-    while sent_back.any((_, day) => today <= day + 3) {
-      skip_to(june(today), 23h + 59m)
-      why = refusal(() => mill.open_voting())
-      for who in Who.all {
-        expect why.contains(who.label) == (sent_back.get(who) is some(day) and today <= day + 3)
-      }
-
-      today += 1
-      skip_to(june(today), 0h)
-    }
-
-    mill.open_voting()
-  })
-}
-
-// ## Accounts
 
 test "voting doesn't open while someone with a need is disabled or an officer" {
   play(() => {
