@@ -1,6 +1,8 @@
 import test_tabs { open_tab }
 import server/scenarios { Reply, anonymous, checkpoint }
 import ./helpers/accounts { joined, mailed_code, sign_in_by_form }
+import ./helpers/checks { refusal }
+import ./helpers/scenes { decided_north }
 import ./main { play }
 
 fn post_join(name: Str, code: Text?) -> Reply {
@@ -29,5 +31,28 @@ test "nobody joins without the code that was mailed to their address" with scena
     refusal = if anyone_may_join { "That code is wrong" } else { "You need an invitation" }
     expect post_join("bo", code).contains(refusal)
     expect anonymous().send(Server.account.sign_in("bo@example.com", "a-password")) fails _
+  })
+}
+
+test "someone who signs out sees no ballot, and isn't offered an account"
+    with scenarios, test_tabs {
+  play(() => {
+    mill = decided_north()
+    tab = mill.tab(mill.bo)
+    tab.click("Account menu")
+    tab.click("Sign out")
+    tab.visit("/ballots/{mill.id}")
+    expect not tab.screen().contains("North") and not tab.is_visible("Create an account")
+    expect tab.is_visible("New here? Ask your traffic officer for an invitation.")
+  })
+}
+
+test "a call to join is refused, with or without a code, and saves and mails nothing"
+    with scenarios {
+  play(() => {
+    joining = Server.account.join("Di", "di@example.com", "a-password", each(none, "", "a-code"))
+    expect refusal(() => anonymous().send(joining), kind: :forbidden)
+      == "You need an invitation to join."
+    expect anonymous().send(Server.account.sign_in("di@example.com", "a-password")) fails _
   })
 }

@@ -5,6 +5,7 @@ import server/scenarios { TestClient, anonymous }
 import ./account { UserName }
 import ./helpers/accounts { accept, id_of, invite, joined, signed_in }
 import ./helpers/checks { column, refusal }
+import ./helpers/dates { june, skip_to }
 import ./main { play }
 import ./people
 import ./reset
@@ -17,6 +18,32 @@ fn names(staff: TestClient) -> List<Text> { staff.send(Server.people.list()).map
 fn manage(office: BrowserTab, mailbox: Str, action: Str) {
   office.click("Manage {mailbox}@example.com")
   office.click(action)
+}
+
+// ## Withdrawn and expired invitations
+
+test "an invitation that's withdrawn leaves the list, and its link sets no password"
+    with test_tabs {
+  play(() => {
+    me = signed_in("admin")
+    link = invite(me, "Di", "di", :grower)
+    office = me.open_tab("/people")
+    manage(office, "di", "Withdraw invitation")
+    expect column(office, 1) == ["Admin"] and not accept(link)
+  })
+}
+
+test "an invitation that has expired keeps its address, and can be sent again" {
+  play(() => {
+    skip_to(june(7), 9h)
+    link = invite(signed_in("admin"), "Di", "di", :grower)
+    skip_to(june(15), 9h)
+    expect not accept(link)
+    me = signed_in("admin")
+    expect refusal(() => me.send(Server.people.invite("Ed", "di@example.com", :grower)))
+      .starts_with("Di is already invited at that address.")
+    expect accept(invite(me, "Di", "di", :grower))
+  })
 }
 
 // ## When an admin is removed

@@ -13,7 +13,7 @@ import ./helpers/accounts { joined, signed_in }
 import ./helpers/checks { column, mail_for, refusal, shares, totals }
 import ./helpers/dates { between, june, onward, skip_to }
 import ./helpers/mill { Mill }
-import ./helpers/scenes { north_with_short_days }
+import ./helpers/scenes { decided_north, north_with_short_days }
 import ./limits
 import ./main { play }
 import ./needs
@@ -108,6 +108,16 @@ test "bins that take someone over their limit are handed back in turn" {
     expect bins_after(south, growers[2], 0) == [32, 79, 0, 39]
     expect bins_after(south, growers[1], 70) == [36, 70, 0, 44]
     expect bins_after(south, growers[3], 42) == [38, 70, 0, 42]
+  })
+}
+
+// NOTES.md has this as a known limit.
+test "one grower's lower limit can cost another a bin" {
+  play(() => {
+    (south, growers) = south_line([90, 70, 70, 20], 150)
+    expect south.bins_on(june(8)) == [54, 42, 42, 12]
+    expect bins_after(south, growers[0], 51) == [51, 43, 43, 13]
+    expect bins_after(south, growers[0], 50) == [50, 44, 44, 12]
   })
 }
 
@@ -245,5 +255,18 @@ test "a limit belongs to one ballot, and frees no date in another" {
     rerun.post_short_day(june(10), 50)
     expect rerun.bins_on(june(10)) == [30, 20]
     expect mill.bo.send(Server.limits.mine(rerun.id)).is_empty()
+  })
+}
+
+test "a limit with no last day stays behind when its ballot is replaced" {
+  play(() => {
+    north = decided_north()
+    north.set_limit(north.bo, 20, onward(8))
+    newer = north.decided_ballot("New season", [(north.ann, 50), (north.bo, 110)])
+    newer.post_short_day(june(20), 120)
+    expect newer.bins_on(june(20)) == [37, 83]
+    expect north.bo.send(Server.limits.mine(newer.id)).is_empty()
+    expect north.bo.send(Server.limits.mine(north.id)).map(it => (it.days, it.setting.limit))
+      == [(onward(8), some(20))]
   })
 }

@@ -5,14 +5,12 @@ import server/scenarios { TestClient }
 import ./account
 import ./helpers/accounts { id_of, joined }
 import ./helpers/checks { refusal }
-import ./helpers/dates { between, june, onward, skip_to }
+import ./helpers/dates { between, june, onward, september, skip_to }
 import ./helpers/mill { Mill }
-import ./helpers/scenes { north_with_short_days, river_with_needs }
+import ./helpers/scenes { decided_north, north_with_short_days, river_with_needs }
 import ./main { play }
 
 with scenarios
-
-fn september(day: Int) -> Date { Date.of(2027, 9, day) else never }
 
 fn run_of(days: Days, limit: Limit?, reason: Reason? = none) -> Run {
   Run { days, setting: Setting { limit, reason } }
@@ -85,6 +83,28 @@ test "a limit is refused if it's over the need, or its days are wrong" {
     longest = Days { first: june(8), last: september(5) }
     mill.set_limit(mill.bo, 0, longest)
     expect runs_of(mill, mill.bo) == [run_of(longest, 0)]
+  })
+}
+
+test "a limit is refused for its first day, then its last, and then its bins" {
+  play(() => {
+    mill = decided_north()
+    from_the_6th = Days { first: june(6), last: september(6) }
+    expect mill.set_limit_for("Bo", 61, from_the_6th, "Wet") fails e
+      and e.message == "That day has already passed."
+      and e.field == "first"
+
+    wrong: List<(Days, Text, Text)> = [
+      (from_the_6th, "Start tomorrow or later, as today's trains are out.", "first"),
+      (Days { first: september(6), last: june(8) }, "Choose a day in the next 90 days.", "first"),
+      (between(9, 8), "The last day can't be before the first.", "last"),
+      (Days { first: june(8), last: september(6) }, "Choose a day in the next 90 days.", "last"),
+      (between(8, 8), "A limit can't be over the daily need of 60.", "bins"),
+    ]
+
+    for (days, why, field) in wrong {
+      expect mill.set_limit(mill.bo, 61, days) fails e and e.message == why and e.field == field
+    }
   })
 }
 

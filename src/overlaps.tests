@@ -14,6 +14,7 @@ import ./helpers/scenes { decided_north, north_with_needs, river_alone }
 import ./main { play }
 import ./results
 import ./short_days
+import ./ballots
 
 with scenarios
 
@@ -160,6 +161,24 @@ test "ballots replace those that were started before them, whichever was decided
     why = replaced_by("“Early” and “Late”")
     expect refusal(() => south.post_short_day(june(9), 40)) == why
     expect south.tab(north.ann).is_visible(why)
+  })
+}
+
+test "a ballot is replaced only by those with one of its own growers, under their current names"
+    with test_tabs {
+  play(() => {
+    (north, di, ed) = (decided_north(), joined("Di"), joined("Ed"))
+    middle = north.decided_ballot("Middle", [(north.bo, 60), (di, 50)])
+    last = north.decided_ballot("Last", [(di, 50), (ed, 30)])
+    farm = north.tab(north.cy)
+    expect farm.is_visible(replaced_by("“Middle”"))
+    _ = north.officer.send(Server.ballots.rename(middle.id, Edit.of("Middle", "River")))
+    scenarios.wait(5s)
+    expect farm.is_visible(replaced_by("“River”"))
+
+    expect refusal(() => middle.post_short_day(june(8), 40)) == replaced_by("“Last”")
+    last.post_short_day(june(8), 40)
+    expect last.bins_on(june(8)) == [25, 15]
   })
 }
 

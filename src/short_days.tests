@@ -3,10 +3,11 @@ import server/scenarios { wait }
 import ../share/methods { Need }
 import ./account
 import ./helpers/accounts { joined, signed_in }
-import ./helpers/checks { column }
-import ./helpers/dates { march }
+import ./helpers/checks { column, totals }
+import ./helpers/dates { june, march, september, skip_to }
 import ./helpers/scenes {
-  crush_with_needs, crush_without_needs, decided_crush, river_with_needs, voting_crush,
+  crush_with_needs, crush_without_needs, decided_crush, decided_north, river_with_needs,
+  voting_crush,
 }
 import ./main { play }
 import ./needs
@@ -39,6 +40,17 @@ test "a short day is shared by the recorded method, on the run sheet and the gro
     office.click("Remove")
     office.click("Remove it")
     expect office.is_visible("No short days are coming up.")
+  })
+}
+
+test "an open run sheet fills in when its day is posted, even with no bins" with test_tabs {
+  play(() => {
+    mill = decided_north()
+    sheet = mill.sheet_tab(june(8))
+    expect sheet.is_visible("No shortage is posted for that day.")
+    mill.post_short_day(june(8), 0)
+    wait(5s)
+    expect totals(sheet) == ["To send out", "0 bins", "Short by", "200 bins"]
   })
 }
 
@@ -97,6 +109,23 @@ test "a short day can be 90 days ahead, but not 91" {
     mill.post_short_day(Date.of(2027, 5, 30) else never, 100)
     expect mill.post_short_day(Date.of(2027, 5, 31) else never, 100) fails e
       and e.message == "Choose a day in the next 90 days."
+  })
+}
+
+test "a short day that's wrong in several ways is refused for its date first" {
+  play(() => {
+    mill = decided_north()
+    mill.post_short_day(june(7), 120)
+    skip_to(june(8), 9h)
+    wrong: List<(Date, Text, Text?)> = [
+      (september(7), "Choose a day in the next 90 days.", "date"),
+      (june(7), "That day is already posted. Open its run sheet to change it.", "date"),
+      (june(6), "That day has already passed.", none),
+    ]
+
+    for (date, why, field) in wrong {
+      expect mill.post_short_day(date, 200) fails e and e.message == why and e.field == field
+    }
   })
 }
 

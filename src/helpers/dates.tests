@@ -6,6 +6,7 @@ import ../schedule { Days }
 
 pub fn march(day: Int) -> time.Date { time.Date.of(2027, 3, day) else never }
 pub fn june(day: Int) -> time.Date { time.Date.of(2027, 6, day) else never }
+pub fn september(day: Int) -> time.Date { time.Date.of(2027, 9, day) else never }
 
 // These days are in June.
 pub fn between(first: Int, last: Int) -> Days { Days { first: june(first), last: june(last) } }
