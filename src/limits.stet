@@ -5,8 +5,9 @@ import server/backend { Now, Staff, Tx, User }
 import server/private_rows { Private }
 import ../share/handing_back { Limit }
 import ../share/methods { Need }
-import ../share/queensland { max_days_ahead }
+import ../share/queensland
 import ./access
+import ./changeable { Caller }
 import ./facts
 import ./notices
 import ./roll
@@ -22,11 +23,11 @@ pub data ListedRun { days: Days, setting: Setting, clearable: Days? }
 export query mine(user: User, now: Now, db: State, id: Text) -> List<ListedRun> {
   claim succeeds == (db.ballots.row(id) is not none)
   claim if succeeds {
-    is_listing(result, facts.schedule_of(db, id, user.id), now, soonest: 1)
+    is_listing(result, facts.schedule_of(db, id, user.id), now, :grower)
   }
 
   _ = access.find_ballot(db, id)
-  listing(access.own_schedule(db, user, id), now, soonest: 1)
+  listing(access.own_schedule(db, user, id), now, :grower)
 }
 
 pub data GrowerLimits { key id: Text, name: Text, need: Need, runs: List<ListedRun> }
@@ -41,7 +42,7 @@ export query everyone(officer: Staff, now: Now, db: State, id: Text) -> List<Gro
   claim if succeeds {
     every it in result {
       it.name == (db.names.row(it.id) else "")
-        and is_listing(it.runs, facts.schedule_of(db, id, it.id), now, soonest: 0)
+        and is_listing(it.runs, facts.schedule_of(db, id, it.id), now, :officer)
     }
   }
 
@@ -50,57 +51,31 @@ export query everyone(officer: Staff, now: Now, db: State, id: Text) -> List<Gro
     id: grower.id,
     name: grower.name,
     need: grower.need,
-    runs: listing(access.named_schedule(db, officer, id, grower.id), now, soonest: 0),
+    runs: listing(access.named_schedule(db, officer, id, grower.id), now, :officer),
   })
 }
 
-// `soonest` is 0 if a change may start today, and 1 if it has to wait for tomorrow.
-fn listing(limits: Schedule, now: Moment, soonest: Int) -> List<ListedRun> {
-  claim is_listing(result, limits, now, soonest)
+fn listing(limits: Schedule, now: Moment, caller: Caller) -> List<ListedRun> {
+  claim is_listing(result, limits, now, caller)
 
   limits.runs_from(queensland.date(now)).map(run => ListedRun {
     days: run.days,
     setting: run.setting,
     clearable: if run.setting.limit is not none {
-      changeable_part(run.days, now, soonest)
+      changeable.part_of(run.days, now, caller)
     } else {
       none
     },
   })
 }
 
-fn changeable_part(days: Days, now: Moment, soonest: Int) -> Days? {
-  claim is_changeable_part(result, days, now, soonest)
-
-  today = queensland.date(now)
-  (some(earliest), some(latest)) = (today.plus_days(soonest), today.plus_days(max_days_ahead))
-    else panic("the calendar has run out")
-  part = Days {
-    first: if days.first < earliest { earliest } else { days.first },
-    last: days.last.map(last => if last > latest { latest } else { last }),
-  }
-
-  if part.first <= (part.last else latest) { part } else { none }
-}
-
-spec fn is_listing(listed: [ListedRun], limits: Schedule, now: Moment, soonest: Int) -> Bool {
+spec fn is_listing(listed: [ListedRun], limits: Schedule, now: Moment, caller: Caller) -> Bool {
   runs = listed.map(it => Run { days: it.days, setting: it.setting })
   limits.has_runs(runs, queensland.date(now)) and every it in listed {
     if it.setting.limit is none {
       it.clearable is none
     } else {
-      is_changeable_part(it.clearable, it.days, now, soonest)
-    }
-  }
-}
-
-// What's offered is accepted, and is within the run. It leaves out no day that may be changed.
-spec fn is_changeable_part(part: Days?, run: Days, now: Moment, soonest: Int) -> Bool {
-  (part is not some(offered) or may_change(offered, now, soonest)) and every day: Date {
-    if part is some(days) and days.has(day) {
-      run.has(day)
-    } else {
-      not (run.has(day) and may_change(Days { first: day, last: day }, now, soonest))
+      changeable.is_part_of(it.clearable, it.days, now, caller)
     }
   }
 }
@@ -115,22 +90,15 @@ export mutation set_own(
   days: Days,
 ) {
   claim if user.id == tx.user_id {
-    succeeds == may_set(old db, id, user.id, bins, days, tx.now, soonest: 1)
+    succeeds == may_set(old db, id, user.id, bins, days, tx.now, :grower)
       and (fails or is_set(old db, db, id, user.id, bins, days, reason: none))
   }
 
   _ = access.recorded_method(db, id)
   need = access.standing(db, user, id)?.need()
     else fail calls.invalid("You have no need in this ballot, so you can't have a limit.")
-  if days.first <= queensland.date(tx.now) {
-    fail calls.invalid("Start tomorrow or later, as today's trains are out.", field: "first")
-  }
-
-  check_days(days, tx.now)
-  setting = Setting { limit: as_limit(bins, need) }
-  later = access.own_schedule(db, user, id).replacing(days, setting)
-  grower_id = copy tx.user_id
-  save(edit db, edit tx, id, grower_id, days, later)
+  holder = Holder { id: tx.user_id, need, limits: access.own_schedule(db, user, id) }
+  set(edit db, edit tx, id, holder, bins, days, reason: none, caller: :grower)
 }
 
 export mutation set_for(
@@ -143,26 +111,37 @@ export mutation set_for(
   days: Days,
   reason: Reason,
 ) {
-  claim succeeds == may_set(old db, id, grower_id, bins, days, tx.now, soonest: 0)
+  claim succeeds == may_set(old db, id, grower_id, bins, days, tx.now, :officer)
   claim if succeeds { is_set(old db, db, id, grower_id, bins, days, reason) }
 
   _ = access.recorded_method(db, id)
   need = access.named_need(db, officer, id, grower_id)
     else fail calls.invalid("They have no need in this ballot, so they can't have a limit.")
-  if days.first < queensland.date(tx.now) {
-    fail calls.invalid("That day has already passed.", field: "first")
-  }
+  holder = Holder { id: grower_id, need, limits: access.named_schedule(db, officer, id, grower_id) }
+  set(edit db, edit tx, id, holder, bins, days, reason: reason, caller: :officer)
+}
 
-  check_days(days, tx.now)
-  setting = Setting { limit: as_limit(bins, need), reason }
-  earlier = access.named_schedule(db, officer, id, grower_id)
-  later = earlier.replacing(days, setting)
-  if later != earlier and grower_id != tx.user_id {
+// The grower whose limit is being set, with the limits that they have so far.
+data Holder { id: Text, need: Need, limits: Schedule }
+
+fn set(
+  edit db: State,
+  edit tx: Tx,
+  id: Str,
+  holder: Holder,
+  bins: Limit,
+  days: Days,
+  reason: Reason?,
+  caller: Caller,
+) {
+  changeable.check_days(days, tx.now, caller)
+  later = holder.limits.replacing(days, Setting { limit: as_limit(bins, holder.need), reason })
+  if holder.id != tx.user_id and later != holder.limits {
     news = "the traffic office has changed your limit"
-    notices.tell(db, edit tx, id, grower_id, :own_limit, news)
+    notices.tell(db, edit tx, id, holder.id, :own_limit, news)
   }
 
-  save(edit db, edit tx, id, grower_id, days, later)
+  save(edit db, edit tx, id, holder.id, days, later)
 }
 
 spec fn may_set(
@@ -172,18 +151,12 @@ spec fn may_set(
   bins: Limit,
   days: Days,
   now: Moment,
-  soonest: Int,
+  caller: Caller,
 ) -> Bool {
   facts.recorded_method(db, id) is not none
     and facts.need_of(db, id, grower_id) is some(need)
     and bins <= need
-    and may_change(days, now, soonest)
-}
-
-spec fn may_change(days: Days, now: Moment, soonest: Int) -> Bool {
-  today = queensland.date(now).day_number()
-  (first, last) = (days.first.day_number(), (days.last else days.first).day_number())
-  today + soonest <= first <= last <= today + 90
+    and changeable.may_change(days, now, caller)
 }
 
 // Those days have the new limit, and no other day, grower or ballot has changed.
@@ -209,22 +182,6 @@ spec fn is_set(
       } else {
         facts.setting_of(before, id, grower_id, day)
       }
-  }
-}
-
-fn check_days(days: Days, now: Moment) {
-  check_not_far(days.first, now, field: "first")
-  last = days.last else return
-  if last < days.first {
-    fail calls.invalid("The last day can't be before the first.", field: "last")
-  }
-
-  check_not_far(last, now, field: "last")
-}
-
-fn check_not_far(day: Date, now: Moment, field: Str) {
-  if queensland.days_until(day, now) > max_days_ahead {
-    fail calls.invalid("Choose a day in the next {max_days_ahead} days.", field: field)
   }
 }
 

@@ -4,9 +4,10 @@ import calls { Edit, Seen }
 import time { Date }
 import server/backend { Now, Staff, Tx, User }
 import ../share/methods { Method }
-import ../share/queensland { day_name, max_days_ahead }
+import ../share/queensland { day_name }
 import ./access
 import ./ballot { Ballot, Shortage, ShortDay }
+import ./changeable
 import ./facts
 import ./notices
 import ./roll
@@ -135,10 +136,7 @@ export mutation post(
 ) {
   _ = access.recorded_method(db, id)
   if replacement_of(db, id) is some(why) { fail calls.invalid(why) }
-  if queensland.days_until(date, tx.now) > max_days_ahead {
-    fail calls.invalid("Choose a day in the next {max_days_ahead} days.", field: "date")
-  }
-
+  changeable.check_not_too_far(date, tx.now, field: "date")
   if db.short_days.has((id, date)) {
     fail calls.invalid(
       "That day is already posted. Open its run sheet to change it.",
@@ -182,7 +180,7 @@ export mutation change(
 
 export mutation remove(_: Staff, edit db: State, edit tx: Tx, id: Text, seen: Seen<Posting>) {
   date = seen.value.date
-  check_not_past(date, tx.now)
+  changeable.check_not_too_soon(date, tx.now, :officer)
   seen.check_unchanged(find_posting(db, id, date, tx.now))
   db.short_days.remove((id, date))
   notices.tell_those_in(
@@ -195,7 +193,7 @@ export mutation remove(_: Staff, edit db: State, edit tx: Tx, id: Text, seen: Se
 }
 
 fn save(edit db: State, now: Moment, id: Str, date: Date, shortage: Shortage) {
-  check_not_past(date, now)
+  changeable.check_not_too_soon(date, now, :officer)
   total_need = access.total_need(db, id)
   if shortage.available >= total_need {
     fail calls.invalid("That isn't a shortage, since growers need {total_need.with_commas()} bins.")
@@ -239,10 +237,6 @@ fn share_a_grower(db: State, id: Str, other: Str) -> Bool {
   }
 
   rows.under(db.needs, id).any(((key, _)) => db.needs.has((other, key.1)))
-}
-
-fn check_not_past(date: Date, now: Moment) {
-  if date < queensland.date(now) { fail calls.invalid("That day has already passed.") }
 }
 
 fn find_posting(db: State, id: Str, date: Date, now: Moment) -> Posting {
