@@ -21,7 +21,6 @@ ul.stack { padding: 0; list-style: none }
 .sign-in-again[open] { display: grid; gap: 1rem }
 .sign-in-again > .row { order: -1 }
 .sign-in-again::backdrop { background: var(--background) }
-fieldset[name=code] { display: contents }
 
 /* Each method has one colour everywhere. */
 .method-proportional { --method: light-dark(#1b8a66, #45c39a) }

@@ -6,6 +6,7 @@ import time { Date }
 import server/scenarios { TestClient, kill, start }
 import ../share/methods { Need }
 import ./ballot { Bins, Shortage }
+import ./ballots
 import ./helpers/accounts { joined }
 import ./helpers/checks { refusal }
 import ./helpers/dates { between, june, march }
@@ -14,7 +15,6 @@ import ./helpers/scenes { decided_north, north_with_needs, river_alone }
 import ./main { play }
 import ./results
 import ./short_days
-import ./ballots
 
 with scenarios
 
