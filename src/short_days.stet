@@ -6,12 +6,12 @@ import server/backend { Now, Staff, Tx, User }
 import ../share/methods { Method }
 import ../share/queensland { day_name }
 import ./access
-import ./ballot { Ballot, Shortage, ShortDay }
+import ./ballot { Shortage, ShortDay }
 import ./changeable
 import ./facts
 import ./notices
+import ./overlaps
 import ./roll
-import ./rows
 import ./schedule { Setting }
 import ./state { State }
 
@@ -54,48 +54,13 @@ export query list(user: User, now: Now, db: State, id: Text) -> List<ListedDay> 
 
 // This is none if the day isn't posted. A refusal would take the screen away, with any open form.
 export query run_sheet(officer: Staff, now: Now, db: State, id: Text, date: Date) -> RunSheet? {
-  spec posted = db.short_days.row((id, date))?.shortage
   claim succeeds == (facts.recorded_method(db, id) is not none)
-  claim if succeeds { (result is none) == (posted is none) }
+  claim if succeeds { (result is none) == (db.short_days.row((id, date)) is none) }
   claim if succeeds and result is some(sheet) {
-    facts.recorded_method(db, id) == sheet.method and posted == sheet.posting.shortage
-  }
-
-  // Each of the ballot's growers has one line, with their name, their limit and the bins that
-  // they're shown.
-  claim if succeeds and result is some(sheet) {
-    sheet.deliveries.map(it => it.id) == access.roll(db, id).map(it => it.grower_id)
-  }
-
-  claim if succeeds and result is some(sheet) {
-    every it in sheet.deliveries {
-      it.name == (db.names.row(it.id) else "")
-        and it.limit == facts.setting_of(db, id, it.id, date).limit
-        and facts.final_bins(db, id, it.id, sheet.method, date, sheet.posting.shortage.available)
-          == it.bins
-    }
-  }
-
-  // No bin is made up, or left at the mill if someone can fill it, and nobody is sent more than
-  // they need.
-  claim if succeeds and result is some(sheet) {
-    sheet.deliveries.sum(it => it.bins)
-      == min(sheet.posting.shortage.available, facts.fillable(db, id, date).sum(it => it))
-  }
-
-  claim if succeeds and result is some(sheet) {
-    every it in sheet.deliveries {
-      facts.need_of(db, id, it.id) is some(need) and it.need == need and 0 <= it.bins <= need
-    }
-  }
-
-  // Limits never cost a grower a bin that they can fill, and nobody is sent more than their own.
-  claim if succeeds and result is some(sheet) {
-    every it in sheet.deliveries {
-      most = it.limit else it.need
-      unlimited = facts.share_of(db, id, it.id, sheet.method, sheet.posting.shortage.available)
-      it.bins <= most and if unlimited is some(share) { min(share, most) <= it.bins }
-    }
+    is_as_posted(sheet, db, id, date)
+      and lists_each_grower(sheet, db, id, date)
+      and adds_up_within_needs(sheet, db, id, date)
+      and honours_limits(sheet, db, id)
   }
 
   method = access.recorded_method(db, id)
@@ -116,6 +81,42 @@ export query run_sheet(officer: Staff, now: Now, db: State, id: Text, date: Date
   RunSheet { title: access.find_ballot(db, id).title, method, posting, deliveries }
 }
 
+spec fn is_as_posted(sheet: RunSheet, db: State, id: Str, date: Date) -> Bool {
+  facts.recorded_method(db, id) == sheet.method
+    and db.short_days.row((id, date))?.shortage == sheet.posting.shortage
+}
+
+// Each of the ballot's growers has one line, with their name, their limit and the bins that they're
+// shown.
+spec fn lists_each_grower(sheet: RunSheet, db: State, id: Str, date: Date) -> Bool {
+  sheet.deliveries.map(it => it.id) == access.roll(db, id).map(it => it.grower_id)
+    and every it in sheet.deliveries {
+      it.name == (db.names.row(it.id) else "")
+        and it.limit == facts.setting_of(db, id, it.id, date).limit
+        and facts.final_bins(db, id, it.id, sheet.method, date, sheet.posting.shortage.available)
+          == it.bins
+    }
+}
+
+// No bin is made up, or left at the mill if someone can fill it, and nobody is sent more than they
+// need.
+spec fn adds_up_within_needs(sheet: RunSheet, db: State, id: Str, date: Date) -> Bool {
+  sheet.deliveries.sum(it => it.bins)
+      == min(sheet.posting.shortage.available, facts.fillable(db, id, date).sum(it => it))
+    and every it in sheet.deliveries {
+      facts.need_of(db, id, it.id) is some(need) and it.need == need and 0 <= it.bins <= need
+    }
+}
+
+// Limits never cost a grower a bin that they can fill, and nobody is sent more than their own.
+spec fn honours_limits(sheet: RunSheet, db: State, id: Str) -> Bool {
+  every it in sheet.deliveries {
+    most = it.limit else it.need
+    unlimited = facts.share_of(db, id, it.id, sheet.method, sheet.posting.shortage.available)
+    it.bins <= most and if unlimited is some(share) { min(share, most) <= it.bins }
+  }
+}
+
 // Says which ballots have replaced this one, or is none if it hasn't been replaced. This is apart
 // from the overview, so that the list of ballots doesn't compare every pair of them.
 export query replacement(_: User, db: State, id: Text) -> Text? {
@@ -123,7 +124,7 @@ export query replacement(_: User, db: State, id: Text) -> Text? {
   claim if succeeds { (result is not none) == facts.is_replaced(db, id) }
 
   if access.find_ballot(db, id).stage is not :decided(_) { return none }
-  replacement_of(db, id)
+  overlaps.replaced_notice(db, id)
 }
 
 export mutation post(
@@ -135,7 +136,7 @@ export mutation post(
   shortage: Shortage,
 ) {
   _ = access.recorded_method(db, id)
-  if replacement_of(db, id) is some(why) { fail calls.invalid(why) }
+  if overlaps.replaced_notice(db, id) is some(why) { fail calls.invalid(why) }
   changeable.check_not_too_far(date, tx.now, field: "date")
   if db.short_days.has((id, date)) {
     fail calls.invalid(
@@ -144,14 +145,7 @@ export mutation post(
     )
   }
 
-  clashes = clashing_ballots(db, id, date)
-  if not clashes.is_empty() {
-    fail calls.invalid(
-      "That day is already posted in {titles(clashes)}, and a grower can't be on two run sheets for one day.",
-      field: "date",
-    )
-  }
-
+  if overlaps.clash_notice(db, id, date) is some(why) { fail calls.invalid(why, field: "date") }
   save(edit db, tx.now, id, date, shortage)
   notices.tell_those_in(db, edit tx, id, :short_day(date), "bins will be short on {day_name(date)}")
 }
@@ -200,43 +194,6 @@ fn save(edit db: State, now: Moment, id: Str, date: Date, shortage: Shortage) {
   }
 
   db.short_days.put((id, date), ShortDay { shortage })
-}
-
-// The ballots that have any of this one's growers on a run sheet for that date.
-fn clashing_ballots(db: State, id: Str, date: Date) -> List<Ballot> {
-  claim result.is_empty() == every other: Text, grower_id: Text {
-    db.ballots.row(other) is none
-      or db.short_days.row((other, date)) is none
-      or db.needs.row((other, grower_id)) is none
-      or db.needs.row((id, grower_id)) is none
-  }
-
-  db.ballots.all()
-    .to_list()
-    .filter(((other, _)) => db.short_days.has((other, date)) and share_a_grower(db, id, other))
-    .map(((_, saved)) => saved)
-}
-
-// For a decided ballot. Its id sorts before those of the ballots that were started after it.
-fn replacement_of(db: State, id: Str) -> Text? {
-  newer = db.ballots.all()
-    .to_list()
-    .filter(((other, saved)) => {
-      id < other and saved.stage is :decided(_) and share_a_grower(db, id, other)
-    })
-    .map(((_, saved)) => saved)
-  if newer.is_empty() { return none }
-  "This ballot has been replaced by {titles(newer)}, so it takes no new short days."
-}
-
-fn titles(named: [Ballot]) -> Text { named.map(it => "“{it.title}”").join(" and ") }
-
-fn share_a_grower(db: State, id: Str, other: Str) -> Bool {
-  claim result == any grower_id: Text {
-    db.needs.row((id, grower_id)) is not none and db.needs.row((other, grower_id)) is not none
-  }
-
-  rows.under(db.needs, id).any(((key, _)) => db.needs.has((other, key.1)))
 }
 
 fn find_posting(db: State, id: Str, date: Date, now: Moment) -> Posting {
