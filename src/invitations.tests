@@ -230,6 +230,13 @@ test "a name is taken by anyone who is listed, until their invitation is withdra
   })
 }
 
+test "someone who already shares a name can be invited again under it" {
+  var db = State {}
+  for id in ["first", "second"] { db.names.put(id, "Ann") }
+  expect namesake(db, "second", each("Ann", " ANN ")) is none
+  expect namesake(db, "third", "ann") == "Ann"
+}
+
 test "when two people are invited under one name at once, only one is added" {
   play(() => {
     admin = signed_in("admin")

@@ -5,15 +5,14 @@
 // Nothing here sets a password or an address, since whoever can do that can sign in as anyone, and
 // read what's private to them. People choose their own passwords, by a link that's mailed to them.
 import calls
-import unicode
 import server/backend { After, Staff, Tx }
 import server/members { Member }
-import server/password_reset
 import ./access
 import ./account
 import ./account { UserName }
 import ./account_mail
 import ./facts
+import ./invitations { Invitation }
 import ./roles
 import ./roles { Role }
 import ./state { database, State }
@@ -61,49 +60,6 @@ export mutation invite(_: Staff, name: UserName, email: Text, role: Role) -> Aft
   After(Invitation { name, email, role })
 }
 
-data Invitation { name: UserName, email: Text, role: Role }
-
-Invitation is backend.Change {
-  fn save(self, staff: Staff, edit db: State, edit tx: Tx) {
-    if @role is not :grower { roles.check_at_least(staff.role, :admin) }
-
-    // Inviting fails if the holder is disabled or outranks the caller, and doesn't say who that is.
-    if tx.members.by_name(@email) is some(holder) and holder.invited {
-      check_is_not_anothers(db, holder.id, @name)
-    }
-
-    member = password_reset.invite(edit tx, @email, members.as_staff(staff), database)
-    check_is_not_anothers(db, member.id, @name)
-    _ = give_role(staff, edit db, edit tx, member.id, @role)
-    if namesake(db, member.id, @name) is some(taken) {
-      fail calls.invalid(
-        "Someone else is already called {unicode.trim(taken)}. Use a name that tells them apart.",
-        field: "name",
-      )
-    }
-
-    db.names.put(member.id, @name)
-  }
-}
-
-// An address that's already invited leads to the same account, which has to stay that person's.
-fn check_is_not_anothers(db: State, id: Str, name: Str) {
-  if db.names.get(id) is some(held) and unicode.name_key(held) != unicode.name_key(name) {
-    fail calls.invalid(
-      "{unicode.trim(held)} is already invited at that address. Use another address, or withdraw that invitation.",
-      field: "email",
-    )
-  }
-}
-
-// Another person's name that reads the same as this one. Someone who is invited again may keep
-// their own, even if they've shared it since before that was refused.
-fn namesake(db: State, id: Str, name: Str) -> UserName? {
-  key = unicode.name_key(name)
-  if db.names.get(id) is some(own) and unicode.name_key(own) == key { return none }
-  db.names.all().to_list().first_where(((_, other)) => unicode.name_key(other) == key)?.1
-}
-
 // Removes someone who hasn't accepted, which ends their link and frees their address.
 export mutation withdraw(staff: Staff, edit db: State, edit tx: Tx, id: Text) {
   members.withdraw_invitation(edit tx, id, members.as_staff(staff), database)
@@ -119,18 +75,18 @@ export mutation set_role(
   role: Role,
 ) -> List<Text> {
   roles.check_at_least(staff.role, :admin)
-  give_role(staff, edit db, edit tx, id, role)
+  removes_admin = role is not :admin and tx.members.get(id) is some(it) and is_accepted_admin(it)
+  give_role(staff, db, edit tx, id, role)
+  if removes_admin { withdraw_staff_invitations(staff, edit db, edit tx) } else { [] }
 }
 
-fn give_role(staff: Staff, edit db: State, edit tx: Tx, id: Str, role: Role) -> List<Text> {
+pub fn give_role(staff: Staff, db: State, edit tx: Tx, id: Str, role: Role) {
   claim before members.set_role(_, member_id, rank, _, _) {
-    rank == Role.grower.rank() or not facts.is_voter(old db, member_id)
+    rank == Role.grower.rank() or not facts.is_voter(db, member_id)
   }
 
   if role is not :grower { access.check_is_not_voter(db, staff, id) }
-  removes_admin = role is not :admin and tx.members.get(id) is some(it) and is_accepted_admin(it)
   members.set_role(edit tx, id, role.rank(), members.as_staff(staff), database)
-  if removes_admin { withdraw_staff_invitations(staff, edit db, edit tx) } else { [] }
 }
 
 // For someone who has left. They're signed out and can't sign in, and their rows stay.

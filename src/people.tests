@@ -1,6 +1,5 @@
 // Who may give out roles and disable accounts. invitations.tests and voters_accounts.tests have
 // the rest of people.stet's rules.
-import tasks
 import test_tabs
 import server/scenarios { checkpoint }
 import ./helpers/accounts { accept, id_of, joined, mailed_code, signed_in }
@@ -48,13 +47,6 @@ test "an admin can disable another, even the first, but not themselves" with sce
     expect first.send(Server.people.list()) fails e and e.kind is :signed_out
     expect ann.send(Server.people.set_disabled(ann_id, true)) fails e and e.kind is :forbidden
   })
-}
-
-test "someone who already shares a name can be invited again under it" {
-  var db = State {}
-  for id in ["first", "second"] { db.names.put(id, "Ann") }
-  expect namesake(db, "second", each("Ann", " ANN ")) is none
-  expect namesake(db, "third", "ann") == "Ann"
 }
 
 test "a new ADMIN_EMAIL still adds an admin, though the first has the same name" with scenarios {
