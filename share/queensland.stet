@@ -11,6 +11,8 @@ pub fn date(moment: Moment) -> time.Date {
   time.date(moment + 10h)
 }
 
+pub fn tomorrow(now: Moment) -> time.Date { date(now + 24h) }
+
 // From 1970 to 9999, which is where the calendar ends.
 pub spec fn is_dated(moment: Moment) -> Bool { 0 <= moment.micros() < 253_400_000_000_000_000 }
 

@@ -8,13 +8,12 @@ import ../../share/methods { Need }
 import ../../share/queensland
 import ../../src/limits { GrowerLimits }
 import ../../src/schedule { Days }
-import ./layout { Field, FormButtons, Modal }
-import ./limit_fields { BinsField, DaysFields, only }
+import ./limit_dialog { LimitDialog, only }
 import ./words
 
 pub view EveryonesLimits(id: Text) {
   live everyone = Server.limits.everyone(id)
-  var setting: Days? = none
+  var days_to_set: Days? = none
 
   <section class="stack limits">
     <header>
@@ -22,14 +21,23 @@ pub view EveryonesLimits(id: Text) {
         <h2>"Growers' limits"</h2>
         <p>"The most bins that they can fill. The rest go to growers who can fill more."</p>
       </hgroup>
-      <button on.click={@setting = only(queensland.date(Clock.now()))}>
+      <button on.click={@days_to_set = only(queensland.date(Clock.now()))}>
         <Icon name={icons.plus}/>"Set a grower's limit"
       </button>
     </header>
     if @everyone is some(growers) {
       <LimitTable id={id} growers={growers}/>
-      if @setting is some(days) {
-        <SetDialog id={id} growers={growers} offered={days} on.close={@setting = none}/>
+      if @days_to_set is some(days) {
+        <LimitDialog
+          id={id}
+          title="Set a grower's limit"
+          purpose={:set_for}
+          offered={days}
+          on.close={@days_to_set = none}
+        >
+          <p>"If they've left, enter 0 with no last day. Entering their need clears a limit."</p>
+          <GrowerField growers={growers}/>
+        </LimitDialog>
       }
     }
   </section>
@@ -61,7 +69,7 @@ fn lines_of(grower: GrowerLimits) -> List<Line> {
 }
 
 view LimitTable(id: Text, growers: List<GrowerLimits>) {
-  var clearing: (Line, Days)? = none
+  var run_to_clear: (Line, Days)? = none
   live lines = growers.flat_map(lines_of)
   live columns = [
     data_table.column("name", "Grower", cell_class: "wrap"),
@@ -85,7 +93,7 @@ view LimitTable(id: Text, growers: List<GrowerLimits>) {
             <button
               class="link"
               aria-label="Clear {row.name}'s limit, {words.days(row.days)}"
-              on.click={@clearing = (row, days)}
+              on.click={@run_to_clear = (row, days)}
             >
               "Clear"
             </button>
@@ -95,68 +103,40 @@ view LimitTable(id: Text, growers: List<GrowerLimits>) {
       }
     </DataTable>
   }
-  if @clearing is some((line, days)) {
-    <ClearDialog id={id} line={line} offered={days} on.close={@clearing = none}/>
+  if @run_to_clear is some((line, days)) {
+    <LimitDialog
+      id={id}
+      title="Clear {line.name}'s limit?"
+      purpose={:clear_for(line.grower_id, line.need)}
+      offered={days}
+      on.close={@run_to_clear = none}
+    >
+      <p>"On these days they'll be able to fill their usual {words.bins(line.need)}."</p>
+    </LimitDialog>
   }
 }
 
-view SetDialog(id: Text, growers: List<GrowerLimits>, offered: Days, on.close) {
+view GrowerField(growers: List<GrowerLimits>) {
   var typed = ""
   live options = growers
     .filter(it => text_search.contains(label_of(it), @typed))
     .sorted_by(it => text_search.fold(it.name))
     .map(it => combobox.Option { value: it.id, label: label_of(it) })
 
-  <Modal title="Set a grower's limit" on.close={on.close()}>
-    <form
-      on.submit={
-        // allow(unchecked-edit): a later limit is meant to replace earlier ones, whoever set them.
-        await Server.limits.set_for(id, form)
-        await on.close()
-      }
-    >
-      <p>"If they've left, enter 0 with no last day. Entering their need clears a limit."</p>
-      <div>
-        <label>
-          "Grower"
-          <combobox.SearchableSelect
-            name="grower_id"
-            style.width="100%"
-            options={@options}
-            on.search={@typed = value}
-            required
-          />
-        </label>
-      </div>
-      <BinsField/>
-      <DaysFields offered={offered}/>
-      <ReasonField/>
-      <FormButtons label="Save the limit" on.cancel={on.close()}/>
-    </form>
-  </Modal>
+  <div>
+    <label>
+      "Grower"
+      <combobox.SearchableSelect
+        name="grower_id"
+        style.width="100%"
+        options={@options}
+        on.search={@typed = value}
+        required
+      />
+    </label>
+  </div>
 }
 
 fn label_of(grower: GrowerLimits) -> Text {
   "{grower.name.trim()} (needs {grower.need.with_commas()})"
-}
-
-view ClearDialog(id: Text, line: Line, offered: Days, on.close) {
-  <Modal title="Clear {line.name}'s limit?" on.close={on.close()}>
-    <form
-      on.submit={
-        // allow(unchecked-edit): a later limit is meant to replace earlier ones, whoever set them.
-        await Server.limits.set_for(id, line.grower_id, line.need, form)
-        await on.close()
-      }
-    >
-      <p>"On these days they'll be able to fill their usual {words.bins(line.need)}."</p>
-      <DaysFields offered={offered}/>
-      <ReasonField/>
-      <FormButtons label="Clear the limit" on.cancel={on.close()}/>
-    </form>
-  </Modal>
-}
-
-view ReasonField() {
-  <Field label="Reason, which they'll see" name="reason" required/>
 }

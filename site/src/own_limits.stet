@@ -4,14 +4,13 @@ import ../../share/methods { Need }
 import ../../share/queensland
 import ../../src/limits { ListedRun }
 import ../../src/schedule { Days }
-import ./layout { FormButtons, Modal }
-import ./limit_fields { BinsField, DaysFields, only }
+import ./limit_dialog { LimitDialog, only }
 import ./words
 
 pub view OwnLimits(id: Text, need: Need) {
   live runs = Server.limits.mine(id)
-  var setting: Days? = none
-  var clearing: Days? = none
+  var days_to_set: Days? = none
+  var days_to_clear: Days? = none
 
   <section class="stack limits">
     <header>
@@ -19,7 +18,7 @@ pub view OwnLimits(id: Text, need: Need) {
         <h2>"Your limits"</h2>
         <p>"If you can't fill all your bins, say so, and the rest go to growers who can."</p>
       </hgroup>
-      <button on.click={@setting = only(queensland.date(Clock.now() + 24h))}>
+      <button on.click={@days_to_set = only(queensland.tomorrow(Clock.now()))}>
         <Icon name={icons.plus}/>"Set a limit"
       </button>
     </header>
@@ -27,15 +26,33 @@ pub view OwnLimits(id: Text, need: Need) {
       if loaded.is_empty() { <p class="empty">"You have no limits from today on."</p> }
       <ul class="list">
         for run in loaded key run.days.first {
-          <RunItem run={run} on.clear={@clearing = value}/>
+          <RunItem run={run} on.clear={@days_to_clear = value}/>
         }
       </ul>
     }
-    if @setting is some(days) {
-      <SetDialog id={id} need={need} offered={days} on.close={@setting = none}/>
+    if @days_to_set is some(days) {
+      <LimitDialog
+        id={id}
+        title="How many bins can you fill?"
+        purpose={:set_own}
+        offered={days}
+        on.close={@days_to_set = none}
+      >
+        <p>
+          "Enter 0 if you aren't cutting, or your usual {need.with_commas()} to clear a limit. On a short day, you keep as much of your share as you can fill."
+        </p>
+      </LimitDialog>
     }
-    if @clearing is some(days) {
-      <ClearDialog id={id} need={need} offered={days} on.close={@clearing = none}/>
+    if @days_to_clear is some(days) {
+      <LimitDialog
+        id={id}
+        title="Clear this limit?"
+        purpose={:clear_own(need)}
+        offered={days}
+        on.close={@days_to_clear = none}
+      >
+        <p>"On these days you'll be able to fill your usual {words.bins(need)}."</p>
+      </LimitDialog>
     }
   </section>
 }
@@ -51,39 +68,4 @@ view RunItem(run: ListedRun, on.clear: Days) {
       <button aria-label="Clear {words.days(run.days)}" on.click={on.clear(days)}>"Clear"</button>
     }
   </li>
-}
-
-view SetDialog(id: Text, need: Need, offered: Days, on.close) {
-  <Modal title="How many bins can you fill?" on.close={on.close()}>
-    <form
-      on.submit={
-        // allow(unchecked-edit): a later limit is meant to replace earlier ones, whoever set them.
-        await Server.limits.set_own(id, form)
-        await on.close()
-      }
-    >
-      <p>
-        "Enter 0 if you aren't cutting, or your usual {need.with_commas()} to clear a limit. On a short day, you keep as much of your share as you can fill."
-      </p>
-      <BinsField/>
-      <DaysFields offered={offered}/>
-      <FormButtons label="Save the limit" on.cancel={on.close()}/>
-    </form>
-  </Modal>
-}
-
-view ClearDialog(id: Text, need: Need, offered: Days, on.close) {
-  <Modal title="Clear this limit?" on.close={on.close()}>
-    <form
-      on.submit={
-        // allow(unchecked-edit): a later limit is meant to replace earlier ones, whoever set them.
-        await Server.limits.set_own(id, need, form)
-        await on.close()
-      }
-    >
-      <p>"On these days you'll be able to fill your usual {words.bins(need)}."</p>
-      <DaysFields offered={offered}/>
-      <FormButtons label="Clear the limit" on.cancel={on.close()}/>
-    </form>
-  </Modal>
 }

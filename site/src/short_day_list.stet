@@ -81,7 +81,7 @@ view DayTiles(ballot: Overview, days: List<ListedDay>, is_officer: Bool) {
 
 view PostDialog(id: Text, on.close) {
   var draft = Draft<Shortage>.blank()
-  var tomorrow = queensland.date(Clock.now() + 24h)
+  var tomorrow = queensland.tomorrow(Clock.now())
 
   <Modal title="A short day" on.close={on.close()}>
     <form
