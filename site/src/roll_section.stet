@@ -29,13 +29,31 @@ view Comparisons(ballot: Overview, everyone: Roll) {
   live chosen = everyone.comparisons.first_where(it => it.scenario.id == @chosen_id)
     else everyone.comparisons.first()
 
-  if @chosen is some(comparison) and not everyone.growers.is_empty() {
+  <ShortageTabs everyone={everyone} chosen={@chosen} on.choose={@chosen_id = value}>
+    <RollTable
+      ballot={ballot}
+      growers={everyone.growers}
+      shares={@chosen?.shares else []}
+      on.send_back={@returning = value}
+    />
+  </ShortageTabs>
+
+  // This outlasts the table. If the need goes, it stays open, and the server explains a press.
+  if @returning is some(opened) {
+    grower = everyone.growers.first_where(it => it.id == opened.id) else opened
+    <SendBackDialog id={ballot.id} grower={grower} on.close={@returning = none}/>
+  }
+}
+
+// Puts `children` under the chosen shortage's tab and summaries, once there's anything to compare.
+view ShortageTabs(everyone: Roll, chosen: Comparison?, on.choose: Text, children: view()) {
+  if chosen is some(comparison) and not everyone.growers.is_empty() {
     <tabs.Tabs
       id="shortages"
       aria-label="Shortage"
       items={everyone.comparisons.map(it => it.scenario)}
       selected={comparison.scenario}
-      on.select={@chosen_id = value.id}
+      on.select={on.choose(value.id)}
     >
       view label(scenario) { {scenario.shortage.cause} }
     </tabs.Tabs>
@@ -45,26 +63,10 @@ view Comparisons(ballot: Overview, everyone: Roll) {
           <Summary method={method} growers={everyone.growers} comparison={comparison}/>
         }
       </div>
-      <RollTable
-        ballot={ballot}
-        growers={everyone.growers}
-        shares={comparison.shares}
-        on.send_back={@returning = value}
-      />
+      children()
     </tabs.Panel>
   } else {
-    <RollTable
-      ballot={ballot}
-      growers={everyone.growers}
-      shares={[]}
-      on.send_back={@returning = value}
-    />
-  }
-
-  // This outlasts both tables. If the need goes, it stays open, and the server explains a press.
-  if @returning is some(opened) {
-    grower = everyone.growers.first_where(it => it.id == opened.id) else opened
-    <SendBackDialog id={ballot.id} grower={grower} on.close={@returning = none}/>
+    children()
   }
 }
 
