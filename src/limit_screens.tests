@@ -150,6 +150,19 @@ test "the officer sets and clears the limit of a grower who has left, each with 
   })
 }
 
+test "an officer's form for a limit asks for a reason in the app's own words" with test_tabs {
+  play(() => {
+    mill = decided_north()
+    mill.set_limit(mill.bo, 0, onward(8))
+    (office, is_clearing) = (mill.tab(mill.officer), each(false, true))
+    office.click(
+      if is_clearing { "Clear Bo's limit, From Tuesday 8 June on" } else { "Set a grower's limit" }
+    )
+    office.click(if is_clearing { "Clear the limit" } else { "Save the limit" })
+    expect office.texts(css(".field-error")).last() == "Give a reason of up to 300 characters."
+  })
+}
+
 test "a grower can still read why an officer limited a day that has passed" with test_tabs {
   play(() => {
     mill = north_with_short_days()

@@ -25,19 +25,7 @@ pub view LimitDialog(
   live needs_reason = purpose is :set_for | :clear_for(_, _)
 
   <Modal title={title} on.close={on.close()}>
-    <form
-      on.submit={
-        // allow(unchecked-edit): a later limit is meant to replace earlier ones, whoever set them.
-        match purpose {
-          :set_own => await Server.limits.set_own(id, form)
-          :clear_own(need) => await Server.limits.set_own(id, need, form)
-          :set_for => await Server.limits.set_for(id, form)
-          :clear_for(grower_id, need) => await Server.limits.set_for(id, grower_id, need, form)
-        }
-
-        await on.close()
-      }
-    >
+    <SavingForm id={id} purpose={purpose} on.saved={await on.close()}>
       children()
       if not @is_clearing {
         <Field label="Most bins each day" name="bins" inputmode="numeric" required/>
@@ -50,8 +38,48 @@ pub view LimitDialog(
         label={if @is_clearing { "Clear the limit" } else { "Save the limit" }}
         on.cancel={on.close()}
       />
-    </form>
+    </SavingForm>
   </Modal>
+}
+
+// Each call has its own form. If one handler chose between them, a blank reason would get the
+// browser's message in place of ours.
+view SavingForm(id: Text, purpose: Purpose, on.saved, children: view()) {
+  // allow(unchecked-edit): a later limit is meant to replace earlier ones, whoever set them.
+  match purpose {
+    :set_own => <form
+      on.submit={
+        await Server.limits.set_own(id, form)
+        await on.saved()
+      }
+    >
+      children()
+    </form>
+    :clear_own(need) => <form
+      on.submit={
+        await Server.limits.set_own(id, need, form)
+        await on.saved()
+      }
+    >
+      children()
+    </form>
+    :set_for => <form
+      on.submit={
+        await Server.limits.set_for(id, form)
+        await on.saved()
+      }
+    >
+      children()
+    </form>
+    :clear_for(grower_id, need) => <form
+      on.submit={
+        await Server.limits.set_for(id, grower_id, need, form)
+        await on.saved()
+      }
+    >
+      children()
+    </form>
+  }
 }
 
 // A date is hard to blank on a phone, so having no last day is a box to tick.
