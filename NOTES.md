@@ -6,8 +6,9 @@ A *ballot* is one decision, usually a season's. It collects needs, goes to a vot
 ### Who may see and do what
 - **A visitor** may read how the methods work, and sees no ballot. Nobody joins without an invitation.
 - **A grower** enters their own need, sees their own outcomes, casts their own vote, and sets their own limits. Of other growers they see only totals and the names of those who have a vote, and never a need, a limit, a limit's reason, or whether they voted.
-- **A traffic officer** invites growers, and only an officer starts or changes a ballot, its shortages or its short days. They see each grower's need, outcomes and limits, and who has voted. They can't enter a need, or set anyone else's need or vote.
+- **A traffic officer** invites growers, and only an officer starts or changes a ballot, its shortages or its short days. They see each grower's need, outcomes and limits, and who has voted. They can't enter a need.
 - **An admin** is a traffic officer who also gives out roles.
+- Nobody but the grower sets their need or their vote, and no other grower sets their limit.
 - Nobody is shown how someone else voted, and nobody sees the count until voting has ended.
 
 ### Invitations
@@ -24,7 +25,7 @@ These hold of each sharing. A short day with limits can have several, and the on
 ### Ballots
 - A ballot never skips a stage or goes back one, is never deleted, and isn't revived once it's called off.
 - An officer can send a need back, with a reason that its grower sees until they enter another, even after voting opens. That holds up the opening until they enter another, or until the third day after the send-back has ended. Each send-back starts a new wait.
-- Voting can't open while anyone with a need in the ballot is disabled, an officer or an admin. Nor can they be made any of those from then until the result is recorded or the ballot is called off.
+- Voting can't open while anyone with a need in the ballot is disabled, an officer or an admin. Nor can they be disabled or promoted from then until the result is recorded or the ballot is called off.
 - Once voting opens, no need and no possible shortage is added, changed or removed, by anyone.
 - Only a grower with a need in the ballot votes. They have one vote, which can be cast or changed only while voting is open, and is never removed.
 - The count is the number of votes that approve each method. It's made only after the last day, or once everyone has voted.

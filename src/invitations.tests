@@ -257,7 +257,7 @@ type Changes = List<(Mailbox, Change)> where it.size <= 8
 
 data Account { role: Role, is_invited: Bool, is_disabled: Bool = false }
 
-// What the ticket says of each account, and the newest link that each mailbox has been sent.
+// What the rules say of each account, and the newest link that each mailbox has been sent.
 data Model {
   accounts: Map<Mailbox, Account> = Map(),
   links: Map<Mailbox, Text> = Map(),
