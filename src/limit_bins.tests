@@ -2,7 +2,6 @@
 // and bins are listed in the order of entry: Cy, Ann and Bo. limits.tests has which limits are
 // accepted, and share/handing_back.tests the arithmetic by itself.
 import calls { Edit }
-import tasks
 import test_tabs { css }
 import time { Date }
 import server/scenarios { TestClient, kill, start }

@@ -4,7 +4,6 @@ import test_tabs
 import server/scenarios { checkpoint }
 import ./helpers/accounts { accept, id_of, joined, mailed_code, signed_in }
 import ./main { play }
-import ./people
 
 test "an admin invites someone as an officer, demotes them, and disables them"
     with scenarios, test_tabs {

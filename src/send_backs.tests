@@ -1,6 +1,5 @@
 // An officer sends a need back, and the opening waits for another.
 import calls { Seen }
-import tasks
 import test_tabs { css, wait }
 import server/scenarios
 import ./helpers/accounts { joined }

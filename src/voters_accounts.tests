@@ -1,5 +1,4 @@
 // An officer can't take a vote from a grower by disabling or promoting them.
-import calls
 import tasks
 import test_tabs { css, wait }
 import server/scenarios
